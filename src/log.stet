@@ -1,0 +1,84 @@
+// The record of one incident. It only ever grows: a line is changed by adding a correction to it.
+
+// One version of a line. `at` is when the event happened, and `written` is what the clock read when
+// this version was made. A line that was struck out has no text.
+pub data Wording { text: Text, at: Moment, written: Moment }
+
+pub data Entry { original: Wording, corrections: List<Wording> = [] }
+
+// The wording that stands now.
+pub fn Entry.current(self) -> read Wording {
+  claim @corrections.is_empty() and result == @original or some(result) == @corrections.last()
+
+  if @corrections.is_empty() { @original } else { @corrections[@corrections.size - 1] }
+}
+
+// Every wording that the line has had, from the first to the current one.
+pub fn Entry.history(self) -> List<Wording> { [@original] + @corrections }
+
+pub fn Entry.is_backdated(self) -> Bool { @current().at < @original.written }
+
+pub fn Entry.is_struck_out(self) -> Bool { @current().text.is_empty() }
+
+// The entries are in the order that they were committed, so a line's index never changes.
+pub type Log { pub readonly entries: List<Entry> = [] }
+  claim every method { keeps_every_wording(old @entries, @entries) }
+
+spec fn keeps_every_wording(before: [Entry], after: [Entry]) -> Bool {
+  before.size <= after.size and every i in 0..before.size {
+    after[i].original == before[i].original
+      and before[i].corrections.size <= after[i].corrections.size
+      and after[i].corrections[..before[i].corrections.size] == before[i].corrections
+  }
+}
+
+pub fn Log.new() -> Log { Log {} }
+
+pub fn Log.add(edit self, take wording: Wording) {
+  claim @entries == old @entries + [Entry { original: wording }]
+
+  @entries.push(Entry { original: wording })
+}
+
+pub fn Log.correct(edit self, index: Size, take wording: Wording) {
+  require index < @entries.size
+
+  claim @entries.size == old @entries.size
+  claim @entries[index].corrections == (old @entries)[index].corrections + [wording]
+  claim every i in 0..@entries.size { i == index or @entries[i] == (old @entries)[i] }
+
+  @entries[index].corrections.push(wording)
+}
+
+// The time for a line that's begun now. If the clock has been set back, that's the time of the
+// latest event, or else "Ames aboard" could be put before an older "Ames back" and cancelled by it.
+pub fn Log.stamp(self, now: Moment) -> Moment {
+  claim result >= now and every entry in @entries { result >= entry.current().at }
+  claim result == now or any entry in @entries { result == entry.current().at }
+
+  var latest = now
+  for entry in @entries { latest = max(latest, entry.current().at) }
+  latest
+}
+
+// Of two lines with the same time, the one that was committed first happened first.
+pub spec fn happened_before(entries: [Entry], first: Int, second: Int) -> Bool {
+  0 <= first < entries.size
+    and 0 <= second < entries.size
+    and (entries[first].current().at < entries[second].current().at
+      or entries[first].current().at == entries[second].current().at and first < second)
+}
+
+// The index of every entry, in the order that the events happened.
+pub fn Log.event_order(self) -> List<Size> {
+  claim result.size == @entries.size
+  claim every index in result { index < @entries.size }
+  claim every index in 0..@entries.size { result.has(index) }
+  claim every i in 0..result.size {
+    every j in i + 1..result.size { happened_before(@entries, result[i], result[j]) }
+  }
+
+  var order: List<Size> = List.filled_by(@entries.size, index => index)
+  order.sort_by(index => (@entries[index].current().at, index))
+  order
+}
