@@ -1,8 +1,10 @@
 // The record of one incident. It only ever grows: a line is changed by adding a correction to it.
+import ./effects { Effects }
 
 // One version of a line. `at` is when the event happened, and `written` is what the clock read when
-// this version was made. A line that was struck out has no text.
-pub data Wording { text: Text, at: Moment, written: Moment }
+// this version was made. A line that was struck out has no text. The effects are those that were
+// shown as it was typed, so a later change to the crew or the phrases doesn't rewrite the past.
+pub data Wording { text: Text, at: Moment, written: Moment, effects: Effects = Effects {} }
 
 pub data Entry { original: Wording, corrections: List<Wording> = [] }
 
@@ -69,14 +71,18 @@ pub spec fn happened_before(entries: [Entry], first: Int, second: Int) -> Bool {
       or entries[first].current().at == entries[second].current().at and first < second)
 }
 
-// The index of every entry, in the order that the events happened.
+// `order` has the index of every entry, in the order that the events happened.
+pub spec fn is_event_order(entries: [Entry], order: [Size]) -> Bool {
+  order.size == entries.size
+    and every index in order { index < entries.size }
+    and every index in 0..entries.size { order.has(index) }
+    and every i in 0..order.size {
+      every j in i + 1..order.size { happened_before(entries, order[i], order[j]) }
+    }
+}
+
 pub fn Log.event_order(self) -> List<Size> {
-  claim result.size == @entries.size
-  claim every index in result { index < @entries.size }
-  claim every index in 0..@entries.size { result.has(index) }
-  claim every i in 0..result.size {
-    every j in i + 1..result.size { happened_before(@entries, result[i], result[j]) }
-  }
+  claim is_event_order(@entries, result)
 
   var order: List<Size> = List.filled_by(@entries.size, index => index)
   order.sort_by(index => (@entries[index].current().at, index))

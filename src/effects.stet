@@ -1,0 +1,20 @@
+// What a line does: whom it sends away or brings back, and what it starts or stops.
+import unicode
+
+pub table Kind | when_open: Str | when_closed: Str {
+  person       | "away"         | "back"
+  equipment    | "running"      | "stopped"
+}
+
+// Someone or something that's tracked. The key is its name without regard to case.
+pub data Subject { kind: Kind, key: Text }
+
+// `detail` says where or how, as in "aboard barge".
+pub data Mention { subject: Subject, name: Text, detail: Text = "" }
+
+pub fn Mention.new(kind: Kind, name: Str, detail: Str = "") -> Mention {
+  Mention { subject: Subject { kind, key: unicode.name_key(name) }, name, detail }
+}
+
+// What's closed takes effect before what's opened, as in "Ames back; Ames aboard tug".
+pub data Effects { opened: List<Mention> = [], closed: List<Mention> = [] }
