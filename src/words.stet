@@ -1,0 +1,68 @@
+// Splits text into words and marks, and finds names and phrases among them.
+import unicode
+
+// The key ignores case. `start` and `end` are byte offsets in the text.
+pub data Word { key: Text, start: Size, end: Size }
+
+fn is_word_char(char: Char) -> Bool {
+  not char.is_space() and (not unicode.is_punctuation_or_symbol(char) or char is '\'' | '’' | '-')
+}
+
+// Each punctuation mark is a word of its own, except in O'Neil, Diaz-Lopez, 14:02 or 2.5. A # is
+// dropped, so that "pump #2" is "pump 2".
+pub fn split(text: Str) -> List<Word> {
+  var spans = List<(Size, Size)>(), is_in_word = false
+  for (at, char) in unicode.char_indices(text) {
+    end = at + char.utf8_size()
+    is_part = is_word_char(char) or char is '.' | ':' and is_between_digits(text, at)
+    if is_part and is_in_word {
+      spans[spans.size - 1].1 = end
+    } else if not char.is_space() and char != '#' {
+      spans.push((at, end))
+    }
+
+    is_in_word = is_part
+  }
+
+  spans.map(((start, end)) => Word { key: unicode.name_key(text[start..end]), start, end })
+}
+
+fn is_between_digits(text: Str, at: Size) -> Bool {
+  text.get(at - 1) is some('0'..='9') and text.get(at + 1) is some('0'..='9')
+}
+
+// A name or a phrase to look for.
+pub data Term { text: Text, keys: List<Text> }
+
+pub fn Term.new(text: Str) -> Term { Term { text, keys: split(text).map(word => word.key) } }
+
+// Returns the longest of the terms that the words begin with.
+pub fn longest_match(words: [Word], terms: [Term]) -> Term? {
+  terms.filter(term => begins_with(words, term)).max_by(term => term.keys.size)
+}
+
+fn begins_with(words: [Word], term: Term) -> Bool {
+  0 < term.keys.size <= words.size and every i in 0..term.keys.size { words[i].key == term.keys[i] }
+}
+
+// Replaces line breaks, and whatever else could disturb a terminal, with spaces.
+pub fn one_line(text: Str) -> Text {
+  var line = ""
+  for char in text.chars {
+    line.push_char(if char.is_unsafe_to_print() { ' ' } else { char })
+  }
+
+  line
+}
+
+expect split("O'Neil,pump #2 at 14:02.").map(word => word.key)
+  == ["o'neil", ",", "pump", "2", "at", "14:02", "."]
+
+expect longest_match(split("BACK  aboard tug"), [
+  Term("back"),
+  Term("back aboard"),
+  Term("tug"),
+])?.text == "back aboard"
+
+expect longest_match(split("backboard"), [Term("back"), Term("")]) is none
+expect one_line("a\nb\x1b[2J") == "a b [2J"
