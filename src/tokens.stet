@@ -1,0 +1,127 @@
+// Marks the names and phrases in a line.
+import unicode
+import ./boat { Boat }
+import ./effects { Kind, Mention }
+import ./words { Term, Word, longest_match }
+
+pub table Meaning | kind: Kind {
+  away            | :person
+  back            | :person
+  start           | :equipment
+  stop            | :equipment
+}
+
+pub type Vocabulary {
+  people: List<Term>,
+  equipment: List<Term>,
+  phrases: List<(Meaning, List<Term>)>,
+}
+
+// `visitors` are people who aren't on the crew list, but whom the log already knows.
+pub fn Vocabulary.new(boat: Boat, visitors: [Text] = []) -> Vocabulary {
+  Vocabulary {
+    people: terms(boat.crew) + terms(visitors),
+    equipment: terms(boat.equipment)
+      + boat.equipment.map(name => Term { ..Term("{name}s"), text: name }),
+    phrases: [
+      (:away, terms(boat.away_phrases)),
+      (:back, terms(boat.back_phrases)),
+      (:start, terms(boat.start_phrases)),
+      (:stop, terms(boat.stop_phrases)),
+    ],
+  }
+}
+
+fn terms(texts: [Text]) -> List<Term> { texts.map(text => Term(text)) }
+
+// One word, or all the words of a known name.
+pub data Token {
+  word: Word,
+  name: Mention? = none,
+  is_capitalized: Bool = false,
+  // The phrases that begin here, with the offset at which each ends.
+  phrases: List<(Meaning, Size)> = [],
+}
+
+pub fn Token.is_named(self, kind: Kind) -> Bool { @name?.subject.kind == some(kind) }
+
+pub fn Token.is_joiner(self) -> Bool { @word.key is "and" | "," | "&" | "+" | "/" }
+
+pub fn Token.begins(self, meaning: Meaning) -> Bool { @phrases.any(phrase => phrase.0 == meaning) }
+
+pub fn Vocabulary.tokenize(self, text: Str) -> List<Token> {
+  all = words.split(text)
+  var tokens = List<Token>(), at = 0
+  while at < all.size {
+    rest = all[at..]
+    if @name_at(rest) is some((name, size)) {
+      tokens.push(Token { word: Word { ..rest[0], end: rest[size - 1].end }, name })
+      at += size
+    } else {
+      tokens.push(Token {
+        word: rest[0],
+        name: next_in_series(tokens, rest[0]),
+        is_capitalized: is_capitalized(text[rest[0].start..rest[0].end]),
+        phrases: @phrases_at(rest),
+      })
+
+      at += 1
+    }
+  }
+
+  tokens
+}
+
+// Returns the name that the words begin with, and how many of them it takes.
+fn Vocabulary.name_at(self, rest: [Word]) -> (Mention, Size)? {
+  if longest_match(rest, @people) is some(person) {
+    return (Mention(:person, person.text), person.keys.size)
+  }
+
+  item = try longest_match(rest, @equipment)
+  size = item.keys.size
+  if rest.get(size) is some(next) and is_number(next.key) {
+    return (Mention(:equipment, "{item.text} {next.key}"), size + 1)
+  }
+
+  (Mention(:equipment, item.text), size)
+}
+
+// Reads the 2 in "pump 1 and 2" as "pump 2".
+fn next_in_series(before: [Token], word: Word) -> Mention? {
+  if not is_number(word.key) or not (try before.last()).is_joiner() { return none }
+
+  previous = try (try before.last_where(token => not token.is_joiner())).name
+  (base, some(number)) = previous.name.cut_last(' ') else return none
+  if previous.subject.kind is :person or not is_number(number) { return none }
+
+  Mention(:equipment, "{base} {word.key}")
+}
+
+fn Vocabulary.phrases_at(self, rest: [Word]) -> List<(Meaning, Size)> {
+  @phrases.filter_map(((meaning, phrases)) => {
+    phrase = try longest_match(rest, phrases)
+    some((meaning, rest[phrase.keys.size - 1].end))
+  })
+}
+
+fn is_number(word: Str) -> Bool { word.get(0) is some('0'..='9') }
+
+// A word that's all in capitals doesn't count, since Caps Lock would make every word a name.
+fn is_capitalized(word: Str) -> Bool {
+  chars = word.char_list()
+  chars.first() is some(first)
+    and unicode.is_upper(first)
+    and chars.any(char => unicode.is_lower(char))
+}
+
+fn names_in(text: Str) -> List<Text> {
+  Vocabulary(Boat { crew: ["Ames", "De La Cruz"] })
+    .tokenize(text)
+    .filter_map(token => token.name?.name)
+}
+
+expect names_in("ames tells DE LA CRUZ about Amesbury") == ["Ames", "De La Cruz"]
+expect names_in("Bow Monitor, pump #2 and foam") == ["bow monitor", "pump 2", "foam"]
+expect names_in("pumps 1, 2, and 3") == ["pump 1", "pump 2", "pump 3"]
+expect names_in("foam and 2 lines, Ames and 2 medics") == ["foam", "Ames"]
