@@ -17,4 +17,20 @@ pub fn Mention.new(kind: Kind, name: Str, detail: Str = "") -> Mention {
 }
 
 // What's closed takes effect before what's opened, as in "Ames back; Ames aboard tug".
-pub data Effects { opened: List<Mention> = [], closed: List<Mention> = [] }
+// `unclear` has the clauses that look as if they should have changed something, and didn't.
+pub data Effects {
+  opened: List<Mention> = [],
+  closed: List<Mention> = [],
+  unclear: List<Text> = [],
+}
+
+// Keeps the later mention of anyone who is named twice.
+pub fn Effects.merge(edit self, other: Effects) {
+  for mention in other.opened { add_once(edit @opened, mention) }
+  for mention in other.closed { add_once(edit @closed, mention) }
+}
+
+fn add_once(edit mentions: List<Mention>, take mention: Mention) {
+  mentions.retain(earlier => earlier.subject != mention.subject)
+  mentions.push(mention)
+}

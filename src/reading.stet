@@ -1,0 +1,151 @@
+// Works out what a line means, a clause at a time.
+//
+// A false "away" is a nuisance, but a false "back" leaves someone behind. So an away phrase takes
+// everyone who is named near it, while a closing phrase counts only in a clause that says nothing
+// else.
+import ./effects { Effects, Kind, Mention }
+import ./tokens { Meaning, Token, Vocabulary }
+
+pub fn effects_of(text: Str, vocabulary: Vocabulary) -> Effects {
+  if text.starts_with("#") { return Effects {} }
+
+  tokens = vocabulary.tokenize(text)
+  var effects = Effects {}, idle_clauses = List<(Size, Size)>()
+  for (start, end) in clause_bounds(text, tokens) {
+    if read_clause(text, tokens[start..end]) is some(found) {
+      effects.merge(found)
+    } else {
+      idle_clauses.push((start, end))
+    }
+  }
+
+  has_departure = effects.opened.any(mention => mention.subject.kind is :person)
+  for (start, end) in idle_clauses {
+    clause = tokens[start..end]
+    if looks_tracked(clause, has_departure) { effects.unclear.push(wording_of(text, clause)) }
+  }
+
+  effects
+}
+
+fn clause_bounds(text: Str, tokens: [Token]) -> List<(Size, Size)> {
+  var bounds = List<(Size, Size)>(), start: Size = 0
+  for at, token in tokens {
+    if ends_clause(text, tokens[start..at], token, tokens.get(at + 1)) {
+      bounds.push((start, at))
+      start = at + 1
+    }
+  }
+
+  bounds.push((start, tokens.size))
+  bounds.filter(((first, end)) => first < end)
+}
+
+// A comma within a list of names doesn't end the clause, or else "need Ames, Ruiz and Cho back"
+// would bring two of them back.
+fn ends_clause(text: Str, clause: [Token], token: Token, next: Token?) -> Bool {
+  if token.word.key is ";" | "." | "!" | "-" { return true }
+  if not token.is_joiner() { return false }
+
+  last = clause.last() else return true
+  following = next else return true
+  if token.word.key != "," {
+    return last.name is none
+      and following.name is not none
+      and read_clause(text, clause) is not none
+  }
+
+  continues_list = may_be_name(last)
+    and (may_be_name(following) or following.is_joiner() or listed(clause, :person) is not none)
+  not continues_list or read_clause(text, clause) is not none
+}
+
+fn may_be_name(token: Token) -> Bool { token.name is not none or token.is_capitalized }
+
+fn read_clause(text: Str, clause: [Token]) -> Effects? {
+  if (closed_by(text, clause, :back) else closed_by(text, clause, :stop)) is some(closed) {
+    return Effects { closed }
+  }
+
+  opened = sent_away(text, clause) + started(text, clause)
+  if opened.is_empty() { none } else { Effects { opened } }
+}
+
+// The clause has to be just a list of names and the phrase.
+fn closed_by(text: Str, clause: [Token], meaning: Meaning) -> List<Mention>? {
+  at = try clause.find_where(
+    token => token.phrases.has((meaning, clause[clause.size - 1].word.end))
+  )
+
+  // A visitor's return may be typed before their backdated departure has made them known.
+  if meaning is :back and at == 1 and clause[0].is_capitalized and clause[0].name is none {
+    return [Mention(:person, wording_of(text, clause[..1]))]
+  }
+
+  listed(clause[..at], meaning.kind)
+}
+
+// Returns the names, if the tokens are a list of known names of that kind and nothing else.
+fn listed(tokens: [Token], kind: Kind) -> List<Mention>? {
+  is_list = tokens.last() is some(last)
+    and last.is_named(kind)
+    and tokens.all(token => token.is_named(kind) or token.is_joiner())
+  if is_list { tokens.filter_map(token => token.name) } else { none }
+}
+
+fn started(text: Str, clause: [Token]) -> List<Mention> {
+  at = clause.find_where(token => token.begins(:start)) else return []
+  items = listed(clause[..at], :equipment) else return []
+  items.map(item => Mention { ..item, detail: wording_of(text, clause[at..]) })
+}
+
+fn sent_away(text: Str, clause: [Token]) -> List<Mention> {
+  phrase_at = clause.find_where(token => token.begins(:away)) else return []
+  has_name = clause.any(token => token.is_named(:person) or token.is_capitalized)
+  detail = wording_of(text, clause[phrase_at..])
+  var people = List<Mention>()
+  for at, token in clause {
+    if token.name is some(name) and token.is_named(:person) {
+      people.push(Mention { ..name, detail })
+    } else if has_name and is_visitor(clause, at, phrase_at) {
+      people.push(Mention(:person, wording_of(text, clause[at..at + 1]), detail))
+    }
+  }
+
+  people
+}
+
+// Whether an unknown word stands where a person's name would, as Diaz does in "Lt Diaz aboard
+// barge", "Ames aboard barge with Diaz" and "Ames and diaz aboard barge".
+fn is_visitor(clause: [Token], at: Size, phrase_at: Size) -> Bool {
+  token = clause[at]
+  if token.name is not none or token.is_joiner() or not token.phrases.is_empty() { return false }
+
+  follows_joiner = clause[..at].last_where(before => not before.is_capitalized) is some(previous)
+    and (previous.is_joiner() or previous.word.key == "with")
+  precedes_joiner = clause.get(at + 1) is some(next) and next.is_joiner()
+  ends_item = at < phrase_at and (precedes_joiner or at + 1 == phrase_at)
+  if token.is_capitalized {
+    is_title = clause.get(at + 1) is some(next) and may_be_name(next) and next.phrases.is_empty()
+    return ends_item or follows_joiner and not is_title
+  }
+
+  ends_item and if at == 0 { precedes_joiner } else { clause[at - 1].is_joiner() }
+}
+
+// Whether a clause that changes nothing was probably meant to, as "Ames back soon" or the end of
+// "Ames aboard barge, Ruiz too" may have been.
+fn looks_tracked(clause: [Token], has_departure: Bool) -> Bool {
+  has_departure and clause.any(token => token.is_named(:person))
+    or clause.any(token => token.phrases.any(((meaning, end)) => {
+      meaning is :away
+        or end == clause[clause.size - 1].word.end
+        or clause.any(other => other.is_named(meaning.kind))
+    }))
+}
+
+fn wording_of(text: Str, tokens: [Token]) -> Text {
+  require not tokens.is_empty()
+
+  text[tokens[0].word.start..tokens[tokens.size - 1].word.end]
+}

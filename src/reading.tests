@@ -1,0 +1,117 @@
+import ./boat { Boat }
+
+const crew = Boat { crew: ["Ames", "Ruiz", "Cho", "De La Cruz"] }
+
+// Writes the effects as "-closed +opened ?unclear".
+fn outcome(text: Str, boat: Boat = crew) -> Text {
+  effects = effects_of(text, Vocabulary(boat))
+  closed = effects.closed.map(mention => "-{mention.name}")
+  opened = effects.opened.map(mention => "+{mention.name}")
+  (closed + opened + effects.unclear.map(clause => "?{clause}")).join(" ")
+}
+
+test "the brief's lines" {
+  expect effects_of("Ames and Ruiz aboard barge", Vocabulary(crew)).opened
+    == [Mention(:person, "Ames", "aboard barge"), Mention(:person, "Ruiz", "aboard barge")]
+  expect effects_of("pump 2 on", Vocabulary(crew)).opened == [Mention(:equipment, "pump 2", "on")]
+}
+
+test "an away phrase takes everyone in its clause" {
+  expect outcome("ames, RUIZ, and de la cruz ashore") == "+Ames +Ruiz +De La Cruz"
+  expect outcome("Capt Ames now boarding tug with Cho") == "+Ames +Cho"
+  expect outcome("Ames back aboard barge") == "+Ames"
+  expect outcome("Ames aboard Mary Kay") == "+Ames"
+}
+
+test "someone who isn't on the crew list is tracked too" {
+  expect outcome("Ames and Ruiz aboard barge", Boat {}) == "+Ames +Ruiz"
+  expect outcome("Lt Diaz aboard barge") == "+Diaz"
+  expect outcome("Ames aboard barge with Lt Diaz") == "+Ames +Diaz"
+  expect outcome("ames, diaz and ruiz aboard barge") == "+Ames +diaz +Ruiz"
+  expect outcome("Diaz back") == "-Diaz"
+}
+
+test "a plain list and a closing phrase close" {
+  expect outcome("Ames, Ruiz & Cho back aboard.") == "-Ames -Ruiz -Cho"
+  expect outcome("fire out, ames ruiz back, no injuries") == "-Ames -Ruiz"
+  expect outcome("pumps 1 and 2 shut down") == "-pump 1 -pump 2"
+  expect outcome("Ames back; Ames back") == "-Ames"
+}
+
+test "a line that only talks about coming back brings nobody back, and is flagged" {
+  text = each(
+    "Ames not back",
+    "Ames back?",
+    "Ames back in 5",
+    "Ames heading back",
+    "need Ames, Ruiz and Cho back",
+    "Ames and Diaz not back",
+    "AMES, NOT BACK",
+    "Ames, Not back",
+    "Ames or Ruiz back",
+    "all back",
+    "pump 2 not off",
+  )
+  expect outcome(text) == "?{text}"
+}
+
+test "each clause is read by itself" {
+  expect outcome("Ames back, Ruiz aboard tug") == "-Ames +Ruiz"
+  expect outcome("Ames aboard Mary Kay, Ruiz back") == "-Ruiz +Ames"
+  expect outcome("pump 1 off and pump 2 on at 150 psi") == "-pump 1 +pump 2"
+  expect outcome("Ames aboard barge and foam on") == "+Ames +foam"
+  expect outcome("Ames back aboard, Ruiz at helm") == "-Ames"
+}
+
+test "what might have been meant to count is flagged" {
+  expect outcome("Ames aboard barge, Ruiz too") == "+Ames ?Ruiz too"
+  expect outcome("Heavy smoke aboard barge") == "?Heavy smoke aboard barge"
+  expect outcome("searchlight on") == "?searchlight on"
+}
+
+test "other lines are plain notes" {
+  expect outcome(each("fire on deck", "Ames at helm", "", "...", "# Ames says fire aboard barge"))
+    == ""
+}
+
+test "the phrases are the boat's own" {
+  boat = Boat { ..crew, away_phrases: ["over the side"], back_phrases: ["home"] }
+  expect outcome("Ames over the side; Ruiz home; Cho back", boat) == "-Ruiz +Ames ?Cho back"
+}
+
+table Part | text: Str {
+  ames     | "Ames"
+  ruiz     | "ruiz"
+  visitor  | "Diaz"
+  pump     | "pump 2"
+  number   | "3"
+  joiner   | "and"
+  comma    | ","
+  stop     | ";"
+  away     | "aboard"
+  back     | "back"
+  on       | "on"
+  off      | "off"
+  other    | "not"
+}
+
+test "whatever surrounds it, a name and an away phrase send that person away" (
+  before: List<Part>,
+  after: List<Part>,
+) {
+  parts = before.map(part => part.text) + ["Cho aboard barge"] + after.map(part => part.text)
+  effects = effects_of(parts.join(" "), Vocabulary(crew))
+  expect effects.opened.any(mention => mention.name == "Cho")
+  expect not effects.closed.any(mention => mention.name == "Cho")
+}
+
+test "whatever surrounds it, someone who is not back isn't brought back" (
+  before: List<Part>,
+  after: List<Part>,
+) {
+  parts = before.map(part => part.text) + ["Cho not back"] + after.map(part => part.text)
+  expect not effects_of(parts.join(" "), Vocabulary(crew)).closed
+    .any(mention => mention.name == "Cho")
+}
+
+test "any text can be read" (text: Text) { _ = effects_of(text, Vocabulary(crew)) }
