@@ -1,0 +1,87 @@
+// Reads the time that may begin a line, as in "@14:02 Ames aboard barge".
+import time
+import unicode
+import zone { LocalTime, Zone }
+
+// A time with no date that's further back than this is likelier to be a slip for one that hasn't
+// come yet, and taking it as yesterday's would put it before everything else in the log.
+const max_age_without_date = 12h
+
+pub table BadTime | message: Str {
+  malformed       | "Write the time as @14:02, @1402, @14:02:30, @-5 or @2027-01-07 14:02."
+  future          | "That's after you began typing. For over 12 hours ago, write @2027-01-07 14:02."
+  no_such         | "There was no such time."
+}
+
+// Returns the time that the line states, if any, and the rest of the line.
+pub fn split_time(line: Str, now: Moment, local: Zone) -> (Moment?, Text) {
+  claim if succeeds and result.0 is some(stated) { stated <= now }
+
+  marked = unicode.trim(line).strip_prefix("@") else return (none, unicode.trim(line))
+  (first, rest) = first_word(marked)
+  if time.Date.parse(first) is some(date) {
+    (second, text) = first_word(rest)
+    moments = moments_at(LocalTime { date, time: time_of_day(second) }, local)
+    if moments.is_empty() { fail BadTime.no_such }
+    return (latest_up_to(moments, now), text)
+  }
+
+  if first.strip_prefix("-") is some(minutes) { return (minutes_before(minutes, now), rest) }
+  (most_recent(time_of_day(first), now, local), rest)
+}
+
+fn first_word(text: Str) -> (Text, Text) {
+  (word, rest) = unicode.trim(text).cut(' ')
+  (word, unicode.trim(rest else ""))
+}
+
+fn time_of_day(word: Str) -> time.TimeOfDay {
+  fields: List<Str> = if word.size == 4 and word.is_ascii() and not word.has(':') {
+    [word[..2], word[2..]]
+  } else {
+    word.split(':').list()
+  }
+
+  if fields.size is not 2..=3 or fields[1..].any(field => field.size != 2) {
+    fail BadTime.malformed
+  }
+
+  second = if fields.size == 3 { number(fields[2]) } else { 0 }
+  time.TimeOfDay.of(number(fields[0]), number(fields[1]), second) else fail BadTime.no_such
+}
+
+fn number(digits: Str) -> Int {
+  Int.of(digits.parse_digits(10) else fail BadTime.malformed) else fail BadTime.no_such
+}
+
+fn minutes_before(digits: Str, now: Moment) -> Moment {
+  minutes = number(digits)
+  if minutes > (now.ms() - time.min_millis) / 60_000 { fail BadTime.no_such }
+  now - 1m * minutes
+}
+
+fn most_recent(clock: time.TimeOfDay, now: Moment, local: Zone) -> Moment {
+  today = local.to_local(now).date
+  var moments = moments_at(LocalTime { date: today, time: clock }, local)
+  if moments.is_empty() { fail BadTime.no_such }
+  if today.plus_days(-1) is some(date) {
+    moments += moments_at(LocalTime { date, time: clock }, local)
+  }
+
+  stated = latest_up_to(moments, now)
+  if now - stated > max_age_without_date { fail BadTime.future }
+  stated
+}
+
+// When the clocks change, a time of day may come twice or not at all.
+fn moments_at(wall: LocalTime, local: Zone) -> List<Moment> {
+  match local.to_moment(wall) {
+    :unique(moment) => [moment]
+    :ambiguous(first, second) => [first, second]
+    :skipped(_, _) => []
+  }
+}
+
+fn latest_up_to(moments: [Moment], now: Moment) -> Moment {
+  moments.filter(moment => moment <= now).max() else fail BadTime.future
+}
