@@ -1,0 +1,50 @@
+// The line that's being typed, and the time at which it was begun.
+import zone { Zone }
+import extra/tui { Editor }
+import ./backdating
+import ./incident { Incident }
+import ./log { Log, Wording }
+import ./reading
+import ./words
+
+// The two differ only if the clock has been set back.
+pub data Start { clock: Moment, stamp: Moment }
+
+pub fn Start.new(log: Log, now: Moment) -> Start { Start { clock: now, stamp: log.stamp(now) } }
+
+pub type Draft { pub readonly editor: Editor, pub readonly start: Start? = none }
+
+pub fn Draft.new() -> Draft { Draft { editor: Editor([]) } }
+
+// Takes the editor as a key has left it. The first key that isn't blank starts the line.
+pub fn Draft.update(edit self, take editor: Editor, log: Log, now: Moment) {
+  claim (@start is none) == is_blank(@editor)
+  claim if @start is some(start) {
+    if old @start is some(earlier) {
+      start == earlier
+    } else {
+      start.clock == now and start.stamp == log.stamp(now)
+    }
+  }
+
+  @editor = editor
+  @start = if is_blank(@editor) { none } else { @start else Start(log, now) }
+}
+
+fn is_blank(editor: Editor) -> Bool {
+  editor.before_cursor.is_blank() and editor.after_cursor.is_blank()
+}
+
+// What Enter would commit. It's none until something has been typed besides a time.
+pub fn Draft.wording(self, incident: Incident, local: Zone) -> Wording? {
+  claim if succeeds and result is some(wording) {
+    @start is some(start) and wording.written == start.clock and wording.at <= start.stamp
+  }
+
+  start = try @start
+  (stated, text) = backdating.split_time(words.one_line(@editor.text()), start.stamp, local)
+  if text.is_empty() { return none }
+
+  effects = reading.effects_of(text, incident.vocabulary)
+  Wording { text, at: stated else start.stamp, written: start.clock, effects }
+}

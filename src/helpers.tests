@@ -1,0 +1,37 @@
+// A desk at which tests type, with a clock that they move. It starts at 14:00:00 UTC.
+import time
+import zone { Zone }
+import extra/tui { InputParser }
+import ./app { App }
+import ./boat { Boat }
+import ./incident { Incident }
+import ./log { Log }
+
+pub data Desk { app: App, now: Moment }
+
+pub fn at(clock: Str) -> Moment { time.parse("2027-01-07T{clock}Z") else panic("not a time") }
+
+pub fn Desk.new() -> Desk {
+  boat = Boat { crew: ["Ames", "Amato", "Ruiz", "Cho", "De La Cruz"] }
+  Desk { app: App(Incident(boat, Log()), Zone.new_utc()), now: at("14:00:00") }
+}
+
+// Escape has to come last, as on a terminal it would be read as Alt.
+pub fn Desk.press(edit self, keys: Str) {
+  var parser = InputParser(1 << 20)
+  parser.push(keys)
+  parser.flush()
+  while parser.next() is some(event) { @app.handle(event, @now) }
+}
+
+// Enters each line, a minute after the one before.
+pub fn Desk.enter(edit self, lines: [Str]) {
+  for line in lines {
+    @press("{line}\r")
+    @now += 1m
+  }
+}
+
+pub fn Desk.away(self) -> List<Text> {
+  @app.incident.status.open_spells(:person).map(spell => spell.mention.name)
+}

@@ -1,0 +1,52 @@
+// A log, together with all that's worked out from it, so that drawing the screen doesn't replay it.
+import ./boat { Boat }
+import ./effects { Subject }
+import ./log { Log, Wording, is_event_order }
+import ./status { Status, is_open }
+import ./tokens { Vocabulary }
+
+pub type Incident {
+  pub readonly boat: Boat,
+  pub readonly log: Log,
+  pub readonly order: List<Size>,
+  pub readonly status: Status,
+  // People who aren't on the crew list, but whom a line has sent away.
+  pub readonly visitors: List<Text>,
+  pub readonly vocabulary: Vocabulary,
+}
+  claim is_event_order(@log.entries, @order)
+  claim every subject: Subject { @status.open.has(subject) == is_open(@log.entries, subject) }
+
+pub fn Incident.new(take boat: Boat, take log: Log) -> Incident {
+  claim identical(result.log, log)
+
+  visitors = visitors_in(log, boat)
+  Incident {
+    order: log.event_order(),
+    status: Status.of(log),
+    vocabulary: Vocabulary(boat, visitors),
+    visitors,
+    boat,
+    log,
+  }
+}
+
+fn visitors_in(log: Log, boat: Boat) -> List<Text> {
+  var known = Set.of(boat.crew.map(name => effects.Mention(:person, name).subject))
+  var visitors = List<Text>()
+  for entry in log.entries {
+    for mention in entry.current().effects.opened {
+      if mention.subject.kind is :person and known.add(mention.subject) {
+        visitors.push(mention.name)
+      }
+    }
+  }
+
+  visitors
+}
+
+pub fn Incident.add(edit self, take wording: Wording) {
+  var log = copy @log
+  log.add(wording)
+  self = Incident(copy @boat, log)
+}
