@@ -1,13 +1,177 @@
-// What the screen shows.
+// What the screen shows: the log, who is away and what is running beside it, and the editor below.
+import zone { Zone }
 import extra/term_ui as ui
+import extra/tui { Editor, Run, Style }
 import ./app { App }
+import ./captions
+import ./effects { Kind }
+import ./log { Wording }
+import ./status { Spell }
+
+const side_width = 32
+const max_editor_rows = 3
+
+const muted = Style { dim: true }
+const caution = Style { color: :yellow }
+const alarm = Style { color: :red, bold: true }
 
 pub fn show(edit app: App, now: Moment) {
   ui.intercept_keys(event => {
+    // The library redraws the screen at Ctrl-L.
     if event is :key(:char('c' | 'l'), :ctrl) { return false }
     app.handle(event, now)
     true
   })
 
-  ui.label(app.draft.editor.text())
+  // The timer's only job is to make the view run again.
+  _ = ui.every("clock", 250ms)
+  header(app, now)
+  ui.row(height: :fill, () => {
+    ui.panel("Log", width: :fill, () => log_lines(app))
+    side_panels(app, now)
+  })
+
+  entry_box(app)
+}
+
+fn header(app: App, now: Moment) {
+  ui.row(gap: 2, padding: (1, 0), () => {
+    ui.label("FIREBOAT LOG", style: Style { bold: true })
+    ui.spacer()
+    ui.label(app.local.format("%a %d %b  %H:%M:%S", now), style: Style { bold: true })
+  })
+}
+
+fn log_lines(app: App) {
+  order = app.incident.order
+  if order.is_empty() {
+    ui.text("Type a line such as \"Ames and Ruiz aboard barge\" or \"pump 2 on\".", style: muted)
+    return ui.text("Begin it with @14:02 or @-5 if it happened earlier.", style: muted)
+  }
+
+  ui.scroll_list("log", order.size, follows_end: true, takes_focus: false, row => {
+    log_line(app, order[row])
+  })
+}
+
+fn log_line(app: App, index: Size) {
+  wording = app.incident.log.entries[index].current()
+  ui.row(gap: 1, () => {
+    ui.label(
+      captions.clock(wording.at, app.local.value),
+      style: Style { color: :cyan },
+      width: :fixed(8),
+    )
+    ui.column(width: :fill, () => {
+      ui.text(wording.text)
+      for note in captions.notes(app.incident.value, index, app.local.value) {
+        match note {
+          :history(text) => ui.text(text, style: Style { color: :magenta })
+          :warning(text) => ui.text(text, style: caution)
+        }
+      }
+    })
+  })
+}
+
+// If there isn't a row for each, they're run together without their details.
+fn side_panels(app: App, now: Moment) {
+  away = app.incident.status.open_spells(:person)
+  running = app.incident.status.open_spells(:equipment)
+  ui.with_size(width: :fixed(side_width), (_, rows) => {
+    border_rows = 4
+    is_crowded = max(away.size, 1) + max(running.size, 1) + border_rows > rows
+    border = if away.is_empty() { Style {} } else { alarm }
+    ui.panel("Away: {away.size}", height: :fit, border_style: border, () => {
+      spell_list(away, :person, is_crowded, now)
+    })
+
+    ui.panel("Running: {running.size}", height: :fill, () => {
+      spell_list(running, :equipment, is_crowded, now)
+    })
+  })
+}
+
+fn spell_list(spells: [Spell], kind: Kind, is_crowded: Bool, now: Moment) {
+  if spells.is_empty() {
+    return ui.label(if kind is :person { "Nobody" } else { "Nothing" }, style: muted)
+  }
+
+  if is_crowded {
+    return ui.text(
+      spells.map(spell => "{spell.mention.name} {captions.minutes(now - spell.since)}").join(", ")
+    )
+  }
+
+  for spell in spells {
+    ui.row(gap: 1, () => {
+      ui.styled_text(
+        [
+          Run { text: spell.mention.name, style: Style { bold: true } },
+          Run { text: " {spell.mention.detail}", style: muted },
+        ],
+        wraps: false,
+        width: :fill,
+      )
+      ui.label(captions.minutes(now - spell.since), style: Style { bold: true })
+    })
+  }
+}
+
+fn entry_box(app: App) {
+  title = if app.draft.start is some(start) {
+    "New line, begun {captions.clock(start.stamp, app.local.value)}"
+  } else {
+    "New line"
+  }
+
+  ui.panel(title, border_style: Style { color: :cyan }, () => editor_rows(app.draft.editor))
+  ui.column(padding: (1, 0), () => {
+    ui.styled_text(preview(app))
+    ui.label("Enter commit  Esc clear", style: muted)
+  })
+}
+
+fn editor_rows(editor: Editor) {
+  ui.with_size(height: :fit, (columns, _) => {
+    (rows, cursor) = editor.visible_rows(columns, max_editor_rows)
+    ui.canvas(height: :fixed(max(rows.size, 1)), (edit frame) => {
+      for row, runs in rows { frame.put_row(0, row, runs) }
+      frame.cursor = cursor
+    })
+  })
+}
+
+// Says what Enter would do.
+fn preview(app: App) -> List<Run> {
+  if not app.refusal.is_empty() { return [Run { text: app.refusal, style: alarm }] }
+
+  wording = app.draft.wording(app.incident.value, app.local.value) catch problem {
+    return [Run { text: problem.message, style: muted }]
+  }
+
+  if wording is some(typed) { describe(typed, app.local.value) } else { [Run { text: " " }] }
+}
+
+fn describe(wording: Wording, local: Zone) -> List<Run> {
+  var runs = List<Run>()
+  if wording.at < wording.written {
+    time = captions.clock_near(wording.at, wording.written, local)
+    runs.push(Run { text: "At {time}: ", style: Style { color: :magenta } })
+  }
+
+  changes = captions.changes(wording.effects)
+  runs.push(
+    if changes.is_empty() {
+      Run { text: "no change", style: muted }
+    } else {
+      Run { text: changes.join("; "), style: Style { color: :green, bold: true } }
+    }
+  )
+
+  for clause in wording.effects.unclear {
+    runs.push(Run { text: "; {captions.unclear_clause(clause)}", style: caution })
+  }
+
+  runs
 }

@@ -1,0 +1,65 @@
+// The words that the screen and the report put around a line.
+import zone { Zone }
+import ./effects { Effects, Kind, Mention }
+import ./incident { Incident }
+
+pub fn clock(moment: Moment, local: Zone) -> Text { local.format("%H:%M:%S", moment) }
+
+// Gives the date too, if it isn't that of `nearby`.
+pub fn clock_near(moment: Moment, nearby: Moment, local: Zone) -> Text {
+  is_same_day = local.to_local(moment).date == local.to_local(nearby).date
+  local.format(if is_same_day { "%H:%M:%S" } else { "%Y-%m-%d %H:%M:%S" }, moment)
+}
+
+// Counts whole minutes. The time is negative only if the clock has been set back.
+pub fn minutes(elapsed: Duration) -> Text {
+  if elapsed < 0s { "? min" } else { "{elapsed.seconds() / 60} min" }
+}
+
+// Describes what a line changes, as in "Ames, Ruiz away" and "pump 2 running".
+pub fn changes(effects: Effects) -> List<Text> {
+  var parts = List<Text>()
+  for kind in Kind.all {
+    for (mentions, state) in [
+      (effects.closed[..], kind.when_closed),
+      (effects.opened[..], kind.when_open),
+    ] {
+      names = mentions.filter(mention => mention.subject.kind == kind).map(mention => mention.name)
+      if not names.is_empty() { parts.push("{names.join(", ")} {state}") }
+    }
+  }
+
+  parts
+}
+
+pub fn unclear_clause(clause: Str) -> Text { "not tracked: \"{clause}\"" }
+
+// A warning says that a line may not have done what was meant.
+pub type Note = history(Text) | warning(Text)
+
+pub fn notes(incident: Incident, index: Size, local: Zone) -> List<Note> {
+  entry = incident.log.entries[index]
+  at = entry.current().at
+  written = clock_near(entry.original.written, at, local)
+  var notes = List<Note>()
+  if entry.is_backdated() { notes.push(:history("BACKDATED, written {written}")) }
+  if entry.original.at > entry.original.written {
+    notes.push(:warning("the clock had been set back, and read {written}"))
+  }
+
+  for clause in entry.current().effects.unclear { notes.push(:warning(unclear_clause(clause))) }
+  if incident.status.unmatched.get(index) is some(mentions) {
+    for mention in mentions { notes.push(:warning(unmatched(mention))) }
+  }
+
+  notes
+}
+
+fn unmatched(mention: Mention) -> Text {
+  "{mention.name} wasn't recorded as {mention.subject.kind.when_open}"
+}
+
+expect [minutes(59s), minutes(60s), minutes(3h), minutes(0s - 1s)]
+  == ["0 min", "1 min", "180 min", "? min"]
+
+expect clock_near(Moment.epoch(), Moment.epoch() + 24h, Zone.new_utc()) == "1970-01-01 00:00:00"

@@ -1,0 +1,75 @@
+import ./helpers { Desk, at }
+
+fn frame(desk: Desk, size: (Int, Int) = (80, 24)) -> tui.Frame {
+  var app = copy desk.app, session = ui.Session.new(size)
+  session.render((edit provider) => with ui.View = edit provider { show(edit app, desk.now) })
+}
+
+// The screen's text, with each run of spaces as one.
+fn screen(desk: Desk) -> Text {
+  frame(desk).text().lines().map(line => line.words().list().join(" ")).join("\n")
+}
+
+test "the panels show who is away and what is running, with the minutes" {
+  var desk = Desk()
+  desk.enter(["Ames and Ruiz aboard barge", "pump 2 on", "Ruiz back"])
+  desk.now = at("14:12:30")
+  expect screen(desk).contains(
+    each(
+      "14:00:00 Ames and Ruiz aboard barge",
+      "Away: 1",
+      "│Ames aboard barge 12 min│",
+      "Running: 1",
+      "│pump 2 on 11 min│",
+    )
+  )
+}
+
+test "a crowd that doesn't fit a row each is still all shown" {
+  var desk = Desk()
+  names = List.filled_by(20, number => "Guest{number}")
+  desk.enter(["{names.join(" and ")} ashore", "pump 1 on"])
+  side = frame(desk)
+    .text()
+    .lines()
+    .map(line => line.char_list().last_items(side_width).map(char => "{char}").join(""))
+    .join("")
+  for name in names + ["pump 1"] { expect side.contains("{name} ") }
+}
+
+test "the editor shows a line's time, and what it will do" {
+  var desk = Desk()
+  desk.press("@-5 Ames ashore, pump 1 off, Ruiz too")
+  desk.now += 2m
+  expect screen(desk).contains("New line, begun 14:00:00")
+  expect screen(desk).contains(`At 13:55:00: Ames away; pump 1 stopped; not tracked: "Ruiz too"`)
+}
+
+test "a backdated line is marked, and is shown in its place" {
+  var desk = Desk()
+  desk.enter(["alongside", "@13:50 under way"])
+  rows = screen(desk)
+    .lines()
+    .map(line => line.split_text("│").list().get(1) else "")
+    .map(row => "{row.trim()}")
+  expect rows[2..5] == ["13:50:00 under way", "BACKDATED, written 14:01:00", "14:00:00 alongside"]
+}
+
+test "a return with no departure is pointed out" {
+  var desk = Desk()
+  desk.enter(["Cho back"])
+  expect screen(desk).contains("Cho wasn't recorded as away")
+}
+
+test "a long log shows its end" {
+  var desk = Desk()
+  for number in 1..=40 { desk.enter(["line {number}."]) }
+  expect screen(desk).contains("line 40.") and not screen(desk).contains("line 1.")
+}
+
+test "a screen of any size can be drawn" (columns: u8, rows: u8) {
+  var desk = Desk()
+  desk.enter(["Ames aboard barge"])
+  desk.press("pump")
+  _ = frame(desk, (Int(columns), Int(rows)))
+}
