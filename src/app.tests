@@ -1,4 +1,4 @@
-import ./helpers { Desk, at }
+import ./helpers { Desk, at, clear_line, up }
 
 fn lines(desk: Desk) -> List<(Moment, Text)> {
   desk.app.incident.log.entries.map(entry => (entry.current().at, entry.current().text))
@@ -36,7 +36,7 @@ test "a line with a bad time stays in the editor, and one with no text isn't com
   expect desk.app.draft.editor.text() == "@14:30 Ames back"
 
   desk.press("\x15@13:00\r")
-  expect lines(desk).is_empty() and desk.app.refusal.is_empty()
+  expect lines(desk).is_empty() and desk.app.refusal.contains("what happened")
 }
 
 test "setting the clock back doesn't let an old return cancel a new departure" {
@@ -58,4 +58,55 @@ test "a paste stays on one line, and Ctrl-Z brings back a cleared line" {
   desk.press("\x1b[200~one\ntwo\x1b[201~\x1b")
   desk.press("\x1a\r")
   expect lines(desk) == [(at("14:00:00"), "one two")]
+}
+
+test "a correction keeps the line's time and its first wording, and changes who is away" {
+  var desk = Desk()
+  desk.enter(["Ames aboard barge", "pump 2 on", "{up}{up}\r{clear_line}Ruiz aboard barge"])
+  expect desk.app.incident.log.entries[0].history().map(each => (each.text, each.at, each.written))
+    == [
+      ("Ames aboard barge", at("14:00:00"), at("14:00:00")),
+      ("Ruiz aboard barge", at("14:00:00"), at("14:02:00")),
+    ]
+  expect desk.away() == ["Ruiz"] and desk.app.mode is :writing
+}
+
+test "a correction can move a line, and is chosen by its place in event order" {
+  var desk = Desk()
+  desk.enter(["Ames back", "@13:50 Ames ashore", "{up}\r\x01@13:40 "])
+  expect lines(desk) == [(at("13:40:00"), "Ames back"), (at("13:50:00"), "Ames ashore")]
+  expect desk.away() == ["Ames"]
+}
+
+test "an empty correction strikes a line out" {
+  var desk = Desk()
+  desk.enter(["Ames ashore", "Ames back", "{up}\r{clear_line}"])
+  expect desk.app.incident.log.entries[1].is_struck_out() and desk.away() == ["Ames"]
+}
+
+test "a correction that's canceled, refused or changes nothing leaves no trace" {
+  var desk = Desk()
+  desk.enter(["Ames ashore"])
+  desk.press(
+    each("{up}\r\r", "{up}\r now\x1b", "{up}\r{clear_line}@13:00\r", "{up}\r\x01@15:00 \r")
+  )
+  expect desk.app.incident.log.entries[0].corrections.is_empty()
+}
+
+test "a word that was taken for a visitor can be corrected away" {
+  var desk = Desk()
+  desk.enter(["Fire aboard barge"])
+  expect desk.away() == ["Fire"]
+
+  desk.enter(["{up}\r{clear_line}Fire seen aboard barge"])
+  expect desk.away().is_empty()
+}
+
+test "a new line keeps its time while an older one is corrected" {
+  var desk = Desk()
+  desk.enter(["one"])
+  desk.press("tw")
+  desk.now += 5m
+  desk.press("{up}\r!\r{up}o\r")
+  expect lines(desk) == [(at("14:00:00"), "one!"), (at("14:01:00"), "two")]
 }

@@ -8,6 +8,7 @@ import zone { LocalTime, Zone }
 const max_age_without_date = 12h
 
 pub table BadTime | message: Str {
+  no_text         | "Now type what happened at that time."
   malformed       | "Write the time as @14:02, @1402, @14:02:30, @-5 or @2027-01-07 14:02."
   future          | "That's after you began typing. For over 12 hours ago, write @2027-01-07 14:02."
   no_such         | "There was no such time."
@@ -18,6 +19,12 @@ pub fn split_time(line: Str, now: Moment, local: Zone) -> (Moment?, Text) {
   claim if succeeds and result.0 is some(stated) { stated <= now }
 
   marked = unicode.trim(line).strip_prefix("@") else return (none, unicode.trim(line))
+  (stated, text) = read_time(marked, now, local)
+  if text.is_empty() { fail BadTime.no_text }
+  (stated, text)
+}
+
+fn read_time(marked: Str, now: Moment, local: Zone) -> (Moment, Text) {
   (first, rest) = first_word(marked)
   if time.Date.parse(first) is some(date) {
     (second, text) = first_word(rest)

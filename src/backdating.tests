@@ -44,3 +44,5 @@ test "when the clocks change, a repeated time is the latest that has passed" {
 test "any text after an @ is read or refused" (text: Text) {
   _ = stated("@{text}") catch _ { none }
 }
+
+expect stated("@14:02 ") fails :no_text

@@ -2,6 +2,8 @@
 import zone { Zone }
 import ./effects { Effects, Kind, Mention }
 import ./incident { Incident }
+import ./log { Wording }
+import ./words
 
 pub fn clock(moment: Moment, local: Zone) -> Text { local.format("%H:%M:%S", moment) }
 
@@ -34,6 +36,10 @@ pub fn changes(effects: Effects) -> List<Text> {
 
 pub fn unclear_clause(clause: Str) -> Text { "not tracked: \"{clause}\"" }
 
+pub fn text_of(wording: Wording) -> Text {
+  if wording.text.is_empty() { "(struck out)" } else { words.one_line(wording.text) }
+}
+
 // A warning says that a line may not have done what was meant.
 pub type Note = history(Text) | warning(Text)
 
@@ -45,6 +51,17 @@ pub fn notes(incident: Incident, index: Size, local: Zone) -> List<Note> {
   if entry.is_backdated() { notes.push(:history("BACKDATED, written {written}")) }
   if entry.original.at > entry.original.written {
     notes.push(:warning("the clock had been set back, and read {written}"))
+  }
+
+  history = entry.history()
+  for number, correction in entry.corrections {
+    before = history[number]
+    time = if before.at == correction.at { "" } else { "{clock_near(before.at, at, local)} " }
+    notes.push(
+      :history(
+        "CORRECTED {clock_near(correction.written, at, local)}, was: {time}{text_of(before)}"
+      )
+    )
   }
 
   for clause in entry.current().effects.unclear { notes.push(:warning(unclear_clause(clause))) }

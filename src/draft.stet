@@ -35,7 +35,7 @@ fn is_blank(editor: Editor) -> Bool {
   editor.before_cursor.is_blank() and editor.after_cursor.is_blank()
 }
 
-// What Enter would commit. It's none until something has been typed besides a time.
+// What Enter would commit. It's none until something has been typed.
 pub fn Draft.wording(self, incident: Incident, local: Zone) -> Wording? {
   claim if succeeds and result is some(wording) {
     @start is some(start) and wording.written == start.clock and wording.at <= start.stamp

@@ -7,6 +7,9 @@ import ./boat { Boat }
 import ./incident { Incident }
 import ./log { Log }
 
+pub const up = "\x1b[A"
+pub const clear_line = "\x15"
+
 pub data Desk { app: App, now: Moment }
 
 pub fn at(clock: Str) -> Moment { time.parse("2027-01-07T{clock}Z") else panic("not a time") }

@@ -20,7 +20,7 @@ pub type Incident {
 pub fn Incident.new(take boat: Boat, take log: Log) -> Incident {
   claim identical(result.log, log)
 
-  visitors = visitors_in(log, boat)
+  visitors = visitors_in(log, boat, ignored_line: none)
   Incident {
     order: log.event_order(),
     status: Status.of(log),
@@ -31,10 +31,16 @@ pub fn Incident.new(take boat: Boat, take log: Log) -> Incident {
   }
 }
 
-fn visitors_in(log: Log, boat: Boat) -> List<Text> {
+// For rewording a line. A word that only that line took for a name shouldn't have to stay one.
+pub fn Incident.vocabulary_without(self, index: Size) -> Vocabulary {
+  Vocabulary(@boat, visitors_in(@log, @boat, ignored_line: index))
+}
+
+fn visitors_in(log: Log, boat: Boat, ignored_line: Size?) -> List<Text> {
   var known = Set.of(boat.crew.map(name => effects.Mention(:person, name).subject))
   var visitors = List<Text>()
-  for entry in log.entries {
+  for index, entry in log.entries {
+    if ignored_line == some(index) { continue }
     for mention in entry.current().effects.opened {
       if mention.subject.kind is :person and known.add(mention.subject) {
         visitors.push(mention.name)
@@ -48,5 +54,11 @@ fn visitors_in(log: Log, boat: Boat) -> List<Text> {
 pub fn Incident.add(edit self, take wording: Wording) {
   var log = copy @log
   log.add(wording)
+  self = Incident(copy @boat, log)
+}
+
+pub fn Incident.correct(edit self, index: Size, take wording: Wording) {
+  var log = copy @log
+  log.correct(index, wording)
   self = Incident(copy @boat, log)
 }

@@ -2,7 +2,7 @@
 import zone { Zone }
 import extra/term_ui as ui
 import extra/tui { Editor, Run, Style }
-import ./app { App }
+import ./app { App, Mode }
 import ./captions
 import ./effects { Kind }
 import ./log { Wording }
@@ -31,7 +31,7 @@ pub fn show(edit app: App, now: Moment) {
     side_panels(app, now)
   })
 
-  entry_box(app)
+  entry_box(app, now)
 }
 
 fn header(app: App, now: Moment) {
@@ -49,21 +49,22 @@ fn log_lines(app: App) {
     return ui.text("Begin it with @14:02 or @-5 if it happened earlier.", style: muted)
   }
 
+  selected = app.selected_row()
   ui.scroll_list("log", order.size, follows_end: true, takes_focus: false, row => {
-    log_line(app, order[row])
+    log_line(app, order[row], is_selected: selected == some(row))
   })
+
+  target = selected else order.size
+  if ui.has_changed("target", "{target}") { ui.scroll_to("log", target) }
 }
 
-fn log_line(app: App, index: Size) {
+fn log_line(app: App, index: Size, is_selected: Bool) {
   wording = app.incident.log.entries[index].current()
-  ui.row(gap: 1, () => {
-    ui.label(
-      captions.clock(wording.at, app.local.value),
-      style: Style { color: :cyan },
-      width: :fixed(8),
-    )
+  ui.row(() => {
+    time_style = Style { color: :cyan, reverse: is_selected }
+    ui.label("{captions.clock(wording.at, app.local.value)} ", style: time_style, width: :fixed(9))
     ui.column(width: :fill, () => {
-      ui.text(wording.text)
+      ui.text(captions.text_of(wording), style: Style { reverse: is_selected })
       for note in captions.notes(app.incident.value, index, app.local.value) {
         match note {
           :history(text) => ui.text(text, style: Style { color: :magenta })
@@ -118,18 +119,35 @@ fn spell_list(spells: [Spell], kind: Kind, is_crowded: Bool, now: Moment) {
   }
 }
 
-fn entry_box(app: App) {
-  title = if app.draft.start is some(start) {
-    "New line, begun {captions.clock(start.stamp, app.local.value)}"
+fn entry_box(app: App, now: Moment) {
+  local = app.local.value
+  if app.mode is :correcting(correction) {
+    title = "Correcting the line of {captions.clock_near(correction.standing.at, now, local)}"
+    ui.panel(title, border_style: Style { color: :magenta }, () => editor_rows(correction.editor))
   } else {
-    "New line"
+    begun = if app.draft.start is some(start) {
+      ", begun {captions.clock(start.stamp, local)}"
+    } else {
+      ""
+    }
+
+    ui.panel(
+      "New line{begun}",
+      border_style: Style { color: :cyan },
+      () => editor_rows(app.draft.editor),
+    )
   }
 
-  ui.panel(title, border_style: Style { color: :cyan }, () => editor_rows(app.draft.editor))
   ui.column(padding: (1, 0), () => {
-    ui.styled_text(preview(app))
-    ui.label("Enter commit  Esc clear", style: muted)
+    ui.styled_text(preview(app, now))
+    ui.label(key_help(app.mode), style: muted)
   })
+}
+
+table key_help(mode: Mode) -> Str {
+  :writing       => "Enter commit  Esc clear  ↑ correct a line"
+  :choosing(_)   => "↑↓ choose  Enter correct  Esc back to the new line"
+  :correcting(_) => "Enter commit  Esc cancel  @14:02 first moves it  An empty line strikes it out"
 }
 
 fn editor_rows(editor: Editor) {
@@ -143,17 +161,26 @@ fn editor_rows(editor: Editor) {
 }
 
 // Says what Enter would do.
-fn preview(app: App) -> List<Run> {
+fn preview(app: App, now: Moment) -> List<Run> {
   if not app.refusal.is_empty() { return [Run { text: app.refusal, style: alarm }] }
 
-  wording = app.draft.wording(app.incident.value, app.local.value) catch problem {
+  local = app.local.value
+  typed = match app.mode {
+    :writing => app.draft.wording(app.incident.value, local)
+    :choosing(_) => none
+    :correcting(correction) => correction.wording(local, now)
+  } catch problem {
     return [Run { text: problem.message, style: muted }]
   }
 
-  if wording is some(typed) { describe(typed, app.local.value) } else { [Run { text: " " }] }
+  if typed is some(wording) { describe(wording, local) } else { [Run { text: " " }] }
 }
 
 fn describe(wording: Wording, local: Zone) -> List<Run> {
+  if wording.text.is_empty() {
+    return [Run { text: "Enter strikes this line out.", style: caution }]
+  }
+
   var runs = List<Run>()
   if wording.at < wording.written {
     time = captions.clock_near(wording.at, wording.written, local)

@@ -1,4 +1,4 @@
-import ./helpers { Desk, at }
+import ./helpers { Desk, at, clear_line, up }
 
 fn frame(desk: Desk, size: (Int, Int) = (80, 24)) -> tui.Frame {
   var app = copy desk.app, session = ui.Session.new(size)
@@ -72,4 +72,35 @@ test "a screen of any size can be drawn" (columns: u8, rows: u8) {
   desk.enter(["Ames aboard barge"])
   desk.press("pump")
   _ = frame(desk, (Int(columns), Int(rows)))
+}
+
+test "a corrected line shows what it said, and when that was changed" {
+  var desk = Desk()
+  desk.enter(["pump 1 on", "{up}\r{clear_line}pump 2 on", "{up}\r{clear_line}"])
+  expect screen(desk).contains(
+    each(
+      "14:00:00 (struck out)",
+      "CORRECTED 14:01:00, was: pump 1 on",
+      "CORRECTED 14:02:00, was: pump 2 on",
+    )
+  )
+}
+
+test "the chosen line is scrolled into view, and the end comes back afterward" {
+  var desk = Desk(), session = ui.Session.new((80, 24))
+  for number in 1..=40 { desk.enter(["line {number}."]) }
+  for (keys, highlighted, shown) in [
+    (up, "14:39:00 line 40.", "line 39."),
+    ("\x1b[5~".repeat(3), "14:09:00 line 10.", "line 11."),
+    ("\r", "14:09:00 line 10.", "Correcting the line of 14:09:00"),
+    ("\x1b", "", "line 40."),
+  ] {
+    session.send_keys(keys)
+    drawn = session.render((edit provider) => with ui.View = edit provider {
+      show(edit desk.app, at("15:00:00"))
+    })
+
+    expect ui.highlighted_text(drawn).words().list().join(" ") == highlighted
+    expect drawn.text().contains(shown)
+  }
 }

@@ -1,0 +1,45 @@
+// A committed line that's being reworded.
+import zone { Zone }
+import extra/tui { Editor }
+import ./backdating
+import ./incident { Incident }
+import ./log { Wording }
+import ./reading
+import ./tokens { Vocabulary }
+import ./words
+
+pub type Correction {
+  pub readonly index: Size,
+  pub readonly standing: Wording,
+  pub editor: Editor,
+  // The latest time that the line can be moved to.
+  begun: Moment,
+  vocabulary: Vocabulary,
+}
+
+pub fn Correction.new(incident: Incident, index: Size, now: Moment) -> Correction {
+  standing = incident.log.entries[index].current()
+  Correction {
+    index,
+    standing,
+    editor: Editor.with_text(standing.text, []),
+    begun: incident.log.stamp(now),
+    vocabulary: incident.vocabulary_without(index),
+  }
+}
+
+// What Enter would commit, or none if nothing has been changed. The line keeps its time unless it
+// states another, and an empty line strikes it out.
+pub fn Correction.wording(self, local: Zone, now: Moment) -> Wording? {
+  claim if succeeds and result is some(wording) { wording.written == now }
+
+  (stated, text) = backdating.split_time(words.one_line(@editor.text()), @begun, local)
+  wording = Wording {
+    text,
+    at: stated else @standing.at,
+    written: now,
+    effects: reading.effects_of(text, @vocabulary),
+  }
+
+  if Wording { ..@standing, written: now } == wording { none } else { wording }
+}
