@@ -2,6 +2,7 @@
 // says what time it is.
 import zone { Zone }
 import extra/tui { Editor, Event }
+import ./completion
 import ./correction { Correction }
 import ./draft { Draft }
 import ./incident { Incident }
@@ -46,7 +47,7 @@ fn App.write(edit self, event: Event, now: Moment) {
     @move(@incident.order.size, rows)
   } else {
     var editor = copy @draft.editor
-    if event is :key(:escape, _) { editor.set_text("", "") } else { apply_key(edit editor, event) }
+    if event is :key(:escape, _) { editor.set_text("", "") } else { @apply_key(edit editor, event) }
     @draft.update(editor, @incident.log, now)
   }
 }
@@ -79,7 +80,7 @@ fn App.correct(edit self, take correction: Correction, event: Event, now: Moment
   } else if event is :key(:escape, _) {
     @mode = :writing
   } else {
-    apply_key(edit correction.editor, event)
+    @apply_key(edit correction.editor, event)
     @mode = :correcting(correction)
   }
 }
@@ -106,10 +107,14 @@ fn rows_moved(event: Event) -> Int? {
 // The editor would take Alt-Enter or Ctrl-J as a line break.
 fn is_enter(event: Event) -> Bool { event is :key(:enter, _) | :key(:char('j'), :ctrl) }
 
-fn apply_key(edit editor: Editor, event: Event) {
-  _ = match event {
-    :key(:char('z'), :ctrl) => editor.undo()
-    :paste(text) => editor.handle_event(:paste(words.one_line(text)))
-    else => editor.handle_event(event)
+fn App.apply_key(self, edit editor: Editor, event: Event) {
+  match event {
+    :key(:tab, :plain) => {
+      completed = completion.complete(editor.before_cursor, @incident.people())
+      editor.set_text(completed, copy editor.after_cursor)
+    }
+    :key(:char('z'), :ctrl) => _ = editor.undo()
+    :paste(text) => _ = editor.handle_event(:paste(words.one_line(text)))
+    else => _ = editor.handle_event(event)
   }
 }

@@ -110,3 +110,9 @@ test "a new line keeps its time while an older one is corrected" {
   desk.press("{up}\r!\r{up}o\r")
   expect lines(desk) == [(at("14:00:00"), "one!"), (at("14:01:00"), "two")]
 }
+
+test "Tab completes crew and visitors, in a new line and in a correction" {
+  var desk = Desk()
+  desk.enter(["ame\tand Diaz ashore", "di\tback", "{up}\r\x01r\tand "])
+  expect lines(desk).map(line => line.1) == ["Ames and Diaz ashore", "Ruiz and Diaz back"]
+}

@@ -31,6 +31,8 @@ pub fn Incident.new(take boat: Boat, take log: Log) -> Incident {
   }
 }
 
+pub fn Incident.people(self) -> List<Text> { @boat.crew + @visitors }
+
 // For rewording a line. A word that only that line took for a name shouldn't have to stay one.
 pub fn Incident.vocabulary_without(self, index: Size) -> Vocabulary {
   Vocabulary(@boat, visitors_in(@log, @boat, ignored_line: index))

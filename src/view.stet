@@ -4,6 +4,7 @@ import extra/term_ui as ui
 import extra/tui { Editor, Run, Style }
 import ./app { App, Mode }
 import ./captions
+import ./completion
 import ./effects { Kind }
 import ./log { Wording }
 import ./status { Spell }
@@ -123,7 +124,11 @@ fn entry_box(app: App, now: Moment) {
   local = app.local.value
   if app.mode is :correcting(correction) {
     title = "Correcting the line of {captions.clock_near(correction.standing.at, now, local)}"
-    ui.panel(title, border_style: Style { color: :magenta }, () => editor_rows(correction.editor))
+    ui.panel(
+      title,
+      border_style: Style { color: :magenta },
+      () => editor_rows(correction.editor, app),
+    )
   } else {
     begun = if app.draft.start is some(start) {
       ", begun {captions.clock(start.stamp, local)}"
@@ -134,7 +139,7 @@ fn entry_box(app: App, now: Moment) {
     ui.panel(
       "New line{begun}",
       border_style: Style { color: :cyan },
-      () => editor_rows(app.draft.editor),
+      () => editor_rows(app.draft.editor, app),
     )
   }
 
@@ -145,19 +150,27 @@ fn entry_box(app: App, now: Moment) {
 }
 
 table key_help(mode: Mode) -> Str {
-  :writing       => "Enter commit  Esc clear  ↑ correct a line"
+  :writing       => "Enter commit  Tab name  Esc clear  ↑ correct a line"
   :choosing(_)   => "↑↓ choose  Enter correct  Esc back to the new line"
   :correcting(_) => "Enter commit  Esc cancel  @14:02 first moves it  An empty line strikes it out"
 }
 
-fn editor_rows(editor: Editor) {
+fn editor_rows(editor: Editor, app: App) {
+  hint = name_hint(editor, app.incident.people())
   ui.with_size(height: :fit, (columns, _) => {
-    (rows, cursor) = editor.visible_rows(columns, max_editor_rows)
+    (rows, cursor) = editor.visible_rows(columns, max_editor_rows, hint: hint)
     ui.canvas(height: :fixed(max(rows.size, 1)), (edit frame) => {
       for row, runs in rows { frame.put_row(0, row, runs) }
       frame.cursor = cursor
     })
   })
+}
+
+// Lists the names that Tab could complete.
+fn name_hint(editor: Editor, people: [Text]) -> List<Run> {
+  found = completion.matches(editor.before_cursor, people) else return []
+  if found.names == [editor.before_cursor[found.start..]] { return [] }
+  [Run { text: "  Tab: {found.names.join(", ")}", style: muted }]
 }
 
 // Says what Enter would do.

@@ -104,3 +104,9 @@ test "the chosen line is scrolled into view, and the end comes back afterward" {
     expect drawn.text().contains(shown)
   }
 }
+
+test "the names that Tab could complete are shown" {
+  var desk = Desk()
+  desk.press("am")
+  expect screen(desk).contains("am Tab: Ames, Amato")
+}
