@@ -5,7 +5,9 @@ import extra/tui { Editor, Event }
 import ./completion
 import ./correction { Correction }
 import ./draft { Draft }
+import ./effects { Subject }
 import ./incident { Incident }
+import ./status { is_open }
 import ./words
 
 const lines_per_page = 10
@@ -13,22 +15,64 @@ const lines_per_page = 10
 // The draft is kept, with its time, while an older line is chosen or corrected.
 pub type Mode = writing | choosing(row: Size) | correcting(Correction)
 
+pub type Stage = open | warning | closed
+
 pub type App {
   // These two are frozen because the whole App is copied for each key.
   pub readonly incident: Frozen<Incident>,
   pub readonly local: Frozen<Zone>,
   pub readonly draft: Draft,
   pub readonly mode: Mode = :writing,
+  pub readonly stage: Stage = :open,
   // Why the last key was refused.
   pub readonly refusal: Text = "",
 }
+  // While anyone is away or anything is running, the only way to close is through the warning.
+  claim every method {
+    if @stage is :closed and old @stage is :open {
+      every subject: Subject { not is_open(@incident.log.entries, subject) }
+    }
+  }
 
 pub fn App.new(take incident: Incident, take local: Zone) -> App {
   App { incident: Frozen.of(incident), local: Frozen.of(local), draft: Draft() }
 }
 
 pub fn App.handle(edit self, event: Event, now: Moment) {
+  claim if old @stage is :warning { (@stage is :closed) == is_yes(event) }
+
   @refusal.clear()
+  match @stage {
+    :open => if is_close_key(event) { @ask_to_close(now) } else { @edit_log(event, now) }
+    :warning => if is_yes(event) { @close(now) } else { @stage = :open }
+    :closed => {}
+  }
+}
+
+fn is_close_key(event: Event) -> Bool { event is :key(:char('q' | 'c'), :ctrl) }
+
+fn is_yes(event: Event) -> Bool { event is :key(:char('y' | 'Y'), :plain) }
+
+fn App.ask_to_close(edit self, now: Moment) {
+  if @incident.status.open.is_empty() and not @has_uncommitted_text() {
+    @close(now)
+  } else {
+    @stage = :warning
+  }
+}
+
+pub fn App.has_uncommitted_text(self) -> Bool {
+  @draft.start is not none or @mode is :correcting(_)
+}
+
+fn App.close(edit self, now: Moment) {
+  proved require @stage is :warning or @incident.status.open.is_empty()
+
+  @incident.edit_value(incident => incident.close(now))
+  @stage = :closed
+}
+
+fn App.edit_log(edit self, event: Event, now: Moment) {
   match @mode {
     :writing => @write(event, now)
     :choosing(row) => @choose(row, event, now)

@@ -1,4 +1,4 @@
-import ./helpers { Desk, at, clear_line, up }
+import ./helpers { Desk, at, clear_line, close_key, up }
 
 fn lines(desk: Desk) -> List<(Moment, Text)> {
   desk.app.incident.log.entries.map(entry => (entry.current().at, entry.current().text))
@@ -115,4 +115,32 @@ test "Tab completes crew and visitors, in a new line and in a correction" {
   var desk = Desk()
   desk.enter(["ame\tand Diaz ashore", "di\tback", "{up}\r\x01r\tand "])
   expect lines(desk).map(line => line.1) == ["Ames and Diaz ashore", "Ruiz and Diaz back"]
+}
+
+test "with everyone back and nothing running, the log closes at once" {
+  var desk = Desk()
+  desk.enter(["Ames ashore", "Ames back"])
+  desk.press(close_key)
+  expect desk.app.stage is :closed and desk.app.incident.log.is_closed()
+}
+
+test "anything that's unfinished brings a warning, and only Y gets past it" {
+  var desk = Desk()
+  desk.press(each("Ames ashore\r", "pump 1 on\r", "half a li", "one\r{up}\r"))
+  desk.press(each(close_key, "\x03"))
+  expect desk.app.stage is :warning
+
+  desk.press(each("\r", "\x1b", "n", close_key, "\x03", "\x1b[200~y\x1b[201~"))
+  expect desk.app.stage is :open and desk.app.incident.log.closings.is_empty()
+
+  desk.press("{close_key}y")
+  expect desk.app.stage is :closed
+}
+
+test "a closing records who was still away" {
+  var desk = Desk()
+  desk.enter(["Ames and Cho ashore", "Cho back"])
+  desk.press("{close_key}y")
+  expect desk.app.incident.log.closings.map(closing => (closing.at, closing.still_away))
+    == [(at("14:02:00"), ["Ames"])]
 }

@@ -3,6 +3,7 @@ import zone { Zone }
 import ./effects { Effects, Kind, Mention }
 import ./incident { Incident }
 import ./log { Wording }
+import ./status { Spell }
 import ./words
 
 pub fn clock(moment: Moment, local: Zone) -> Text { local.format("%H:%M:%S", moment) }
@@ -14,8 +15,12 @@ pub fn clock_near(moment: Moment, nearby: Moment, local: Zone) -> Text {
 }
 
 // Counts whole minutes. The time is negative only if the clock has been set back.
-pub fn minutes(elapsed: Duration) -> Text {
-  if elapsed < 0s { "? min" } else { "{elapsed.seconds() / 60} min" }
+pub fn minutes(elapsed: Duration, unit: Str = " min") -> Text {
+  if elapsed < 0s { "?{unit}" } else { "{elapsed.seconds() / 60}{unit}" }
+}
+
+pub fn spells(open: [Spell], now: Moment) -> Text {
+  open.map(spell => "{spell.mention.name} ({minutes(now - spell.since)})").join(", ")
 }
 
 // Describes what a line changes, as in "Ames, Ruiz away" and "pump 2 running".

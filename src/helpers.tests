@@ -8,6 +8,7 @@ import ./incident { Incident }
 import ./log { Log }
 
 pub const up = "\x1b[A"
+pub const close_key = "\x11"
 pub const clear_line = "\x15"
 
 pub data Desk { app: App, now: Moment }

@@ -64,3 +64,9 @@ pub fn Incident.correct(edit self, index: Size, take wording: Wording) {
   log.correct(index, wording)
   self = Incident(copy @boat, log)
 }
+
+pub fn Incident.close(edit self, now: Moment) {
+  var log = copy @log
+  log.close(now, @status.open_spells(:person).map(spell => spell.mention.name))
+  self = Incident(copy @boat, log)
+}

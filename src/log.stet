@@ -22,9 +22,13 @@ pub fn Entry.is_backdated(self) -> Bool { @current().at < @original.written }
 
 pub fn Entry.is_struck_out(self) -> Bool { @current().text.is_empty() }
 
+// `wording_count` is how many wordings the log had then, which tells whether it has changed since.
+pub data Closing { at: Moment, still_away: List<Text>, wording_count: Int }
+
 // The entries are in the order that they were committed, so a line's index never changes.
-pub type Log { pub readonly entries: List<Entry> = [] }
+pub type Log { pub readonly entries: List<Entry> = [], pub readonly closings: List<Closing> = [] }
   claim every method { keeps_every_wording(old @entries, @entries) }
+  claim every method { @closings.first_items((old @closings).size) == old @closings }
 
 spec fn keeps_every_wording(before: [Entry], after: [Entry]) -> Bool {
   before.size <= after.size and every i in 0..before.size {
@@ -50,6 +54,18 @@ pub fn Log.correct(edit self, index: Size, take wording: Wording) {
   claim every i in 0..@entries.size { i == index or @entries[i] == (old @entries)[i] }
 
   @entries[index].corrections.push(wording)
+}
+
+fn Log.wording_count(self) -> Int { @entries.sum(entry => 1 + entry.corrections.size) }
+
+// A late line or correction opens the log again.
+pub fn Log.is_closed(self) -> Bool { @closings.last()?.wording_count == some(@wording_count()) }
+
+pub fn Log.close(edit self, now: Moment, take still_away: List<Text>) {
+  claim @entries == old @entries
+
+  if @is_closed() { return }
+  @closings.push(Closing { at: @stamp(now), still_away, wording_count: @wording_count() })
 }
 
 // The time for a line that's begun now. If the clock has been set back, that's the time of the

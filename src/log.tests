@@ -41,3 +41,19 @@ test "a stamp doesn't go back with the clock" {
   log.add(wording("line", 10, 10))
   expect log.stamp(minute(3)) == minute(10) and log.stamp(minute(11)) == minute(11)
 }
+
+test "a log is closed once, until something is added" {
+  var log = Log.new()
+  log.add(wording("line", 1, 1))
+  expect not log.is_closed()
+
+  log.close(minute(2), ["Ames"])
+  log.close(minute(3), ["Ames"])
+  expect log.is_closed() and log.closings.size == 1
+
+  log.correct(0, wording("reworded", 1, 4))
+  expect not log.is_closed()
+
+  log.close(minute(5), [])
+  expect log.closings.map(closing => closing.at) == [minute(2), minute(5)]
+}

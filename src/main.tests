@@ -16,12 +16,12 @@ fn press(program: HostProcess, keys: Str, expected: Str) {
   expect becomes_true(5s, () => screen(program).contains(expected))
 }
 
-test "what's typed is shown" with scenarios {
+test "Ctrl-C warns too, and the program ends once the warning is accepted" with scenarios {
   on_machine(() => {
     program = start_command("", has_terminal: true)
-    press(program, "pump 2", "pump 2")
-    program.type_text("\x03")
-    expect program.wait_for_exit(5s) == 130
+    press(program, "Ames aboard barge\r\x03", "1 STILL AWAY: Ames")
+    program.type_text("y")
+    expect program.wait_for_exit(5s) == 0
   })
 }
 

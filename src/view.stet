@@ -19,7 +19,7 @@ const alarm = Style { color: :red, bold: true }
 pub fn show(edit app: App, now: Moment) {
   ui.intercept_keys(event => {
     // The library redraws the screen at Ctrl-L.
-    if event is :key(:char('c' | 'l'), :ctrl) { return false }
+    if event is :key(:char('l'), :ctrl) { return false }
     app.handle(event, now)
     true
   })
@@ -33,6 +33,33 @@ pub fn show(edit app: App, now: Moment) {
   })
 
   entry_box(app, now)
+
+  match app.stage {
+    :open => {}
+    :warning => closing_warning(app, now)
+    :closed => ui.quit()
+  }
+}
+
+fn closing_warning(app: App, now: Moment) {
+  ui.dialog("close", "Close the log?", width: :percent(80), gap: 1, () => {
+    for kind in Kind.all {
+      spells = app.incident.status.open_spells(kind)
+      if not spells.is_empty() {
+        style = if kind is :person { alarm } else { caution }
+        ui.text(
+          "{spells.size} STILL {kind.when_open.upper_ascii()}: {captions.spells(spells, now)}",
+          style: style,
+        )
+      }
+    }
+
+    if app.has_uncommitted_text() {
+      ui.text("What you're typing isn't committed, and will be lost.", style: caution)
+    }
+
+    ui.text("Press Y to close it anyway, or any other key to go back.")
+  })
 }
 
 fn header(app: App, now: Moment) {
@@ -100,9 +127,9 @@ fn spell_list(spells: [Spell], kind: Kind, is_crowded: Bool, now: Moment) {
   }
 
   if is_crowded {
-    return ui.text(
-      spells.map(spell => "{spell.mention.name} {captions.minutes(now - spell.since)}").join(", ")
-    )
+    // No-break spaces keep each name with its minutes.
+    items = spells.map(spell => "{spell.mention.name} {captions.minutes(now - spell.since, "m")}")
+    return ui.text(items.map(item => item.replace(" ", "\u{a0}")).join(", "))
   }
 
   for spell in spells {
@@ -150,7 +177,7 @@ fn entry_box(app: App, now: Moment) {
 }
 
 table key_help(mode: Mode) -> Str {
-  :writing       => "Enter commit  Tab name  Esc clear  ↑ correct a line"
+  :writing       => "Enter commit  Tab name  Esc clear  ↑ correct a line  Ctrl-Q close the log"
   :choosing(_)   => "↑↓ choose  Enter correct  Esc back to the new line"
   :correcting(_) => "Enter commit  Esc cancel  @14:02 first moves it  An empty line strikes it out"
 }

@@ -1,4 +1,4 @@
-import ./helpers { Desk, at, clear_line, up }
+import ./helpers { Desk, at, clear_line, close_key, up }
 
 fn frame(desk: Desk, size: (Int, Int) = (80, 24)) -> tui.Frame {
   var app = copy desk.app, session = ui.Session.new(size)
@@ -34,7 +34,8 @@ test "a crowd that doesn't fit a row each is still all shown" {
     .lines()
     .map(line => line.char_list().last_items(side_width).map(char => "{char}").join(""))
     .join("")
-  for name in names + ["pump 1"] { expect side.contains("{name} ") }
+  for name in names { expect side.contains("{name}\u{a0}2m") }
+  expect side.contains("pump\u{a0}1\u{a0}1m")
 }
 
 test "the editor shows a line's time, and what it will do" {
@@ -109,4 +110,12 @@ test "the names that Tab could complete are shown" {
   var desk = Desk()
   desk.press("am")
   expect screen(desk).contains("am Tab: Ames, Amato")
+}
+
+test "the warning names everyone who is away" {
+  var desk = Desk()
+  desk.enter(["Ames and Ruiz aboard barge", "Diaz ashore", "pump 2 on"])
+  desk.press(close_key)
+  expect screen(desk).contains("3 STILL AWAY: Ames (3 min), Ruiz (3 min), Diaz (2 min)")
+  expect screen(desk).contains("1 STILL RUNNING: pump 2 (1 min)")
 }
