@@ -26,6 +26,8 @@ pub type App {
   pub readonly stage: Stage = :open,
   // Why the last key was refused.
   pub readonly refusal: Text = "",
+  pub readonly save_failure: Text? = none,
+  saved_revision: Int,
 }
   // While anyone is away or anything is running, the only way to close is through the warning.
   claim every method {
@@ -34,9 +36,23 @@ pub type App {
     }
   }
 
+// The incident has to be as it was last saved.
 pub fn App.new(take incident: Incident, take local: Zone) -> App {
-  App { incident: Frozen.of(incident), local: Frozen.of(local), draft: Draft() }
+  App {
+    saved_revision: incident.log.revision(),
+    incident: Frozen.of(incident),
+    local: Frozen.of(local),
+    draft: Draft(),
+  }
 }
+
+pub fn App.is_saved(self) -> Bool { @saved_revision == @incident.log.revision() }
+
+pub fn App.note_saved(edit self) {
+  (@saved_revision, @save_failure) = (@incident.log.revision(), none)
+}
+
+pub fn App.note_save_failure(edit self, reason: Str) { @save_failure = reason }
 
 pub fn App.handle(edit self, event: Event, now: Moment) {
   claim if old @stage is :warning { (@stage is :closed) == is_yes(event) }
@@ -54,7 +70,7 @@ fn is_close_key(event: Event) -> Bool { event is :key(:char('q' | 'c'), :ctrl) }
 fn is_yes(event: Event) -> Bool { event is :key(:char('y' | 'Y'), :plain) }
 
 fn App.ask_to_close(edit self, now: Moment) {
-  if @incident.status.open.is_empty() and not @has_uncommitted_text() {
+  if @incident.status.open.is_empty() and not @has_uncommitted_text() and @save_failure is none {
     @close(now)
   } else {
     @stage = :warning

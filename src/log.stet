@@ -1,4 +1,5 @@
 // The record of one incident. It only ever grows: a line is changed by adding a correction to it.
+import json { Json }
 import ./effects { Effects }
 
 // One version of a line. `at` is when the event happened, and `written` is what the clock read when
@@ -30,6 +31,8 @@ pub type Log { pub readonly entries: List<Entry> = [], pub readonly closings: Li
   claim every method { keeps_every_wording(old @entries, @entries) }
   claim every method { @closings.first_items((old @closings).size) == old @closings }
 
+pub Log is Json { is_saved = true }
+
 spec fn keeps_every_wording(before: [Entry], after: [Entry]) -> Bool {
   before.size <= after.size and every i in 0..before.size {
     after[i].original == before[i].original
@@ -57,6 +60,9 @@ pub fn Log.correct(edit self, index: Size, take wording: Wording) {
 }
 
 fn Log.wording_count(self) -> Int { @entries.sum(entry => 1 + entry.corrections.size) }
+
+// Goes up with every change.
+pub fn Log.revision(self) -> Int { @wording_count() + @closings.size }
 
 // A late line or correction opens the log again.
 pub fn Log.is_closed(self) -> Bool { @closings.last()?.wording_count == some(@wording_count()) }

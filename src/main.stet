@@ -7,41 +7,70 @@ import terminal
 import zone
 import extra/term_ui as ui
 import ./app { App }
-import ./boat { Boat }
-import ./incident { Incident }
-import ./log { Log }
+import ./folder { Failure }
 import ./view
 
-// Keeps a fireboat's running log.
-data Options is cli.Cli {}
+// Keeps a fireboat's running log. Each incident has a folder of its own.
+type Command =
+  | log(folder: cli.File, LogOptions)  // start a log, or carry on with it
+
+data LogOptions {
+  boat: cli.File?,  // take the crew, equipment and phrases from this JSON file
+}
+
+Command is cli.Cli
+LogOptions is cli.Cli { boat as "--boat FILE" }
 
 // How long the program has to finish after a signal such as SIGTERM.
 const time_to_stop = 5s
 
-// Takes over the terminal, runs the view until it ends, and then puts the terminal back.
-fn run_on_screen(edit app: App) -> ui.Ending {
-  (ending, received) = terminal.full_screen(time_to_stop, screen => with ScreenIo = screen.io() {
-    ui.run(edit app, (edit draft, edit provider) => with ui.View = edit provider {
-      view.show(edit draft, Clock.now())
+// The incident won't wait for a full disk, so logging goes on after a failure, and the view calls
+// this again.
+fn save_changes(path: Path, edit app: App) {
+  if app.is_saved() { return }
+  folder.save_log(path, app.incident.log) catch e { return app.note_save_failure(e.unquoted()) }
+  app.note_saved()
+}
+
+fn run_on_screen(path: Path, edit app: App) {
+  options = ui.Options { uses_mouse: false }
+  (_, received) = terminal.full_screen(time_to_stop, screen => with ScreenIo = screen.io() {
+    ui.run(edit app, options, (edit state, edit provider) => with ui.View = edit provider {
+      // Times are kept to the second, as they're shown, so that the order is the one on the screen.
+      view.show(
+        edit state,
+        Clock.now().round_down(1s),
+        save: (edit changed) => save_changes(path, edit changed),
+      )
     })
-  })
+  }) catch e {
+    fail Failure { message: "can't use the terminal: {e}" }
+  }
 
   // If a signal stopped the program, it exits by that signal once main has returned.
   if received is some(signal) { Signals.exit_with_signal(signal) }
-  ending
+}
+
+fn keep_log(path: Path, boat_file: Path?) {
+  local = zone.local(system.time_zone())
+  _lock = folder.claim_for_editing(path)
+  var app = App(folder.open(path, boat_file), local)
+  run_on_screen(path, edit app)
+
+  save_changes(path, edit app)
+  if app.save_failure is some(reason) { fail Failure { message: "the log isn't saved: {reason}" } }
 }
 
 fn main() -> u8 {
-  _ = cli.read<Options>("fireboat") catch e { return cli.report(e) }
-  local = zone.local(system.time_zone()) catch e { return io.report(1, "fireboat: {e}") }
-  var app = App(Incident(Boat {}, Log()), local)
-  ending = run_on_screen(edit app) catch e {
-    return io.report(1, "fireboat: can't use the terminal: {e}")
+  command = cli.read<Command>("fireboat") catch e { return cli.report(e) }
+  match command {
+    :log(path, options) => keep_log(path.path(), options.boat?.path())
+  } catch e {
+    return match e {
+      Failure(failure) => io.report(1, "fireboat: {failure.message}")
+      else => io.report(1, "fireboat: {e}")
+    }
   }
 
-  // Save the user's work however it ended, but act on what they chose only after a quit.
-  match ending {
-    :quit => 0
-    :interrupted => 130  // as a shell reports Ctrl-C
-  }
+  0
 }

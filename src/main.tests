@@ -1,6 +1,10 @@
 // These tests run the real main on a simulated machine.
+import json
 import extra/tui
-import server/scenarios { HostProcess, becomes_true, run_command, start_command }
+import server/scenarios {
+  HostProcess, becomes_true, read_file, run_command, set_disk_fault, start_command, write_file,
+}
+import ./log
 
 fn on_machine(scene: fn()) { scenarios.run(main, autostart: false, scene) }
 
@@ -16,9 +20,20 @@ fn press(program: HostProcess, keys: Str, expected: Str) {
   expect becomes_true(5s, () => screen(program).contains(expected))
 }
 
+fn open_log(options: Str = "") -> HostProcess {
+  program = start_command("log fire {options}", has_terminal: true)
+  press(program, "", "New line")
+  program
+}
+
+fn saved_lines() -> List<Text> {
+  saved = json.decode<log.Log>(read_file("fire/log.json") else panic("there's no log"))
+  saved.entries.map(entry => entry.current().text)
+}
+
 test "Ctrl-C warns too, and the program ends once the warning is accepted" with scenarios {
   on_machine(() => {
-    program = start_command("", has_terminal: true)
+    program = open_log()
     press(program, "Ames aboard barge\r\x03", "1 STILL AWAY: Ames")
     program.type_text("y")
     expect program.wait_for_exit(5s) == 0
@@ -27,7 +42,57 @@ test "Ctrl-C warns too, and the program ends once the warning is accepted" with 
 
 test "it says so if there's no terminal" with scenarios {
   on_machine(() => {
-    result = run_command("")
+    result = run_command("log fire")
     expect result.exit_code == 1 and result.stderr.contains("can't use the terminal")
+  })
+}
+
+test "after a kill, a hangup or a power cut, the log carries on with the same crew" with scenarios {
+  on_machine(() => {
+    write_file("boat.json", `{"crew": ["Ames", "Ruiz"]}`)
+    first = open_log("--boat boat.json")
+    press(first, "a\taboard barge\r", "Away: 1")
+    match each(0..3) {
+      0 => first.signal(:kill)
+      1 => first.signal(:hup)
+      else => scenarios.power_loss()
+    }
+
+    scenarios.wait(10m)
+    second = open_log()
+    expect screen(second).contains("10 min")
+    press(second, "r\tashore\r", "Away: 2")
+    expect saved_lines() == ["Ames aboard barge", "Ruiz ashore"]
+  })
+}
+
+test "a second editor is refused while the first is open" with scenarios {
+  on_machine(() => {
+    first = open_log()
+    second = run_command("log fire", has_terminal: true)
+    expect second.exit_code == 1 and second.stderr.contains("already open")
+    press(first, "pump 1 on\r", "Running: 1")
+  })
+}
+
+test "on a full disk it says so, goes on, and saves once there's room" with scenarios {
+  on_machine(() => {
+    program = open_log()
+    set_disk_fault(:full)
+    press(program, "one\rtwo\r", "NOT SAVED")
+    press(program, "\x11", "Close the log?")
+    set_disk_fault(:ok)
+    expect becomes_true(5s, () => not screen(program).contains("NOT SAVED"))
+    expect saved_lines() == ["one", "two"]
+  })
+}
+
+test "a damaged log or a bad boat file is refused, and left alone" with scenarios {
+  on_machine(() => {
+    (file, message) = each(("fire/log.json", "is damaged"), ("fire/boat.json", "can't be used"))
+    write_file(file, `{"shopping": []}`)
+    result = run_command("log fire", has_terminal: true)
+    expect result.exit_code == 1 and result.stderr.contains(message)
+    expect read_file(file) == `{"shopping": []}`
   })
 }

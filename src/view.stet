@@ -16,17 +16,22 @@ const muted = Style { dim: true }
 const caution = Style { color: :yellow }
 const alarm = Style { color: :red, bold: true }
 
-pub fn show(edit app: App, now: Moment) {
+// `save` is called before a key's result is drawn, so a line on the screen is a line on the disk.
+pub fn show(edit app: App, now: Moment, save: fn(edit App)) {
   ui.intercept_keys(event => {
     // The library redraws the screen at Ctrl-L.
     if event is :key(:char('l'), :ctrl) { return false }
     app.handle(event, now)
+    save(edit app)
     true
   })
 
-  // The timer's only job is to make the view run again.
+  if ui.every("retry", 1s) { save(edit app) }
+
+  // This timer's only job is to make the view run again.
   _ = ui.every("clock", 250ms)
   header(app, now)
+  save_warning(app)
   ui.row(height: :fill, () => {
     ui.panel("Log", width: :fill, () => log_lines(app))
     side_panels(app, now)
@@ -54,12 +59,19 @@ fn closing_warning(app: App, now: Moment) {
       }
     }
 
+    save_warning(app)
     if app.has_uncommitted_text() {
       ui.text("What you're typing isn't committed, and will be lost.", style: caution)
     }
 
     ui.text("Press Y to close it anyway, or any other key to go back.")
   })
+}
+
+fn save_warning(app: App) {
+  if app.save_failure is some(reason) {
+    ui.text("NOT SAVED, still trying: {reason}", style: Style { ..alarm, reverse: true })
+  }
 }
 
 fn header(app: App, now: Moment) {

@@ -2,7 +2,9 @@ import ./helpers { Desk, at, clear_line, close_key, up }
 
 fn frame(desk: Desk, size: (Int, Int) = (80, 24)) -> tui.Frame {
   var app = copy desk.app, session = ui.Session.new(size)
-  session.render((edit provider) => with ui.View = edit provider { show(edit app, desk.now) })
+  session.render((edit provider) => with ui.View = edit provider {
+    show(edit app, desk.now, save: _ => {})
+  })
 }
 
 // The screen's text, with each run of spaces as one.
@@ -98,7 +100,7 @@ test "the chosen line is scrolled into view, and the end comes back afterward" {
   ] {
     session.send_keys(keys)
     drawn = session.render((edit provider) => with ui.View = edit provider {
-      show(edit desk.app, at("15:00:00"))
+      show(edit desk.app, at("15:00:00"), save: _ => {})
     })
 
     expect ui.highlighted_text(drawn).words().list().join(" ") == highlighted

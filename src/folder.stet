@@ -1,0 +1,51 @@
+// The folder that holds one incident: its log, and the boat's settings as they apply to it.
+import io
+import json
+import ./boat { Boat }
+import ./incident { Incident }
+import ./log { Log }
+
+pub data Failure { message: LogLine }
+
+// Keeps a second editor out, whose saves would overwrite the first one's lines.
+pub fn claim_for_editing(folder: Path) -> io.Lock {
+  io.make_folders(folder)
+  io.lock("{folder}/", 0s) catch io.Error { reason: :busy, .. } {
+    fail Failure { message: "that log is already open in another window" }
+  }
+}
+
+// Starts a log if there's none, and saves it at once, so that a bad folder is found out before
+// anything is typed. The settings are copied in, so that a restart needs only the folder's name.
+pub fn open(folder: Path, boat_file: Path?) -> Incident {
+  saved = load_log(folder)
+  own_file: Path = "{folder}/boat.json"
+  is_first_boat = not io.exists(own_file)
+  boat = if boat_file is some(given) {
+    load_boat(given)
+  } else if is_first_boat {
+    Boat {}
+  } else {
+    load_boat(own_file)
+  }
+
+  if is_first_boat or boat_file is not none { io.save(own_file, boat.to_json()) }
+  if saved is none { save_log(folder, Log()) }
+  Incident(boat, saved else Log())
+}
+
+fn load_boat(file: Path) -> Boat {
+  source = io.read(file)
+  Boat.from_json(source) catch e {
+    fail Failure { message: "{file.display()} can't be used: {e}" }
+  }
+}
+
+pub fn load_log(folder: Path) -> Log? {
+  source = io.read("{folder}/log.json") catch io.Error { reason: :missing, .. } { return none }
+  json.decode_saved<Log>(source) catch e {
+    fail Failure { message: "log.json is damaged, and has been left as it is: {e}" }
+  }
+}
+
+pub fn save_log(folder: Path, log: Log) { io.save("{folder}/log.json", json.encode(log)) }
