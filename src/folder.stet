@@ -49,3 +49,10 @@ pub fn load_log(folder: Path) -> Log? {
 }
 
 pub fn save_log(folder: Path, log: Log) { io.save("{folder}/log.json", json.encode(log)) }
+
+// Returns where it was saved.
+pub fn save_report(folder: Path, report: Str) -> Path {
+  file: Path = "{folder}/report.txt"
+  io.save(file, report)
+  file
+}

@@ -7,12 +7,16 @@ import terminal
 import zone
 import extra/term_ui as ui
 import ./app { App }
+import ./boat { Boat }
 import ./folder { Failure }
+import ./incident { Incident }
+import ./report
 import ./view
 
 // Keeps a fireboat's running log. Each incident has a folder of its own.
 type Command =
   | log(folder: cli.File, LogOptions)  // start a log, or carry on with it
+  | report(folder: cli.File)           // print its report
 
 data LogOptions {
   boat: cli.File?,  // take the crew, equipment and phrases from this JSON file
@@ -58,13 +62,26 @@ fn keep_log(path: Path, boat_file: Path?) {
   run_on_screen(path, edit app)
 
   save_changes(path, edit app)
-  if app.save_failure is some(reason) { fail Failure { message: "the log isn't saved: {reason}" } }
+  text = report.of(app.incident.value, path.display(), app.local.value)
+  if app.save_failure is some(reason) {
+    io.write_stdout(text)
+    fail Failure { message: "the log isn't saved, so its report is printed above: {reason}" }
+  }
+
+  Console.print("The report is in {folder.save_report(path, text).display()}")
+}
+
+// This takes no lock, so it works while the log is being kept.
+fn print_report(path: Path) {
+  log = folder.load_log(path) else fail Failure { message: "there's no log in {path.display()}" }
+  io.write_stdout(report.of(Incident(Boat {}, log), path.display(), zone.local(system.time_zone())))
 }
 
 fn main() -> u8 {
   command = cli.read<Command>("fireboat") catch e { return cli.report(e) }
   match command {
     :log(path, options) => keep_log(path.path(), options.boat?.path())
+    :report(path) => print_report(path.path())
   } catch e {
     return match e {
       Failure(failure) => io.report(1, "fireboat: {failure.message}")

@@ -96,3 +96,41 @@ test "a damaged log or a bad boat file is refused, and left alone" with scenario
     expect read_file(file) == `{"shopping": []}`
   })
 }
+
+test "closing writes the report, and a late line is in the next one" with scenarios {
+  on_machine(() => {
+    first = open_log()
+    first.type_text("Ames aboard barge\r\x11y")
+    expect first.wait_for_exit(5s) == 0
+    expect read_file("fire/report.txt") is some(text) and text.contains("STILL AWAY: Ames")
+
+    scenarios.wait(30m)
+    second = open_log()
+    press(second, "@-10 Ames back\r", "Away: 0")
+    expect run_command("report fire").stdout.contains("NOT CLOSED")
+
+    second.type_text("\x11")
+    expect second.wait_for_exit(5s) == 0
+    printed = run_command("report fire").stdout
+    expect read_file("fire/report.txt") == printed and not printed.contains("STILL AWAY")
+    expect printed.contains(each("[BACKDATED", "20 min", "were away: Ames", "Closed again"))
+  })
+}
+
+test "a log that can't be saved by the end is printed" with scenarios {
+  on_machine(() => {
+    program = open_log()
+    set_disk_fault(:full)
+    program.type_text("hull breached\r\x11y")
+    expect program.wait_for_exit(5s) == 1
+    expect screen(program).contains("hull breached")
+      and screen(program).contains("FIREBOAT LOG: fire")
+  })
+}
+
+test "there's no report without a log" with scenarios {
+  on_machine(() => {
+    result = run_command("report fire")
+    expect result.exit_code == 1 and result.stderr.contains("there's no log in fire")
+  })
+}

@@ -1,0 +1,107 @@
+// The report: every line in event order, then the times away and running, and each closing.
+import unicode
+import zone { Zone }
+import ./captions
+import ./effects { Kind }
+import ./incident { Incident }
+import ./status { Spell }
+import ./words
+
+const indent = "          "
+
+pub fn of(incident: Incident, name: Str, local: Zone) -> Text {
+  sections = [
+    heading(incident, name),
+    chronology(incident, local),
+    spell_table(incident, :person, local),
+    spell_table(incident, :equipment, local),
+    closings(incident, local),
+  ]
+
+  // The log's file may have been edited, so nothing from it is trusted with the reader's terminal.
+  sections
+    .filter(lines => not lines.is_empty())
+    .map(lines => lines.map(line => "{words.one_line(line).trim_end()}\n").join(""))
+    .join("\n")
+}
+
+fn full_time(moment: Moment, local: Zone) -> Text { local.format("%Y-%m-%d %H:%M:%S", moment) }
+
+fn heading(incident: Incident, name: Str) -> List<Text> {
+  var lines: List<Text> = ["FIREBOAT LOG: {name}"]
+  if not incident.log.is_closed() { lines.push("NOT CLOSED") }
+  for kind in Kind.all {
+    for spell in incident.status.open_spells(kind) {
+      lines.push(
+        "STILL {kind.when_open.upper_ascii()}: {spell.mention.name} {spell.mention.detail}"
+      )
+    }
+  }
+
+  lines
+}
+
+// The day's title is repeated when the clocks change, since an hour may then come twice.
+fn chronology(incident: Incident, local: Zone) -> List<Text> {
+  var lines = List<Text>(), day = ""
+  for index in incident.order {
+    wording = incident.log.entries[index].current()
+    title = local.format("%A %-d %B %Y (%Z)", wording.at)
+    if title != day {
+      if not lines.is_empty() { lines.push("") }
+      lines.push(title)
+      day = title
+    }
+
+    lines.push("{captions.clock(wording.at, local)}  {captions.text_of(wording)}")
+    for note in captions.notes(incident, index, local) {
+      match note {
+        :history(text) | :warning(text) => lines.push("{indent}[{text}]")
+      }
+    }
+  }
+
+  lines
+}
+
+fn spell_table(incident: Incident, kind: Kind, local: Zone) -> List<Text> {
+  var spells: List<(Spell, Moment?)> = incident.status.open_spells(kind).map(spell => (spell, none))
+  for ended in incident.status.ended {
+    if ended.spell.mention.subject.kind == kind { spells.push((ended.spell, ended.until)) }
+  }
+
+  if spells.is_empty() { return [] }
+
+  spells.sort_by(((spell, _)) => (spell.since, spell.mention.subject.key[..]))
+  rows = spells.map(((spell, until)) => spell_row(spell, until, local))
+  aligned = unicode.format_table(rows, [:left, :left, :left, :right])
+  ["Time {kind.when_open}"] + aligned.lines().map(line => "{line}")
+}
+
+fn spell_row(spell: Spell, until: Moment?, local: Zone) -> List<Text> {
+  from = full_time(spell.since, local)
+  end = until
+    else return [spell.mention.name, from, "still {spell.mention.subject.kind.when_open}", ""]
+  [
+    spell.mention.name,
+    from,
+    "to {captions.clock_near(end, spell.since, local)}",
+    captions.minutes(end - spell.since),
+  ]
+}
+
+fn closings(incident: Incident, local: Zone) -> List<Text> {
+  var lines = List<Text>()
+  for closing in incident.log.closings {
+    again = if lines.is_empty() { "" } else { " again" }
+    away = if closing.still_away.is_empty() {
+      "nobody recorded as away"
+    } else {
+      "a warning that these were away: {closing.still_away.join(", ")}"
+    }
+
+    lines.push("Closed{again} {full_time(closing.at, local)}, with {away}")
+  }
+
+  lines
+}
