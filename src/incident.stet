@@ -54,19 +54,19 @@ fn visitors_in(log: Log, boat: Boat, ignored_line: Size?) -> List<Text> {
 }
 
 pub fn Incident.add(edit self, take wording: Wording) {
-  var log = copy @log
+  var log = replace(edit @log, Log())
   log.add(wording)
   self = Incident(copy @boat, log)
 }
 
 pub fn Incident.correct(edit self, index: Size, take wording: Wording) {
-  var log = copy @log
+  var log = replace(edit @log, Log())
   log.correct(index, wording)
   self = Incident(copy @boat, log)
 }
 
 pub fn Incident.close(edit self, now: Moment) {
-  var log = copy @log
+  var log = replace(edit @log, Log())
   log.close(now, @status.open_spells(:person).map(spell => spell.mention.name))
   self = Incident(copy @boat, log)
 }
