@@ -39,7 +39,24 @@ pub fn changes(effects: Effects) -> List<Text> {
   parts
 }
 
-pub fn unclear_clause(clause: Str) -> Text { "not tracked: \"{clause}\"" }
+// The ways in which a line that's being typed may not do what's meant.
+pub fn doubts(wording: Wording, incident: Incident, local: Zone) -> List<Text> {
+  var doubts = wording.effects.unclear.map(clause => unclear_clause(clause))
+  for mention in wording.effects.opened {
+    if incident.is_stranger(mention.subject) {
+      doubts.push("{mention.name} isn't on the crew list")
+    }
+
+    if incident.closed_after(mention.subject, wording.at) is some(later) {
+      state = mention.subject.kind.when_closed
+      doubts.push("{mention.name} is logged as {state} at {clock_near(later, wording.at, local)}")
+    }
+  }
+
+  doubts
+}
+
+fn unclear_clause(clause: Str) -> Text { "not tracked: \"{clause}\"" }
 
 pub fn text_of(wording: Wording) -> Text {
   if wording.text.is_empty() { "(struck out)" } else { words.one_line(wording.text) }

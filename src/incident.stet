@@ -1,6 +1,6 @@
 // A log, together with all that's worked out from it, so that drawing the screen doesn't replay it.
 import ./boat { Boat }
-import ./effects { Subject }
+import ./effects { Mention, Subject }
 import ./log { Log, Wording, is_event_order }
 import ./status { Status, is_open }
 import ./tokens { Vocabulary }
@@ -33,14 +33,34 @@ pub fn Incident.new(take boat: Boat, take log: Log) -> Incident {
 
 pub fn Incident.people(self) -> List<Text> { @boat.crew + @visitors }
 
+// With no crew list, nobody is singled out.
+pub fn Incident.is_stranger(self, subject: Subject) -> Bool {
+  subject.kind is :person and not @boat.crew.is_empty() and not crew_of(@boat).has(subject)
+}
+
+// The time of the first line after `at` that brings someone back, or stops something.
+pub fn Incident.closed_after(self, subject: Subject, at: Moment) -> Moment? {
+  @log.entries
+    .filter_map(entry => {
+      wording = entry.current()
+      is_later_closing =
+        wording.at > at and wording.effects.closed.any(mention => mention.subject == subject)
+      if is_later_closing { some(wording.at) } else { none }
+    })
+    .min()
+}
+
+fn crew_of(boat: Boat) -> Set<Subject> {
+  Set.of(boat.crew.map(name => Mention(:person, name).subject))
+}
+
 // For rewording a line. A word that only that line took for a name shouldn't have to stay one.
 pub fn Incident.vocabulary_without(self, index: Size) -> Vocabulary {
   Vocabulary(@boat, visitors_in(@log, @boat, ignored_line: index))
 }
 
 fn visitors_in(log: Log, boat: Boat, ignored_line: Size?) -> List<Text> {
-  var known = Set.of(boat.crew.map(name => effects.Mention(:person, name).subject))
-  var visitors = List<Text>()
+  var known = crew_of(boat), visitors = List<Text>()
   for index, entry in log.entries {
     if ignored_line == some(index) { continue }
     for mention in entry.current().effects.opened {

@@ -140,7 +140,7 @@ fn looks_tracked(clause: [Token], has_departure: Bool) -> Bool {
     or clause.any(token => token.phrases.any(((meaning, end)) => {
       meaning is :away
         or end == clause[clause.size - 1].word.end
-        or clause.any(other => other.is_named(meaning.kind))
+        or clause.any(other => other.name is not none)
     }))
 }
 

@@ -66,6 +66,7 @@ test "each clause is read by itself" {
 test "what might have been meant to count is flagged" {
   expect outcome("Ames aboard barge, Ruiz too") == "+Ames ?Ruiz too"
   expect outcome("Heavy smoke aboard barge") == "?Heavy smoke aboard barge"
+  expect outcome("Ames on barge") == "?Ames on barge"
   expect outcome("searchlight on") == "?searchlight on"
 }
 

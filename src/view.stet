@@ -6,6 +6,7 @@ import ./app { App, Mode }
 import ./captions
 import ./completion
 import ./effects { Kind }
+import ./incident { Incident }
 import ./log { Wording }
 import ./status { Spell }
 
@@ -225,10 +226,14 @@ fn preview(app: App, now: Moment) -> List<Run> {
     return [Run { text: problem.message, style: muted }]
   }
 
-  if typed is some(wording) { describe(wording, local) } else { [Run { text: " " }] }
+  if typed is some(wording) {
+    describe(wording, app.incident.value, local)
+  } else {
+    [Run { text: " " }]
+  }
 }
 
-fn describe(wording: Wording, local: Zone) -> List<Run> {
+fn describe(wording: Wording, incident: Incident, local: Zone) -> List<Run> {
   if wording.text.is_empty() {
     return [Run { text: "Enter strikes this line out.", style: caution }]
   }
@@ -248,8 +253,8 @@ fn describe(wording: Wording, local: Zone) -> List<Run> {
     }
   )
 
-  for clause in wording.effects.unclear {
-    runs.push(Run { text: "; {captions.unclear_clause(clause)}", style: caution })
+  for doubt in captions.doubts(wording, incident, local) {
+    runs.push(Run { text: "; {doubt}", style: caution })
   }
 
   runs

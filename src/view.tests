@@ -121,3 +121,17 @@ test "the warning names everyone who is away" {
   expect screen(desk).contains("3 STILL AWAY: Ames (3 min), Ruiz (3 min), Diaz (2 min)")
   expect screen(desk).contains("1 STILL RUNNING: pump 2 (1 min)")
 }
+
+test "a misspelled name is pointed out before it's committed" {
+  var desk = Desk()
+  desk.press("Amse and ruiz ashore")
+  expect screen(desk).contains("Amse, Ruiz away; Amse isn't on the crew list\n")
+}
+
+test "so is a backdated departure that a later return would cancel" {
+  var desk = Desk()
+  desk.now = at("14:02:30")
+  desk.enter(["Ames back"])
+  desk.press("@14:02 Ames aboard tug")
+  expect screen(desk).contains("At 14:02:00: Ames away; Ames is logged as back at 14:02:30")
+}
