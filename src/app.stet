@@ -7,6 +7,7 @@ import ./correction { Correction }
 import ./draft { Draft }
 import ./effects { Subject }
 import ./incident { Incident }
+import ./log { keeps_every_wording }
 import ./status { is_open }
 import ./words
 
@@ -29,6 +30,10 @@ pub type App {
   pub readonly save_failure: Text? = none,
   saved_revision: Int,
 }
+  // No key removes or rewrites anything that has been committed.
+  claim every method {
+    keeps_every_wording(old @incident.log.entries, @incident.log.entries)
+  }
   // While anyone is away or anything is running, the only way to close is through the warning.
   claim every method {
     if @stage is :closed and old @stage is :open {

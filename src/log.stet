@@ -33,7 +33,7 @@ pub type Log { pub readonly entries: List<Entry> = [], pub readonly closings: Li
 
 pub Log is Json { is_saved = true }
 
-spec fn keeps_every_wording(before: [Entry], after: [Entry]) -> Bool {
+pub spec fn keeps_every_wording(before: [Entry], after: [Entry]) -> Bool {
   before.size <= after.size and every i in 0..before.size {
     after[i].original == before[i].original
       and before[i].corrections.size <= after[i].corrections.size

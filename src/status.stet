@@ -111,6 +111,9 @@ fn Status.apply(edit self, index: Size, wording: Wording) {
 
 // The longest comes first.
 pub fn Status.open_spells(self, kind: Kind) -> List<Spell> {
+  claim every subject, spell in @open { subject.kind != kind or result.has(spell) }
+  claim result.size == @open.count((subject, _) => subject.kind == kind)
+
   var spells =
     @open.filter_map((subject, spell) => if subject.kind == kind { some(spell) } else { none })
   spells.sort_by(spell => (spell.since, spell.mention.subject.key[..]))
