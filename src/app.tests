@@ -1,3 +1,4 @@
+import json
 import ./helpers { Desk, at, clear_line, close_key, up }
 
 fn lines(desk: Desk) -> List<(Moment, Text)> {
@@ -143,4 +144,35 @@ test "a closing records who was still away" {
   desk.press("{close_key}y")
   expect desk.app.incident.log.closings.map(closing => (closing.at, closing.still_away))
     == [(at("14:02:00"), ["Ames"])]
+}
+
+table Keys  | bytes: Str {
+  leave     | "Ames ashore"
+  come_back | "Ames back"
+  backdate  | "\x01@-3 "
+  letter    | "a"
+  enter     | "\r"
+  tab       | "\t"
+  escape    | "\x1b"
+  clear     | "\x15"
+  undo      | "\x1a"
+  up        | "\x1b[A"
+  down      | "\x1b[B"
+  page_up   | "\x1b[5~"
+  close     | "\x11"
+  yes       | "y"
+}
+
+test "whatever the keys and the clock do, the selection is a line, and the log reads back" (
+  steps: List<(Keys, i8)>,
+) {
+  var desk = Desk()
+  for (keys, seconds) in steps {
+    desk.now += 1s * seconds
+    desk.press(keys.bytes)
+    expect if desk.app.selected_row() is some(row) { row < desk.app.incident.order.size }
+  }
+
+  saved = json.encode(desk.app.incident.log)
+  expect json.decode_saved<log.Log>(saved).entries == desk.app.incident.log.entries
 }

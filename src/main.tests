@@ -134,3 +134,20 @@ test "there's no report without a log" with scenarios {
     expect result.exit_code == 1 and result.stderr.contains("there's no log in fire")
   })
 }
+
+test "whatever fails, a line that was shown with no warning outlasts a power cut" with scenarios {
+  on_machine(() => {
+    program = open_log()
+    var shown = List<Text>()
+    simulate(
+      () => for number in 1..=3 {
+        program.type_text("pump {number} on\r")
+        is_shown = becomes_true(5s, () => screen(program).contains("Running: {number}"))
+        if is_shown and not screen(program).contains("NOT SAVED") { shown.push("pump {number} on") }
+      }
+    )
+
+    scenarios.power_loss()
+    for line in shown { expect saved_lines().has(line) }
+  })
+}
