@@ -82,6 +82,13 @@ fn closed_by(text: Str, clause: [Token], meaning: Meaning) -> List<Mention>? {
     return [Mention(:person, wording_of(text, clause[..1]))]
   }
 
+  // A line such as "Not aboard yet" makes "not" a visitor, and "Ames not back" then looks like a
+  // list.
+  for place in 1..at {
+    follows_and = clause[place - 1].is_joiner() and clause[place - 1].word.key != ","
+    if clause[place].is_doubtful and not follows_and { return none }
+  }
+
   listed(clause[..at], meaning.kind)
 }
 

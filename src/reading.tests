@@ -116,3 +116,14 @@ test "whatever surrounds it, someone who is not back isn't brought back" (
 }
 
 test "any text can be read" (text: Text) { _ = effects_of(text, Vocabulary(crew)) }
+
+test "a word that was once taken for a visitor can't turn a line into a return" {
+  vocabulary = Vocabulary(crew, visitors: ["Not", "Diaz"])
+  expect effects_of(each("Ames not back", "Ames, not back", "AMES NOT BACK"), vocabulary).closed
+    .is_empty()
+  expect effects_of(each("ames and diaz back", "Ames, Diaz back"), vocabulary).closed.size == 2
+}
+
+test "the period after a title doesn't end the clause" {
+  expect outcome("Ames and Lt. Diaz aboard barge") == "+Ames +Diaz"
+}

@@ -4,6 +4,9 @@ import ./boat { Boat }
 import ./effects { Kind, Mention }
 import ./words { Term, Word, longest_match }
 
+// A period after one of these doesn't end a sentence.
+const titles: List<Text> = ["lt", "capt", "cpt", "sgt", "ff", "dr", "mr", "mrs", "ms"]
+
 pub table Meaning | kind: Kind {
   away            | :person
   back            | :person
@@ -13,6 +16,7 @@ pub table Meaning | kind: Kind {
 
 pub type Vocabulary {
   people: List<Term>,
+  visitors: List<Text>,
   equipment: List<Term>,
   phrases: List<(Meaning, List<Term>)>,
 }
@@ -21,6 +25,7 @@ pub type Vocabulary {
 pub fn Vocabulary.new(boat: Boat, visitors: [Text] = []) -> Vocabulary {
   Vocabulary {
     people: terms(boat.crew) + terms(visitors),
+    visitors,
     equipment: terms(boat.equipment)
       + boat.equipment.map(name => Term { ..Term("{name}s"), text: name }),
     phrases: [
@@ -39,6 +44,8 @@ pub data Token {
   word: Word,
   name: Mention? = none,
   is_capitalized: Bool = false,
+  // It's a visitor's name, but isn't written like a name, so it may be an ordinary word.
+  is_doubtful: Bool = false,
   // The phrases that begin here, with the offset at which each ends.
   phrases: List<(Meaning, Size)> = [],
 }
@@ -54,14 +61,18 @@ pub fn Vocabulary.tokenize(self, text: Str) -> List<Token> {
   var tokens = List<Token>(), at = 0
   while at < all.size {
     rest = all[at..]
+    has_capital = is_capitalized(text[rest[0].start..rest[0].end])
     if @name_at(rest) is some((name, size)) {
-      tokens.push(Token { word: Word { ..rest[0], end: rest[size - 1].end }, name })
+      is_doubtful = not has_capital and @visitors.has(name.name)
+      tokens.push(Token { word: Word { ..rest[0], end: rest[size - 1].end }, name, is_doubtful })
       at += size
+    } else if rest[0].key == "." and tokens.last() is some(last) and titles.has(last.word.key) {
+      at += 1
     } else {
       tokens.push(Token {
         word: rest[0],
         name: next_in_series(tokens, rest[0]),
-        is_capitalized: is_capitalized(text[rest[0].start..rest[0].end]),
+        is_capitalized: has_capital,
         phrases: @phrases_at(rest),
       })
 
