@@ -8,7 +8,29 @@
 1. Nothing that I've committed is ever rewritten or removed. A correction keeps the earlier wording, and says when it was made.
 2. Anyone who left the boat is shown as away until a later line says that they're back. The same goes for what's running.
 3. Lines take effect in the order that things happened, whenever I typed them, and a backdated line is marked.
-4. A line has the time at which I began it, however long I took to finish.
+4. A line has the time at which I began it, however long I took to finish, unless I give it an earlier one.
 5. I can't close the log without a warning that names everyone who is still away.
 6. The report has every line, in event order.
 7. A crash or a power cut loses no committed line, unless the screen was saying that it isn't saved.
+
+## Other rules
+Reading a line
+- Clauses end at a period, a semicolon, an exclamation mark or a dash, and at a comma unless that's within a list of names. "And" ends one that's already complete, if a name follows.
+- An away phrase sends away every known name in its clause, even in "Ames not aboard barge".
+- An unknown word that stands where a name would is tracked as a visitor, as in "Diaz aboard barge". It's then completed like a crew name. Equipment is tracked only if it's in the settings.
+- If one line both opens and closes something, it stays open.
+- Someone who moves while away keeps their first time, and the panel shows the new place.
+- Closing what isn't open changes nothing and is flagged, until a backdated line opens it.
+- What a line means is fixed when it's committed or corrected. New settings don't change older lines.
+- Tab never picks among several names.
+
+Times
+- Times are kept to the second, and shown in the computer's time zone. Lines with the same time take effect in the order that they were committed.
+- `@14:02` is the latest such time up to when the line, or its correction, was begun. More than 12 hours back needs a date, so that a time slightly ahead isn't taken as yesterday's.
+- If the clock is set back, a new line gets the time of the latest event, and a note says what the clock read.
+
+Closing and saving
+- Closing also warns of running equipment, uncommitted typing and a failed save.
+- A signal, a crash or a lost terminal leaves the log open, and loses only uncommitted typing. The report says NOT CLOSED then, and after any late change until the log is closed again.
+- If a save fails, logging goes on under a warning, and it's tried again each second. If it still fails at the end, the report is printed and the exit code is 1.
+- Only one editor can have an incident open. A damaged log is refused and left as it is.

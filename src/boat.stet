@@ -53,3 +53,9 @@ test "a misspelled field, a blank name and a phrase with opposite meanings are r
   expect Boat.from_json(`{"back_phrases": ["Aboard"]}`) fails ConflictingPhrase { phrase: "aboard" }
   expect Boat.from_json(`{"start_phrases": ["off"]}`) fails ConflictingPhrase { phrase: "off" }
 }
+
+const example: [u8] = embed "../boat.example.json"
+
+test "the example has the defaults" {
+  expect Boat { ..Boat.from_json(example), crew: [] } == Boat {}
+}
