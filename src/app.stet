@@ -36,6 +36,9 @@ pub type App {
   }
   // While anyone is away or anything is running, the only way to close is through the warning.
   claim every method {
+    @stage is :closed or @incident.log.closings == old @incident.log.closings
+  }
+  claim every method {
     if @stage is :closed and old @stage is :open {
       every subject: Subject { not is_open(@incident.log.entries, subject) }
     }
