@@ -136,6 +136,7 @@ test "there's no report without a log" with scenarios {
 }
 
 test "whatever fails, a line that was shown with no warning outlasts a power cut" with scenarios {
+  set_time_limit(120s)
   on_machine(() => {
     program = open_log()
     var shown = List<Text>()

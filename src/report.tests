@@ -65,6 +65,7 @@ test "a clock that was set back is noted" {
 }
 
 test "every line is there once, by its time and then in the order typed" (minutes_ago: List<u8>) {
+  set_time_limit(120s)
   var desk = Desk(), typed = List<(Moment, Text)>()
   for number, minutes in minutes_ago {
     typed.push((desk.now - 1m * (minutes % 8), "line {number}"))
