@@ -18,6 +18,7 @@ Reading a line
 - Clauses end at a period, a semicolon, an exclamation mark or a dash, and at a comma unless that's within a list of names. "And" ends one that's already complete, if a name follows.
 - An away phrase sends away every known name in its clause, even in "Ames not aboard barge".
 - An unknown word that stands where a name would is tracked as a visitor, as in "Diaz aboard barge". It's then completed like a crew name. Equipment is tracked only if it's in the settings.
+- In a return, a visitor has to be joined to the other names, as in "Ames and Diaz back" or "Ames, Diaz back". "Ames Diaz back" is flagged.
 - If one line both opens and closes something, it stays open.
 - Someone who moves while away keeps their first time, and the panel shows the new place.
 - Closing what isn't open changes nothing and is flagged, until a backdated line opens it.

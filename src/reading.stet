@@ -82,14 +82,18 @@ fn closed_by(text: Str, clause: [Token], meaning: Meaning) -> List<Mention>? {
     return [Mention(:person, wording_of(text, clause[..1]))]
   }
 
-  // A line such as "Not aboard yet" makes "not" a visitor, and "Ames not back" then looks like a
-  // list.
   for place in 1..at {
-    follows_and = clause[place - 1].is_joiner() and clause[place - 1].word.key != ","
-    if clause[place].is_doubtful and not follows_and { return none }
+    if may_not_be_list(clause[place - 1], clause[place]) { return none }
   }
 
   listed(clause[..at], meaning.kind)
+}
+
+// "Not aboard yet" makes Not a visitor, and "Ames not back" or "Not Ames back" then looks like a
+// list. So a visitor has to be joined to the others, and after a comma to be written like a name.
+fn may_not_be_list(first: Token, second: Token) -> Bool {
+  if first.word.key == "," { return second.is_visitor and not second.is_capitalized }
+  (first.is_visitor or second.is_visitor) and not first.is_joiner() and not second.is_joiner()
 }
 
 // Returns the names, if the tokens are a list of known names of that kind and nothing else.

@@ -119,9 +119,17 @@ test "any text can be read" (text: Text) { _ = effects_of(text, Vocabulary(crew)
 
 test "a word that was once taken for a visitor can't turn a line into a return" {
   vocabulary = Vocabulary(crew, visitors: ["Not", "Diaz"])
-  expect effects_of(each("Ames not back", "Ames, not back", "AMES NOT BACK"), vocabulary).closed
-    .is_empty()
-  expect effects_of(each("ames and diaz back", "Ames, Diaz back"), vocabulary).closed.size == 2
+  text = each("Ames not back", "Ames, not back", "AMES NOT BACK", "Ames Not back", "not Ames back")
+  expect effects_of(text, vocabulary).closed.is_empty()
+  expect effects_of(
+    each("ames and diaz back", "Ames, Diaz back", "diaz, ames back"),
+    vocabulary,
+  ).closed.size == 2
+}
+
+test "nor can it hide an away phrase" {
+  effects = effects_of("Ruiz in water", Vocabulary(crew, visitors: ["In"]))
+  expect effects.opened.has(Mention(:person, "Ruiz", "in water"))
 }
 
 test "the period after a title doesn't end the clause" {

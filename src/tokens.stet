@@ -44,8 +44,8 @@ pub data Token {
   word: Word,
   name: Mention? = none,
   is_capitalized: Bool = false,
-  // It's a visitor's name, but isn't written like a name, so it may be an ordinary word.
-  is_doubtful: Bool = false,
+  // A visitor may be just an ordinary word that an earlier line took for a name.
+  is_visitor: Bool = false,
   // The phrases that begin here, with the offset at which each ends.
   phrases: List<(Meaning, Size)> = [],
 }
@@ -63,8 +63,15 @@ pub fn Vocabulary.tokenize(self, text: Str) -> List<Token> {
     rest = all[at..]
     has_capital = is_capitalized(text[rest[0].start..rest[0].end])
     if @name_at(rest) is some((name, size)) {
-      is_doubtful = not has_capital and @visitors.has(name.name)
-      tokens.push(Token { word: Word { ..rest[0], end: rest[size - 1].end }, name, is_doubtful })
+      is_visitor = @visitors.has(name.name)
+      tokens.push(Token {
+        word: Word { ..rest[0], end: rest[size - 1].end },
+        name,
+        is_capitalized: is_visitor and has_capital,
+        is_visitor,
+        phrases: if is_visitor { @phrases_at(rest) } else { [] },
+      })
+
       at += size
     } else if rest[0].key == "." and tokens.last() is some(last) and titles.has(last.word.key) {
       at += 1
