@@ -2,7 +2,7 @@
 
 ## Open questions
 - The brief doesn't say whether a closed log is final. It asks for entries that are added late, so a closed log can be opened again, and each closing stays on record.
-- It doesn't say what to do with a line that could be read two ways. Such a line may record someone as away, but never as back, because a false "away" is a nuisance and a false "back" leaves someone behind.
+- It doesn't say what to do with a line that could be read two ways. Such a line may record someone as away, but never as back, because a false "away" is a nuisance and a false "back" leaves someone behind. The program knows doubt only by the marks and words that are listed under "Reading a line", so "Ames back, I hope" still brings Ames back. Should a return count only in a line that says nothing else? That would also refuse "fire out, Ames back, no injuries".
 
 ## Rules that must always hold
 1. Nothing that I've committed is ever rewritten or removed. A correction keeps the earlier wording, and says when it was made.
@@ -18,6 +18,8 @@ Reading a line
 - Clauses end at a period, a semicolon, an exclamation mark or a dash, and at a comma unless that's within a list of names. "And" ends one that's already complete, if a name follows.
 - An away phrase sends away every known name in its clause, even in "Ames not aboard barge".
 - An unknown word that stands where a name would is tracked as a visitor, as in "Diaz aboard barge". It's then completed like a crew name. Equipment is tracked only if it's in the settings.
+- A line closes nothing, and is flagged, if it has a question mark, an away phrase that sends nobody away ("Ames recovered, in skiff"), or a clause that begins with not, negative, unconfirmed, maybe, ETA, in, soon, if, unless, when, once, until or after.
+- Nor does a closing count after a clause that begins with need, want, send, get, tell, waiting, is or are.
 - In a return, a visitor has to be joined to the other names, as in "Ames and Diaz back" or "Ames, Diaz back". "Ames Diaz back" is flagged.
 - If one line both opens and closes something, it stays open.
 - Someone who moves while away keeps their first time, and the panel shows the new place.

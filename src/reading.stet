@@ -2,21 +2,35 @@
 //
 // A false "away" is a nuisance, but a false "back" leaves someone behind. So an away phrase takes
 // everyone who is named near it, while a closing phrase counts only in a clause that says nothing
-// else.
+// else, and that the rest of the line leaves in no doubt.
 import ./effects { Effects, Kind, Mention }
 import ./tokens { Meaning, Token, Vocabulary }
+
+// A clause that begins with one of these may qualify a return, as in "Ames back, ETA 5".
+const hedges: List<Text> = [
+  "not", "negative", "unconfirmed", "maybe", "eta", "in", "soon", "if", "unless", "when", "once",
+  "until", "after",
+]
+
+// What follows one of these may be only asked for, as in "need diaz, Ruiz and Cho back".
+const requests: List<Text> = ["need", "want", "send", "get", "tell", "waiting", "is", "are"]
 
 pub fn effects_of(text: Str, vocabulary: Vocabulary) -> Effects {
   if text.starts_with("#") { return Effects {} }
 
   tokens = vocabulary.tokenize(text)
+  bounds = clause_bounds(text, tokens)
   var effects = Effects {}, idle_clauses = List<(Size, Size)>()
-  for (start, end) in clause_bounds(text, tokens) {
-    if read_clause(text, tokens[start..end]) is some(found) {
+  var is_in_doubt = bounds.any(((start, end)) => casts_doubt(text, tokens[start..end]))
+  for (start, end) in bounds {
+    if read_clause(text, tokens[start..end]) is some(found)
+        and (found.closed.is_empty() or not is_in_doubt) {
       effects.merge(found)
     } else {
       idle_clauses.push((start, end))
     }
+
+    if requests.has(tokens[start].word.key) { is_in_doubt = true }
   }
 
   has_departure = effects.opened.any(mention => mention.subject.kind is :person)
@@ -26,6 +40,14 @@ pub fn effects_of(text: Str, vocabulary: Vocabulary) -> Effects {
   }
 
   effects
+}
+
+// An away phrase that has nobody of its own may be about whoever was said to be back, as in "Ames
+// recovered, in skiff".
+fn casts_doubt(text: Str, clause: [Token]) -> Bool {
+  hedges.has(clause[0].word.key)
+    or clause.any(token => token.word.key == "?")
+    or clause.any(token => token.begins(:away)) and read_clause(text, clause) is none
 }
 
 fn clause_bounds(text: Str, tokens: [Token]) -> List<(Size, Size)> {

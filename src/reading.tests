@@ -55,6 +55,36 @@ test "a line that only talks about coming back brings nobody back, and is flagge
   expect outcome(text) == "?{text}"
 }
 
+test "nor does a return that the rest of the line puts in doubt" {
+  text = each(
+    "Ames back!?",
+    "Ames back...?",
+    "Ames back, right?",
+    "Ames back - negative",
+    "Ames back, not confirmed",
+    "Ames back, ETA 5",
+    "Ames back, in 5",
+    "when fire is out, Ames back",
+    "Ames recovered, now in skiff",
+    "Ames back - on pier",
+    "need diaz, Ames and Cho back",
+    "NEED DIAZ, AMES AND CHO BACK",
+    "need Ruiz ashore and Ames back",
+    "Is J. Ames back",
+    "pump 2 off, if it overheats",
+  )
+  effects = effects_of(text, Vocabulary(crew))
+  expect effects.closed.is_empty()
+  expect effects.unclear.any(
+    clause => clause.lower_ascii().contains("ames") or clause == "pump 2 off"
+  )
+}
+
+test "a request after a return, or a doubt about someone else, doesn't stop it" {
+  expect outcome("Ames back, need medic") == "-Ames"
+  expect outcome("Ames back, Ruiz not back") == "-Ames ?Ruiz not back"
+}
+
 test "each clause is read by itself" {
   expect outcome("Ames back, Ruiz aboard tug") == "-Ames +Ruiz"
   expect outcome("Ames aboard Mary Kay, Ruiz back") == "-Ruiz +Ames"
