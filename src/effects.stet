@@ -26,6 +26,8 @@ pub data Effects {
 
 // Keeps the later mention of anyone who is named twice.
 pub fn Effects.merge(edit self, other: Effects) {
+  claim every mention in @closed { (old @closed).has(mention) or other.closed.has(mention) }
+
   for mention in other.opened { add_once(edit @opened, mention) }
   for mention in other.closed { add_once(edit @closed, mention) }
 }

@@ -3,7 +3,9 @@
 // A false "away" is a nuisance, but a false "back" leaves someone behind. So an away phrase takes
 // everyone who is named near it, while a closing phrase counts only in a clause that says nothing
 // else, and that the rest of the line leaves in no doubt.
-import ./effects { Effects, Kind, Mention }
+part reading_rules
+
+import ./effects { Effects, Kind, Mention, Subject }
 import ./tokens { Meaning, Token, Vocabulary }
 
 // A clause that begins with one of these may qualify a return, as in "Ames back, ETA 5".
@@ -16,13 +18,35 @@ const hedges: List<Text> = [
 const requests: List<Text> = ["need", "want", "send", "get", "tell", "waiting", "is", "are"]
 
 pub fn effects_of(text: Str, vocabulary: Vocabulary) -> Effects {
+  spec marked = vocabulary.tokenize(text)
+  spec clauses = clause_bounds(text, marked)
+
+  // Nobody is back, and nothing has stopped, unless a whole clause says just that, and no request
+  // comes before it.
+  claim every mention in result.closed { is_closed_by_clause(text, marked, clauses, mention) }
+
+  // A line closes nothing if it has a question, a hedge, or an away phrase with no name near it.
+  claim if marked.any(token => token.word.key == "?") { result.closed.is_empty() }
+  claim every (start, end) in clauses {
+    if hedges.has(marked[start].word.key) or is_nameless_departure(marked[start..end]) {
+      result.closed.is_empty()
+    }
+  }
+
   if text.starts_with("#") { return Effects {} }
 
   tokens = vocabulary.tokenize(text)
   bounds = clause_bounds(text, tokens)
   var effects = Effects {}, idle_clauses = List<(Size, Size)>()
   var is_in_doubt = bounds.any(((start, end)) => casts_doubt(text, tokens[start..end]))
-  for (start, end) in bounds {
+  for done, (start, end) in bounds {
+    invariant every mention in effects.closed { is_closed_by_clause(text, tokens, bounds, mention) }
+    invariant is_in_doubt
+      or every (first, _) in bounds[..done] { not requests.has(tokens[first].word.key) }
+    invariant if bounds.any(((first, last)) => casts_doubt(text, tokens[first..last])) {
+      is_in_doubt and effects.closed.is_empty()
+    }
+
     if read_clause(text, tokens[start..end]) is some(found)
         and (found.closed.is_empty() or not is_in_doubt) {
       effects.merge(found)
@@ -45,14 +69,30 @@ pub fn effects_of(text: Str, vocabulary: Vocabulary) -> Effects {
 // An away phrase that has nobody of its own may be about whoever was said to be back, as in "Ames
 // recovered, in skiff".
 fn casts_doubt(text: Str, clause: [Token]) -> Bool {
+  claim if is_nameless_departure(clause) { result }
+
   hedges.has(clause[0].word.key)
     or clause.any(token => token.word.key == "?")
     or clause.any(token => token.begins(:away)) and read_clause(text, clause) is none
 }
 
 fn clause_bounds(text: Str, tokens: [Token]) -> List<(Size, Size)> {
+  claim every (start, end) in result { is_clause(tokens, start, end) }
+  claim every (start, _) in result { not cuts_list(tokens, start) }
+
+  // Only a break can be left out.
+  claim every at, token in tokens {
+    is_break(token) or any (start, end) in result { start <= at < end }
+  }
+
   var bounds = List<(Size, Size)>(), start: Size = 0
   for at, token in tokens {
+    invariant start <= at and (start == 0 or is_break(tokens[start - 1]))
+    invariant every i in start..at { not is_stop(tokens[i]) }
+    invariant every (first, end) in bounds { first == end or is_clause(tokens, first, end) }
+    invariant not cuts_list(tokens, start)
+      and every (first, _) in bounds { not cuts_list(tokens, first) }
+
     if ends_clause(text, tokens[start..at], token, tokens.get(at + 1)) {
       bounds.push((start, at))
       start = at + 1
@@ -85,6 +125,15 @@ fn ends_clause(text: Str, clause: [Token], token: Token, next: Token?) -> Bool {
 fn may_be_name(token: Token) -> Bool { token.name is not none or token.is_capitalized }
 
 fn read_clause(text: Str, clause: [Token]) -> Effects? {
+  claim if result is some(found) {
+    every mention in found.closed { plainly_closes(text, clause, mention) }
+  }
+
+  claim if is_nameless_departure(clause) { result is none }
+  claim if result is not none {
+    any token in clause { not token.phrases.is_empty() }
+  }
+
   if (closed_by(text, clause, :back) else closed_by(text, clause, :stop)) is some(closed) {
     return Effects { closed }
   }
@@ -95,6 +144,11 @@ fn read_clause(text: Str, clause: [Token]) -> Effects? {
 
 // The clause has to be just a list of names and the phrase.
 fn closed_by(text: Str, clause: [Token], meaning: Meaning) -> List<Mention>? {
+  proved require meaning is :back | :stop
+  claim if result is some(closed) {
+    every mention in closed { plainly_closes(text, clause, mention) }
+  }
+
   at = try clause.find_where(
     token => token.phrases.has((meaning, clause[clause.size - 1].word.end))
   )
@@ -123,7 +177,8 @@ fn listed(tokens: [Token], kind: Kind) -> List<Mention>? {
   is_list = tokens.last() is some(last)
     and last.is_named(kind)
     and tokens.all(token => token.is_named(kind) or token.is_joiner())
-  if is_list { tokens.filter_map(token => token.name) } else { none }
+  if not is_list { return none }
+  tokens.filter_map(token => if token.is_named(kind) { token.name } else { none })
 }
 
 fn started(text: Str, clause: [Token]) -> List<Mention> {

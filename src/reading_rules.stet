@@ -1,0 +1,95 @@
+// The terms in which the claims about reading are stated. They call none of the reader's code, so
+// that a slip there can't change them too.
+part of reading
+
+spec fn is_stop(token: Token) -> Bool { token.word.key is ";" | "." | "!" | "-" }
+
+spec fn joins(token: Token) -> Bool { token.word.key is "and" | "," | "&" | "+" | "/" }
+
+spec fn is_break(token: Token) -> Bool { is_stop(token) or joins(token) }
+
+// It has no stop in it, and on each side is a break or the end of the line.
+spec fn is_clause(tokens: [Token], start: Int, end: Int) -> Bool {
+  0 <= start < end <= tokens.size
+    and (start == 0 or is_break(tokens[start - 1]))
+    and (end == tokens.size or is_break(tokens[end]))
+    and every at in start..end { not is_stop(tokens[at]) }
+}
+
+spec fn names_one(token: Token, kind: Kind) -> Bool {
+  token.name is some(name) and name.subject.kind == kind
+}
+
+spec fn closing_meaning(kind: Kind) -> Meaning {
+  if kind is :person { :back } else { :stop }
+}
+
+// A closing phrase for that kind begins at `at`, and takes all the rest of the clause.
+spec fn ends_with_closing(clause: [Token], at: Int, kind: Kind) -> Bool {
+  0 < at < clause.size
+    and clause[at].phrases.has((closing_meaning(kind), clause[clause.size - 1].word.end))
+}
+
+// It's a list of names of that kind, in which a visitor never stands right beside another name.
+spec fn is_list(tokens: [Token], kind: Kind) -> Bool {
+  every token in tokens { names_one(token, kind) or joins(token) } and every at in 1..tokens.size {
+    joins(tokens[at - 1])
+      or joins(tokens[at])
+      or not tokens[at - 1].is_visitor and not tokens[at].is_visitor
+  }
+}
+
+// The clause is a list with this one in it and then a closing phrase, and nothing else. In place of
+// the list there may be one capitalized word that isn't known yet, if that word is the name.
+spec fn plainly_closes(text: Str, clause: [Token], mention: Mention) -> Bool {
+  kind = mention.subject.kind
+  any at in 1..clause.size {
+    ends_with_closing(clause, at, kind)
+      and (is_list(clause[..at], kind) and any token in clause[..at] { token.name == some(mention) }
+        or at == 1 and is_new_name(text, clause[0], mention))
+  }
+}
+
+spec fn is_new_name(text: Str, token: Token, mention: Mention) -> Bool {
+  token.name is none
+    and token.is_capitalized
+    and token.word.start <= token.word.end <= text.size
+    and mention.name.bytes == text.bytes[token.word.start..token.word.end]
+    and mention.subject.kind is :person
+}
+
+spec fn is_closed_by_clause(
+  text: Str,
+  tokens: [Token],
+  clauses: [(Size, Size)],
+  mention: Mention,
+) -> Bool {
+  any number, (start, end) in clauses {
+    is_clause(tokens, start, end)
+      and plainly_closes(text, tokens[start..end], mention)
+      and every (first, _) in clauses[..number] {
+        first < tokens.size and not requests.has(tokens[first].word.key)
+      }
+  }
+}
+
+// A clause that began at `start` would part two names in a list, before any phrase has come.
+spec fn cuts_list(tokens: [Token], start: Int) -> Bool {
+  2 <= start < tokens.size
+    and joins(tokens[start - 1])
+    and tokens[start - 2].name is not none
+    and not is_break(tokens[start - 2])
+    and tokens[start].name is not none
+    and every token in tokens[..start] { token.phrases.is_empty() }
+}
+
+spec fn has_away_phrase(clause: [Token]) -> Bool {
+  any token in clause {
+    any (meaning, _) in token.phrases { meaning is :away }
+  }
+}
+
+spec fn is_nameless_departure(clause: [Token]) -> Bool {
+  has_away_phrase(clause)
+    and every token in clause { token.name is none and not token.is_capitalized }
+}
