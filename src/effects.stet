@@ -16,6 +16,10 @@ pub fn Mention.new(kind: Kind, name: Str, detail: Str = "") -> Mention {
   Mention { subject: Subject { kind, key: unicode.name_key(name) }, name, detail }
 }
 
+pub spec fn mentions(list: [Mention], subject: Subject) -> Bool {
+  any mention in list { mention.subject == subject }
+}
+
 // What's closed takes effect before what's opened, as in "Ames back; Ames aboard tug".
 // `unclear` has the clauses that look as if they should have changed something, and didn't.
 pub data Effects {
@@ -27,12 +31,21 @@ pub data Effects {
 // Keeps the later mention of anyone who is named twice.
 pub fn Effects.merge(edit self, other: Effects) {
   claim every mention in @closed { (old @closed).has(mention) or other.closed.has(mention) }
+  claim every subject: Subject {
+    mentions(@opened, subject)
+      == (mentions(old @opened, subject) or mentions(other.opened, subject))
+  }
+
+  claim every subject: Subject {
+    mentions(@closed, subject)
+      == (mentions(old @closed, subject) or mentions(other.closed, subject))
+  }
 
   for mention in other.opened { add_once(edit @opened, mention) }
   for mention in other.closed { add_once(edit @closed, mention) }
 }
 
-fn add_once(edit mentions: List<Mention>, take mention: Mention) {
-  mentions.retain(earlier => earlier.subject != mention.subject)
-  mentions.push(mention)
+fn add_once(edit list: List<Mention>, take mention: Mention) {
+  list.retain(earlier => earlier.subject != mention.subject)
+  list.push(mention)
 }

@@ -5,7 +5,7 @@
 // else, and that the rest of the line leaves in no doubt.
 part reading_rules
 
-import ./effects { Effects, Kind, Mention, Subject }
+import ./effects { Effects, Kind, Mention, mentions }
 import ./tokens { Meaning, Token, Vocabulary }
 
 // A clause that begins with one of these may qualify a return, as in "Ames back, ETA 5".
@@ -33,6 +33,10 @@ pub fn effects_of(text: Str, vocabulary: Vocabulary) -> Effects {
     }
   }
 
+  // An away phrase takes every known name in its clause, unless that's a return.
+  claim text.starts_with("#")
+    or every (start, end) in clauses { takes_everyone(marked[start..end], result.opened) }
+
   if text.starts_with("#") { return Effects {} }
 
   tokens = vocabulary.tokenize(text)
@@ -40,6 +44,10 @@ pub fn effects_of(text: Str, vocabulary: Vocabulary) -> Effects {
   var effects = Effects {}, idle_clauses = List<(Size, Size)>()
   var is_in_doubt = bounds.any(((start, end)) => casts_doubt(text, tokens[start..end]))
   for done, (start, end) in bounds {
+    invariant every (first, last) in bounds[..done] {
+      takes_everyone(tokens[first..last], effects.opened)
+    }
+
     invariant every mention in effects.closed { is_closed_by_clause(text, tokens, bounds, mention) }
     invariant is_in_doubt
       or every (first, _) in bounds[..done] { not requests.has(tokens[first].word.key) }
@@ -129,6 +137,12 @@ fn read_clause(text: Str, clause: [Token]) -> Effects? {
     every mention in found.closed { plainly_closes(text, clause, mention) }
   }
 
+  claim if result is some(found) and found.closed.is_empty() {
+    takes_everyone(clause, found.opened)
+  } else {
+    takes_everyone(clause, [])
+  }
+
   claim if is_nameless_departure(clause) { result is none }
   claim if result is not none {
     any token in clause { not token.phrases.is_empty() }
@@ -188,6 +202,8 @@ fn started(text: Str, clause: [Token]) -> List<Mention> {
 }
 
 fn sent_away(text: Str, clause: [Token]) -> List<Mention> {
+  claim if has_away_phrase(clause) { has_everyone(result, clause) }
+
   phrase_at = clause.find_where(token => token.begins(:away)) else return []
   has_name = clause.any(token => token.is_named(:person) or token.is_capitalized)
   detail = wording_of(text, clause[phrase_at..])

@@ -93,3 +93,17 @@ spec fn is_nameless_departure(clause: [Token]) -> Bool {
   has_away_phrase(clause)
     and every token in clause { token.name is none and not token.is_capitalized }
 }
+
+spec fn has_everyone(list: [Mention], tokens: [Token]) -> Bool {
+  every token in tokens {
+    if token.name is some(name) and name.subject.kind is :person { mentions(list, name.subject) }
+  }
+}
+
+// "Ames back aboard" has an away phrase in it, but is a return.
+spec fn takes_everyone(clause: [Token], opened: [Mention]) -> Bool {
+  not has_away_phrase(clause) or has_everyone(opened, clause) or any at in 1..clause.size {
+    ends_with_closing(clause, at, :person) and (at == 1 or is_list(clause[..at], :person))
+      or ends_with_closing(clause, at, :equipment) and is_list(clause[..at], :equipment)
+  }
+}

@@ -1,5 +1,5 @@
 // Who is away and what is running, worked out by replaying the log in event order.
-import ./effects { Kind, Mention, Subject }
+import ./effects { Kind, Mention, Subject, mentions }
 import ./log { Entry, Log, Wording, happened_before, is_event_order }
 
 // A period away from the boat, or of running. `mention` is the latest that opened it.
@@ -12,10 +12,6 @@ pub data Status {
   ended: List<EndedSpell> = [],
   // By a line's index, what it closed that wasn't open at that time.
   unmatched: Map<Size, List<Mention>> = Map(),
-}
-
-spec fn mentions(list: [Mention], subject: Subject) -> Bool {
-  any mention in list { mention.subject == subject }
 }
 
 spec fn opens(entries: [Entry], index: Int, subject: Subject) -> Bool {
