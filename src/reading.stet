@@ -37,6 +37,15 @@ pub fn effects_of(text: Str, vocabulary: Vocabulary) -> Effects {
   claim text.starts_with("#")
     or every (start, end) in clauses { takes_everyone(marked[start..end], result.opened) }
 
+  // A line that's only crew names and a back phrase does bring them all back.
+  claim if not text.starts_with("#") and clauses is [(start, end)] {
+    every at in 1..end - start {
+      if is_crew_return(marked[start..end], at) {
+        has_everyone(result.closed, marked[start..end][..at])
+      }
+    }
+  }
+
   if text.starts_with("#") { return Effects {} }
 
   tokens = vocabulary.tokenize(text)
@@ -46,6 +55,18 @@ pub fn effects_of(text: Str, vocabulary: Vocabulary) -> Effects {
   for done, (start, end) in bounds {
     invariant every (first, last) in bounds[..done] {
       takes_everyone(tokens[first..last], effects.opened)
+    }
+
+    invariant if bounds is [(first, last)] {
+      every at in 1..last - first {
+        if is_crew_return(tokens[first..last], at) {
+          if done == 0 {
+            not is_in_doubt
+          } else {
+            has_everyone(effects.closed, tokens[first..last][..at])
+          }
+        }
+      }
     }
 
     invariant every mention in effects.closed { is_closed_by_clause(text, tokens, bounds, mention) }
@@ -141,6 +162,12 @@ fn read_clause(text: Str, clause: [Token]) -> Effects? {
     takes_everyone(clause, found.opened)
   } else {
     takes_everyone(clause, [])
+  }
+
+  claim every at in 1..clause.size {
+    if is_crew_return(clause, at) {
+      result is some(found) and has_everyone(found.closed, clause[..at])
+    }
   }
 
   claim if is_nameless_departure(clause) { result is none }

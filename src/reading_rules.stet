@@ -107,3 +107,17 @@ spec fn takes_everyone(clause: [Token], opened: [Mention]) -> Bool {
       or ends_with_closing(clause, at, :equipment) and is_list(clause[..at], :equipment)
   }
 }
+
+// Crew names and joiners come before `at`, and the rest is a back phrase. None of them is one of
+// the words that cast doubt.
+spec fn is_crew_return(clause: [Token], at: Int) -> Bool {
+  ends_with_closing(clause, at, :person)
+    and names_one(clause[at - 1], :person)
+    and every token in clause[..at] {
+      (names_one(token, :person) or joins(token))
+        and not token.is_visitor
+        and token.phrases.is_empty()
+    }
+    and not hedges.has(clause[0].word.key)
+    and every token in clause { token.word.key != "?" }
+}
