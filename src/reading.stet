@@ -50,8 +50,8 @@ pub fn effects_of(text: Str, vocabulary: Vocabulary) -> Effects {
 
   tokens = vocabulary.tokenize(text)
   bounds = clause_bounds(text, tokens)
-  var effects = Effects {}, idle_clauses = List<(Size, Size)>()
-  var is_in_doubt = bounds.any(((start, end)) => casts_doubt(text, tokens[start..end]))
+  has_doubt = bounds.any(((start, end)) => casts_doubt(text, tokens[start..end]))
+  var effects = Effects {}, idle_clauses = List<(Size, Size)>(), is_in_doubt = has_doubt
   for done, (start, end) in bounds {
     invariant every (first, last) in bounds[..done] {
       takes_everyone(tokens[first..last], effects.opened)
@@ -72,9 +72,7 @@ pub fn effects_of(text: Str, vocabulary: Vocabulary) -> Effects {
     invariant every mention in effects.closed { is_closed_by_clause(text, tokens, bounds, mention) }
     invariant is_in_doubt
       or every (first, _) in bounds[..done] { not requests.has(tokens[first].word.key) }
-    invariant if bounds.any(((first, last)) => casts_doubt(text, tokens[first..last])) {
-      is_in_doubt and effects.closed.is_empty()
-    }
+    invariant if has_doubt { is_in_doubt and effects.closed.is_empty() }
 
     if read_clause(text, tokens[start..end]) is some(found)
         and (found.closed.is_empty() or not is_in_doubt) {

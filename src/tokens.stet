@@ -2,7 +2,7 @@
 import unicode
 import ./boat { Boat }
 import ./effects { Kind, Mention }
-import ./words { Term, Word, longest_match }
+import ./words { Term, Word, longest_match, spells }
 
 // A period after one of these doesn't end a sentence.
 const titles: List<Text> = ["lt", "capt", "cpt", "sgt", "ff", "dr", "mr", "mrs", "ms"]
@@ -23,6 +23,15 @@ pub type Vocabulary {
 
 // `visitors` are people who aren't on the crew list, but whom the log already knows.
 pub fn Vocabulary.new(boat: Boat, visitors: [Text] = []) -> Vocabulary {
+  claim result.people == terms(boat.crew) + terms(visitors)
+  claim every (meaning, phrases) in result.phrases {
+    if meaning is :back { phrases == terms(boat.back_phrases) }
+  }
+
+  claim any (meaning, phrases) in result.phrases {
+    meaning is :away and phrases == terms(boat.away_phrases)
+  }
+
   Vocabulary {
     people: terms(boat.crew) + terms(visitors),
     visitors,
@@ -48,6 +57,9 @@ pub data Token {
   is_visitor: Bool = false,
   // The phrases that begin here, with the offset at which each ends.
   phrases: List<(Meaning, Size)> = [],
+  // Which of the line's words it stands for.
+  first: ProofOnly<Size>,
+  count: ProofOnly<Size>,
 }
 
 pub fn Token.is_named(self, kind: Kind) -> Bool { @name?.subject.kind == some(kind) }
@@ -56,10 +68,61 @@ pub fn Token.is_joiner(self) -> Bool { @word.key is "and" | "," | "&" | "+" | "/
 
 pub fn Token.begins(self, meaning: Meaning) -> Bool { @phrases.any(phrase => phrase.0 == meaning) }
 
+// The tokens stand for the first `done` words, in order, and leave out nothing but periods.
+spec fn covers(tokens: [Token], all: [Word], done: Int) -> Bool {
+  every at in 0..=tokens.size {
+    from = if at == 0 { 0 } else { tokens[at - 1].first + tokens[at - 1].count }
+    to = if at == tokens.size { done } else { tokens[at].first }
+    from <= to <= all.size and every i in from..to { all[i].key == "." }
+  }
+}
+
+// It's one word, unless it's a name. A person's name and a phrase are marked just where the line
+// spells them, except that no phrase is looked for in a name from the settings.
+spec fn Vocabulary.is_marked_right(self, token: Token, all: [Word]) -> Bool {
+  if token.count == 0 or token.first + token.count > all.size { return false }
+  rest = all[token.first..]
+  token.word.key == rest[0].key
+    and token.word.start == rest[0].start
+    and token.word.end == rest[token.count - 1].end
+    and (token.count == 1 or token.name is not none)
+    and if token.name is some(name) and name.subject.kind is :person {
+      any person in @people {
+        spells(rest, person) and person.text == name.name and person.keys.size == token.count
+      }
+    } else {
+      every person in @people { not spells(rest, person) }
+    }
+    and (@has_phrases_of(rest, token.phrases)
+      or token.phrases.is_empty() and token.name is not none and not token.is_visitor)
+}
+
+spec fn Vocabulary.has_phrases_of(self, rest: [Word], marks: [(Meaning, Size)]) -> Bool {
+  every (marked, end) in marks {
+    any (meaning, phrases) in @phrases {
+      meaning == marked and any phrase in phrases {
+        spells(rest, phrase) and rest[phrase.keys.size - 1].end == end
+      }
+    }
+  }
+    and every (meaning, phrases) in @phrases {
+      every phrase in phrases {
+        not spells(rest, phrase) or any (marked, _) in marks { marked == meaning }
+      }
+    }
+}
+
 pub fn Vocabulary.tokenize(self, text: Str) -> List<Token> {
+  spec line = words.split(text)
+  claim covers(result, line, line.size)
+  claim every token in result { @is_marked_right(token, line) }
+
   all = words.split(text)
   var tokens = List<Token>(), at = 0
   while at < all.size {
+    invariant 0 <= at <= all.size and covers(tokens, all, at)
+    invariant every token in tokens { @is_marked_right(token, all) }
+
     rest = all[at..]
     has_capital = is_capitalized(text[rest[0].start..rest[0].end])
     if @name_at(rest) is some((name, size)) {
@@ -70,6 +133,8 @@ pub fn Vocabulary.tokenize(self, text: Str) -> List<Token> {
         is_capitalized: is_visitor and has_capital,
         is_visitor,
         phrases: if is_visitor { @phrases_at(rest) } else { [] },
+        first: proof_only(at),
+        count: proof_only(size),
       })
 
       at += size
@@ -81,6 +146,8 @@ pub fn Vocabulary.tokenize(self, text: Str) -> List<Token> {
         name: next_in_series(tokens, rest[0]),
         is_capitalized: has_capital,
         phrases: @phrases_at(rest),
+        first: proof_only(at),
+        count: proof_only(1),
       })
 
       at += 1
@@ -117,6 +184,8 @@ fn next_in_series(before: [Token], word: Word) -> Mention? {
 }
 
 fn Vocabulary.phrases_at(self, rest: [Word]) -> List<(Meaning, Size)> {
+  claim @has_phrases_of(rest, result)
+
   @phrases.filter_map(((meaning, phrases)) => {
     phrase = try longest_match(rest, phrases)
     some((meaning, rest[phrase.keys.size - 1].end))

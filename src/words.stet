@@ -36,8 +36,18 @@ pub data Term { text: Text, keys: List<Text> }
 
 pub fn Term.new(text: Str) -> Term { Term { text, keys: split(text).map(word => word.key) } }
 
+// The words begin with all of the term's.
+pub spec fn spells(words: [Word], term: Term) -> Bool {
+  0 < term.keys.size <= words.size and every i, key in term.keys { words[i].key == key }
+}
+
 // Returns the longest of the terms that the words begin with.
 pub fn longest_match(words: [Word], terms: [Term]) -> Term? {
+  claim if result is some(found) { terms.has(found) and spells(words, found) }
+  claim every term in terms {
+    if spells(words, term) { result is some(found) and found.keys.size >= term.keys.size }
+  }
+
   terms.filter(term => begins_with(words, term)).max_by(term => term.keys.size)
 }
 
@@ -66,3 +76,8 @@ expect longest_match(split("BACK  aboard tug"), [
 
 expect longest_match(split("backboard"), [Term("back"), Term("")]) is none
 expect one_line("a\nb\x1b[2J") == "a b [2J"
+
+test "the words have all of the text, in order, but for spaces and #" (text: Text) {
+  kept = split(text).map(word => text[word.start..word.end]).join("")
+  expect kept.char_list() == text.char_list().filter(char => not char.is_space() and char != '#')
+}
