@@ -7,7 +7,7 @@ import ./correction { Correction }
 import ./draft { Draft }
 import ./effects { Subject }
 import ./incident { Incident }
-import ./log { keeps_every_wording }
+import ./log { Entry, keeps_every_wording }
 import ./status { is_open }
 import ./words
 
@@ -64,6 +64,38 @@ pub fn App.note_save_failure(edit self, reason: Str) { @save_failure = reason }
 
 pub fn App.handle(edit self, event: Event, now: Moment) {
   claim if old @stage is :warning { (@stage is :closed) == is_yes(event) }
+
+  spec before = old @incident.log.entries
+  spec is_commit = old @stage is :open and event is :key(:enter, _) | :key(:char('j'), :ctrl)
+
+  // Enter adds the new line, and empties the editor. If it can't, the line stays as it was typed.
+  claim if is_commit and old @mode is :writing {
+    if (old @draft).wording(old @incident.value, old @local.value) returns some(wording) {
+      @incident.log.entries == before + [Entry { original: wording }] and @draft.start is none
+    } else {
+      @incident.log.entries == before and identical(@draft, old @draft)
+    }
+  }
+
+  // No other key changes a line, or adds one.
+  claim is_commit or @incident.log.entries == before
+
+  // The new line is stamped by the key that begins it, and keeps that stamp until it's emptied.
+  claim if @draft.start is some(start) {
+    if old @draft.start is some(earlier) {
+      start == earlier
+    } else {
+      start.clock == now and start.stamp == (old @incident.log).stamp(now)
+    }
+  }
+
+  // It's left alone while an older line is chosen or corrected, and by the warning.
+  claim if @mode is not :writing
+      or old @mode is :correcting(_)
+      or @stage is not :open
+      or old @stage is not :open {
+    identical(@draft, old @draft)
+  }
 
   @refusal.clear()
   match @stage {

@@ -17,6 +17,11 @@ pub table BadTime | message: Str {
 // Returns the time that the line states, if any, and the rest of the line.
 pub fn split_time(line: Str, now: Moment, local: Zone) -> (Moment?, Text) {
   claim if succeeds and result.0 is some(stated) { stated <= now }
+  claim if unicode.trim(line).starts_with("@") {
+    if succeeds { result.0 is not none and not result.1.is_empty() }
+  } else {
+    succeeds and result.0 is none and result.1 == unicode.trim(line)
+  }
 
   marked = unicode.trim(line).strip_prefix("@") else return (none, unicode.trim(line))
   (stated, text) = read_time(marked, now, local)

@@ -1,4 +1,5 @@
 // The line that's being typed, and the time at which it was begun.
+import unicode
 import zone { Zone }
 import extra/tui { Editor }
 import ./backdating
@@ -13,12 +14,13 @@ pub data Start { clock: Moment, stamp: Moment }
 pub fn Start.new(log: Log, now: Moment) -> Start { Start { clock: now, stamp: log.stamp(now) } }
 
 pub type Draft { pub readonly editor: Editor, pub readonly start: Start? = none }
+  claim (@start is none) == is_blank(@editor)
 
 pub fn Draft.new() -> Draft { Draft { editor: Editor([]) } }
 
 // Takes the editor as a key has left it. The first key that isn't blank starts the line.
 pub fn Draft.update(edit self, take editor: Editor, log: Log, now: Moment) {
-  claim (@start is none) == is_blank(@editor)
+  claim identical(@editor, editor)
   claim if @start is some(start) {
     if old @start is some(earlier) {
       start == earlier
@@ -39,6 +41,20 @@ fn is_blank(editor: Editor) -> Bool {
 pub fn Draft.wording(self, incident: Incident, local: Zone) -> Wording? {
   claim if succeeds and result is some(wording) {
     @start is some(start) and wording.written == start.clock and wording.at <= start.stamp
+  }
+
+  claim if succeeds and result is some(wording) {
+    wording.effects == reading.effects_of(wording.text, incident.vocabulary)
+  }
+
+  // A line with no @ is never refused, and has the words that were typed and its first key's stamp.
+  spec typed = unicode.trim(words.one_line(@editor.text()))
+  claim if @start is some(start) and not typed.is_empty() {
+    if typed.starts_with("@") {
+      if succeeds { result is not none }
+    } else {
+      succeeds and result is some(wording) and wording.text == typed and wording.at == start.stamp
+    }
   }
 
   start = try @start

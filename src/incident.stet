@@ -1,7 +1,7 @@
 // A log, together with all that's worked out from it, so that drawing the screen doesn't replay it.
 import ./boat { Boat }
 import ./effects { Mention, Subject }
-import ./log { Log, Wording, is_event_order }
+import ./log { Entry, Log, Wording, is_event_order }
 import ./status { Status, is_open }
 import ./tokens { Vocabulary }
 
@@ -74,6 +74,8 @@ fn visitors_in(log: Log, boat: Boat, ignored_line: Size?) -> List<Text> {
 }
 
 pub fn Incident.add(edit self, take wording: Wording) {
+  claim @log.entries == old @log.entries + [Entry { original: wording }]
+
   var log = replace(edit @log, Log())
   log.add(wording)
   self = Incident(copy @boat, log)

@@ -57,8 +57,15 @@ fn begins_with(words: [Word], term: Term) -> Bool {
 
 // Replaces line breaks, and whatever else could disturb a terminal, with spaces.
 pub fn one_line(text: Str) -> Text {
+  spec is_safe = text.chars.all(char => not char.is_unsafe_to_print())
+  claim if is_safe { result == text }
+
   var line = ""
   for char in text.chars {
+    invariant if is_safe {
+      line + _rest == text and _rest.chars.all(next => not next.is_unsafe_to_print())
+    }
+
     line.push_char(if char.is_unsafe_to_print() { ' ' } else { char })
   }
 
