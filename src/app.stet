@@ -7,7 +7,7 @@ import ./correction { Correction }
 import ./draft { Draft }
 import ./effects { Subject }
 import ./incident { Incident }
-import ./log { Entry, keeps_every_wording }
+import ./log { Entry, adds_correction, keeps_every_wording }
 import ./status { is_open }
 import ./words
 
@@ -30,6 +30,13 @@ pub type App {
   pub readonly save_failure: Text? = none,
   saved_revision: Int,
 }
+  // What's chosen is a line of the log, and a correction is to that line as it stands.
+  claim match @mode {
+    :writing => true
+    :choosing(row) => row < @incident.order.size
+    :correcting(correction) => correction.index < @incident.log.entries.size
+      and correction.standing == @incident.log.entries[correction.index].current()
+  }
   // No key removes or rewrites anything that has been committed.
   claim every method {
     keeps_every_wording(old @incident.log.entries, @incident.log.entries)
@@ -74,6 +81,28 @@ pub fn App.handle(edit self, event: Event, now: Moment) {
       @incident.log.entries == before + [Entry { original: wording }] and @draft.start is none
     } else {
       @incident.log.entries == before and identical(@draft, old @draft)
+    }
+  }
+
+  // Enter on a chosen row begins to correct that line, and no later key switches to another.
+  claim if is_commit and old @mode is :choosing(row) {
+    @mode is :correcting(correction)
+      and correction.index == (old @incident.order)[row]
+      and @incident.log.entries == before
+  }
+
+  claim if old @mode is :correcting(earlier) and @mode is :correcting(correction) {
+    correction.index == earlier.index
+  }
+
+  // Enter then puts the correction on that line, with the time of that key.
+  claim if is_commit and old @mode is :correcting(correction) {
+    if correction.wording(old @local.value, now) returns some(wording) {
+      adds_correction(before, @incident.log.entries, correction.index, wording)
+        and wording.written == now
+        and @mode is :writing
+    } else {
+      @incident.log.entries == before
     }
   }
 
@@ -171,6 +200,8 @@ fn App.move(edit self, from: Size, rows: Int) {
 }
 
 fn App.correct(edit self, take correction: Correction, event: Event, now: Moment) {
+  proved require @mode is :correcting(current) and identical(current, correction)
+
   if is_enter(event) {
     if correction.wording(@local.value, now) is some(wording) {
       @incident.edit_value(incident => incident.correct(correction.index, wording))

@@ -1,4 +1,5 @@
 // A committed line that's being reworded.
+import unicode
 import zone { Zone }
 import extra/tui { Editor }
 import ./backdating
@@ -18,6 +19,9 @@ pub type Correction {
 }
 
 pub fn Correction.new(incident: Incident, index: Size, now: Moment) -> Correction {
+  claim result.index == index and result.standing == incident.log.entries[index].current()
+  claim result.editor.text() == result.standing.text
+
   standing = incident.log.entries[index].current()
   Correction {
     index,
@@ -31,7 +35,22 @@ pub fn Correction.new(incident: Incident, index: Size, now: Moment) -> Correctio
 // What Enter would commit, or none if nothing has been changed. The line keeps its time unless it
 // states another, and an empty line strikes it out.
 pub fn Correction.wording(self, local: Zone, now: Moment) -> Wording? {
-  claim if succeeds and result is some(wording) { wording.written == now }
+  claim if succeeds and result is some(wording) {
+    wording.written == now
+      and (wording.at == @standing.at or wording.at <= @begun)
+      and wording.effects == reading.effects_of(wording.text, @vocabulary)
+  }
+
+  // A rewording with no @ is never refused or dropped, and doesn't move the line.
+  spec typed = unicode.trim(words.one_line(@editor.text()))
+  claim if not typed.starts_with("@") {
+    succeeds
+      and if result is some(wording) {
+        wording.text == typed and wording.at == @standing.at
+      } else {
+        typed == @standing.text
+      }
+  }
 
   (stated, text) = backdating.split_time(words.one_line(@editor.text()), @begun, local)
   wording = Wording {

@@ -1,7 +1,7 @@
 // A log, together with all that's worked out from it, so that drawing the screen doesn't replay it.
 import ./boat { Boat }
 import ./effects { Mention, Subject }
-import ./log { Entry, Log, Wording, is_event_order }
+import ./log { Entry, Log, Wording, adds_correction, is_event_order }
 import ./status { Status, is_open }
 import ./tokens { Vocabulary }
 
@@ -82,6 +82,8 @@ pub fn Incident.add(edit self, take wording: Wording) {
 }
 
 pub fn Incident.correct(edit self, index: Size, take wording: Wording) {
+  claim adds_correction(old @log.entries, @log.entries, index, wording)
+
   var log = replace(edit @log, Log())
   log.correct(index, wording)
   self = Incident(copy @boat, log)

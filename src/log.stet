@@ -41,6 +41,15 @@ pub spec fn keeps_every_wording(before: [Entry], after: [Entry]) -> Bool {
   }
 }
 
+// That line has one more wording, and nothing else has changed.
+pub spec fn adds_correction(before: [Entry], after: [Entry], index: Int, wording: Wording) -> Bool {
+  0 <= index < before.size
+    and after.size == before.size
+    and after[index].original == before[index].original
+    and after[index].corrections == before[index].corrections + [wording]
+    and every i in 0..after.size { i == index or after[i] == before[i] }
+}
+
 pub fn Log.new() -> Log { Log {} }
 
 pub fn Log.add(edit self, take wording: Wording) {
@@ -52,9 +61,7 @@ pub fn Log.add(edit self, take wording: Wording) {
 pub fn Log.correct(edit self, index: Size, take wording: Wording) {
   require index < @entries.size
 
-  claim @entries.size == old @entries.size
-  claim @entries[index].corrections == (old @entries)[index].corrections + [wording]
-  claim every i in 0..@entries.size { i == index or @entries[i] == (old @entries)[i] }
+  claim adds_correction(old @entries, @entries, index, wording)
 
   @entries[index].corrections.push(wording)
 }
