@@ -30,7 +30,7 @@ Reading a line
 Times
 - Times are kept to the second, and shown in the computer's time zone. Lines with the same time take effect in the order that they were committed.
 - `@14:02` is the latest such time up to when the line, or its correction, was begun. More than 12 hours back needs a date, so that a time slightly ahead isn't taken as yesterday's.
-- If the clock is set back, a new line gets the time of the latest event, and a note says what the clock read.
+- If the clock is set back, a new line gets the time of the latest event, and a note says what the clock read. An `@` counts back from that time, and the line is marked as backdated if it's earlier.
 
 Closing and saving
 - Closing also warns of running equipment, uncommitted typing and a failed save.

@@ -84,6 +84,11 @@ pub fn App.handle(edit self, event: Event, now: Moment) {
     }
   }
 
+  // It's backdated just if its time is before its first key's stamp, whatever the clock has done.
+  claim if @incident.log.entries.get(before.size) is some(added) {
+    old @draft.start is some(start) and added.is_backdated() == (added.current().at < start.stamp)
+  }
+
   // Enter on a chosen row begins to correct that line, and no later key switches to another.
   claim if is_commit and old @mode is :choosing(row) {
     @mode is :correcting(correction)

@@ -65,18 +65,31 @@ pub fn text_of(wording: Wording) -> Text {
 // A warning says that a line may not have done what was meant.
 pub type Note = history(Text) | warning(Text)
 
+spec fn says(note: Note, start: Str) -> Bool { note is :history(text) and text.starts_with(start) }
+
 pub fn notes(incident: Incident, index: Size, local: Zone) -> List<Note> {
+  require index < incident.log.entries.size
+
+  // A line has a note if it's backdated, and one for each correction.
+  spec line = incident.log.entries[index]
+  claim result.count(note => says(note, "BACKDATED")) == if line.is_backdated() { 1 } else { 0 }
+  claim result.count(note => says(note, "CORRECTED")) == line.corrections.size
+
   entry = incident.log.entries[index]
   at = entry.current().at
   written = clock_near(entry.original.written, at, local)
   var notes = List<Note>()
   if entry.is_backdated() { notes.push(:history("BACKDATED, written {written}")) }
-  if entry.original.at > entry.original.written {
+  if entry.original.stamp() > entry.original.written {
     notes.push(:warning("the clock had been set back, and read {written}"))
   }
 
   history = entry.history()
   for number, correction in entry.corrections {
+    invariant notes.count(note => says(note, "BACKDATED"))
+      == if line.is_backdated() { 1 } else { 0 }
+    invariant notes.count(note => says(note, "CORRECTED")) == number
+
     before = history[number]
     time = if before.at == correction.at { "" } else { "{clock_near(before.at, at, local)} " }
     notes.push(

@@ -54,6 +54,7 @@ pub fn Correction.wording(self, local: Zone, now: Moment) -> Wording? {
 
   (stated, text) = backdating.split_time(words.one_line(@editor.text()), @begun, local)
   wording = Wording {
+    ..@standing,
     text,
     at: stated else @standing.at,
     written: now,

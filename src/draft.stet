@@ -15,6 +15,7 @@ pub fn Start.new(log: Log, now: Moment) -> Start { Start { clock: now, stamp: lo
 
 pub type Draft { pub readonly editor: Editor, pub readonly start: Start? = none }
   claim (@start is none) == is_blank(@editor)
+  claim if @start is some(start) { start.stamp >= start.clock }
 
 pub fn Draft.new() -> Draft { Draft { editor: Editor([]) } }
 
@@ -40,7 +41,10 @@ fn is_blank(editor: Editor) -> Bool {
 // What Enter would commit. It's none until something has been typed.
 pub fn Draft.wording(self, incident: Incident, local: Zone) -> Wording? {
   claim if succeeds and result is some(wording) {
-    @start is some(start) and wording.written == start.clock and wording.at <= start.stamp
+    @start is some(start)
+      and wording.written == start.clock
+      and wording.at <= start.stamp
+      and wording.stamp() == start.stamp
   }
 
   claim if succeeds and result is some(wording) {
@@ -62,5 +66,6 @@ pub fn Draft.wording(self, incident: Incident, local: Zone) -> Wording? {
   if text.is_empty() { return none }
 
   effects = reading.effects_of(text, incident.vocabulary)
-  Wording { text, at: stated else start.stamp, written: start.clock, effects }
+  late_stamp = if start.stamp == start.clock { none } else { some(start.stamp) }
+  Wording { text, at: stated else start.stamp, written: start.clock, effects, late_stamp }
 }

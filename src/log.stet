@@ -5,7 +5,18 @@ import ./effects { Effects }
 // One version of a line. `at` is when the event happened, and `written` is what the clock read when
 // this version was made. A line that was struck out has no text. The effects are those that were
 // shown as it was typed, so a later change to the crew or the phrases doesn't rewrite the past.
-pub data Wording { text: Text, at: Moment, written: Moment, effects: Effects = Effects {} }
+pub data Wording {
+  text: Text,
+  at: Moment,
+  written: Moment,
+  effects: Effects = Effects {},
+  // A new line's stamp, if that's later than `written` because the clock had been set back.
+  late_stamp: Moment? = none,
+}
+
+// The time that a new line has unless it's backdated. An older log has no `late_stamp`, but `at`
+// shows it if no time was given.
+pub fn Wording.stamp(self) -> Moment { max(@written, max(@at, @late_stamp else @at)) }
 
 pub data Entry { original: Wording, corrections: List<Wording> = [] }
 
@@ -19,7 +30,15 @@ pub fn Entry.current(self) -> read Wording {
 // Every wording that the line has had, from the first to the current one.
 pub fn Entry.history(self) -> List<Wording> { [@original] + @corrections }
 
-pub fn Entry.is_backdated(self) -> Bool { @current().at < @original.written }
+pub fn Entry.is_backdated(self) -> Bool {
+  // A line can't be put before it was written, or moved earlier, without being marked.
+  claim if @current().at < @original.written or @current().at < @original.at { result }
+
+  // One that was given no earlier time isn't marked, however it has been reworded.
+  claim if @current().at >= @original.at and @original.at == @original.stamp() { not result }
+
+  @current().at < @original.stamp()
+}
 
 pub fn Entry.is_struck_out(self) -> Bool { @current().text.is_empty() }
 

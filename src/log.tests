@@ -25,6 +25,16 @@ test "a line is backdated if its event is earlier than the time it was first wri
   expect log.entries[0].is_backdated()
 }
 
+test "a log that was saved before lines had a late stamp reads as it did" {
+  saved = json.decode_saved<Log>(concat([
+    `{"entries":[`,
+    `{"original":{"text":"a","at":"1970-01-01T00:02:00Z","written":"1970-01-01T00:06:00Z"}},`,
+    `{"original":{"text":"b","at":"1970-01-01T00:06:00Z","written":"1970-01-01T00:01:00Z"}}]}`,
+  ]))
+  expect saved.entries.map(entry => (entry.is_backdated(), entry.original.stamp()))
+    == [(true, minute(6)), (false, minute(6))]
+}
+
 test "event order follows the corrected times, and a tie goes to the earlier line" {
   var log = Log.new()
   for at in [5, 9, 5, 1] { log.add(wording("line", at, 9)) }

@@ -64,6 +64,18 @@ test "a clock that was set back is noted" {
     .contains("14:00:00  two\n{indent}[the clock had been set back, and read 13:00:00]")
 }
 
+test "a backdated line is marked even then" {
+  var desk = Desk()
+  desk.enter(["one"])
+  desk.now = at("13:00:00")
+  desk.enter(each(["@-5 two"], ["two", "{up}\r\x01@-5 "]))
+  expect report_of(desk).contains("""
+    13:55:00  two
+              [BACKDATED, written 13:00:00]
+              [the clock had been set back, and read 13:00:00]
+    """)
+}
+
 test "every line is there once, by its time and then in the order typed" (minutes_ago: List<u8>) {
   set_time_limit(120s)
   var desk = Desk(), typed = List<(Moment, Text)>()

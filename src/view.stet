@@ -239,7 +239,7 @@ fn describe(wording: Wording, incident: Incident, local: Zone) -> List<Run> {
   }
 
   var runs = List<Run>()
-  if wording.at < wording.written {
+  if wording.at < wording.stamp() {
     time = captions.clock_near(wording.at, wording.written, local)
     runs.push(Run { text: "At {time}: ", style: Style { color: :magenta } })
   }

@@ -48,6 +48,14 @@ test "the editor shows a line's time, and what it will do" {
   expect screen(desk).contains(`At 13:55:00: Ames away; pump 1 stopped; not tracked: "Ruiz too"`)
 }
 
+test "it shows an earlier time even if the clock has been set back" {
+  var desk = Desk()
+  desk.enter(["one"])
+  desk.now = at("13:00:00")
+  desk.press("@-5 two")
+  expect screen(desk).contains("At 13:55:00: no change")
+}
+
 test "a backdated line is marked, and is shown in its place" {
   var desk = Desk()
   desk.enter(["alongside", "@13:50 under way"])
