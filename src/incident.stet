@@ -16,6 +16,7 @@ pub type Incident {
 }
   claim is_event_order(@log.entries, @order)
   claim every subject: Subject { @status.open.has(subject) == is_open(@log.entries, subject) }
+  claim @status.is_timed_right(@log.entries)
 
 pub fn Incident.new(take boat: Boat, take log: Log) -> Incident {
   claim identical(result.log, log)

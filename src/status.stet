@@ -1,4 +1,6 @@
 // Who is away and what is running, worked out by replaying the log in event order.
+part status_lemmas
+
 import ./effects { Kind, Mention, Subject, mentions }
 import ./log { Entry, Log, Wording, happened_before, is_event_order }
 
@@ -31,63 +33,135 @@ pub spec fn is_open(entries: [Entry], subject: Subject) -> Bool {
   }
 }
 
+// A `limit` is the index of a line, or none for the end of the log.
+spec fn precedes(entries: [Entry], index: Int, limit: Size?) -> Bool {
+  if limit is some(line) {
+    happened_before(entries, index, line)
+  } else {
+    0 <= index < entries.size
+  }
+}
+
+// That line opened it, and none closed it between then and the limit.
+spec fn lasts_until(entries: [Entry], opening: Int, limit: Size?, subject: Subject) -> Bool {
+  opens(entries, opening, subject)
+    and precedes(entries, opening, limit)
+    and every later in 0..entries.size {
+      not (happened_before(entries, opening, later)
+        and precedes(entries, later, limit)
+        and closes(entries, later, subject))
+    }
+}
+
+// The spell dates from the earliest opening that lasts until the limit.
+spec fn is_dated_right(entries: [Entry], spell: Spell, limit: Size?) -> Bool {
+  any opening, entry in entries {
+    lasts_until(entries, opening, limit, spell.mention.subject)
+      and entry.current().at == spell.since
+  }
+    and every opening, entry in entries {
+      if lasts_until(entries, opening, limit, spell.mention.subject) {
+        spell.since <= entry.current().at
+      }
+    }
+}
+
+// It ended with a line that closed it, at that line's time.
+spec fn is_ended_right(entries: [Entry], ended: EndedSpell) -> Bool {
+  any closing in 0..entries.size { is_ended_by(entries, ended, closing) }
+}
+
+spec fn is_ended_by(entries: [Entry], ended: EndedSpell, closing: Size) -> Bool {
+  closes(entries, closing, ended.spell.mention.subject)
+    and ended.until == entries[closing].current().at
+    and is_dated_right(entries, ended.spell, closing)
+}
+
+// Whatever that line closed that was open is among the ended spells.
+spec fn has_ends_of(entries: [Entry], closing: Size, all: [EndedSpell]) -> Bool {
+  every subject: Subject {
+    if closes(entries, closing, subject) and is_open_at(entries, closing, subject) {
+      any ended in all {
+        ended.spell.mention.subject == subject and is_ended_by(entries, ended, closing)
+      }
+    }
+  }
+}
+
+spec fn is_open_at(entries: [Entry], limit: Size?, subject: Subject) -> Bool {
+  any opening in 0..entries.size { lasts_until(entries, opening, limit, subject) }
+}
+
+// These are just the spells that were open at the limit.
+spec fn has_open_at(entries: [Entry], limit: Size?, open: Map<Subject, Spell>) -> Bool {
+  every subject: Subject { open.has(subject) == is_open_at(entries, limit, subject) }
+    and every subject, spell in open {
+      spell.mention.subject == subject and is_dated_right(entries, spell, limit)
+    }
+}
+
+// Each spell has the right times, and none is left out.
+pub spec fn Status.is_timed_right(self, entries: [Entry]) -> Bool {
+  has_open_at(entries, none, @open)
+    and every ended in @ended { is_ended_right(entries, ended) }
+    and every closing in 0..entries.size { has_ends_of(entries, closing, @ended) }
+}
+
 pub fn Status.of(log: Log) -> Status {
   claim every subject: Subject { result.open.has(subject) == is_open(log.entries, subject) }
+  claim result.is_timed_right(log.entries)
 
   var status = Status {}
   order = log.event_order()
   for done, index in order {
-    invariant every subject: Subject {
-      status.open.has(subject) == is_open_after(log.entries, order, done, subject)
+    invariant has_open_at(log.entries, order.get(done), status.open)
+    invariant every ended in status.ended { is_ended_right(log.entries, ended) }
+    invariant every closing in order[..done] { has_ends_of(log.entries, closing, status.ended) }
+
+    spec before = status
+    status.apply(index, log.entries[index].current())
+    proof next_line(log.entries, order, done)
+    proof step_keeps_open(log.entries, index, order.get(done + 1), before.open, status.open)
+    prove every ended in before.ended { status.ended.has(ended) }
+    prove every subject, spell in before.open {
+      if closes(log.entries, index, subject) {
+        status.ended.has(EndedSpell { spell, until: log.entries[index].current().at })
+      }
     }
 
-    status.apply(index, log.entries[index].current())
-  }
-
-  prove every subject: Subject {
-    is_open_after(log.entries, order, order.size, subject) == is_open(log.entries, subject)
-  } by {
-    replay_finds_what_is_open(log.entries, order, subject)
+    prove has_ends_of(log.entries, index, status.ended)
   }
 
   status
 }
 
-// Whether it's open once the first `done` lines of `order` have been replayed.
-spec fn is_open_after(entries: [Entry], order: [Size], done: Int, subject: Subject) -> Bool {
-  decreases done
-
-  if done <= 0 or done > order.size { return false }
-  opens(entries, order[done - 1], subject)
-    or is_open_after(entries, order, done - 1, subject)
-      and not closes(entries, order[done - 1], subject)
-}
-
-proof fn replay_finds_last_opening(entries: [Entry], order: [Size], done: Int, subject: Subject) {
-  require 0 <= done <= order.size
-  decreases done
-
-  claim is_open_after(entries, order, done, subject) == any i in 0..done {
-    opens(entries, order[i], subject)
-      and every j in i + 1..done { not closes(entries, order[j], subject) }
+// What's closed goes first, so a line that both closes and opens something starts a new spell.
+spec fn is_applied(
+  wording: Wording,
+  before: Map<Subject, Spell>,
+  after: Map<Subject, Spell>,
+) -> Bool {
+  every subject: Subject {
+    stays = before.has(subject) and not mentions(wording.effects.closed, subject)
+    after.has(subject) == (stays or mentions(wording.effects.opened, subject))
+      and if after.get(subject) is some(spell) {
+        spell.mention.subject == subject
+          and spell.since == if stays { before[subject].since } else { wording.at }
+      }
   }
-
-  if done > 0 { replay_finds_last_opening(entries, order, done - 1, subject) }
-}
-
-proof fn replay_finds_what_is_open(entries: [Entry], order: [Size], subject: Subject) {
-  require is_event_order(entries, order)
-
-  claim is_open_after(entries, order, order.size, subject) == is_open(entries, subject)
-
-  replay_finds_last_opening(entries, order, order.size, subject)
 }
 
 fn Status.apply(edit self, index: Size, wording: Wording) {
-  claim every subject: Subject {
-    @open.has(subject)
-      == (mentions(wording.effects.opened, subject)
-        or (old @open).has(subject) and not mentions(wording.effects.closed, subject))
+  proved require every subject, spell in @open { spell.mention.subject == subject }
+
+  claim is_applied(wording, old @open, @open)
+  claim every ended: EndedSpell {
+    subject = ended.spell.mention.subject
+    @ended.has(ended)
+      == ((old @ended).has(ended)
+        or mentions(wording.effects.closed, subject)
+          and (old @open).get(subject) == ended.spell
+          and ended.until == wording.at)
   }
 
   for mention in wording.effects.closed {

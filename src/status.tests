@@ -65,7 +65,9 @@ type Name = ames | ruiz
 type Minute = Int where 0 <= it <= 4
 data Step { name: Name, leaves: Bool, at: Minute, corrects: u8? }
 
-test "who is away, and since when, agrees with a walk through the minutes" (steps: List<Step>) {
+test "who is away, and each spell that ended, agree with a walk through the minutes" (
+  steps: List<Step>,
+) {
   var log = Log.new(), standing = List<Step>()
   for step in steps {
     names = [step.name.name]
@@ -79,16 +81,18 @@ test "who is away, and since when, agrees with a walk through the minutes" (step
     }
   }
 
-  var expected = Map<Text, Moment>()
+  var expected = Map<Text, Moment>(), ended = List<(Text, Moment, Moment)>()
   for at in 0..=4 {
     for step in standing.filter(step => step.at == at) {
       if step.leaves {
         _ = expected.get_or_insert(step.name.name, minute(at))
-      } else {
-        _ = expected.swap_remove(step.name.name)
+      } else if expected.swap_remove(step.name.name) is some(since) {
+        ended.push((step.name.name, since, minute(at)))
       }
     }
   }
 
   expect Map.of_pairs(away(log)) == expected
+  expect Status.of(log).ended.map(each => (each.spell.mention.name, each.spell.since, each.until))
+    == ended
 }
