@@ -7,7 +7,7 @@ import ./correction { Correction }
 import ./draft { Draft }
 import ./effects { Subject }
 import ./incident { Incident }
-import ./log { Entry, adds_correction, keeps_every_wording }
+import ./log { Entry, Log, adds_correction, change_count, is_same_or_newer, keeps_every_wording }
 import ./status { is_open }
 import ./words
 
@@ -29,7 +29,10 @@ pub type App {
   pub readonly refusal: Text = "",
   pub readonly save_failure: Text? = none,
   saved_revision: Int,
+  // The log as it was at the latest `note_saved`.
+  pub readonly saved_log: ProofOnly<Log>,
 }
+  claim @saved_revision == change_count(@saved_log) and is_same_or_newer(@saved_log, @incident.log)
   // What's chosen is a line of the log, and a correction is to that line as it stands.
   claim match @mode {
     :writing => true
@@ -55,16 +58,22 @@ pub type App {
 pub fn App.new(take incident: Incident, take local: Zone) -> App {
   App {
     saved_revision: incident.log.revision(),
+    saved_log: proof_only(incident.log),
     incident: Frozen.of(incident),
     local: Frozen.of(local),
     draft: Draft(),
   }
 }
 
-pub fn App.is_saved(self) -> Bool { @saved_revision == @incident.log.revision() }
+pub fn App.is_saved(self) -> Bool {
+  claim result == identical(@saved_log, @incident.log)
+
+  @saved_revision == @incident.log.revision()
+}
 
 pub fn App.note_saved(edit self) {
   (@saved_revision, @save_failure) = (@incident.log.revision(), none)
+  @saved_log = proof_only(@incident.log)
 }
 
 pub fn App.note_save_failure(edit self, reason: Str) { @save_failure = reason }
@@ -110,6 +119,9 @@ pub fn App.handle(edit self, event: Event, now: Moment) {
       @incident.log.entries == before
     }
   }
+
+  // No key passes for a save, or hides one that failed.
+  claim identical(@saved_log, old @saved_log) and @save_failure == old @save_failure
 
   // No other key changes a line, or adds one.
   claim is_commit or @incident.log.entries == before

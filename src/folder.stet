@@ -48,7 +48,13 @@ pub fn load_log(folder: Path) -> Log? {
   }
 }
 
-pub fn save_log(folder: Path, log: Log) { io.save("{folder}/log.json", json.encode(log)) }
+pub fn save_log(folder: Path, log: Log) {
+  claim if succeeds {
+    any io.save(_, bytes, durable) returned _ { durable and bytes == json.encode(log).bytes }
+  }
+
+  io.save("{folder}/log.json", json.encode(log))
+}
 
 // Returns where it was saved.
 pub fn save_report(folder: Path, report: Str) -> Path {

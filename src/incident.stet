@@ -1,7 +1,7 @@
 // A log, together with all that's worked out from it, so that drawing the screen doesn't replay it.
 import ./boat { Boat }
 import ./effects { Mention, Subject }
-import ./log { Entry, Log, Wording, adds_correction, is_event_order }
+import ./log { Entry, Log, Wording, adds_correction, is_event_order, is_same_or_newer }
 import ./status { Status, is_open }
 import ./tokens { Vocabulary }
 
@@ -17,6 +17,7 @@ pub type Incident {
   claim is_event_order(@log.entries, @order)
   claim every subject: Subject { @status.open.has(subject) == is_open(@log.entries, subject) }
   claim @status.is_timed_right(@log.entries)
+  claim every method { is_same_or_newer(old @log, @log) }
 
 pub fn Incident.new(take boat: Boat, take log: Log) -> Incident {
   claim identical(result.log, log)

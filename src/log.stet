@@ -49,6 +49,7 @@ pub data Closing { at: Moment, still_away: List<Text>, wording_count: Int }
 pub type Log { pub readonly entries: List<Entry> = [], pub readonly closings: List<Closing> = [] }
   claim every method { keeps_every_wording(old @entries, @entries) }
   claim every method { @closings.first_items((old @closings).size) == old @closings }
+  claim every method { is_same_or_newer(old self, self) }
 
 pub Log is Json { is_saved = true }
 
@@ -87,8 +88,20 @@ pub fn Log.correct(edit self, index: Size, take wording: Wording) {
 
 fn Log.wording_count(self) -> Int { @entries.sum(entry => 1 + entry.corrections.size) }
 
+pub spec fn change_count(log: Log) -> Int {
+  log.entries.sum(entry => 1 + entry.corrections.size) + log.closings.size
+}
+
+pub spec fn is_same_or_newer(before: Log, after: Log) -> Bool {
+  identical(after, before) or change_count(after) > change_count(before)
+}
+
 // Goes up with every change.
-pub fn Log.revision(self) -> Int { @wording_count() + @closings.size }
+pub fn Log.revision(self) -> Int {
+  claim result == change_count(self)
+
+  @wording_count() + @closings.size
+}
 
 // A late line or correction opens the log again.
 pub fn Log.is_closed(self) -> Bool { @closings.last()?.wording_count == some(@wording_count()) }

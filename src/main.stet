@@ -25,12 +25,28 @@ data LogOptions {
 Command is cli.Cli
 LogOptions is cli.Cli { boat as "--boat FILE" }
 
+// Nothing else can take the log for saved.
+claim never uses App.note_saved except [save_changes]
+
 // How long the program has to finish after a signal such as SIGTERM.
 const time_to_stop = 5s
 
 // The incident won't wait for a full disk, so logging goes on after a failure, and the view calls
 // this again.
 fn save_changes(path: Path, edit app: App) {
+  // Afterward the log is the one that was saved before, or has been saved now, or there's a
+  // warning.
+  claim identical(app.incident.log, old app.incident.log)
+  claim identical(old app.saved_log, app.incident.log)
+    or app.save_failure is not none
+    or any folder.save_log(to, saved) returned _ {
+      to == path and identical(saved, app.incident.log)
+    }
+
+  claim before App.note_saved(noted) {
+    last folder.save_log(_, saved) returned _ and identical(saved, noted.incident.log)
+  }
+
   if app.is_saved() { return }
   folder.save_log(path, app.incident.log) catch e { return app.note_save_failure(e.unquoted()) }
   app.note_saved()
