@@ -79,7 +79,20 @@ pub fn App.note_saved(edit self) {
 pub fn App.note_save_failure(edit self, reason: Str) { @save_failure = reason }
 
 pub fn App.handle(edit self, event: Event, now: Moment) {
-  claim if old @stage is :warning { (@stage is :closed) == is_yes(event) }
+  claim if old @stage is :warning {
+    (@stage is :closed) == (event is :key(:char('y' | 'Y'), :plain))
+  }
+
+  // Ctrl-Q always closes the log or warns, and it warns of typing or a save that would be lost too.
+  claim if old @stage is :open and event is :key(:char('q' | 'c'), :ctrl) {
+    is_finished = (old @incident).status.open.is_empty()
+      and old @draft.start is none
+      and old @mode is not :correcting(_)
+      and old @save_failure is none
+    @stage == if is_finished { Stage.closed } else { Stage.warning }
+  }
+
+  claim if old @stage is not :closed and @stage is :closed { @incident.log.is_closed() }
 
   spec before = old @incident.log.entries
   spec is_commit = old @stage is :open and event is :key(:enter, _) | :key(:char('j'), :ctrl)

@@ -92,6 +92,14 @@ pub fn Incident.correct(edit self, index: Size, take wording: Wording) {
 }
 
 pub fn Incident.close(edit self, now: Moment) {
+  claim @log.entries == old @log.entries and @log.is_closed()
+
+  // The closing has the name of everyone who is away.
+  claim (old @log).is_closed()
+    or @log.closings.last() is some(closing) and every subject, spell in old @status.open {
+      subject.kind is :equipment or closing.still_away.has(spell.mention.name)
+    }
+
   var log = replace(edit @log, Log())
   log.close(now, @status.open_spells(:person).map(spell => spell.mention.name))
   self = Incident(copy @boat, log)

@@ -108,6 +108,9 @@ pub fn Log.is_closed(self) -> Bool { @closings.last()?.wording_count == some(@wo
 
 pub fn Log.close(edit self, now: Moment, take still_away: List<Text>) {
   claim @entries == old @entries
+  claim @is_closed()
+  claim (old self).is_closed()
+    or @closings.last() is some(closing) and closing.still_away == still_away
 
   if @is_closed() { return }
   @closings.push(Closing { at: @stamp(now), still_away, wording_count: @wording_count() })
