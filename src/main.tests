@@ -26,10 +26,11 @@ fn open_log(options: Str = "") -> HostProcess {
   program
 }
 
-fn saved_lines() -> List<Text> {
-  saved = json.decode<log.Log>(read_file("fire/log.json") else panic("there's no log"))
-  saved.entries.map(entry => entry.current().text)
+fn saved_log() -> log.Log {
+  json.decode<log.Log>(read_file("fire/log.json") else panic("there's no log"))
 }
+
+fn saved_lines() -> List<Text> { saved_log().entries.map(entry => entry.current().text) }
 
 test "Ctrl-C warns too, and the program ends once the warning is accepted" with scenarios {
   on_machine(() => {
@@ -135,20 +136,116 @@ test "there's no report without a log" with scenarios {
   })
 }
 
-test "whatever fails, a line that was shown with no warning outlasts a power cut" with scenarios {
-  set_time_limit(120s)
+// A paste is drawn just once, which leaves a simulation more time for faults.
+fn entered(line: Str) -> Text { "\x1b[200~{line}\x1b[201~\r" }
+
+// Whether the screen comes to show the text, with no warning that it isn't saved.
+fn is_shown_as_saved(program: HostProcess, keys: Str, text: Str) -> Bool {
+  program.type_text(keys)
+  becomes_true(5s, () => screen(program).contains(text))
+    and not screen(program).contains("NOT SAVED")
+}
+
+// Adds three lines, with faults in one. Each test's simulation has just one change, so that there's
+// time to try every fault in it.
+fn expect_shown_lines_outlast_power_cut(faulty: Int) {
   on_machine(() => {
     program = open_log()
     var shown = List<Text>()
-    simulate(
-      () => for number in 1..=3 {
-        program.type_text("pump {number} on\r")
-        is_shown = becomes_true(5s, () => screen(program).contains("Running: {number}"))
-        if is_shown and not screen(program).contains("NOT SAVED") { shown.push("pump {number} on") }
+    for number in 1..=3 {
+      (line, count) = ("pump {number} on", "Running: {number}")
+      is_shown = if number == faulty {
+        simulate(() => is_shown_as_saved(program, entered(line), count))
+      } else {
+        is_shown_as_saved(program, entered(line), count)
       }
-    )
+
+      if is_shown { shown.push(line) }
+    }
 
     scenarios.power_loss()
+    expect shown.size >= faulty - 1
     for line in shown { expect saved_lines().has(line) }
+  })
+}
+
+test "whatever fails in the first line, those shown with no warning are kept" with scenarios {
+  set_time_limit(120s)
+  expect_shown_lines_outlast_power_cut(faulty: 1)
+}
+
+test "whatever fails in a middle line, those shown with no warning are kept" with scenarios {
+  set_time_limit(120s)
+  expect_shown_lines_outlast_power_cut(faulty: 2)
+}
+
+test "whatever fails in the last line, those shown with no warning are kept" with scenarios {
+  set_time_limit(120s)
+  expect_shown_lines_outlast_power_cut(faulty: 3)
+}
+
+fn open_with_ames_away() -> HostProcess {
+  program = open_log()
+  press(program, entered("Ames ashore"), "Away: 1")
+  program
+}
+
+test "whatever fails, a correction is kept whole or not at all, and so is the first wording"
+    with scenarios {
+  set_time_limit(120s)
+  on_machine(() => {
+    program = open_with_ames_away()
+    press(program, "\x1b[A\r\x15Ruiz ashore", "Ruiz away")
+    is_shown = simulate(() => is_shown_as_saved(program, "\r", "CORRECTED"))
+
+    // An editor that's still running has tried again by now. If a panic undid the key, the new
+    // wording is still being typed.
+    scenarios.wait(3s)
+    is_owed = is_shown
+      or program.exit_code() is none and not screen(program).contains("Correcting the line")
+    scenarios.power_loss()
+    [entry] = saved_log().entries else panic("a line was lost or added")
+    wordings = entry.history().map(wording => wording.text)
+    expect wordings == ["Ames ashore", "Ruiz ashore"] or not is_owed and wordings == ["Ames ashore"]
+  })
+}
+
+test "whatever fails at closing, no line is lost, and exit code 0 means that all is saved"
+    with scenarios {
+  set_time_limit(120s)
+  on_machine(() => {
+    program = open_with_ames_away()
+    press(program, "\x11", "1 STILL AWAY: Ames")
+    exit_code = simulate(() => {
+      program.type_text("y")
+      program.wait_for_exit(5s)
+    })
+
+    scenarios.power_loss()
+    expect saved_lines() == ["Ames ashore"]
+
+    closings = saved_log().closings.map(closing => closing.still_away)
+    expect closings == [["Ames"]] or exit_code != 0 and closings.is_empty()
+    if read_file("fire/report.txt") is some(text) {
+      expect not closings.is_empty() and text == run_command("report fire").stdout
+    } else {
+      expect exit_code != 0
+    }
+  })
+}
+
+test "whatever fails as a log is started, it can be started again" with scenarios {
+  set_time_limit(120s)
+  on_machine(() => {
+    write_file("boat.json", `{"crew": ["Ames"]}`)
+    simulate(() => {
+      first = start_command("log fire --boat boat.json", has_terminal: true)
+      _ = is_shown_as_saved(first, "", "New line")
+      first.signal(:kill)
+    })
+
+    press(open_log("--boat boat.json"), "a\tashore\r", "Away: 1")
+    scenarios.power_loss()
+    expect saved_lines() == ["Ames ashore"]
   })
 }
