@@ -30,7 +30,9 @@ pub fn open(folder: Path, boat_file: Path?) -> Incident {
   }
 
   if is_first_boat or boat_file is not none { io.save(own_file, boat.to_json()) }
-  if saved is none { save_log(folder, Log()) }
+
+  // The last editor may have been killed before its save was durable.
+  if saved is none { save_log(folder, Log()) } else { io.sync(folder) }
   Incident(boat, saved else Log())
 }
 

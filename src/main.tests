@@ -249,3 +249,18 @@ test "whatever fails as a log is started, it can be started again" with scenario
     expect saved_lines() == ["Ames ashore"]
   })
 }
+
+test "whatever fails, what the next editor shows with no warning outlasts a power cut"
+    with scenarios {
+  set_time_limit(120s)
+  on_machine(() => {
+    first = open_with_ames_away()
+    _ = simulate(() => is_shown_as_saved(first, entered("Ruiz ashore"), "Away: 2"))
+    first.signal(:kill)
+
+    is_shown = is_shown_as_saved(open_log(), "", "Away: 2")
+    scenarios.power_loss()
+    expect saved_lines() == ["Ames ashore", "Ruiz ashore"]
+      or not is_shown and saved_lines() == ["Ames ashore"]
+  })
+}
