@@ -88,3 +88,104 @@ test "every line is there once, by its time and then in the order typed" (minute
     report_of(desk).lines().filter(line => line.contains("  line ")).map(line => "{line[10..]}")
   expect printed == typed.sorted_by(line => line.0).map(line => line.1)
 }
+
+type Person = ames | ruiz
+type Small = Int where 0 <= it <= 3
+
+// What a line says, and how many minutes earlier it's put, if it has an @.
+data Said { person: Person, leaves: Bool, minutes_ago: Small? }
+
+type Action = add(Said) | reword(rows_up: Small, Said) | strike(rows_up: Small) | set_clock_back
+type Actions = List<Action> where it.size <= 12
+
+fn Said.text(self) -> Text { "{@person.name} {if @leaves { "ashore" } else { "back" }}" }
+
+fn Said.keys(self) -> Text {
+  if @minutes_ago is some(minutes) { "@-{minutes} {@text()}" } else { @text() }
+}
+
+// A line as NOTES.md describes it. It has no `said` if it was struck out.
+data ModelLine {
+  said: Said?,
+  at: Moment,
+  stamp: Moment,
+  written: Moment,
+  corrected: List<Text> = [],
+}
+
+fn ModelLine.text(self) -> Text { @said.map(said => said.text()) else "(struck out)" }
+
+fn time_of(moment: Moment) -> Text { "{moment}"[11..19] }
+
+fn ModelLine.correct(edit self, said: Said?, at: Moment, now: Moment) {
+  (old_text, old_at) = (@text(), @at)
+  (@said, @at) = (said, at)
+  if (@text(), at) == (old_text, old_at) { return }
+
+  moved_from = if at == old_at { "" } else { "{time_of(old_at)} " }
+  @corrected.push("[CORRECTED {time_of(now)}, was: {moved_from}{old_text}]")
+}
+
+fn ModelLine.rows(self) -> List<Text> {
+  var rows: List<Text> = ["{time_of(@at)}  {@text()}"]
+  if @at < @stamp { rows.push("[BACKDATED, written {time_of(@written)}]") }
+  rows + @corrected
+}
+
+// Takes the action at the desk and in the model, whose lines are in the order committed.
+fn act(action: Action, edit desk: Desk, edit model: List<ModelLine>) {
+  begun = desk.now
+  stamp = max(begun, model.map(line => line.at).max() else begun)
+  (rows_up, said): (Small, Said?) = match action {
+    :set_clock_back => {
+      desk.now -= 10m
+      return
+    }
+    :add(said) => {
+      desk.press(said.keys())
+      desk.now += 1m
+      desk.press("\r")
+      at = stamp - 1m * (said.minutes_ago else 0)
+      return model.push(ModelLine { said, at, stamp, written: begun })
+    }
+    :reword(rows_up, said) => (rows_up, some(said))
+    :strike(rows_up) => (rows_up, none)
+  }
+
+  order = List.filled_by(model.size, index => index).sorted_by(index => model[index].at)
+  index = order.get(order.size - 1 - rows_up) else return
+  desk.press("{up.repeat(rows_up + 1)}\r{clear_line}{said.map(each => each.keys()) else ""}")
+  desk.now += 1m
+  desk.press("\r")
+  at = if said?.minutes_ago is some(minutes) { stamp - 1m * minutes } else { model[index].at }
+  model[index].correct(said, at, desk.now)
+}
+
+test "the report agrees with a model of adding, correcting and the clock" (actions: Actions) {
+  set_time_limit(120s)
+  var desk = Desk(), model = List<ModelLine>()
+  for action in actions { act(action, edit desk, edit model) }
+
+  var expected = List<Text>(), away = Map<Person, Moment>()
+  for line in model.sorted_by(line => line.at) {
+    expected += line.rows()
+    said = line.said else continue
+    if said.leaves {
+      _ = away.get_or_insert(said.person, line.at)
+    } else {
+      _ = away.swap_remove(said.person)
+    }
+  }
+
+  rows = report_of(desk).lines().map(row => "{row.trim()}")
+  expect rows.filter(
+    row => row.get(2) == ':' or row.starts_with("[BACK") or row.starts_with("[CORR")
+  ) == expected
+  for (person, name) in [(Person.ames, "Ames"), (:ruiz, "Ruiz")] {
+    expect rows.has("STILL AWAY: {name} ashore") == away.has(person)
+    expect rows
+        .first_where(row => row.starts_with(name) and row.ends_with("still away"))
+        .map(row => "{row[17..25]}")
+      == away.get(person).map(since => time_of(since))
+  }
+}
