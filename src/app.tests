@@ -79,6 +79,13 @@ test "a correction can move a line, and is chosen by its place in event order" {
   expect desk.away() == ["Ames"]
 }
 
+test "Page Up and Page Down move by ten lines" {
+  var desk = Desk()
+  for number in 1..=25 { desk.enter(["line {number}"]) }
+  desk.press("\x1b[5~\x1b[5~\x1b[6~\r!\r")
+  expect lines(desk).map(line => line.1).filter(text => text.ends_with("!")) == ["line 16!"]
+}
+
 test "an empty correction strikes a line out" {
   var desk = Desk()
   desk.enter(["Ames ashore", "Ames back", "{up}\r{clear_line}"])

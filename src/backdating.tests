@@ -33,12 +33,14 @@ test "a time that can't be read is refused" {
     each("@", "@pier", "@14:2", "@14", "@-", "@-5m", "@+5", "@2027-01-07 a", "@éé")
   ) fails :malformed
   expect stated(each("@25:00", "@1260", "@-99999999999999")) fails :no_such
+  expect stated("@-9999999999999999999 a") fails :malformed
 }
 
 test "when the clocks change, a repeated time is the latest that has passed" {
   expect stated("@01:30 a", "2027-11-07T01:10:00-05:00") == moment("2027-11-07T01:30:00-04:00")
   expect stated("@01:05 a", "2027-11-07T01:10:00-05:00") == moment("2027-11-07T01:05:00-05:00")
   expect stated("@02:30 a", "2027-03-14T03:10:00-04:00") fails :no_such
+  expect stated("@2026-03-08 02:30 a") fails :no_such
 }
 
 test "any text after an @ is read or refused" (text: Text) {

@@ -67,6 +67,51 @@ test "after a kill, a hangup or a power cut, the log carries on with the same cr
   })
 }
 
+test "a line has the clock's time at its first key, and a correction the time at Enter"
+    with scenarios {
+  on_machine(() => {
+    program = open_log()
+    scenarios.wait(1m)
+    press(program, "A", "begun 09:01:00")
+    scenarios.wait(2m)
+    press(program, "mes ashore\r\x1b[A\r now", "Correcting")
+    scenarios.wait(3m)
+    press(program, "\r", "CORRECTED 09:06:01")
+    expect screen(program).contains("5 min")
+    expect saved_log().entries[0].history().map(wording => "{wording.at} {wording.written}") == [
+      "2027-03-01T09:01:00.000Z 2027-03-01T09:01:00.000Z",
+      "2027-03-01T09:01:00.000Z 2027-03-01T09:06:01.000Z",
+    ]
+  })
+}
+
+test "a signal saves what a full disk had refused, and leaves the log open" with scenarios {
+  on_machine(() => {
+    program = open_log()
+    set_disk_fault(:full)
+    press(program, "Ames ashore\r", "NOT SAVED")
+    set_disk_fault(:ok)
+    program.signal(each(:term, :hup))
+    expect program.wait_for_exit(5s) is not none
+    expect saved_lines() == ["Ames ashore"] and saved_log().closings.is_empty()
+    expect read_file("fire/report.txt") is some(text)
+      and text.contains("NOT CLOSED\nSTILL AWAY: Ames")
+  })
+}
+
+test "new settings don't bring back someone whom the old ones sent away" with scenarios {
+  on_machine(() => {
+    first = open_log()
+    press(first, "Ames ashore\rAmes home\r", "Ames home")
+    first.signal(:kill)
+
+    write_file("boat.json", `{"away_phrases": ["gone"], "back_phrases": ["home"]}`)
+    second = open_log("--boat boat.json")
+    expect screen(second).contains("Away: 1")
+    press(second, "Ames home\r", "Away: 0")
+  })
+}
+
 test "a second editor is refused while the first is open" with scenarios {
   on_machine(() => {
     first = open_log()

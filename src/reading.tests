@@ -80,6 +80,17 @@ test "nor does a return that the rest of the line puts in doubt" {
   )
 }
 
+// The claims share the code's lists of these words, so they're written out again here.
+test "each hedge and each request in NOTES.md stops a return" {
+  for hedge in "not negative unconfirmed maybe ETA in soon if unless when once until after".words() {
+    expect outcome("Ames back; {hedge}") == "?Ames back"
+  }
+
+  for request in "need want send get tell waiting is are".words() {
+    expect outcome("{request} diaz, Ames back") == "?Ames back"
+  }
+}
+
 test "a request after a return, or a doubt about someone else, doesn't stop it" {
   expect outcome("Ames back, need medic") == "-Ames"
   expect outcome("Ames back, Ruiz not back") == "-Ames ?Ruiz not back"

@@ -143,3 +143,33 @@ test "so is a backdated departure that a later return would cancel" {
   desk.press("@14:02 Ames aboard tug")
   expect screen(desk).contains("At 14:02:00: Ames away; Ames is logged as back at 14:02:30")
 }
+
+test "the warning has room for a crowd, and says that typing would be lost" {
+  var desk = Desk()
+  names = List.filled_by(40, number => "Guest{number}")
+  desk.enter(["{names.join(" and ")} ashore"])
+  desk.press("half a li{close_key}")
+  shown = screen(desk)
+  expect shown.contains("40 STILL AWAY") and shown.contains("isn't committed, and will be lost")
+  for name in names {
+    expect shown.contains("{name} (") or shown.contains("{name} │")
+  }
+}
+
+test "the screen says why Enter was refused, or that it would strike a line out" {
+  var desk = Desk()
+  desk.enter(["Ames ashore"])
+  (keys, message) = each(
+    ("@15:00 Ames back\r", "That's after you began typing."),
+    ("{up}\r{clear_line}", "Enter strikes this line out."),
+  )
+  desk.press(keys)
+  expect screen(desk).contains(message) and desk.away() == ["Ames"]
+}
+
+test "a return that's in doubt is flagged before Enter and after it" {
+  var desk = Desk()
+  desk.enter(["Ames ashore"])
+  desk.press(each("Ames back, ETA 5", "Ames back, ETA 5\r"))
+  expect screen(desk).contains(`not tracked: "Ames back"`) and screen(desk).contains("Away: 1")
+}
