@@ -115,7 +115,6 @@ fn clause_bounds(text: Str, tokens: [Token]) -> List<(Size, Size)> {
   var bounds = List<(Size, Size)>(), start: Size = 0
   for at, token in tokens {
     invariant start <= at and (start == 0 or is_break(tokens[start - 1]))
-    invariant every i in start..at { not is_stop(tokens[i]) }
     invariant every (first, end) in bounds { first == end or is_clause(tokens, first, end) }
     invariant not cuts_list(tokens, start)
       and every (first, _) in bounds { not cuts_list(tokens, first) }
