@@ -2,7 +2,7 @@
 
 ## Open questions
 - The brief doesn't say whether a closed log is final. It asks for entries that are added late, so a closed log can be opened again, and each closing stays on record.
-- It doesn't say what to do with a line that could be read two ways. Such a line may record someone as away, but never as back, because a false "away" is a nuisance and a false "back" leaves someone behind. The program knows doubt only by the marks and words that are listed under "Reading a line", so "Ames back, I hope" still brings Ames back. Should a return count only in a line that says nothing else? That would also refuse "fire out, Ames back, no injuries".
+- It doesn't say what to do with a line that could be read two ways. Such a line may record someone as away, but never as back, because a false "away" is a nuisance and a false "back" leaves someone behind. The program knows doubt only by the marks and words that are listed under "Reading a line", so "Ames back, I hope" still brings Ames back. So does "Ames and heading back", once a line such as "Heading ashore" has made Heading a visitor. Should a return count only in a line that says nothing else? That would also refuse "fire out, Ames back, no injuries".
 
 ## Rules that must always hold
 1. Nothing that I've committed is ever rewritten or removed. A correction keeps the earlier wording, and says when it was made.
@@ -33,6 +33,7 @@ Times
 - If the clock is set back, a new line gets the time of the latest event, and a note says what the clock read. An `@` counts back from that time, and the line is marked as backdated if it's earlier.
 
 Closing and saving
+- The warning gives the number who are away, and then as many names as fit, which is about 70 on a screen of 80 by 24.
 - Closing also warns of running equipment, uncommitted typing and a failed save.
 - A signal, a crash or a lost terminal leaves the log open, and loses only uncommitted typing. The report says NOT CLOSED then, and after any late change until the log is closed again.
 - If a save fails, logging goes on under a warning, and it's tried again each second. If it still fails at the end, the report is printed and the exit code is 1.
