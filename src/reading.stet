@@ -106,6 +106,7 @@ fn casts_doubt(text: Str, clause: [Token]) -> Bool {
 fn clause_bounds(text: Str, tokens: [Token]) -> List<(Size, Size)> {
   claim every (start, end) in result { is_clause(tokens, start, end) }
   claim every (start, _) in result { not cuts_list(tokens, start) }
+  claim is_in_order(result)
 
   // Only a break can be left out.
   claim every at, token in tokens {
@@ -116,6 +117,7 @@ fn clause_bounds(text: Str, tokens: [Token]) -> List<(Size, Size)> {
   for at, token in tokens {
     invariant start <= at and (start == 0 or is_break(tokens[start - 1]))
     invariant every (first, end) in bounds { first == end or is_clause(tokens, first, end) }
+    invariant is_in_order(bounds) and every (_, end) in bounds { end < start }
     invariant not cuts_list(tokens, start)
       and every (first, _) in bounds { not cuts_list(tokens, first) }
 

@@ -16,6 +16,12 @@ spec fn is_clause(tokens: [Token], start: Int, end: Int) -> Bool {
     and every at in start..end { not is_stop(tokens[at]) }
 }
 
+spec fn is_in_order(clauses: [(Size, Size)]) -> Bool {
+  every later in 0..clauses.size {
+    every earlier in 0..later { clauses[earlier].1 < clauses[later].0 }
+  }
+}
+
 spec fn names_one(token: Token, kind: Kind) -> Bool {
   token.name is some(name) and name.subject.kind == kind
 }

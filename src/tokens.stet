@@ -25,7 +25,8 @@ pub type Vocabulary {
 pub fn Vocabulary.new(boat: Boat, visitors: [Text] = []) -> Vocabulary {
   claim result.people == terms(boat.crew) + terms(visitors)
   claim every (meaning, phrases) in result.phrases {
-    if meaning is :back { phrases == terms(boat.back_phrases) }
+    (meaning is not :back or phrases == terms(boat.back_phrases))
+      and (meaning is not :stop or phrases == terms(boat.stop_phrases))
   }
 
   claim any (meaning, phrases) in result.phrases {
