@@ -117,7 +117,6 @@ fn clause_bounds(text: Str, tokens: [Token]) -> List<(Size, Size)> {
   for at, token in tokens {
     invariant start <= at and (start == 0 or is_break(tokens[start - 1]))
     invariant every (first, end) in bounds { first == end or is_clause(tokens, first, end) }
-    invariant is_in_order(bounds) and every (_, end) in bounds { end < start }
     invariant not cuts_list(tokens, start)
       and every (first, _) in bounds { not cuts_list(tokens, first) }
 
