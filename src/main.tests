@@ -309,3 +309,13 @@ test "whatever fails, what the next editor shows with no warning outlasts a powe
       or not is_shown and saved_lines() == ["Ames ashore"]
   })
 }
+
+test "Esc counts even if the next key comes right behind it, as over a slow link" with scenarios {
+  on_machine(() => {
+    program = open_with_ames_away()
+    press(program, "\x1b[A\r", "Correcting")
+    press(program, "\x1bRuiz overboard\r", "overboard")
+    press(program, "half a li\x1bpump 1 on\r", "1 on")
+    expect saved_lines() == ["Ames ashore", "Ruiz overboard", "pump 1 on"]
+  })
+}
