@@ -25,7 +25,11 @@ Reading a line
 - Someone who moves while away keeps their first time, and the panel shows the new place.
 - Closing what isn't open changes nothing and is flagged, until a backdated line opens it.
 - What a line means is fixed when it's committed or corrected. New settings don't change older lines.
+
+Keys
 - Tab never picks among several names.
+- Alt with a letter counts as Esc and then that letter. Esc is missed only if `O` or `[` comes within 50 ms, since a terminal's own keys begin that way.
+- A line that's cleared gives up its time. If Ctrl-Z brings it back, it has the time of that key.
 
 Times
 - Times are kept to the second, and shown in the computer's time zone. Lines with the same time take effect in the order that they were committed.

@@ -265,7 +265,7 @@ fn rows_moved(event: Event) -> Int? {
   }
 }
 
-// The editor would take Alt-Enter or Ctrl-J as a line break.
+// The editor would take Shift-Enter or Ctrl-J as a line break.
 fn is_enter(event: Event) -> Bool { event is :key(:enter, _) | :key(:char('j'), :ctrl) }
 
 fn App.apply_key(self, edit editor: Editor, event: Event) {

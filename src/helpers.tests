@@ -20,12 +20,11 @@ pub fn Desk.new() -> Desk {
   Desk { app: App(Incident(boat, Log()), Zone.new_utc()), now: at("14:00:00") }
 }
 
-// Escape has to come last, as on a terminal it would be read as Alt.
 pub fn Desk.press(edit self, keys: Str) {
   var parser = InputParser(1 << 20)
   parser.push(keys)
   parser.flush()
-  while parser.next() is some(event) { @app.handle(event, @now) }
+  while parser.next_without_alt() is some(event) { @app.handle(event, @now) }
 }
 
 // Enters each line, a minute after the one before.

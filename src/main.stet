@@ -53,7 +53,8 @@ fn save_changes(path: Path, edit app: App) {
 }
 
 fn run_on_screen(path: Path, edit app: App) {
-  options = ui.Options { uses_mouse: false }
+  // Keys that were held up arrive together, so Esc and a letter mustn't be taken for Alt.
+  options = ui.Options { uses_mouse: false, uses_alt: false }
   (_, received) = terminal.full_screen(time_to_stop, screen => with ScreenIo = screen.io() {
     ui.run(edit app, options, (edit state, edit provider) => with ui.View = edit provider {
       // Times are kept to the second, as they're shown, so that the order is the one on the screen.
