@@ -176,3 +176,10 @@ test "nor can it hide an away phrase" {
 test "the period after a title doesn't end the clause" {
   expect outcome("Ames and Lt. Diaz aboard barge") == "+Ames +Diaz"
 }
+
+test "a dash or a quote that touches a word doesn't hide a departure" {
+  text = each("Ames overboard- port side", "Ames overboard--port side", "'Ames overboard'")
+  expect outcome(text) == "+Ames"
+  expect outcome("-Ames and Ruiz- ashore") == "+Ames +Ruiz"
+  expect outcome("Ames overboard-port side") == "?Ames overboard-port side"
+}
