@@ -183,3 +183,20 @@ test "a dash or a quote that touches a word doesn't hide a departure" {
   expect outcome("-Ames and Ruiz- ashore") == "+Ames +Ruiz"
   expect outcome("Ames overboard-port side") == "?Ames overboard-port side"
 }
+
+const marks: List<Text> = [
+  "", "-", "--", "–", "—", "'", "’", "\"", "(", ")", ":", "*", "_", "/", ",", ".", "…",
+]
+
+test "whatever marks touch a name or an away phrase, that person is away or the line is flagged" {
+  (mark, space) = (each(marks), each("", " "))
+  text = each(
+    "{mark}Ames overboard{mark}",
+    "Ames{mark} overboard",
+    "Ames {mark}overboard",
+    "Ames overboard{mark}{if mark.is_empty() { " " } else { space }}port side",
+  )
+  effects = effects_of(text, Vocabulary(crew))
+  expect effects.opened.map(mention => mention.name) == ["Ames"]
+    or effects.opened.is_empty() and not effects.unclear.is_empty()
+}
