@@ -15,8 +15,9 @@
 
 ## Other rules
 Reading a line
-- Clauses end at a period, a semicolon, an exclamation mark or a dash, and at a comma unless that's within a list of names. "And" ends one that's already complete, if a name follows.
+- Clauses end at a period, a semicolon, an exclamation mark or a hyphen with a space on each side, and at a comma unless that's within a list of names. "And" ends one that's already complete, if a name follows.
 - An away phrase sends away every known name in its clause, even in "Ames not aboard barge".
+- A hyphen or an apostrophe between letters is part of the word. If that hides an away phrase, as in "Ames off-boat", the line is flagged.
 - An unknown word that stands where a name would is tracked as a visitor, as in "Diaz aboard barge". It's then completed like a crew name. Equipment is tracked only if it's in the settings.
 - A line closes nothing, and is flagged, if it has a question mark, an away phrase that sends nobody away ("Ames recovered, in skiff"), or a clause that begins with not, negative, unconfirmed, maybe, ETA, in, soon, if, unless, when, once, until or after.
 - Nor does a closing count after a clause that begins with need, want, send, get, tell, waiting, is or are.

@@ -8,7 +8,9 @@ pub data Matches { start: Size, names: List<Text> }
 // A name may have several words, so this takes the longest ending of the text that begins any.
 pub fn matches(before_cursor: Str, names: [Text]) -> Matches? {
   longest = try names.map(name => words.split(name).size).max()
-  for word in words.split(before_cursor).last_items(longest) {
+
+  // The mark that ends "o'" is a word of its own until the next letter comes.
+  for word in words.split(before_cursor).last_items(longest + 1) {
     typed = folded(before_cursor[word.start..])
     found = names.filter(name => folded(name).starts_with(typed))
     if not found.is_empty() { return Matches { start: word.start, names: found } }
@@ -40,6 +42,7 @@ const crew: List<Text> = ["Ames", "Amato", "Ruiz", "De La Cruz", "Cruz", "Lee", 
 expect complete("Ames and r", crew) == "Ames and Ruiz "
 expect complete("cho,ém", crew) == "cho,Émile "
 expect complete("de la c", crew) == "De La Cruz "
+expect complete("o'", ["O'Neil"]) == "O'Neil "
 expect complete("a", crew) == "Am"
 expect complete("lee", crew) == "Lee"
 

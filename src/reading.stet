@@ -87,7 +87,10 @@ pub fn effects_of(text: Str, vocabulary: Vocabulary) -> Effects {
   has_departure = effects.opened.any(mention => mention.subject.kind is :person)
   for (start, end) in idle_clauses {
     clause = tokens[start..end]
-    if looks_tracked(clause, has_departure) { effects.unclear.push(wording_of(text, clause)) }
+    wording = wording_of(text, clause)
+    if looks_tracked(clause, has_departure) or has_hidden_departure(wording, vocabulary) {
+      effects.unclear.push(wording)
+    }
   }
 
   effects
@@ -248,7 +251,8 @@ fn sent_away(text: Str, clause: [Token]) -> List<Mention> {
 // barge", "Ames aboard barge with Diaz" and "Ames and diaz aboard barge".
 fn is_visitor(clause: [Token], at: Size, phrase_at: Size) -> Bool {
   token = clause[at]
-  if token.name is not none or token.is_joiner() or not token.phrases.is_empty() { return false }
+  if token.name is not none or token.is_joiner() or token.word.is_mark() { return false }
+  if not token.phrases.is_empty() { return false }
 
   follows_joiner = clause[..at].last_where(before => not before.is_capitalized) is some(previous)
     and (previous.is_joiner() or previous.word.key == "with")
@@ -271,6 +275,12 @@ fn looks_tracked(clause: [Token], has_departure: Bool) -> Bool {
         or end == clause[clause.size - 1].word.end
         or clause.any(other => other.name is not none)
     }))
+}
+
+// Whether an away phrase is inside a longer word, as in "Ames overboard-port side".
+fn has_hidden_departure(clause: Str, vocabulary: Vocabulary) -> Bool {
+  vocabulary.tokenize(clause.replace("-", " ").replace("'", " ").replace("’", " "))
+    .any(token => token.begins(:away))
 }
 
 fn wording_of(text: Str, tokens: [Token]) -> Text {

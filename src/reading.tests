@@ -200,3 +200,9 @@ test "whatever marks touch a name or an away phrase, that person is away or the 
   expect effects.opened.map(mention => mention.name) == ["Ames"]
     or effects.opened.is_empty() and not effects.unclear.is_empty()
 }
+
+test "a mark is never a visitor, and a touching dash doesn't set a return apart" {
+  expect outcome("Ames, (ashore)") == "+Ames"
+  text = each("Ames back -5", "Ames back-- I hope", "Ames back -- I hope")
+  expect outcome(text) == "?{text}"
+}

@@ -5,8 +5,10 @@ import unicode
 pub data Word { key: Text, start: Size, end: Size }
 
 fn is_word_char(char: Char) -> Bool {
-  not char.is_space() and (not unicode.is_punctuation_or_symbol(char) or char is '\'' | '’' | '-')
+  not char.is_space() and not unicode.is_punctuation_or_symbol(char)
 }
+
+pub fn Word.is_mark(self) -> Bool { not @key.chars.any(char => is_word_char(char)) }
 
 // Each punctuation mark is a word of its own, except in O'Neil, Diaz-Lopez, 14:02 or 2.5. A # is
 // dropped, so that "pump #2" is "pump 2".
@@ -14,7 +16,9 @@ pub fn split(text: Str) -> List<Word> {
   var spans = List<(Size, Size)>(), is_in_word = false
   for (at, char) in unicode.char_indices(text) {
     end = at + char.utf8_size()
-    is_part = is_word_char(char) or char is '.' | ':' and is_between_digits(text, at)
+    is_part = is_word_char(char)
+      or char is '.' | ':' and is_between_digits(text, at)
+      or char is '\'' | '’' | '-' and is_in_word and begins_word(text[end..])
     if is_part and is_in_word {
       spans[spans.size - 1].1 = end
     } else if not char.is_space() and char != '#' {
@@ -24,7 +28,18 @@ pub fn split(text: Str) -> List<Word> {
     is_in_word = is_part
   }
 
-  spans.map(((start, end)) => Word { key: unicode.name_key(text[start..end]), start, end })
+  spans.map(((start, end)) => Word { key: key_of(text, start, end), start, end })
+}
+
+fn begins_word(rest: Str) -> Bool {
+  rest.decode_char(0) is some((char, _)) and is_word_char(char)
+}
+
+// A hyphen that touches something, as in "back -5" or "ashore--port side", counts as a long dash.
+// Only one that stands alone ends a clause.
+fn key_of(text: Str, start: Size, end: Size) -> Text {
+  is_alone = text.get(start - 1) is none | some(' ') and text.get(end) is none | some(' ')
+  if text[start..end] == "-" and not is_alone { "—" } else { unicode.name_key(text[start..end]) }
 }
 
 fn is_between_digits(text: Str, at: Size) -> Bool {
@@ -74,6 +89,9 @@ pub fn one_line(text: Str) -> Text {
 
 expect split("O'Neil,pump #2 at 14:02.").map(word => word.key)
   == ["o'neil", ",", "pump", "2", "at", "14:02", "."]
+
+expect split("'Diaz-Lopez' - a--b -5").map(word => word.key)
+  == ["'", "diaz-lopez", "'", "-", "a", "—", "—", "b", "—", "5"]
 
 expect longest_match(split("BACK  aboard tug"), [
   Term("back"),
