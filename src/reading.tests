@@ -206,3 +206,9 @@ test "a mark is never a visitor, and a touching dash doesn't set a return apart"
   text = each("Ames back -5", "Ames back-- I hope", "Ames back -- I hope")
   expect outcome(text) == "?{text}"
 }
+
+test "nobody is back if an away phrase in the line may be about them" {
+  expect outcome("Ames recovered. Still in water") == "+Still ?Ames recovered"
+  expect outcome("Ames recovered, now in skiff with Ruiz") == "+Ruiz ?Ames recovered"
+  expect effects_of("Ames back. Now on pier", Vocabulary(crew, visitors: ["Now"])).closed.is_empty()
+}
