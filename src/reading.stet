@@ -33,6 +33,11 @@ pub fn effects_of(text: Str, vocabulary: Vocabulary) -> Effects {
     }
   }
 
+  // Nor does it if an away phrase may be about someone in another clause.
+  claim every (start, end) in clauses {
+    if is_stray_departure(marked[start..end]) { result.closed.is_empty() }
+  }
+
   // An away phrase takes every known name in its clause, unless that's a return.
   claim text.starts_with("#")
     or every (start, end) in clauses { takes_everyone(marked[start..end], result.opened) }

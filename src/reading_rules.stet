@@ -100,6 +100,19 @@ spec fn is_nameless_departure(clause: [Token]) -> Bool {
     and every token in clause { token.name is none and not token.is_capitalized }
 }
 
+spec fn names_crew(token: Token) -> Bool { names_one(token, :person) and not token.is_visitor }
+
+// It has an away phrase with no crew name before it, and doesn't end as "Diaz back aboard" does.
+spec fn is_stray_departure(clause: [Token]) -> Bool {
+  any at, token in clause {
+    any (meaning, _) in token.phrases { meaning is :away }
+      and every before in clause[..at] { not names_crew(before) }
+  }
+    and every at in 1..clause.size {
+      not ends_with_closing(clause, at, :person) and not ends_with_closing(clause, at, :equipment)
+    }
+}
+
 spec fn has_everyone(list: [Mention], tokens: [Token]) -> Bool {
   every token in tokens {
     if token.name is some(name) and name.subject.kind is :person { mentions(list, name.subject) }
