@@ -101,14 +101,21 @@ pub fn effects_of(text: Str, vocabulary: Vocabulary) -> Effects {
   effects
 }
 
-// An away phrase that has nobody of its own may be about whoever was said to be back, as in "Ames
-// recovered, in skiff".
 fn casts_doubt(text: Str, clause: [Token]) -> Bool {
-  claim if is_nameless_departure(clause) { result }
+  claim if is_nameless_departure(clause) or is_stray_departure(clause) { result }
 
   hedges.has(clause[0].word.key)
     or clause.any(token => token.word.key == "?")
-    or clause.any(token => token.begins(:away)) and read_clause(text, clause) is none
+    or may_send_anyone(text, clause)
+}
+
+// An away phrase with no crew name before it may be about whoever was said to be back. A visitor
+// won't do, since Still is taken for one in "Ames recovered. Still in water".
+fn may_send_anyone(text: Str, clause: [Token]) -> Bool {
+  at = clause.find_where(token => token.begins(:away)) else return false
+  if clause[..at].any(token => token.is_crew()) { return false }
+  found = read_clause(text, clause) else return true
+  found.closed.is_empty()
 }
 
 fn clause_bounds(text: Str, tokens: [Token]) -> List<(Size, Size)> {

@@ -65,6 +65,8 @@ pub data Token {
 
 pub fn Token.is_named(self, kind: Kind) -> Bool { @name?.subject.kind == some(kind) }
 
+pub fn Token.is_crew(self) -> Bool { @is_named(:person) and not @is_visitor }
+
 pub fn Token.is_joiner(self) -> Bool { @word.key is "and" | "," | "&" | "+" | "/" }
 
 pub fn Token.begins(self, meaning: Meaning) -> Bool { @phrases.any(phrase => phrase.0 == meaning) }
