@@ -212,3 +212,9 @@ test "nobody is back if an away phrase in the line may be about them" {
   expect outcome("Ames recovered, now in skiff with Ruiz") == "+Ruiz ?Ames recovered"
   expect effects_of("Ames back. Now on pier", Vocabulary(crew, visitors: ["Now"])).closed.is_empty()
 }
+
+test "someone whose name is also a hedge can come back" {
+  boat = Boat { crew: ["Ames", "Soon"] }
+  expect outcome("Soon back", boat) == "-Soon"
+  expect outcome("Ames back. Soon", boat) == "?Ames back"
+}
