@@ -28,7 +28,7 @@ pub fn effects_of(text: Str, vocabulary: Vocabulary) -> Effects {
   // A line closes nothing if it has a question, a hedge, or an away phrase with no name near it.
   claim if marked.any(token => token.word.key == "?") { result.closed.is_empty() }
   claim every (start, end) in clauses {
-    if hedges.has(marked[start].word.key) or is_nameless_departure(marked[start..end]) {
+    if is_hedged(marked[start..end]) or is_nameless_departure(marked[start..end]) {
       result.closed.is_empty()
     }
   }

@@ -113,6 +113,14 @@ spec fn is_stray_departure(clause: [Token]) -> Bool {
     }
 }
 
+// It begins with a hedge, which isn't just a crew name in a return.
+spec fn is_hedged(clause: [Token]) -> Bool {
+  not clause.is_empty()
+    and hedges.has(clause[0].word.key)
+    and not (names_crew(clause[0])
+      and any at in 1..clause.size { ends_with_closing(clause, at, :person) })
+}
+
 spec fn has_everyone(list: [Mention], tokens: [Token]) -> Bool {
   every token in tokens {
     if token.name is some(name) and name.subject.kind is :person { mentions(list, name.subject) }
@@ -127,8 +135,7 @@ spec fn takes_everyone(clause: [Token], opened: [Mention]) -> Bool {
   }
 }
 
-// Crew names and joiners come before `at`, and the rest is a back phrase. None of them is one of
-// the words that cast doubt.
+// Crew names and joiners come before `at`, and the rest is a back phrase, with no question mark.
 spec fn is_crew_return(clause: [Token], at: Int) -> Bool {
   ends_with_closing(clause, at, :person)
     and names_one(clause[at - 1], :person)
@@ -137,6 +144,5 @@ spec fn is_crew_return(clause: [Token], at: Int) -> Bool {
         and not token.is_visitor
         and token.phrases.is_empty()
     }
-    and not hedges.has(clause[0].word.key)
     and every token in clause { token.word.key != "?" }
 }
