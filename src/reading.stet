@@ -104,9 +104,14 @@ pub fn effects_of(text: Str, vocabulary: Vocabulary) -> Effects {
 fn casts_doubt(text: Str, clause: [Token]) -> Bool {
   claim if is_nameless_departure(clause) or is_stray_departure(clause) { result }
 
-  hedges.has(clause[0].word.key)
-    or clause.any(token => token.word.key == "?")
-    or may_send_anyone(text, clause)
+  has_hedge(clause) or clause.any(token => token.word.key == "?") or may_send_anyone(text, clause)
+}
+
+// Someone may be named Soon.
+fn has_hedge(clause: [Token]) -> Bool {
+  back = (Meaning.back, clause[clause.size - 1].word.end)
+  is_return = clause[1..].any(token => token.phrases.has(back))
+  hedges.has(clause[0].word.key) and not (is_return and clause[0].is_crew())
 }
 
 // An away phrase with no crew name before it may be about whoever was said to be back. A visitor
