@@ -218,3 +218,14 @@ test "someone whose name is also a hedge can come back" {
   expect outcome("Soon back", boat) == "-Soon"
   expect outcome("Ames back. Soon", boat) == "?Ames back"
 }
+
+test "a hedge counts after a bracket or a comma, and a request after other words" {
+  text = each(
+    "Ames back, (not confirmed)",
+    "Ames, Not back",
+    "we need Ruiz ashore and Ames back",
+    "chief wants diaz, Ames and Cho back",
+  )
+  effects = effects_of(text, Vocabulary(crew, visitors: ["Not"]))
+  expect effects.closed.is_empty() and effects.unclear.any(clause => clause.contains("Ames"))
+}
