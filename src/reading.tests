@@ -229,3 +229,16 @@ test "a hedge counts after a bracket or a comma, and a request after other words
   effects = effects_of(text, Vocabulary(crew, visitors: ["Not"]))
   expect effects.closed.is_empty() and effects.unclear.any(clause => clause.contains("Ames"))
 }
+
+test "no mark hides a hedge, and no word hides a request" {
+  vocabulary = Vocabulary(crew, visitors: ["Not", "Maybe"])
+  (mark, hedge) = (each(marks), each("not", "Not", "Maybe", "ETA 5"))
+  request = each("need", "needs", "want", "wants", "send", "get", "tell", "waiting")
+  text = each(
+    "Ames back, {mark}{hedge}{mark}",
+    "Ames, {mark}{hedge} back",
+    "{mark}{request} diaz, Ames back",
+    "{mark}chief now {request} Ruiz ashore and Ames back",
+  )
+  expect effects_of(text, vocabulary).closed.is_empty()
+}
