@@ -8,14 +8,17 @@ part reading_rules
 import ./effects { Effects, Kind, Mention, mentions }
 import ./tokens { Meaning, Token, Vocabulary }
 
-// A clause that begins with one of these may qualify a return, as in "Ames back, ETA 5".
+// One of these may qualify a return, as in "Ames back, ETA 5", unless it follows an ordinary word.
 const hedges: List<Text> = [
   "not", "negative", "unconfirmed", "maybe", "eta", "in", "soon", "if", "unless", "when", "once",
   "until", "after",
 ]
 
 // What follows one of these may be only asked for, as in "need diaz, Ruiz and Cho back".
-const requests: List<Text> = ["need", "want", "send", "get", "tell", "waiting", "is", "are"]
+const requests: List<Text> = ["need", "needs", "want", "wants", "send", "get", "tell", "waiting"]
+
+// These ask only at the start of a clause, and not in "fire is out, Ames back".
+const questions: List<Text> = ["is", "are"]
 
 pub fn effects_of(text: Str, vocabulary: Vocabulary) -> Effects {
   spec marked = vocabulary.tokenize(text)
@@ -76,7 +79,7 @@ pub fn effects_of(text: Str, vocabulary: Vocabulary) -> Effects {
 
     invariant every mention in effects.closed { is_closed_by_clause(text, tokens, bounds, mention) }
     invariant is_in_doubt
-      or every (first, _) in bounds[..done] { not requests.has(tokens[first].word.key) }
+      or every (first, last) in bounds[..done] { not has_request(tokens[first..last]) }
     invariant if has_doubt { is_in_doubt and effects.closed.is_empty() }
 
     if read_clause(text, tokens[start..end]) is some(found)
@@ -86,7 +89,7 @@ pub fn effects_of(text: Str, vocabulary: Vocabulary) -> Effects {
       idle_clauses.push((start, end))
     }
 
-    if requests.has(tokens[start].word.key) { is_in_doubt = true }
+    if asks(tokens[start..end]) { is_in_doubt = true }
   }
 
   has_departure = effects.opened.any(mention => mention.subject.kind is :person)
@@ -101,17 +104,28 @@ pub fn effects_of(text: Str, vocabulary: Vocabulary) -> Effects {
   effects
 }
 
+fn asks(clause: [Token]) -> Bool {
+  questions.has(clause[0].word.key) or clause.any(token => requests.has(token.word.key))
+}
+
 fn casts_doubt(text: Str, clause: [Token]) -> Bool {
   claim if is_nameless_departure(clause) or is_stray_departure(clause) { result }
 
   has_hedge(clause) or clause.any(token => token.word.key == "?") or may_send_anyone(text, clause)
 }
 
-// Someone may be named Soon.
 fn has_hedge(clause: [Token]) -> Bool {
+  claim result == is_hedged(clause)
+
   back = (Meaning.back, clause[clause.size - 1].word.end)
   is_return = clause[1..].any(token => token.phrases.has(back))
-  hedges.has(clause[0].word.key) and not (is_return and clause[0].is_crew())
+  for at, token in clause {
+    // Someone may be named Soon.
+    if not hedges.has(token.word.key) or is_return and token.is_crew() { continue }
+    if at == 0 or clause[at - 1].is_joiner() or clause[at - 1].word.is_mark() { return true }
+  }
+
+  false
 }
 
 // An away phrase with no crew name before it may be about whoever was said to be back. A visitor

@@ -73,8 +73,8 @@ spec fn is_closed_by_clause(
   any number, (start, end) in clauses {
     is_clause(tokens, start, end)
       and plainly_closes(text, tokens[start..end], mention)
-      and every (first, _) in clauses[..number] {
-        first < tokens.size and not requests.has(tokens[first].word.key)
+      and every (first, last) in clauses[..number] {
+        first <= last <= tokens.size and not has_request(tokens[first..last])
       }
   }
 }
@@ -113,12 +113,25 @@ spec fn is_stray_departure(clause: [Token]) -> Bool {
     }
 }
 
-// It begins with a hedge, which isn't just a crew name in a return.
+// A hedge begins the clause, or follows a mark or a joiner.
+spec fn is_hedge_at(clause: [Token], at: Int) -> Bool {
+  0 <= at < clause.size
+    and hedges.has(clause[at].word.key)
+    and (at == 0 or joins(clause[at - 1]) or clause[at - 1].word.is_mark())
+}
+
+// It has a hedge that isn't just a crew name in a return.
 spec fn is_hedged(clause: [Token]) -> Bool {
-  not clause.is_empty()
-    and hedges.has(clause[0].word.key)
-    and not (names_crew(clause[0])
-      and any at in 1..clause.size { ends_with_closing(clause, at, :person) })
+  is_return = any at in 1..clause.size { ends_with_closing(clause, at, :person) }
+  any at, token in clause {
+    is_hedge_at(clause, at) and not (is_return and names_crew(token))
+  }
+}
+
+spec fn has_request(clause: [Token]) -> Bool {
+  any at, token in clause {
+    requests.has(token.word.key) or at == 0 and questions.has(token.word.key)
+  }
 }
 
 spec fn has_everyone(list: [Mention], tokens: [Token]) -> Bool {
@@ -135,7 +148,8 @@ spec fn takes_everyone(clause: [Token], opened: [Mention]) -> Bool {
   }
 }
 
-// Crew names and joiners come before `at`, and the rest is a back phrase, with no question mark.
+// Crew names and joiners come before `at`, and the rest is a back phrase that has no hedge or
+// question mark in it.
 spec fn is_crew_return(clause: [Token], at: Int) -> Bool {
   ends_with_closing(clause, at, :person)
     and names_one(clause[at - 1], :person)
@@ -144,5 +158,6 @@ spec fn is_crew_return(clause: [Token], at: Int) -> Bool {
         and not token.is_visitor
         and token.phrases.is_empty()
     }
+    and every place in at..clause.size { not is_hedge_at(clause, place) }
     and every token in clause { token.word.key != "?" }
 }
