@@ -242,3 +242,8 @@ test "no mark hides a hedge, and no word hides a request" {
   )
   expect effects_of(text, vocabulary).closed.is_empty()
 }
+
+test "a return doesn't count if the line says something else about that person" {
+  expect outcome("Ames back, correction Ames not back") == "?Ames back ?correction Ames not back"
+  expect outcome("Ames back, no, Ames missing") == "?Ames back"
+}
