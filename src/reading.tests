@@ -247,3 +247,12 @@ test "a return doesn't count if the line says something else about that person" 
   expect outcome("Ames back, correction Ames not back") == "?Ames back ?correction Ames not back"
   expect outcome("Ames back, no, Ames missing") == "?Ames back"
 }
+
+test "nobody ends up back if another clause names them and isn't a return" (between: List<Part>) {
+  other = each("Cho not back", "no sign of Cho", "Cho", "pump 2 on but Cho missing", "Cho ashore")
+  (first, last) = each(("Cho back", other), (other, "Cho back"))
+  text = "{first}; {between.map(part => part.text).join(" ")}; {last}"
+  effects = effects_of(text, Vocabulary(crew))
+  expect not effects.closed.any(mention => mention.name == "Cho")
+    or effects.opened.any(mention => mention.name == "Cho")
+}
