@@ -21,6 +21,7 @@ Reading a line
 - An unknown word that stands where a name would is tracked as a visitor, as in "Diaz aboard barge". It's then completed like a crew name. Equipment is tracked only if it's in the settings.
 - A line closes nothing, and is flagged, if it has a question mark, a departure with no crew name before its phrase ("Ames recovered. Still in water", but also "Ames back, Diaz ashore"), or a hedge at the start of a clause or after a mark or an "and". The hedges are not, negative, unconfirmed, maybe, ETA, in, soon, if, unless, when, once, until or after. A crew name in a return doesn't count as one of those words.
 - Nor does a closing count after a clause that has need, needs, want, wants, send, get, tell or waiting in it, or that begins with is or are.
+- Nor does a line close anything if another clause says something else about what it would close, as in "Ames back, no, Ames missing".
 - In a return, a visitor has to be joined to the other names, as in "Ames and Diaz back" or "Ames, Diaz back". "Ames Diaz back" is flagged.
 - If one line both opens and closes something, it stays open.
 - Someone who moves while away keeps their first time, and the panel shows the new place.

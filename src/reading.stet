@@ -5,7 +5,7 @@
 // else, and that the rest of the line leaves in no doubt.
 part reading_rules
 
-import ./effects { Effects, Kind, Mention, mentions }
+import ./effects { Effects, Kind, Mention, Subject, mentions }
 import ./tokens { Meaning, Token, Vocabulary }
 
 // One of these may qualify a return, as in "Ames back, ETA 5", unless it follows an ordinary word.
@@ -59,6 +59,7 @@ pub fn effects_of(text: Str, vocabulary: Vocabulary) -> Effects {
   tokens = vocabulary.tokenize(text)
   bounds = clause_bounds(text, tokens)
   has_doubt = bounds.any(((start, end)) => casts_doubt(text, tokens[start..end]))
+    or bounds.size > 1 and is_taken_back(text, tokens, bounds)
   var effects = Effects {}, idle_clauses = List<(Size, Size)>(), is_in_doubt = has_doubt
   for done, (start, end) in bounds {
     invariant every (first, last) in bounds[..done] {
@@ -135,6 +136,23 @@ fn may_send_anyone(text: Str, clause: [Token]) -> Bool {
   if clause[..at].any(token => token.is_crew()) { return false }
   found = read_clause(text, clause) else return true
   found.closed.is_empty()
+}
+
+// Whether one clause closes what another only talks about, as in "Ames back, no, Ames missing".
+fn is_taken_back(text: Str, tokens: [Token], bounds: [(Size, Size)]) -> Bool {
+  var closed = Set<Subject>(), talked_about = Set<Subject>()
+  for (start, end) in bounds {
+    found = read_clause(text, tokens[start..end]) else Effects {}
+    closed.extend(found.closed.map(mention => mention.subject))
+    changed = Set.of((found.closed + found.opened).map(mention => mention.subject))
+    for token in tokens[start..end] {
+      if token.name is some(name) and not changed.has(name.subject) {
+        talked_about.add(name.subject)
+      }
+    }
+  }
+
+  closed.has_any(talked_about)
 }
 
 fn clause_bounds(text: Str, tokens: [Token]) -> List<(Size, Size)> {
