@@ -256,3 +256,12 @@ test "nobody ends up back if another clause names them and isn't a return" (betw
   expect not effects.closed.any(mention => mention.name == "Cho")
     or effects.opened.any(mention => mention.name == "Cho")
 }
+
+test "equipment that's passed over in a line that counts is flagged" {
+  expect outcome("pump 1 on pump 2 on") == "+pump 1 ?pump 2 on"
+  expect outcome("pump 1 on and 2 off") == "+pump 1 ?2 off"
+  expect outcome("pump 1 on, pump 2 too") == "+pump 1 ?pump 2 too"
+  expect outcome("Ames aboard barge with dewatering pump running")
+    == "+Ames ?dewatering pump running"
+  expect outcome("pump 1 back on at 150 on deck") == "+pump 1"
+}
