@@ -265,3 +265,15 @@ test "equipment that's passed over in a line that counts is flagged" {
     == "+Ames ?dewatering pump running"
   expect outcome("pump 1 back on at 150 on deck") == "+pump 1"
 }
+
+test "whatever surrounds it, equipment and a phrase take effect or are flagged" (
+  before: List<Part>,
+  after: List<Part>,
+) {
+  phrase = each("on", "off")
+  parts = before.map(part => part.text) + ["foam {phrase}"] + after.map(part => part.text)
+  effects = effects_of(parts.join(" "), Vocabulary(crew))
+  changed = if phrase == "on" { effects.opened[..] } else { effects.closed[..] }
+  expect changed.any(mention => mention.name == "foam")
+    or effects.unclear.any(clause => clause.contains("foam {phrase}"))
+}
