@@ -93,11 +93,15 @@ pub fn effects_of(text: Str, vocabulary: Vocabulary) -> Effects {
     if asks(tokens[start..end]) { is_in_doubt = true }
   }
 
-  has_departure = effects.opened.any(mention => mention.subject.kind is :person)
+  for (start, end) in bounds {
+    if passed_over(text, tokens[start..end]) is some(rest) { effects.unclear.push(rest) }
+  }
+
+  opened_kinds = Set.of(effects.opened.map(mention => mention.subject.kind))
   for (start, end) in idle_clauses {
     clause = tokens[start..end]
     wording = wording_of(text, clause)
-    if looks_tracked(clause, has_departure) or has_hidden_departure(wording, vocabulary) {
+    if looks_tracked(clause, opened_kinds) or has_hidden_departure(wording, vocabulary) {
       effects.unclear.push(wording)
     }
   }
@@ -315,10 +319,28 @@ fn is_visitor(clause: [Token], at: Size, phrase_at: Size) -> Bool {
   ends_item and if at == 0 { precedes_joiner } else { clause[at - 1].is_joiner() }
 }
 
+// Only the equipment that begins a clause is started. In a clause that opens something, this finds
+// any that has a phrase further on, as in "pump 1 on pump 2 on" and "pump 1 on and 2 off".
+fn passed_over(text: Str, clause: [Token]) -> Text? {
+  if (try read_clause(text, clause)).opened.is_empty() { return none }
+
+  has_started = not started(text, clause).is_empty()
+  from = if has_started { (try clause.find_where(token => token.begins(:start))) + 1 } else { 0 }
+  for at in from..clause.size - 1 {
+    is_next_number = has_started and clause[at].is_number() and clause[at - 1].is_joiner()
+    has_phrase = clause[at + 1].begins(:start) or clause[at + 1].begins(:stop)
+    if has_phrase and (clause[at].is_named(:equipment) or is_next_number) {
+      return wording_of(text, clause[at..])
+    }
+  }
+
+  none
+}
+
 // Whether a clause that changes nothing was probably meant to, as "Ames back soon" or the end of
 // "Ames aboard barge, Ruiz too" may have been.
-fn looks_tracked(clause: [Token], has_departure: Bool) -> Bool {
-  has_departure and clause.any(token => token.is_named(:person))
+fn looks_tracked(clause: [Token], opened_kinds: Set<Kind>) -> Bool {
+  clause.any(token => token.name is some(name) and opened_kinds.has(name.subject.kind))
     or clause.any(token => token.phrases.any(((meaning, end)) => {
       meaning is :away
         or end == clause[clause.size - 1].word.end

@@ -69,6 +69,8 @@ pub fn Token.is_crew(self) -> Bool { @is_named(:person) and not @is_visitor }
 
 pub fn Token.is_joiner(self) -> Bool { @word.key is "and" | "," | "&" | "+" | "/" }
 
+pub fn Token.is_number(self) -> Bool { is_number(@word.key) }
+
 pub fn Token.begins(self, meaning: Meaning) -> Bool { @phrases.any(phrase => phrase.0 == meaning) }
 
 // The tokens stand for the first `done` words, in order, and leave out nothing but periods.
