@@ -277,3 +277,10 @@ test "whatever surrounds it, equipment and a phrase take effect or are flagged" 
   expect changed.any(mention => mention.name == "foam")
     or effects.unclear.any(clause => clause.contains("foam {phrase}"))
 }
+
+test "a visitor who leaves with the crew is tracked or flagged" {
+  expect outcome("Diaz with Ames aboard barge") == "+Diaz +Ames"
+  expect outcome("Ames aboard barge with Cho, Diaz") == "+Ames +Cho ?Diaz"
+  expect outcome("Ames aboard barge, Diaz too") == "+Ames ?Diaz too"
+  expect outcome("Ames aboard barge. Heavy smoke") == "+Ames"
+}
