@@ -284,3 +284,17 @@ test "a visitor who leaves with the crew is tracked or flagged" {
   expect outcome("Ames aboard barge, Diaz too") == "+Ames ?Diaz too"
   expect outcome("Ames aboard barge. Heavy smoke") == "+Ames"
 }
+
+test "however a new name is joined to a departure, it's tracked or flagged" {
+  link = each(" and ", ", ", ", and ", " & ", "/", " with ", ", with ", " w/ ", ", w/ ", ", also ")
+  name = each("Diaz", "Lt Diaz")
+  text = each(
+    "{name}{link}Ames aboard barge",
+    "Ames{link}{name} aboard barge",
+    "Ames aboard barge{link}{name}",
+    "Ames aboard barge with Cho{link}{name}",
+  )
+  effects = effects_of(text, Vocabulary(crew))
+  expect effects.opened.any(mention => mention.name == "Diaz")
+    or effects.unclear.any(clause => clause.contains("Diaz"))
+}
