@@ -18,7 +18,8 @@ Reading a line
 - Clauses end at a period, a semicolon, an exclamation mark or a hyphen with a space on each side, and at a comma unless that's within a list of names. "And" ends one that's already complete, if a name follows.
 - An away phrase sends away every known name in its clause, even in "Ames not aboard barge".
 - A hyphen or an apostrophe between letters is part of the word. If that hides an away phrase, as in "Ames off-boat", the line is flagged.
-- An unknown word that stands where a name would is tracked as a visitor, as in "Diaz aboard barge". It's then completed like a crew name. Equipment is tracked only if it's in the settings.
+- An unknown word that stands where a name would is tracked as a visitor, as in "Diaz aboard barge". It's then completed like a crew name. A word that's right before a name is taken for a title, so "Diaz Ames ashore" tracks only Ames. In a line with a departure, a clause that may be just more names is flagged.
+- Equipment is tracked only if it's in the settings. If new settings leave out something that's running, it can't be stopped until it's put back.
 - Equipment is started only by a clause that begins with its name, or with a list that has it. Any that's passed over, as in "pump 1 on pump 2 on", is flagged.
 - A line closes nothing, and is flagged, if it has a question mark, a departure with no crew name before its phrase ("Ames recovered. Still in water", but also "Ames back, Diaz ashore"), or a hedge at the start of a clause or after a mark or an "and". The hedges are not, negative, unconfirmed, maybe, ETA, in, soon, if, unless, when, once, until or after. A crew name in a return doesn't count as one of those words.
 - Nor does a closing count after a clause that has need, needs, want, wants, send, get, tell or waiting in it, or that begins with is or are.

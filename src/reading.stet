@@ -313,7 +313,8 @@ fn is_visitor(clause: [Token], at: Size, phrase_at: Size) -> Bool {
   ends_item = at < phrase_at and (precedes_joiner or at + 1 == phrase_at)
   if token.is_capitalized {
     is_title = clause.get(at + 1) is some(next) and may_be_name(next) and next.phrases.is_empty()
-    return ends_item or follows_joiner and not is_title
+    precedes_with = at < phrase_at and clause[at + 1].word.key is "with" | "w"
+    return ends_item or precedes_with or follows_joiner and not is_title
   }
 
   ends_item and if at == 0 { precedes_joiner } else { clause[at - 1].is_joiner() }
@@ -341,11 +342,19 @@ fn passed_over(text: Str, clause: [Token]) -> Text? {
 // "Ames aboard barge, Ruiz too" may have been.
 fn looks_tracked(clause: [Token], opened_kinds: Set<Kind>) -> Bool {
   clause.any(token => token.name is some(name) and opened_kinds.has(name.subject.kind))
+    or opened_kinds.has(:person) and may_be_companions(clause)
     or clause.any(token => token.phrases.any(((meaning, end)) => {
       meaning is :away
         or end == clause[clause.size - 1].word.end
         or clause.any(other => other.name is not none)
     }))
+}
+
+// Whether it may be just more names, as the end of "Ames aboard barge, Lt Diaz too" is.
+fn may_be_companions(clause: [Token]) -> Bool {
+  clause.any(token => token.is_capitalized) and clause.all(token => {
+    token.is_capitalized or token.is_joiner() or token.word.key is "with" | "w" | "too" | "also"
+  })
 }
 
 // Whether an away phrase is inside a longer word, as in "Ames overboard-port side".
