@@ -298,3 +298,8 @@ test "however a new name is joined to a departure, it's tracked or flagged" {
   expect effects.opened.any(mention => mention.name == "Diaz")
     or effects.unclear.any(clause => clause.contains("Diaz"))
 }
+
+test "a crew member named Stern doesn't keep the stern monitor from being tracked" {
+  expect outcome("Stern ashore, stern monitor on", Boat { crew: ["Stern"] })
+    == "+Stern +stern monitor"
+}
