@@ -82,8 +82,13 @@ spec fn covers(tokens: [Token], all: [Word], done: Int) -> Bool {
   }
 }
 
+spec fn Vocabulary.has_longer_equipment(self, rest: [Word], person: Term) -> Bool {
+  any item in @equipment { spells(rest, item) and item.keys.size > person.keys.size }
+}
+
 // It's one word, unless it's a name. A person's name and a phrase are marked just where the line
-// spells them, except that no phrase is looked for in a name from the settings.
+// spells them, except that a longer name of equipment wins, and that no phrase is looked for in a
+// name from the settings.
 spec fn Vocabulary.is_marked_right(self, token: Token, all: [Word]) -> Bool {
   if token.count == 0 or token.first + token.count > all.size { return false }
   rest = all[token.first..]
@@ -93,10 +98,15 @@ spec fn Vocabulary.is_marked_right(self, token: Token, all: [Word]) -> Bool {
     and (token.count == 1 or token.name is not none)
     and if token.name is some(name) and name.subject.kind is :person {
       any person in @people {
-        spells(rest, person) and person.text == name.name and person.keys.size == token.count
+        spells(rest, person)
+          and person.text == name.name
+          and person.keys.size == token.count
+          and not @has_longer_equipment(rest, person)
       }
     } else {
-      every person in @people { not spells(rest, person) }
+      every person in @people {
+        not spells(rest, person) or @has_longer_equipment(rest, person)
+      }
     }
     and (@has_phrases_of(rest, token.phrases)
       or token.phrases.is_empty() and token.name is not none and not token.is_visitor)
