@@ -17,6 +17,7 @@
 Reading a line
 - Clauses end at a period, a semicolon, an exclamation mark or a hyphen with a space on each side, and at a comma unless that's within a list of names. "And" ends one that's already complete, if a name follows.
 - An away phrase sends away every known name in its clause, even in "Ames not aboard barge".
+- The longest name wins, so "stern monitor" is equipment even with a Stern on the crew.
 - A hyphen or an apostrophe between letters is part of the word. If that hides an away phrase, as in "Ames off-boat", the line is flagged.
 - An unknown word that stands where a name would is tracked as a visitor, as in "Diaz aboard barge". It's then completed like a crew name. A word that's right before a name is taken for a title, so "Diaz Ames ashore" tracks only Ames. In a line with a departure, a clause that may be just more names is flagged.
 - Equipment is tracked only if it's in the settings. If new settings leave out something that's running, it can't be stopped until it's put back.

@@ -174,11 +174,13 @@ pub fn Vocabulary.tokenize(self, text: Str) -> List<Token> {
 
 // Returns the name that the words begin with, and how many of them it takes.
 fn Vocabulary.name_at(self, rest: [Word]) -> (Mention, Size)? {
-  if longest_match(rest, @people) is some(person) {
+  equipment = longest_match(rest, @equipment)
+  if longest_match(rest, @people) is some(person)
+      and person.keys.size >= (equipment?.keys.size else 0) {
     return (Mention(:person, person.text), person.keys.size)
   }
 
-  item = try longest_match(rest, @equipment)
+  item = try equipment
   size = item.keys.size
   if rest.get(size) is some(next) and is_number(next.key) {
     return (Mention(:equipment, "{item.text} {next.key}"), size + 1)
