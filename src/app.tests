@@ -1,4 +1,5 @@
 import json
+import ./boat { Boat }
 import ./helpers { Desk, at, clear_line, close_key, up }
 
 fn lines(desk: Desk) -> List<(Moment, Text)> {
@@ -182,4 +183,18 @@ test "whatever the keys and the clock do, the selection is a line, and the log r
 
   saved = json.encode(desk.app.incident.log)
   expect json.decode_saved<log.Log>(saved).entries == desk.app.incident.log.entries
+}
+
+test "moving a line after the settings have changed doesn't bring anyone back" {
+  var desk = Desk()
+  desk.enter(["Ames ashore"])
+  desk.restart(Boat { crew: ["Ames"], away_phrases: ["gone"] })
+  desk.press(each("{up}\r\x01@-5 \r", "{up}\r\r"))
+  expect desk.away() == ["Ames"]
+}
+
+test "a line that's committed again is read with the names that are known by then" {
+  var desk = Desk()
+  desk.enter(["Ames and Diaz back", "@13:50 Ames and Diaz ashore", "{up}\r"])
+  expect desk.away().is_empty()
 }

@@ -27,6 +27,11 @@ pub fn Desk.press(edit self, keys: Str) {
   while parser.next_without_alt() is some(event) { @app.handle(event, @now) }
 }
 
+// Starts the editor again on the same log, with other settings.
+pub fn Desk.restart(edit self, boat: Boat) {
+  @app = App(Incident(boat, copy @app.incident.log), Zone.new_utc())
+}
+
 // Enters each line, a minute after the one before.
 pub fn Desk.enter(edit self, lines: [Str]) {
   for line in lines {
