@@ -3,6 +3,7 @@ import unicode
 import zone { Zone }
 import extra/tui { Editor }
 import ./backdating
+import ./effects { mentions }
 import ./incident { Incident }
 import ./log { Wording }
 import ./reading
@@ -38,7 +39,16 @@ pub fn Correction.wording(self, local: Zone, now: Moment) -> Wording? {
   claim if succeeds and result is some(wording) {
     wording.written == now
       and (wording.at == @standing.at or wording.at <= @begun)
-      and wording.effects == reading.effects_of(wording.text, @vocabulary)
+      and (wording.effects == reading.effects_of(wording.text, @vocabulary)
+        or wording.text == @standing.text and wording.effects == @standing.effects)
+  }
+
+  // If its words are left alone, the line still does all that it did.
+  claim if succeeds and result is some(wording) and wording.text == @standing.text {
+    every mention in @standing.effects.opened { mentions(wording.effects.opened, mention.subject) }
+      and every mention in @standing.effects.closed {
+        mentions(wording.effects.closed, mention.subject)
+      }
   }
 
   // A rewording with no @ is never refused or dropped, and doesn't move the line.
