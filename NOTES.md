@@ -29,7 +29,7 @@ Reading a line
 - If one line both opens and closes something, it stays open.
 - Someone who moves while away keeps their first time, and the panel shows the new place.
 - Closing what isn't open changes nothing and is flagged, until a backdated line opens it.
-- What a line means is fixed when it's committed or corrected. New settings don't change older lines.
+- What a line means is fixed when it's committed or corrected. New settings don't change older lines. A correction that leaves the words alone may add to what they mean, as when a visitor has become known, but takes nothing away.
 
 Keys
 - Tab never picks among several names.

@@ -63,12 +63,16 @@ pub fn Correction.wording(self, local: Zone, now: Moment) -> Wording? {
   }
 
   (stated, text) = backdating.split_time(words.one_line(@editor.text()), @begun, local)
+
+  // The same words may mean more now that a visitor is known, or less under new settings.
+  reread = reading.effects_of(text, @vocabulary)
+  is_meaning_lost = text == @standing.text and not @standing.effects.without(reread).is_empty()
   wording = Wording {
     ..@standing,
     text,
     at: stated else @standing.at,
     written: now,
-    effects: reading.effects_of(text, @vocabulary),
+    effects: if is_meaning_lost { @standing.effects } else { reread },
   }
 
   if Wording { ..@standing, written: now } == wording { none } else { wording }

@@ -28,6 +28,17 @@ pub data Effects {
   unclear: List<Text> = [],
 }
 
+pub fn Effects.is_empty(self) -> Bool { @opened.is_empty() and @closed.is_empty() }
+
+// What this opens or closes, and the other doesn't.
+pub fn Effects.without(self, other: Effects) -> Effects {
+  Effects { opened: left_out(@opened, other.opened), closed: left_out(@closed, other.closed) }
+}
+
+fn left_out(list: [Mention], others: [Mention]) -> List<Mention> {
+  list.filter(mention => not others.any(other => other.subject == mention.subject))
+}
+
 // Keeps the later mention of anyone who is named twice.
 pub fn Effects.merge(edit self, other: Effects) {
   claim every mention in @closed { (old @closed).has(mention) or other.closed.has(mention) }
