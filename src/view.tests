@@ -173,3 +173,10 @@ test "a return that's in doubt is flagged before Enter and after it" {
   desk.press(each("Ames back, ETA 5", "Ames back, ETA 5\r"))
   expect screen(desk).contains(`not tracked: "Ames back"`) and screen(desk).contains("Away: 1")
 }
+
+test "a correction that would take someone off the list says so" {
+  var desk = Desk()
+  desk.enter(["Ames ashore"])
+  desk.press("{up}\r\x7f")
+  expect screen(desk).contains("undoes Ames away") and not screen(desk).contains("no change")
+}
