@@ -180,3 +180,30 @@ test "a correction that would take someone off the list says so" {
   desk.press("{up}\r\x7f")
   expect screen(desk).contains("undoes Ames away") and not screen(desk).contains("no change")
 }
+
+const sample_lines: List<Text> = [
+  "",
+  "fire out",
+  "Ames ashore",
+  "Ames back",
+  "Ames and Ruiz ashore",
+  "Ruiz back, pump 1 on",
+]
+
+fn preview_text(desk: Desk) -> Text { preview(desk.app, desk.now).map(run => run.text).join("") }
+
+test "whoever a correction puts on a panel or takes off it is named in the preview" {
+  var desk = Desk()
+  desk.enter([each(sample_lines[1..]), each(sample_lines[1..])])
+  desk.press("{up.repeat(each(1, 2))}\r{clear_line}{each(sample_lines)}")
+  (shown, before) = (preview_text(desk), copy desk.app.incident.status.open)
+  desk.press("\r")
+  after = desk.app.incident.status.open
+  for subject, spell in before {
+    expect after.has(subject) or shown.contains(spell.mention.name)
+  }
+
+  for subject, spell in after {
+    expect before.has(subject) or shown.contains(spell.mention.name)
+  }
+}
