@@ -226,16 +226,22 @@ fn preview(app: App, now: Moment) -> List<Run> {
     return [Run { text: problem.message, style: muted }]
   }
 
-  if typed is some(wording) {
-    describe(wording, app.incident.value, local)
-  } else {
-    [Run { text: " " }]
-  }
+  wording = typed else return [Run { text: " " }]
+  replaced = if app.mode is :correcting(correction) { some(correction.index) } else { none }
+  describe(wording, replaced, app.incident.value, local)
 }
 
-fn describe(wording: Wording, incident: Incident, local: Zone) -> List<Run> {
+// `replaced` is the index of the line that's being corrected.
+fn describe(wording: Wording, replaced: Size?, incident: Incident, local: Zone) -> List<Run> {
+  undone = if replaced is some(index) {
+    captions.changes(incident.log.entries[index].current().effects.without(wording.effects))
+  } else {
+    []
+  }
+
   if wording.text.is_empty() {
-    return [Run { text: "Enter strikes this line out.", style: caution }]
+    loss = if undone.is_empty() { "" } else { " That undoes {undone.join("; ")}." }
+    return [Run { text: "Enter strikes this line out.{loss}", style: caution }]
   }
 
   var runs = List<Run>()
@@ -244,7 +250,7 @@ fn describe(wording: Wording, incident: Incident, local: Zone) -> List<Run> {
     runs.push(Run { text: "At {time}: ", style: Style { color: :magenta } })
   }
 
-  changes = captions.changes(wording.effects)
+  changes = undone.map(change => "undoes {change}") + captions.changes(wording.effects)
   runs.push(
     if changes.is_empty() {
       Run { text: "no change", style: muted }
