@@ -207,3 +207,13 @@ test "whoever a correction puts on a panel or takes off it is named in the previ
     expect before.has(subject) or shown.contains(spell.mention.name)
   }
 }
+
+test "a correction is warned of the return that would cancel it, and not of its own old words" {
+  var desk = Desk()
+  desk.enter(["fire out", "Ames back"])
+  desk.press("{up}\r{clear_line}@14:00 Ames ashore")
+  expect not preview_text(desk).contains("is logged as")
+
+  desk.press("\x1b{up}{up}\r{clear_line}@14:01 Ames ashore")
+  expect preview_text(desk).contains("Ames is logged as back at 14:01:00")
+}
