@@ -217,3 +217,13 @@ test "a correction is warned of the return that would cancel it, and not of its 
   desk.press("\x1b{up}{up}\r{clear_line}@14:01 Ames ashore")
   expect preview_text(desk).contains("Ames is logged as back at 14:01:00")
 }
+
+test "a departure is warned of a later return just when that will cancel it" {
+  var desk = Desk()
+  for _ in 0..2 { desk.enter([each("fire out", "Ames back")]) }
+  desk.press(each("", "{up}\r{clear_line}", "{up}{up}\r{clear_line}"))
+  desk.press("@-{each(0..=3)} Ames ashore")
+  is_warned = preview_text(desk).contains("Ames is logged as back")
+  desk.press("\r")
+  expect is_warned == desk.away().is_empty()
+}
