@@ -40,14 +40,14 @@ pub fn changes(effects: Effects) -> List<Text> {
 }
 
 // The ways in which a line that's being typed may not do what's meant.
-pub fn doubts(wording: Wording, incident: Incident, local: Zone) -> List<Text> {
+pub fn doubts(wording: Wording, replaced: Size?, incident: Incident, local: Zone) -> List<Text> {
   var doubts = wording.effects.unclear.map(clause => unclear_clause(clause))
   for mention in wording.effects.opened {
     if incident.is_stranger(mention.subject) {
       doubts.push("{mention.name} isn't on the crew list")
     }
 
-    if incident.closed_after(mention.subject, wording.at) is some(later) {
+    if incident.closed_after(mention.subject, wording.at, replaced) is some(later) {
       state = mention.subject.kind.when_closed
       doubts.push("{mention.name} is logged as {state} at {clock_near(later, wording.at, local)}")
     }

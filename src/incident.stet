@@ -40,16 +40,17 @@ pub fn Incident.is_stranger(self, subject: Subject) -> Bool {
   subject.kind is :person and not @boat.crew.is_empty() and not crew_of(@boat).has(subject)
 }
 
-// The time of the first line after `at` that brings someone back, or stops something.
-pub fn Incident.closed_after(self, subject: Subject, at: Moment) -> Moment? {
-  @log.entries
-    .filter_map(entry => {
-      wording = entry.current()
-      is_later_closing =
-        wording.at > at and wording.effects.closed.any(mention => mention.subject == subject)
-      if is_later_closing { some(wording.at) } else { none }
-    })
-    .min()
+// The time of the first line that would bring someone back, or stop something, after a line at that
+// time. That's a new line, unless it replaces the one at an index.
+pub fn Incident.closed_after(self, subject: Subject, at: Moment, replaced: Size?) -> Moment? {
+  place = (at, replaced else @log.entries.size)
+  for index in @order {
+    wording = @log.entries[index].current()
+    if some(index) == replaced or (wording.at, index) < place { continue }
+    if wording.effects.closed.any(mention => mention.subject == subject) { return wording.at }
+  }
+
+  none
 }
 
 fn crew_of(boat: Boat) -> Set<Subject> {

@@ -259,7 +259,7 @@ fn describe(wording: Wording, replaced: Size?, incident: Incident, local: Zone) 
     }
   )
 
-  for doubt in captions.doubts(wording, incident, local) {
+  for doubt in captions.doubts(wording, replaced, incident, local) {
     runs.push(Run { text: "; {doubt}", style: caution })
   }
 
