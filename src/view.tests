@@ -227,3 +227,29 @@ test "a departure is warned of a later return just when that will cancel it" {
   desk.press("\r")
   expect is_warned == desk.away().is_empty()
 }
+
+// Presses the keys through the view, and returns the screen's text.
+fn send(edit session: ui.Session, edit desk: Desk, keys: Str) -> Text {
+  session.send_keys(keys)
+  session
+    .render((edit provider) => with ui.View = edit provider {
+      show(edit desk.app, desk.now, save: _ => {})
+    })
+    .text()
+}
+
+fn desk_with_guests(count: Size) -> Desk {
+  var desk = Desk()
+  desk.enter([
+    "\x1b[200~{List.filled_by(count, number => "Guest{number}x").join(" and ")} ashore\x1b[201~",
+  ])
+  desk
+}
+
+test "a warning that's too long for the screen can be scrolled" {
+  var desk = desk_with_guests(90), session = ui.Session.new((80, 24))
+  _ = send(edit session, edit desk, "half a li{close_key}")
+  shown = send(edit session, edit desk, "\x1b[6~")
+  expect desk.app.stage is :warning
+  expect shown.contains("Guest9x (") and shown.contains("will be lost")
+}
