@@ -253,3 +253,20 @@ test "a warning that's too long for the screen can be scrolled" {
   expect desk.app.stage is :warning
   expect shown.contains("Guest9x (") and shown.contains("will be lost")
 }
+
+test "on any screen, paging through the warning shows every name and how to go on" {
+  (count, size) = (each(1, 12, 150), each((80, 24), (60, 12), (40, 8)))
+  var desk = desk_with_guests(count), session = ui.Session.new(size), seen = ""
+  for keys in [close_key] + List.filled(40, "\x1b[6~") {
+    rows = send(edit session, edit desk, keys).lines().map(row => row.pad_end(size.0).char_list())
+    expect desk.app.stage is :warning
+
+    // The dialog leaves a tenth of the screen on each side.
+    for row in rows {
+      for char in row.first_items(size.0 * 9 / 10)[size.0 / 10..] { seen.push_char(char) }
+    }
+  }
+
+  for number in 0..count { expect seen.contains("Guest{number}x") }
+  expect seen.contains("Press Y")
+}
