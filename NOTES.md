@@ -42,7 +42,7 @@ Times
 - If the clock is set back, a new line gets the time of the latest event, and a note says what the clock read. An `@` counts back from that time, and the line is marked as backdated if it's earlier.
 
 Closing and saving
-- The warning gives the number who are away, and then as many names as fit, which is about 70 on a screen of 80 by 24.
+- The warning gives the number who are away, and then their names. If it's too long for the screen, Page Up and Page Down scroll it. The side panel doesn't scroll: it has the number, and about 40 names on a screen of 80 by 24.
 - Closing also warns of running equipment, uncommitted typing and a failed save.
 - A signal, a crash or a lost terminal leaves the log open, and loses only uncommitted typing. The report says NOT CLOSED then, and after any late change until the log is closed again.
 - If a save fails, logging goes on under a warning, and it's tried again each second. If it still fails at the end, the report is printed and the exit code is 1.

@@ -20,8 +20,9 @@ const alarm = Style { color: :red, bold: true }
 // `save` is called before a key's result is drawn, so a line on the screen is a line on the disk.
 pub fn show(edit app: App, now: Moment, save: fn(edit App)) {
   ui.intercept_keys(event => {
-    // The library redraws the screen at Ctrl-L.
+    // The library redraws the screen at Ctrl-L, and scrolls a dialog that's too long for it.
     if event is :key(:char('l'), :ctrl) { return false }
+    if app.stage is :warning and event is :key(:page_up | :page_down, _) { return false }
     app.handle(event, now)
     save(edit app)
     true
@@ -48,7 +49,7 @@ pub fn show(edit app: App, now: Moment, save: fn(edit App)) {
 }
 
 fn closing_warning(app: App, now: Moment) {
-  ui.dialog("close", "Close the log?", width: :percent(80), gap: 1, () => {
+  ui.dialog("close", "Close the log? (PgDn scrolls)", width: :percent(80), gap: 1, () => {
     for kind in Kind.all {
       spells = app.incident.status.open_spells(kind)
       if not spells.is_empty() {
