@@ -270,3 +270,10 @@ test "on any screen, paging through the warning shows every name and how to go o
   for number in 0..count { expect seen.contains("Guest{number}x") }
   expect seen.contains("Press Y")
 }
+
+test "a long line that's being typed doesn't push the panels off the screen" {
+  var desk = Desk()
+  desk.enter(["Ames ashore", "pump 1 on"])
+  desk.press("\x1b[200~{"the pump is on the deck of the barge ".repeat(40)}\x1b[201~")
+  expect screen(desk).contains(each("│Ames ashore 2 min│", "│pump 1 on 1 min│"))
+}
