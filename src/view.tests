@@ -277,3 +277,14 @@ test "a long line that's being typed doesn't push the panels off the screen" {
   desk.press("\x1b[200~{"the pump is on the deck of the barge ".repeat(40)}\x1b[201~")
   expect screen(desk).contains(each("│Ames ashore 2 min│", "│pump 1 on 1 min│"))
 }
+
+test "whatever is being typed, the log and the panels keep half of the screen" {
+  var desk = Desk()
+  desk.enter(["Ames ashore"])
+  piece = each("fire ", "Ames not back; ", "pump 1 on ", "Guest{"x".repeat(30)} ashore; ")
+  desk.press("{each("", "{up}\r")}\x1b[200~{piece.repeat(each(1, 10, 100))}\x1b[201~")
+  rows = screen(desk).lines()
+  expect rows.find_where(row => row.contains("╭ New line") or row.contains("╭ Correcting"))
+      is some(top)
+    and top >= 12
+}
