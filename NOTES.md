@@ -32,6 +32,7 @@ Reading a line
 - What a line means is fixed when it's committed or corrected. New settings don't change older lines. A correction that leaves the words alone may add to what they mean, as when a visitor has become known, but takes nothing away.
 
 Keys
+- The preview under the editor is cut off at five rows. A committed line shows all its flags.
 - Tab never picks among several names.
 - Alt with a letter counts as Esc and then that letter. Esc is missed only if `O` or `[` comes within 50 ms, since a terminal's own keys begin that way.
 - A line that's cleared gives up its time. If Ctrl-Z brings it back, it has the time of that key.

@@ -12,6 +12,7 @@ import ./status { Spell }
 
 const side_width = 32
 const max_editor_rows = 3
+const max_preview_rows = 5
 
 const muted = Style { dim: true }
 const caution = Style { color: :yellow }
@@ -185,7 +186,7 @@ fn entry_box(app: App, now: Moment) {
   }
 
   ui.column(padding: (1, 0), () => {
-    ui.styled_text(preview(app, now))
+    ui.column(height: :at_most(max_preview_rows), () => ui.styled_text(preview(app, now)))
     ui.label(key_help(app.mode), style: muted)
   })
 }
