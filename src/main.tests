@@ -319,3 +319,16 @@ test "Esc counts even if the next key comes right behind it, as over a slow link
     expect saved_lines() == ["Ames ashore", "Ruiz overboard", "pump 1 on"]
   })
 }
+
+test "a crash after a late line doesn't leave a report that says all are back" with scenarios {
+  on_machine(() => {
+    first = open_log()
+    first.type_text("\x11")
+    expect first.wait_for_exit(5s) == 0
+
+    second = open_log()
+    press(second, entered("Ames ashore"), "Away: 1")
+    second.signal(:kill)
+    expect read_file("fire/report.txt") is none
+  })
+}
