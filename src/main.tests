@@ -332,3 +332,29 @@ test "a crash after a late line doesn't leave a report that says all are back" w
     expect read_file("fire/report.txt") is none
   })
 }
+
+test "however a second session ends, any report.txt is the log's report" with scenarios {
+  on_machine(() => {
+    first = open_with_ames_away()
+    first.type_text("\x11y")
+    expect first.wait_for_exit(5s) == 0
+
+    second = open_log()
+    (keys, shown) =
+      each(("", "Away: 1"), (entered("Ames back"), "Away: 0"), ("\x1b[A\r!\r", "CORRECTED"))
+    press(second, keys, shown)
+    match each(0..4) {
+      0 => second.signal(:kill)
+      1 => scenarios.power_loss()
+      2 => second.signal(:term)
+      else => second.type_text("\x11y")
+    }
+
+    scenarios.wait(5s)
+    if read_file("fire/report.txt") is some(text) {
+      expect text == run_command("report fire").stdout
+    } else {
+      expect not keys.is_empty() and not saved_log().is_closed()
+    }
+  })
+}
