@@ -58,6 +58,12 @@ pub fn save_log(folder: Path, log: Log) {
   io.save("{folder}/log.json", json.encode(log))
 }
 
+// Call this before a change is saved, so that a crash can't leave a report that's out of date.
+pub fn discard_report(folder: Path) {
+  file: Path = "{folder}/report.txt"
+  if io.exists(file) { io.remove(file) }
+}
+
 // Returns where it was saved.
 pub fn save_report(folder: Path, report: Str) -> Path {
   file: Path = "{folder}/report.txt"

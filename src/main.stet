@@ -48,6 +48,9 @@ fn save_changes(path: Path, edit app: App) {
   }
 
   if app.is_saved() { return }
+
+  // An old report mustn't keep a line from being saved. The next change tries again.
+  folder.discard_report(path) catch _ {}
   folder.save_log(path, app.incident.log) catch e { return app.note_save_failure(e.unquoted()) }
   app.note_saved()
 }
