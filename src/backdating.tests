@@ -48,3 +48,13 @@ test "any text after an @ is read or refused" (text: Text) {
 }
 
 expect stated("@14:02 ") fails :no_text
+
+// Its clocks go from 23:00 on a Saturday to midnight.
+fn nuuk() -> Zone {
+  zone.parse_posix("<-02>2<-01>,M3.5.0/-1,M10.5.0/0") else panic("not a zone")
+}
+
+test "last night's time is taken even if tonight won't have it" {
+  expect split_time("@23:30 a", moment("2027-03-27T00:10:00-02:00"), nuuk()).0
+    == moment("2027-03-26T23:30:00-02:00")
+}
