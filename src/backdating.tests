@@ -58,3 +58,22 @@ test "last night's time is taken even if tonight won't have it" {
   expect split_time("@23:30 a", moment("2027-03-27T00:10:00-02:00"), nuuk()).0
     == moment("2027-03-26T23:30:00-02:00")
 }
+
+test "around a change of the clocks, each time in the last 12 hours can be stated" {
+  (local, day) = each(
+    (new_york(), "2027-03-13"),
+    (new_york(), "2027-11-06"),
+    (nuuk(), "2027-03-26"),
+    (nuuk(), "2027-10-29"),
+  )
+  for hours in 0..72 {
+    now = moment("{day}T00:10:00Z") + 1h * hours
+    for half_hours in 0..=24 {
+      then = now - 30m * half_hours
+      clock = local.format("%H:%M", then)
+      expect split_time("@{clock} a", now, local).0 is some(found)
+        and then <= found <= now
+        and local.format("%H:%M", found) == clock
+    }
+  }
+}
