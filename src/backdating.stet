@@ -75,14 +75,12 @@ fn minutes_before(digits: Str, now: Moment) -> Moment {
 fn most_recent(clock: time.TimeOfDay, now: Moment, local: Zone) -> Moment {
   today = local.to_local(now).date
   var moments = moments_at(LocalTime { date: today, time: clock }, local)
-  if moments.is_empty() { fail BadTime.no_such }
+  problem = if moments.is_empty() { BadTime.no_such } else { BadTime.future }
   if today.plus_days(-1) is some(date) {
     moments += moments_at(LocalTime { date, time: clock }, local)
   }
 
-  stated = latest_up_to(moments, now)
-  if now - stated > max_age_without_date { fail BadTime.future }
-  stated
+  moments.filter(moment => now - max_age_without_date <= moment <= now).max() else fail problem
 }
 
 // When the clocks change, a time of day may come twice or not at all.
