@@ -14,6 +14,7 @@ pub type Incident {
   pub readonly visitors: List<Text>,
   pub readonly vocabulary: Vocabulary,
 }
+  claim identical(@vocabulary, Vocabulary(@boat, @visitors))
   claim is_event_order(@log.entries, @order)
   claim every subject: Subject { @status.open.has(subject) == is_open(@log.entries, subject) }
   claim @status.is_timed_right(@log.entries)

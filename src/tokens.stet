@@ -23,7 +23,7 @@ pub type Vocabulary {
 
 // `visitors` are people who aren't on the crew list, but whom the log already knows.
 pub fn Vocabulary.new(boat: Boat, visitors: [Text] = []) -> Vocabulary {
-  claim result.people == terms(boat.crew) + terms(visitors)
+  claim result.people == terms(boat.crew) + terms(visitors) and result.visitors == visitors
   claim every (meaning, phrases) in result.phrases {
     (meaning is not :back or phrases == terms(boat.back_phrases))
       and (meaning is not :stop or phrases == terms(boat.stop_phrases))
@@ -32,6 +32,8 @@ pub fn Vocabulary.new(boat: Boat, visitors: [Text] = []) -> Vocabulary {
   claim any (meaning, phrases) in result.phrases {
     meaning is :away and phrases == terms(boat.away_phrases)
   }
+
+  claim any (meaning, _) in result.phrases { meaning is :back }
 
   Vocabulary {
     people: terms(boat.crew) + terms(visitors),
@@ -112,6 +114,15 @@ spec fn Vocabulary.is_marked_right(self, token: Token, all: [Word]) -> Bool {
       or token.phrases.is_empty() and token.name is not none and not token.is_visitor)
 }
 
+// A person is marked as a visitor just if they're on that list.
+spec fn Vocabulary.is_visitor_right(self, token: Token) -> Bool {
+  if token.name is some(name) and name.subject.kind is :person {
+    token.is_visitor == @visitors.has(name.name)
+  } else {
+    true
+  }
+}
+
 spec fn Vocabulary.has_phrases_of(self, rest: [Word], marks: [(Meaning, Size)]) -> Bool {
   every (marked, end) in marks {
     any (meaning, phrases) in @phrases {
@@ -130,13 +141,13 @@ spec fn Vocabulary.has_phrases_of(self, rest: [Word], marks: [(Meaning, Size)]) 
 pub fn Vocabulary.tokenize(self, text: Str) -> List<Token> {
   spec line = words.split(text)
   claim covers(result, line, line.size)
-  claim every token in result { @is_marked_right(token, line) }
+  claim every token in result { @is_marked_right(token, line) and @is_visitor_right(token) }
 
   all = words.split(text)
   var tokens = List<Token>(), at = 0
   while at < all.size {
     invariant 0 <= at <= all.size and covers(tokens, all, at)
-    invariant every token in tokens { @is_marked_right(token, all) }
+    invariant every token in tokens { @is_marked_right(token, all) and @is_visitor_right(token) }
 
     rest = all[at..]
     has_capital = is_capitalized(text[rest[0].start..rest[0].end])
