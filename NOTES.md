@@ -2,7 +2,11 @@
 
 ## Open questions
 - The brief doesn't say whether a closed log is final. It asks for entries that are added late, so a closed log can be opened again, and each closing stays on record.
-- It doesn't say what to do with a line that could be read two ways. Such a line may record someone as away, but never as back, because a false "away" is a nuisance and a false "back" leaves someone behind. The program knows doubt only by the marks and words that are listed under "Reading a line", so "Ames back, I hope" still brings Ames back. So does "Ames and heading back", once a line such as "Heading ashore" has made Heading a visitor. Should a return count only in a line that says nothing else? That would also refuse "fire out, Ames back, no injuries".
+- It doesn't say what to do with a line that could be read two ways. Such a line may record someone as away, but never as back, because a false "away" is a nuisance and a false "back" leaves someone behind. The program knows doubt only by the marks and words that are listed under "Reading a line", so "Ames back, I hope", "Ames back, but not confirmed" and "Ames back, correction Ruiz back" still bring Ames back. So does "Ames and heading back", once a line such as "Heading ashore" has made Heading a visitor. Should a return count only in a line that says nothing else? That would also refuse "fire out, Ames back, no injuries".
+- The same rules flag some honest returns, such as "Ames back, not hurt" and "Ames back, Diaz ashore". With no crew list, everyone is a visitor, so a return and a departure need separate lines. Can a crew live with that?
+- Someone who isn't on the crew list is found only by a capital letter or a place in a list. "Ames ashore with diaz", "Ames and 2 medics ashore" and "Diaz Ames ashore" track only Ames, with no flag, and two visitors with one surname count as one. Should every unknown word beside a name be flagged? That would flag "Lt Ames" and "with hose" too.
+- A line that begins with `#` is a note, so "#2 pump on" is neither tracked nor flagged. Should a note need a space after its `#`?
+- Should Ctrl-Z give a cleared line its first time back? Today it has the time of the Ctrl-Z.
 
 ## Rules that must always hold
 1. Nothing that I've committed is ever rewritten or removed. A correction keeps the earlier wording, and says when it was made.
@@ -35,7 +39,7 @@ Keys
 - The preview under the editor is cut off at five rows. A committed line shows all its flags.
 - Tab never picks among several names.
 - Alt with a letter counts as Esc and then that letter. Esc is missed only if `O` or `[` comes within 50 ms, since a terminal's own keys begin that way.
-- A line that's cleared gives up its time. If Ctrl-Z brings it back, it has the time of that key.
+- A line that's cleared gives up its time.
 
 Times
 - Times are kept to the second, and shown in the computer's time zone. Lines with the same time take effect in the order that they were committed.
