@@ -26,7 +26,7 @@ Reading a line
 - An unknown word that stands where a name would is tracked as a visitor, as in "Diaz aboard barge". It's then completed like a crew name. A word that's right before a name is taken for a title, so "Diaz Ames ashore" tracks only Ames. In a line with a departure, a clause that may be just more names is flagged.
 - Equipment is tracked only if it's in the settings. If new settings leave out something that's running, it can't be stopped until it's put back.
 - Equipment is started only by a clause that begins with its name, or with a list that has it. Any that's passed over, as in "pump 1 on pump 2 on", is flagged.
-- A line closes nothing, and is flagged, if it has a question mark, a departure with no crew name before its phrase ("Ames recovered. Still in water", but also "Ames back, Diaz ashore"), or a hedge at the start of a clause or after a mark or an "and". The hedges are not, negative, unconfirmed, maybe, ETA, in, soon, if, unless, when, once, until or after. A crew name in a return doesn't count as one of those words.
+- A line closes nothing, and is flagged, if it has a question mark, a departure with no crew name before its phrase ("Ames recovered. Still in water", but also "Ames back, Diaz ashore"), or a hedge at the start of a clause or after a mark or an "and". The hedges are not, negative, unconfirmed, maybe, ETA, in, soon, if, unless, when, once, until and after. A crew name in a return doesn't count as one of those words.
 - Nor does a closing count after a clause that has need, needs, want, wants, send, get, tell or waiting in it, or that begins with is or are.
 - Nor does a line close anything if another clause says something else about what it would close, as in "Ames back, no, Ames missing".
 - In a return, a visitor has to be joined to the other names, as in "Ames and Diaz back" or "Ames, Diaz back". "Ames Diaz back" is flagged.
@@ -36,7 +36,7 @@ Reading a line
 - What a line means is fixed when it's committed or corrected. New settings don't change older lines. A correction that leaves the words alone may add to what they mean, as when a visitor has become known, but takes nothing away.
 
 Keys
-- The preview under the editor is cut off at five rows. A committed line shows all its flags.
+- The preview under the editor is cut off at five rows. Once the line is committed, all that's "not tracked" is listed under it.
 - Tab never picks among several names.
 - Alt with a letter counts as Esc and then that letter. Esc is missed only if `O` or `[` comes within 50 ms, since a terminal's own keys begin that way.
 - A line that's cleared gives up its time.
