@@ -255,13 +255,13 @@ test "whatever fails, a correction is kept whole or not at all, and so is the fi
   })
 }
 
-test "whatever fails at closing, no line is lost, and exit code 0 means that all is saved"
-    with scenarios {
-  set_time_limit(120s)
+const ended_by_sigterm = 143
+
+fn expect_closing_loses_nothing(replay: Str = "") {
   on_machine(() => {
     program = open_with_ames_away()
     press(program, "\x11", "1 STILL AWAY: Ames")
-    exit_code = simulate(() => {
+    exit_code = simulate(replay: replay, () => {
       program.type_text("y")
       program.wait_for_exit(5s)
     })
@@ -272,11 +272,23 @@ test "whatever fails at closing, no line is lost, and exit code 0 means that all
     closings = saved_log().closings.map(closing => closing.still_away)
     expect closings == [["Ames"]] or exit_code != 0 and closings.is_empty()
     if read_file("fire/report.txt") is some(text) {
-      expect not closings.is_empty() and text == run_command("report fire").stdout
+      // A signal writes the report of a log that's still open.
+      expect not closings.is_empty() or exit_code == ended_by_sigterm
+      expect text == run_command("report fire").stdout
     } else {
       expect exit_code != 0
     }
   })
+}
+
+test "whatever fails at closing, no line is lost, and exit code 0 means that all is saved"
+    with scenarios {
+  set_time_limit(120s)
+  expect_closing_loses_nothing()
+}
+
+test "nor is one lost if a panic undoes the closing and a signal ends the program" with scenarios {
+  expect_closing_loses_nothing(replay: "sigterm(write, 1), task_panic(Disk.unlink, 1)")
 }
 
 test "whatever fails as a log is started, it can be started again" with scenarios {
