@@ -288,3 +288,50 @@ test "whatever is being typed, the log and the panels keep half of the screen" {
       is some(top)
     and top >= 12
 }
+
+fn desk_with_crew_out() -> Desk {
+  var desk = Desk()
+  desk.enter(["Ames and Ruiz aboard barge", "pump 2 on"])
+  desk
+}
+
+const own_line = "on a line of its own"
+
+test "a return or a stop in a line that says something else is flagged, with what to do" {
+  var desk = desk_with_crew_out()
+  (line, refused) = each(
+    ("Ames back, I hope", "Ames back"),
+    ("Ames back, but not confirmed", "Ames back"),
+    ("Ames back, correction Ruiz back", "Ames back"),
+    ("fire out, Ames back, no injuries", "Ames back"),
+    ("pump 2 off, fire out", "pump 2 off"),
+  )
+  desk.press(line)
+  expect screen(desk).contains("not tracked: \"{refused}\"") and screen(desk).contains(own_line)
+
+  desk.press("\r")
+  expect screen(desk).contains("not tracked: \"{refused}\"")
+
+  desk.press(close_key)
+  expect screen(desk).contains("2 STILL AWAY: Ames (2 min), Ruiz (2 min)")
+  expect screen(desk).contains("1 STILL RUNNING: pump 2")
+}
+
+test "returns, departures and stops can share a line, even if one closes what isn't open" {
+  var desk = desk_with_crew_out()
+  desk.enter(["Ames back, Cho ashore, pump 2 off."])
+  expect desk.away() == ["Ruiz", "Cho"] and screen(desk).contains("Running: 0")
+
+  desk.enter(["Ames back, Ruiz back"])
+  expect desk.away() == ["Cho"] and screen(desk).contains("Ames wasn't recorded as away")
+  expect not screen(desk).contains("not tracked")
+}
+
+test "a departure still counts in a line whose return doesn't" {
+  var desk = Desk()
+  desk.enter(["Ames ashore", "Ames back, Cho ashore, heavy smoke"])
+  expect desk.away() == ["Ames", "Cho"] and screen(desk).contains(`not tracked: "Ames back"`)
+
+  desk.enter(["Ames back"])
+  expect desk.away() == ["Cho"]
+}
