@@ -28,6 +28,11 @@ pub fn effects_of(text: Str, vocabulary: Vocabulary) -> Effects {
   // comes before it.
   claim every mention in result.closed { is_closed_by_clause(text, marked, clauses, mention) }
 
+  // A line closes something only if all of it was understood, and none of it is flagged.
+  claim if not result.closed.is_empty() {
+    result.unclear.is_empty() and every (start, end) in clauses { is_tracked(marked[start..end]) }
+  }
+
   // A line closes nothing if it has a question, a hedge, or an away phrase with no name near it.
   claim if marked.any(token => token.word.key == "?") { result.closed.is_empty() }
   claim every (start, end) in clauses {

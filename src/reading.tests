@@ -303,3 +303,32 @@ test "a crew member named Stern doesn't keep the stern monitor from being tracke
   expect outcome("Stern ashore, stern monitor on", Boat { crew: ["Stern"] })
     == "+Stern +stern monitor"
 }
+
+// Each of these is about someone or something different, so any of them can share a line.
+table Clause  | text: Str                  | closes: Str? | opens: Str? | spoils: Bool {
+  one_return  | "Ames back"                | "Ames"       | none        | false
+  new_return  | "Diaz back aboard"         | "Diaz"       | none        | false
+  stop        | "pump 2 off"               | "pump 2"     | none        | false
+  departure   | "Cho ashore at pier 9"     | none         | "Cho"       | false
+  start       | "foam on at 3 percent"     | none         | "foam"      | false
+  two_starts  | "pump 1 on monitor on"     | none         | "pump 1"    | true
+  remark      | "so they say"              | none         | none        | true
+  named       | "Ruiz at helm"             | none         | none        | true
+  near_return | "think De La Cruz is back" | none         | none        | true
+}
+
+test "a line's returns and stops all count if all of it does, and are otherwise all flagged" (
+  clauses: List<Clause>,
+) {
+  text = clauses.map(clause => clause.text).join(each(", ", "; ", ". ", " - "))
+  effects = effects_of(text, Vocabulary(crew))
+  is_spoiled = clauses.any(clause => clause.spoils)
+  expect is_spoiled or effects.unclear.is_empty()
+  for clause in clauses {
+    if clause.opens is some(name) { expect effects.opened.any(mention => mention.name == name) }
+    if clause.closes is some(name) {
+      expect effects.closed.any(mention => mention.name == name) == not is_spoiled
+      expect effects.unclear.has(clause.text) == is_spoiled
+    }
+  }
+}

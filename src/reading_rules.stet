@@ -36,9 +36,15 @@ spec fn ends_with_closing(clause: [Token], at: Int, kind: Kind) -> Bool {
     and clause[at].phrases.has((closing_meaning(kind), clause[clause.size - 1].word.end))
 }
 
+spec fn is_only_names(tokens: [Token], kind: Kind) -> Bool {
+  tokens.last() is some(last)
+    and names_one(last, kind)
+    and every token in tokens { names_one(token, kind) or joins(token) }
+}
+
 // It's a list of names of that kind, in which a visitor never stands right beside another name.
 spec fn is_list(tokens: [Token], kind: Kind) -> Bool {
-  every token in tokens { names_one(token, kind) or joins(token) } and every at in 1..tokens.size {
+  is_only_names(tokens, kind) and every at in 1..tokens.size {
     joins(tokens[at - 1])
       or joins(tokens[at])
       or not tokens[at - 1].is_visitor and not tokens[at].is_visitor
@@ -140,12 +146,33 @@ spec fn has_everyone(list: [Mention], tokens: [Token]) -> Bool {
   }
 }
 
-// "Ames back aboard" has an away phrase in it, but is a return.
-spec fn takes_everyone(clause: [Token], opened: [Mention]) -> Bool {
-  not has_away_phrase(clause) or has_everyone(opened, clause) or any at in 1..clause.size {
-    ends_with_closing(clause, at, :person) and (at == 1 or is_list(clause[..at], :person))
+spec fn is_return_or_stop(clause: [Token]) -> Bool {
+  any at in 1..clause.size {
+    ends_with_closing(clause, at, :person)
+        and (is_list(clause[..at], :person) or at == 1 and clause[0].is_capitalized)
       or ends_with_closing(clause, at, :equipment) and is_list(clause[..at], :equipment)
   }
+}
+
+spec fn is_departure(clause: [Token]) -> Bool {
+  has_away_phrase(clause)
+    and any token in clause { names_one(token, :person) or token.is_capitalized }
+}
+
+spec fn is_start(clause: [Token]) -> Bool {
+  any at in 1..clause.size {
+    any (meaning, _) in clause[at].phrases { meaning is :start }
+      and is_only_names(clause[..at], :equipment)
+  }
+}
+
+spec fn is_tracked(clause: [Token]) -> Bool {
+  is_return_or_stop(clause) or is_departure(clause) or is_start(clause)
+}
+
+// "Ames back aboard" has an away phrase in it, but is a return.
+spec fn takes_everyone(clause: [Token], opened: [Mention]) -> Bool {
+  not has_away_phrase(clause) or has_everyone(opened, clause) or is_return_or_stop(clause)
 }
 
 // Crew names and joiners come before `at`, and the rest is a back phrase that has no hedge or
