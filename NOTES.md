@@ -1,9 +1,6 @@
 # Notes
 
 ## Open questions
-- The brief doesn't say whether a closed log is final. It asks for entries that are added late, so a closed log can be opened again, and each closing stays on record.
-- It doesn't say what to do with a line that could be read two ways. Such a line may record someone as away, but never as back, because a false "away" is a nuisance and a false "back" leaves someone behind. The program knows doubt only by the marks and words that are listed under "Reading a line", so "Ames back, I hope", "Ames back, but not confirmed" and "Ames back, correction Ruiz back" still bring Ames back. So does "Ames and heading back", once a line such as "Heading ashore" has made Heading a visitor. Should a return count only in a line that says nothing else? That would also refuse "fire out, Ames back, no injuries".
-- The same rules flag some honest returns, such as "Ames back, not hurt" and "Ames back, Diaz ashore". With no crew list, everyone is a visitor, so a return and a departure need separate lines. Can a crew live with that?
 - Someone who isn't on the crew list is found only by a capital letter or a place in a list. "Ames ashore with diaz", "Ames and 2 medics ashore" and "Diaz Ames ashore" track only Ames, with no flag, and two visitors with one surname count as one. Should every unknown word beside a name be flagged? That would flag "Lt Ames" and "with hose" too.
 - A line that begins with `#` is a note, so "#2 pump on" is neither tracked nor flagged. Should a note need a space after its `#`?
 - Should Ctrl-Z give a cleared line its first time back? Today it has the time of the Ctrl-Z.
@@ -16,6 +13,7 @@
 5. I can't close the log without a warning that names everyone who is still away.
 6. The report has every line, in event order.
 7. A crash or a power cut loses no committed line, unless the screen was saying that it isn't saved.
+8. Nobody comes off the Away panel by a line that the program didn't wholly understand. A doubtful line may send someone away, but never bring them back.
 
 ## Other rules
 Reading a line
@@ -26,9 +24,10 @@ Reading a line
 - An unknown word that stands where a name would is tracked as a visitor, as in "Diaz aboard barge". It's then completed like a crew name. A word that's right before a name is taken for a title, so "Diaz Ames ashore" tracks only Ames. In a line with a departure, a clause that may be just more names is flagged.
 - Equipment is tracked only if it's in the settings. If new settings leave out something that's running, it can't be stopped until it's put back.
 - Equipment is started only by a clause that begins with its name, or with a list that has it. Any that's passed over, as in "pump 1 on pump 2 on", is flagged.
-- A line closes nothing, and is flagged, if it has a question mark, a departure with no crew name before its phrase ("Ames recovered. Still in water", but also "Ames back, Diaz ashore"), or a hedge at the start of a clause or after a mark or an "and". The hedges are not, negative, unconfirmed, maybe, ETA, in, soon, if, unless, when, once, until and after. A crew name in a return doesn't count as one of those words.
-- Nor does a closing count after a clause that has need, needs, want, wants, send, get, tell or waiting in it, or that begins with is or are.
-- Nor does a line close anything if another clause says something else about what it would close, as in "Ames back, no, Ames missing".
+- Even if all of a line is understood, its returns and stops are flagged and don't count if it has a question mark, a departure with no crew name before its phrase ("Ames recovered. Still in water", but also "Ames back, Diaz ashore"), or a hedge at the start of a clause or after a mark or an "and". The hedges are not, negative, unconfirmed, maybe, ETA, in, soon, if, unless, when, once, until and after. A crew name in a return doesn't count as one of those words.
+- Nor do any of them count if one comes after a clause that has need, needs, want, wants, send, get, tell or waiting in it, or that begins with is or are.
+- Nor do they if another clause says something else about what the line would close, as in "Ames back, foam on but Ames missing".
+- With no crew list, everyone is a visitor, so a return and a departure need separate lines. Two visitors with one surname count as one.
 - In a return, a visitor has to be joined to the other names, as in "Ames and Diaz back" or "Ames, Diaz back". "Ames Diaz back" is flagged.
 - If one line both opens and closes something, it stays open.
 - Someone who moves while away keeps their first time, and the panel shows the new place.
@@ -47,6 +46,7 @@ Times
 - If the clock is set back, a new line gets the time of the latest event, and a note says what the clock read. An `@` counts back from that time, and the line is marked as backdated if it's earlier.
 
 Closing and saving
+- A closed log can be opened again, and each closing stays on record.
 - The warning gives the number who are away, and then their names. If it's too long for the screen, Page Up and Page Down scroll it. The side panel doesn't scroll: it has the number, and about 40 names on a screen of 80 by 24.
 - Closing also warns of running equipment, uncommitted typing and a failed save.
 - A signal, a crash or a lost terminal leaves the log open, and loses only uncommitted typing. The report says NOT CLOSED then, and after any late change until the log is closed again.

@@ -2,22 +2,22 @@
 //
 // A false "away" is a nuisance, but a false "back" leaves someone behind. So an away phrase takes
 // everyone who is named near it, while a closing phrase counts only in a clause that says nothing
-// else, and that the rest of the line leaves in no doubt.
+// else, and in a line that's wholly understood and leaves it in no doubt.
 part reading_rules
 
 import ./effects { Effects, Kind, Mention, Subject, mentions }
 import ./tokens { Meaning, Token, Vocabulary }
 
-// One of these may qualify a return, as in "Ames back, ETA 5", unless it follows an ordinary word.
+// One of these may qualify a return, unless it follows an ordinary word.
 const hedges: List<Text> = [
   "not", "negative", "unconfirmed", "maybe", "eta", "in", "soon", "if", "unless", "when", "once",
   "until", "after",
 ]
 
-// What follows one of these may be only asked for, as in "need diaz, Ruiz and Cho back".
+// What follows one of these may be only asked for, as in "Cho ashore to get Ames, Ruiz back".
 const requests: List<Text> = ["need", "needs", "want", "wants", "send", "get", "tell", "waiting"]
 
-// These ask only at the start of a clause, and not in "fire is out, Ames back".
+// These ask only at the start of a clause, and not in "foam on as fire is out, Ames back".
 const questions: List<Text> = ["is", "are"]
 
 pub fn effects_of(text: Str, vocabulary: Vocabulary) -> Effects {
@@ -33,12 +33,10 @@ pub fn effects_of(text: Str, vocabulary: Vocabulary) -> Effects {
     result.unclear.is_empty() and every (start, end) in clauses { is_tracked(marked[start..end]) }
   }
 
-  // A line closes nothing if it has a question, a hedge, or an away phrase with no name near it.
+  // A line closes nothing if it has a question or a hedge.
   claim if marked.any(token => token.word.key == "?") { result.closed.is_empty() }
   claim every (start, end) in clauses {
-    if is_hedged(marked[start..end]) or is_nameless_departure(marked[start..end]) {
-      result.closed.is_empty()
-    }
+    if is_hedged(marked[start..end]) { result.closed.is_empty() }
   }
 
   // Nor does it if an away phrase may be about someone in another clause.
@@ -63,39 +61,30 @@ pub fn effects_of(text: Str, vocabulary: Vocabulary) -> Effects {
 
   tokens = vocabulary.tokenize(text)
   bounds = clause_bounds(text, tokens)
-  has_doubt = bounds.any(((start, end)) => casts_doubt(text, tokens[start..end]))
-    or bounds.size > 1 and is_taken_back(text, tokens, bounds)
-  var effects = Effects {}, idle_clauses = List<(Size, Size)>(), is_in_doubt = has_doubt
+  may_close = bounds.all(((start, end)) => is_understood(text, tokens[start..end]))
+    and not is_in_doubt(text, tokens, bounds)
+  var effects = Effects {}, idle_clauses = List<(Size, Size)>()
   for done, (start, end) in bounds {
     invariant every (first, last) in bounds[..done] {
       takes_everyone(tokens[first..last], effects.opened)
     }
 
-    invariant if bounds is [(first, last)] {
+    invariant if bounds is [(first, last)] and done == 1 {
       every at in 1..last - first {
         if is_crew_return(tokens[first..last], at) {
-          if done == 0 {
-            not is_in_doubt
-          } else {
-            has_everyone(effects.closed, tokens[first..last][..at])
-          }
+          has_everyone(effects.closed, tokens[first..last][..at])
         }
       }
     }
 
     invariant every mention in effects.closed { is_closed_by_clause(text, tokens, bounds, mention) }
-    invariant is_in_doubt
-      or every (first, last) in bounds[..done] { not has_request(tokens[first..last]) }
-    invariant if has_doubt { is_in_doubt and effects.closed.is_empty() }
 
     if read_clause(text, tokens[start..end]) is some(found)
-        and (found.closed.is_empty() or not is_in_doubt) {
+        and (found.closed.is_empty() or may_close) {
       effects.merge(found)
     } else {
       idle_clauses.push((start, end))
     }
-
-    if asks(tokens[start..end]) { is_in_doubt = true }
   }
 
   for (start, end) in bounds {
@@ -114,12 +103,22 @@ pub fn effects_of(text: Str, vocabulary: Vocabulary) -> Effects {
   effects
 }
 
-fn asks(clause: [Token]) -> Bool {
-  questions.has(clause[0].word.key) or clause.any(token => requests.has(token.word.key))
+// Whether it's a return, a departure, a start or a stop, with no part that isn't tracked.
+fn is_understood(text: Str, clause: [Token]) -> Bool {
+  read_clause(text, clause) is not none and passed_over(text, clause) is none
+}
+
+// The words after an away or a start phrase are taken as a description, and any word may be a
+// visitor's name. So a line that's understood may still hold a doubt, as "Ames back, Maybe back"
+// and "Ames back, Cho ashore (not confirmed)" do.
+fn is_in_doubt(text: Str, tokens: [Token], bounds: [(Size, Size)]) -> Bool {
+  bounds.any(((start, end)) => casts_doubt(text, tokens[start..end]))
+    or bounds.size > 1
+      and (is_asked_for(text, tokens, bounds) or is_taken_back(text, tokens, bounds))
 }
 
 fn casts_doubt(text: Str, clause: [Token]) -> Bool {
-  claim if is_nameless_departure(clause) or is_stray_departure(clause) { result }
+  claim if is_stray_departure(clause) { result }
 
   has_hedge(clause) or clause.any(token => token.word.key == "?") or may_send_anyone(text, clause)
 }
@@ -142,12 +141,25 @@ fn has_hedge(clause: [Token]) -> Bool {
 // won't do, since Still is taken for one in "Ames recovered. Still in water".
 fn may_send_anyone(text: Str, clause: [Token]) -> Bool {
   at = clause.find_where(token => token.begins(:away)) else return false
-  if clause[..at].any(token => token.is_crew()) { return false }
-  found = read_clause(text, clause) else return true
-  found.closed.is_empty()
+  not clause[..at].any(token => token.is_crew()) and not closes(text, clause)
 }
 
-// Whether one clause closes what another only talks about, as in "Ames back, no, Ames missing".
+fn closes(text: Str, clause: [Token]) -> Bool {
+  read_clause(text, clause) is some(found) and not found.closed.is_empty()
+}
+
+// Whether a return or a stop comes after a clause that asks for something.
+fn is_asked_for(text: Str, tokens: [Token], bounds: [(Size, Size)]) -> Bool {
+  first = bounds.find_where(((start, end)) => asks(tokens[start..end])) else return false
+  bounds[first + 1..].any(((start, end)) => closes(text, tokens[start..end]))
+}
+
+fn asks(clause: [Token]) -> Bool {
+  questions.has(clause[0].word.key) or clause.any(token => requests.has(token.word.key))
+}
+
+// Whether one clause closes what another only talks about, as in "Ames back, foam on but Ames
+// missing".
 fn is_taken_back(text: Str, tokens: [Token], bounds: [(Size, Size)]) -> Bool {
   var closed = Set<Subject>(), talked_about = Set<Subject>()
   for (start, end) in bounds {
@@ -229,7 +241,7 @@ fn read_clause(text: Str, clause: [Token]) -> Effects? {
     }
   }
 
-  claim if is_nameless_departure(clause) { result is none }
+  claim if result is not none { is_tracked(clause) }
   claim if result is not none {
     any token in clause { not token.phrases.is_empty() }
   }

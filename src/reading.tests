@@ -33,7 +33,7 @@ test "someone who isn't on the crew list is tracked too" {
 
 test "a plain list and a closing phrase close" {
   expect outcome("Ames, Ruiz & Cho back aboard.") == "-Ames -Ruiz -Cho"
-  expect outcome("fire out, ames ruiz back, no injuries") == "-Ames -Ruiz"
+  expect outcome("ames ruiz back") == "-Ames -Ruiz"
   expect outcome("pumps 1 and 2 shut down") == "-pump 1 -pump 2"
   expect outcome("Ames back; Ames back") == "-Ames"
 }
@@ -84,16 +84,37 @@ test "nor does a return that the rest of the line puts in doubt" {
 test "each hedge and each request in NOTES.md stops a return" {
   for hedge in "not negative unconfirmed maybe ETA in soon if unless when once until after".words() {
     expect outcome("Ames back; {hedge}") == "?Ames back"
+    expect outcome("Ames back; Cho ashore ({hedge})") == "+Cho ?Ames back"
   }
 
   for request in "need want send get tell waiting is are".words() {
     expect outcome("{request} diaz, Ames back") == "?Ames back"
   }
+
+  for request in "need needs want wants send get tell waiting".words() {
+    expect outcome("Cho ashore {request} help, Ames back") == "+Cho ?Ames back"
+  }
+
+  for question in ["Is", "Are"] {
+    vocabulary = Vocabulary(crew, visitors: [question])
+    expect effects_of("{question} Cho ashore, Ames back", vocabulary).closed.is_empty()
+  }
 }
 
-test "a request after a return, or a doubt about someone else, doesn't stop it" {
-  expect outcome("Ames back, need medic") == "-Ames"
-  expect outcome("Ames back, Ruiz not back") == "-Ames ?Ruiz not back"
+test "nor does one in a line that says anything else" {
+  expect outcome("fire out, ames ruiz back, no injuries") == "?ames ruiz back"
+  expect outcome("Ames back, need medic") == "?Ames back"
+  expect outcome("Ames back, Ruiz not back") == "?Ames back ?Ruiz not back"
+  expect outcome("Ames back aboard, Ruiz at helm") == "?Ames back aboard"
+}
+
+test "a request in a departure stops the line's returns only if one comes after it" {
+  expect outcome("Ames back, Cho ashore to get hose") == "-Ames +Cho"
+  expect outcome("Ames back, Cho ashore to get hose, Ruiz back") == "+Cho ?Ames back ?Ruiz back"
+}
+
+test "a question in a departure stops a return" {
+  expect outcome("Ames back, Cho ashore?") == "+Cho ?Ames back"
 }
 
 test "each clause is read by itself" {
@@ -101,7 +122,6 @@ test "each clause is read by itself" {
   expect outcome("Ames aboard Mary Kay, Ruiz back") == "-Ruiz +Ames"
   expect outcome("pump 1 off and pump 2 on at 150 psi") == "-pump 1 +pump 2"
   expect outcome("Ames aboard barge and foam on") == "+Ames +foam"
-  expect outcome("Ames back aboard, Ruiz at helm") == "-Ames"
 }
 
 test "what might have been meant to count is flagged" {
@@ -118,7 +138,8 @@ test "other lines are plain notes" {
 
 test "the phrases are the boat's own" {
   boat = Boat { ..crew, away_phrases: ["over the side"], back_phrases: ["home"] }
-  expect outcome("Ames over the side; Ruiz home; Cho back", boat) == "-Ruiz +Ames ?Cho back"
+  expect outcome("Ames over the side; Ruiz home", boat) == "-Ruiz +Ames"
+  expect outcome("Ames over the side; Cho back", boat) == "+Ames ?Cho back"
 }
 
 table Part | text: Str {
@@ -236,6 +257,7 @@ test "no mark hides a hedge, and no word hides a request" {
   request = each("need", "needs", "want", "wants", "send", "get", "tell", "waiting")
   text = each(
     "Ames back, {mark}{hedge}{mark}",
+    "Ames back, Cho ashore & {mark}{hedge}{mark}",
     "Ames, {mark}{hedge} back",
     "{mark}{request} diaz, Ames back",
     "{mark}chief now {request} Ruiz ashore and Ames back",
@@ -246,6 +268,7 @@ test "no mark hides a hedge, and no word hides a request" {
 test "a return doesn't count if the line says something else about that person" {
   expect outcome("Ames back, correction Ames not back") == "?Ames back ?correction Ames not back"
   expect outcome("Ames back, no, Ames missing") == "?Ames back"
+  expect outcome("Ames back, foam on but Ames missing") == "+foam ?Ames back"
 }
 
 test "nobody ends up back if another clause names them and isn't a return" (between: List<Part>) {

@@ -101,11 +101,6 @@ spec fn has_away_phrase(clause: [Token]) -> Bool {
   }
 }
 
-spec fn is_nameless_departure(clause: [Token]) -> Bool {
-  has_away_phrase(clause)
-    and every token in clause { token.name is none and not token.is_capitalized }
-}
-
 spec fn names_crew(token: Token) -> Bool { names_one(token, :person) and not token.is_visitor }
 
 // It has an away phrase with no crew name before it, and doesn't end as "Diaz back aboard" does.

@@ -9,8 +9,8 @@ test "a whole incident" {
     "pump 1 on",
     "@13:50 under way",
     "{up}\r{clear_line}@14:00:30 pump 2 on",
-    "Ames back, Ruiz back soon",
-    "pump 2 off",
+    "Ames back, pump 2 off",
+    "Ruiz back soon",
   ])
   desk.press("{close_key}y")
   expect report_of(desk) == """
@@ -24,16 +24,16 @@ test "a whole incident" {
     14:00:30  pump 2 on
               [BACKDATED, written 14:01:00]
               [CORRECTED 14:03:00, was: 14:01:00 pump 1 on]
-    14:04:00  Ames back, Ruiz back soon
+    14:04:00  Ames back, pump 2 off
+    14:05:00  Ruiz back soon
               [not tracked: "Ruiz back soon"]
-    14:05:00  pump 2 off
 
     Time away
     Ames  2027-01-07 14:00:00  to 14:04:00  4 min
     Ruiz  2027-01-07 14:00:00  still away
 
     Time running
-    pump 2  2027-01-07 14:00:30  to 14:05:00  4 min
+    pump 2  2027-01-07 14:00:30  to 14:04:00  3 min
 
     Closed 2027-01-07 14:06:00, with a warning that these were away: Ruiz
 

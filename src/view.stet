@@ -8,6 +8,7 @@ import ./completion
 import ./effects { Kind }
 import ./incident { Incident }
 import ./log { Wording }
+import ./reading
 import ./status { Spell }
 
 const side_width = 32
@@ -246,7 +247,12 @@ fn describe(wording: Wording, replaced: Size?, incident: Incident, local: Zone) 
     return [Run { text: "Enter strikes this line out.{loss}", style: caution }]
   }
 
+  // This comes first, since a long preview is cut off.
   var runs = List<Run>()
+  if has_refused_closing(wording, incident) {
+    runs.push(Run { text: "Put each return or stop on a line of its own.\n", style: caution })
+  }
+
   if wording.at < wording.stamp() {
     time = captions.clock_near(wording.at, wording.written, local)
     runs.push(Run { text: "At {time}: ", style: Style { color: :magenta } })
@@ -266,4 +272,11 @@ fn describe(wording: Wording, replaced: Size?, incident: Incident, local: Zone) 
   }
 
   runs
+}
+
+// Whether something that's flagged would close something if it stood alone.
+fn has_refused_closing(wording: Wording, incident: Incident) -> Bool {
+  wording.effects.unclear.any(
+    part => not reading.effects_of(part, incident.vocabulary).closed.is_empty()
+  )
 }

@@ -42,10 +42,10 @@ test "a crowd that doesn't fit a row each is still all shown" {
 
 test "the editor shows a line's time, and what it will do" {
   var desk = Desk()
-  desk.press("@-5 Ames ashore, pump 1 off, Ruiz too")
+  desk.press("@-5 Ames ashore, pump 1 on, Ruiz too")
   desk.now += 2m
   expect screen(desk).contains("New line, begun 14:00:00")
-  expect screen(desk).contains(`At 13:55:00: Ames away; pump 1 stopped; not tracked: "Ruiz too"`)
+  expect screen(desk).contains(`At 13:55:00: Ames away; pump 1 running; not tracked: "Ruiz too"`)
 }
 
 test "it shows an earlier time even if the clock has been set back" {
@@ -334,4 +334,17 @@ test "a departure still counts in a line whose return doesn't" {
 
   desk.enter(["Ames back"])
   expect desk.away() == ["Cho"]
+}
+
+test "the preview asks for a line of its own just when that would help, however long it is" {
+  var desk = desk_with_crew_out()
+  (keys, would_help) = each(
+    ("Ames back, right?", true),
+    ("{up}\r{clear_line}Ames back, I hope", true),
+    ("\x1b[200~{"Cho not back; ".repeat(40)}Ames back\x1b[201~", true),
+    ("Ames back, pump 2 off", false),
+    ("Ames back soon", false),
+  )
+  desk.press(keys)
+  expect screen(desk).contains(own_line) == would_help
 }
