@@ -348,3 +348,25 @@ test "the preview asks for a line of its own just when that would help, however 
   desk.press(keys)
   expect screen(desk).contains(own_line) == would_help
 }
+
+test "a word that may be someone who left is flagged before Enter and after it" {
+  var desk = Desk()
+  (line, flagged) = each(
+    ("ames riuz ashore", "riuz"),
+    ("Ames ashore with diaz", "diaz"),
+    ("Diaz Ames ashore", "Diaz"),
+    ("Ames and 2 medics ashore", "2 medics"),
+  )
+  for keys in [line, "\r"] {
+    desk.press(keys)
+    expect screen(desk).contains("not tracked: \"{flagged}\"")
+  }
+
+  expect desk.away() == ["Ames"]
+}
+
+test "a departure that has only names and a description isn't flagged" {
+  var desk = Desk()
+  desk.enter([each("Ames and Ruiz aboard barge port side", "Ames ashore with Ruiz")])
+  expect desk.away() == ["Ames", "Ruiz"] and not screen(desk).contains("not tracked")
+}
