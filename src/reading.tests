@@ -355,3 +355,38 @@ test "a line's returns and stops all count if all of it does, and are otherwise 
     }
   }
 }
+
+// Any of these may stand among the names of those who leave.
+table Among | text: Str    | is_joiner: Bool {
+  crew      | "ruiz"       | false
+  long_name | "De La Cruz" | false
+  visitor   | "Diaz"       | false
+  slip      | "riuz"       | false
+  capitals  | "LEE"        | false
+  title     | "Lt"         | false
+  number    | "7"          | false
+  equipment | "foam"       | false
+  joiner    | "and"        | true
+  ampersand | "&"          | true
+  along     | "with"       | true
+}
+
+test "a word before an away phrase or after \"with\" is tracked, a joiner or flagged" (
+  words: List<Among>,
+) {
+  listed = words.map(word => word.text).join(" ")
+  text = each(
+    "{listed} Ames ashore",
+    "Ames {listed} ashore",
+    "Ames ashore with {listed}",
+    "Ames ashore w/ {listed}",
+    "Ames ashore, with {listed}",
+    "Ames ashore with Cho, {listed}",
+  )
+  effects = effects_of(text, Vocabulary(crew))
+  expect effects.opened.any(mention => mention.name == "Ames")
+  for word in words {
+    is_tracked = effects.opened.any(mention => mention.name.equals_no_case_ascii(word.text))
+    expect word.is_joiner or is_tracked or effects.unclear.any(part => part.contains(word.text))
+  }
+}
