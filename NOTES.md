@@ -1,7 +1,6 @@
 # Notes
 
 ## Open questions
-- Someone who isn't on the crew list is found only by a capital letter or a place in a list. "Ames ashore with diaz", "Ames and 2 medics ashore" and "Diaz Ames ashore" track only Ames, with no flag, and two visitors with one surname count as one. Should every unknown word beside a name be flagged? That would flag "Lt Ames" and "with hose" too.
 - A line that begins with `#` is a note, so "#2 pump on" is neither tracked nor flagged. Should a note need a space after its `#`?
 - Should Ctrl-Z give a cleared line its first time back? Today it has the time of the Ctrl-Z.
 
@@ -14,6 +13,7 @@
 6. The report has every line, in event order.
 7. A crash or a power cut loses no committed line, unless the screen was saying that it isn't saved.
 8. Nobody comes off the Away panel by a line that the program didn't wholly understand. A doubtful line may send someone away, but never bring them back.
+9. In a departure, each word before the away phrase is tracked, a joiner, or flagged.
 
 ## Other rules
 Reading a line
@@ -21,7 +21,9 @@ Reading a line
 - An away phrase sends away every known name in its clause, even in "Ames not aboard barge".
 - The longest name wins, so "stern monitor" is equipment even with a Stern on the crew.
 - A hyphen or an apostrophe between letters is part of the word. If that hides an away phrase, as in "Ames off-boat", the line is flagged.
-- An unknown word that stands where a name would is tracked as a visitor, as in "Diaz aboard barge". It's then completed like a crew name. A word that's right before a name is taken for a title, so "Diaz Ames ashore" tracks only Ames. In a line with a departure, a clause that may be just more names is flagged.
+- An unknown word that stands where a name would is tracked as a visitor, as in "Diaz aboard barge". It's then completed like a crew name. A word that's right before a name is taken for a title, so "Diaz Ames ashore" tracks only Ames, and flags Diaz. In a line with a departure, a clause that may be just more names is flagged.
+- In a departure, the joiners are "and", "with", "w/", a comma, &, + and /. Other marks aren't words, and aren't flagged. Equipment that the departure doesn't start is flagged like any other word, as in "Ames ashore with pump 2".
+- A departure's "with" reaches to the end of its sentence, so "Ames ashore with Ruiz, diaz" flags diaz. A lone word that a comma sets before a departure is flagged too, as in "riuz, Ames ashore".
 - Equipment is tracked only if it's in the settings. If new settings leave out something that's running, it can't be stopped until it's put back.
 - Equipment is started only by a clause that begins with its name, or with a list that has it. Any that's passed over, as in "pump 1 on pump 2 on", is flagged.
 - Even if all of a line is understood, its returns and stops are flagged and don't count if it has a question mark, a departure with no crew name before its phrase ("Ames recovered. Still in water", but also "Ames back, Diaz ashore"), or a hedge at the start of a clause or after a mark or an "and". The hedges are not, negative, unconfirmed, maybe, ETA, in, soon, if, unless, when, once, until and after. A crew name in a return doesn't count as one of those words.

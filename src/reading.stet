@@ -87,15 +87,15 @@ pub fn effects_of(text: Str, vocabulary: Vocabulary) -> Effects {
     }
   }
 
-  for (start, end) in bounds {
-    if passed_over(text, tokens[start..end]) is some(rest) { effects.unclear.push(rest) }
-  }
+  for (start, end) in bounds { effects.unclear += untracked_parts(text, tokens[start..end]) }
 
   opened_kinds = Set.of(effects.opened.map(mention => mention.subject.kind))
   for (start, end) in idle_clauses {
     clause = tokens[start..end]
     wording = wording_of(text, clause)
-    if looks_tracked(clause, opened_kinds) or has_hidden_departure(wording, vocabulary) {
+    if looks_tracked(clause, opened_kinds)
+        or opened_kinds.has(:person) and may_be_in_list(tokens, start, end)
+        or has_hidden_departure(wording, vocabulary) {
       effects.unclear.push(wording)
     }
   }
@@ -105,7 +105,7 @@ pub fn effects_of(text: Str, vocabulary: Vocabulary) -> Effects {
 
 // Whether it's a return, a departure, a start or a stop, with no part that isn't tracked.
 fn is_understood(text: Str, clause: [Token]) -> Bool {
-  read_clause(text, clause) is not none and passed_over(text, clause) is none
+  read_clause(text, clause) is not none and untracked_parts(text, clause).is_empty()
 }
 
 // The words after an away or a start phrase are taken as a description, and any word may be a
@@ -206,7 +206,7 @@ fn clause_bounds(text: Str, tokens: [Token]) -> List<(Size, Size)> {
 // A comma within a list of names doesn't end the clause, or else "need Ames, Ruiz and Cho back"
 // would bring two of them back.
 fn ends_clause(text: Str, clause: [Token], token: Token, next: Token?) -> Bool {
-  if token.word.key is ";" | "." | "!" | "-" { return true }
+  if token.ends_sentence() { return true }
   if not token.is_joiner() { return false }
 
   last = clause.last() else return true
@@ -337,19 +337,61 @@ fn is_visitor(clause: [Token], at: Size, phrase_at: Size) -> Bool {
   ends_item and if at == 0 { precedes_joiner } else { clause[at - 1].is_joiner() }
 }
 
-// Only the equipment that begins a clause is started. In a clause that opens something, this finds
-// any that has a phrase further on, as in "pump 1 on pump 2 on" and "pump 1 on and 2 off".
-fn passed_over(text: Str, clause: [Token]) -> Text? {
-  if (try read_clause(text, clause)).opened.is_empty() { return none }
+// What has to be flagged in a departure or a start. Words that stand together make one part.
+fn untracked_parts(text: Str, clause: [Token]) -> List<Text> {
+  found = read_clause(text, clause) else return []
+  if found.opened.is_empty() { return [] }
 
+  strays = stray_words(clause, found.opened)
+  rest = passed_over(text, clause) else clause.size
+  var parts = List<Text>(), from = 0
+  for at in 0..=clause.size {
+    if at < clause.size and (at >= rest or strays.has(at)) { continue }
+    if from < at { parts.push(wording_of(text, clause[from..at])) }
+    from = at + 1
+  }
+
+  parts
+}
+
+// In a departure, any word before the away phrase or after "with" may be someone who left. This
+// finds those that are neither tracked nor joiners.
+fn stray_words(clause: [Token], opened: [Mention]) -> Set<Size> {
+  var strays = Set<Size>(), is_after_with = false
+  if not opened.any(mention => mention.subject.kind is :person) { return strays }
+
+  tracked = Set.of(opened.map(mention => mention.subject))
+  phrase_at = clause.find_where(token => token.begins(:away)) else return strays
+  (_, phrase_end) = clause[phrase_at].phrases.first_where(phrase => phrase.0 is :away)
+    else panic("an away phrase begins there")
+  for at, token in clause {
+    if is_with(clause, at) {
+      is_after_with = at >= phrase_at
+    } else if at < phrase_at or is_after_with and token.word.end > phrase_end {
+      is_tracked =
+        token.name is some(name) and tracked.has(name.subject) or is_visitor(clause, at, phrase_at)
+      if not is_tracked and not token.is_joiner() and not token.word.is_mark() { strays.add(at) }
+    }
+  }
+
+  strays
+}
+
+// A W with no slash may be a side of the fire, as in "Ames ashore W side".
+fn is_with(tokens: [Token], at: Size) -> Bool {
+  tokens[at].word.key == "with"
+    or tokens[at].word.key == "w" and tokens.get(at + 1)?.word.key == "/"
+}
+
+// Only the equipment that begins a clause is started. This finds any that has a phrase further on,
+// as in "pump 1 on pump 2 on" and "pump 1 on and 2 off".
+fn passed_over(text: Str, clause: [Token]) -> Size? {
   has_started = not started(text, clause).is_empty()
   from = if has_started { (try clause.find_where(token => token.begins(:start))) + 1 } else { 0 }
   for at in from..clause.size - 1 {
     is_next_number = has_started and clause[at].is_number() and clause[at - 1].is_joiner()
     has_phrase = clause[at + 1].begins(:start) or clause[at + 1].begins(:stop)
-    if has_phrase and (clause[at].is_named(:equipment) or is_next_number) {
-      return wording_of(text, clause[at..])
-    }
+    if has_phrase and (clause[at].is_named(:equipment) or is_next_number) { return at }
   }
 
   none
@@ -372,6 +414,24 @@ fn may_be_companions(clause: [Token]) -> Bool {
   clause.any(token => token.is_capitalized) and clause.all(token => {
     token.is_capitalized or token.is_joiner() or token.word.key is "with" | "w" | "too" | "also"
   })
+}
+
+// Whether a clause may be a piece of a departure's list of names that a joiner has cut off, as in
+// "riuz, Ames ashore" and "Ames ashore with Ruiz, diaz".
+fn may_be_in_list(tokens: [Token], start: Size, end: Size) -> Bool {
+  from = tokens[..start].find_last_where(token => token.ends_sentence()).map(at => at + 1) else 0
+  var is_after_phrase = false
+  for at in from..tokens.size {
+    if tokens[at].ends_sentence() { break }
+    if tokens[at].begins(:away) {
+      if at >= end { return end - start == 1 }
+      is_after_phrase = true
+    }
+
+    if is_after_phrase and at <= start and is_with(tokens, at) { return true }
+  }
+
+  false
 }
 
 // Whether an away phrase is inside a longer word, as in "Ames overboard-port side".

@@ -18,15 +18,15 @@ test "the brief's lines" {
 
 test "an away phrase takes everyone in its clause" {
   expect outcome("ames, RUIZ, and de la cruz ashore") == "+Ames +Ruiz +De La Cruz"
-  expect outcome("Capt Ames now boarding tug with Cho") == "+Ames +Cho"
-  expect outcome("Ames back aboard barge") == "+Ames"
+  expect outcome("Capt Ames now boarding tug with Cho") == "+Ames +Cho ?Capt ?now"
+  expect outcome("Ames back aboard barge") == "+Ames ?back"
   expect outcome("Ames aboard Mary Kay") == "+Ames"
 }
 
 test "someone who isn't on the crew list is tracked too" {
   expect outcome("Ames and Ruiz aboard barge", Boat {}) == "+Ames +Ruiz"
-  expect outcome("Lt Diaz aboard barge") == "+Diaz"
-  expect outcome("Ames aboard barge with Lt Diaz") == "+Ames +Diaz"
+  expect outcome("Lt Diaz aboard barge") == "+Diaz ?Lt"
+  expect outcome("Ames aboard barge with Lt Diaz") == "+Ames +Diaz ?Lt"
   expect outcome("ames, diaz and ruiz aboard barge") == "+Ames +diaz +Ruiz"
   expect outcome("Diaz back") == "-Diaz"
 }
@@ -195,7 +195,7 @@ test "nor can it hide an away phrase" {
 }
 
 test "the period after a title doesn't end the clause" {
-  expect outcome("Ames and Lt. Diaz aboard barge") == "+Ames +Diaz"
+  expect outcome("Ames and Lt. Diaz aboard barge") == "+Ames +Diaz ?Lt"
 }
 
 test "a dash or a quote that touches a word doesn't hide a departure" {
@@ -230,7 +230,7 @@ test "a mark is never a visitor, and a touching dash doesn't set a return apart"
 
 test "nobody is back if an away phrase in the line may be about them" {
   expect outcome("Ames recovered. Still in water") == "+Still ?Ames recovered"
-  expect outcome("Ames recovered, now in skiff with Ruiz") == "+Ruiz ?Ames recovered"
+  expect outcome("Ames recovered, now in skiff with Ruiz") == "+Ruiz ?now ?Ames recovered"
   expect effects_of("Ames back. Now on pier", Vocabulary(crew, visitors: ["Now"])).closed.is_empty()
 }
 
@@ -389,4 +389,32 @@ test "a word before an away phrase or after \"with\" is tracked, a joiner or fla
     is_tracked = effects.opened.any(mention => mention.name.equals_no_case_ascii(word.text))
     expect word.is_joiner or is_tracked or effects.unclear.any(part => part.contains(word.text))
   }
+}
+
+test "a departure's flags have just the words that aren't tracked" {
+  expect outcome("Lt Ames and 2 medics ashore with Ruiz and hose")
+    == "+Ames +Ruiz ?Lt ?2 medics ?hose"
+  expect outcome("Ames ashore w/ diaz") == "+Ames ?diaz"
+  expect outcome("Ames ashore with pump 2") == "+Ames ?pump 2"
+  expect outcome("Ames ashore with big pump running") == "+Ames ?big pump running"
+  expect outcome("Ames with Ruiz aboard barge port side") == "+Ames +Ruiz"
+  expect outcome("Ames ashore W side") == "+Ames"
+  expect outcome("pump 2 on with foam") == "+pump 2"
+}
+
+test "an away phrase may have \"with\" in it" {
+  boat = Boat { ..crew, away_phrases: ["with the medics", "left with"] }
+  expect outcome("Ames with the medics", boat) == "+Ames"
+  expect outcome("Ames left with diaz", boat) == "+Ames ?diaz"
+}
+
+test "a piece of a departure's list that a comma cuts off is flagged, and a remark isn't" {
+  expect outcome("riuz, ames ashore") == "+Ames ?riuz"
+  expect outcome("Ames ashore with Ruiz, diaz, lee") == "+Ames +Ruiz ?diaz ?lee"
+  expect outcome("fire out, Ames ashore, searching") == "+Ames"
+  expect outcome("alongside. Ames ashore with Ruiz. heavy smoke") == "+Ames +Ruiz"
+}
+
+test "a word that's flagged in a departure stops the line's returns" {
+  expect outcome("Ames back, Cho ashore with hose") == "+Cho ?hose ?Ames back"
 }

@@ -71,6 +71,8 @@ pub fn Token.is_crew(self) -> Bool { @is_named(:person) and not @is_visitor }
 
 pub fn Token.is_joiner(self) -> Bool { @word.key is "and" | "," | "&" | "+" | "/" }
 
+pub fn Token.ends_sentence(self) -> Bool { @word.key is ";" | "." | "!" | "-" }
+
 pub fn Token.is_number(self) -> Bool { is_number(@word.key) }
 
 pub fn Token.begins(self, meaning: Meaning) -> Bool { @phrases.any(phrase => phrase.0 == meaning) }
