@@ -418,3 +418,9 @@ test "a piece of a departure's list that a comma cuts off is flagged, and a rema
 test "a word that's flagged in a departure stops the line's returns" {
   expect outcome("Ames back, Cho ashore with hose") == "+Cho ?hose ?Ames back"
 }
+
+test "a note's # is followed by a space or by nothing" {
+  expect outcome("#Cho ashore") == "+Cho"
+  expect outcome("#2 pump on") == "?2 pump on"
+  expect outcome(each("# Cho ashore", "#\u{a0}Cho back", "#")) == ""
+}
