@@ -24,6 +24,8 @@ pub fn effects_of(text: Str, vocabulary: Vocabulary) -> Effects {
   spec marked = vocabulary.tokenize(text)
   spec clauses = clause_bounds(text, marked)
 
+  claim if is_marked_as_note(text) { result == Effects {} }
+
   // Nobody is back, and nothing has stopped, unless a whole clause says just that, and no request
   // comes before it.
   claim every mention in result.closed { is_closed_by_clause(text, marked, clauses, mention) }
@@ -45,11 +47,11 @@ pub fn effects_of(text: Str, vocabulary: Vocabulary) -> Effects {
   }
 
   // An away phrase takes every known name in its clause, unless that's a return.
-  claim text.starts_with("#")
+  claim is_marked_as_note(text)
     or every (start, end) in clauses { takes_everyone(marked[start..end], result.opened) }
 
   // A line that's only crew names and a back phrase does bring them all back.
-  claim if not text.starts_with("#") and clauses is [(start, end)] {
+  claim if not is_marked_as_note(text) and clauses is [(start, end)] {
     every at in 1..end - start {
       if is_crew_return(marked[start..end], at) {
         has_everyone(result.closed, marked[start..end][..at])

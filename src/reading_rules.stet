@@ -2,6 +2,12 @@
 // that a slip there can't change them too.
 part of reading
 
+// It begins with a # that's followed by a space or by nothing.
+spec fn is_marked_as_note(text: Str) -> Bool {
+  text.starts_with("#")
+    and if text.decode_char(1) is some((next, _)) { next.is_space() } else { true }
+}
+
 spec fn is_stop(token: Token) -> Bool { token.word.key is ";" | "." | "!" | "-" }
 
 spec fn joins(token: Token) -> Bool { token.word.key is "and" | "," | "&" | "+" | "/" }
