@@ -1,7 +1,6 @@
 # Notes
 
 ## Open questions
-- A line that begins with `#` is a note, so "#2 pump on" is neither tracked nor flagged. Should a note need a space after its `#`?
 - Should Ctrl-Z give a cleared line its first time back? Today it has the time of the Ctrl-Z.
 
 ## Rules that must always hold
@@ -34,7 +33,7 @@ Reading a line
 - If one line both opens and closes something, it stays open.
 - Someone who moves while away keeps their first time, and the panel shows the new place.
 - Closing what isn't open changes nothing and is flagged, until a backdated line opens it.
-- What a line means is fixed when it's committed or corrected. New settings don't change older lines. A correction that leaves the words alone may add to what they mean, as when a visitor has become known, but takes nothing away.
+- What a line means is fixed when it's committed or corrected. New settings don't change older lines. A correction that leaves the words alone may add to what they mean, as when a visitor has become known, but takes nothing away, and a note stays a note.
 
 Keys
 - The preview under the editor is cut off at five rows. Once the line is committed, all that's "not tracked" is listed under it.

@@ -1,5 +1,6 @@
 import json
 import ./boat { Boat }
+import ./effects { Effects, Mention }
 import ./helpers { Desk, at, clear_line, close_key, up }
 
 fn lines(desk: Desk) -> List<(Moment, Text)> {
@@ -197,4 +198,23 @@ test "a line that's committed again is read with the names that are known by the
   var desk = Desk()
   desk.enter(["Ames and Diaz back", "@13:50 Ames and Diaz ashore", "{up}\r"])
   expect desk.away().is_empty()
+}
+
+test "a line that was saved under older rules keeps its meaning, even if it's moved" {
+  ames = Mention(:person, "Ames")
+  (text, effects, away): (Text, Effects, List<Text>) = each(
+    ("#Ames back", Effects {}, ["Ames"]),
+    ("Ames back, I hope", Effects { closed: [ames] }, []),
+  )
+  var desk = Desk(), saved = Log()
+  for (clock, wording, meaning) in [
+    ("13:00:00", "Ames ashore", Effects { opened: [ames] }),
+    ("13:30:00", text, effects),
+  ] {
+    saved.add(log.Wording { text: wording, at: at(clock), written: at(clock), effects: meaning })
+  }
+
+  desk.app = App(Incident(Boat { crew: ["Ames"] }, saved), Zone.new_utc())
+  desk.press(each("", "{up}\r\r", "{up}\r\x01@-5 \r"))
+  expect desk.away() == away
 }

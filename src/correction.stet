@@ -3,7 +3,7 @@ import unicode
 import zone { Zone }
 import extra/tui { Editor }
 import ./backdating
-import ./effects { mentions }
+import ./effects { Effects, mentions }
 import ./incident { Incident }
 import ./log { Wording }
 import ./reading
@@ -64,9 +64,12 @@ pub fn Correction.wording(self, local: Zone, now: Moment) -> Wording? {
 
   (stated, text) = backdating.split_time(words.one_line(@editor.text()), @begun, local)
 
-  // The same words may mean more now that a visitor is known, or less under new settings.
+  // The same words may mean more now that a visitor is known, or less under new settings. An older
+  // log may have notes with no space after the #, and those stay notes.
   reread = reading.effects_of(text, @vocabulary)
-  is_meaning_lost = text == @standing.text and not @standing.effects.without(reread).is_empty()
+  was_note = @standing.text.starts_with("#") and @standing.effects == Effects {}
+  is_meaning_lost =
+    text == @standing.text and (was_note or not @standing.effects.without(reread).is_empty())
   wording = Wording {
     ..@standing,
     text,

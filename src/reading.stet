@@ -59,7 +59,7 @@ pub fn effects_of(text: Str, vocabulary: Vocabulary) -> Effects {
     }
   }
 
-  if text.starts_with("#") { return Effects {} }
+  if is_note(text) { return Effects {} }
 
   tokens = vocabulary.tokenize(text)
   bounds = clause_bounds(text, tokens)
@@ -103,6 +103,11 @@ pub fn effects_of(text: Str, vocabulary: Vocabulary) -> Effects {
   }
 
   effects
+}
+
+fn is_note(text: Str) -> Bool {
+  text == "#"
+    or text.starts_with("#") and text.decode_char(1) is some((next, _)) and next.is_space()
 }
 
 // Whether it's a return, a departure, a start or a stop, with no part that isn't tracked.
