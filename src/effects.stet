@@ -42,6 +42,7 @@ fn left_out(list: [Mention], others: [Mention]) -> List<Mention> {
 // Keeps the later mention of anyone who is named twice.
 pub fn Effects.merge(edit self, other: Effects) {
   claim every mention in @closed { (old @closed).has(mention) or other.closed.has(mention) }
+  claim if other.closed.is_empty() { @closed == old @closed }
   claim every subject: Subject {
     mentions(@opened, subject)
       == (mentions(old @opened, subject) or mentions(other.opened, subject))

@@ -80,6 +80,11 @@ pub fn effects_of(text: Str, vocabulary: Vocabulary) -> Effects {
     }
 
     invariant every mention in effects.closed { is_closed_by_clause(text, tokens, bounds, mention) }
+    invariant if may_close {
+      idle_clauses.is_empty() and effects.unclear.is_empty()
+    } else {
+      effects.closed.is_empty()
+    }
 
     if read_clause(text, tokens[start..end]) is some(found)
         and (found.closed.is_empty() or may_close) {
@@ -89,7 +94,11 @@ pub fn effects_of(text: Str, vocabulary: Vocabulary) -> Effects {
     }
   }
 
-  for (start, end) in bounds { effects.unclear += untracked_parts(text, tokens[start..end]) }
+  for (start, end) in bounds {
+    invariant if may_close { effects.unclear.is_empty() }
+
+    effects.unclear += untracked_parts(text, tokens[start..end])
+  }
 
   opened_kinds = Set.of(effects.opened.map(mention => mention.subject.kind))
   for (start, end) in idle_clauses {
@@ -112,6 +121,10 @@ fn is_note(text: Str) -> Bool {
 
 // Whether it's a return, a departure, a start or a stop, with no part that isn't tracked.
 fn is_understood(text: Str, clause: [Token]) -> Bool {
+  claim every at in 1..clause.size {
+    if is_crew_return(clause, at) { result }
+  }
+
   read_clause(text, clause) is not none and untracked_parts(text, clause).is_empty()
 }
 
@@ -119,6 +132,29 @@ fn is_understood(text: Str, clause: [Token]) -> Bool {
 // visitor's name. So a line that's understood may still hold a doubt, as "Ames back, Maybe back"
 // and "Ames back, Cho ashore (not confirmed)" do.
 fn is_in_doubt(text: Str, tokens: [Token], bounds: [(Size, Size)]) -> Bool {
+  proved require every (start, end) in bounds { start < end <= tokens.size }
+
+  claim every (start, end) in bounds {
+    clause = tokens[start..end]
+    if is_hedged(clause)
+        or is_stray_departure(clause)
+        or clause.any(token => token.word.key == "?") {
+      result
+    }
+  }
+
+  claim result or every number, (start, end) in bounds {
+    if closes(text, tokens[start..end]) {
+      every (first, last) in bounds[..number] { not has_request(tokens[first..last]) }
+    }
+  }
+
+  claim if bounds is [(start, end)] {
+    every at in 1..end - start {
+      if is_crew_return(tokens[start..end], at) { not result }
+    }
+  }
+
   bounds.any(((start, end)) => casts_doubt(text, tokens[start..end]))
     or bounds.size > 1
       and (is_asked_for(text, tokens, bounds) or is_taken_back(text, tokens, bounds))
@@ -248,7 +284,7 @@ fn read_clause(text: Str, clause: [Token]) -> Effects? {
     }
   }
 
-  claim if result is not none { is_tracked(clause) }
+  claim if result is some(found) { is_tracked(clause) and found.unclear.is_empty() }
   claim if result is not none {
     any token in clause { not token.phrases.is_empty() }
   }
