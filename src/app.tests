@@ -218,3 +218,15 @@ test "a line that was saved under older rules keeps its meaning, even if it's mo
   desk.press(each("", "{up}\r\r", "{up}\r\x01@-5 \r"))
   expect desk.away() == away
 }
+
+test "a line that Ctrl-Z brings back has its first time, and one that's typed anew doesn't" {
+  var desk = Desk()
+  desk.press("Ames ashore")
+  desk.now = at("14:00:20")
+  (slip, mend, time) = each(("\x1bb", "\x1a\x1a", "14:00:00"), ("\x1b", "Ames ashore", "14:00:40"))
+  desk.press(slip)
+  desk.now = at("14:00:40")
+  desk.press("{mend}\r")
+  expect lines(desk) == [(at(time), "Ames ashore")]
+  expect not desk.app.incident.log.entries[0].is_backdated()
+}
