@@ -230,3 +230,40 @@ test "a line that Ctrl-Z brings back has its first time, and one that's typed an
   expect lines(desk) == [(at(time), "Ames ashore")]
   expect not desk.app.incident.log.entries[0].is_backdated()
 }
+
+table Editing | bytes: Str {
+  letter      | ""
+  space       | " "
+  escape      | "\x1b"
+  backspace   | "\x7f"
+  delete      | "\x01\x1b[3~"
+  cut_line    | "\x15"
+  cut_word    | "\x17"
+  cut_rest    | "\x01\x0b"
+  put_back    | "\x19"
+  undo        | "\x1a"
+  undo_twice  | "\x1a\x1a"
+  other_undo  | "\x1f"
+  redo        | "\x1b[63;5u"
+}
+
+// Each line that's typed afresh has a letter of its own, which tells when it was begun.
+test "however lines are cleared and brought back, each has the time of its first key" (
+  steps: List<Editing>,
+) {
+  var desk = Desk(), begun = Map<Char, Moment>()
+  for number, step in steps {
+    desk.now += 1s
+    standing = desk.app.draft.editor.text().trim().char_list().first()
+    if step is :letter {
+      letter = standing else Char.of(u32(0x4e00 + number)) else panic("it's a Chinese letter")
+      _ = begun.get_or_insert(letter, desk.now)
+      desk.press("{letter}")
+    } else if step is not :put_back or standing is none {
+      desk.press(step.bytes)
+    }
+
+    shown = desk.app.draft.editor.text().trim().char_list().first()
+    expect desk.app.draft.start?.stamp == shown.map(letter => begun[letter])
+  }
+}
