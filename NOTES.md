@@ -1,13 +1,13 @@
 # Notes
 
 ## Open questions
-- Should Ctrl-Z give a cleared line its first time back? Today it has the time of the Ctrl-Z.
+None.
 
 ## Rules that must always hold
 1. Nothing that I've committed is ever rewritten or removed. A correction keeps the earlier wording, and says when it was made.
 2. Anyone who left the boat is shown as away until a later line says that they're back. The same goes for what's running.
 3. Lines take effect in the order that things happened, whenever I typed them, and a backdated line is marked.
-4. A line has the time at which I began it, however long I took to finish, unless I give it an earlier one.
+4. A line has the time at which I began it, however long I took to finish, and even if I cleared it and brought it back, unless I give it an earlier one.
 5. I can't close the log without a warning that names everyone who is still away.
 6. The report has every line, in event order.
 7. A crash or a power cut loses no committed line, unless the screen was saying that it isn't saved.
@@ -39,7 +39,7 @@ Keys
 - The preview under the editor is cut off at five rows. Once the line is committed, all that's "not tracked" is listed under it.
 - Tab never picks among several names.
 - Alt with a letter counts as Esc and then that letter. Esc is missed only if `O` or `[` comes within 50 ms, since a terminal's own keys begin that way.
-- A line that's cleared gives up its time.
+- Words that are typed afresh after a clear take a new time. Those that undo, redo or Ctrl-Y (put back the last cut) brings into an empty editor have the time of the line that they came from.
 
 Times
 - Times are kept to the second, and shown in the computer's time zone. Lines with the same time take effect in the order that they were committed.

@@ -4,7 +4,7 @@ import zone { Zone }
 import extra/tui { Editor, Event }
 import ./completion
 import ./correction { Correction }
-import ./draft { Draft }
+import ./draft { Change, Draft }
 import ./effects { Subject }
 import ./incident { Incident }
 import ./log { Entry, Log, adds_correction, change_count, is_same_or_newer, keeps_every_wording }
@@ -140,11 +140,14 @@ pub fn App.handle(edit self, event: Event, now: Moment) {
   claim is_commit or @incident.log.entries == before
 
   // The new line is stamped by the key that begins it, and keeps that stamp until it's emptied.
+  // Only a key that brings words back can give it the stamp of an earlier line instead.
   claim if @draft.start is some(start) {
     if old @draft.start is some(earlier) {
       start == earlier
     } else {
       start.clock == now and start.stamp == (old @incident.log).stamp(now)
+        or event is :key(:char('z' | '_' | '/' | '-' | '?' | 'y'), :ctrl | :ctrl_alt)
+          and (old @draft).remembers(start)
     }
   }
 
@@ -207,7 +210,7 @@ fn App.write(edit self, event: Event, now: Moment) {
   } else {
     var editor = copy @draft.editor
     if event is :key(:escape, _) { editor.set_text("", "") } else { @apply_key(edit editor, event) }
-    @draft.update(editor, @incident.log, now)
+    @draft.update(editor, Change.of(event), @incident.log, now)
   }
 }
 

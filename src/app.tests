@@ -17,7 +17,7 @@ test "a line has the time of its first key" {
   expect lines(desk) == [(at("14:01:00"), "pump 2 on")]
 }
 
-test "a line that's cleared gives up its time" {
+test "words that are typed after a line is cleared take a new time" {
   var desk = Desk()
   desk.press(each("ab\x1b", "ab\x7f\x7f", "ab\x15"))
   desk.now = at("14:05:00")

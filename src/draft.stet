@@ -1,7 +1,7 @@
 // The line that's being typed, and the time at which it was begun.
 import unicode
 import zone { Zone }
-import extra/tui { Editor }
+import extra/tui { Editor, Event }
 import ./backdating
 import ./incident { Incident }
 import ./log { Log, Wording }
@@ -9,29 +9,76 @@ import ./reading
 import ./words
 
 // The two differ only if the clock has been set back.
-pub data Start { clock: Moment, stamp: Moment }
+pub data Start { clock: Moment, stamp: Moment } where stamp >= clock
 
 pub fn Start.new(log: Log, now: Moment) -> Start { Start { clock: now, stamp: log.stamp(now) } }
 
-pub type Draft { pub readonly editor: Editor, pub readonly start: Start? = none }
+// The editor can bring back words that it has lost, so their starts are kept in step with it.
+pub type Draft {
+  pub readonly editor: Editor,
+  pub readonly start: Start? = none,
+  // Of the lines that undo would bring back, and of those that redo would. The next is last.
+  cleared: List<Start> = [],
+  undone: List<Start> = [],
+  // Of the line that the latest cut was taken from.
+  cut: Start? = none,
+}
   claim (@start is none) == is_blank(@editor)
-  claim if @start is some(start) { start.stamp >= start.clock }
 
 pub fn Draft.new() -> Draft { Draft { editor: Editor([]) } }
 
-// Takes the editor as a key has left it. The first key that isn't blank starts the line.
-pub fn Draft.update(edit self, take editor: Editor, log: Log, now: Moment) {
+pub spec fn Draft.remembers(self, start: Start) -> Bool {
+  @cleared.has(start) or @undone.has(start) or @cut == some(start)
+}
+
+pub type Change = undo | redo | cut | put_back | other
+
+// Apart from Ctrl-Z, these are the editor's own keys.
+pub fn Change.of(event: Event) -> Change {
+  match event {
+    :key(:char('z' | '_' | '/' | '-'), :ctrl) => :undo
+    :key(:char('?'), :ctrl) | :key(:char('_'), :ctrl_alt) => :redo
+    :key(:char('u' | 'k' | 'w'), :ctrl) | :key(:char('d'), :alt) | :key(:backspace, :ctrl | :alt) =>
+      :cut
+    :key(:char('y'), :ctrl) => :put_back
+    else => :other
+  }
+}
+
+// Takes the editor as a key has left it. The first key that isn't blank starts the line, unless it
+// brings back one that was cleared.
+pub fn Draft.update(edit self, take editor: Editor, change: Change, log: Log, now: Moment) {
   claim identical(@editor, editor)
   claim if @start is some(start) {
     if old @start is some(earlier) {
       start == earlier
     } else {
       start.clock == now and start.stamp == log.stamp(now)
+        or change is :undo | :redo | :put_back and (old self).remembers(start)
     }
   }
 
+  // It remembers no time but one that a line has had.
+  claim every start: Start {
+    if @remembers(start) { (old self).remembers(start) or old @start == some(start) }
+  }
+
+  if change is :cut and editor.text() != @editor.text() { @cut = @start else @cut }
+
   @editor = editor
-  @start = if is_blank(@editor) { none } else { @start else Start(log, now) }
+  if is_blank(@editor) {
+    start = @start.take() else return
+    if change is :undo { @undone.push(start) } else { @cleared.push(start) }
+  } else if @start is none {
+    first = match change {
+      :undo => @cleared.pop()
+      :redo => @undone.pop()
+      :put_back => @cut
+      :cut | :other => none
+    }
+
+    @start = first else Start(log, now)
+  }
 }
 
 fn is_blank(editor: Editor) -> Bool {
