@@ -370,3 +370,24 @@ test "however a second session ends, any report.txt is the log's report" with sc
     }
   })
 }
+
+test "equipment that new settings leave out can still be stopped" with scenarios {
+  on_machine(() => {
+    first = open_log()
+    press(first, "foam on\r", "Running: 1")
+    first.type_text("\x11y")
+    expect first.wait_for_exit(5s) == 0
+
+    scenarios.wait(10m)
+    write_file("boat.json", `{"equipment": ["pump"]}`)
+    second = open_log("--boat boat.json")
+    press(second, "foam off\r", "Running: 0")
+    expect not screen(second).contains("not tracked")
+
+    press(second, "generator on\r", `not tracked: "generator on"`)
+    expect screen(second).contains("Running: 0")
+    expect run_command("report fire").stdout
+      .lines()
+      .any(row => row.starts_with("foam ") and row.ends_with(" 10 min"))
+  })
+}
