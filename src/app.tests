@@ -267,3 +267,32 @@ test "however lines are cleared and brought back, each has the time of its first
     expect desk.app.draft.start?.stamp == shown.map(letter => begun[letter])
   }
 }
+
+const boats: List<Boat> = [
+  Boat { equipment: [] },
+  Boat { equipment: ["pump"] },
+  Boat { equipment: ["Pump"] },
+  Boat { equipment: ["pumps"] },
+  Boat { equipment: ["pump 2"] },
+  Boat { equipment: ["pump #2"] },
+  Boat { equipment: ["bow pump", "foam"] },
+  Boat { equipment: ["bow"] },
+  Boat { equipment: ["No. 1 pump"] },
+]
+
+test "whatever the equipment was and is now, what's running can be stopped, and started again" {
+  var desk = Desk()
+  (before, after) = (each(boats[1..]), each(boats))
+  name = "{before.equipment[0]}{each("", " 2")}"
+  desk.restart(before)
+  desk.enter(["{name} on"])
+  running = desk.app.incident.status.open.keys()
+  expect running.size == 1
+
+  desk.restart(after)
+  desk.enter(["{name} off"])
+  expect desk.app.incident.status.open.is_empty()
+
+  desk.enter(["{name} on"])
+  expect desk.app.incident.status.open.keys() == running
+}
