@@ -296,3 +296,12 @@ test "whatever the equipment was and is now, what's running can be stopped, and 
   desk.enter(["{name} on"])
   expect desk.app.incident.status.open.keys() == running
 }
+
+test "only what was started stays known, even if its line is reworded or struck out" {
+  var desk = Desk()
+  desk.enter(["pumps 1 and 2 on", "foam on"])
+  desk.restart(Boat { equipment: [] })
+  desk.enter(each(["{up}\r at bow"], ["{up}\r{clear_line}", "foam on"]))
+  desk.enter(["pumps 1 and 2 off", "pump 3 on"])
+  expect desk.app.incident.status.open.keys().map(subject => subject.key) == ["foam"]
+}

@@ -12,9 +12,11 @@ pub type Incident {
   pub readonly status: Status,
   // People who aren't on the crew list, but whom a line has sent away.
   pub readonly visitors: List<Text>,
+  // Equipment that any wording has started. It stays known, whatever the settings have now.
+  started: List<Text>,
   pub readonly vocabulary: Vocabulary,
 }
-  claim identical(@vocabulary, Vocabulary(@boat, @visitors))
+  claim identical(@vocabulary, Vocabulary(@boat, @visitors, @started))
   claim is_event_order(@log.entries, @order)
   claim every subject: Subject { @status.open.has(subject) == is_open(@log.entries, subject) }
   claim @status.is_timed_right(@log.entries)
@@ -24,11 +26,13 @@ pub fn Incident.new(take boat: Boat, take log: Log) -> Incident {
   claim identical(result.log, log)
 
   visitors = visitors_in(log, boat, ignored_line: none)
+  started = started_in(log)
   Incident {
     order: log.event_order(),
     status: Status.of(log),
-    vocabulary: Vocabulary(boat, visitors),
+    vocabulary: Vocabulary(boat, visitors, started),
     visitors,
+    started,
     boat,
     log,
   }
@@ -60,7 +64,7 @@ fn crew_of(boat: Boat) -> Set<Subject> {
 
 // For rewording a line. A word that only that line took for a name shouldn't have to stay one.
 pub fn Incident.vocabulary_without(self, index: Size) -> Vocabulary {
-  Vocabulary(@boat, visitors_in(@log, @boat, ignored_line: index))
+  Vocabulary(@boat, visitors_in(@log, @boat, ignored_line: index), @started)
 }
 
 fn visitors_in(log: Log, boat: Boat, ignored_line: Size?) -> List<Text> {
@@ -75,6 +79,22 @@ fn visitors_in(log: Log, boat: Boat, ignored_line: Size?) -> List<Text> {
   }
 
   visitors
+}
+
+fn started_in(log: Log) -> List<Text> {
+  var names = Set<Text>()
+  for entry in log.entries {
+    add_started(edit names, entry.original)
+    for correction in entry.corrections { add_started(edit names, correction) }
+  }
+
+  names.keys()
+}
+
+fn add_started(edit names: Set<Text>, wording: Wording) {
+  for mention in wording.effects.opened {
+    if mention.subject.kind is :equipment { names.add(mention.name) }
+  }
 }
 
 pub fn Incident.add(edit self, take wording: Wording) {

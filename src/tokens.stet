@@ -21,8 +21,9 @@ pub type Vocabulary {
   phrases: List<(Meaning, List<Term>)>,
 }
 
-// `visitors` are people who aren't on the crew list, but whom the log already knows.
-pub fn Vocabulary.new(boat: Boat, visitors: [Text] = []) -> Vocabulary {
+// `visitors` are people who aren't on the crew list, but whom the log already knows. `started`
+// is the equipment that it knows.
+pub fn Vocabulary.new(boat: Boat, visitors: [Text] = [], started: [Text] = []) -> Vocabulary {
   claim result.people == terms(boat.crew) + terms(visitors) and result.visitors == visitors
   claim every (meaning, phrases) in result.phrases {
     (meaning is not :back or phrases == terms(boat.back_phrases))
@@ -38,8 +39,7 @@ pub fn Vocabulary.new(boat: Boat, visitors: [Text] = []) -> Vocabulary {
   Vocabulary {
     people: terms(boat.crew) + terms(visitors),
     visitors,
-    equipment: terms(boat.equipment)
-      + boat.equipment.map(name => Term { ..Term("{name}s"), text: name }),
+    equipment: equipment_terms(boat, started),
     phrases: [
       (:away, terms(boat.away_phrases)),
       (:back, terms(boat.back_phrases)),
@@ -50,6 +50,28 @@ pub fn Vocabulary.new(boat: Boat, visitors: [Text] = []) -> Vocabulary {
 }
 
 fn terms(texts: [Text]) -> List<Term> { texts.map(text => Term(text)) }
+
+// What has been started comes first if the settings would no longer find it, so that it wins a tie.
+fn equipment_terms(boat: Boat, started: [Text]) -> List<Term> {
+  listed =
+    terms(boat.equipment) + boat.equipment.map(name => Term { ..Term("{name}s"), text: name })
+  left_out = started.filter(name => {
+    spelling = words.split(name)
+    item = longest_match(spelling, listed) else return true
+    with_number(item, spelling).0.subject != Mention(:equipment, name).subject
+  })
+
+  terms(left_out) + listed + left_out.map(name => Term { ..Term(plural_of(name)), text: name })
+}
+
+// A numbered one is as in "pumps 1 and 2".
+fn plural_of(name: Str) -> Text {
+  if name.cut_last(' ') is (base, some(number)) and is_number(number) {
+    "{base}s {number}"
+  } else {
+    "{name}s"
+  }
+}
 
 // One word, or all the words of a known name.
 pub data Token {
@@ -193,7 +215,11 @@ fn Vocabulary.name_at(self, rest: [Word]) -> (Mention, Size)? {
     return (Mention(:person, person.text), person.keys.size)
   }
 
-  item = try equipment
+  with_number(try equipment, rest)
+}
+
+// The words begin with the item's name, and a number right after it is part of that name.
+fn with_number(item: Term, rest: [Word]) -> (Mention, Size) {
   size = item.keys.size
   if rest.get(size) is some(next) and is_number(next.key) {
     return (Mention(:equipment, "{item.text} {next.key}"), size + 1)
