@@ -391,3 +391,33 @@ test "equipment that new settings leave out can still be stopped" with scenarios
       .any(row => row.starts_with("foam ") and row.ends_with(" 10 min"))
   })
 }
+
+const dead_phrase_boat = `{"crew": ["Ames"], "back_phrases": ["back", "R.T.B."]}`
+
+test "--boat refuses a phrase that can never count, and changes nothing" with scenarios {
+  on_machine(() => {
+    open_with_ames_away().signal(:kill)
+    before = (read_file("fire/log.json"), read_file("fire/boat.json"))
+    write_file("boat.json", dead_phrase_boat)
+    result = run_command("log fire --boat boat.json")
+    expect result.exit_code == 1 and result.stderr.contains("R.T.B.")
+    expect (read_file("fire/log.json"), read_file("fire/boat.json")) == before
+  })
+}
+
+test "an incident that already has such a phrase still opens" with scenarios {
+  on_machine(() => {
+    open_with_ames_away().signal(:kill)
+    write_file("fire/boat.json", dead_phrase_boat)
+    press(open_log(), "Ames back\r", "Away: 0")
+  })
+}
+
+test "a crew name may have a period in it" with scenarios {
+  on_machine(() => {
+    write_file("boat.json", `{"crew": ["J. Smith", "St. John"]}`)
+    program = open_log("--boat boat.json")
+    press(program, "St. John ashore\r", "Away: 1")
+    press(program, "St. John back\r", "Away: 0")
+  })
+}
