@@ -5,6 +5,8 @@ import server/scenarios {
   HostProcess, becomes_true, read_file, run_command, set_disk_fault, start_command, write_file,
 }
 import ./log
+import ./reading
+import ./tokens { Vocabulary }
 
 fn on_machine(scene: fn()) { scenarios.run(main, autostart: false, scene) }
 
@@ -419,5 +421,26 @@ test "a crew name may have a period in it" with scenarios {
     program = open_log("--boat boat.json")
     press(program, "St. John ashore\r", "Away: 1")
     press(program, "St. John back\r", "Away: 0")
+  })
+}
+
+test "a phrase of any kind and shape is accepted just if a line can use it" with scenarios {
+  on_machine(() => {
+    (field, name, opens) = each(
+      ("away_phrases", "Ames", true),
+      ("back_phrases", "Ames", false),
+      ("start_phrases", "pump 2", true),
+      ("stop_phrases", "pump 2", false),
+    )
+    piece =
+      each("", ".", ",", "?", "!", ";", " - ", "-", "/", " (not ", " and ", " foam ", " Ames ")
+    phrase = each("{piece}all set", "all{piece}set", "all set{piece}").trim()
+    settings = "\{\"crew\": [\"Ames\"], \"{field}\": [\"{phrase}\"]}"
+    effects = reading.effects_of("{name} {phrase}", Vocabulary(json.decode<Boat>(settings)))
+    counts = not (if opens { effects.opened } else { effects.closed }).is_empty()
+
+    write_file("boat.json", settings)
+    said = run_command("log fire --boat boat.json").stderr
+    expect said.contains(if counts { "can't use the terminal" } else { phrase })
   })
 }
