@@ -35,6 +35,9 @@ Reading a line
 - Closing what isn't open changes nothing and is flagged, until a backdated line opens it.
 - What a line means is fixed when it's committed or corrected. New settings don't change older lines. A correction that leaves the words alone may add to what they mean, as when a visitor has become known, but takes nothing away, and a note stays a note.
 
+Settings
+- A phrase can never count if a line of just a name and that phrase doesn't. That rules out one that begins with a crew name or equipment, and a back or stop phrase that has a question mark, a hedge after a mark, or the end of a clause in it. An away or start phrase such as "O.B." does count, and is accepted.
+
 Keys
 - The preview under the editor is cut off at five rows. Once the line is committed, all that's "not tracked" is listed under it.
 - Tab never picks among several names.

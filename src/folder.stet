@@ -4,6 +4,7 @@ import json
 import ./boat { Boat }
 import ./incident { Incident }
 import ./log { Log }
+import ./phrases
 
 pub data Failure { message: LogLine }
 
@@ -22,7 +23,7 @@ pub fn open(folder: Path, boat_file: Path?) -> Incident {
   own_file: Path = "{folder}/boat.json"
   is_first_boat = not io.exists(own_file)
   boat = if boat_file is some(given) {
-    load_boat(given)
+    load_new_boat(given)
   } else if is_first_boat {
     Boat {}
   } else {
@@ -41,6 +42,16 @@ fn load_boat(file: Path) -> Boat {
   Boat.from_json(source) catch e {
     fail Failure { message: "{file.display()} can't be used: {e}" }
   }
+}
+
+// An incident's own settings aren't checked like this, since it has to open with what it has.
+fn load_new_boat(file: Path) -> Boat {
+  boat = load_boat(file)
+  if phrases.find_unusable(boat) is some(phrase) {
+    fail Failure { message: "{file.display()} can't be used: the phrase {phrase} can never count" }
+  }
+
+  boat
 }
 
 pub fn load_log(folder: Path) -> Log? {
