@@ -189,8 +189,11 @@ fn entered(line: Str) -> Text { "\x1b[200~{line}\x1b[201~\r" }
 // Whether the screen comes to show the text, with no warning that it isn't saved.
 fn is_shown_as_saved(program: HostProcess, keys: Str, text: Str) -> Bool {
   program.type_text(keys)
-  becomes_true(5s, () => screen(program).contains(text))
-    and not screen(program).contains("NOT SAVED")
+
+  // Watching the screen of a program that has ended would use up the simulation's time for faults.
+  _ = becomes_true(5s, () => program.exit_code() is not none or screen(program).contains(text))
+  shown = screen(program)
+  shown.contains(text) and not shown.contains("NOT SAVED")
 }
 
 // Adds three lines, with faults in one. Each test's simulation has just one change, so that there's
