@@ -23,6 +23,7 @@ Reading a line
 - An unknown word that stands where a name would is tracked as a visitor, as in "Diaz aboard barge". It's then completed like a crew name. A word that's right before a name is taken for a title, so "Diaz Ames ashore" tracks only Ames, and flags Diaz. In a line with a departure, a clause that may be just more names is flagged.
 - In a departure, the joiners are "and", "with", "w/", a comma, &, + and /. Other marks aren't words, and aren't flagged. Equipment that the departure doesn't start is flagged like any other word, as in "Ames ashore with pump 2".
 - A departure's "with" reaches to the end of its sentence, so "Ames ashore with Ruiz, diaz" flags diaz. A lone word that a comma sets before a departure is flagged too, as in "riuz, Ames ashore".
+- The slash of "w/" ends a clause as "and" does, so "Ames ashore w/ Ruiz" flags Ruiz and sends only Ames away.
 - Equipment is tracked only if it's in the settings, or a line of this incident has started it, even one that has since been corrected or struck out. If new settings leave out `pump`, then "pump 2 on" keeps pump 2 known, but not pump 3.
 - Equipment is started only by a clause that begins with its name, or with a list that has it. Any that's passed over, as in "pump 1 on pump 2 on", is flagged.
 - Even if all of a line is understood, its returns and stops are flagged and don't count if it has a question mark, a departure with no crew name before its phrase ("Ames recovered. Still in water", but also "Ames back, Diaz ashore"), or a hedge at the start of a clause or after a mark or an "and". The hedges are not, negative, unconfirmed, maybe, ETA, in, soon, if, unless, when, once, until and after. A crew name in a return doesn't count as one of those words.

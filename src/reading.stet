@@ -246,8 +246,8 @@ fn clause_bounds(text: Str, tokens: [Token]) -> List<(Size, Size)> {
   bounds.filter(((first, end)) => first < end)
 }
 
-// A comma within a list of names doesn't end the clause, or else "need Ames, Ruiz and Cho back"
-// would bring two of them back.
+// A comma within a list of names doesn't end the clause, or else "Ames, Ruiz and Cho ashore"
+// would leave out Ames.
 fn ends_clause(text: Str, clause: [Token], token: Token, next: Token?) -> Bool {
   if token.ends_sentence() { return true }
   if not token.is_joiner() { return false }

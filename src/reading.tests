@@ -424,3 +424,12 @@ test "a note's # is followed by a space or by nothing" {
   expect outcome("#2 pump on") == "?2 pump on"
   expect outcome(each("# Cho ashore", "#\u{a0}Cho back", "#")) == ""
 }
+
+test "the limits are as README.md and NOTES.md give them" {
+  expect outcome("Ames back, Cho ashore I hope") == "-Ames +Cho"
+  expect outcome("Ames back, Hopefully back") == "-Ames -Hopefully"
+  expect effects_of("Ames and heading back", Vocabulary(crew, visitors: ["Heading"])).closed.size
+    == 2
+  expect outcome(each("Ames ashore and diaz too", "2 medics, Ames ashore")) == "+Ames"
+  expect outcome("Ames ashore w/ Ruiz") == "+Ames ?Ruiz"
+}
