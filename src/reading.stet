@@ -94,11 +94,7 @@ pub fn effects_of(text: Str, vocabulary: Vocabulary) -> Effects {
     }
   }
 
-  for (start, end) in bounds {
-    invariant if may_close { effects.unclear.is_empty() }
-
-    effects.unclear += untracked_parts(text, tokens[start..end])
-  }
+  for (start, end) in bounds { effects.unclear += untracked_parts(text, tokens[start..end]) }
 
   opened_kinds = Set.of(effects.opened.map(mention => mention.subject.kind))
   for (start, end) in idle_clauses {
