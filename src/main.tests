@@ -186,6 +186,9 @@ test "there's no report without a log" with scenarios {
 // A paste is drawn just once, which leaves a simulation more time for faults.
 fn entered(line: Str) -> Text { "\x1b[200~{line}\x1b[201~\r" }
 
+// The editor prints the report only as it ends with a log that it couldn't save.
+const printed_report = "FIREBOAT LOG: fire"
+
 // Whether the screen comes to show the text, with no warning that it isn't saved.
 fn is_shown_as_saved(program: HostProcess, keys: Str, text: Str) -> Bool {
   program.type_text(keys)
@@ -193,7 +196,7 @@ fn is_shown_as_saved(program: HostProcess, keys: Str, text: Str) -> Bool {
   // Watching the screen of a program that has ended would use up the simulation's time for faults.
   _ = becomes_true(5s, () => program.exit_code() is not none or screen(program).contains(text))
   shown = screen(program)
-  shown.contains(text) and not shown.contains("NOT SAVED")
+  shown.contains(text) and not shown.contains("NOT SAVED") and not shown.contains(printed_report)
 }
 
 // Adds three lines, with faults in one. Each test's simulation has just one change, so that there's
@@ -240,13 +243,11 @@ fn open_with_ames_away() -> HostProcess {
   program
 }
 
-test "whatever fails, a correction is kept whole or not at all, and so is the first wording"
-    with scenarios {
-  set_time_limit(120s)
+fn expect_correction_is_whole(replay: Str = "") {
   on_machine(() => {
     program = open_with_ames_away()
     press(program, "\x1b[A\r\x15Ruiz ashore", "Ruiz away")
-    is_shown = simulate(() => is_shown_as_saved(program, "\r", "CORRECTED"))
+    is_shown = simulate(replay: replay, () => is_shown_as_saved(program, "\r", "CORRECTED"))
 
     // An editor that's still running has tried again by now. If a panic undid the key, the new
     // wording is still being typed.
@@ -258,6 +259,16 @@ test "whatever fails, a correction is kept whole or not at all, and so is the fi
     wordings = entry.history().map(wording => wording.text)
     expect wordings == ["Ames ashore", "Ruiz ashore"] or not is_owed and wordings == ["Ames ashore"]
   })
+}
+
+test "whatever fails, a correction is kept whole or not at all, and so is the first wording"
+    with scenarios {
+  set_time_limit(120s)
+  expect_correction_is_whole()
+}
+
+test "so it is if a signal cuts its save short, and the last try fails too" with scenarios {
+  expect_correction_is_whole(replay: "sigterm(write, 1), error(Disk.write_at, 2, failed(other))")
 }
 
 const ended_by_sigterm = 143
