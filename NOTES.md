@@ -13,6 +13,9 @@ None.
 7. A crash or a power cut loses no committed line, unless the screen was saying that it isn't saved.
 8. Nobody comes off the Away panel by a line that the program didn't wholly understand. A doubtful line may send someone away, but never bring them back.
 9. In a departure, each word before the away phrase is tracked, a joiner, or flagged.
+10. Anyone away who hasn't been heard from for `check_minutes` is shown as overdue, without my pressing a key.
+11. Only a wholly understood check-in or return that names someone ends their silence or answers a roll call for them.
+12. A check-in or a roll call never puts anyone on the Away panel or takes them off it.
 
 ## Other rules
 Reading a line
@@ -26,18 +29,30 @@ Reading a line
 - The slash of "w/" ends a clause as "and" does, so "Ames ashore w/ Ruiz" flags Ruiz and sends only Ames away.
 - Equipment is tracked only if it's in the settings, or a line of this incident has started it, even one that has since been corrected or struck out. If new settings leave out `pump`, then "pump 2 on" keeps pump 2 known, but not pump 3.
 - Equipment is started only by a clause that begins with its name, or with a list that has it. Any that's passed over, as in "pump 1 on pump 2 on", is flagged.
-- Even if all of a line is understood, its returns and stops are flagged and don't count if it has a question mark, a departure with no crew name before its phrase ("Ames recovered. Still in water", but also "Ames back, Diaz ashore"), or a hedge at the start of a clause or after a mark or an "and". The hedges are not, negative, unconfirmed, maybe, ETA, in, soon, if, unless, when, once, until and after. A crew name in a return doesn't count as one of those words.
+- Even if all of a line is understood, its returns, check-ins and stops are flagged and don't count if it has a question mark, a departure with no crew name before its phrase ("Ames recovered. Still in water", but also "Ames back, Diaz ashore"), or a hedge at the start of a clause or after a mark or an "and". The hedges are not, negative, unconfirmed, maybe, ETA, in, soon, if, unless, when, once, until and after. A crew name in a return or a check-in doesn't count as one of those words.
 - Nor do any of them count if one comes after a clause that has need, needs, want, wants, send, get, tell or waiting in it, or that begins with is or are.
-- Nor do they if another clause says something else about what the line would close, as in "Ames back, foam on but Ames missing".
+- Nor do they if another clause says something else about what the line would close or check in, as in "Ames back, foam on but Ames missing".
 - With no crew list, everyone is a visitor, so a return and a departure need separate lines. Two visitors with one surname count as one.
-- In a return, a visitor has to be joined to the other names, as in "Ames and Diaz back" or "Ames, Diaz back". "Ames Diaz back" is flagged.
+- In a return or a check-in, a visitor has to be joined to the other names, as in "Ames and Diaz back" or "Ames, Diaz back". "Ames Diaz back" is flagged.
 - If one line both opens and closes something, it stays open.
 - Someone who moves while away keeps their first time, and the panel shows the new place.
 - Closing what isn't open changes nothing and is flagged, until a backdated line opens it.
-- What a line means is fixed when it's committed or corrected. New settings don't change older lines. A correction that leaves the words alone may add to what they mean, as when a visitor has become known, but takes nothing away, and a note stays a note.
+- What a line means is fixed when it's committed or corrected. New settings don't change older lines. A correction that leaves the words alone may add to what they mean, as when a visitor has become known, but takes nothing away, and a note stays a note. So an "Ames ok" or a "PAR" from before there were check-ins counts only if I commit it again.
+
+Check-ins and roll calls
+- A check-in takes only people who are already known. "Diaz ok" is flagged until a line has sent Diaz away, and so is "pump 2 ok".
+- An ok phrase after an away phrase is part of the description, so "Ames on pier 9 ok" is only a move. "Ames on pier 9, Ames ok" is both.
+- A check-in isn't noted as "wasn't recorded as away" if its own line sends that person away or brings them back.
+- "PAR." and "PAR?" aren't just PAR, and are flagged. So is a PAR in a description, as in "Cho ashore for PAR", which stops the line's returns, check-ins and stops like any other flag.
+- An ok phrase is never taken for a new visitor. Nor is PAR, unless it's written "Par".
+- The bell rings once for all who become overdue together. It also rings if a correction or a backdated line makes someone overdue, and if someone is overdue when the log is opened.
+- Where the Away panel has no room for two rows each, it gives the minutes as "20m/8m", away and then silent. In a crowd it gives just one number if the two are the same.
+- The report's Overdue table is in the order that the silences began.
 
 Settings
-- A phrase can never count if a line of just a name and that phrase doesn't. That rules out one that begins with a crew name or equipment, and a back or stop phrase that has a question mark, a hedge after a mark, or the end of a clause in it. An away or start phrase such as "O.B." does count, and is accepted.
+- A phrase can never count if a line of just a name and that phrase doesn't. That rules out one that begins with a crew name or equipment, and a back, ok or stop phrase that has a question mark, a hedge after a mark, or the end of a clause in it. An away or start phrase such as "O.B." does count, and is accepted.
+- A default ok phrase gives way if it's a name or a back phrase, or has an away phrase in it. A given one may have an away phrase in it, as "safe aboard" does. Either may also be a start or a stop phrase, since the name before it tells which is meant.
+- `report` takes `check_minutes` from the incident's settings. If they can't be read, it says so and uses the default.
 
 Keys
 - The preview under the editor is cut off at five rows. Once the line is committed, all that's "not tracked" is listed under it.
@@ -49,6 +64,7 @@ Times
 - Times are kept to the second, and shown in the computer's time zone. Lines with the same time take effect in the order that they were committed.
 - `@14:02` is the latest such time up to when the line, or its correction, was begun. More than 12 hours back needs a date, so that a time slightly ahead isn't taken as yesterday's.
 - If the clock is set back, a new line gets the time of the latest event, and a note says what the clock read. An `@` counts back from that time, and the line is marked as backdated if it's earlier.
+- Setting the clock back while the editor is open doesn't shorten a silence on the screen. After a restart, and in the report, only the log's times and the clock are there to go by.
 
 Closing and saving
 - A closed log can be opened again, and each closing stays on record.
