@@ -4,6 +4,8 @@ import ./words { Term }
 
 type Name = Text where words.split(it).size > 0, "can't be blank"
 
+const default_ok_phrases: List<Text> = ["ok", "okay", "accounted for", "checked in"]
+
 pub data Boat is Json {
   crew: List<Name> = [],
   equipment: List<Name> = [
@@ -16,6 +18,27 @@ pub data Boat is Json {
   back_phrases: List<Name> = ["back", "back aboard", "back on board", "returned", "recovered"],
   start_phrases: List<Name> = ["on", "back on", "started", "running"],
   stop_phrases: List<Name> = ["off", "stopped", "secured", "shut down"],
+}
+
+// Each gives way to the boat's own phrases. A name needs no such care, since no phrase is looked
+// for in one.
+pub fn Boat.usable_ok_phrases(self) -> List<Text> {
+  default_ok_phrases.filter(
+    phrase => not is_among(phrase, @back_phrases) and not has_any(phrase, @away_phrases)
+  )
+}
+
+fn is_among(phrase: Str, others: [Name]) -> Bool {
+  others.any(other => Term(other).keys == Term(phrase).keys)
+}
+
+fn has_any(phrase: Str, others: [Name]) -> Bool {
+  (all, terms) = (words.split(phrase), others.map(other => Term(other)))
+  for at in 0..all.size {
+    if words.longest_match(all[at..], terms) is not none { return true }
+  }
+
+  false
 }
 
 pub data ConflictingPhrase { phrase: Text }
@@ -34,9 +57,7 @@ pub fn Boat.from_json(source: [u8]) -> Boat {
 
 fn refuse_overlap(opening: [Name], closing: [Name]) {
   for phrase in opening {
-    if closing.any(other => Term(other).keys == Term(phrase).keys) {
-      fail ConflictingPhrase { phrase }
-    }
+    if is_among(phrase, closing) { fail ConflictingPhrase { phrase } }
   }
 }
 

@@ -29,6 +29,7 @@ pub fn changes(effects: Effects) -> List<Text> {
   for kind in Kind.all {
     for (mentions, state) in [
       (effects.closed[..], kind.when_closed),
+      (effects.checked_in[..], "checked in"),
       (effects.opened[..], kind.when_open),
     ] {
       names = mentions.filter(mention => mention.subject.kind == kind).map(mention => mention.name)

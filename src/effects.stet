@@ -1,4 +1,4 @@
-// What a line does: whom it sends away or brings back, and what it starts or stops.
+// What a line does: whom it sends away, brings back or checks in, and what it starts or stops.
 import unicode
 
 pub table Kind | when_open: Str | when_closed: Str {
@@ -25,14 +25,22 @@ pub spec fn mentions(list: [Mention], subject: Subject) -> Bool {
 pub data Effects {
   opened: List<Mention> = [],
   closed: List<Mention> = [],
+  checked_in: List<Mention> = [],
   unclear: List<Text> = [],
 }
 
-pub fn Effects.is_empty(self) -> Bool { @opened.is_empty() and @closed.is_empty() }
+pub fn Effects.is_empty(self) -> Bool { @opened.is_empty() and not @reassures() }
 
-// What this opens or closes, and the other doesn't.
+// Whether it has a return, a check-in or a stop. Those mustn't be taken on a guess.
+pub fn Effects.reassures(self) -> Bool { not @closed.is_empty() or not @checked_in.is_empty() }
+
+// What this does, and the other doesn't.
 pub fn Effects.without(self, other: Effects) -> Effects {
-  Effects { opened: left_out(@opened, other.opened), closed: left_out(@closed, other.closed) }
+  Effects {
+    opened: left_out(@opened, other.opened),
+    closed: left_out(@closed, other.closed),
+    checked_in: left_out(@checked_in, other.checked_in),
+  }
 }
 
 fn left_out(list: [Mention], others: [Mention]) -> List<Mention> {
@@ -55,6 +63,7 @@ pub fn Effects.merge(edit self, other: Effects) {
 
   for mention in other.opened { add_once(edit @opened, mention) }
   for mention in other.closed { add_once(edit @closed, mention) }
+  for mention in other.checked_in { add_once(edit @checked_in, mention) }
 }
 
 fn add_once(edit list: List<Mention>, take mention: Mention) {

@@ -1,8 +1,8 @@
 // Works out what a line means, a clause at a time.
 //
 // A false "away" is a nuisance, but a false "back" leaves someone behind. So an away phrase takes
-// everyone who is named near it, while a closing phrase counts only in a clause that says nothing
-// else, and in a line that's wholly understood and leaves it in no doubt.
+// everyone who is named near it, while a closing or an ok phrase counts only in a clause that says
+// nothing else, and in a line that's wholly understood and leaves it in no doubt.
 part reading_rules
 
 import ./effects { Effects, Kind, Mention, Subject, mentions }
@@ -63,7 +63,7 @@ pub fn effects_of(text: Str, vocabulary: Vocabulary) -> Effects {
 
   tokens = vocabulary.tokenize(text)
   bounds = clause_bounds(text, tokens)
-  may_close = bounds.all(((start, end)) => is_understood(text, tokens[start..end]))
+  may_reassure = bounds.all(((start, end)) => is_understood(text, tokens[start..end]))
     and not is_in_doubt(text, tokens, bounds)
   var effects = Effects {}, idle_clauses = List<(Size, Size)>()
   for done, (start, end) in bounds {
@@ -80,14 +80,14 @@ pub fn effects_of(text: Str, vocabulary: Vocabulary) -> Effects {
     }
 
     invariant every mention in effects.closed { is_closed_by_clause(text, tokens, bounds, mention) }
-    invariant if may_close {
+    invariant if may_reassure {
       idle_clauses.is_empty() and effects.unclear.is_empty()
     } else {
       effects.closed.is_empty()
     }
 
     if read_clause(text, tokens[start..end]) is some(found)
-        and (found.closed.is_empty() or may_close) {
+        and (may_reassure or not found.reassures()) {
       effects.merge(found)
     } else {
       idle_clauses.push((start, end))
@@ -115,7 +115,8 @@ fn is_note(text: Str) -> Bool {
     or text.starts_with("#") and text.decode_char(1) is some((next, _)) and next.is_space()
 }
 
-// Whether it's a return, a departure, a start or a stop, with no part that isn't tracked.
+// Whether it's a return, a check-in, a departure, a start or a stop, with no part that isn't
+// tracked.
 fn is_understood(text: Str, clause: [Token]) -> Bool {
   claim every at in 1..clause.size {
     if is_crew_return(clause, at) { result }
@@ -140,7 +141,7 @@ fn is_in_doubt(text: Str, tokens: [Token], bounds: [(Size, Size)]) -> Bool {
   }
 
   claim result or every number, (start, end) in bounds {
-    if closes(text, tokens[start..end]) {
+    if reassures(text, tokens[start..end]) {
       every (first, last) in bounds[..number] { not has_request(tokens[first..last]) }
     }
   }
@@ -165,11 +166,12 @@ fn casts_doubt(text: Str, clause: [Token]) -> Bool {
 fn has_hedge(clause: [Token]) -> Bool {
   claim result == is_hedged(clause)
 
-  back = (Meaning.back, clause[clause.size - 1].word.end)
-  is_return = clause[1..].any(token => token.phrases.has(back))
+  end = clause[clause.size - 1].word.end
+  is_about_crew =
+    clause[1..].any(token => token.phrases.has((:back, end)) or token.phrases.has((:ok, end)))
   for at, token in clause {
     // Someone may be named Soon.
-    if not hedges.has(token.word.key) or is_return and token.is_crew() { continue }
+    if not hedges.has(token.word.key) or is_about_crew and token.is_crew() { continue }
     if at == 0 or clause[at - 1].is_joiner() or clause[at - 1].word.is_mark() { return true }
   }
 
@@ -180,31 +182,32 @@ fn has_hedge(clause: [Token]) -> Bool {
 // won't do, since Still is taken for one in "Ames recovered. Still in water".
 fn may_send_anyone(text: Str, clause: [Token]) -> Bool {
   at = clause.find_where(token => token.begins(:away)) else return false
-  not clause[..at].any(token => token.is_crew()) and not closes(text, clause)
+  not clause[..at].any(token => token.is_crew()) and not reassures(text, clause)
 }
 
-fn closes(text: Str, clause: [Token]) -> Bool {
-  read_clause(text, clause) is some(found) and not found.closed.is_empty()
+fn reassures(text: Str, clause: [Token]) -> Bool {
+  read_clause(text, clause) is some(found) and found.reassures()
 }
 
-// Whether a return or a stop comes after a clause that asks for something.
+// Whether a return, a check-in or a stop comes after a clause that asks for something.
 fn is_asked_for(text: Str, tokens: [Token], bounds: [(Size, Size)]) -> Bool {
   first = bounds.find_where(((start, end)) => asks(tokens[start..end])) else return false
-  bounds[first + 1..].any(((start, end)) => closes(text, tokens[start..end]))
+  bounds[first + 1..].any(((start, end)) => reassures(text, tokens[start..end]))
 }
 
 fn asks(clause: [Token]) -> Bool {
   questions.has(clause[0].word.key) or clause.any(token => requests.has(token.word.key))
 }
 
-// Whether one clause closes what another only talks about, as in "Ames back, foam on but Ames
-// missing".
+// Whether one clause closes or checks in what another only talks about, as in "Ames back, foam on
+// but Ames missing".
 fn is_taken_back(text: Str, tokens: [Token], bounds: [(Size, Size)]) -> Bool {
-  var closed = Set<Subject>(), talked_about = Set<Subject>()
+  var vouched_for = Set<Subject>(), talked_about = Set<Subject>()
   for (start, end) in bounds {
     found = read_clause(text, tokens[start..end]) else Effects {}
-    closed.extend(found.closed.map(mention => mention.subject))
-    changed = Set.of((found.closed + found.opened).map(mention => mention.subject))
+    vouched = found.closed + found.checked_in
+    vouched_for.extend(vouched.map(mention => mention.subject))
+    changed = Set.of((vouched + found.opened).map(mention => mention.subject))
     for token in tokens[start..end] {
       if token.name is some(name) and not changed.has(name.subject) {
         talked_about.add(name.subject)
@@ -212,7 +215,7 @@ fn is_taken_back(text: Str, tokens: [Token], bounds: [(Size, Size)]) -> Bool {
     }
   }
 
-  closed.has_any(talked_about)
+  vouched_for.has_any(talked_about)
 }
 
 fn clause_bounds(text: Str, tokens: [Token]) -> List<(Size, Size)> {
@@ -289,6 +292,8 @@ fn read_clause(text: Str, clause: [Token]) -> Effects? {
     return Effects { closed }
   }
 
+  if checked_in_by(clause) is some(checked_in) { return Effects { checked_in } }
+
   opened = sent_away(text, clause) + started(text, clause)
   if opened.is_empty() { none } else { Effects { opened } }
 }
@@ -300,20 +305,32 @@ fn closed_by(text: Str, clause: [Token], meaning: Meaning) -> List<Mention>? {
     every mention in closed { plainly_closes(text, clause, mention) }
   }
 
-  at = try clause.find_where(
-    token => token.phrases.has((meaning, clause[clause.size - 1].word.end))
-  )
+  at = try last_phrase(clause, meaning)
 
   // A visitor's return may be typed before their backdated departure has made them known.
   if meaning is :back and at == 1 and clause[0].is_capitalized and clause[0].name is none {
     return [Mention(:person, wording_of(text, clause[..1]))]
   }
 
-  for place in 1..at {
-    if may_not_be_list(clause[place - 1], clause[place]) { return none }
+  plainly_listed(clause[..at], meaning.kind)
+}
+
+// Unlike a return, it takes no new name, or "All ok" would have one.
+fn checked_in_by(clause: [Token]) -> List<Mention>? {
+  plainly_listed(clause[..try last_phrase(clause, :ok)], :person)
+}
+
+// Finds a phrase that takes all the rest of the clause.
+fn last_phrase(clause: [Token], meaning: Meaning) -> Size? {
+  clause.find_where(token => token.phrases.has((meaning, clause[clause.size - 1].word.end)))
+}
+
+fn plainly_listed(tokens: [Token], kind: Kind) -> List<Mention>? {
+  for place in 1..tokens.size {
+    if may_not_be_list(tokens[place - 1], tokens[place]) { return none }
   }
 
-  listed(clause[..at], meaning.kind)
+  listed(tokens, kind)
 }
 
 // "Not aboard yet" makes Not a visitor, and "Ames not back" or "Not Ames back" then looks like a

@@ -2,12 +2,13 @@ import ./boat { Boat }
 
 const crew = Boat { crew: ["Ames", "Ruiz", "Cho", "De La Cruz"] }
 
-// Writes the effects as "-closed +opened ?unclear".
+// Writes the effects as "-closed =checked_in +opened ?unclear".
 fn outcome(text: Str, boat: Boat = crew) -> Text {
   effects = effects_of(text, Vocabulary(boat))
   closed = effects.closed.map(mention => "-{mention.name}")
+  checked_in = effects.checked_in.map(mention => "={mention.name}")
   opened = effects.opened.map(mention => "+{mention.name}")
-  (closed + opened + effects.unclear.map(clause => "?{clause}")).join(" ")
+  (closed + checked_in + opened + effects.unclear.map(clause => "?{clause}")).join(" ")
 }
 
 test "the brief's lines" {
@@ -432,4 +433,81 @@ test "the limits are as README.md and NOTES.md give them" {
     == 2
   expect outcome(each("Ames ashore and diaz too", "2 medics, Ames ashore")) == "+Ames"
   expect outcome("Ames ashore w/ Ruiz") == "+Ames ?Ruiz"
+}
+
+test "known names and an ok phrase are a check-in" {
+  phrase = each("ok", "OK", "Okay.", "accounted for", "checked in")
+  expect outcome("Ames and ruiz {phrase}") == "=Ames =Ruiz"
+  expect outcome("Soon {phrase}", Boat { crew: ["Soon"] }) == "=Soon"
+  expect effects_of("diaz {phrase}", Vocabulary(crew, visitors: ["Diaz"]))
+    == Effects { checked_in: [Mention(:person, "Diaz")] }
+}
+
+test "a check-in can share a line with other clauses that are understood" {
+  expect outcome("Cho back, Ruiz ok") == "-Cho =Ruiz"
+  expect outcome("Ames ok and Ruiz ashore") == "=Ames +Ruiz"
+  expect outcome("Ames ashore and Ruiz ok; pump 2 off") == "-pump 2 =Ruiz +Ames"
+  expect outcome("Ames on pier 9, Ames ok") == "=Ames +Ames"
+}
+
+test "anything else with an ok phrase checks nobody in" {
+  text = each("Ames ok?", "Ames not ok", "all ok", "All ok", "Diaz ok", "pump 2 ok", "Ames ok now")
+  expect outcome(text) == "?{text}"
+  expect outcome("Ames ok, I think") == "?Ames ok"
+  expect outcome("Ames ok, foam on but Ames missing") == "+foam ?Ames ok"
+  expect outcome("Ames on pier 9 ok") == "+Ames"
+  expect outcome("Okay, Ames ashore") == "+Ames ?Okay"
+  expect outcome("# Ames ok") == ""
+}
+
+// Any of these may stand around a return or a check-in.
+table Around | text: Str {
+  name       | "Ames"
+  same_name  | "Cho"
+  visitor    | "Diaz"
+  joiner     | "and"
+  comma      | ","
+  stop       | ";"
+  departure  | "; Ruiz ashore"
+  stray      | "; Diaz ashore"
+  start      | "; foam on"
+  come_back  | "; Ames back;"
+  check_in   | "; Ames ok;"
+  question   | "?"
+  hedge      | "(not"
+  request    | "need"
+}
+
+type Surroundings = List<Around> where it.size <= 3
+
+test "a check-in counts just where a return would, and is otherwise flagged" (
+  before: Surroundings,
+  after: Surroundings,
+) {
+  vocabulary = Vocabulary(crew, visitors: ["Diaz"])
+  (start, end) = (before.map(part => part.text).join(" "), after.map(part => part.text).join(" "))
+  gap = each(" ", "; ")
+  as_return = effects_of("{start}{gap}Cho back{gap}{end}", vocabulary)
+  effects = effects_of("{start}{gap}Cho ok{gap}{end}", vocabulary)
+  cho = Mention(:person, "Cho")
+  expect effects.checked_in.has(cho) == as_return.closed.has(cho)
+  expect effects.opened.map(mention => mention.name)
+    == as_return.opened.map(mention => mention.name)
+  expect effects.unclear == as_return.unclear.map(part => {
+    if part == "back" { "ok" } else { part.replace("Cho back", "Cho ok") }
+  })
+}
+
+test "a default ok phrase gives way to the boat's own names and phrases" {
+  expect outcome("Ames accounted for", Boat { ..crew, back_phrases: ["Accounted for"] }) == "-Ames"
+  expect outcome("Ames checked in", Boat { ..crew, away_phrases: [each("checked in", "checked")] })
+    == "+Ames"
+  expect outcome("Ames checked in", Boat { ..crew, away_phrases: ["in"] }) == "+Ames ?checked"
+  expect outcome("Ames back ok, Ruiz ok", Boat { ..crew, back_phrases: ["back ok"] })
+    == "-Ames =Ruiz"
+  expect outcome("pump 2 ok, Ames ok", Boat { ..crew, start_phrases: ["ok"] }) == "=Ames +pump 2"
+
+  named = Boat { crew: ["Ames", "Ok"] }
+  expect outcome("Ames Ok ashore", named) == "+Ames +Ok"
+  expect outcome("Ok okay", named) == "=Ok" and outcome("Ames Ok", named) == ""
 }

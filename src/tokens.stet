@@ -10,6 +10,7 @@ const titles: List<Text> = ["lt", "capt", "cpt", "sgt", "ff", "dr", "mr", "mrs",
 pub table Meaning | kind: Kind {
   away            | :person
   back            | :person
+  ok              | :person
   start           | :equipment
   stop            | :equipment
 }
@@ -43,6 +44,7 @@ pub fn Vocabulary.new(boat: Boat, visitors: [Text] = [], started: [Text] = []) -
     phrases: [
       (:away, terms(boat.away_phrases)),
       (:back, terms(boat.back_phrases)),
+      (:ok, terms(boat.usable_ok_phrases())),
       (:start, terms(boat.start_phrases)),
       (:stop, terms(boat.stop_phrases)),
     ],

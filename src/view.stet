@@ -249,8 +249,8 @@ fn describe(wording: Wording, replaced: Size?, incident: Incident, local: Zone) 
 
   // This comes first, since a long preview is cut off.
   var runs = List<Run>()
-  if has_refused_closing(wording, incident) {
-    runs.push(Run { text: "Put each return or stop on a line of its own.\n", style: caution })
+  if what_needs_own_line(wording, incident) is some(what) {
+    runs.push(Run { text: "Put {what} on a line of its own.\n", style: caution })
   }
 
   if wording.at < wording.stamp() {
@@ -274,9 +274,10 @@ fn describe(wording: Wording, replaced: Size?, incident: Incident, local: Zone) 
   runs
 }
 
-// Whether something that's flagged would close something if it stood alone.
-fn has_refused_closing(wording: Wording, incident: Incident) -> Bool {
-  wording.effects.unclear.any(
-    part => not reading.effects_of(part, incident.vocabulary).closed.is_empty()
-  )
+// What's flagged, and would count if it stood alone.
+fn what_needs_own_line(wording: Wording, incident: Incident) -> Str? {
+  alone = wording.effects.unclear.map(part => reading.effects_of(part, incident.vocabulary))
+  if alone.any(effects => not effects.closed.is_empty()) { return "each return or stop" }
+  if alone.any(effects => not effects.checked_in.is_empty()) { return "each check-in" }
+  none
 }

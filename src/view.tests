@@ -370,3 +370,18 @@ test "a departure that has only names and a description isn't flagged" {
   desk.enter([each("Ames and Ruiz aboard barge port side", "Ames ashore with Ruiz")])
   expect desk.away() == ["Ames", "Ruiz"] and not screen(desk).contains("not tracked")
 }
+
+test "the preview says who checks in, and what to do about a check-in that's refused" {
+  var desk = desk_with_crew_out()
+  (keys, expected) = each(
+    ("Ames and Ruiz ok", "Ames, Ruiz checked in"),
+    ("Ames back, Ruiz ok", "Ames back; Ruiz checked in"),
+    ("Ruiz ok\r{up}\r{clear_line}Ames ok", "undoes Ruiz checked in; Ames checked in"),
+    (
+      "Ames ok, I think",
+      "Put each check-in on a line of its own.\nno change; not tracked: \"Ames ok\"",
+    ),
+  )
+  desk.press(keys)
+  expect preview_text(desk) == expected
+}
