@@ -6,7 +6,7 @@ type Name = Text where words.split(it).size > 0, "can't be blank"
 
 const default_ok_phrases: List<Text> = ["ok", "okay", "accounted for", "checked in"]
 
-pub data Boat is Json {
+pub data Boat {
   crew: List<Name> = [],
   equipment: List<Name> = [
     "pump", "monitor", "bow monitor", "stern monitor", "foam", "generator", "dewatering pump",
@@ -16,13 +16,20 @@ pub data Boat is Json {
     "in skiff", "in water", "in the water", "overboard",
   ],
   back_phrases: List<Name> = ["back", "back aboard", "back on board", "returned", "recovered"],
+  // These stay none if they're left out, since the defaults depend on the other phrases.
+  ok_phrases: List<Name>? = none,
   start_phrases: List<Name> = ["on", "back on", "started", "running"],
   stop_phrases: List<Name> = ["off", "stopped", "secured", "shut down"],
 }
 
-// Each gives way to the boat's own phrases. A name needs no such care, since no phrase is looked
-// for in one.
+pub Boat is Json { null_is_none = false }
+
+pub fn Boat.given_ok_phrases(self) -> List<Name> { @ok_phrases else [] }
+
+// A default gives way to the boat's own phrases. Its names need no such care, since no phrase is
+// looked for in one.
 pub fn Boat.usable_ok_phrases(self) -> List<Text> {
+  if @ok_phrases is some(given) { return given }
   default_ok_phrases.filter(
     phrase => not is_among(phrase, @back_phrases) and not has_any(phrase, @away_phrases)
   )
@@ -41,23 +48,25 @@ fn has_any(phrase: Str, others: [Name]) -> Bool {
   false
 }
 
-pub data ConflictingPhrase { phrase: Text }
+pub data ConflictingPhrase { phrase: Text, meanings: LogLine }
 
 pub ConflictingPhrase is Shown {
-  fn text(self) -> LogLine { "{@phrase} is both an opening and a closing phrase" }
+  fn text(self) -> LogLine { "{@phrase} is both {@meanings} phrase" }
 }
 
 // An unknown field is refused, since a misspelled one would silently leave the default in force.
 pub fn Boat.from_json(source: [u8]) -> Boat {
   boat = json.decode_strict<Boat>(source)
-  refuse_overlap(boat.away_phrases, boat.back_phrases)
-  refuse_overlap(boat.start_phrases, boat.stop_phrases)
+  refuse_overlap(boat.away_phrases, boat.back_phrases, "an opening and a closing")
+  refuse_overlap(boat.start_phrases, boat.stop_phrases, "an opening and a closing")
+  refuse_overlap(boat.given_ok_phrases(), boat.away_phrases, "an ok and an away")
+  refuse_overlap(boat.given_ok_phrases(), boat.back_phrases, "an ok and a back")
   boat
 }
 
-fn refuse_overlap(opening: [Name], closing: [Name]) {
-  for phrase in opening {
-    if is_among(phrase, closing) { fail ConflictingPhrase { phrase } }
+fn refuse_overlap(phrases: [Name], others: [Name], meanings: LogLine) {
+  for phrase in phrases {
+    if is_among(phrase, others) { fail ConflictingPhrase { phrase, meanings } }
   }
 }
 
@@ -71,12 +80,27 @@ test "a field that's left out keeps its default" {
 test "a misspelled field, a blank name and a phrase with opposite meanings are refused" {
   expect Boat.from_json(`{"crews": []}`) fails json.Error { .. }
   expect Boat.from_json(`{"crew": [" "]}`) fails json.Error { .. }
-  expect Boat.from_json(`{"back_phrases": ["Aboard"]}`) fails ConflictingPhrase { phrase: "aboard" }
-  expect Boat.from_json(`{"start_phrases": ["off"]}`) fails ConflictingPhrase { phrase: "off" }
+  expect Boat.from_json(`{"back_phrases": ["Aboard"]}`) fails ConflictingPhrase {
+    phrase: "aboard",
+    ..,
+  }
+
+  expect Boat.from_json(`{"start_phrases": ["off"]}`) fails ConflictingPhrase { phrase: "off", .. }
+}
+
+test "an ok phrase can't be an away or a back phrase too, but a default one can" {
+  expect Boat.from_json(`{"ok_phrases": ["Back"]}`) fails ConflictingPhrase { phrase: "Back", .. }
+  expect Boat.from_json(`{"ok_phrases": ["ashore"]}`) fails ConflictingPhrase { .. }
+  expect Boat.from_json(`{"ok_phrases": null}`) fails json.Error { .. }
+  expect Boat.from_json(`{"back_phrases": ["okay"], "away_phrases": ["checked in"]}`)
+      .usable_ok_phrases()
+    == ["ok", "accounted for"]
 }
 
 const example: [u8] = embed "../boat.example.json"
 
 test "the example has the defaults" {
-  expect Boat { ..Boat.from_json(example), crew: [] } == Boat {}
+  boat = Boat.from_json(example)
+  expect Boat { ..boat, crew: [], ok_phrases: none } == Boat {}
+  expect boat.given_ok_phrases() == Boat {}.usable_ok_phrases()
 }

@@ -440,21 +440,49 @@ test "a crew name may have a period in it" with scenarios {
 
 test "a phrase of any kind and shape is accepted just if a line can use it" with scenarios {
   on_machine(() => {
-    (field, name, opens) = each(
-      ("away_phrases", "Ames", true),
-      ("back_phrases", "Ames", false),
-      ("start_phrases", "pump 2", true),
-      ("stop_phrases", "pump 2", false),
+    (field, name) = each(
+      ("away_phrases", "Ames"),
+      ("back_phrases", "Ames"),
+      ("ok_phrases", "Ames"),
+      ("start_phrases", "pump 2"),
+      ("stop_phrases", "pump 2"),
     )
     piece =
       each("", ".", ",", "?", "!", ";", " - ", "-", "/", " (not ", " and ", " foam ", " Ames ")
     phrase = each("{piece}all set", "all{piece}set", "all set{piece}").trim()
     settings = "\{\"crew\": [\"Ames\"], \"{field}\": [\"{phrase}\"]}"
     effects = reading.effects_of("{name} {phrase}", Vocabulary(json.decode<Boat>(settings)))
-    counts = not (if opens { effects.opened } else { effects.closed }).is_empty()
+    changed = match field {
+      "away_phrases" | "start_phrases" => effects.opened
+      "ok_phrases" => effects.checked_in
+      else => effects.closed
+    }
+
+    counts = not changed.is_empty()
 
     write_file("boat.json", settings)
     said = run_command("log fire --boat boat.json").stderr
     expect said.contains(if counts { "can't use the terminal" } else { phrase })
+  })
+}
+
+test "a default ok phrase gives way to a back phrase, after a restart too" with scenarios {
+  on_machine(() => {
+    settings = `{"crew": ["Ames"], "back_phrases": ["back", "accounted for"]}`
+    write_file("boat.json", settings)
+    first = open_log("--boat boat.json")
+    press(first, "Ames ashore\r", "Away: 1")
+    program = if each(false, true) {
+      first.signal(:kill)
+
+      // An incident that was begun before there were check-ins has no more in its settings.
+      if each(false, true) { write_file("fire/boat.json", settings) }
+      open_log()
+    } else {
+      first
+    }
+
+    press(program, "Ames ok", "Ames checked in")
+    press(program, "\rAmes accounted for\r", "Away: 0")
   })
 }

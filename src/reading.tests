@@ -511,3 +511,11 @@ test "a default ok phrase gives way to the boat's own names and phrases" {
   expect outcome("Ames Ok ashore", named) == "+Ames +Ok"
   expect outcome("Ok okay", named) == "=Ok" and outcome("Ames Ok", named) == ""
 }
+
+test "the ok phrases are the boat's own, and one may have an away phrase in it" {
+  boat = Boat { ..crew, ok_phrases: ["all good", "safe aboard"] }
+  expect outcome("Ames all good, Ruiz safe aboard", boat) == "=Ames =Ruiz"
+  expect outcome("Ames ok", boat) == ""
+  expect effects_of("Diaz safe aboard", Vocabulary(boat, visitors: ["Diaz"]))
+    == Effects { checked_in: [Mention(:person, "Diaz")] }
+}
