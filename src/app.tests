@@ -305,3 +305,32 @@ test "only what was started stays known, even if its line is reworded or struck 
   desk.enter(["pumps 1 and 2 off", "pump 3 on"])
   expect desk.app.incident.status.open.keys().map(subject => subject.key) == ["foam"]
 }
+
+test "someone was last heard at their latest check-in of this time away, or when they left" {
+  var desk = Desk()
+  desk.enter(["Ames and Ruiz ashore", "Ames and Ruiz ok", "Ames ok", "Ames and Ruiz on pier 9"])
+  expect desk.last_heard() == ["Ames 14:02:00", "Ruiz 14:01:00"]
+
+  desk.enter(["Ames back", "Ames ok", "Ames ashore", "@14:00:30 Ruiz ok"])
+  expect desk.last_heard() == ["Ruiz 14:01:00", "Ames 14:06:00"]
+}
+
+test "a check-in is noted only if its line neither finds that person away nor moves them" {
+  var desk = Desk()
+  (line, noted): (Str, List<Text>) = each(
+    ("Cho and Ames ok", ["Cho"]),
+    ("Cho ok, Cho back", ["Cho"]),
+    ("Ames ok, Ames back", []),
+    ("Cho ashore, Cho ok", []),
+  )
+  desk.enter(["Ames ashore", line])
+  expect desk.app.incident.status.unmatched.values().join([]).map(mention => mention.name) == noted
+}
+
+test "a check-in that's moved after the settings have changed is still a check-in" {
+  var desk = Desk()
+  desk.enter_at([("14:00", "Ames ashore"), ("14:10", "Ames okay")])
+  desk.restart(each(Boat { ok_phrases: [] }, Boat { crew: ["Ames"], back_phrases: ["okay"] }))
+  desk.press("{up}\r\x01@-5 \r")
+  expect desk.last_heard() == ["Ames 14:05:00"]
+}

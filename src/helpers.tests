@@ -40,6 +40,20 @@ pub fn Desk.enter(edit self, lines: [Str]) {
   }
 }
 
+// Enters each line at its time, such as "14:05".
+pub fn Desk.enter_at(edit self, lines: [(Str, Str)]) {
+  for (clock, line) in lines {
+    @now = at("{clock}:00")
+    @press("{line}\r")
+  }
+}
+
 pub fn Desk.away(self) -> List<Text> {
   @app.incident.status.open_spells(:person).map(spell => spell.mention.name)
+}
+
+// Everyone who is away, as in "Ames 14:12:00".
+pub fn Desk.last_heard(self) -> List<Text> {
+  @app.incident.status.open_spells(:person)
+    .map(spell => "{spell.mention.name} {@app.local.format("%H:%M:%S", spell.heard.at)}")
 }

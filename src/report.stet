@@ -11,7 +11,7 @@ const indent = "          "
 
 pub fn of(incident: Incident, name: Str, local: Zone) -> Text {
   sections = [
-    heading(incident, name),
+    heading(incident, name, local),
     chronology(incident, local),
     spell_table(incident, :person, local),
     spell_table(incident, :equipment, local),
@@ -27,14 +27,14 @@ pub fn of(incident: Incident, name: Str, local: Zone) -> Text {
 
 fn full_time(moment: Moment, local: Zone) -> Text { local.format("%Y-%m-%d %H:%M:%S", moment) }
 
-fn heading(incident: Incident, name: Str) -> List<Text> {
+fn heading(incident: Incident, name: Str, local: Zone) -> List<Text> {
   var lines: List<Text> = ["FIREBOAT LOG: {name}"]
   if not incident.log.is_closed() { lines.push("NOT CLOSED") }
   for kind in Kind.all {
     for spell in incident.status.open_spells(kind) {
-      lines.push(
-        "STILL {kind.when_open.upper_ascii()}: {spell.mention.name} {spell.mention.detail}"
-      )
+      state = kind.when_open.upper_ascii()
+      heard = if kind is :person { ", last heard {full_time(spell.heard.at, local)}" } else { "" }
+      lines.push("STILL {state}: {spell.mention.name} {spell.mention.detail}{heard}")
     }
   }
 

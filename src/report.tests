@@ -15,7 +15,7 @@ test "a whole incident" {
   desk.press("{close_key}y")
   expect report_of(desk) == """
     FIREBOAT LOG: barge
-    STILL AWAY: Ruiz aboard barge
+    STILL AWAY: Ruiz aboard barge, last heard 2027-01-07 14:00:00
 
     Thursday 7 January 2027 (UTC)
     13:50:00  under way
@@ -182,7 +182,8 @@ test "the report agrees with a model of adding, correcting and the clock" (actio
     row => row.get(2) == ':' or row.starts_with("[BACK") or row.starts_with("[CORR")
   ) == expected
   for (person, name) in [(Person.ames, "Ames"), (:ruiz, "Ruiz")] {
-    expect rows.has("STILL AWAY: {name} ashore") == away.has(person)
+    expect rows.first_where(row => row.starts_with("STILL AWAY: {name}")) == away.get(person)
+      .map(since => "STILL AWAY: {name} ashore, last heard 2027-01-07 {time_of(since)}")
     expect rows
         .first_where(row => row.starts_with(name) and row.ends_with("still away"))
         .map(row => "{row[17..25]}")

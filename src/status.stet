@@ -4,15 +4,19 @@ part status_lemmas
 import ./effects { Kind, Mention, Subject, mentions }
 import ./log { Entry, Log, Wording, happened_before, is_event_order }
 
-// A period away from the boat, or of running. `mention` is the latest that opened it.
-pub data Spell { mention: Mention, since: Moment }
+// A line's index, and its time.
+pub data Contact { line: Size, at: Moment }
+
+// A period away from the boat, or of running. `mention` is the latest that opened it, and `heard`
+// is its latest check-in, or else the line that began it.
+pub data Spell { mention: Mention, since: Moment, heard: Contact }
 
 pub data EndedSpell { spell: Spell, until: Moment }
 
 pub data Status {
   open: Map<Subject, Spell> = Map(),
   ended: List<EndedSpell> = [],
-  // By a line's index, what it closed that wasn't open at that time.
+  // By a line's index, what it closed or checked in that wasn't open at that time.
   unmatched: Map<Size, List<Mention>> = Map(),
 }
 
@@ -120,6 +124,7 @@ pub fn Status.of(log: Log) -> Status {
 
     spec before = status
     status.apply(index, log.entries[index].current())
+    status.check_in(index, log.entries[index].current())
     proof next_line(log.entries, order, done)
     proof step_keeps_open(log.entries, index, order.get(done + 1), before.open, status.open)
     prove every ended in before.ended { status.ended.has(ended) }
@@ -172,10 +177,24 @@ fn Status.apply(edit self, index: Size, wording: Wording) {
     }
   }
 
-  // Someone who moves from the barge to the pier has been away since they boarded the barge.
+  // Someone who moves from the barge to the pier has been away since they boarded the barge,
+  // and the move isn't word from them.
   for mention in wording.effects.opened {
     since = @open.get(mention.subject)?.since else wording.at
-    @open[mention.subject] = Spell { mention, since }
+    heard = @open.get(mention.subject)?.heard else Contact { line: index, at: wording.at }
+    @open[mention.subject] = Spell { mention, since, heard }
+  }
+}
+
+// This comes after the rest of the line, so that "Ames ashore, Ames ok" finds Ames away. In "Ames
+// ok, Ames back", the return has already been matched or noted.
+fn Status.check_in(edit self, index: Size, wording: Wording) {
+  for mention in wording.effects.checked_in {
+    if edit @open.get(mention.subject) is some(spell) {
+      spell.heard = Contact { line: index, at: wording.at }
+    } else if not wording.effects.closed.any(closed => closed.subject == mention.subject) {
+      @unmatched.get_or_insert(index, []).push(mention)
+    }
   }
 }
 

@@ -36,8 +36,9 @@ test "a move changes the place and keeps the time" {
     line(1, opened: ["Ames"], place: "barge"),
     line(7, opened: ["Ames"], place: "pier"),
   ])
+  heard = Contact { line: 0, at: minute(1) }
   expect Status.of(log).open_spells(:person)
-    == [Spell { mention: Mention(:person, "Ames", "pier"), since: minute(1) }]
+    == [Spell { mention: Mention(:person, "Ames", "pier"), since: minute(1), heard }]
 }
 
 test "a backdated departure is matched with a return that was typed first" {
