@@ -5,5 +5,6 @@
   "back_phrases": ["back", "back aboard", "back on board", "returned", "recovered"],
   "ok_phrases": ["ok", "okay", "accounted for", "checked in"],
   "start_phrases": ["on", "back on", "started", "running"],
-  "stop_phrases": ["off", "stopped", "secured", "shut down"]
+  "stop_phrases": ["off", "stopped", "secured", "shut down"],
+  "check_minutes": 20
 }

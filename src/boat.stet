@@ -1,8 +1,10 @@
-// What each boat sets for itself: its crew, its equipment and its phrases.
+// What each boat sets for itself: its crew, its equipment, its phrases and its limit on silence.
 import json { Json }
 import ./words { Term }
 
 type Name = Text where words.split(it).size > 0, "can't be blank"
+
+type CheckMinutes = Int where 1 <= it <= 120
 
 const default_ok_phrases: List<Text> = ["ok", "okay", "accounted for", "checked in"]
 
@@ -20,9 +22,12 @@ pub data Boat {
   ok_phrases: List<Name>? = none,
   start_phrases: List<Name> = ["on", "back on", "started", "running"],
   stop_phrases: List<Name> = ["off", "stopped", "secured", "shut down"],
+  check_minutes: CheckMinutes = 20,
 }
 
 pub Boat is Json { null_is_none = false }
+
+pub fn Boat.is_overdue(self, silence: Duration) -> Bool { silence >= 1m * @check_minutes }
 
 pub fn Boat.given_ok_phrases(self) -> List<Name> { @ok_phrases else [] }
 

@@ -22,12 +22,12 @@ pub fn open(folder: Path, boat_file: Path?) -> Incident {
   saved = load_log(folder)
   own_file: Path = "{folder}/boat.json"
   is_first_boat = not io.exists(own_file)
-  boat = if boat_file is some(given) {
-    load_new_boat(given)
-  } else if is_first_boat {
-    Boat {}
-  } else {
-    load_boat(own_file)
+  boat = if boat_file is some(given) { load_new_boat(given) } else { load_own_boat(folder) }
+
+  // The report depends on this one setting. Settings that can't be read may have had another.
+  if boat_file is not none {
+    keeps_limit = (load_own_boat(folder).check_minutes == boat.check_minutes) catch _ { false }
+    if not keeps_limit { discard_report(folder) }
   }
 
   if is_first_boat or boat_file is not none { io.save(own_file, boat.to_json()) }
@@ -35,6 +35,10 @@ pub fn open(folder: Path, boat_file: Path?) -> Incident {
   // The last editor may have been killed before its save was durable.
   if saved is none { save_log(folder, Log()) } else { io.sync(folder) }
   Incident(boat, saved else Log())
+}
+
+pub fn load_own_boat(folder: Path) -> Boat {
+  load_boat("{folder}/boat.json") catch io.Error { reason: :missing, .. } { Boat {} }
 }
 
 fn load_boat(file: Path) -> Boat {

@@ -19,7 +19,7 @@ type Command =
   | report(folder: cli.File)           // print its report
 
 data LogOptions {
-  boat: cli.File?,  // take the crew, equipment and phrases from this JSON file
+  boat: cli.File?,  // take the boat's settings from this JSON file
 }
 
 Command is cli.Cli
@@ -94,7 +94,14 @@ fn keep_log(path: Path, boat_file: Path?) {
 // This takes no lock, so it works while the log is being kept.
 fn print_report(path: Path) {
   log = folder.load_log(path) else fail Failure { message: "there's no log in {path.display()}" }
-  io.write_stdout(report.of(Incident(Boat {}, log), path.display(), zone.local(system.time_zone())))
+
+  // Damaged settings mustn't keep the log from being read.
+  boat = folder.load_own_boat(path) catch _ {
+    io.print_error("fireboat: boat.json can't be read, so the report has the default check_minutes")
+    Boat {}
+  }
+
+  io.write_stdout(report.of(Incident(boat, log), path.display(), zone.local(system.time_zone())))
 }
 
 fn main() -> u8 {

@@ -486,3 +486,61 @@ test "a default ok phrase gives way to a back phrase, after a restart too" with 
     press(program, "\rAmes accounted for\r", "Away: 0")
   })
 }
+
+test "--boat says which limit or ok phrase it refuses" with scenarios {
+  on_machine(() => {
+    (settings, named) = each(
+      (`{"check_minutes": 0}`, "check_minutes"),
+      (`{"check_minutes": 121}`, "check_minutes"),
+      (`{"check_minutes": 2.5}`, "check_minutes"),
+      (`{"check_minutes": "10"}`, "check_minutes"),
+      (`{"check_minutes": null}`, "check_minutes"),
+      (`{"ok_phrases": ["back"]}`, `"back" is both an ok and a back phrase`),
+    )
+    write_file("boat.json", settings)
+    result = run_command("log fire --boat boat.json", has_terminal: true)
+    expect result.exit_code == 1 and result.stderr.contains(named)
+    expect read_file("fire/boat.json") is none
+  })
+}
+
+// Its limit is 10 minutes, and Ames was silent for 15.
+fn close_after_silence() {
+  write_file("boat.json", `{"check_minutes": 10}`)
+  program = open_log("--boat boat.json")
+  press(program, "@-15 Ames ashore\rAmes back\r", "Ames back")
+  program.type_text("\x11")
+  expect program.wait_for_exit(5s) == 0
+}
+
+test "the report has the incident's present limit, and one with an old limit is removed"
+    with scenarios {
+  on_machine(() => {
+    close_after_silence()
+    printed = run_command("report fire").stdout
+    expect printed.contains("Overdue (limit 10 min)\nAmes")
+    expect read_file("fire/report.txt") == printed
+
+    open_log("--boat boat.json").signal(:kill)
+    expect read_file("fire/report.txt") == printed
+
+    write_file("boat.json", `{"check_minutes": 16}`)
+    open_log("--boat boat.json").signal(:kill)
+    expect read_file("fire/report.txt") is none
+    expect not run_command("report fire").stdout.contains("Overdue")
+  })
+}
+
+test "damaged settings don't keep the report from being printed, and --boat replaces them"
+    with scenarios {
+  on_machine(() => {
+    close_after_silence()
+    write_file("fire/boat.json", "damaged")
+    result = run_command("report fire")
+    expect result.exit_code == 0 and result.stdout.contains("Ames back")
+    expect result.stderr.contains("default check_minutes")
+
+    open_log("--boat boat.json").signal(:kill)
+    expect run_command("report fire").stdout.contains("Overdue (limit 10 min)")
+  })
+}

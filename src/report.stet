@@ -1,4 +1,4 @@
-// The report: every line in event order, then the times away and running, and each closing.
+// The report: every line in event order, then its tables, and each closing.
 import unicode
 import zone { Zone }
 import ./captions
@@ -15,6 +15,7 @@ pub fn of(incident: Incident, name: Str, local: Zone) -> Text {
     chronology(incident, local),
     spell_table(incident, :person, local),
     spell_table(incident, :equipment, local),
+    overdue_table(incident, local),
     closings(incident, local),
   ]
 
@@ -70,24 +71,43 @@ fn spell_table(incident: Incident, kind: Kind, local: Zone) -> List<Text> {
     if ended.spell.mention.subject.kind == kind { spells.push((ended.spell, ended.until)) }
   }
 
-  if spells.is_empty() { return [] }
-
   spells.sort_by(((spell, _)) => (spell.since, spell.mention.subject.key[..]))
   rows = spells.map(((spell, until)) => spell_row(spell, until, local))
+  titled_table("Time {kind.when_open}", rows)
+}
+
+// A fourth column has minutes. A table with no rows is left out.
+fn titled_table(title: Str, rows: [List<Text>]) -> List<Text> {
+  if rows.is_empty() { return [] }
+
   aligned = unicode.format_table(rows, [:left, :left, :left, :right])
-  ["Time {kind.when_open}"] + aligned.lines().map(line => "{line}")
+  ["{title}"] + aligned.lines().map(line => "{line}")
 }
 
 fn spell_row(spell: Spell, until: Moment?, local: Zone) -> List<Text> {
-  from = full_time(spell.since, local)
-  end = until
-    else return [spell.mention.name, from, "still {spell.mention.subject.kind.when_open}", ""]
+  if until is some(end) {
+    return period_row(spell.mention.name, spell.since, end, local)
+  }
+
+  state = spell.mention.subject.kind.when_open
+  [spell.mention.name, full_time(spell.since, local), "still {state}", ""]
+}
+
+fn period_row(name: Str, start: Moment, end: Moment, local: Zone) -> List<Text> {
   [
-    spell.mention.name,
-    from,
-    "to {captions.clock_near(end, spell.since, local)}",
-    captions.minutes(end - spell.since),
+    name,
+    full_time(start, local),
+    "to {captions.clock_near(end, start, local)}",
+    captions.minutes(end - start),
   ]
+}
+
+// A silence that hasn't ended is left out, so that the report is the same whenever it's printed.
+fn overdue_table(incident: Incident, local: Zone) -> List<Text> {
+  rows = incident.status.ended_silences()
+    .filter(silence => incident.boat.is_overdue(silence.until - silence.since))
+    .map(silence => period_row(silence.mention.name, silence.since, silence.until, local))
+  titled_table("Overdue (limit {incident.boat.check_minutes} min)", rows)
 }
 
 fn closings(incident: Incident, local: Zone) -> List<Text> {

@@ -1,3 +1,4 @@
+import ./boat { Boat }
 import ./helpers { Desk, at, clear_line, close_key, up }
 
 fn report_of(desk: Desk) -> Text { of(desk.app.incident.value, "barge", desk.app.local.value) }
@@ -189,4 +190,51 @@ test "the report agrees with a model of adding, correcting and the clock" (actio
         .map(row => "{row[17..25]}")
       == away.get(person).map(since => time_of(since))
   }
+}
+
+// The rows below a title, up to the next blank line.
+fn section(desk: Desk, title: Str) -> List<Text> {
+  rest = report_of(desk).cut_text("\n\n{title}\n").1.map(text => "{text}") else return []
+  rest.cut_text("\n\n").0.lines().map(row => "{row}")
+}
+
+const overdue = "Overdue (limit 20 min)"
+
+test "a silence is in the Overdue table once it has ended, and a correction can take it out" {
+  var desk = Desk()
+  desk.enter_at([
+    ("14:00", "Ames and Ruiz aboard barge"),
+    ("14:12", "Ames ok"),
+    ("14:26", "Ruiz ok"),
+  ])
+  expect report_of(desk).contains("""
+    STILL AWAY: Ames aboard barge, last heard 2027-01-07 14:12:00
+    STILL AWAY: Ruiz aboard barge, last heard 2027-01-07 14:26:00
+    """)
+  expect section(desk, overdue) == ["Ruiz  2027-01-07 14:00:00  to 14:26:00  26 min"]
+
+  desk.enter_at([("14:27", "{up}\r{clear_line}Ames ok")])
+  expect desk.last_heard() == ["Ames 14:26:00", "Ruiz 14:00:00"]
+  expect not report_of(desk).contains("Overdue")
+}
+
+test "the table has each silence of at least the present limit, in the order that they began" {
+  var desk = Desk()
+  desk.enter_at([
+    ("14:00", "Ruiz ashore, pump 1 on"),
+    ("14:01", "Ames and Cho ashore"),
+    ("14:10", "Ruiz on pier 9"),
+    ("14:21", "Ames ok"),
+    ("14:21", "@14:20:59 Cho back"),
+    ("16:00", "Ames ok, Ames and Ruiz back, pump 1 off"),
+  ])
+  expect section(desk, overdue) == [
+    "Ruiz  2027-01-07 14:00:00  to 16:00:00  120 min",
+    "Ames  2027-01-07 14:01:00  to 14:21:00   20 min",
+    "Ames  2027-01-07 14:21:00  to 16:00:00   99 min",
+  ]
+
+  desk.restart(Boat { check_minutes: 120 })
+  expect section(desk, "Overdue (limit 120 min)")
+    == ["Ruiz  2027-01-07 14:00:00  to 16:00:00  120 min"]
 }

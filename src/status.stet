@@ -13,9 +13,14 @@ pub data Spell { mention: Mention, since: Moment, heard: Contact }
 
 pub data EndedSpell { spell: Spell, until: Moment }
 
+// A time without word from someone, which a check-in or a return ended.
+pub data EndedSilence { mention: Mention, since: Moment, until: Moment }
+
 pub data Status {
   open: Map<Subject, Spell> = Map(),
   ended: List<EndedSpell> = [],
+  // Those that a return ended can be told from `ended`.
+  ended_by_check_in: List<EndedSilence> = [],
   // By a line's index, what it closed or checked in that wasn't open at that time.
   unmatched: Map<Size, List<Mention>> = Map(),
 }
@@ -191,11 +196,23 @@ fn Status.apply(edit self, index: Size, wording: Wording) {
 fn Status.check_in(edit self, index: Size, wording: Wording) {
   for mention in wording.effects.checked_in {
     if edit @open.get(mention.subject) is some(spell) {
+      @ended_by_check_in.push(spell.silence_until(wording.at))
       spell.heard = Contact { line: index, at: wording.at }
     } else if not wording.effects.closed.any(closed => closed.subject == mention.subject) {
       @unmatched.get_or_insert(index, []).push(mention)
     }
   }
+}
+
+fn Spell.silence_until(self, until: Moment) -> EndedSilence {
+  EndedSilence { mention: @mention, since: @heard.at, until }
+}
+
+// The one that began first comes first.
+pub fn Status.ended_silences(self) -> List<EndedSilence> {
+  returns = @ended.filter(ended => ended.spell.mention.subject.kind is :person)
+  silences = @ended_by_check_in + returns.map(ended => ended.spell.silence_until(ended.until))
+  silences.sorted_by(silence => (silence.since, silence.mention.subject.key[..]))
 }
 
 // The longest comes first.
