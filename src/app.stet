@@ -9,6 +9,7 @@ import ./effects { Subject }
 import ./incident { Incident }
 import ./log { Entry, Log, adds_correction, change_count, is_same_or_newer, keeps_every_wording }
 import ./status { is_open }
+import ./watch { Silence, Watch }
 import ./words
 
 const lines_per_page = 10
@@ -28,6 +29,7 @@ pub type App {
   // Why the last key was refused.
   pub readonly refusal: Text = "",
   pub readonly save_failure: Text? = none,
+  watch: Watch,
   saved_revision: Int,
   // The log as it was at the latest `note_saved`.
   pub readonly saved_log: ProofOnly<Log>,
@@ -62,6 +64,7 @@ pub fn App.new(take incident: Incident, take local: Zone) -> App {
     incident: Frozen.of(incident),
     local: Frozen.of(local),
     draft: Draft(),
+    watch: Watch(),
   }
 }
 
@@ -77,6 +80,11 @@ pub fn App.note_saved(edit self) {
 }
 
 pub fn App.note_save_failure(edit self, reason: Str) { @save_failure = reason }
+
+pub fn App.silences(self, now: Moment) -> List<Silence> { @watch.silences(@incident.value, now) }
+
+// Call this after each key, and as time passes.
+pub fn App.keep_watch(edit self, now: Moment) { @watch.update(@incident.value, now) }
 
 pub fn App.handle(edit self, event: Event, now: Moment) {
   claim if old @stage is :warning {

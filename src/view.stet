@@ -10,6 +10,7 @@ import ./incident { Incident }
 import ./log { Wording }
 import ./reading
 import ./status { Spell }
+import ./watch { Silence }
 
 const side_width = 32
 const max_editor_rows = 3
@@ -27,18 +28,20 @@ pub fn show(edit app: App, now: Moment, save: fn(edit App)) {
     if app.stage is :warning and event is :key(:page_up | :page_down, _) { return false }
     app.handle(event, now)
     save(edit app)
+    app.keep_watch(now)
     true
   })
 
   if ui.every("retry", 1s) { save(edit app) }
 
-  // This timer's only job is to make the view run again.
-  _ = ui.every("clock", 250ms)
+  if ui.every("clock", 250ms) { app.keep_watch(now) }
+
+  away = app.silences(now)
   header(app, now)
   save_warning(app)
   ui.row(height: :fill, () => {
     ui.panel("Log", width: :fill, () => log_lines(app))
-    side_panels(app, now)
+    side_panels(away, app.incident.status.open_spells(:equipment), now)
   })
 
   entry_box(app, now)
@@ -119,48 +122,93 @@ fn log_line(app: App, index: Size, is_selected: Bool) {
   })
 }
 
-// If there isn't a row for each, they're run together without their details.
-fn side_panels(app: App, now: Moment) {
-  away = app.incident.status.open_spells(:person)
-  running = app.incident.status.open_spells(:equipment)
+// The Away panel gives each person two rows if there's room, or else one. If there isn't a row for
+// each, both panels run their names together without the details.
+fn side_panels(away: [Silence], running: [Spell], now: Moment) {
   ui.with_size(width: :fixed(side_width), (_, rows) => {
     border_rows = 4
-    is_crowded = max(away.size, 1) + max(running.size, 1) + border_rows > rows
+    room = rows - border_rows - max(running.size, 1)
+    is_crowded = max(away.size, 1) > room
+    is_brief = 2 * away.size > max(room, 0)
+    title = "Away: {away.size}{if is_brief { " (away/silent)" } else { "" }}"
     border = if away.is_empty() { Style {} } else { alarm }
-    ui.panel("Away: {away.size}", height: :fit, border_style: border, () => {
-      spell_list(away, :person, is_crowded, now)
+    ui.panel(title, height: :fit, border_style: border, () => {
+      if away.is_empty() { return ui.label("Nobody", style: muted) }
+      if is_crowded { return crowd(away, now) }
+      for silence in away {
+        if is_brief { brief_row(silence, now) } else { full_rows(silence, now) }
+      }
     })
 
-    ui.panel("Running: {running.size}", height: :fill, () => {
-      spell_list(running, :equipment, is_crowded, now)
-    })
+    ui.panel("Running: {running.size}", height: :fill, () => running_list(running, is_crowded, now))
   })
 }
 
-fn spell_list(spells: [Spell], kind: Kind, is_crowded: Bool, now: Moment) {
-  if spells.is_empty() {
-    return ui.label(if kind is :person { "Nobody" } else { "Nothing" }, style: muted)
+fn full_rows(silence: Silence, now: Moment) {
+  spell_row(silence.spell, captions.minutes(now - silence.spell.since))
+  heard = "heard {captions.minutes(silence.length)} ago"
+  if silence.is_overdue {
+    ui.label("  OVERDUE, {heard}", style: alarm)
+  } else {
+    ui.label("  {heard}")
   }
+}
+
+fn brief_row(silence: Silence, now: Moment) {
+  times = brief_times(silence, now).join("/")
+  if silence.is_overdue {
+    spell_row(silence.spell, "OVERDUE {times}", alarm)
+  } else {
+    spell_row(silence.spell, times)
+  }
+}
+
+// The minutes away, and the minutes since last heard.
+fn brief_times(silence: Silence, now: Moment) -> List<Text> {
+  [captions.minutes(now - silence.spell.since, "m"), captions.minutes(silence.length, "m")]
+}
+
+fn crowd(away: [Silence], now: Moment) {
+  var overdue = List<Text>(), others = List<Text>()
+  for silence in away {
+    var times = brief_times(silence, now)
+    times.dedup()
+    item = "{silence.spell.mention.name} {times.join("/")}"
+    if silence.is_overdue { overdue.push(item) } else { others.push(item) }
+  }
+
+  if overdue.is_empty() { return ui.text(run_together(others)) }
+
+  ui.text("OVERDUE: {run_together(overdue)}", style: alarm)
+  if not others.is_empty() { ui.text("Others: {run_together(others)}") }
+}
+
+fn running_list(spells: [Spell], is_crowded: Bool, now: Moment) {
+  if spells.is_empty() { return ui.label("Nothing", style: muted) }
 
   if is_crowded {
-    // No-break spaces keep each name with its minutes.
     items = spells.map(spell => "{spell.mention.name} {captions.minutes(now - spell.since, "m")}")
-    return ui.text(items.map(item => item.replace(" ", "\u{a0}")).join(", "))
+    return ui.text(run_together(items))
   }
 
-  for spell in spells {
-    ui.row(gap: 1, () => {
-      ui.styled_text(
-        [
-          Run { text: spell.mention.name, style: Style { bold: true } },
-          Run { text: " {spell.mention.detail}", style: muted },
-        ],
-        wraps: false,
-        width: :fill,
-      )
-      ui.label(captions.minutes(now - spell.since), style: Style { bold: true })
-    })
-  }
+  for spell in spells { spell_row(spell, captions.minutes(now - spell.since)) }
+}
+
+// No-break spaces keep each name with its minutes.
+fn run_together(items: [Text]) -> Text { items.map(item => item.replace(" ", "\u{a0}")).join(", ") }
+
+fn spell_row(spell: Spell, times: Str, style: Style = Style { bold: true }) {
+  ui.row(gap: 1, () => {
+    ui.styled_text(
+      [
+        Run { text: spell.mention.name, style },
+        Run { text: " {spell.mention.detail}", style: muted },
+      ],
+      wraps: false,
+      width: :fill,
+    )
+    ui.label(times, style: style)
+  })
 }
 
 fn entry_box(app: App, now: Moment) {

@@ -385,3 +385,62 @@ test "the preview says who checks in, and what to do about a check-in that's ref
   desk.press(keys)
   expect preview_text(desk) == expected
 }
+
+// The rows inside the Away panel, with each run of spaces as one.
+fn away_panel(desk: Desk) -> List<Text> {
+  rows = frame(desk)
+    .text()
+    .lines()
+    .map(line => line.char_list().last_items(side_width).map(char => "{char}").join(""))
+  top = rows.find_where(row => row.contains("Away: ")) else panic("there's no Away panel")
+  count = rows[top + 1..].find_where(row => row.starts_with("╰")) else panic("it's cut off")
+  rows[top + 1..][..count].map(
+    row => row.replace("│", "").replace("\u{a0}", " ").words().list().join(" ")
+  )
+}
+
+test "the Away panel gives both times, and puts the overdue first" {
+  var desk = Desk()
+  desk.enter_at([("14:00", "Ames and Ruiz aboard barge"), ("14:12", "Ames ok")])
+  desk.now = at("14:19:59")
+  expect not screen(desk).contains("OVERDUE")
+
+  desk.now = at("14:20:00")
+  expect away_panel(desk) == [
+    "Ruiz aboard barge 20 min",
+    "OVERDUE, heard 20 min ago",
+    "Ames aboard barge 20 min",
+    "heard 8 min ago",
+  ]
+}
+
+test "with more away, each has one row, and the longest silence comes first" {
+  var desk = Desk()
+  desk.enter_at([
+    ("12:00", "Ames, Amato, Cho and De La Cruz ashore"),
+    ("12:10", "Diaz, Lee and Ruiz ashore"),
+    ("12:20", "Amato ok"),
+    ("13:50", "Lee ok"),
+    ("13:55", "Ames and Cho ok"),
+  ])
+  desk.now = at("14:00:00")
+  expect screen(desk).contains("Away: 7 (away/silent)")
+  expect away_panel(desk) == [
+    "De La Cruz … OVERDUE 120m/120m",
+    "Diaz ashore OVERDUE 110m/110m",
+    "Ruiz ashore OVERDUE 110m/110m",
+    "Amato ashore OVERDUE 120m/100m",
+    "Ames ashore 120m/5m",
+    "Cho ashore 120m/5m",
+    "Lee ashore 110m/10m",
+  ]
+}
+
+test "in a crowd, the overdue still come first, and nobody is left out" {
+  var desk = desk_with_guests(20)
+  desk.enter_at([("14:15", "Guest0x and Guest7x ok")])
+  desk.now = at("14:21:00")
+  (overdue, others) = away_panel(desk).join(" ").cut_text(" Others: ")
+  expect overdue.starts_with("OVERDUE: Guest10x 21m,") and overdue.count("x 21m") == 18
+  expect others == "Guest0x 21m/6m, Guest7x 21m/6m"
+}

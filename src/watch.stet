@@ -1,0 +1,35 @@
+// Times the silence of everyone who is away.
+import ./effects { Subject }
+import ./incident { Incident }
+import ./status { Spell }
+
+pub data Silence { spell: Spell, length: Duration, is_overdue: Bool }
+
+// The silences as they were when the clock was last read. Each runs on from there, or else setting
+// the clock back an hour would keep everyone from being overdue for that long.
+pub type Watch { clock: Moment = Moment.epoch(), earlier: Map<Subject, Silence> = Map() }
+
+pub fn Watch.new() -> Watch { Watch {} }
+
+// The overdue come first, by the longest silence, and then the others by the longest time away.
+pub fn Watch.silences(self, incident: Incident, now: Moment) -> List<Silence> {
+  latest = incident.log.stamp(now)
+  var silences = incident.status.open_spells(:person).map(spell => {
+    length = max(latest - spell.heard.at, @carried_over(spell, now))
+    Silence { spell, length, is_overdue: incident.boat.is_overdue(length) }
+  })
+
+  silences.sort_by(silence => if silence.is_overdue { 0s - silence.length } else { 0s })
+  silences
+}
+
+fn Watch.carried_over(self, spell: Spell, now: Moment) -> Duration {
+  silence = @earlier.get(spell.mention.subject) else return 0s
+  if silence.spell.heard == spell.heard { silence.length + max(now - @clock, 0s) } else { 0s }
+}
+
+pub fn Watch.update(edit self, incident: Incident, now: Moment) {
+  silences = @silences(incident, now)
+  @earlier = Map.of(silences, silence => (silence.spell.mention.subject, silence))
+  @clock = now
+}
