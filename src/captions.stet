@@ -19,8 +19,8 @@ pub fn minutes(elapsed: Duration, unit: Str = " min") -> Text {
   if elapsed < 0s { "?{unit}" } else { "{elapsed.seconds() / 60}{unit}" }
 }
 
-pub fn spells(open: [Spell], now: Moment) -> Text {
-  open.map(spell => "{spell.mention.name} ({minutes(now - spell.since)})").join(", ")
+pub fn spell(open: Spell, now: Moment, is_overdue: Bool = false) -> Text {
+  "{open.mention.name} ({minutes(now - open.since)}{if is_overdue { ", OVERDUE" } else { "" }})"
 }
 
 // Describes what a line changes, as in "Ames, Ruiz away" and "pump 2 running".

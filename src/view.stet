@@ -1,4 +1,5 @@
 // What the screen shows: the log, who is away and what is running beside it, and the editor below.
+import unicode
 import zone { Zone }
 import extra/term_ui as ui
 import extra/tui { Editor, Run, Style }
@@ -19,6 +20,7 @@ const max_preview_rows = 5
 const muted = Style { dim: true }
 const caution = Style { color: :yellow }
 const alarm = Style { color: :red, bold: true }
+const alarm_bar = Style { ..alarm, reverse: true }
 
 // `save` is called before a key's result is drawn, so a line on the screen is a line on the disk.
 pub fn show(edit app: App, now: Moment, save: fn(edit App)) {
@@ -36,8 +38,13 @@ pub fn show(edit app: App, now: Moment, save: fn(edit App)) {
 
   if ui.every("clock", 250ms) { app.keep_watch(now) }
 
+  ui.with_size((columns, rows) => draw(app, now, columns, rows))
+}
+
+fn draw(app: App, now: Moment, columns: Size, rows: Size) {
   away = app.silences(now)
   header(app, now)
+  overdue_bar(away, columns)
   save_warning(app)
   ui.row(height: :fill, () => {
     ui.panel("Log", width: :fill, () => log_lines(app))
@@ -48,23 +55,21 @@ pub fn show(edit app: App, now: Moment, save: fn(edit App)) {
 
   match app.stage {
     :open => {}
-    :warning => closing_warning(app, now)
+    :warning => closing_warning(app, away, now, rows)
     :closed => ui.quit()
   }
 }
 
-fn closing_warning(app: App, now: Moment) {
-  ui.dialog("close", "Close the log? (PgDn scrolls)", width: :percent(80), gap: 1, () => {
-    for kind in Kind.all {
-      spells = app.incident.status.open_spells(kind)
-      if not spells.is_empty() {
-        style = if kind is :person { alarm } else { caution }
-        ui.text(
-          "{spells.size} STILL {kind.when_open.upper_ascii()}: {captions.spells(spells, now)}",
-          style: style,
-        )
-      }
-    }
+fn closing_warning(app: App, away: [Silence], now: Moment, screen_rows: Size) {
+  // It's centered, so this keeps it off the overdue bar, which is the second row.
+  has_bar = away.any(silence => silence.is_overdue)
+  height: ui.Length = if has_bar { :at_most(max(screen_rows - 4, 3)) } else { :fit }
+  title = "Close the log? (PgDn scrolls)"
+  ui.dialog("close", title, width: :percent(80), height: height, gap: 1, () => {
+    people = away.map(silence => captions.spell(silence.spell, now, silence.is_overdue))
+    still_open(:person, people, alarm)
+    running = app.incident.status.open_spells(:equipment)
+    still_open(:equipment, running.map(spell => captions.spell(spell, now)), caution)
 
     save_warning(app)
     if app.has_uncommitted_text() {
@@ -75,9 +80,34 @@ fn closing_warning(app: App, now: Moment) {
   })
 }
 
+fn still_open(kind: Kind, items: [Text], style: Style) {
+  if items.is_empty() { return }
+  ui.text("{items.size} STILL {kind.when_open.upper_ascii()}: {items.join(", ")}", style: style)
+}
+
+fn overdue_bar(away: [Silence], columns: Size) {
+  names = away.filter(silence => silence.is_overdue).map(silence => silence.spell.mention.name)
+  if names.is_empty() { return }
+
+  text = overdue_text(names, columns)
+  ui.label(text + " ".repeat(max(columns - unicode.display_width(text), 0)), style: alarm_bar)
+}
+
+// Has the number, and as many whole names as fit.
+fn overdue_text(names: [Text], columns: Size) -> Text {
+  title = " {names.size} OVERDUE"
+  for count in reverse 1..min(names.size, columns) + 1 {
+    rest = if count == names.size { "" } else { " and {names.size - count} more" }
+    text = "{title}: {names[..count].join(", ")}{rest}"
+    if unicode.display_width(text) <= columns { return text }
+  }
+
+  title
+}
+
 fn save_warning(app: App) {
   if app.save_failure is some(reason) {
-    ui.text("NOT SAVED, still trying: {reason}", style: Style { ..alarm, reverse: true })
+    ui.text("NOT SAVED, still trying: {reason}", style: alarm_bar)
   }
 }
 

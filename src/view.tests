@@ -257,7 +257,11 @@ test "a warning that's too long for the screen can be scrolled" {
 test "on any screen, paging through the warning shows every name and how to go on" {
   (count, size) = (each(1, 12, 150), each((80, 24), (60, 12), (40, 8)))
   var desk = desk_with_guests(count), session = ui.Session.new(size), seen = ""
-  for keys in [close_key] + List.filled(40, "\x1b[6~") {
+
+  // With everyone overdue, it has more to say and fewer rows.
+  (wait, pages) = each((0s, 40), (20m, 160))
+  desk.now += wait
+  for keys in [close_key] + List.filled(pages, "\x1b[6~") {
     rows = send(edit session, edit desk, keys).lines().map(row => row.pad_end(size.0).char_list())
     expect desk.app.stage is :warning
 
@@ -443,4 +447,50 @@ test "in a crowd, the overdue still come first, and nobody is left out" {
   (overdue, others) = away_panel(desk).join(" ").cut_text(" Others: ")
   expect overdue.starts_with("OVERDUE: Guest10x 21m,") and overdue.count("x 21m") == 18
   expect others == "Guest0x 21m/6m, Guest7x 21m/6m"
+}
+
+fn bar(desk: Desk) -> Text { screen(desk).lines()[1] }
+
+test "the bar names the overdue until they're heard from, whatever else is on the screen" {
+  var desk = Desk()
+  desk.enter_at([("14:00", "Ames and Ruiz aboard barge"), ("14:01", "Ames ok")])
+  for number in 1..=30 { desk.enter(["line {number}"]) }
+  desk.press(each("", "half a li", "\x1b[5~\x1b[5~", "{up}\r", close_key))
+  expect bar(desk) == "2 OVERDUE: Ruiz, Ames"
+
+  desk.enter(["\x1bRuiz ok"])
+  expect bar(desk) == "1 OVERDUE: Ames"
+
+  desk.enter(["Ames ok"])
+  expect not screen(desk).contains("OVERDUE") and desk.away() == ["Ames", "Ruiz"]
+}
+
+test "the bar has the number and the names that fit, even beside the longest warning" {
+  var desk = desk_with_guests(90)
+  desk.now = at("14:20:00")
+  desk.press(each("", close_key))
+  expect bar(desk) == "90 OVERDUE: Guest0x, Guest10x, Guest11x, Guest12x, Guest13x and 85 more"
+  expect overdue_text(["Vandenberg-Smith"], 20) == " 1 OVERDUE"
+}
+
+test "the warning marks who is overdue" {
+  var desk = Desk()
+  desk.enter_at([("14:00", "Ames and Ruiz ashore, pump 1 on"), ("14:11", "Ames ok")])
+  desk.now = at("14:30:00")
+  desk.press(close_key)
+  expect screen(desk).contains("2 STILL AWAY: Ruiz (30 min, OVERDUE), Ames (30 min)")
+  expect screen(desk).contains("1 STILL RUNNING: pump 1 (30 min)")
+}
+
+test "the bar's coming doesn't push the chosen line or the latest one out of sight" {
+  var desk = Desk(), session = ui.Session.new((80, 24))
+  desk.enter(["Ames ashore"])
+  for number in 1..=40 { desk.press("line {number}.\r") }
+  (keys, shown) = each(("", "line 40."), (up, "line 40."), ("\x1b[5~".repeat(3), "line 11."))
+  _ = send(edit session, edit desk, "")
+  expect send(edit session, edit desk, keys).contains(shown)
+
+  desk.now = at("14:20:00")
+  session.advance(1s)
+  expect send(edit session, edit desk, "").contains(shown)
 }
