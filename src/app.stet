@@ -83,8 +83,8 @@ pub fn App.note_save_failure(edit self, reason: Str) { @save_failure = reason }
 
 pub fn App.silences(self, now: Moment) -> List<Silence> { @watch.silences(@incident.value, now) }
 
-// Call this after each key, and as time passes.
-pub fn App.keep_watch(edit self, now: Moment) { @watch.update(@incident.value, now) }
+// Call this after each key, and as time passes. Returns whether anyone has become overdue.
+pub fn App.keep_watch(edit self, now: Moment) -> Bool { @watch.update(@incident.value, now) }
 
 pub fn App.handle(edit self, event: Event, now: Moment) {
   claim if old @stage is :warning {

@@ -31,6 +31,8 @@ claim never uses App.note_saved except [save_changes]
 // How long the program has to finish after a signal such as SIGTERM.
 const time_to_stop = 5s
 
+const bell = "\x07"
+
 // The incident won't wait for a full disk, so logging goes on after a failure, and the view calls
 // this again.
 fn save_changes(path: Path, edit app: App) {
@@ -65,6 +67,7 @@ fn run_on_screen(path: Path, edit app: App) {
         edit state,
         Clock.now().round_down(1s),
         save: (edit changed) => save_changes(path, edit changed),
+        ring_bell: () => { _ = ScreenIo.draw(bell) },
       )
     })
   }) catch e {

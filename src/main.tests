@@ -1,5 +1,6 @@
 // These tests run the real main on a simulated machine.
 import json
+import time
 import extra/tui
 import server/scenarios {
   HostProcess, becomes_true, read_file, run_command, set_disk_fault, start_command, write_file,
@@ -542,5 +543,54 @@ test "damaged settings don't keep the report from being printed, and --boat repl
 
     open_log("--boat boat.json").signal(:kill)
     expect run_command("report fire").stdout.contains("Overdue (limit 10 min)")
+  })
+}
+
+fn bells(program: HostProcess) -> Int { program.terminal_output().count(bell) }
+
+// The machine's clock starts at 09:00:00. A wait drops any part of a millisecond.
+fn wait_until(minutes: Int, seconds: Int = 0) {
+  due = time.parse("2027-03-01T09:00:00Z") else panic("it's a time")
+  scenarios.wait(due + 1m * minutes + 1s * seconds + 1ms - Clock.now())
+}
+
+test "with no key pressed, someone becomes overdue and the bell rings once" with scenarios {
+  set_time_limit(120s)
+  on_machine(() => {
+    write_file("boat.json", `{"crew": ["Ames", "Ruiz", "Cho"]}`)
+    program = open_log("--boat boat.json")
+    wait_until(1)
+    press(program, entered("Ames and Ruiz aboard barge"), "Away: 2")
+    wait_until(13)
+    press(program, entered("Ames ok"), "Ames ok")
+    wait_until(20)
+    press(program, "half a li", "half a li")
+    wait_until(20, seconds: 59)
+    expect not screen(program).contains("OVERDUE") and bells(program) == 0
+
+    wait_until(21)
+    scenarios.wait(500ms)
+    expect bells(program) == 1
+    for text in ["1 OVERDUE: Ruiz", "heard 8 min ago", "begun 09:20:00", "half a li"] {
+      expect screen(program).contains(text)
+    }
+
+    wait_until(27)
+    press(program, "\x15Ruiz ok\r", "heard 0 min ago")
+    expect not screen(program).contains("OVERDUE") and screen(program).contains("Away: 2")
+    expect bells(program) == 1
+
+    wait_until(28)
+    press(program, "\x1b[A\r\x15Ames ok\r", "1 OVERDUE: Ruiz")
+    expect bells(program) == 2
+    printed = run_command("report fire").stdout
+    program.signal(:kill)
+
+    again = open_log()
+    scenarios.wait(5s)
+    expect bells(again) == 1 and run_command("report fire").stdout == printed
+    for text in ["1 OVERDUE: Ruiz", "OVERDUE, heard 27 min ago", "heard 1 min ago"] {
+      expect screen(again).contains(text)
+    }
   })
 }

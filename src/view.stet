@@ -23,20 +23,20 @@ const alarm = Style { color: :red, bold: true }
 const alarm_bar = Style { ..alarm, reverse: true }
 
 // `save` is called before a key's result is drawn, so a line on the screen is a line on the disk.
-pub fn show(edit app: App, now: Moment, save: fn(edit App)) {
+pub fn show(edit app: App, now: Moment, save: fn(edit App), ring_bell: fn()) {
   ui.intercept_keys(event => {
     // The library redraws the screen at Ctrl-L, and scrolls a dialog that's too long for it.
     if event is :key(:char('l'), :ctrl) { return false }
     if app.stage is :warning and event is :key(:page_up | :page_down, _) { return false }
     app.handle(event, now)
     save(edit app)
-    app.keep_watch(now)
+    if app.keep_watch(now) { ring_bell() }
     true
   })
 
   if ui.every("retry", 1s) { save(edit app) }
 
-  if ui.every("clock", 250ms) { app.keep_watch(now) }
+  if ui.every("clock", 250ms) and app.keep_watch(now) { ring_bell() }
 
   ui.with_size((columns, rows) => draw(app, now, columns, rows))
 }

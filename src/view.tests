@@ -3,7 +3,7 @@ import ./helpers { Desk, at, clear_line, close_key, up }
 fn frame(desk: Desk, size: (Int, Int) = (80, 24)) -> tui.Frame {
   var app = copy desk.app, session = ui.Session.new(size)
   session.render((edit provider) => with ui.View = edit provider {
-    show(edit app, desk.now, save: _ => {})
+    show(edit app, desk.now, save: _ => {}, ring_bell: () => {})
   })
 }
 
@@ -108,7 +108,7 @@ test "the chosen line is scrolled into view, and the end comes back afterward" {
   ] {
     session.send_keys(keys)
     drawn = session.render((edit provider) => with ui.View = edit provider {
-      show(edit desk.app, at("15:00:00"), save: _ => {})
+      show(edit desk.app, at("15:00:00"), save: _ => {}, ring_bell: () => {})
     })
 
     expect ui.highlighted_text(drawn).words().list().join(" ") == highlighted
@@ -233,7 +233,7 @@ fn send(edit session: ui.Session, edit desk: Desk, keys: Str) -> Text {
   session.send_keys(keys)
   session
     .render((edit provider) => with ui.View = edit provider {
-      show(edit desk.app, desk.now, save: _ => {})
+      show(edit desk.app, desk.now, save: _ => {}, ring_bell: () => {})
     })
     .text()
 }

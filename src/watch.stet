@@ -28,8 +28,15 @@ fn Watch.carried_over(self, spell: Spell, now: Moment) -> Duration {
   if silence.spell.heard == spell.heard { silence.length + max(now - @clock, 0s) } else { 0s }
 }
 
-pub fn Watch.update(edit self, incident: Incident, now: Moment) {
+// Returns whether anyone has become overdue since the last call.
+pub fn Watch.update(edit self, incident: Incident, now: Moment) -> Bool {
   silences = @silences(incident, now)
+  is_news = silences.any(silence => silence.is_overdue and not @was_overdue(silence.spell))
   @earlier = Map.of(silences, silence => (silence.spell.mention.subject, silence))
   @clock = now
+  is_news
+}
+
+fn Watch.was_overdue(self, spell: Spell) -> Bool {
+  @earlier.get(spell.mention.subject) is some(silence) and silence.is_overdue
 }

@@ -1,10 +1,10 @@
 import ./boat { Boat }
-import ./helpers { Desk, at }
+import ./helpers { Desk, at, clear_line, up }
 
 // Reads the clock, as the screen does, and returns who is overdue then.
 fn overdue_at(edit desk: Desk, clock: Str) -> List<Text> {
   desk.now = at(clock)
-  desk.app.keep_watch(desk.now)
+  _ = desk.app.keep_watch(desk.now)
   desk.app.silences(desk.now)
     .filter(silence => silence.is_overdue)
     .map(silence => silence.spell.mention.name)
@@ -44,4 +44,26 @@ test "after a restart with the clock set back, a silence lasts at least until th
   desk.enter_at([("14:00", "Ames ashore"), ("14:20", "Ruiz ashore")])
   desk.restart(Boat {})
   expect overdue_at(edit desk, "13:00:00") == ["Ames"]
+}
+
+test "it's news each time that someone becomes overdue, and only then" {
+  var desk = Desk()
+  desk.enter(["Ames and Ruiz ashore", "Cho ashore"])
+  for (clock, keys, is_news) in [
+    ("14:19:59", "", false),
+    ("14:20:00", "", true),
+    ("14:20:01", "", false),
+    ("14:21:00", "", true),
+    ("14:30:00", "Ames on pier 9\r", false),
+    ("14:30:00", "@14:05 Ames ok\r", false),
+    ("14:31:00", "Ruiz ok\r", false),
+    ("14:32:00", "{up}\r{clear_line}Ames ok\r", true),
+    ("14:33:00", "@14:00 Amato ashore\r", true),
+    ("14:50:59", "", false),
+    ("14:51:00", "", true),
+  ] {
+    desk.now = at(clock)
+    desk.press(keys)
+    expect desk.app.keep_watch(desk.now) == is_news
+  }
 }
