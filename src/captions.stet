@@ -26,6 +26,7 @@ pub fn spell(open: Spell, now: Moment, is_overdue: Bool = false) -> Text {
 // Describes what a line changes, as in "Ames, Ruiz away" and "pump 2 running".
 pub fn changes(effects: Effects) -> List<Text> {
   var parts = List<Text>()
+  if effects.calls_roll { parts.push("roll call") }
   for kind in Kind.all {
     for (mentions, state) in [
       (effects.closed[..], kind.when_closed),

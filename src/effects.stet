@@ -1,4 +1,5 @@
-// What a line does: whom it sends away, brings back or checks in, and what it starts or stops.
+// What a line does: whom it sends away, brings back or checks in, what it starts or stops, and
+// whether it calls the roll.
 import unicode
 
 pub table Kind | when_open: Str | when_closed: Str {
@@ -26,10 +27,13 @@ pub data Effects {
   opened: List<Mention> = [],
   closed: List<Mention> = [],
   checked_in: List<Mention> = [],
+  calls_roll: Bool = false,
   unclear: List<Text> = [],
 }
 
-pub fn Effects.is_empty(self) -> Bool { @opened.is_empty() and not @reassures() }
+pub fn Effects.is_empty(self) -> Bool {
+  @opened.is_empty() and not @reassures() and not @calls_roll
+}
 
 // Whether it has a return, a check-in or a stop. Those mustn't be taken on a guess.
 pub fn Effects.reassures(self) -> Bool { not @closed.is_empty() or not @checked_in.is_empty() }
@@ -40,6 +44,7 @@ pub fn Effects.without(self, other: Effects) -> Effects {
     opened: left_out(@opened, other.opened),
     closed: left_out(@closed, other.closed),
     checked_in: left_out(@checked_in, other.checked_in),
+    calls_roll: @calls_roll and not other.calls_roll,
   }
 }
 

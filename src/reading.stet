@@ -7,6 +7,10 @@ part reading_rules
 
 import ./effects { Effects, Kind, Mention, Subject, mentions }
 import ./tokens { Meaning, Token, Vocabulary }
+import ./words
+
+// A personnel accountability report, which is a roll call.
+const par = "par"
 
 // One of these may qualify a return, unless it follows an ordinary word.
 const hedges: List<Text> = [
@@ -60,6 +64,7 @@ pub fn effects_of(text: Str, vocabulary: Vocabulary) -> Effects {
   }
 
   if is_note(text) { return Effects {} }
+  if words.split(text) is [only] and only.key == par { return Effects { calls_roll: true } }
 
   tokens = vocabulary.tokenize(text)
   bounds = clause_bounds(text, tokens)
@@ -102,7 +107,8 @@ pub fn effects_of(text: Str, vocabulary: Vocabulary) -> Effects {
     wording = wording_of(text, clause)
     if looks_tracked(clause, opened_kinds)
         or opened_kinds.has(:person) and may_be_in_list(tokens, start, end)
-        or has_hidden_departure(wording, vocabulary) {
+        or has_hidden_departure(wording, vocabulary)
+        or not loose_pars(clause).is_empty() {
       effects.unclear.push(wording)
     }
   }
@@ -379,6 +385,7 @@ fn is_visitor(clause: [Token], at: Size, phrase_at: Size) -> Bool {
   token = clause[at]
   if token.name is not none or token.is_joiner() or token.word.is_mark() { return false }
   if not token.phrases.is_empty() { return false }
+  if token.word.key == par and not token.is_capitalized { return false }
 
   follows_joiner = clause[..at].last_where(before => not before.is_capitalized) is some(previous)
     and (previous.is_joiner() or previous.word.key == "with")
@@ -398,7 +405,7 @@ fn untracked_parts(text: Str, clause: [Token]) -> List<Text> {
   found = read_clause(text, clause) else return []
   if found.opened.is_empty() { return [] }
 
-  strays = stray_words(clause, found.opened)
+  strays = stray_words(clause, found.opened).union(loose_pars(clause))
   rest = passed_over(text, clause) else clause.size
   var parts = List<Text>(), from = 0
   for at in 0..=clause.size {
@@ -431,6 +438,19 @@ fn stray_words(clause: [Token], opened: [Mention]) -> Set<Size> {
   }
 
   strays
+}
+
+// Finds each PAR that isn't in a phrase or a name, even a new visitor's.
+fn loose_pars(clause: [Token]) -> Set<Size> {
+  away_at = clause.find_where(token => token.begins(:away))
+  var loose = Set<Size>(), phrases_end: Size = 0
+  for at, token in clause {
+    for (_, end) in token.phrases { phrases_end = max(phrases_end, end) }
+    if token.word.key != par or token.name is not none or token.word.end <= phrases_end { continue }
+    if not (away_at is some(phrase_at) and is_visitor(clause, at, phrase_at)) { loose.add(at) }
+  }
+
+  loose
 }
 
 // A W with no slash may be a side of the fire, as in "Ames ashore W side".

@@ -519,3 +519,45 @@ test "the ok phrases are the boat's own, and one may have an away phrase in it" 
   expect effects_of("Diaz safe aboard", Vocabulary(boat, visitors: ["Diaz"]))
     == Effects { checked_in: [Mention(:person, "Diaz")] }
 }
+
+test "a line that's just PAR calls the roll, whatever else the word means to the boat" {
+  boat = each(crew, Boat { crew: ["Par"] }, Boat { ok_phrases: ["PAR"] })
+  expect effects_of(each("PAR", "par", "Par"), Vocabulary(boat)) == Effects { calls_roll: true }
+}
+
+test "any other PAR is flagged, and stops the line's returns and check-ins" {
+  text = each("PAR all accounted for", "PAR?", "need par", "Ames has PAR", "PAR PAR")
+  expect outcome(text) == "?{text}"
+  expect outcome("PAR.") == "?PAR"
+  expect outcome("PAR, Ames ok") == "?PAR ?Ames ok"
+  expect outcome("Ames back, Cho ashore for PAR") == "+Cho ?PAR ?Ames back"
+  expect outcome("pump 1 on after par") == "+pump 1 ?par"
+  expect outcome(each("PAR and Ames ashore", "Ames and PAR ashore")) == "+Ames ?PAR"
+}
+
+test "but not in a note, a name or one of the boat's phrases" {
+  expect outcome(each("# PAR", "# PAR due", "partly out")) == ""
+  expect outcome("Par ashore") == "+Par" and outcome("Par back") == "-Par"
+
+  boat = Boat {
+    crew: ["Ames", "Par Lee", "Van Par"],
+    equipment: ["par lamp"],
+    away_phrases: ["at par post"],
+    ok_phrases: ["PAR", "has par"],
+  }
+
+  expect outcome("Par Lee", boat) == "" and not effects_of("Par Lee", Vocabulary(boat)).calls_roll
+  expect outcome("Van Par at par post, par lamp on", boat) == "+Van Par +par lamp"
+  expect outcome("Ames PAR, Par Lee has PAR", boat) == "=Ames =Par Lee"
+}
+
+test "whatever surrounds PAR, it's flagged, and isn't taken for someone who left" (
+  before: List<Part>,
+  after: List<Part>,
+) {
+  parts = before.map(part => part.text) + ["PAR"] + after.map(part => part.text)
+  effects = effects_of(parts.join(" "), Vocabulary(crew))
+  expect effects.calls_roll == (parts.size == 1)
+  expect effects.calls_roll or effects.unclear.any(part => part.contains("PAR"))
+  expect not effects.reassures() and not effects.opened.any(mention => mention.name == "PAR")
+}

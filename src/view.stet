@@ -357,5 +357,6 @@ fn what_needs_own_line(wording: Wording, incident: Incident) -> Str? {
   alone = wording.effects.unclear.map(part => reading.effects_of(part, incident.vocabulary))
   if alone.any(effects => not effects.closed.is_empty()) { return "each return or stop" }
   if alone.any(effects => not effects.checked_in.is_empty()) { return "each check-in" }
+  if alone.any(effects => effects.calls_roll) { return "PAR" }
   none
 }

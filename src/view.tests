@@ -494,3 +494,14 @@ test "the bar's coming doesn't push the chosen line or the latest one out of sig
   session.advance(1s)
   expect send(edit session, edit desk, "").contains(shown)
 }
+
+test "the preview says that PAR calls the roll, and that it has to stand alone" {
+  var desk = Desk()
+  (keys, expected) = each(
+    ("@-2 par", "At 13:58:00: roll call"),
+    ("PAR\r{up}\r{clear_line}", "Enter strikes this line out. That undoes roll call."),
+    ("PAR.", "Put PAR on a line of its own.\nno change; not tracked: \"PAR\""),
+  )
+  desk.press(keys)
+  expect preview_text(desk) == expected
+}
