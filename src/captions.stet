@@ -3,6 +3,7 @@ import zone { Zone }
 import ./effects { Effects, Kind, Mention }
 import ./incident { Incident }
 import ./log { Wording }
+import ./roll_call { RollCall }
 import ./status { Spell }
 import ./words
 
@@ -22,6 +23,10 @@ pub fn minutes(elapsed: Duration, unit: Str = " min") -> Text {
 pub fn spell(open: Spell, now: Moment, is_overdue: Bool = false) -> Text {
   "{open.mention.name} ({minutes(now - open.since)}{if is_overdue { ", OVERDUE" } else { "" }})"
 }
+
+pub fn answers(roll: RollCall) -> Text { "{roll.answered()} of {roll.called} answered" }
+
+pub fn unanswered(roll: RollCall) -> Text { roll.waiting.map(person => person.name).join(", ") }
 
 // Describes what a line changes, as in "Ames, Ruiz away" and "pump 2 running".
 pub fn changes(effects: Effects) -> List<Text> {

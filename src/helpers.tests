@@ -48,6 +48,17 @@ pub fn Desk.enter_at(edit self, lines: [(Str, Str)]) {
   }
 }
 
+// Ames and Ruiz left at 14:00 and Diaz at 14:01, and the roll was called at 14:10.
+pub fn Desk.at_roll_call() -> Desk {
+  var desk = Desk()
+  desk.enter_at([
+    ("14:00", "Ames and Ruiz aboard barge"),
+    ("14:01", "Diaz ashore"),
+    ("14:10", "par"),
+  ])
+  desk
+}
+
 pub fn Desk.away(self) -> List<Text> {
   @app.incident.status.open_spells(:person).map(spell => spell.mention.name)
 }

@@ -15,6 +15,7 @@ pub fn of(incident: Incident, name: Str, local: Zone) -> Text {
     chronology(incident, local),
     spell_table(incident, :person, local),
     spell_table(incident, :equipment, local),
+    roll_call_table(incident, local),
     overdue_table(incident, local),
     closings(incident, local),
   ]
@@ -100,6 +101,21 @@ fn period_row(name: Str, start: Moment, end: Moment, local: Zone) -> List<Text> 
     "to {captions.clock_near(end, start, local)}",
     captions.minutes(end - start),
   ]
+}
+
+fn roll_call_table(incident: Incident, local: Zone) -> List<Text> {
+  rows = incident.status.roll_calls.map(roll => {
+    outcome = if roll.completed is some(end) {
+      "complete at {captions.clock_near(end, roll.at, local)}"
+    } else {
+      "unfinished, no answer from {captions.unanswered(roll)}"
+    }
+
+    row: List<Text> = [full_time(roll.at, local), captions.answers(roll), outcome]
+    row
+  })
+
+  titled_table("Roll calls", rows)
 }
 
 // A silence that hasn't ended is left out, so that the report is the same whenever it's printed.

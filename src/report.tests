@@ -238,3 +238,71 @@ test "the table has each silence of at least the present limit, in the order tha
   expect section(desk, "Overdue (limit 120 min)")
     == ["Ruiz  2027-01-07 14:00:00  to 16:00:00  120 min"]
 }
+
+test "nothing but a check-in or a return that's understood ends a silence" {
+  var desk = Desk()
+  desk.enter(["Ames ashore"])
+  desk.now = at("14:25:00")
+  flagged: List<Str> = [
+    "Ames ok?",
+    "Ames not ok",
+    "Ames ok, I think",
+    "all ok",
+    "PAR all accounted for",
+  ]
+  for line in flagged + ["# Ames ok", "Ames on pier 9", "Cho ok"] {
+    desk.press("{line}\r")
+    expect report_of(desk).contains("  {line}\n{indent}[not tracked") == flagged.has(line)
+  }
+
+  expect report_of(desk).contains("Cho ok\n{indent}[Cho wasn't recorded as away]")
+  expect report_of(desk).contains("STILL AWAY: Ames on pier 9, last heard 2027-01-07 14:00:00")
+  expect desk.app.silences(desk.now).map(silence => silence.is_overdue) == [true]
+  expect not report_of(desk).contains("Roll calls")
+
+  desk.enter_at([("14:30", "Ames back"), ("14:31", "PAR")])
+  expect section(desk, overdue) == ["Ames  2027-01-07 14:00:00  to 14:30:00  30 min"]
+  expect section(desk, "Roll calls")
+    == ["2027-01-07 14:31:00  0 of 0 answered  complete at 14:31:00"]
+}
+
+test "a roll call is of those who were away at its time, and follows late lines and strikes" {
+  var desk = Desk.at_roll_call()
+  desk.enter_at([
+    ("14:11", "Cho ashore"),
+    ("14:12", "Ames back, Ruiz ok"),
+    ("14:13", "Diaz accounted for"),
+  ])
+  complete: List<Text> = ["2027-01-07 14:10:00  3 of 3 answered  complete at 14:13:00"]
+  expect section(desk, "Roll calls") == complete and desk.away() == ["Ruiz", "Diaz", "Cho"]
+
+  for (line, heard) in [("@14:05 Cho ashore", "Cho 14:05:00"), ("@14:08 Cho ok", "Cho 14:08:00")] {
+    desk.enter_at([("14:15", line)])
+    expect desk.last_heard().has(heard)
+    expect section(desk, "Roll calls")
+      == ["2027-01-07 14:10:00  3 of 4 answered  unfinished, no answer from Cho"]
+  }
+
+  desk.press("{up.repeat(6)}\r{clear_line}\r")
+  expect section(desk, "Roll calls") == complete and desk.last_heard().has("Cho 14:11:00")
+  expect report_of(desk).contains("""
+    14:08:00  Cho ok
+              [BACKDATED, written 14:15:00]
+              [Cho wasn't recorded as away]
+    """)
+}
+
+test "a new roll call leaves the one before it unfinished" {
+  var desk = Desk()
+  desk.enter_at([
+    ("14:00", "Ames and Ruiz ashore, pump 1 on"),
+    ("14:05", "PAR"),
+    ("14:06", "Ames ok"),
+    ("14:10", "PAR"),
+    ("14:11", "Ruiz ok"),
+  ])
+  expect section(desk, "Roll calls") == [
+    "2027-01-07 14:05:00  1 of 2 answered  unfinished, no answer from Ruiz",
+    "2027-01-07 14:10:00  1 of 2 answered  unfinished, no answer from Ames",
+  ]
+}

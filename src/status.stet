@@ -1,8 +1,10 @@
-// Who is away and what is running, worked out by replaying the log in event order.
+// Who is away, who has been heard from and what is running, worked out by replaying the log in
+// event order.
 part status_lemmas
 
 import ./effects { Kind, Mention, Subject, mentions }
 import ./log { Entry, Log, Wording, happened_before, is_event_order }
+import ./roll_call { RollCall }
 
 // A line's index, and its time.
 pub data Contact { line: Size, at: Moment }
@@ -21,6 +23,8 @@ pub data Status {
   ended: List<EndedSpell> = [],
   // Those that a return ended can be told from `ended`.
   ended_by_check_in: List<EndedSilence> = [],
+  // In event order. Only the last can still be answered.
+  roll_calls: List<RollCall> = [],
   // By a line's index, what it closed or checked in that wasn't open at that time.
   unmatched: Map<Size, List<Mention>> = Map(),
 }
@@ -128,6 +132,7 @@ pub fn Status.of(log: Log) -> Status {
     invariant every closing in order[..done] { has_ends_of(log.entries, closing, status.ended) }
 
     spec before = status
+    status.take_roll(index, log.entries[index].current())
     status.apply(index, log.entries[index].current())
     status.check_in(index, log.entries[index].current())
     proof next_line(log.entries, order, done)
@@ -201,6 +206,15 @@ fn Status.check_in(edit self, index: Size, wording: Wording) {
     } else if not wording.effects.closed.any(closed => closed.subject == mention.subject) {
       @unmatched.get_or_insert(index, []).push(mention)
     }
+  }
+}
+
+fn Status.take_roll(edit self, index: Size, wording: Wording) {
+  if wording.effects.calls_roll {
+    away = @open_spells(:person).map(spell => spell.mention)
+    @roll_calls.push(RollCall(index, wording.at, away))
+  } else if not @roll_calls.is_empty() {
+    @roll_calls[@roll_calls.size - 1].hear(wording)
   }
 }
 
