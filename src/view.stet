@@ -46,10 +46,10 @@ fn draw(app: App, now: Moment, columns: Size, rows: Size) {
   header(app, now)
   overdue_bar(away, columns)
   save_warning(app)
-  ui.row(height: :fill, () => {
+  ui.with_size((_, panel_rows) => ui.row(height: :fill, () => {
     ui.panel("Log", width: :fill, () => log_lines(app))
-    side_panels(away, app.incident.status.open_spells(:equipment), now)
-  })
+    side_panels(away, app.incident.status.open_spells(:equipment), now, columns, panel_rows)
+  }))
 
   entry_box(app, now)
 
@@ -153,26 +153,35 @@ fn log_line(app: App, index: Size, is_selected: Bool) {
 }
 
 // The Away panel gives each person two rows if there's room, or else one. If there isn't a row for
-// each, both panels run their names together without the details.
-fn side_panels(away: [Silence], running: [Spell], now: Moment) {
-  ui.with_size(width: :fixed(side_width), (_, rows) => {
-    border_rows = 4
-    room = rows - border_rows - max(running.size, 1)
-    is_crowded = max(away.size, 1) > room
-    is_brief = 2 * away.size > max(room, 0)
+// each, both panels run their names together without the details, and widen if that isn't enough.
+fn side_panels(away: [Silence], running: [Spell], now: Moment, columns: Size, rows: Size) {
+  room = rows - 4  // Each panel has two rows of border.
+  is_brief = not away.is_empty() and 2 * away.size + max(running.size, 1) > room
+  is_crowded = max(away.size, 1) + max(running.size, 1) > room
+  (people, equipment) = (crowd(away, now), running_crowd(running, now))
+  is_wide = is_crowded and rows_for(people) + rows_for(equipment) > room
+  width = if is_wide { max(columns * 7 / 10, side_width) } else { side_width }
+  ui.column(width: :fixed(width), () => {
     title = "Away: {away.size}{if is_brief { " (away/silent)" } else { "" }}"
     border = if away.is_empty() { Style {} } else { alarm }
     ui.panel(title, height: :fit, border_style: border, () => {
       if away.is_empty() { return ui.label("Nobody", style: muted) }
-      if is_crowded { return crowd(away, now) }
+      if is_crowded { return ui.styled_text(people) }
       for silence in away {
         if is_brief { brief_row(silence, now) } else { full_rows(silence, now) }
       }
     })
 
-    ui.panel("Running: {running.size}", height: :fill, () => running_list(running, is_crowded, now))
+    ui.panel("Running: {running.size}", height: :fill, () => {
+      if running.is_empty() { return ui.label("Nothing", style: muted) }
+      if is_crowded { return ui.styled_text(equipment) }
+      for spell in running { spell_row(spell, captions.minutes(now - spell.since)) }
+    })
   })
 }
+
+// Inside a side panel of the usual width.
+fn rows_for(runs: [Run]) -> Size { max(tui.wrap(runs, side_width - 2).size, 1) }
 
 fn full_rows(silence: Silence, now: Moment) {
   spell_row(silence.spell, captions.minutes(now - silence.spell.since))
@@ -198,7 +207,7 @@ fn brief_times(silence: Silence, now: Moment) -> List<Text> {
   [captions.minutes(now - silence.spell.since, "m"), captions.minutes(silence.length, "m")]
 }
 
-fn crowd(away: [Silence], now: Moment) {
+fn crowd(away: [Silence], now: Moment) -> List<Run> {
   var overdue = List<Text>(), others = List<Text>()
   for silence in away {
     var times = brief_times(silence, now)
@@ -207,21 +216,15 @@ fn crowd(away: [Silence], now: Moment) {
     if silence.is_overdue { overdue.push(item) } else { others.push(item) }
   }
 
-  if overdue.is_empty() { return ui.text(run_together(others)) }
+  if overdue.is_empty() { return [Run { text: run_together(others) }] }
 
-  ui.text("OVERDUE: {run_together(overdue)}", style: alarm)
-  if not others.is_empty() { ui.text("Others: {run_together(others)}") }
+  rest = if others.is_empty() { "" } else { "\nOthers: {run_together(others)}" }
+  [Run { text: "OVERDUE: {run_together(overdue)}", style: alarm }, Run { text: rest }]
 }
 
-fn running_list(spells: [Spell], is_crowded: Bool, now: Moment) {
-  if spells.is_empty() { return ui.label("Nothing", style: muted) }
-
-  if is_crowded {
-    items = spells.map(spell => "{spell.mention.name} {captions.minutes(now - spell.since, "m")}")
-    return ui.text(run_together(items))
-  }
-
-  for spell in spells { spell_row(spell, captions.minutes(now - spell.since)) }
+fn running_crowd(spells: [Spell], now: Moment) -> List<Run> {
+  items = spells.map(spell => "{spell.mention.name} {captions.minutes(now - spell.since, "m")}")
+  [Run { text: run_together(items) }]
 }
 
 // No-break spaces keep each name with its minutes.

@@ -392,15 +392,13 @@ test "the preview says who checks in, and what to do about a check-in that's ref
 
 // The rows inside the Away panel, with each run of spaces as one.
 fn away_panel(desk: Desk) -> List<Text> {
-  rows = frame(desk)
-    .text()
-    .lines()
-    .map(line => line.char_list().last_items(side_width).map(char => "{char}").join(""))
-  top = rows.find_where(row => row.contains("Away: ")) else panic("there's no Away panel")
-  count = rows[top + 1..].find_where(row => row.starts_with("╰")) else panic("it's cut off")
-  rows[top + 1..][..count].map(
-    row => row.replace("│", "").replace("\u{a0}", " ").words().list().join(" ")
-  )
+  lines = frame(desk).text().lines().map(line => line.replace("\u{a0}", " "))
+  top = lines.find_where(line => line.contains("╭ Away: ")) else panic("there's no Away panel")
+  count = lines[top + 1..].find_where(line => line.ends_with("╯")) else panic("it's cut off")
+  lines[top + 1..][..count].map(line => {
+    inside = line.trim_suffix("│").split_text("│").last() else panic("it has no border")
+    inside.words().list().join(" ")
+  })
 }
 
 test "the Away panel gives both times, and puts the overdue first" {
@@ -504,4 +502,14 @@ test "the preview says that PAR calls the roll, and that it has to stand alone" 
   )
   desk.press(keys)
   expect preview_text(desk) == expected
+}
+
+test "the panels widen for a crowd whose two times wouldn't fit otherwise" {
+  var desk = desk_with_guests(30)
+  names = List.filled_by(30, number => "Guest{number}x")
+  desk.enter_at([("14:10", "{names[each(0, 1, 15)..].join(", ")} ok, pump 1 on")])
+  desk.now = at("14:25:00")
+  panel = away_panel(desk).join(" ")
+  for name in names { expect panel.contains("{name} 25m") }
+  expect screen(desk).contains("pump\u{a0}1\u{a0}15m")
 }
