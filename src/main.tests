@@ -594,3 +594,56 @@ test "with no key pressed, someone becomes overdue and the bell rings once" with
     }
   })
 }
+
+test "closing warns of a roll call, and the report is the same a day later" with scenarios {
+  set_time_limit(120s)
+  on_machine(() => {
+    write_file("boat.json", `{"crew": ["Ames", "Ruiz", "Cho"]}`)
+    first = open_log("--boat boat.json")
+    wait_until(1)
+    first.type_text("@-30 Ames and Ruiz ashore\r@-25 PAR\r@-24 Ames ok\r@-20 PAR\r")
+    press(first, "@-19 Ruiz ok\r", "08:42:00 Ruiz ok")
+    first.signal(:kill)
+
+    second = open_log()
+    press(second, "\x11", "2 STILL AWAY: Ames (30 min, OVERDUE), Ruiz (30 min)")
+    expect screen(second).contains("│ ROLL CALL 08:41:00: 1 of 2 answered, waiting for Ames ")
+    second.type_text("y")
+    expect second.wait_for_exit(5s) == 0
+
+    scenarios.wait(24h)
+    printed = run_command("report fire").stdout
+    expect read_file("fire/report.txt") == printed and printed.contains("""
+      Roll calls
+      2027-03-01 08:36:00  1 of 2 answered  unfinished, no answer from Ruiz
+      2027-03-01 08:41:00  1 of 2 answered  unfinished, no answer from Ames
+      """)
+  })
+}
+
+// A line as the program saved it before there were check-ins.
+fn old_entry(text: Str, clock: Str, opened: Str = "") -> Text {
+  moment = "\"2027-03-01T{clock}:00.000Z\""
+  effects = "\{\"opened\":[{opened}],\"closed\":[],\"unclear\":[]}"
+  wording = "\{\"text\":\"{text}\",\"at\":{moment},\"written\":{moment},\"effects\":{effects}}"
+  "\{\"original\":{wording},\"corrections\":[]}"
+}
+
+test "lines that were saved before there were check-ins don't become any" with scenarios {
+  on_machine(() => {
+    ames = `{"subject":{"kind":"person","key":"ames"},"name":"Ames","detail":"ashore"}`
+    entries = [
+      old_entry("Ames ashore", "08:39", opened: ames),
+      old_entry("Ames ok", "08:49"),
+      old_entry("PAR", "08:54"),
+    ]
+    write_file("fire/log.json", "\{\"entries\":[{entries.join(",")}],\"closings\":[]}")
+    write_file("fire/boat.json", `{"crew": ["Ames", "Ruiz", "Cho"]}`)
+    program = open_log()
+    expect screen(program).contains("OVERDUE, heard 21 min ago")
+    expect not screen(program).contains("ROLL CALL")
+
+    press(program, "Ames ok\r", "heard 0 min ago")
+    expect not screen(program).contains("OVERDUE")
+  })
+}

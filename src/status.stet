@@ -218,6 +218,11 @@ fn Status.take_roll(edit self, index: Size, wording: Wording) {
   }
 }
 
+pub fn Status.roll_call_under_way(self) -> read RollCall? {
+  roll = try @roll_calls.last()
+  if roll.waiting.is_empty() { none } else { roll }
+}
+
 fn Spell.silence_until(self, until: Moment) -> EndedSilence {
   EndedSilence { mention: @mention, since: @heard.at, until }
 }

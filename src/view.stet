@@ -16,6 +16,7 @@ import ./watch { Silence }
 const side_width = 32
 const max_editor_rows = 3
 const max_preview_rows = 5
+const max_roll_call_rows = 4
 
 const muted = Style { dim: true }
 const caution = Style { color: :yellow }
@@ -46,6 +47,12 @@ fn draw(app: App, now: Moment, columns: Size, rows: Size) {
   header(app, now)
   overdue_bar(away, columns)
   save_warning(app)
+  if roll_call_text(app, now) is some(text) {
+    ui.column(height: :at_most(max_roll_call_rows), padding: (1, 0), () => {
+      ui.text(text, style: Style { ..caution, bold: true })
+    })
+  }
+
   ui.with_size((_, panel_rows) => ui.row(height: :fill, () => {
     ui.panel("Log", width: :fill, () => log_lines(app))
     side_panels(away, app.incident.status.open_spells(:equipment), now, columns, panel_rows)
@@ -68,6 +75,8 @@ fn closing_warning(app: App, away: [Silence], now: Moment, screen_rows: Size) {
   ui.dialog("close", title, width: :percent(80), height: height, gap: 1, () => {
     people = away.map(silence => captions.spell(silence.spell, now, silence.is_overdue))
     still_open(:person, people, alarm)
+    if roll_call_text(app, now) is some(text) { ui.text(text, style: alarm) }
+
     running = app.incident.status.open_spells(:equipment)
     still_open(:equipment, running.map(spell => captions.spell(spell, now)), caution)
 
@@ -103,6 +112,12 @@ fn overdue_text(names: [Text], columns: Size) -> Text {
   }
 
   title
+}
+
+fn roll_call_text(app: App, now: Moment) -> Text? {
+  roll = try app.incident.status.roll_call_under_way()
+  time = captions.clock_near(roll.at, now, app.local.value)
+  "ROLL CALL {time}: {captions.answers(roll)}, waiting for {captions.unanswered(roll)}"
 }
 
 fn save_warning(app: App) {

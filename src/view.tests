@@ -513,3 +513,26 @@ test "the panels widen for a crowd whose two times wouldn't fit otherwise" {
   for name in names { expect panel.contains("{name} 25m") }
   expect screen(desk).contains("pump\u{a0}1\u{a0}15m")
 }
+
+test "the screen shows a roll call until its last answer" {
+  var desk = Desk.at_roll_call()
+  expect bar(desk) == "ROLL CALL 14:10:00: 0 of 3 answered, waiting for Ames, Ruiz, Diaz"
+
+  desk.enter_at([("14:11", "Cho ashore"), ("14:12", "Ames back, Ruiz ok")])
+  expect bar(desk) == "ROLL CALL 14:10:00: 2 of 3 answered, waiting for Diaz"
+
+  desk.enter_at([("14:13", "Diaz accounted for")])
+  expect not screen(desk).contains("ROLL CALL")
+
+  desk.enter_at([("14:15", "@14:05 Cho ashore")])
+  expect bar(desk) == "ROLL CALL 14:10:00: 3 of 4 answered, waiting for Cho"
+}
+
+test "a crowd's roll call has every name, and leaves room for them on the Away panel" {
+  var desk = desk_with_guests(20)
+  desk.enter_at([("14:20", "PAR")])
+  (top, panel) = (screen(desk).lines()[2..6].join(" "), away_panel(desk).join(" "))
+  for number in 0..20 {
+    expect top.contains("Guest{number}x") and panel.contains("Guest{number}x 20m")
+  }
+}
