@@ -1,5 +1,6 @@
 import ./boat { Boat }
 import ./helpers { Desk, at, clear_line, up }
+import ./report
 
 // Reads the clock, as the screen does, and returns who is overdue then.
 fn overdue_at(edit desk: Desk, clock: Str) -> List<Text> {
@@ -65,5 +66,138 @@ test "it's news each time that someone becomes overdue, and only then" {
     desk.now = at(clock)
     desk.press(keys)
     expect desk.app.keep_watch(desk.now) == is_news
+  }
+}
+
+// The rest of this file compares the program with a slow model of check-ins and roll calls. Each of
+// its answers searches the lines afresh, and nothing is replayed.
+table Saying  | text: Str                | leaves: Str | returns: Str | checks_in: Str {
+  ames_leaves | "Ames ashore"            | "Ames"      | ""           | ""
+  both_leave  | "Ames and Ruiz on pier"  | "Ames Ruiz" | ""           | ""
+  ames_back   | "Ames back"              | ""          | "Ames"       | ""
+  ames_ok     | "Ames ok"                | ""          | ""           | "Ames"
+  ruiz_ok     | "Ruiz okay"              | ""          | ""           | "Ruiz"
+  back_and_ok | "Ruiz back, Ames ok"     | ""          | "Ruiz"       | "Ames"
+  out_again   | "Ames back, Ames ashore" | "Ames"      | "Ames"       | ""
+  doubted     | "Ames ok, Ruiz ashore?"  | "Ruiz"      | ""           | ""
+  roll_call   | "PAR"                    | ""          | ""           | ""
+  struck      | ""                       | ""          | ""           | ""
+}
+
+// Minutes after 14:00.
+type Minute = Int where 0 <= it <= 6
+
+data Line { saying: Saying, minute: Minute }
+data Step { line: Line, corrects: Minute? }
+type Steps = List<Step> where it.size <= 14
+
+const limit = 2
+
+fn Line.vouches_for(self, name: Str) -> Bool {
+  @saying.returns.contains(name) or @saying.checks_in.contains(name)
+}
+
+// None if they aren't away after these lines, which are in event order.
+fn last_heard(lines: [Line], name: Str) -> Minute? {
+  came_back = lines.find_last_where(line => line.saying.returns.contains(name)) else 0
+  left = came_back + try lines[came_back..].find_where(line => line.saying.leaves.contains(name))
+  lines[left..].last_where(line => line.saying.checks_in.contains(name))?.minute
+    else lines[left].minute
+}
+
+const names: List<Text> = ["Ames", "Ruiz"]
+
+fn time_of(minute: Int) -> Text { "14:0{minute}:00" }
+
+fn roll_call_row(lines: [Line], at: Size) -> Text {
+  rest = lines[at + 1..]
+  later = rest[..rest.find_where(line => line.saying is :roll_call) else rest.size]
+  called = names.filter(name => last_heard(lines[..at], name) is not none)
+  answers = called.filter_map(name => later.first_where(line => line.vouches_for(name))?.minute)
+  missing = called.filter(name => not later.any(line => line.vouches_for(name)))
+  outcome = if missing.is_empty() {
+    "complete at {time_of(answers.max() else lines[at].minute)}"
+  } else {
+    "unfinished, no answer from {missing.join(", ")}"
+  }
+
+  "2027-01-07 {time_of(lines[at].minute)} {answers.size} of {called.size} answered {outcome}"
+}
+
+fn overdue_rows(lines: [Line]) -> List<Text> {
+  var rows = List<(Int, Text)>()
+  for at, line in lines {
+    for name in names.filter(name => line.vouches_for(name)) {
+      start = last_heard(lines[..at], name) else continue
+      length = line.minute - start
+      row = "{name} 2027-01-07 {time_of(start)} to {time_of(line.minute)} {length} min"
+      if length >= limit { rows.push((start, row)) }
+    }
+  }
+
+  rows.sorted().map(row => row.1)
+}
+
+// Takes each step at the desk, and returns the lines that stand, in event order.
+fn take_steps(steps: [Step], edit desk: Desk) -> List<Line> {
+  var lines = List<Line>()
+  for step in steps {
+    line = step.line
+    typed = "@14:0{line.minute} {line.saying.text}\r"
+    order = List.filled_by(lines.size, index => index).sorted_by(index => lines[index].minute)
+    if step.corrects is some(rows_up) and order.get(order.size - 1 - rows_up) is some(index) {
+      is_struck = line.saying is :struck
+      desk.press("{up.repeat(rows_up + 1)}\r{clear_line}{if is_struck { "\r" } else { typed }}")
+      lines[index] = Line {
+        ..line,
+        minute: if is_struck { lines[index].minute } else { line.minute },
+      }
+    } else if line.saying is not :struck {
+      desk.press(typed)
+      lines.push(line)
+    }
+
+    _ = desk.app.keep_watch(desk.now)
+  }
+
+  lines.sorted_by(line => line.minute)
+}
+
+test "silences and roll calls agree with the model, whatever is backdated, corrected or struck" (
+  steps: Steps,
+) {
+  set_time_limit(120s)
+  var desk = Desk()
+  desk.restart(Boat { crew: ["Ames", "Ruiz"], check_minutes: limit })
+  desk.now = at("14:06:00")
+  lines = take_steps(steps, edit desk)
+
+  rows = report.of(desk.app.incident.value, "barge", desk.app.local.value)
+    .lines()
+    .map(row => row.words().list().join(" ").replace("Ruiz, Ames", "Ames, Ruiz"))
+  var roll_calls = List<Text>()
+  for at, line in lines {
+    if line.saying is :roll_call { roll_calls.push(roll_call_row(lines, at)) }
+  }
+
+  expect rows.filter(row => row.contains(" answered ")) == roll_calls
+  title = rows.find("Overdue (limit {limit} min)")
+  expect (title.map(at => rows[at + 1..].map(row => row)) else []) == overdue_rows(lines)
+
+  for name in names {
+    heard = last_heard(lines, name)
+    expect rows
+        .first_where(row => row.starts_with("STILL AWAY: {name}"))
+        .map(row => "{row.last_bytes(8)}")
+      == heard.map(minute => time_of(minute))
+    expect overdue_at(edit desk, "14:06:00").has(name)
+      == (heard is some(minute) and 6 - minute >= limit)
+  }
+
+  unmatched =
+    desk.app.incident.order.map(index => desk.app.incident.status.unmatched.get(index)?.size else 0)
+  for at, line in lines {
+    expect unmatched[at]
+      == names.count(name => line.vouches_for(name) and last_heard(lines[..at], name) is none)
   }
 }
