@@ -170,7 +170,11 @@ test "silences and roll calls agree with the model, whatever is backdated, corre
   var desk = Desk()
   desk.restart(Boat { crew: ["Ames", "Ruiz"], check_minutes: limit })
   desk.now = at("14:06:00")
-  lines = take_steps(steps, edit desk)
+
+  // Few drawn lists get as far as answering a roll call, so half begin with one.
+  opening: List<Line> =
+    each([], [Line { saying: :both_leave, minute: 0 }, Line { saying: :roll_call, minute: 1 }])
+  lines = take_steps(opening.map(line => Step { line, corrects: none }) + steps, edit desk)
 
   rows = report.of(desk.app.incident.value, "barge", desk.app.local.value)
     .lines()
