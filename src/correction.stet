@@ -49,6 +49,10 @@ pub fn Correction.wording(self, local: Zone, now: Moment) -> Wording? {
       and every mention in @standing.effects.closed {
         mentions(wording.effects.closed, mention.subject)
       }
+      and every mention in @standing.effects.checked_in {
+        mentions(wording.effects.checked_in, mention.subject)
+      }
+      and (wording.effects.calls_roll or not @standing.effects.calls_roll)
   }
 
   // A rewording with no @ is never refused or dropped, and doesn't move the line.

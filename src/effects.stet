@@ -56,6 +56,11 @@ fn left_out(list: [Mention], others: [Mention]) -> List<Mention> {
 pub fn Effects.merge(edit self, other: Effects) {
   claim every mention in @closed { (old @closed).has(mention) or other.closed.has(mention) }
   claim if other.closed.is_empty() { @closed == old @closed }
+  claim every mention in @checked_in {
+    (old @checked_in).has(mention) or other.checked_in.has(mention)
+  }
+
+  claim if other.checked_in.is_empty() { @checked_in == old @checked_in }
   claim every subject: Subject {
     mentions(@opened, subject)
       == (mentions(old @opened, subject) or mentions(other.opened, subject))

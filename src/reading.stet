@@ -30,28 +30,34 @@ pub fn effects_of(text: Str, vocabulary: Vocabulary) -> Effects {
 
   claim if is_marked_as_note(text) { result == Effects {} }
 
-  // Nobody is back, and nothing has stopped, unless a whole clause says just that, and no request
-  // comes before it.
-  claim every mention in result.closed { is_closed_by_clause(text, marked, clauses, mention) }
+  // Only a line that's just PAR calls the roll, and it does nothing else.
+  claim result.calls_roll == (is_just_par(text) and not is_marked_as_note(text))
+  claim if result.calls_roll { result == Effects { calls_roll: true } }
 
-  // A line closes something only if all of it was understood, and none of it is flagged.
-  claim if not result.closed.is_empty() {
+  // Nobody is back or checked in, and nothing has stopped, unless a whole clause says just that,
+  // and no request comes before it.
+  claim every mention in result.closed { is_closed_by_clause(text, marked, clauses, mention) }
+  claim every mention in result.checked_in { is_checked_in_by_clause(marked, clauses, mention) }
+
+  // A line does any of that only if all of it was understood, and none of it is flagged.
+  claim if not vouches_for_nothing(result) {
     result.unclear.is_empty() and every (start, end) in clauses { is_tracked(marked[start..end]) }
   }
 
-  // A line closes nothing if it has a question or a hedge.
-  claim if marked.any(token => token.word.key == "?") { result.closed.is_empty() }
+  // It does none of that if it has a question or a hedge.
+  claim if marked.any(token => token.word.key == "?") { vouches_for_nothing(result) }
   claim every (start, end) in clauses {
-    if is_hedged(marked[start..end]) { result.closed.is_empty() }
+    if is_hedged(marked[start..end]) { vouches_for_nothing(result) }
   }
 
   // Nor does it if an away phrase may be about someone in another clause.
   claim every (start, end) in clauses {
-    if is_stray_departure(marked[start..end]) { result.closed.is_empty() }
+    if is_stray_departure(marked[start..end]) { vouches_for_nothing(result) }
   }
 
-  // An away phrase takes every known name in its clause, unless that's a return.
+  // An away phrase takes every known name in its clause, unless that's a return or a check-in.
   claim is_marked_as_note(text)
+    or is_just_par(text)
     or every (start, end) in clauses { takes_everyone(marked[start..end], result.opened) }
 
   // A line that's only crew names and a back phrase does bring them all back.
@@ -85,10 +91,15 @@ pub fn effects_of(text: Str, vocabulary: Vocabulary) -> Effects {
     }
 
     invariant every mention in effects.closed { is_closed_by_clause(text, tokens, bounds, mention) }
+    invariant every mention in effects.checked_in {
+      is_checked_in_by_clause(tokens, bounds, mention)
+    }
+
+    invariant not effects.calls_roll
     invariant if may_reassure {
       idle_clauses.is_empty() and effects.unclear.is_empty()
     } else {
-      effects.closed.is_empty()
+      vouches_for_nothing(effects)
     }
 
     if read_clause(text, tokens[start..end]) is some(found)
@@ -277,6 +288,13 @@ fn read_clause(text: Str, clause: [Token]) -> Effects? {
     every mention in found.closed { plainly_closes(text, clause, mention) }
   }
 
+  // A check-in sends nobody away, and brings nobody back.
+  claim if result is some(found) {
+    every mention in found.checked_in {
+      plainly_checks_in(clause, mention) and found.opened.is_empty() and found.closed.is_empty()
+    }
+  }
+
   claim if result is some(found) and found.closed.is_empty() {
     takes_everyone(clause, found.opened)
   } else {
@@ -323,6 +341,10 @@ fn closed_by(text: Str, clause: [Token], meaning: Meaning) -> List<Mention>? {
 
 // Unlike a return, it takes no new name, or "All ok" would have one.
 fn checked_in_by(clause: [Token]) -> List<Mention>? {
+  claim if result is some(people) {
+    is_check_in(clause) and every mention in people { plainly_checks_in(clause, mention) }
+  }
+
   plainly_listed(clause[..try last_phrase(clause, :ok)], :person)
 }
 
@@ -356,6 +378,8 @@ fn listed(tokens: [Token], kind: Kind) -> List<Mention>? {
 }
 
 fn started(text: Str, clause: [Token]) -> List<Mention> {
+  claim result.is_empty() or is_start(clause)
+
   at = clause.find_where(token => token.begins(:start)) else return []
   items = listed(clause[..at], :equipment) else return []
   items.map(item => Mention { ..item, detail: wording_of(text, clause[at..]) })

@@ -8,6 +8,12 @@ spec fn is_marked_as_note(text: Str) -> Bool {
     and if text.decode_char(1) is some((next, _)) { next.is_space() } else { true }
 }
 
+spec fn is_just_par(text: Str) -> Bool { words.split(text) is [only] and only.key == "par" }
+
+spec fn vouches_for_nothing(effects: Effects) -> Bool {
+  effects.closed.is_empty() and effects.checked_in.is_empty()
+}
+
 spec fn is_stop(token: Token) -> Bool { token.word.key is ";" | "." | "!" | "-" }
 
 spec fn joins(token: Token) -> Bool { token.word.key is "and" | "," | "&" | "+" | "/" }
@@ -40,6 +46,10 @@ spec fn closing_meaning(kind: Kind) -> Meaning {
 spec fn ends_with_closing(clause: [Token], at: Int, kind: Kind) -> Bool {
   0 < at < clause.size
     and clause[at].phrases.has((closing_meaning(kind), clause[clause.size - 1].word.end))
+}
+
+spec fn ends_with_ok(clause: [Token], at: Int) -> Bool {
+  0 < at < clause.size and clause[at].phrases.has((:ok, clause[clause.size - 1].word.end))
 }
 
 spec fn is_only_names(tokens: [Token], kind: Kind) -> Bool {
@@ -85,9 +95,38 @@ spec fn is_closed_by_clause(
   any number, (start, end) in clauses {
     is_clause(tokens, start, end)
       and plainly_closes(text, tokens[start..end], mention)
-      and every (first, last) in clauses[..number] {
-        first <= last <= tokens.size and not has_request(tokens[first..last])
-      }
+      and has_no_request(tokens, clauses[..number])
+  }
+}
+
+spec fn has_no_request(tokens: [Token], clauses: [(Size, Size)]) -> Bool {
+  every (first, last) in clauses {
+    first <= last <= tokens.size and not has_request(tokens[first..last])
+  }
+}
+
+// The clause is a list of known people and then an ok phrase, and nothing else.
+spec fn is_check_in(clause: [Token]) -> Bool {
+  any at in 1..clause.size { ends_with_ok(clause, at) and is_list(clause[..at], :person) }
+}
+
+spec fn plainly_checks_in(clause: [Token], mention: Mention) -> Bool {
+  any at in 1..clause.size {
+    ends_with_ok(clause, at)
+      and is_list(clause[..at], :person)
+      and any token in clause[..at] { token.name == some(mention) }
+  }
+}
+
+spec fn is_checked_in_by_clause(
+  tokens: [Token],
+  clauses: [(Size, Size)],
+  mention: Mention,
+) -> Bool {
+  any number, (start, end) in clauses {
+    is_clause(tokens, start, end)
+      and plainly_checks_in(tokens[start..end], mention)
+      and has_no_request(tokens, clauses[..number])
   }
 }
 
@@ -109,7 +148,8 @@ spec fn has_away_phrase(clause: [Token]) -> Bool {
 
 spec fn names_crew(token: Token) -> Bool { names_one(token, :person) and not token.is_visitor }
 
-// It has an away phrase with no crew name before it, and doesn't end as "Diaz back aboard" does.
+// It has an away phrase with no crew name before it, doesn't end as "Diaz back aboard" does, and
+// isn't a check-in.
 spec fn is_stray_departure(clause: [Token]) -> Bool {
   any at, token in clause {
     any (meaning, _) in token.phrases { meaning is :away }
@@ -118,6 +158,7 @@ spec fn is_stray_departure(clause: [Token]) -> Bool {
     and every at in 1..clause.size {
       not ends_with_closing(clause, at, :person) and not ends_with_closing(clause, at, :equipment)
     }
+    and not is_check_in(clause)
 }
 
 // A hedge begins the clause, or follows a mark or a joiner.
@@ -127,11 +168,14 @@ spec fn is_hedge_at(clause: [Token], at: Int) -> Bool {
     and (at == 0 or joins(clause[at - 1]) or clause[at - 1].word.is_mark())
 }
 
-// It has a hedge that isn't just a crew name in a return.
+// It has a hedge that isn't just a crew name in a return or a check-in.
 spec fn is_hedged(clause: [Token]) -> Bool {
-  is_return = any at in 1..clause.size { ends_with_closing(clause, at, :person) }
+  is_about_crew = any at in 1..clause.size {
+    ends_with_closing(clause, at, :person) or ends_with_ok(clause, at)
+  }
+
   any at, token in clause {
-    is_hedge_at(clause, at) and not (is_return and names_crew(token))
+    is_hedge_at(clause, at) and not (is_about_crew and names_crew(token))
   }
 }
 
@@ -168,12 +212,15 @@ spec fn is_start(clause: [Token]) -> Bool {
 }
 
 spec fn is_tracked(clause: [Token]) -> Bool {
-  is_return_or_stop(clause) or is_departure(clause) or is_start(clause)
+  is_return_or_stop(clause) or is_check_in(clause) or is_departure(clause) or is_start(clause)
 }
 
-// "Ames back aboard" has an away phrase in it, but is a return.
+// "Ames back aboard" has an away phrase in it, but is a return. An ok phrase may have one too.
 spec fn takes_everyone(clause: [Token], opened: [Mention]) -> Bool {
-  not has_away_phrase(clause) or has_everyone(opened, clause) or is_return_or_stop(clause)
+  not has_away_phrase(clause)
+    or has_everyone(opened, clause)
+    or is_return_or_stop(clause)
+    or is_check_in(clause)
 }
 
 // Crew names and joiners come before `at`, and the rest is a back phrase that has no hedge or

@@ -28,6 +28,7 @@ pub fn Vocabulary.new(boat: Boat, visitors: [Text] = [], started: [Text] = []) -
   claim result.people == terms(boat.crew) + terms(visitors) and result.visitors == visitors
   claim every (meaning, phrases) in result.phrases {
     (meaning is not :back or phrases == terms(boat.back_phrases))
+      and (meaning is not :ok or phrases == terms(boat.usable_ok_phrases()))
       and (meaning is not :stop or phrases == terms(boat.stop_phrases))
   }
 
