@@ -20,6 +20,7 @@ pub type Incident {
   claim is_event_order(@log.entries, @order)
   claim every subject: Subject { @status.open.has(subject) == is_open(@log.entries, subject) }
   claim @status.is_timed_right(@log.entries)
+  claim @status.has_heard_right(@log.entries)
   claim every method { is_same_or_newer(old @log, @log) }
 
 pub fn Incident.new(take boat: Boat, take log: Log) -> Incident {

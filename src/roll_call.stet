@@ -1,5 +1,5 @@
 // A roll call of everyone who was away at its time.
-import ./effects { Mention }
+import ./effects { Mention, Subject, mentions }
 import ./log { Wording }
 
 pub data RollCall {
@@ -19,8 +19,28 @@ pub fn RollCall.new(line: Size, at: Moment, take away: List<Mention>) -> RollCal
 
 pub fn RollCall.answered(self) -> Int { @called - @waiting.size }
 
+pub spec fn is_answered_by(wording: Wording, before: RollCall, after: RollCall) -> Bool {
+  after.line == before.line
+    and after.at == before.at
+    and after.waiting.size <= before.waiting.size
+    and every subject: Subject {
+      mentions(after.waiting, subject)
+        == (mentions(before.waiting, subject)
+          and not mentions(wording.effects.checked_in, subject)
+          and not mentions(wording.effects.closed, subject))
+    }
+    and after.completed
+      == if after.waiting.is_empty() and not before.waiting.is_empty() {
+        some(wording.at)
+      } else {
+        before.completed
+      }
+}
+
 // Takes the check-ins and returns of a later line as answers.
 pub fn RollCall.hear(edit self, wording: Wording) {
+  claim is_answered_by(wording, old self, self)
+
   if @waiting.is_empty() { return }
 
   answers = wording.effects.checked_in + wording.effects.closed

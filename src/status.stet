@@ -1,10 +1,10 @@
 // Who is away, who has been heard from and what is running, worked out by replaying the log in
 // event order.
-part status_lemmas
+part status_lemmas, status_rules
 
 import ./effects { Kind, Mention, Subject, mentions }
 import ./log { Entry, Log, Wording, happened_before, is_event_order }
-import ./roll_call { RollCall }
+import ./roll_call { RollCall, is_answered_by }
 
 // A line's index, and its time.
 pub data Contact { line: Size, at: Moment }
@@ -123,6 +123,7 @@ pub spec fn Status.is_timed_right(self, entries: [Entry]) -> Bool {
 pub fn Status.of(log: Log) -> Status {
   claim every subject: Subject { result.open.has(subject) == is_open(log.entries, subject) }
   claim result.is_timed_right(log.entries)
+  claim result.has_heard_right(log.entries)
 
   var status = Status {}
   order = log.event_order()
@@ -130,13 +131,15 @@ pub fn Status.of(log: Log) -> Status {
     invariant has_open_at(log.entries, order.get(done), status.open)
     invariant every ended in status.ended { is_ended_right(log.entries, ended) }
     invariant every closing in order[..done] { has_ends_of(log.entries, closing, status.ended) }
+    invariant every _, spell in status.open { is_heard_right(log.entries, spell, order.get(done)) }
+    invariant has_rolls_at(log.entries, order.get(done), status.roll_calls)
 
     spec before = status
-    status.take_roll(index, log.entries[index].current())
     status.apply(index, log.entries[index].current())
-    status.check_in(index, log.entries[index].current())
     proof next_line(log.entries, order, done)
     proof step_keeps_open(log.entries, index, order.get(done + 1), before.open, status.open)
+    proof step_keeps_heard(log.entries, index, order.get(done + 1), before.open, status.open)
+    proof step_keeps_rolls(log.entries, index, order.get(done + 1), before, status.roll_calls)
     prove every ended in before.ended { status.ended.has(ended) }
     prove every subject, spell in before.open {
       if closes(log.entries, index, subject) {
@@ -166,17 +169,77 @@ spec fn is_applied(
   }
 }
 
+// The spells that the line closes are added to those that had ended.
+spec fn is_ended_in(wording: Wording, before: Status, after: [EndedSpell]) -> Bool {
+  every ended: EndedSpell {
+    subject = ended.spell.mention.subject
+    after.has(ended)
+      == (before.ended.has(ended)
+        or mentions(wording.effects.closed, subject)
+          and before.open.get(subject) == ended.spell
+          and ended.until == wording.at)
+  }
+}
+
+// A line is word from those whom it checks in, and from those whose spell it begins.
+spec fn is_heard_in(
+  index: Size,
+  wording: Wording,
+  before: Map<Subject, Spell>,
+  after: Map<Subject, Spell>,
+) -> Bool {
+  every subject, spell in after {
+    stays = before.has(subject) and not mentions(wording.effects.closed, subject)
+    if stays and not mentions(wording.effects.checked_in, subject) {
+      spell.heard == before[subject].heard
+    } else {
+      spell.heard == Contact { line: index, at: wording.at }
+    }
+  }
+}
+
+// A line either calls a new roll of those who are away, or may answer the last.
+spec fn is_roll_taken(index: Size, wording: Wording, before: Status, after: [RollCall]) -> Bool {
+  count = before.roll_calls.size
+  if wording.effects.calls_roll {
+    after.size == count + 1
+      and every at in 0..count { after[at] == before.roll_calls[at] }
+      and after[count].line == index
+      and after[count].at == wording.at
+      and (after[count].completed is not none) == after[count].waiting.is_empty()
+      and every subject: Subject {
+        mentions(after[count].waiting, subject)
+          == (subject.kind is :person and before.open.has(subject))
+      }
+  } else {
+    after.size == count
+      and every at in 0..count - 1 { after[at] == before.roll_calls[at] }
+      and (count == 0 or is_answered_by(wording, before.roll_calls[count - 1], after[count - 1]))
+  }
+}
+
 fn Status.apply(edit self, index: Size, wording: Wording) {
   proved require every subject, spell in @open { spell.mention.subject == subject }
 
   claim is_applied(wording, old @open, @open)
-  claim every ended: EndedSpell {
-    subject = ended.spell.mention.subject
-    @ended.has(ended)
-      == ((old @ended).has(ended)
-        or mentions(wording.effects.closed, subject)
-          and (old @open).get(subject) == ended.spell
-          and ended.until == wording.at)
+  claim is_heard_in(index, wording, old @open, @open)
+  claim is_roll_taken(index, wording, old self, @roll_calls)
+  claim is_ended_in(wording, old self, @ended)
+
+  @take_roll(index, wording)
+  @close_and_open(index, wording)
+  @check_in(index, wording)
+}
+
+fn Status.close_and_open(edit self, index: Size, wording: Wording) {
+  proved require every subject, spell in @open { spell.mention.subject == subject }
+
+  claim is_applied(wording, old @open, @open)
+  claim is_ended_in(wording, old self, @ended)
+  claim every subject, spell in @open {
+    stays = (old @open).has(subject) and not mentions(wording.effects.closed, subject)
+    spell.heard
+      == if stays { (old @open)[subject].heard } else { Contact { line: index, at: wording.at } }
   }
 
   for mention in wording.effects.closed {
@@ -199,6 +262,16 @@ fn Status.apply(edit self, index: Size, wording: Wording) {
 // This comes after the rest of the line, so that "Ames ashore, Ames ok" finds Ames away. In "Ames
 // ok, Ames back", the return has already been matched or noted.
 fn Status.check_in(edit self, index: Size, wording: Wording) {
+  // It puts nobody on a panel, and takes nobody off.
+  claim every subject: Subject {
+    @open.has(subject) == (old @open).has(subject)
+      and if (old @open).get(subject) is some(spell) {
+        is_named = mentions(wording.effects.checked_in, subject)
+        heard = if is_named { Contact { line: index, at: wording.at } } else { spell.heard }
+        @open[subject] == Spell { ..spell, heard }
+      }
+  }
+
   for mention in wording.effects.checked_in {
     if edit @open.get(mention.subject) is some(spell) {
       @ended_by_check_in.push(spell.silence_until(wording.at))
@@ -210,6 +283,10 @@ fn Status.check_in(edit self, index: Size, wording: Wording) {
 }
 
 fn Status.take_roll(edit self, index: Size, wording: Wording) {
+  proved require every subject, spell in @open { spell.mention.subject == subject }
+
+  claim is_roll_taken(index, wording, old self, @roll_calls)
+
   if wording.effects.calls_roll {
     away = @open_spells(:person).map(spell => spell.mention)
     @roll_calls.push(RollCall(index, wording.at, away))
@@ -237,6 +314,10 @@ pub fn Status.ended_silences(self) -> List<EndedSilence> {
 // The longest comes first.
 pub fn Status.open_spells(self, kind: Kind) -> List<Spell> {
   claim every subject, spell in @open { subject.kind != kind or result.has(spell) }
+  claim every listed in result {
+    any subject, spell in @open { subject.kind == kind and spell == listed }
+  }
+
   claim result.size == @open.count((subject, _) => subject.kind == kind)
 
   var spells =

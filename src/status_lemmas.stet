@@ -37,3 +37,32 @@ proof fn step_keeps_open(
     }
   }
 }
+
+proof fn step_keeps_heard(
+  entries: [Entry],
+  index: Size,
+  next: Size?,
+  before: Map<Subject, Spell>,
+  after: Map<Subject, Spell>,
+) {
+  require is_next(entries, index, next), has_open_at(entries, index, before)
+  require every _, spell in before { is_heard_right(entries, spell, index) }
+  require is_applied(entries[index].current(), before, after)
+  require is_heard_in(index, entries[index].current(), before, after)
+
+  claim every _, spell in after { is_heard_right(entries, spell, next) }
+}
+
+proof fn step_keeps_rolls(
+  entries: [Entry],
+  index: Size,
+  next: Size?,
+  before: Status,
+  after: [RollCall],
+) {
+  require is_next(entries, index, next), has_open_at(entries, index, before.open)
+  require has_rolls_at(entries, index, before.roll_calls)
+  require is_roll_taken(index, entries[index].current(), before, after)
+
+  claim has_rolls_at(entries, next, after)
+}

@@ -1,7 +1,7 @@
 // Times the silence of everyone who is away.
 import ./effects { Subject }
 import ./incident { Incident }
-import ./status { Spell }
+import ./status { Spell, checks_in }
 
 pub data Silence { spell: Spell, length: Duration, is_overdue: Bool }
 
@@ -13,6 +13,24 @@ pub fn Watch.new() -> Watch { Watch {} }
 
 // The overdue come first, by the longest silence, and then the others by the longest time away.
 pub fn Watch.silences(self, incident: Incident, now: Moment) -> List<Silence> {
+  // Everyone who is away is listed, and is overdue once the limit has passed since they were heard.
+  spec limit = 1m * incident.boat.check_minutes
+  claim every subject, spell in incident.status.open {
+    subject.kind is :equipment or any silence in result {
+      silence.spell == spell and (silence.is_overdue or now - spell.heard.at < limit)
+    }
+  }
+
+  // Whatever else the log says, nobody has been away that long with no check-in and isn't overdue.
+  claim every silence in result {
+    silence.is_overdue
+      or now - silence.spell.since < limit
+      or any line, entry in incident.log.entries {
+        checks_in(incident.log.entries, line, silence.spell.mention.subject)
+          and now - entry.current().at < limit
+      }
+  }
+
   latest = incident.log.stamp(now)
   var silences = incident.status.open_spells(:person).map(spell => {
     length = max(latest - spell.heard.at, @carried_over(spell, now))
