@@ -51,6 +51,10 @@ fn main() {
   terminal = Exec.stream(child, :input) else panic("it has no terminal")
   var screen = tui.Pane.new(80, 24, 0)
   press(terminal, edit screen, "", "Away: 0")
+  press(terminal, edit screen, "@-30 Diaz ashore\r", "1 OVERDUE: Diaz")
+  press(terminal, edit screen, "@-9 PAR\r", "0 of 1 answered, waiting for Diaz")
+  press(terminal, edit screen, "@-8 Diaz ok\r", "heard 8 min ago")
+  press(terminal, edit screen, "@-7 Diaz back\r", "Away: 0")
   press(terminal, edit screen, "@-5 a\tand r\taboard barge", "Ames, Ruiz away")
   press(terminal, edit screen, "\r", "Away: 2")
   press(terminal, edit screen, "\x1b[A\r\x15Ames aboard barge\r", "CORRECTED")
@@ -63,6 +67,8 @@ fn main() {
 
   report = io.read_text("barge/report.txt")
   if report.count("  Cho back\n") + report.count("  Cho ashore\n") != line_count
+      or not report.contains("1 of 1 answered  complete at")
+      or not report.contains("Overdue (limit 20 min)\nDiaz")
       or not report.contains("was: Ames and Ruiz aboard barge") {
     panic("the report is incomplete")
   }
