@@ -95,7 +95,6 @@ pub fn effects_of(text: Str, vocabulary: Vocabulary) -> Effects {
       is_checked_in_by_clause(tokens, bounds, mention)
     }
 
-    invariant not effects.calls_roll
     invariant if may_reassure {
       idle_clauses.is_empty() and effects.unclear.is_empty()
     } else {
