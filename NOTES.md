@@ -37,7 +37,7 @@ Reading a line
 - If one line both opens and closes something, it stays open.
 - Someone who moves while away keeps their first time, and the panel shows the new place.
 - Closing what isn't open changes nothing and is flagged, until a backdated line opens it.
-- What a line means is fixed when it's committed or corrected. New settings don't change older lines. A correction that leaves the words alone may add to what they mean, as when a visitor has become known, but takes nothing away, and a note stays a note. So an "Ames ok" or a "PAR" from before there were check-ins counts only if I commit it again.
+- What a line means is fixed when it's committed or corrected. New settings don't change older lines. A correction that leaves the words alone may add to what they mean, as when a visitor has become known, but takes nothing away, and a note stays a note. Nor does it make a roll call of a "PAR" from before there were any, or a check-in of words that weren't flagged. I have to reword those, or type them again.
 
 Check-ins and roll calls
 - A check-in takes only people who are already known. "Diaz ok" is flagged until a line has sent Diaz away, and so is "pump 2 ok".

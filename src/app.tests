@@ -334,3 +334,24 @@ test "a check-in that's moved after the settings have changed is still a check-i
   desk.press("{up}\r\x01@-5 \r")
   expect desk.last_heard() == ["Ames 14:05:00"]
 }
+
+test "a line from before there were check-ins becomes one, or a roll call, only if it's reworded" {
+  (text, unclear): (Text, List<Text>) =
+    each(("Ames ok", []), ("PAR", []), ("Ruiz back, Ames ok", ["Ruiz back"]))
+  var desk = Desk()
+  desk.enter(["@-30 Ames ashore"])
+  var saved = copy desk.app.incident.log
+  saved.add(log.Wording { text, at: desk.now, written: desk.now, effects: Effects { unclear } })
+  desk.app = App(Incident(copy desk.app.incident.boat, saved), Zone.new_utc())
+  desk.press(each("{up}\r\r", "{up}\r\x01@-5 \r"))
+  expect desk.last_heard() == ["Ames 13:30:00"] and desk.app.incident.status.roll_calls.is_empty()
+
+  desk.press("{up}\r{clear_line}{text.lower_ascii()}\r")
+  expect desk.last_heard() != ["Ames 13:30:00"] or desk.app.incident.status.roll_calls.size == 1
+}
+
+test "a check-in that was flagged counts if it's committed again once the name is known" {
+  var desk = Desk()
+  desk.enter(["Diaz ok", "@13:50 Diaz ashore", "{up}\r"])
+  expect desk.last_heard() == ["Diaz 14:00:00"]
+}

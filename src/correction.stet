@@ -72,15 +72,26 @@ pub fn Correction.wording(self, local: Zone, now: Moment) -> Wording? {
   // log may have notes with no space after the #, and those stay notes.
   reread = reading.effects_of(text, @vocabulary)
   was_note = @standing.text.starts_with("#") and @standing.effects == Effects {}
-  is_meaning_lost =
-    text == @standing.text and (was_note or not @standing.effects.without(reread).is_empty())
+  keeps_meaning = text == @standing.text
+    and (was_note or not @standing.effects.without(reread).is_empty() or @predates(reread))
   wording = Wording {
     ..@standing,
     text,
     at: stated else @standing.at,
     written: now,
-    effects: if is_meaning_lost { @standing.effects } else { reread },
+    effects: if keeps_meaning { @standing.effects } else { reread },
   }
 
   if Wording { ..@standing, written: now } == wording { none } else { wording }
+}
+
+// Whether the line was saved before its words could be a check-in or a roll call. A check-in that
+// was only refused would have been flagged.
+fn Correction.predates(self, reread: Effects) -> Bool {
+  gained = reread.without(@standing.effects)
+  gained.calls_roll
+    or not gained.checked_in.is_empty()
+      and @standing.effects.unclear.all(
+        part => reading.effects_of(part, @vocabulary).checked_in.is_empty()
+      )
 }
