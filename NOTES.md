@@ -16,10 +16,12 @@ None.
 10. Anyone away who hasn't been heard from for `check_minutes` is shown as overdue, without my pressing a key.
 11. Only a wholly understood check-in or return that names someone ends their silence or answers a roll call for them.
 12. A check-in or a roll call never puts anyone on the Away panel or takes them off it.
+13. `all` with an equipment name never stops equipment of another kind.
+14. `all` never brings back or checks in anyone whom the line doesn't name.
 
 ## Other rules
 Reading a line
-- Clauses end at a period, a semicolon, an exclamation mark or a hyphen with a space on each side, and at a comma unless that's within a list of names. "And" ends one that's already complete, if a name follows.
+- Clauses end at a period, a semicolon, an exclamation mark or a hyphen with a space on each side, and at a comma unless that's within a list of names. "And" ends one that's already complete, if a name follows, or a stop with `all`.
 - An away phrase sends away every known name in its clause, even in "Ames not aboard barge".
 - The longest name wins, so "stern monitor" is equipment even with a Stern on the crew.
 - A hyphen or an apostrophe between letters is part of the word. If that hides an away phrase, as in "Ames off-boat", the line is flagged.
@@ -37,7 +39,15 @@ Reading a line
 - If one line both opens and closes something, it stays open.
 - Someone who moves while away keeps their first time, and the panel shows the new place.
 - Closing what isn't open changes nothing and is flagged, until a backdated line opens it.
-- What a line means is fixed when it's committed or corrected. New settings don't change older lines. A correction that leaves the words alone may add to what they mean, as when a visitor has become known, but takes nothing away, and a note stays a note. Nor does it make a roll call of a "PAR" from before there were any, or a check-in of words that weren't flagged. I have to reword those, or type them again.
+- What a line means is fixed when it's committed or corrected. New settings don't change older lines. A correction that leaves the words alone may add to what they mean, as when a visitor has become known, but takes nothing away, and a note stays a note. Nor does it make a roll call of a "PAR" from before there were any, a check-in of words that weren't flagged, or a stop of an `all` that didn't count. I have to reword those, or type them again.
+
+Stopping with `all`
+- It stops what's running at its place in event order. So it also stops what a backdated line starts before it, and its note changes to match.
+- Something that was running, and that the same line starts, keeps its first time and isn't in the note.
+- The name has to be that of known equipment, less any number. With just pump 1 and the bow monitor known, "all pumps off" counts and "all monitors off" is flagged. Its plural is made with -s, -es or -ies.
+- It takes one name, so "all pumps and monitors off" is flagged. So is any other clause that does nothing and has `all` before a stop phrase, as "all off now" does, and a stop with `all` in a description, as in "Ames ashore all secured".
+- It's refused if another clause says something else about any equipment of its kind, running or not, as in "all pumps off, foam on from pump 2".
+- The boat's own names come first. "All round light off" stops just that light, if there is one. With someone called All known, "All secured" still stops everything, unless "secured" is also an away, a back or an ok phrase.
 
 Check-ins and roll calls
 - A check-in takes only people who are already known. "Diaz ok" is flagged until a line has sent Diaz away, and so is "pump 2 ok".
