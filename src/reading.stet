@@ -331,7 +331,8 @@ fn closed_by(text: Str, clause: [Token], meaning: Meaning) -> List<Mention>? {
   at = try last_phrase(clause, meaning)
 
   // A visitor's return may be typed before their backdated departure has made them known.
-  if meaning is :back and at == 1 and clause[0].is_capitalized and clause[0].name is none {
+  may_be_new = clause[0].is_capitalized and clause[0].name is none and not clause[0].is_all()
+  if meaning is :back and at == 1 and may_be_new {
     return [Mention(:person, wording_of(text, clause[..1]))]
   }
 
@@ -409,6 +410,7 @@ fn is_visitor(clause: [Token], at: Size, phrase_at: Size) -> Bool {
   if token.name is not none or token.is_joiner() or token.word.is_mark() { return false }
   if not token.phrases.is_empty() { return false }
   if token.word.key == par and not token.is_capitalized { return false }
+  if token.is_all() and last_phrase(clause, :back) == some(at + 1) { return false }
 
   follows_joiner = clause[..at].last_where(before => not before.is_capitalized) is some(previous)
     and (previous.is_joiner() or previous.word.key == "with")

@@ -561,3 +561,13 @@ test "whatever surrounds PAR, it's flagged, and isn't taken for someone who left
   expect effects.calls_roll or effects.unclear.any(part => part.contains("PAR"))
   expect not effects.reassures() and not effects.opened.any(mention => mention.name == "PAR")
 }
+
+test "All isn't taken for a new name in a return, but someone called All can come back" {
+  boat = Boat { ..crew, back_phrases: ["back", "back aboard", "aboard again"] }
+  text = "{each("All", "all", "ALL")} {each(boat.back_phrases)}"
+  expect outcome(text, boat) == "?{text}"
+  expect outcome("Ames back, {text}", boat) == "?Ames back ?{text}"
+
+  known = each(Vocabulary(boat, visitors: ["All"]), Vocabulary(Boat { ..boat, crew: ["All"] }))
+  expect effects_of(text, known) == Effects { closed: [Mention(:person, "All")] }
+}

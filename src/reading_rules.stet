@@ -68,7 +68,8 @@ spec fn is_list(tokens: [Token], kind: Kind) -> Bool {
 }
 
 // The clause is a list with this one in it and then a closing phrase, and nothing else. In place of
-// the list there may be one capitalized word that isn't known yet, if that word is the name.
+// the list there may be one capitalized word that isn't known yet, if that word is the name and
+// isn't All.
 spec fn plainly_closes(text: Str, clause: [Token], mention: Mention) -> Bool {
   kind = mention.subject.kind
   any at in 1..clause.size {
@@ -80,6 +81,7 @@ spec fn plainly_closes(text: Str, clause: [Token], mention: Mention) -> Bool {
 
 spec fn is_new_name(text: Str, token: Token, mention: Mention) -> Bool {
   token.name is none
+    and token.word.key != "all"
     and token.is_capitalized
     and token.word.start <= token.word.end <= text.size
     and mention.name.bytes == text.bytes[token.word.start..token.word.end]

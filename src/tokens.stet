@@ -100,6 +100,9 @@ pub fn Token.ends_sentence(self) -> Bool { @word.key is ";" | "." | "!" | "-" }
 
 pub fn Token.is_number(self) -> Bool { is_number(@word.key) }
 
+// The word by itself, and not a longer name that begins with it.
+pub fn Token.is_all(self) -> Bool { (@name?.subject.key else @word.key) == "all" }
+
 pub fn Token.begins(self, meaning: Meaning) -> Bool { @phrases.any(phrase => phrase.0 == meaning) }
 
 // The tokens stand for the first `done` words, in order, and leave out nothing but periods.
