@@ -355,3 +355,49 @@ test "a check-in that was flagged counts if it's committed again once the name i
   desk.enter(["Diaz ok", "@13:50 Diaz ashore", "{up}\r"])
   expect desk.last_heard() == ["Diaz 14:00:00"]
 }
+
+test "all with a name stops what has that name, or ends with it as whole words" {
+  var desk = Desk()
+  desk.restart(Boat {
+    crew: ["Van Fan"],
+    equipment: ["fan", "turbofan", "turbo-fan", "Deck Fan", "fan heater", "hold fan #2"],
+  })
+
+  desk.enter(["Van Fan ashore", "fan, fan 12, deck fan 1 and hold fan 2 on"])
+  desk.enter(["turbofan 1, turbo-fan and fan heater on", "all fans off"])
+  expect desk.running() == ["fan heater", "turbo-fan", "turbofan 1"] and desk.away() == ["Van Fan"]
+
+  desk.enter(["all off"])
+  expect desk.running() == [] and desk.last_heard() == ["Van Fan 14:00:00"]
+}
+
+test "all takes the boat's own equipment and stop phrases" {
+  var desk = Desk()
+  desk.restart(Boat { equipment: ["fan", "turbofan", "light"], stop_phrases: ["killed"] })
+  desk.enter(["fan 1 on", "turbofan on", "light on", "all off"])
+  expect desk.running() == ["fan 1", "turbofan", "light"]
+
+  desk.enter(["all fans killed"])
+  expect desk.running() == ["turbofan", "light"]
+
+  desk.enter(["all killed"])
+  expect desk.running() == []
+}
+
+test "what the same line starts is left running, with its first time" {
+  var desk = Desk()
+  desk.enter(["generator on", "foam on"])
+  desk.enter([each("all off, generator and pump 1 on", "generator and pump 1 on, all off")])
+  expect desk.app.incident.status.open_spells(:equipment)
+      .map(spell => (spell.mention.name, spell.since))
+    == [("generator", at("14:00:00")), ("pump 1", at("14:02:00"))]
+}
+
+test "all stops what was running at its time, whenever either line was typed" {
+  var desk = Desk()
+  desk.enter_at([("14:00", "pump 1 on"), ("14:10", "foam on"), ("14:20", "@14:05 all off")])
+  expect desk.running() == ["foam"]
+
+  desk.enter(["@14:04 generator on", "@14:05 monitor on"])
+  expect desk.running() == ["monitor", "foam"]
+}

@@ -1,6 +1,7 @@
 // What a line does: whom it sends away, brings back or checks in, what it starts or stops, and
 // whether it calls the roll.
 import unicode
+import ./words { Term, is_number }
 
 pub table Kind | when_open: Str | when_closed: Str {
   person       | "away"         | "back"
@@ -21,11 +22,26 @@ pub spec fn mentions(list: [Mention], subject: Subject) -> Bool {
   any mention in list { mention.subject == subject }
 }
 
+// What a stop with "all" is about: the equipment of one name, or with no name, all of it.
+pub data Group { name: Text? }
+
+// The group's name has to be the last words of theirs, but for a number.
+pub fn Group.has(self, subject: Subject) -> Bool {
+  if subject.kind is :person { return false }
+
+  ending = Term(@name else return true).keys
+  keys = Term(subject.key).keys
+  keys.ends_with(ending)
+    or keys.last() is some(last) and is_number(last) and keys[..keys.size - 1].ends_with(ending)
+}
+
 // What's closed takes effect before what's opened, as in "Ames back; Ames aboard tug".
+// What a stopped group has in it depends on what's running at that place in the event order.
 // `unclear` has the clauses that look as if they should have changed something, and didn't.
 pub data Effects {
   opened: List<Mention> = [],
   closed: List<Mention> = [],
+  stopped_groups: List<Group> = [],
   checked_in: List<Mention> = [],
   calls_roll: Bool = false,
   unclear: List<Text> = [],
@@ -36,13 +52,22 @@ pub fn Effects.is_empty(self) -> Bool {
 }
 
 // Whether it has a return, a check-in or a stop. Those mustn't be taken on a guess.
-pub fn Effects.reassures(self) -> Bool { not @closed.is_empty() or not @checked_in.is_empty() }
+pub fn Effects.reassures(self) -> Bool {
+  not @closed.is_empty() or not @stopped_groups.is_empty() or not @checked_in.is_empty()
+}
+
+// A group leaves out what the same line starts.
+pub fn Effects.stops_by_group(self, subject: Subject) -> Bool {
+  @stopped_groups.any(group => group.has(subject))
+    and not @opened.any(mention => mention.subject == subject)
+}
 
 // What this does, and the other doesn't.
 pub fn Effects.without(self, other: Effects) -> Effects {
   Effects {
     opened: left_out(@opened, other.opened),
     closed: left_out(@closed, other.closed),
+    stopped_groups: @stopped_groups.filter(group => not other.stopped_groups.has(group)),
     checked_in: left_out(@checked_in, other.checked_in),
     calls_roll: @calls_roll and not other.calls_roll,
   }
@@ -73,6 +98,7 @@ pub fn Effects.merge(edit self, other: Effects) {
 
   for mention in other.opened { add_once(edit @opened, mention) }
   for mention in other.closed { add_once(edit @closed, mention) }
+  for group in other.stopped_groups { _ = @stopped_groups.push_unique(group) }
   for mention in other.checked_in { add_once(edit @checked_in, mention) }
 }
 

@@ -63,6 +63,10 @@ pub fn Desk.away(self) -> List<Text> {
   @app.incident.status.open_spells(:person).map(spell => spell.mention.name)
 }
 
+pub fn Desk.running(self) -> List<Text> {
+  @app.incident.status.open_spells(:equipment).map(spell => spell.mention.name)
+}
+
 // Everyone who is away, as in "Ames 14:12:00".
 pub fn Desk.last_heard(self) -> List<Text> {
   @app.incident.status.open_spells(:person)

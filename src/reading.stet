@@ -5,7 +5,7 @@
 // nothing else, and in a line that's wholly understood and leaves it in no doubt.
 part reading_rules
 
-import ./effects { Effects, Kind, Mention, Subject, mentions }
+import ./effects { Effects, Group, Kind, Mention, Subject, mentions }
 import ./tokens { Meaning, Token, Vocabulary }
 import ./words
 
@@ -218,9 +218,14 @@ fn asks(clause: [Token]) -> Bool {
 // Whether one clause closes or checks in what another only talks about, as in "Ames back, foam on
 // but Ames missing".
 fn is_taken_back(text: Str, tokens: [Token], bounds: [(Size, Size)]) -> Bool {
-  var vouched_for = Set<Subject>(), talked_about = Set<Subject>()
+  var vouched_for = Set<Subject>(), talked_about = Set<Subject>(), groups = Set<Group>()
   for (start, end) in bounds {
     found = read_clause(text, tokens[start..end]) else Effects {}
+    if found.stopped_groups is [group] {
+      groups.add(group)
+      continue
+    }
+
     vouched = found.closed + found.checked_in
     vouched_for.extend(vouched.map(mention => mention.subject))
     changed = Set.of((vouched + found.opened).map(mention => mention.subject))
@@ -232,6 +237,7 @@ fn is_taken_back(text: Str, tokens: [Token], bounds: [(Size, Size)]) -> Bool {
   }
 
   vouched_for.has_any(talked_about)
+    or talked_about.any(subject => groups.any(group => group.has(subject)))
 }
 
 fn clause_bounds(text: Str, tokens: [Token]) -> List<(Size, Size)> {
@@ -316,6 +322,7 @@ fn read_clause(text: Str, clause: [Token]) -> Effects? {
   }
 
   if checked_in_by(clause) is some(checked_in) { return Effects { checked_in } }
+  if stopped_group(clause) is some(group) { return Effects { stopped_groups: [group] } }
 
   opened = sent_away(text, clause) + started(text, clause)
   if opened.is_empty() { none } else { Effects { opened } }
@@ -346,6 +353,31 @@ fn checked_in_by(clause: [Token]) -> List<Mention>? {
   }
 
   plainly_listed(clause[..try last_phrase(clause, :ok)], :person)
+}
+
+// The clause has to be just "all" and a stop phrase, with at most one name between them.
+fn stopped_group(clause: [Token]) -> Group? {
+  at = try phrase_after_all(clause)
+  if not clause[at].phrases.has((:stop, clause[clause.size - 1].word.end)) { return none }
+
+  // Someone may be called All, and a stop phrase may have an away phrase in it.
+  if clause.any(token => token.is_named(:person)) and clause.any(token => token.begins(:away)) {
+    return none
+  }
+
+  if at == 1 { return Group { name: none } }
+
+  name = (try clause[1].name).name
+  if words.split(name).last() is some(last) and words.is_number(last.key) { return none }
+  Group { name }
+}
+
+// Finds the stop phrase, if the tokens begin as "all off" and "all pumps off" do.
+fn phrase_after_all(tokens: [Token]) -> Size? {
+  if not (try tokens.first()).is_all() { return none }
+
+  at: Size = if (try tokens.get(1)).is_named(:equipment) { 2 } else { 1 }
+  if (try tokens.get(at)).begins(:stop) { at } else { none }
 }
 
 // Finds a phrase that takes all the rest of the clause.
@@ -503,6 +535,8 @@ fn passed_over(text: Str, clause: [Token]) -> Size? {
 fn looks_tracked(clause: [Token], opened_kinds: Set<Kind>) -> Bool {
   clause.any(token => token.name is some(name) and opened_kinds.has(name.subject.kind))
     or opened_kinds.has(:person) and may_be_companions(clause)
+    or clause.find_where(token => token.is_all()) is some(at)
+      and clause[at..].any(token => token.begins(:stop))
     or clause.any(token => token.phrases.any(((meaning, end)) => {
       meaning is :away
         or end == clause[clause.size - 1].word.end

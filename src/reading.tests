@@ -2,13 +2,14 @@ import ./boat { Boat }
 
 const crew = Boat { crew: ["Ames", "Ruiz", "Cho", "De La Cruz"] }
 
-// Writes the effects as "-closed =checked_in +opened ?unclear".
+// Writes the effects as "-closed *group =checked_in +opened ?unclear".
 fn outcome(text: Str, boat: Boat = crew) -> Text {
   effects = effects_of(text, Vocabulary(boat))
   closed = effects.closed.map(mention => "-{mention.name}")
+  groups = effects.stopped_groups.map(group => "*{group.name else ""}")
   checked_in = effects.checked_in.map(mention => "={mention.name}")
   opened = effects.opened.map(mention => "+{mention.name}")
-  (closed + checked_in + opened + effects.unclear.map(clause => "?{clause}")).join(" ")
+  (closed + groups + checked_in + opened + effects.unclear.map(clause => "?{clause}")).join(" ")
 }
 
 test "the brief's lines" {
@@ -570,4 +571,58 @@ test "All isn't taken for a new name in a return, but someone called All can com
 
   known = each(Vocabulary(boat, visitors: ["All"]), Vocabulary(Boat { ..boat, crew: ["All"] }))
   expect effects_of(text, known) == Effects { closed: [Mention(:person, "All")] }
+}
+
+test "all and a stop phrase stop a group, which may have the name of some equipment" {
+  (all, phrase) = (each("all", "All", "ALL"), each("off", "Secured.", "shut down"))
+  expect outcome("{all} {phrase}") == "*"
+  expect outcome("{all} {each("pump", "PUMPS")} {phrase}") == "*pump"
+  expect outcome("{all} dewatering pumps {phrase}") == "*dewatering pump"
+}
+
+test "it can share a line with other clauses that are understood" {
+  expect outcome("Ames back, all pumps off, Ruiz ok") == "-Ames *pump =Ruiz"
+  expect outcome("pump off; all pumps off; all foam off, all pump off") == "-pump *pump *foam"
+  expect outcome("all off and generator on") == "* +generator"
+  expect outcome("Ames aboard Mary Kay, All secured") == "* +Ames"
+}
+
+test "anything else with all and a stop phrase is flagged" {
+  text = each(
+    "all off?",
+    "all off now",
+    "not all off",
+    "all pumps off but pump 2",
+    "all pump 2 off",
+    "all pumps 1 and 2 off",
+    "all pumps and monitors off",
+    "all hoses off",
+    "all hoses off?",
+    "all Ames off",
+    "need all pumps off",
+    "all off the boat",
+  )
+  expect outcome(text) == "?{text}"
+  expect outcome("all off, I think") == "?all off"
+  expect outcome("all pumps on") == "?all pumps on" and outcome("all on") == "?all on"
+  expect outcome(each("# all off", "all clear")) == ""
+}
+
+test "it's refused if another clause says something else about equipment of its kind" {
+  expect outcome("all pumps off, foam on from pump 2") == "+foam ?all pumps off"
+  expect outcome("all off, Ames ashore for foam") == "+Ames ?all off"
+  expect outcome("all monitors off, foam on from pump 2") == "*monitor +foam"
+}
+
+test "the boat's own names and phrases come before all" {
+  boat = Boat { crew: ["All Hands"], equipment: ["all round light", "light"] }
+  expect outcome("all round light off", boat) == "-all round light"
+  expect outcome("All Hands off", boat) == "?All Hands off"
+
+  named = Boat { crew: ["All"] }
+  expect outcome("All secured", named) == "*" and outcome("All back, all off", named) == "-All *"
+  expect outcome("All secured", Boat { ..named, back_phrases: ["secured"] }) == "-All"
+  expect outcome("All secured", Boat { ..named, ok_phrases: ["secured"] }) == "=All"
+  expect outcome("All secured", Boat { ..named, away_phrases: ["secured"] }) == "+All"
+  expect outcome("All secured", Boat { ..crew, back_phrases: ["secured"] }) == "*"
 }

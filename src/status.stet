@@ -2,7 +2,7 @@
 // event order.
 part status_lemmas, status_rules
 
-import ./effects { Kind, Mention, Subject, mentions }
+import ./effects { Effects, Kind, Mention, Subject, mentions }
 import ./log { Entry, Log, Wording, happened_before, is_event_order }
 import ./roll_call { RollCall, is_answered_by }
 
@@ -27,6 +27,8 @@ pub data Status {
   roll_calls: List<RollCall> = [],
   // By a line's index, what it closed or checked in that wasn't open at that time.
   unmatched: Map<Size, List<Mention>> = Map(),
+  // By a line's index, what it stopped with "all", in the order of `open_spells`.
+  stopped_by_group: Map<Size, List<Mention>> = Map(),
 }
 
 spec fn opens(entries: [Entry], index: Int, subject: Subject) -> Bool {
@@ -242,11 +244,20 @@ fn Status.close_and_open(edit self, index: Size, wording: Wording) {
       == if stays { (old @open)[subject].heard } else { Contact { line: index, at: wording.at } }
   }
 
+  in_groups = @running_in_groups(wording.effects)
   for mention in wording.effects.closed {
     if @open.swap_remove(mention.subject) is some(spell) {
       @ended.push(EndedSpell { spell, until: wording.at })
     } else {
       @unmatched.get_or_insert(index, []).push(mention)
+    }
+  }
+
+  // The line may have stopped one of these by name too.
+  for mention in in_groups {
+    @stopped_by_group.get_or_insert(index, []).push(mention)
+    if @open.swap_remove(mention.subject) is some(spell) {
+      @ended.push(EndedSpell { spell, until: wording.at })
     }
   }
 
@@ -257,6 +268,14 @@ fn Status.close_and_open(edit self, index: Size, wording: Wording) {
     heard = @open.get(mention.subject)?.heard else Contact { line: index, at: wording.at }
     @open[mention.subject] = Spell { mention, since, heard }
   }
+}
+
+fn Status.running_in_groups(self, effects: Effects) -> List<Mention> {
+  if effects.stopped_groups.is_empty() { return [] }
+
+  @open_spells(:equipment)
+    .map(spell => spell.mention)
+    .filter(mention => effects.stops_by_group(mention.subject))
 }
 
 // This comes after the rest of the line, so that "Ames ashore, Ames ok" finds Ames away. In "Ames

@@ -2,7 +2,7 @@
 import unicode
 import ./boat { Boat }
 import ./effects { Kind, Mention }
-import ./words { Term, Word, longest_match, spells }
+import ./words { Term, Word, is_number, longest_match, spells }
 
 // A period after one of these doesn't end a sentence.
 const titles: List<Text> = ["lt", "capt", "cpt", "sgt", "ff", "dr", "mr", "mrs", "ms"]
@@ -253,8 +253,6 @@ fn Vocabulary.phrases_at(self, rest: [Word]) -> List<(Meaning, Size)> {
     some((meaning, rest[phrase.keys.size - 1].end))
   })
 }
-
-fn is_number(word: Str) -> Bool { word.get(0) is some('0'..='9') }
 
 // A word that's all in capitals doesn't count, since Caps Lock would make every word a name.
 fn is_capitalized(word: Str) -> Bool {

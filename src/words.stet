@@ -46,6 +46,8 @@ fn is_between_digits(text: Str, at: Size) -> Bool {
   text.get(at - 1) is some('0'..='9') and text.get(at + 1) is some('0'..='9')
 }
 
+pub fn is_number(word: Str) -> Bool { word.get(0) is some('0'..='9') }
+
 // A name or a phrase to look for.
 pub data Term { text: Text, keys: List<Text> }
 
