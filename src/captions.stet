@@ -1,6 +1,6 @@
 // The words that the screen and the report put around a line.
 import zone { Zone }
-import ./effects { Effects, Kind, Mention }
+import ./effects { Effects, Group, Kind, Mention }
 import ./incident { Incident }
 import ./log { Wording }
 import ./roll_call { RollCall }
@@ -44,6 +44,24 @@ pub fn changes(effects: Effects) -> List<Text> {
   }
 
   parts
+}
+
+// Says which of a line's groups had nothing to stop, given what they did stop.
+pub fn idle_groups(effects: Effects, stopped: [Mention]) -> List<Text> {
+  effects.stopped_groups
+    .filter(group => not stopped.any(mention => group.has(mention.subject)))
+    .map(group => idle_group(group, effects.opened.any(mention => group.has(mention.subject))))
+}
+
+// What the line starts may have been running already.
+fn idle_group(group: Group, is_one_started: Bool) -> Text {
+  what = if group.name is some(name) {
+    if is_one_started { "no other {name}" } else { "no {name}" }
+  } else {
+    if is_one_started { "nothing else" } else { "nothing" }
+  }
+
+  "{what} was recorded as running"
 }
 
 // The ways in which a line that's being typed may not do what's meant.
@@ -106,6 +124,12 @@ pub fn notes(incident: Incident, index: Size, local: Zone) -> List<Note> {
     )
   }
 
+  stopped = incident.status.stopped_in_groups(index)
+  if not stopped.is_empty() {
+    notes.push(:history("stopped {stopped.map(mention => mention.name).join(", ")}"))
+  }
+
+  for text in idle_groups(entry.current().effects, stopped) { notes.push(:warning(text)) }
   for clause in entry.current().effects.unclear { notes.push(:warning(unclear_clause(clause))) }
   if incident.status.unmatched.get(index) is some(mentions) {
     for mention in mentions { notes.push(:warning(unmatched(mention))) }

@@ -306,3 +306,107 @@ test "a new roll call leaves the one before it unfinished" {
     "2027-01-07 14:10:00  1 of 2 answered  unfinished, no answer from Ames",
   ]
 }
+
+// The notes under the last line that has this text.
+fn notes_on(desk: Desk, text: Str) -> List<Text> {
+  rows = report_of(desk).lines().map(row => "{row}")
+  line = rows.find_last_where(row => row.ends_with(":00  {text}")) else panic("it isn't there")
+  below = rows[line + 1..]
+  below[..below.find_where(row => not row.starts_with(indent)) else below.size].map(
+    row => "{row.trim()}"
+  )
+}
+
+test "a stop with all keeps its words, names what it stopped, and finishes a row for each" {
+  var desk = Desk()
+  desk.enter_at([
+    ("14:00", "pumps 1 and 2 on"),
+    ("14:05", "foam on"),
+    ("14:20", "Ames ashore"),
+    ("14:30", "All secured"),
+  ])
+  expect notes_on(desk, "All secured") == ["[stopped pump 1, pump 2, foam]"]
+  expect desk.running() == [] and desk.last_heard() == ["Ames 14:20:00"]
+  expect section(desk, "Time running") == [
+    "pump 1  2027-01-07 14:00:00  to 14:30:00  30 min",
+    "pump 2  2027-01-07 14:00:00  to 14:30:00  30 min",
+    "foam    2027-01-07 14:05:00  to 14:30:00  25 min",
+  ]
+}
+
+test "all with a name stops that kind alone, and says so if there's none" {
+  var desk = Desk()
+  desk.enter(["pump 1 on", "dewatering pump on", "bow monitor on", "monitor 3 on", "generator on"])
+  for (clock, line, notes) in [
+    ("14:10", "all dewatering pumps off", "[stopped dewatering pump]"),
+    ("14:11", "all monitors shut down", "[stopped bow monitor, monitor 3]"),
+    ("14:12", "dewatering pump on", ""),
+    ("14:13", "all pump off", "[stopped pump 1, dewatering pump]"),
+    ("14:14", "all pumps off", "[no pump was recorded as running]"),
+  ] {
+    desk.enter_at([(clock, line)])
+    expect notes_on(desk, line).join("") == notes
+  }
+
+  expect desk.running() == ["generator"]
+}
+
+test "the rest of its line counts, even if it stops nothing" {
+  var desk = Desk()
+  desk.enter(["Ames and Ruiz aboard barge", "pumps 1 and 2 on", "foam on"])
+  desk.enter_at([("14:10", "Ames back, all pumps off, Ruiz ok")])
+  expect desk.running() == ["foam"] and desk.last_heard() == ["Ruiz 14:10:00"]
+
+  desk.enter(["all off, generator on"])
+  expect notes_on(desk, "all off, generator on") == ["[stopped foam]"]
+
+  desk.enter(["Ruiz back, all monitors off"])
+  expect notes_on(desk, "Ruiz back, all monitors off") == ["[no monitor was recorded as running]"]
+  expect desk.running() == ["generator"] and desk.away() == []
+}
+
+test "a line's other stops and starts don't make its note untrue" {
+  var desk = Desk()
+  (line, notes): (Str, List<Text>) = each(
+    ("pump 1 off, all pumps off", ["[stopped pump 1]"]),
+    ("all pumps off, all off", ["[stopped pump 1]"]),
+    ("all foam off, all off", ["[stopped pump 1]", "[no foam was recorded as running]"]),
+    ("all pumps off, pump 1 on", ["[no other pump was recorded as running]"]),
+    ("all off, pump 1 on", ["[nothing else was recorded as running]"]),
+  )
+  desk.enter(["pump 1 on", line])
+  expect notes_on(desk, line) == notes and section(desk, "Time running").size == 1
+}
+
+test "the note follows lines that are put before it" {
+  var desk = Desk()
+  desk.enter(["all off"])
+  expect notes_on(desk, "all off") == ["[nothing was recorded as running]"]
+
+  desk.enter(["@13:50 foam on", "@13:40 pump 1 on"])
+  expect notes_on(desk, "all off") == ["[stopped pump 1, foam]"]
+}
+
+test "a doubtful all is flagged, and stops nothing and brings nobody back" {
+  var desk = Desk()
+  desk.enter(["Ames ashore", "pumps 1 and 2 on"])
+  for line in [
+    "all off?",
+    "all off, I think",
+    "all pumps off but pump 2",
+    "all pump 2 off",
+    "all hoses off",
+    "need all pumps off",
+    "all off the boat",
+    "all pumps on",
+    "All back",
+    "Ames back, All back",
+  ] {
+    desk.enter([line])
+    expect notes_on(desk, line) is [first, ..] and first.starts_with("[not tracked")
+  }
+
+  desk.enter(["# all off"])
+  expect notes_on(desk, "# all off") == []
+  expect desk.running() == ["pump 1", "pump 2"] and desk.away() == ["Ames"]
+}

@@ -314,6 +314,10 @@ fn Status.take_roll(edit self, index: Size, wording: Wording) {
   }
 }
 
+pub fn Status.stopped_in_groups(self, index: Size) -> List<Mention> {
+  @stopped_by_group.get(index) else []
+}
+
 pub fn Status.roll_call_under_way(self) -> read RollCall? {
   roll = try @roll_calls.last()
   if roll.waiting.is_empty() { none } else { roll }
