@@ -62,6 +62,11 @@ pub fn Effects.stops_by_group(self, subject: Subject) -> Bool {
     and not @opened.any(mention => mention.subject == subject)
 }
 
+// Adds what its groups stop to what it closes by name.
+pub fn Effects.spelled_out(self, in_groups: [Mention]) -> Effects {
+  Effects { ..self, closed: left_out(@closed, in_groups) + in_groups }
+}
+
 // What this does, and the other doesn't.
 pub fn Effects.without(self, other: Effects) -> Effects {
   Effects {

@@ -53,10 +53,22 @@ pub fn Incident.closed_after(self, subject: Subject, at: Moment, replaced: Size?
   for index in @order {
     wording = @log.entries[index].current()
     if some(index) == replaced or (wording.at, index) < place { continue }
-    if wording.effects.closed.any(mention => mention.subject == subject) { return wording.at }
+    if wording.effects.closed.any(mention => mention.subject == subject)
+        or wording.effects.stops_by_group(subject) {
+      return wording.at
+    }
   }
 
   none
+}
+
+// What a wording's groups would stop, as a new line or in place of the one at an index.
+pub fn Incident.would_stop_in_groups(self, wording: Wording, replaced: Size?) -> List<Mention> {
+  if wording.effects.stopped_groups.is_empty() { return [] }
+
+  var log = copy @log
+  if replaced is some(index) { log.correct(index, wording) } else { log.add(wording) }
+  Status.of(log).stopped_in_groups(replaced else @log.entries.size)
 }
 
 fn crew_of(boat: Boat) -> Set<Subject> {

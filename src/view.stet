@@ -332,8 +332,13 @@ fn preview(app: App, now: Moment) -> List<Run> {
 
 // `replaced` is the index of the line that's being corrected.
 fn describe(wording: Wording, replaced: Size?, incident: Incident, local: Zone) -> List<Run> {
+  stopped = incident.would_stop_in_groups(wording, replaced)
+  effects = wording.effects.spelled_out(stopped)
   undone = if replaced is some(index) {
-    captions.changes(incident.log.entries[index].current().effects.without(wording.effects))
+    standing = incident.log.entries[index].current().effects
+    captions.changes(
+      standing.spelled_out(incident.status.stopped_in_groups(index)).without(effects)
+    )
   } else {
     []
   }
@@ -354,7 +359,7 @@ fn describe(wording: Wording, replaced: Size?, incident: Incident, local: Zone) 
     runs.push(Run { text: "At {time}: ", style: Style { color: :magenta } })
   }
 
-  changes = undone.map(change => "undoes {change}") + captions.changes(wording.effects)
+  changes = undone.map(change => "undoes {change}") + captions.changes(effects)
   runs.push(
     if changes.is_empty() {
       Run { text: "no change", style: muted }
@@ -363,7 +368,8 @@ fn describe(wording: Wording, replaced: Size?, incident: Incident, local: Zone) 
     }
   )
 
-  for doubt in captions.doubts(wording, replaced, incident, local) {
+  idle = captions.idle_groups(wording.effects, stopped)
+  for doubt in idle + captions.doubts(wording, replaced, incident, local) {
     runs.push(Run { text: "; {doubt}", style: caution })
   }
 
@@ -373,7 +379,10 @@ fn describe(wording: Wording, replaced: Size?, incident: Incident, local: Zone) 
 // What's flagged, and would count if it stood alone.
 fn what_needs_own_line(wording: Wording, incident: Incident) -> Str? {
   alone = wording.effects.unclear.map(part => reading.effects_of(part, incident.vocabulary))
-  if alone.any(effects => not effects.closed.is_empty()) { return "each return or stop" }
+  if alone.any(effects => not effects.closed.is_empty() or not effects.stopped_groups.is_empty()) {
+    return "each return or stop"
+  }
+
   if alone.any(effects => not effects.checked_in.is_empty()) { return "each check-in" }
   if alone.any(effects => effects.calls_roll) { return "PAR" }
   none

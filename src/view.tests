@@ -536,3 +536,41 @@ test "a crowd's roll call has every name, and leaves room for them on the Away p
     expect top.contains("Guest{number}x") and panel.contains("Guest{number}x 20m")
   }
 }
+
+test "the preview names what all would stop, at the line's own time" {
+  var desk = Desk()
+  desk.enter_at([("14:00", "pumps 1 and 2 on"), ("14:05", "foam on"), ("14:20", "Ames ashore")])
+  (keys, expected) = each(
+    ("All secured", "pump 1, pump 2, foam stopped"),
+    ("@14:04 all off", "At 14:04:00: pump 1, pump 2 stopped"),
+    ("pump 2 off, all pumps off", "pump 1, pump 2 stopped"),
+    ("all off, foam on", "pump 1, pump 2 stopped; foam running"),
+    ("all monitors off", "no change; no monitor was recorded as running"),
+    ("Ames back, all monitors off", "Ames back; no monitor was recorded as running"),
+    ("All back", `no change; not tracked: "All back"`),
+    (
+      "all off, I think",
+      "Put each return or stop on a line of its own.\nno change; not tracked: \"all off\"",
+    ),
+  )
+  desk.press(keys)
+  expect preview_text(desk) == expected
+}
+
+test "the screen has the note, and the preview says what a later change does to that stop" {
+  var desk = Desk()
+  desk.enter_at([("14:00", "pump 1 on"), ("14:05", "foam on"), ("14:30", "All secured")])
+  expect screen(desk).contains(each("14:30:00 All secured", "stopped pump 1, foam", "Running: 0"))
+
+  (keys, expected) = each(
+    ("{up}\r{clear_line}", "Enter strikes this line out. That undoes pump 1, foam stopped."),
+    ("{up}\r{clear_line}all pumps off", "undoes foam stopped; pump 1 stopped"),
+    ("{up}\r{clear_line}pump 1 and foam off", "pump 1, foam stopped"),
+    ("{up}\r\x01@14:02 ", "At 14:02:00: undoes foam stopped; pump 1 stopped"),
+    ("{up}{up}\r{clear_line}all off", "At 14:05:00: undoes foam running; pump 1 stopped"),
+    ("@14:10 monitor on", "At 14:10:00: monitor running; monitor is logged as stopped at 14:30:00"),
+    ("@14:10 Ames ashore", "At 14:10:00: Ames away"),
+  )
+  desk.press(keys)
+  expect preview_text(desk) == expected
+}
