@@ -257,7 +257,7 @@ fn clause_bounds(text: Str, tokens: [Token]) -> List<(Size, Size)> {
     invariant not cuts_list(tokens, start)
       and every (first, _) in bounds { not cuts_list(tokens, first) }
 
-    if ends_clause(text, tokens[start..at], token, tokens.get(at + 1)) {
+    if ends_clause(text, tokens[start..at], token, tokens[at + 1..]) {
       bounds.push((start, at))
       start = at + 1
     }
@@ -269,15 +269,15 @@ fn clause_bounds(text: Str, tokens: [Token]) -> List<(Size, Size)> {
 
 // A comma within a list of names doesn't end the clause, or else "Ames, Ruiz and Cho ashore"
 // would leave out Ames.
-fn ends_clause(text: Str, clause: [Token], token: Token, next: Token?) -> Bool {
+fn ends_clause(text: Str, clause: [Token], token: Token, rest: [Token]) -> Bool {
   if token.ends_sentence() { return true }
   if not token.is_joiner() { return false }
 
   last = clause.last() else return true
-  following = next else return true
+  following = rest.first() else return true
   if token.word.key != "," {
     return last.name is none
-      and following.name is not none
+      and (following.name is not none or may_stop_group(rest))
       and read_clause(text, clause) is not none
   }
 
@@ -370,6 +370,11 @@ fn stopped_group(clause: [Token]) -> Group? {
   name = (try clause[1].name).name
   if words.split(name).last() is some(last) and words.is_number(last.key) { return none }
   Group { name }
+}
+
+// Whether the tokens begin as such a stop does, and not as "all off the boat".
+fn may_stop_group(tokens: [Token]) -> Bool {
+  phrase_after_all(tokens) is some(at) and not tokens[at].begins(:away)
 }
 
 // Finds the stop phrase, if the tokens begin as "all off" and "all pumps off" do.
@@ -517,7 +522,7 @@ fn is_with(tokens: [Token], at: Size) -> Bool {
 }
 
 // Only the equipment that begins a clause is started. This finds any that has a phrase further on,
-// as in "pump 1 on pump 2 on" and "pump 1 on and 2 off".
+// as in "pump 1 on pump 2 on" and "pump 1 on and 2 off", and any stop with "all".
 fn passed_over(text: Str, clause: [Token]) -> Size? {
   has_started = not started(text, clause).is_empty()
   from = if has_started { (try clause.find_where(token => token.begins(:start))) + 1 } else { 0 }
@@ -525,6 +530,7 @@ fn passed_over(text: Str, clause: [Token]) -> Size? {
     is_next_number = has_started and clause[at].is_number() and clause[at - 1].is_joiner()
     has_phrase = clause[at + 1].begins(:start) or clause[at + 1].begins(:stop)
     if has_phrase and (clause[at].is_named(:equipment) or is_next_number) { return at }
+    if may_stop_group(clause[at..]) { return at }
   }
 
   none

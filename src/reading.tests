@@ -626,3 +626,29 @@ test "the boat's own names and phrases come before all" {
   expect outcome("All secured", Boat { ..named, away_phrases: ["secured"] }) == "+All"
   expect outcome("All secured", Boat { ..crew, back_phrases: ["secured"] }) == "*"
 }
+
+test "an \"and\" sets it apart as it does any stop, and in a description it's flagged" {
+  expect outcome("Ames back and all pumps off") == "-Ames *pump"
+  expect outcome("Ames ashore and All secured") == "* +Ames"
+  expect outcome("all pumps off and all monitors off") == "*pump *monitor"
+  expect outcome("foam on and all pumps off but pump 2") == "+foam ?all pumps off but pump 2"
+  expect outcome("Ames ashore all secured") == "+Ames ?all secured"
+  expect outcome("foam on all pumps off") == "+foam ?all pumps off"
+  expect outcome(each("Ames ashore and all is well", "Ames ashore and all off the boat")) == "+Ames"
+}
+
+test "it counts just where a stop by name would, and is otherwise flagged" (
+  before: Surroundings,
+  after: Surroundings,
+) {
+  vocabulary = Vocabulary(crew, visitors: ["Diaz"])
+  (start, end) = (before.map(part => part.text).join(" "), after.map(part => part.text).join(" "))
+  (gap, stop) = (each(" ", "; ", " and "), each("all off", "all pumps off"))
+  by_name = effects_of("{start}{gap}pump 7 off{gap}{end}", vocabulary)
+  effects = effects_of("{start}{gap}{stop}{gap}{end}", vocabulary)
+  pump = Mention(:equipment, "pump 7")
+  expect effects.stopped_groups.is_empty() == not by_name.closed.has(pump)
+  expect effects.stopped_groups.size == 1 or effects.unclear.any(part => part.contains(stop))
+  expect effects.closed == by_name.closed.filter(mention => mention != pump)
+  expect effects.checked_in == by_name.checked_in
+}
