@@ -401,3 +401,27 @@ test "all stops what was running at its time, whenever either line was typed" {
   desk.enter(["@14:04 generator on", "@14:05 monitor on"])
   expect desk.running() == ["monitor", "foam"]
 }
+
+test "an all that was saved as a flag stops something only if it's reworded" {
+  var desk = Desk()
+  desk.enter(["@-30 pump 1 on"])
+  var saved = copy desk.app.incident.log
+  effects = Effects { unclear: ["all pumps off"] }
+  saved.add(log.Wording { text: "all pumps off", at: desk.now, written: desk.now, effects })
+  desk.app = App(Incident(copy desk.app.incident.boat, saved), Zone.new_utc())
+  desk.press(each("{up}\r\r", "{up}\r\x01@-5 \r"))
+  expect desk.running() == ["pump 1"]
+  expect desk.app.incident.log.entries[1].current().effects == effects
+
+  desk.press("{up}\r.\r")
+  expect desk.running() == []
+}
+
+test "an all that's moved after the settings have changed still stops its group" {
+  var desk = Desk()
+  desk.enter_at([("14:00", "pump 1 and foam on"), ("14:10", "all pumps off")])
+  desk.restart(each(Boat { stop_phrases: ["killed"] }, Boat { equipment: ["pumps"] }))
+  desk.press("{up}\r\x01@-5 \r")
+  expect desk.running() == ["foam"]
+  expect desk.app.incident.status.ended.map(ended => ended.until) == [at("14:05:00")]
+}

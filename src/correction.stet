@@ -85,11 +85,13 @@ pub fn Correction.wording(self, local: Zone, now: Moment) -> Wording? {
   if Wording { ..@standing, written: now } == wording { none } else { wording }
 }
 
-// Whether the line was saved before its words could be a check-in or a roll call. A check-in that
-// was only refused would have been flagged.
+// Whether the line was saved before its words could be a check-in, a roll call or a stop with
+// "all". A check-in that was only refused would have been flagged. An "all" was flagged either way,
+// so it's taken for an old one.
 fn Correction.predates(self, reread: Effects) -> Bool {
   gained = reread.without(@standing.effects)
   gained.calls_roll
+    or not gained.stopped_groups.is_empty()
     or not gained.checked_in.is_empty()
       and @standing.effects.unclear.all(
         part => reading.effects_of(part, @vocabulary).checked_in.is_empty()

@@ -622,9 +622,9 @@ test "closing warns of a roll call, and the report is the same a day later" with
 }
 
 // A line as the program saved it before there were check-ins.
-fn old_entry(text: Str, clock: Str, opened: Str = "") -> Text {
+fn old_entry(text: Str, clock: Str, opened: Str = "", unclear: Str = "") -> Text {
   moment = "\"2027-03-01T{clock}:00.000Z\""
-  effects = "\{\"opened\":[{opened}],\"closed\":[],\"unclear\":[]}"
+  effects = "\{\"opened\":[{opened}],\"closed\":[],\"unclear\":[{unclear}]}"
   wording = "\{\"text\":\"{text}\",\"at\":{moment},\"written\":{moment},\"effects\":{effects}}"
   "\{\"original\":{wording},\"corrections\":[]}"
 }
@@ -645,5 +645,45 @@ test "lines that were saved before there were check-ins don't become any" with s
 
     press(program, "Ames ok\r", "heard 0 min ago")
     expect not screen(program).contains("OVERDUE")
+  })
+}
+
+test "a stop with all is the same after a kill" with scenarios {
+  on_machine(() => {
+    write_file("boat.json", `{"crew": ["Ames", "Ruiz", "Cho"]}`)
+    first = open_log("--boat boat.json")
+    wait_until(1)
+    first.type_text("@-30 pumps 1 and 2 on\r@-25 foam on\r@-10 Ames ashore\r")
+    press(first, "All secured", "pump 1, pump 2, foam stopped")
+    press(first, "\r", "Running: 0")
+    printed = run_command("report fire").stdout
+    expect printed.contains("09:01:00  All secured\n          [stopped pump 1, pump 2, foam]\n")
+    first.signal(:kill)
+
+    second = open_log()
+    for text in ["stopped pump 1, pump 2, foam", "Running: 0", "Away: 1", "heard 10 min ago"] {
+      expect screen(second).contains(text)
+    }
+
+    expect run_command("report fire").stdout == printed
+  })
+}
+
+test "an all that was saved before it could stop anything is still only flagged" with scenarios {
+  on_machine(() => {
+    pump = `{"subject":{"kind":"equipment","key":"pump 1"},"name":"pump 1","detail":"on"}`
+    entries = [
+      old_entry("pump 1 on", "08:46", opened: pump),
+      old_entry("all pumps off", "08:56", unclear: `"all pumps off"`),
+    ]
+    write_file("fire/log.json", "\{\"entries\":[{entries.join(",")}],\"closings\":[]}")
+    program = open_log()
+    wait_until(1)
+    expect screen(program).contains("Running: 1")
+
+    press(program, "all pumps off\r", "Running: 0")
+    expect screen(program).contains(`not tracked: "all pumps off"`)
+    expect run_command("report fire").stdout
+      .contains("Time running\npump 1  2027-03-01 08:46:00  to 09:01:00  15 min\n")
   })
 }
