@@ -652,3 +652,15 @@ test "it counts just where a stop by name would, and is otherwise flagged" (
   expect effects.closed == by_name.closed.filter(mention => mention != pump)
   expect effects.checked_in == by_name.checked_in
 }
+
+test "a group's name may have any regular plural, and goes without a number from the settings" {
+  boat = Boat { equipment: ["Winch", "battery", "relay", "pump 1", "fan #2", "bow monitor"] }
+  expect outcome("all winches off; all batteries off; all relays off", boat)
+    == "*Winch *battery *relay"
+  expect outcome("all pumps off; all fan off", boat) == "*pump *fan"
+  expect effects_of("all pumps off", Vocabulary(Boat { equipment: [] }, started: ["pump 2"]))
+    == Effects { stopped_groups: [Group { name: "pump" }] }
+
+  text = each("all monitors off", "all pump 1 off", "all pump 3 off", "all relaies off", "pump on")
+  expect outcome(text, boat) == "?{text}"
+}

@@ -181,7 +181,7 @@ pub fn Vocabulary.tokenize(self, text: Str) -> List<Token> {
 
     rest = all[at..]
     has_capital = is_capitalized(text[rest[0].start..rest[0].end])
-    if @name_at(rest) is some((name, size)) {
+    if (@name_at(rest) else @group_at(tokens, rest)) is some((name, size)) {
       is_visitor = @visitors.has(name.name)
       tokens.push(Token {
         word: Word { ..rest[0], end: rest[size - 1].end },
@@ -222,6 +222,34 @@ fn Vocabulary.name_at(self, rest: [Word]) -> (Mention, Size)? {
   }
 
   with_number(try equipment, rest)
+}
+
+// After "all", equipment may also go without the number that's part of its name, and have a plural
+// such as "winches".
+fn Vocabulary.group_at(self, before: [Token], rest: [Word]) -> (Mention, Size)? {
+  if not (try before.last()).is_all() { return none }
+
+  group = try longest_match(rest, @equipment.flat_map(item => group_terms(item.text)))
+  (Mention(:equipment, group.text), group.keys.size)
+}
+
+fn group_terms(name: Str) -> List<Term> {
+  text = if words.split(name) is [.., word, last] and is_number(last.key) {
+    name[..word.end]
+  } else {
+    name
+  }
+
+  [Term(text), Term { ..Term(english_plural(text.lower_ascii())), text }]
+}
+
+fn english_plural(noun: Str) -> Text {
+  if ["s", "x", "z", "ch", "sh"].any(ending => noun.ends_with(ending)) { return "{noun}es" }
+  if noun.bytes is [.., letter, 'y'] and not "aeiou".has(letter) {
+    return "{noun.trim_suffix("y")}ies"
+  }
+
+  "{noun}s"
 }
 
 // The words begin with the item's name, and a number right after it is part of that name.
