@@ -9,13 +9,20 @@ import extra/tui
 
 const line_count = 10_000
 
-// Every other line sends Cho away, and the rest bring Cho back. They're saved latest first.
+// Every other line sends Cho away and starts the foam, and the rest bring Cho back and stop all.
+// They're saved latest first.
 fn long_log() -> Text {
-  cho = `[{"subject":{"kind":"person","key":"cho"},"name":"Cho"}]`
+  cho = `{"subject":{"kind":"person","key":"cho"},"name":"Cho"}`
+  foam = `{"subject":{"kind":"equipment","key":"foam"},"name":"foam"}`
   entries = List.filled_by(line_count, number => {
     at = Moment.from_seconds(1_700_000_000 - 10 * number)
-    (text, field) = if number % 2 == 0 { ("Cho back", "closed") } else { ("Cho ashore", "opened") }
-    "\{\"original\":\{\"text\":\"{text}\",\"at\":\"{at}\",\"written\":\"{at}\",\"effects\":\{\"{field}\":{cho}}}}"
+    (text, effects) = if number % 2 == 0 {
+      ("Cho back, all foam off", "\"closed\":[{cho}],\"stopped_groups\":[\{\"name\":\"foam\"}]")
+    } else {
+      ("Cho ashore, foam on", "\"opened\":[{cho},{foam}]")
+    }
+
+    "\{\"original\":\{\"text\":\"{text}\",\"at\":\"{at}\",\"written\":\"{at}\",\"effects\":\{{effects}}}}"
   })
 
   "\{\"entries\":[{entries.join(",")}]}"
@@ -55,6 +62,9 @@ fn main() {
   press(terminal, edit screen, "@-9 PAR\r", "0 of 1 answered, waiting for Diaz")
   press(terminal, edit screen, "@-8 Diaz ok\r", "heard 8 min ago")
   press(terminal, edit screen, "@-7 Diaz back\r", "Away: 0")
+  press(terminal, edit screen, "@-7 pumps 1 and 2 on\r", "Running: 2")
+  press(terminal, edit screen, "@-6 all pumps off", "pump 1, pump 2 stopped")
+  press(terminal, edit screen, "\r", "stopped pump 1, pump 2")
   press(terminal, edit screen, "@-5 a\tand r\taboard barge", "Ames, Ruiz away")
   press(terminal, edit screen, "\r", "Away: 2")
   press(terminal, edit screen, "\x1b[A\r\x15Ames aboard barge\r", "CORRECTED")
@@ -66,7 +76,9 @@ fn main() {
   if not exec.wait_for_end(child) is :exited(0) { panic("it didn't end cleanly") }
 
   report = io.read_text("barge/report.txt")
-  if report.count("  Cho back\n") + report.count("  Cho ashore\n") != line_count
+  if report.count("  Cho back, all foam off\n") + report.count("  Cho ashore, foam on\n")
+        != line_count
+      or report.count("[stopped foam]") != line_count / 2
       or not report.contains("1 of 1 answered  complete at")
       or not report.contains("Overdue (limit 20 min)\nDiaz")
       or not report.contains("was: Ames and Ruiz aboard barge") {
