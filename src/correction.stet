@@ -49,6 +49,9 @@ pub fn Correction.wording(self, local: Zone, now: Moment) -> Wording? {
       and every mention in @standing.effects.closed {
         mentions(wording.effects.closed, mention.subject)
       }
+      and every group in @standing.effects.stopped_groups {
+        wording.effects.stopped_groups.has(group)
+      }
       and every mention in @standing.effects.checked_in {
         mentions(wording.effects.checked_in, mention.subject)
       }

@@ -25,8 +25,20 @@ pub spec fn mentions(list: [Mention], subject: Subject) -> Bool {
 // What a stop with "all" is about: the equipment of one name, or with no name, all of it.
 pub data Group { name: Text? }
 
-// The group's name has to be the last words of theirs, but for a number.
+// The name's words are the last of the subject's, or the last before a number that ends them.
+pub spec fn is_of_kind(subject: Subject, name: Str) -> Bool {
+  (own, wanted) = (Term(subject.key).keys, Term(name).keys)
+  any end in wanted.size..=own.size {
+    own[end - wanted.size..end] == wanted
+      and (end == own.size or end == own.size - 1 and own[end].get(0) is some('0'..='9'))
+  }
+}
+
 pub fn Group.has(self, subject: Subject) -> Bool {
+  // It never has a person, or equipment of another kind, and it has all the rest.
+  claim result
+    == (subject.kind is :equipment and if @name is some(name) { is_of_kind(subject, name) })
+
   if subject.kind is :person { return false }
 
   ending = Term(@name else return true).keys
@@ -56,6 +68,15 @@ pub fn Effects.reassures(self) -> Bool {
   not @closed.is_empty() or not @stopped_groups.is_empty() or not @checked_in.is_empty()
 }
 
+// A person is closed only by name.
+pub spec fn Effects.closes(self, subject: Subject) -> Bool {
+  opaque
+  mentions(@closed, subject)
+    or subject.kind is :equipment
+      and not mentions(@opened, subject)
+      and any group in @stopped_groups { group.has(subject) }
+}
+
 // A group leaves out what the same line starts.
 pub fn Effects.stops_by_group(self, subject: Subject) -> Bool {
   @stopped_groups.any(group => group.has(subject))
@@ -64,6 +85,10 @@ pub fn Effects.stops_by_group(self, subject: Subject) -> Bool {
 
 // Adds what its groups stop to what it closes by name.
 pub fn Effects.spelled_out(self, in_groups: [Mention]) -> Effects {
+  claim every subject: Subject {
+    mentions(result.closed, subject) == (mentions(@closed, subject) or mentions(in_groups, subject))
+  }
+
   Effects { ..self, closed: left_out(@closed, in_groups) + in_groups }
 }
 
@@ -86,6 +111,11 @@ fn left_out(list: [Mention], others: [Mention]) -> List<Mention> {
 pub fn Effects.merge(edit self, other: Effects) {
   claim every mention in @closed { (old @closed).has(mention) or other.closed.has(mention) }
   claim if other.closed.is_empty() { @closed == old @closed }
+  claim every group in @stopped_groups {
+    (old @stopped_groups).has(group) or other.stopped_groups.has(group)
+  }
+
+  claim if other.stopped_groups.is_empty() { @stopped_groups == old @stopped_groups }
   claim every mention in @checked_in {
     (old @checked_in).has(mention) or other.checked_in.has(mention)
   }

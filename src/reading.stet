@@ -37,6 +37,7 @@ pub fn effects_of(text: Str, vocabulary: Vocabulary) -> Effects {
   // Nobody is back or checked in, and nothing has stopped, unless a whole clause says just that,
   // and no request comes before it.
   claim every mention in result.closed { is_closed_by_clause(text, marked, clauses, mention) }
+  claim every group in result.stopped_groups { is_stopped_by_clause(marked, clauses, group) }
   claim every mention in result.checked_in { is_checked_in_by_clause(marked, clauses, mention) }
 
   // A line does any of that only if all of it was understood, and none of it is flagged.
@@ -91,6 +92,7 @@ pub fn effects_of(text: Str, vocabulary: Vocabulary) -> Effects {
     }
 
     invariant every mention in effects.closed { is_closed_by_clause(text, tokens, bounds, mention) }
+    invariant every group in effects.stopped_groups { is_stopped_by_clause(tokens, bounds, group) }
     invariant every mention in effects.checked_in {
       is_checked_in_by_clause(tokens, bounds, mention)
     }
@@ -293,6 +295,13 @@ fn read_clause(text: Str, clause: [Token]) -> Effects? {
     every mention in found.closed { plainly_closes(text, clause, mention) }
   }
 
+  // A stop with "all" does nothing else.
+  claim if result is some(found) {
+    every group in found.stopped_groups {
+      plainly_stops(clause, group) and found == Effects { stopped_groups: [group] }
+    }
+  }
+
   // A check-in sends nobody away, and brings nobody back.
   claim if result is some(found) {
     every mention in found.checked_in {
@@ -357,6 +366,8 @@ fn checked_in_by(clause: [Token]) -> List<Mention>? {
 
 // The clause has to be just "all" and a stop phrase, with at most one name between them.
 fn stopped_group(clause: [Token]) -> Group? {
+  claim if result is some(group) { plainly_stops(clause, group) and takes_everyone(clause, []) }
+
   at = try phrase_after_all(clause)
   if not clause[at].phrases.has((:stop, clause[clause.size - 1].word.end)) { return none }
 

@@ -11,7 +11,7 @@ spec fn is_marked_as_note(text: Str) -> Bool {
 spec fn is_just_par(text: Str) -> Bool { words.split(text) is [only] and only.key == "par" }
 
 spec fn vouches_for_nothing(effects: Effects) -> Bool {
-  effects.closed.is_empty() and effects.checked_in.is_empty()
+  effects.closed.is_empty() and effects.stopped_groups.is_empty() and effects.checked_in.is_empty()
 }
 
 spec fn is_stop(token: Token) -> Bool { token.word.key is ";" | "." | "!" | "-" }
@@ -104,6 +104,35 @@ spec fn is_closed_by_clause(
 spec fn has_no_request(tokens: [Token], clauses: [(Size, Size)]) -> Bool {
   every (first, last) in clauses {
     first <= last <= tokens.size and not has_request(tokens[first..last])
+  }
+}
+
+spec fn says_all(token: Token) -> Bool {
+  if token.name is some(name) { name.subject.key == "all" } else { token.word.key == "all" }
+}
+
+// The clause is "all", then the group's name if it has one, then a stop phrase, and nothing else.
+// Only a clause with no name of equipment after its "all" stops everything.
+spec fn plainly_stops(clause: [Token], group: Group) -> Bool {
+  is_group_stop(clause)
+    and if group.name is some(name) {
+      names_one(clause[1], :equipment) and clause[1].name is some(named) and named.name == name
+    } else {
+      not names_one(clause[1], :equipment)
+    }
+}
+
+spec fn is_group_stop(clause: [Token]) -> Bool {
+  clause.size >= 2
+    and says_all(clause[0])
+    and ends_with_closing(clause, if names_one(clause[1], :equipment) { 2 } else { 1 }, :equipment)
+}
+
+spec fn is_stopped_by_clause(tokens: [Token], clauses: [(Size, Size)], group: Group) -> Bool {
+  any number, (start, end) in clauses {
+    is_clause(tokens, start, end)
+      and plainly_stops(tokens[start..end], group)
+      and has_no_request(tokens, clauses[..number])
   }
 }
 
@@ -214,7 +243,11 @@ spec fn is_start(clause: [Token]) -> Bool {
 }
 
 spec fn is_tracked(clause: [Token]) -> Bool {
-  is_return_or_stop(clause) or is_check_in(clause) or is_departure(clause) or is_start(clause)
+  is_return_or_stop(clause)
+    or is_group_stop(clause)
+    or is_check_in(clause)
+    or is_departure(clause)
+    or is_start(clause)
 }
 
 // "Ames back aboard" has an away phrase in it, but is a return. An ok phrase may have one too.

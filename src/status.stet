@@ -36,7 +36,7 @@ spec fn opens(entries: [Entry], index: Int, subject: Subject) -> Bool {
 }
 
 spec fn closes(entries: [Entry], index: Int, subject: Subject) -> Bool {
-  0 <= index < entries.size and mentions(entries[index].current().effects.closed, subject)
+  0 <= index < entries.size and entries[index].current().effects.closes(subject)
 }
 
 // Some line opened it, and none that happened later closed it.
@@ -162,7 +162,7 @@ spec fn is_applied(
   after: Map<Subject, Spell>,
 ) -> Bool {
   every subject: Subject {
-    stays = before.has(subject) and not mentions(wording.effects.closed, subject)
+    stays = before.has(subject) and not wording.effects.closes(subject)
     after.has(subject) == (stays or mentions(wording.effects.opened, subject))
       and if after.get(subject) is some(spell) {
         spell.mention.subject == subject
@@ -177,7 +177,7 @@ spec fn is_ended_in(wording: Wording, before: Status, after: [EndedSpell]) -> Bo
     subject = ended.spell.mention.subject
     after.has(ended)
       == (before.ended.has(ended)
-        or mentions(wording.effects.closed, subject)
+        or wording.effects.closes(subject)
           and before.open.get(subject) == ended.spell
           and ended.until == wording.at)
   }
@@ -191,7 +191,7 @@ spec fn is_heard_in(
   after: Map<Subject, Spell>,
 ) -> Bool {
   every subject, spell in after {
-    stays = before.has(subject) and not mentions(wording.effects.closed, subject)
+    stays = before.has(subject) and not wording.effects.closes(subject)
     if stays and not mentions(wording.effects.checked_in, subject) {
       spell.heard == before[subject].heard
     } else {
@@ -239,27 +239,12 @@ fn Status.close_and_open(edit self, index: Size, wording: Wording) {
   claim is_applied(wording, old @open, @open)
   claim is_ended_in(wording, old self, @ended)
   claim every subject, spell in @open {
-    stays = (old @open).has(subject) and not mentions(wording.effects.closed, subject)
+    stays = (old @open).has(subject) and not wording.effects.closes(subject)
     spell.heard
       == if stays { (old @open)[subject].heard } else { Contact { line: index, at: wording.at } }
   }
 
-  in_groups = @running_in_groups(wording.effects)
-  for mention in wording.effects.closed {
-    if @open.swap_remove(mention.subject) is some(spell) {
-      @ended.push(EndedSpell { spell, until: wording.at })
-    } else {
-      @unmatched.get_or_insert(index, []).push(mention)
-    }
-  }
-
-  // The line may have stopped one of these by name too.
-  for mention in in_groups {
-    @stopped_by_group.get_or_insert(index, []).push(mention)
-    if @open.swap_remove(mention.subject) is some(spell) {
-      @ended.push(EndedSpell { spell, until: wording.at })
-    }
-  }
+  @close(index, wording)
 
   // Someone who moves from the barge to the pier has been away since they boarded the barge,
   // and the move isn't word from them.
@@ -270,12 +255,59 @@ fn Status.close_and_open(edit self, index: Size, wording: Wording) {
   }
 }
 
+fn Status.close(edit self, index: Size, wording: Wording) {
+  proved require every subject, spell in @open { spell.mention.subject == subject }
+
+  claim is_ended_in(wording, old self, @ended)
+  claim every subject: Subject {
+    @open.get(subject)
+      == if wording.effects.closes(subject) { none } else { (old @open).get(subject) }
+  }
+
+  if wording.effects.stopped_groups.is_empty() {
+    return @end_spells(index, wording.effects.closed, wording.at)
+  }
+
+  in_groups = @running_in_groups(wording.effects)
+  @end_spells(index, wording.effects.spelled_out(in_groups).closed, wording.at)
+  @stopped_by_group[index] = in_groups
+}
+
 fn Status.running_in_groups(self, effects: Effects) -> List<Mention> {
-  if effects.stopped_groups.is_empty() { return [] }
+  proved require every subject, spell in @open { spell.mention.subject == subject }
+
+  claim every subject: Subject {
+    mentions(result, subject) == (@open.has(subject) and effects.stops_by_group(subject))
+  }
 
   @open_spells(:equipment)
     .map(spell => spell.mention)
     .filter(mention => effects.stops_by_group(mention.subject))
+}
+
+fn Status.end_spells(edit self, index: Size, closed: [Mention], until: Moment) {
+  proved require every subject, spell in @open { spell.mention.subject == subject }
+
+  claim every subject: Subject {
+    @open.get(subject) == if mentions(closed, subject) { none } else { (old @open).get(subject) }
+  }
+
+  claim every ended: EndedSpell {
+    subject = ended.spell.mention.subject
+    @ended.has(ended)
+      == ((old @ended).has(ended)
+        or mentions(closed, subject)
+          and (old @open).get(subject) == ended.spell
+          and ended.until == until)
+  }
+
+  for mention in closed {
+    if @open.swap_remove(mention.subject) is some(spell) {
+      @ended.push(EndedSpell { spell, until })
+    } else {
+      @unmatched.get_or_insert(index, []).push(mention)
+    }
+  }
 }
 
 // This comes after the rest of the line, so that "Ames ashore, Ames ok" finds Ames away. In "Ames
