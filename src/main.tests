@@ -687,3 +687,37 @@ test "an all that was saved before it could stop anything is still only flagged"
       .contains("Time running\npump 1  2027-03-01 08:46:00  to 09:01:00  15 min\n")
   })
 }
+
+fn log_and_report(folder: Str) -> (Text?, Text?) {
+  (read_file("{folder}/log.json"), read_file("{folder}/report.txt"))
+}
+
+fn lines_in(folder: Str) -> List<Text> {
+  saved = read_file("{folder}/log.json") else panic("there's no log")
+  json.decode<log.Log>(saved).entries.map(entry => entry.current().text)
+}
+
+// Logs a whole incident, and closes it.
+fn log_other_incident(folder: Str) {
+  program = start_command("log {folder}", has_terminal: true)
+  press(program, "", "New line")
+  program.type_text("Cho ashore\rpump 1 on\rCho back, all off\r\x11")
+  expect program.wait_for_exit(5s) == 0
+}
+
+test "an editor whose folder is renamed saves there, and not in the next incident" with scenarios {
+  on_machine(() => {
+    first = open_log()
+    press(first, "Ames ashore\rAmes back\r", "Ames back")
+    io.rename("fire", "barge-fire")
+    log_other_incident("fire")
+    other = log_and_report("fire")
+
+    first.type_text("Ruiz ashore\r\x11y")
+    expect first.wait_for_exit(5s) == 0
+    expect log_and_report("fire") == other
+    expect lines_in("barge-fire") == ["Ames ashore", "Ames back", "Ruiz ashore"]
+    expect read_file("barge-fire/report.txt") is some(text) and text.contains("STILL AWAY: Ruiz")
+    expect not screen(first).contains("fire/report.txt")
+  })
+}
