@@ -28,6 +28,17 @@ LogOptions is cli.Cli { boat as "--boat FILE" }
 // Nothing else can take the log for saved.
 claim never uses App.note_saved except [save_changes]
 
+// A name may come to lead to another incident. So nothing is written or removed by a path, but only
+// in the one folder that's opened.
+claim never uses files except [
+  files.read,
+  io.Folder.open_or_create,
+  io.Folder.lock,
+  io.Folder.save,
+  io.Folder.remove,
+  io.Folder.sync,
+]
+
 // How long the program has to finish after a signal such as SIGTERM.
 const time_to_stop = 5s
 
@@ -108,6 +119,8 @@ fn print_report(path: Path) {
 }
 
 fn main() -> u8 {
+  claim io.Folder.open_or_create.calls.size <= 1
+
   command = cli.read<Command>("fireboat") catch e { return cli.report(e) }
   match command {
     :log(path, options) => keep_log(path.path(), options.boat?.path())

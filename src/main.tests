@@ -1,4 +1,5 @@
 // These tests run the real main on a simulated machine.
+import file_details
 import json
 import time
 import extra/tui
@@ -719,5 +720,55 @@ test "an editor whose folder is renamed saves there, and not in the next inciden
     expect lines_in("barge-fire") == ["Ames ashore", "Ames back", "Ruiz ashore"]
     expect read_file("barge-fire/report.txt") is some(text) and text.contains("STILL AWAY: Ruiz")
     expect not screen(first).contains("fire/report.txt")
+  })
+}
+
+type Swap = renamed | removed | link_moved
+
+test "however its name goes to another incident, an editor leaves that one alone" with scenarios {
+  set_time_limit(120s)
+  on_machine(() => {
+    swap = each(Swap.all)
+    if swap is :link_moved {
+      io.make_folders("barge-fire")
+      file_details.make_symlink("barge-fire", "fire")
+    }
+
+    first = open_with_ames_away()
+    log_other_incident("other")
+    other = log_and_report("other")
+    match swap {
+      :renamed => io.rename("fire", "barge-fire")
+      :removed => io.remove_tree("fire")
+      :link_moved => io.remove("fire")
+    }
+
+    home = if each(false, true) {
+      io.rename("other", "fire")
+      "fire"
+    } else {
+      file_details.make_symlink("other", "fire")
+      "other"
+    }
+
+    (keys, lines): (Str, List<Text>) = each(
+      ("", ["Ames ashore"]),
+      (entered("Ruiz ashore"), ["Ames ashore", "Ruiz ashore"]),
+      ("\x1b[A\r!\r", ["Ames ashore!"]),
+    )
+    first.type_text(keys)
+    scenarios.wait(2s)
+    expect screen(first).contains("NOT SAVED") == (swap is :removed and not keys.is_empty())
+
+    is_closed = each(false, true)
+    if is_closed { first.type_text("\x11y") } else { first.signal(:term) }
+    exit_code = first.wait_for_exit(5s)
+    expect log_and_report(home) == other
+    expect not is_closed or exit_code == if swap is :removed { 1 } else { 0 }
+    if swap is :removed {
+      expect not is_closed or first.terminal_output().contains(printed_report)
+    } else {
+      expect lines_in("barge-fire") == lines
+    }
   })
 }
