@@ -18,6 +18,7 @@ None.
 12. A check-in or a roll call never puts anyone on the Away panel or takes them off it.
 13. `all` with an equipment name never stops equipment of another kind.
 14. `all` never brings back or checks in anyone whom the line doesn't name.
+15. An editor never changes another incident's log or report.
 
 ## Other rules
 Reading a line
@@ -82,4 +83,5 @@ Closing and saving
 - Closing also warns of running equipment, uncommitted typing and a failed save.
 - A signal, a crash or a lost terminal leaves the log open, and loses only uncommitted typing. The report says NOT CLOSED then, and after any late change until the log is closed again.
 - If a save fails, logging goes on under a warning, and it's tried again each second. If it still fails at the end, the report is printed and the exit code is 1.
-- Only one editor can have an incident open. A damaged log is refused and left as it is.
+- Only one editor can have an incident open. A damaged log is refused and left as it is, and so is a log.json that's a link.
+- An editor goes on saving to its own folder if that's renamed, or if the link that led to it is pointed elsewhere. If the folder is removed, its saves fail.

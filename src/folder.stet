@@ -8,32 +8,36 @@ import ./phrases
 
 pub data Failure { message: LogLine }
 
-// Keeps a second editor out, whose saves would overwrite the first one's lines.
-pub fn claim_for_editing(folder: Path) -> io.Lock {
-  io.make_folders(folder)
-  io.lock("{folder}/", 0s) catch io.Error { reason: :busy, .. } {
+// An editor's folder. It's held open, since `path` may come to lead to another incident. The lock
+// keeps a second editor out, whose saves would overwrite the first one's lines.
+pub type Claimed { path: Path, files: io.Folder, lock: io.Lock }
+
+pub fn claim_for_editing(path: Path) -> Claimed {
+  files = io.Folder.open_or_create(path)
+  lock = files.lock(0s) catch io.Error { reason: :busy, .. } {
     fail Failure { message: "that log is already open in another window" }
   }
+
+  Claimed { path, files, lock }
 }
 
 // Starts a log if there's none, and saves it at once, so that a bad folder is found out before
 // anything is typed. The settings are copied in, so that a restart needs only the folder's name.
-pub fn open(folder: Path, boat_file: Path?) -> Incident {
-  saved = load_log(folder)
-  own_file: Path = "{folder}/boat.json"
-  is_first_boat = not io.exists(own_file)
-  boat = if boat_file is some(given) { load_new_boat(given) } else { load_own_boat(folder) }
+pub fn Claimed.open(self, boat_file: Path?) -> Incident {
+  saved = some(decode_log(@files.read("log.json"))) catch io.Error { reason: :missing, .. } { none }
+  is_first_boat = not @files.exists("boat.json")
+  boat = if boat_file is some(given) { load_new_boat(given) } else { load_own_boat(@path) }
 
   // The report depends on this one setting. Settings that can't be read may have had another.
   if boat_file is not none {
-    keeps_limit = (load_own_boat(folder).check_minutes == boat.check_minutes) catch _ { false }
-    if not keeps_limit { discard_report(folder) }
+    keeps_limit = (load_own_boat(@path).check_minutes == boat.check_minutes) catch _ { false }
+    if not keeps_limit { @discard_report() }
   }
 
-  if is_first_boat or boat_file is not none { io.save(own_file, boat.to_json()) }
+  if is_first_boat or boat_file is not none { @files.save("boat.json", boat.to_json()) }
 
   // The last editor may have been killed before its save was durable.
-  if saved is none { save_log(folder, Log()) } else { io.sync(folder) }
+  if saved is none { @save_log(Log()) } else { @files.sync() }
   Incident(boat, saved else Log())
 }
 
@@ -59,29 +63,43 @@ fn load_new_boat(file: Path) -> Boat {
 }
 
 pub fn load_log(folder: Path) -> Log? {
-  source = io.read("{folder}/log.json") catch io.Error { reason: :missing, .. } { return none }
+  decode_log(io.read("{folder}/log.json") catch io.Error { reason: :missing, .. } { return none })
+}
+
+fn decode_log(source: [u8]) -> Log {
   json.decode_saved<Log>(source) catch e {
     fail Failure { message: "log.json is damaged, and has been left as it is: {e}" }
   }
 }
 
-pub fn save_log(folder: Path, log: Log) {
+pub fn Claimed.save_log(self, log: Log) {
   claim if succeeds {
-    any io.save(_, bytes, durable) returned _ { durable and bytes == json.encode(log).bytes }
+    any io.Folder.save(_, name, bytes, _, durable) returned _ {
+      name == "log.json" and durable and bytes == json.encode(log).bytes
+    }
   }
 
-  io.save("{folder}/log.json", json.encode(log))
+  @files.save("log.json", json.encode(log))
 }
 
 // Call this before a change is saved, so that a crash can't leave a report that's out of date.
-pub fn discard_report(folder: Path) {
-  file: Path = "{folder}/report.txt"
-  if io.exists(file) { io.remove(file) }
+pub fn Claimed.discard_report(self) {
+  if @files.exists("report.txt") { @files.remove("report.txt") }
 }
 
-// Returns where it was saved.
-pub fn save_report(folder: Path, report: Str) -> Path {
-  file: Path = "{folder}/report.txt"
-  io.save(file, report)
-  file
+// Returns where it was saved, in words.
+pub fn Claimed.save_report(self, report: Str) -> Text {
+  @files.save("report.txt", report)
+  if @is_at_path() {
+    file: Path = "{@path}/report.txt"
+    file.display()
+  } else {
+    "report.txt, in the folder that used to be {@path.display()}"
+  }
+}
+
+// A path that can't be looked up doesn't lead to it.
+fn Claimed.is_at_path(self) -> Bool {
+  (io.stat(@path) is some(named) and @files.stat() is some(own) and own.is_same_file(named))
+    catch _ { false }
 }

@@ -8,7 +8,7 @@ import zone
 import extra/term_ui as ui
 import ./app { App }
 import ./boat { Boat }
-import ./folder { Failure }
+import ./folder { Claimed, Failure }
 import ./incident { Incident }
 import ./report
 import ./view
@@ -46,29 +46,27 @@ const bell = "\x07"
 
 // The incident won't wait for a full disk, so logging goes on after a failure, and the view calls
 // this again.
-fn save_changes(path: Path, edit app: App) {
+fn save_changes(home: Claimed, edit app: App) {
   // Afterward the log is the one that was saved before, or has been saved now, or there's a
   // warning.
   claim identical(app.incident.log, old app.incident.log)
   claim identical(old app.saved_log, app.incident.log)
     or app.save_failure is not none
-    or any folder.save_log(to, saved) returned _ {
-      to == path and identical(saved, app.incident.log)
-    }
+    or any Claimed.save_log(_, saved) returned _ { identical(saved, app.incident.log) }
 
   claim before App.note_saved(noted) {
-    last folder.save_log(_, saved) returned _ and identical(saved, noted.incident.log)
+    last Claimed.save_log(_, saved) returned _ and identical(saved, noted.incident.log)
   }
 
   if app.is_saved() { return }
 
   // An old report mustn't keep a line from being saved. The next change tries again.
-  folder.discard_report(path) catch _ {}
-  folder.save_log(path, app.incident.log) catch e { return app.note_save_failure(e.unquoted()) }
+  home.discard_report() catch _ {}
+  home.save_log(app.incident.log) catch e { return app.note_save_failure(e.unquoted()) }
   app.note_saved()
 }
 
-fn run_on_screen(path: Path, edit app: App) {
+fn run_on_screen(home: Claimed, edit app: App) {
   // Keys that were held up arrive together, so Esc and a letter mustn't be taken for Alt.
   options = ui.Options { uses_mouse: false, uses_alt: false }
   (_, received) = terminal.full_screen(time_to_stop, screen => with ScreenIo = screen.io() {
@@ -77,7 +75,7 @@ fn run_on_screen(path: Path, edit app: App) {
       view.show(
         edit state,
         Clock.now().round_down(1s),
-        save: (edit changed) => save_changes(path, edit changed),
+        save: (edit changed) => save_changes(home, edit changed),
         ring_bell: () => { _ = ScreenIo.draw(bell) },
       )
     })
@@ -91,18 +89,18 @@ fn run_on_screen(path: Path, edit app: App) {
 
 fn keep_log(path: Path, boat_file: Path?) {
   local = zone.local(system.time_zone())
-  _lock = folder.claim_for_editing(path)
-  var app = App(folder.open(path, boat_file), local)
-  run_on_screen(path, edit app)
+  home = folder.claim_for_editing(path)
+  var app = App(home.open(boat_file), local)
+  run_on_screen(home, edit app)
 
-  save_changes(path, edit app)
+  save_changes(home, edit app)
   text = report.of(app.incident.value, path.display(), app.local.value)
   if app.save_failure is some(reason) {
     io.write_stdout(text)
     fail Failure { message: "the log isn't saved, so its report is printed above: {reason}" }
   }
 
-  Console.print("The report is in {folder.save_report(path, text).display()}")
+  Console.print("The report is in {home.save_report(text)}")
 }
 
 // This takes no lock, so it works while the log is being kept.

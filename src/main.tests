@@ -30,11 +30,13 @@ fn open_log(options: Str = "") -> HostProcess {
   program
 }
 
-fn saved_log() -> log.Log {
-  json.decode<log.Log>(read_file("fire/log.json") else panic("there's no log"))
+fn saved_log(name: Str = "fire") -> log.Log {
+  json.decode<log.Log>(read_file("{name}/log.json") else panic("there's no log"))
 }
 
-fn saved_lines() -> List<Text> { saved_log().entries.map(entry => entry.current().text) }
+fn saved_lines(name: Str = "fire") -> List<Text> {
+  saved_log(name).entries.map(entry => entry.current().text)
+}
 
 test "Ctrl-C warns too, and the program ends once the warning is accepted" with scenarios {
   on_machine(() => {
@@ -693,11 +695,6 @@ fn log_and_report(folder: Str) -> (Text?, Text?) {
   (read_file("{folder}/log.json"), read_file("{folder}/report.txt"))
 }
 
-fn lines_in(folder: Str) -> List<Text> {
-  saved = read_file("{folder}/log.json") else panic("there's no log")
-  json.decode<log.Log>(saved).entries.map(entry => entry.current().text)
-}
-
 // Logs a whole incident, and closes it.
 fn log_other_incident(folder: Str) {
   program = start_command("log {folder}", has_terminal: true)
@@ -717,7 +714,7 @@ test "an editor whose folder is renamed saves there, and not in the next inciden
     first.type_text("Ruiz ashore\r\x11y")
     expect first.wait_for_exit(5s) == 0
     expect log_and_report("fire") == other
-    expect lines_in("barge-fire") == ["Ames ashore", "Ames back", "Ruiz ashore"]
+    expect saved_lines("barge-fire") == ["Ames ashore", "Ames back", "Ruiz ashore"]
     expect read_file("barge-fire/report.txt") is some(text) and text.contains("STILL AWAY: Ruiz")
     expect not screen(first).contains("fire/report.txt")
   })
@@ -768,7 +765,7 @@ test "however its name goes to another incident, an editor leaves that one alone
     if swap is :removed {
       expect not is_closed or first.terminal_output().contains(printed_report)
     } else {
-      expect lines_in("barge-fire") == lines
+      expect saved_lines("barge-fire") == lines
     }
   })
 }
