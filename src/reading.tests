@@ -664,3 +664,28 @@ test "a group's name may have any regular plural, and goes without a number from
   text = each("all monitors off", "all pump 1 off", "all pump 3 off", "all relaies off", "pump on")
   expect outcome(text, boat) == "?{text}"
 }
+
+test "someone who is named after a start or a departure, or first in a list, isn't dropped" {
+  (text, expected) = each(
+    ("pump 1 on and riuz overboard", "+pump 1 ?riuz"),
+    ("PUMP 1 ON AND DIAZ ASHORE", "+pump 1 ?DIAZ"),
+    ("foam on and 2 medics aboard barge", "+foam ?2 medics"),
+    ("Ames ashore Diaz overboard", "+Ames ?Diaz"),
+    ("Ames ashore then Diaz aboard barge", "+Ames ?then Diaz"),
+    ("pump 1 on Ames off-boat", "+pump 1 ?Ames off-boat"),
+    ("R. Diaz and J. Lopez overboard", "+Lopez ?R ?Diaz and J"),
+    ("Diaz and J. Lopez aboard barge", "+Lopez ?Diaz and J"),
+    ("Diaz and medic, Ames and Cho aboard barge", "+Ames +Cho ?Diaz and medic"),
+    ("riuz and chp, Ames ashore", "+Ames ?riuz and chp"),
+    ("Ames, riuz, chp ashore", "?Ames ?riuz ?chp ashore"),
+    ("Ruiz back, Ames ashore Diaz overboard", "+Ames ?Diaz ?Ruiz back"),
+  )
+  expect outcome(text) == expected
+}
+
+test "a plain description, or a second departure, isn't flagged" {
+  expect outcome(each("Ames aboard barge, Ruiz ashore", "Ames aboard barge and Ruiz in skiff"))
+    == "+Ames +Ruiz"
+  expect outcome(each("Ames ashore on pier 9", "Ames aboard barge, checking hold 2")) == "+Ames"
+  expect outcome("dewatering pump running aboard barge") == "+dewatering pump"
+}
