@@ -689,3 +689,52 @@ test "a plain description, or a second departure, isn't flagged" {
   expect outcome(each("Ames ashore on pier 9", "Ames aboard barge, checking hold 2")) == "+Ames"
   expect outcome("dewatering pump running aboard barge") == "+dewatering pump"
 }
+
+// `word` has to be seen on the panel or in a flag.
+table Leaver | text: Str  | word: Str {
+  crew       | "ruiz"     | "ruiz"
+  visitor    | "Diaz"     | "diaz"
+  slip       | "chp"      | "chp"
+  capitals   | "LEE"      | "lee"
+  initial    | "J. Lopez" | "lopez"
+  rank       | "Det. Kim" | "kim"
+  head_count | "2 medics" | "medics"
+}
+
+table Link | text: Str {
+  word     | " and "
+  comma    | ", "
+  both     | ", and "
+  sign     | " & "
+  slash    | "/"
+}
+
+table Lead  | text: Str {
+  remark    | "fire out"
+  start     | "pump 1 on"
+  described | "foam on at 3 percent"
+  departure | "Ames ashore"
+  placed    | "Ames aboard Mary Kay"
+  come_back | "Cho back"
+}
+
+type MoreLeavers = List<(Link, Leaver)> where it.size <= 3
+
+test "whoever is named before an away phrase, alone or in a list, is away or flagged" (
+  lead: Lead,
+  first: Leaver,
+  others: MoreLeavers,
+) {
+  set_time_limit(120s)
+  listed = "{first.text}{others.map(((link, leaver)) => "{link.text}{leaver.text}").join("")}"
+
+  // With nothing to set it apart, the start of a list can't be told from a description.
+  gaps: List<Str> = [" and ", ", ", ". ", " + "]
+    + if others.is_empty() { [" ", " then "] } else { [] }
+  phrase = each("overboard", "in the water", "off-boat", "overboard-port side")
+  text = "{each("", "{lead.text}{each(gaps)}")}{listed} {phrase}"
+  effects = effects_of(text, Vocabulary(crew))
+  seen = (effects.opened.map(mention => mention.name) + effects.unclear).join(" ").lower_ascii()
+  for leaver in [first] + others.map(other => other.1) { expect seen.contains(leaver.word) }
+  expect effects.unclear.is_empty() or not effects.reassures()
+}
