@@ -1,7 +1,7 @@
 # Notes
 
 ## Open questions
-None.
+- Is it all right that `Ames ashore Diaz and Cho overboard` misses Diaz? It has the same shape as `Ames aboard barge and Ruiz in skiff`, which mustn't be flagged, so rule 16 stops there. Flagging a capitalized word in that place would catch Diaz, but would also flag `Ames aboard Mary Kay and Ruiz in skiff`.
 
 ## Rules that must always hold
 1. Nothing that I've committed is ever rewritten or removed. A correction keeps the earlier wording, and says when it was made.
@@ -19,6 +19,7 @@ None.
 13. `all` with an equipment name never stops equipment of another kind.
 14. `all` never brings back or checks in anyone whom the line doesn't name.
 15. An editor never changes another incident's log or report.
+16. Anyone named right before an away phrase, alone or in a list, goes on the Away panel or is flagged.
 
 ## Other rules
 Reading a line
@@ -28,7 +29,9 @@ Reading a line
 - A hyphen or an apostrophe between letters is part of the word. If that hides an away phrase, as in "Ames off-boat", the line is flagged.
 - An unknown word that stands where a name would is tracked as a visitor, as in "Diaz aboard barge". It's then completed like a crew name. A word that's right before a name is taken for a title, so "Diaz Ames ashore" tracks only Ames, and flags Diaz. In a line with a departure, a clause that may be just more names is flagged.
 - In a departure, the joiners are "and", "with", "w/", a comma, &, + and /. Other marks aren't words, and aren't flagged. Equipment that the departure doesn't start is flagged like any other word, as in "Ames ashore with pump 2".
-- A departure's "with" reaches to the end of its sentence, so "Ames ashore with Ruiz, diaz" flags diaz. A lone word that a comma sets before a departure is flagged too, as in "riuz, Ames ashore".
+- A departure's "with" reaches to the end of its sentence, so "Ames ashore with Ruiz, diaz" flags diaz.
+- An away phrase that a hyphen hides makes the clauses before it flagged like any other. One that's part of a return or a check-in, as in "Ames back aboard", doesn't.
+- If a later clause has an away phrase, a description's words after a joiner are flagged, and so is a known person whom it doesn't send away. So "pump 1 on and riuz, Ames overboard" flags riuz, and "Ames aboard barge and tug, Ruiz ashore" flags tug.
 - The slash of "w/" ends a clause as "and" does, so "Ames ashore w/ Ruiz" flags Ruiz and sends only Ames away.
 - Equipment is tracked only if it's in the settings, or a line of this incident has started it, even one that has since been corrected or struck out. If new settings leave out `pump`, then "pump 2 on" keeps pump 2 known, but not pump 3.
 - Equipment is started only by a clause that begins with its name, or with a list that has it. Any that's passed over, as in "pump 1 on pump 2 on", is flagged.

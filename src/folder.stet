@@ -100,6 +100,9 @@ pub fn Claimed.save_report(self, report: Str) -> Text {
 
 // A path that can't be looked up doesn't lead to it.
 fn Claimed.is_at_path(self) -> Bool {
-  (io.stat(@path) is some(named) and @files.stat() is some(own) and own.is_same_file(named))
-    catch _ { false }
+  (io.stat(@path) is some(named)
+      and @files.stat() is some(own)
+      and own.is_same_file(named)) catch _ {
+    false
+  }
 }

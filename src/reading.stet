@@ -75,8 +75,10 @@ pub fn effects_of(text: Str, vocabulary: Vocabulary) -> Effects {
 
   tokens = vocabulary.tokenize(text)
   bounds = clause_bounds(text, tokens)
-  may_reassure = bounds.all(((start, end)) => is_understood(text, tokens[start..end]))
-    and not is_in_doubt(text, tokens, bounds)
+  last_departure = start_of_last_departure(text, tokens, bounds, vocabulary) else 0
+  may_reassure = bounds.all(
+    ((start, end)) => is_understood(text, tokens[start..end], vocabulary, start < last_departure)
+  ) and not is_in_doubt(text, tokens, bounds)
   var effects = Effects {}, idle_clauses = List<(Size, Size)>()
   for done, (start, end) in bounds {
     invariant every (first, last) in bounds[..done] {
@@ -111,17 +113,19 @@ pub fn effects_of(text: Str, vocabulary: Vocabulary) -> Effects {
     }
   }
 
-  for (start, end) in bounds { effects.unclear += untracked_parts(text, tokens[start..end]) }
+  for (start, end) in bounds {
+    effects.unclear += untracked_parts(text, tokens[start..end], vocabulary, start < last_departure)
+  }
 
   opened_kinds = Set.of(effects.opened.map(mention => mention.subject.kind))
   for (start, end) in idle_clauses {
     clause = tokens[start..end]
-    wording = wording_of(text, clause)
-    if looks_tracked(clause, opened_kinds)
-        or opened_kinds.has(:person) and may_be_in_list(tokens, start, end)
-        or has_hidden_departure(wording, vocabulary)
+    if start < last_departure
+        or looks_tracked(clause, opened_kinds)
+        or opened_kinds.has(:person) and follows_with(tokens, start)
+        or not hidden_away_phrases(text, clause, vocabulary).is_empty()
         or not loose_pars(clause).is_empty() {
-      effects.unclear.push(wording)
+      effects.unclear.push(wording_of(text, clause))
     }
   }
 
@@ -133,14 +137,38 @@ fn is_note(text: Str) -> Bool {
     or text.starts_with("#") and text.decode_char(1) is some((next, _)) and next.is_space()
 }
 
+// Finds the last clause that has an away phrase, other than one as in "Ames back aboard". Its list
+// of who left may have begun in any clause before it.
+fn start_of_last_departure(
+  text: Str,
+  tokens: [Token],
+  bounds: [(Size, Size)],
+  vocabulary: Vocabulary,
+) -> Size? {
+  (first, _) = try bounds.last_where(((start, end)) => {
+    clause = tokens[start..end]
+    has_phrase = clause.any(token => token.begins(:away))
+      or not hidden_away_phrases(text, clause, vocabulary).is_empty()
+    has_phrase and not reassures(text, clause)
+  })
+
+  first
+}
+
 // Whether it's a return, a check-in, a departure, a start or a stop, with no part that isn't
 // tracked.
-fn is_understood(text: Str, clause: [Token]) -> Bool {
+fn is_understood(
+  text: Str,
+  clause: [Token],
+  vocabulary: Vocabulary,
+  precedes_departure: Bool,
+) -> Bool {
   claim every at in 1..clause.size {
     if is_crew_return(clause, at) { result }
   }
 
-  read_clause(text, clause) is not none and untracked_parts(text, clause).is_empty()
+  read_clause(text, clause) is not none
+    and untracked_parts(text, clause, vocabulary, precedes_departure).is_empty()
 }
 
 // The words after an away or a start phrase are taken as a description, and any word may be a
@@ -474,11 +502,17 @@ fn is_visitor(clause: [Token], at: Size, phrase_at: Size) -> Bool {
 }
 
 // What has to be flagged in a departure or a start. Words that stand together make one part.
-fn untracked_parts(text: Str, clause: [Token]) -> List<Text> {
+fn untracked_parts(
+  text: Str,
+  clause: [Token],
+  vocabulary: Vocabulary,
+  precedes_departure: Bool,
+) -> List<Text> {
   found = read_clause(text, clause) else return []
   if found.opened.is_empty() { return [] }
 
-  strays = stray_words(clause, found.opened).union(loose_pars(clause))
+  hidden = hidden_away_phrases(text, clause, vocabulary)
+  strays = stray_words(clause, found.opened, hidden, precedes_departure).union(loose_pars(clause))
   rest = passed_over(text, clause) else clause.size
   var parts = List<Text>(), from = 0
   for at in 0..=clause.size {
@@ -490,27 +524,88 @@ fn untracked_parts(text: Str, clause: [Token]) -> List<Text> {
   parts
 }
 
-// In a departure, any word before the away phrase or after "with" may be someone who left. This
-// finds those that are neither tracked nor joiners.
-fn stray_words(clause: [Token], opened: [Mention]) -> Set<Size> {
-  var strays = Set<Size>(), is_after_with = false
-  if not opened.any(mention => mention.subject.kind is :person) { return strays }
-
+// Of the words that may be someone who left, this finds those that are neither tracked nor joiners.
+// A hidden away phrase counts even if it was taken for a visitor's name.
+fn stray_words(
+  clause: [Token],
+  opened: [Mention],
+  hidden: Set<Size>,
+  precedes_departure: Bool,
+) -> Set<Size> {
   tracked = Set.of(opened.map(mention => mention.subject))
-  phrase_at = clause.find_where(token => token.begins(:away)) else return strays
-  (_, phrase_end) = clause[phrase_at].phrases.first_where(phrase => phrase.0 is :away)
-    else panic("an away phrase begins there")
-  for at, token in clause {
-    if is_with(clause, at) {
-      is_after_with = at >= phrase_at
-    } else if at < phrase_at or is_after_with and token.word.end > phrase_end {
-      is_tracked =
-        token.name is some(name) and tracked.has(name.subject) or is_visitor(clause, at, phrase_at)
-      if not is_tracked and not token.is_joiner() and not token.word.is_mark() { strays.add(at) }
-    }
+  has_start = tracked.any(subject => subject.kind is :equipment)
+  away_at = if tracked.any(subject => subject.kind is :person) {
+    clause.find_where(token => token.begins(:away))
+  } else {
+    none
   }
 
-  strays
+  var suspects = suspects_in_description(
+    clause,
+    if has_start { :start } else { :away },
+    hidden,
+    precedes_departure,
+  )
+  if away_at is some(phrase_at) { suspects += suspects_in_departure(clause, phrase_at) }
+
+  Set.of(suspects.filter(at => {
+    token = clause[at]
+    is_tracked = token.name is some(name) and tracked.has(name.subject)
+    if is_tracked and not token.is_visitor { return false }
+    if hidden.has(at) { return true }
+
+    is_new_visitor = away_at is some(phrase_at) and is_visitor(clause, at, phrase_at)
+    not (is_tracked
+      or is_new_visitor
+      or token.is_joiner()
+      or token.word.is_mark()
+      or is_with(clause, at))
+  }))
+}
+
+// The words before the away phrase, and those after "with".
+fn suspects_in_departure(clause: [Token], phrase_at: Size) -> List<Size> {
+  (_, phrase_end) = clause[phrase_at].phrases.first_where(phrase => phrase.0 is :away)
+    else panic("an away phrase begins there")
+  var suspects = List<Size>(), is_after_with = false
+  for at, token in clause {
+    if at < phrase_at or is_after_with and token.word.end > phrase_end { suspects.push(at) }
+    if at >= phrase_at and is_with(clause, at) { is_after_with = true }
+  }
+
+  suspects
+}
+
+// The description follows the first phrase of that meaning. These are its words up to any away
+// phrase in it, as in "Ames ashore Diaz overboard". If a later clause has one, they're also what
+// may begin that one's list, as in "pump 1 on and riuz, Ames overboard".
+fn suspects_in_description(
+  clause: [Token],
+  opening: Meaning,
+  hidden: Set<Size>,
+  precedes_departure: Bool,
+) -> List<Size> {
+  first = clause.find_where(token => token.begins(opening)) else panic("a phrase opened something")
+  last_away =
+    max(clause.find_last_where(token => token.begins(:away)) else 0, hidden.keys().max() else 0)
+
+  var suspects = List<Size>(), phrases_end: Size = 0, is_after_joiner = false
+  for at in first..clause.size {
+    token = clause[at]
+    for (meaning, end) in token.phrases {
+      if meaning is :away or at == first and meaning == opening {
+        phrases_end = max(phrases_end, end)
+      }
+    }
+
+    if token.word.end <= phrases_end { continue }
+    if token.is_joiner() { is_after_joiner = true }
+
+    may_begin_list = precedes_departure and (is_after_joiner or token.is_named(:person))
+    if at <= last_away or may_begin_list { suspects.push(at) }
+  }
+
+  suspects
 }
 
 // Finds each PAR that isn't in a phrase or a name, even a new visitor's.
@@ -568,28 +663,39 @@ fn may_be_companions(clause: [Token]) -> Bool {
   })
 }
 
-// Whether a clause may be a piece of a departure's list of names that a joiner has cut off, as in
-// "riuz, Ames ashore" and "Ames ashore with Ruiz, diaz".
-fn may_be_in_list(tokens: [Token], start: Size, end: Size) -> Bool {
+// Whether a departure's "with" reaches the clause that begins there, as in "Ames ashore with Ruiz,
+// diaz".
+fn follows_with(tokens: [Token], start: Size) -> Bool {
   from = tokens[..start].find_last_where(token => token.ends_sentence()).map(at => at + 1) else 0
-  var is_after_phrase = false
-  for at in from..tokens.size {
-    if tokens[at].ends_sentence() { break }
-    if tokens[at].begins(:away) {
-      if at >= end { return end - start == 1 }
-      is_after_phrase = true
-    }
-
-    if is_after_phrase and at <= start and is_with(tokens, at) { return true }
+  phrase_at = tokens[from..start].find_where(token => token.begins(:away)) else return false
+  for at in from + phrase_at..=start {
+    if is_with(tokens, at) { return true }
   }
 
   false
 }
 
-// Whether an away phrase is inside a longer word, as in "Ames overboard-port side".
-fn has_hidden_departure(clause: Str, vocabulary: Vocabulary) -> Bool {
-  vocabulary.tokenize(clause.replace("-", " ").replace("'", " ").replace("’", " "))
-    .any(token => token.begins(:away))
+// Finds the tokens of each away phrase that a hyphen or an apostrophe hides, as in "Ames off-boat"
+// and "Ames overboard-port side".
+fn hidden_away_phrases(text: Str, clause: [Token], vocabulary: Vocabulary) -> Set<Size> {
+  var hidden = Set<Size>()
+  wording = wording_of(text, clause)
+
+  // Each byte becomes a space, so that the offsets stay the same.
+  parted = wording.replace("-", " ").replace("'", " ").replace("’", " ".repeat("’".size))
+  if parted == wording { return hidden }
+
+  offset = clause[0].word.start
+  for piece in vocabulary.tokenize(parted) {
+    (_, end) = piece.phrases.first_where(phrase => phrase.0 is :away) else continue
+    from = clause.partition_point(token => token.word.end <= offset + piece.word.start)
+    to = clause.partition_point(token => token.word.start < offset + end)
+    for at in from..to {
+      if not clause[from].phrases.has((:away, offset + end)) { hidden.add(at) }
+    }
+  }
+
+  hidden
 }
 
 fn wording_of(text: Str, tokens: [Token]) -> Text {

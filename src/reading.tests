@@ -410,11 +410,11 @@ test "an away phrase may have \"with\" in it" {
   expect outcome("Ames left with diaz", boat) == "+Ames ?diaz"
 }
 
-test "a piece of a departure's list that a comma cuts off is flagged, and a remark isn't" {
+test "a piece of a departure's list that a comma cuts off is flagged, and a later remark isn't" {
   expect outcome("riuz, ames ashore") == "+Ames ?riuz"
   expect outcome("Ames ashore with Ruiz, diaz, lee") == "+Ames +Ruiz ?diaz ?lee"
-  expect outcome("fire out, Ames ashore, searching") == "+Ames"
-  expect outcome("alongside. Ames ashore with Ruiz. heavy smoke") == "+Ames +Ruiz"
+  expect outcome("fire out, Ames ashore, searching") == "+Ames ?fire out"
+  expect outcome("alongside. Ames ashore with Ruiz. heavy smoke") == "+Ames +Ruiz ?alongside"
 }
 
 test "a word that's flagged in a departure stops the line's returns" {
@@ -432,7 +432,8 @@ test "the limits are as README.md and NOTES.md give them" {
   expect outcome("Ames back, Hopefully back") == "-Ames -Hopefully"
   expect effects_of("Ames and heading back", Vocabulary(crew, visitors: ["Heading"])).closed.size
     == 2
-  expect outcome(each("Ames ashore and diaz too", "2 medics, Ames ashore")) == "+Ames"
+  expect outcome("Ames ashore and diaz too") == "+Ames"
+  expect outcome("Ames ashore Diaz and Cho overboard") == "+Ames +Cho"
   expect outcome("Ames ashore w/ Ruiz") == "+Ames ?Ruiz"
 }
 
@@ -634,7 +635,8 @@ test "an \"and\" sets it apart as it does any stop, and in a description it's fl
   expect outcome("foam on and all pumps off but pump 2") == "+foam ?all pumps off but pump 2"
   expect outcome("Ames ashore all secured") == "+Ames ?all secured"
   expect outcome("foam on all pumps off") == "+foam ?all pumps off"
-  expect outcome(each("Ames ashore and all is well", "Ames ashore and all off the boat")) == "+Ames"
+  expect outcome("Ames ashore and all is well") == "+Ames"
+  expect outcome("Ames ashore and all off the boat") == "+Ames ?all"
 }
 
 test "it counts just where a stop by name would, and is otherwise flagged" (
@@ -677,7 +679,7 @@ test "someone who is named after a start or a departure, or first in a list, isn
     ("Diaz and J. Lopez aboard barge", "+Lopez ?Diaz and J"),
     ("Diaz and medic, Ames and Cho aboard barge", "+Ames +Cho ?Diaz and medic"),
     ("riuz and chp, Ames ashore", "+Ames ?riuz and chp"),
-    ("Ames, riuz, chp ashore", "?Ames ?riuz ?chp ashore"),
+    ("Ames, riuz, chp ashore", "?Ames, riuz ?chp ashore"),
     ("Ruiz back, Ames ashore Diaz overboard", "+Ames ?Diaz ?Ruiz back"),
   )
   expect outcome(text) == expected
@@ -737,4 +739,21 @@ test "whoever is named before an away phrase, alone or in a list, is away or fla
   seen = (effects.opened.map(mention => mention.name) + effects.unclear).join(" ").lower_ascii()
   for leaver in [first] + others.map(other => other.1) { expect seen.contains(leaver.word) }
   expect effects.unclear.is_empty() or not effects.reassures()
+}
+
+test "a description's flags have just the words that may be someone who left" {
+  expect outcome("Ames aboard barge in the water near bow") == "+Ames ?barge"
+  expect outcome("Ames ashore Ruiz overboard, chp on pier") == "+Ames +Ruiz ?chp on pier"
+  expect outcome("pump 1 back on and riuz off the-boat now") == "+pump 1 ?riuz off the-boat"
+  expect outcome("Ames ashore o’neil overboard-port side") == "+Ames ?o’neil overboard-port"
+  expect outcome("foam on at bow and riuz, Ames overboard") == "+foam +Ames ?riuz"
+  expect outcome("pump 1 on Ames, Ruiz overboard") == "+pump 1 +Ruiz ?Ames"
+  expect outcome("Ames aboard barge and tug, Ruiz back aboard") == "-Ruiz +Ames"
+  expect outcome("Ames ashore on pier 9-b") == "+Ames"
+}
+
+test "a hyphen in one of the boat's own names or phrases hides nothing" {
+  boat = Boat { crew: ["Ames", "Lee-Ashore"], away_phrases: ["ashore", "off boat", "off-boat"] }
+  expect outcome("Ames ashore off-boat", boat) == "+Ames"
+  expect outcome("Ames ashore with Lee-Ashore", boat) == "+Ames +Lee-Ashore"
 }

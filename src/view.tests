@@ -1,4 +1,5 @@
 import ./helpers { Desk, at, clear_line, close_key, up }
+import ./report
 
 fn frame(desk: Desk, size: (Int, Int) = (80, 24)) -> tui.Frame {
   var app = copy desk.app, session = ui.Session.new(size)
@@ -573,4 +574,18 @@ test "the screen has the note, and the preview says what a later change does to 
   )
   desk.press(keys)
   expect preview_text(desk) == expected
+}
+
+test "someone who isn't tracked is flagged in the preview, the log and the report" {
+  var desk = Desk()
+  desk.enter(["Ruiz ashore"])
+  for keys in ["Ruiz back, Ames ashore Diaz overboard", "\r"] {
+    desk.press(keys)
+    expect screen(desk).contains(`not tracked: "Diaz"`)
+    expect screen(desk).contains(`not tracked: "Ruiz back"`)
+  }
+
+  expect desk.away() == ["Ruiz", "Ames"]
+  expect report.of(desk.app.incident.value, "barge", desk.app.local.value)
+    .contains(`[not tracked: "Diaz"]`)
 }
