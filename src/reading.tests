@@ -434,7 +434,6 @@ test "the limits are as README.md and NOTES.md give them" {
     == 2
   expect outcome("Ames ashore and diaz too") == "+Ames"
   expect outcome("Ames ashore Diaz and Cho overboard") == "+Ames +Cho"
-  expect outcome("Ames ashore w/ Ruiz") == "+Ames ?Ruiz"
 }
 
 test "known names and an ok phrase are a check-in" {
@@ -756,4 +755,9 @@ test "a hyphen in one of the boat's own names or phrases hides nothing" {
   boat = Boat { crew: ["Ames", "Lee-Ashore"], away_phrases: ["ashore", "off boat", "off-boat"] }
   expect outcome("Ames ashore off-boat", boat) == "+Ames"
   expect outcome("Ames ashore with Lee-Ashore", boat) == "+Ames +Lee-Ashore"
+}
+
+test "\"w/\" takes people along" {
+  expect outcome(each("Ames ashore w/ Ruiz", "Ames ashore w/Ruiz")) == "+Ames +Ruiz"
+  expect outcome("Ames ashore w/ hose") == "+Ames ?hose"
 }
