@@ -761,3 +761,14 @@ test "\"w/\" takes people along" {
   expect outcome(each("Ames ashore w/ Ruiz", "Ames ashore w/Ruiz")) == "+Ames +Ruiz"
   expect outcome("Ames ashore w/ hose") == "+Ames ?hose"
 }
+
+test "\"w/\" means just what \"with\" does, wherever it stands" (
+  before: List<Part>,
+  after: List<Among>,
+) {
+  boat = each(crew, Boat { ..crew, away_phrases: ["aboard", "left with"] })
+  start = "{before.map(part => part.text).join(" ")} {each("", "Cho aboard", "Cho left")}"
+  end = "{after.map(word => word.text).join(" ")}{each("", " aboard")}"
+  short = outcome("{start} w/{each("", " ")}{end}", boat).replace("w/", "with")
+  expect short.replace(" ", "") == outcome("{start} with {end}", boat).replace(" ", "")
+}
