@@ -32,7 +32,7 @@ Reading a line
 - A departure's "with" reaches to the end of its sentence, so "Ames ashore with Ruiz, diaz" flags diaz.
 - An away phrase that a hyphen hides makes the clauses before it flagged like any other. One that's part of a return or a check-in, as in "Ames back aboard", doesn't.
 - If a later clause has an away phrase, a description's words after a joiner are flagged, and so is a known person whom it doesn't send away. So "pump 1 on and riuz, Ames overboard" flags riuz, and "Ames aboard barge and tug, Ruiz ashore" flags tug.
-- The slash of "w/" ends a clause as "and" does, so "Ames ashore w/ Ruiz" flags Ruiz and sends only Ames away.
+- "w/" means just what "with" does, with or without a space after it.
 - Equipment is tracked only if it's in the settings, or a line of this incident has started it, even one that has since been corrected or struck out. If new settings leave out `pump`, then "pump 2 on" keeps pump 2 known, but not pump 3.
 - Equipment is started only by a clause that begins with its name, or with a list that has it. Any that's passed over, as in "pump 1 on pump 2 on", is flagged.
 - Even if all of a line is understood, its returns, check-ins and stops are flagged and don't count if it has a question mark, a departure with no crew name before its phrase ("Ames recovered. Still in water", but also "Ames back, Diaz ashore"), or a hedge at the start of a clause or after a mark or an "and". The hedges are not, negative, unconfirmed, maybe, ETA, in, soon, if, unless, when, once, until and after. A crew name in a return or a check-in doesn't count as one of those words.
@@ -43,7 +43,7 @@ Reading a line
 - If one line both opens and closes something, it stays open.
 - Someone who moves while away keeps their first time, and the panel shows the new place.
 - Closing what isn't open changes nothing and is flagged, until a backdated line opens it.
-- What a line means is fixed when it's committed or corrected. New settings don't change older lines. A correction that leaves the words alone may add to what they mean, as when a visitor has become known, but takes nothing away, and a note stays a note. Nor does it make a roll call of a "PAR" from before there were any, a check-in of words that weren't flagged, or a stop of an `all` that didn't count. I have to reword those, or type them again.
+- What a line means is fixed when it's committed or corrected. New settings don't change older lines. A correction that leaves the words alone may add to what they mean, as when a visitor has become known, but takes nothing away, and a note stays a note. Nor does it make a roll call of a "PAR" from before there were any, a check-in of words that weren't flagged, or a stop of an `all` that didn't count, or send anyone else away in a line with "w/". I have to reword those, or type them again.
 
 Stopping with `all`
 - It stops what's running at its place in event order. So it also stops what a backdated line starts before it, and its note changes to match.

@@ -425,3 +425,15 @@ test "an all that's moved after the settings have changed still stops its group"
   expect desk.running() == ["foam"]
   expect desk.app.incident.status.ended.map(ended => ended.until) == [at("14:05:00")]
 }
+
+test "a \"w/\" that was saved as a flag takes someone along only if it's reworded" {
+  var desk = Desk(), saved = Log()
+  effects = Effects { opened: [Mention(:person, "Ames", "ashore w")], unclear: ["Ruiz"] }
+  saved.add(log.Wording { text: "Ames ashore w/ Ruiz", at: desk.now, written: desk.now, effects })
+  desk.app = App(Incident(copy desk.app.incident.boat, saved), Zone.new_utc())
+  desk.press(each("", "{up}\r\r", "{up}\r\x01@-5 \r"))
+  expect desk.away() == ["Ames"]
+
+  desk.press("{up}\r.\r")
+  expect desk.away() == ["Ames", "Ruiz"]
+}

@@ -90,13 +90,18 @@ pub fn Correction.wording(self, local: Zone, now: Moment) -> Wording? {
 
 // Whether the line was saved before its words could be a check-in, a roll call or a stop with
 // "all". A check-in that was only refused would have been flagged. An "all" was flagged either way,
-// so it's taken for an old one.
+// so it's taken for an old one. So is a "w/" that would now send someone else away.
 fn Correction.predates(self, reread: Effects) -> Bool {
   gained = reread.without(@standing.effects)
   gained.calls_roll
     or not gained.stopped_groups.is_empty()
+    or not gained.opened.is_empty() and has_short_with(@standing.text)
     or not gained.checked_in.is_empty()
       and @standing.effects.unclear.all(
         part => reading.effects_of(part, @vocabulary).checked_in.is_empty()
       )
+}
+
+fn has_short_with(text: Str) -> Bool {
+  words.split(text).any(word => words.is_short_with(text[word.start..word.end]))
 }

@@ -621,7 +621,8 @@ fn loose_pars(clause: [Token]) -> Set<Size> {
   loose
 }
 
-// A W with no slash may be a side of the fire, as in "Ames ashore W side".
+// This takes "w /" too, but a W with no slash may be a side of the fire, as in "Ames ashore W
+// side".
 fn is_with(tokens: [Token], at: Size) -> Bool {
   tokens[at].word.key == "with"
     or tokens[at].word.key == "w" and tokens.get(at + 1)?.word.key == "/"

@@ -11,7 +11,7 @@ fn is_word_char(char: Char) -> Bool {
 pub fn Word.is_mark(self) -> Bool { not @key.chars.any(char => is_word_char(char)) }
 
 // Each punctuation mark is a word of its own, except in O'Neil, Diaz-Lopez, 14:02 or 2.5. A # is
-// dropped, so that "pump #2" is "pump 2".
+// dropped, so that "pump #2" is "pump 2". "w/" is one word, with the key of "with".
 pub fn split(text: Str) -> List<Word> {
   var spans = List<(Size, Size)>(), is_in_word = false
   for (at, char) in unicode.char_indices(text) {
@@ -19,7 +19,8 @@ pub fn split(text: Str) -> List<Word> {
     is_part = is_word_char(char)
       or char is '.' | ':' and is_between_digits(text, at)
       or char is '\'' | '’' | '-' and is_in_word and begins_word(text[end..])
-    if is_part and is_in_word {
+    ends_short_with = is_in_word and is_short_with(text[spans[spans.size - 1].0..end])
+    if is_part and is_in_word or ends_short_with {
       spans[spans.size - 1].1 = end
     } else if not char.is_space() and char != '#' {
       spans.push((at, end))
@@ -31,6 +32,8 @@ pub fn split(text: Str) -> List<Word> {
   spans.map(((start, end)) => Word { key: key_of(text, start, end), start, end })
 }
 
+pub fn is_short_with(spelling: Str) -> Bool { spelling is "w/" | "W/" }
+
 fn begins_word(rest: Str) -> Bool {
   rest.decode_char(0) is some((char, _)) and is_word_char(char)
 }
@@ -38,6 +41,8 @@ fn begins_word(rest: Str) -> Bool {
 // A hyphen that touches something, as in "back -5" or "ashore--port side", counts as a long dash.
 // Only one that stands alone ends a clause.
 fn key_of(text: Str, start: Size, end: Size) -> Text {
+  if is_short_with(text[start..end]) { return "with" }
+
   is_alone = text.get(start - 1) is none | some(' ') and text.get(end) is none | some(' ')
   if text[start..end] == "-" and not is_alone { "—" } else { unicode.name_key(text[start..end]) }
 }
@@ -94,6 +99,8 @@ expect split("O'Neil,pump #2 at 14:02.").map(word => word.key)
 
 expect split("'Diaz-Lopez' - a--b -5").map(word => word.key)
   == ["'", "diaz-lopez", "'", "-", "a", "—", "—", "b", "—", "5"]
+
+expect split("W/Ruiz w/ bow/w").map(word => word.key) == ["with", "ruiz", "with", "bow", "/", "w"]
 
 expect longest_match(split("BACK  aboard tug"), [
   Term("back"),
