@@ -47,6 +47,28 @@ test "after a restart with the clock set back, a silence lasts at least until th
   expect overdue_at(edit desk, "13:00:00") == ["Ames"]
 }
 
+fn silence_lengths(desk: Desk) -> Map<Text, Duration> {
+  Map.of(desk.app.silences(desk.now), silence => (silence.spell.mention.name, silence.length))
+}
+
+// Presses the keys, and reads the clock afterward as the screen does.
+fn watch_keys(edit desk: Desk, keys: Str) {
+  desk.press(keys)
+  _ = desk.app.keep_watch(desk.now)
+}
+
+test "after the clock is set back, a correction leaves an overdue person overdue" {
+  var desk = Desk()
+  desk.enter(["Ames ashore"])
+  expect overdue_at(edit desk, "14:25:00") == ["Ames"]
+  expect overdue_at(edit desk, "13:25:00") == ["Ames"]
+
+  (lines, length): (List<Text>, Duration) =
+    each((["Ames ok", "{up}\r{clear_line}"], 25m), (["{up}\r\x01@13:58 "], 27m))
+  for line in lines { watch_keys(edit desk, "{line}\r") }
+  expect overdue_at(edit desk, "13:25:00") == ["Ames"] and silence_lengths(desk)["Ames"] == length
+}
+
 test "it's news each time that someone becomes overdue, and only then" {
   var desk = Desk()
   desk.enter(["Ames and Ruiz ashore", "Cho ashore"])
