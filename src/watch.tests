@@ -69,6 +69,54 @@ test "after the clock is set back, a correction leaves an overdue person overdue
   expect overdue_at(edit desk, "13:25:00") == ["Ames"] and silence_lengths(desk)["Ames"] == length
 }
 
+table Call    | text: Str {
+  ames_leaves | "Ames ashore"
+  cho_leaves  | "Cho ashore"
+  ames_back   | "Ames back"
+  ames_ok     | "Ames ok"
+  both_ok     | "Ames and Cho ok"
+  struck      | ""
+}
+
+type Few = Int where 0 <= it <= 3
+
+// A move puts the first line some minutes earlier.
+type Doing = wait(Few) | set_back(Few) | add(Call) | reword(rows_up: Few, Call) | move_first(Few)
+type Doings = List<Doing> where it.size <= 12
+
+test "whatever is corrected, each silence is what it would be with the clock left alone" (
+  doings: Doings,
+) {
+  set_time_limit(120s)
+  var desks: List<Desk> = [Desk(), Desk()], first = at("14:00:00")
+  for edit desk in desks { watch_keys(edit desk, "Ames ashore\r") }
+
+  // Few drawn lists would have both a silence and a change of the clock.
+  opening: List<Doing> = each([], [:wait(3), :set_back(each(1, 3))])
+  for doing in opening + doings {
+    if doing is :move_first(minutes) { first -= 1m * (minutes + 1) }
+    for number, edit desk in desks {
+      keys = match doing {
+        :wait(steps) => {
+          desk.now += 7m * steps
+          ""
+        }
+        :set_back(steps) => {
+          if number == 1 { desk.now -= 10m * steps }
+          ""
+        }
+        :add(call) => "{call.text}\r"
+        :reword(rows_up, call) => "{up.repeat(rows_up + 1)}\r{clear_line}{call.text}\r"
+        :move_first(_) => "{up.repeat(20)}\r{clear_line}@{"{first}"[11..16]} Ames ashore\r"
+      }
+
+      watch_keys(edit desk, keys)
+    }
+
+    expect silence_lengths(desks[1]) == silence_lengths(desks[0])
+  }
+}
+
 test "it's news each time that someone becomes overdue, and only then" {
   var desk = Desk()
   desk.enter(["Ames and Ruiz ashore", "Cho ashore"])
