@@ -2,9 +2,10 @@
 // says what time it is.
 import zone { Zone }
 import extra/tui { Editor, Event }
+import ./backdating
 import ./completion
 import ./correction { Correction }
-import ./draft { Change, Draft }
+import ./draft { Change, Draft, Start }
 import ./effects { Subject }
 import ./incident { Incident }
 import ./log { Entry, Log, adds_correction, change_count, is_same_or_newer, keeps_every_wording }
@@ -61,10 +62,10 @@ pub fn App.new(take incident: Incident, take local: Zone) -> App {
   App {
     saved_revision: incident.log.revision(),
     saved_log: proof_only(incident.log),
+    watch: Watch(incident.log),
     incident: Frozen.of(incident),
     local: Frozen.of(local),
     draft: Draft(),
-    watch: Watch(),
   }
 }
 
@@ -211,6 +212,8 @@ fn App.edit_log(edit self, event: Event, now: Moment) {
 fn App.write(edit self, event: Event, now: Moment) {
   if is_enter(event) {
     wording = @draft.wording(@incident.value, @local.value) else return
+    begun = @draft.start else panic("a line that has words was begun")
+    @time_line(@incident.log.entries.size, wording.at, @draft.editor, begun, now)
     @incident.edit_value(incident => incident.add(wording))
     @draft = Draft()
   } else if rows_moved(event) is some(rows) {
@@ -245,6 +248,7 @@ fn App.correct(edit self, take correction: Correction, event: Event, now: Moment
 
   if is_enter(event) {
     if correction.wording(@local.value, now) is some(wording) {
+      @time_line(correction.index, wording.at, correction.editor, correction.begun, now)
       @incident.edit_value(incident => incident.correct(correction.index, wording))
     }
 
@@ -255,6 +259,11 @@ fn App.correct(edit self, take correction: Correction, event: Event, now: Moment
     @apply_key(edit correction.editor, event)
     @mode = :correcting(correction)
   }
+}
+
+fn App.time_line(edit self, index: Size, at: Moment, editor: Editor, begun: Start, now: Moment) {
+  form = backdating.time_form(words.one_line(editor.text()))
+  @watch.note_line(@incident.log, index, at, form, begun, now)
 }
 
 // The row of the log that's being chosen or corrected.

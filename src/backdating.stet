@@ -29,6 +29,14 @@ pub fn split_time(line: Str, now: Moment, local: Zone) -> (Moment?, Text) {
   (stated, text)
 }
 
+pub type TimeForm = unstated | minutes_ago | clock_time
+
+// How a line that `split_time` accepts gives its time.
+pub fn time_form(line: Str) -> TimeForm {
+  marked = unicode.trim(line).strip_prefix("@") else return :unstated
+  if first_word(marked).0.starts_with("-") { :minutes_ago } else { :clock_time }
+}
+
 fn read_time(marked: Str, now: Moment, local: Zone) -> (Moment, Text) {
   (first, rest) = first_word(marked)
   if time.Date.parse(first) is some(date) {

@@ -3,6 +3,7 @@ import unicode
 import zone { Zone }
 import extra/tui { Editor }
 import ./backdating
+import ./draft { Start }
 import ./effects { Effects, mentions }
 import ./incident { Incident }
 import ./log { Wording }
@@ -14,8 +15,8 @@ pub type Correction {
   pub readonly index: Size,
   pub readonly standing: Wording,
   pub editor: Editor,
-  // The latest time that the line can be moved to.
-  begun: Moment,
+  // Its stamp is the latest time that the line can be moved to.
+  pub readonly begun: Start,
   vocabulary: Vocabulary,
 }
 
@@ -28,7 +29,7 @@ pub fn Correction.new(incident: Incident, index: Size, now: Moment) -> Correctio
     index,
     standing,
     editor: Editor.with_text(standing.text, []),
-    begun: incident.log.stamp(now),
+    begun: Start(incident.log, now),
     vocabulary: incident.vocabulary_without(index),
   }
 }
@@ -38,7 +39,7 @@ pub fn Correction.new(incident: Incident, index: Size, now: Moment) -> Correctio
 pub fn Correction.wording(self, local: Zone, now: Moment) -> Wording? {
   claim if succeeds and result is some(wording) {
     wording.written == now
-      and (wording.at == @standing.at or wording.at <= @begun)
+      and (wording.at == @standing.at or wording.at <= @begun.stamp)
       and (wording.effects == reading.effects_of(wording.text, @vocabulary)
         or wording.text == @standing.text and wording.effects == @standing.effects)
   }
@@ -69,7 +70,7 @@ pub fn Correction.wording(self, local: Zone, now: Moment) -> Wording? {
       }
   }
 
-  (stated, text) = backdating.split_time(words.one_line(@editor.text()), @begun, local)
+  (stated, text) = backdating.split_time(words.one_line(@editor.text()), @begun.stamp, local)
 
   // The same words may mean more now that a visitor is known, or less under new settings. An older
   // log may have notes with no space after the #, and those stay notes.

@@ -1,15 +1,31 @@
 // Times the silence of everyone who is away.
+import ./backdating { TimeForm }
+import ./draft { Start }
 import ./effects { Subject }
 import ./incident { Incident }
-import ./status { Spell, checks_in }
+import ./log { Log }
+import ./status { Contact, Spell, checks_in }
 
 pub data Silence { spell: Spell, length: Duration, is_overdue: Bool }
 
-// The silences as they were when the clock was last read. Each runs on from there, or else setting
-// the clock back an hour would keep everyone from being overdue for that long.
-pub type Watch { clock: Moment = Moment.epoch(), earlier: Map<Subject, Silence> = Map() }
+// The times that the clock read while it was set one way, and how far it was behind steady time.
+// With no `from`, it stands for all earlier times too.
+data ClockRun { from: Moment?, until: Moment, lag: Duration }
 
-pub fn Watch.new() -> Watch { Watch {} }
+// Silences are measured in steady time, which is what the clock would read if it had never been set
+// back. The log's times won't do, since they stand still until such a clock catches up.
+pub type Watch {
+  earlier_runs: List<ClockRun> = [],
+  run: ClockRun,
+  // By a line's index, the steady time of its event. A line that isn't here goes by its own time.
+  happened: Map<Size, Moment> = Map(),
+  overdue: Set<Subject> = Set(),
+}
+
+// If the clock is behind the log's latest event, it's taken to have just been set back from there.
+pub fn Watch.new(log: Log) -> Watch {
+  Watch { run: ClockRun { from: none, until: log.stamp(Moment.epoch()), lag: 0s } }
+}
 
 // The overdue come first, by the longest silence, and then the others by the longest time away.
 pub fn Watch.silences(self, incident: Incident, now: Moment) -> List<Silence> {
@@ -33,7 +49,7 @@ pub fn Watch.silences(self, incident: Incident, now: Moment) -> List<Silence> {
 
   latest = incident.log.stamp(now)
   var silences = incident.status.open_spells(:person).map(spell => {
-    length = max(latest - spell.heard.at, @carried_over(spell, now))
+    length = max(latest - spell.heard.at, @steady(now) - @time_of(spell.heard))
     Silence { spell, length, is_overdue: incident.boat.is_overdue(length) }
   })
 
@@ -41,20 +57,58 @@ pub fn Watch.silences(self, incident: Incident, now: Moment) -> List<Silence> {
   silences
 }
 
-fn Watch.carried_over(self, spell: Spell, now: Moment) -> Duration {
-  silence = @earlier.get(spell.mention.subject) else return 0s
-  if silence.spell.heard == spell.heard { silence.length + max(now - @clock, 0s) } else { 0s }
-}
+fn Watch.steady(self, now: Moment) -> Moment { max(now, @run.until) + @run.lag }
+
+fn Watch.time_of(self, contact: Contact) -> Moment { @happened.get(contact.line) else contact.at }
 
 // Returns whether anyone has become overdue since the last call.
 pub fn Watch.update(edit self, incident: Incident, now: Moment) -> Bool {
-  silences = @silences(incident, now)
-  is_news = silences.any(silence => silence.is_overdue and not @was_overdue(silence.spell))
-  @earlier = Map.of(silences, silence => (silence.spell.mention.subject, silence))
-  @clock = now
+  @read_clock(incident.log, now)
+  overdue = @silences(incident, now)
+    .filter(silence => silence.is_overdue)
+    .map(silence => silence.spell.mention.subject)
+  is_news = overdue.any(subject => not @overdue.has(subject))
+  @overdue = Set.of(overdue)
   is_news
 }
 
-fn Watch.was_overdue(self, spell: Spell) -> Bool {
-  @earlier.get(spell.mention.subject) is some(silence) and silence.is_overdue
+fn Watch.read_clock(edit self, log: Log, now: Moment) {
+  if now < @run.until {
+    @earlier_runs.push(@run)
+
+    // A clock that's put right before the first line is the one that every line goes by.
+    @run.from = if log.entries.is_empty() { none } else { some(now) }
+    @run.lag += @run.until - now
+  }
+
+  @run.until = now
+}
+
+// Call this before the log is given a new line, or a correction, at that index and with that time.
+pub fn Watch.note_line(
+  edit self,
+  log: Log,
+  line: Size,
+  at: Moment,
+  form: TimeForm,
+  begun: Start,
+  now: Moment,
+) {
+  @read_clock(log, now)
+  standing = log.entries.get(line).map(entry => @time_of(Contact { line, at: entry.current().at }))
+  counted_back = @when_clock_read(begun.clock, near: @steady(now)) - (begun.stamp - at)
+  @happened[line] = match form {
+    :unstated => standing else counted_back
+    :minutes_ago => counted_back
+    :clock_time => @when_clock_read(at, near: standing else @steady(now))
+  }
+}
+
+// A clock that's set back reads some times twice. One that it hasn't read goes by its present run.
+fn Watch.when_clock_read(self, time: Moment, near: Moment) -> Moment {
+  (@earlier_runs + [@run])
+      .filter(run => (run.from else time) <= time <= run.until)
+      .map(run => time + run.lag)
+      .min_by(moment => max(moment - near, near - moment))
+    else (time + @run.lag)
 }

@@ -69,6 +69,47 @@ test "after the clock is set back, a correction leaves an overdue person overdue
   expect overdue_at(edit desk, "13:25:00") == ["Ames"] and silence_lengths(desk)["Ames"] == length
 }
 
+test "after the clock is set back, an @ gives the silence that it would have given before" {
+  var desk = Desk()
+  desk.enter_at([("14:00", "Ames ashore"), ("14:20", "pump 1 on")])
+  for clock in ["14:25:00", "13:25:00"] { _ = overdue_at(edit desk, clock) }
+  (time, length) = each(("@14:10", 15m), ("@13:20", 65m), ("@-2", 2m), ("@ -40", 40m))
+  watch_keys(edit desk, each("{time} Cho ashore\r", "Cho ashore\r{up}\r\x01{time} \r"))
+  expect silence_lengths(desk)["Cho"] == length
+}
+
+test "of two times that the clock read the same, a line is moved to the nearer" {
+  var desk = Desk()
+  desk.enter(["Ames ashore"])
+  for clock in ["14:25:00", "13:25:00", "14:05:00"] { _ = overdue_at(edit desk, clock) }
+  watch_keys(edit desk, "{up}\r\x01@13:58 \rCho ashore\r{up}\r\x01@14:02 \r@14:01 Ruiz ashore\r")
+  expect silence_lengths(desk) == Map.of_pairs([("Ames", 67m), ("Cho", 3m), ("Ruiz", 4m)])
+}
+
+test "a clock that's set back before the first line adds nothing to a silence" {
+  var desk = Desk()
+  for clock in ["14:25:00", "13:25:00"] { _ = overdue_at(edit desk, clock) }
+  watch_keys(edit desk, "@13:20 Cho ashore\r")
+  expect silence_lengths(desk)["Cho"] == 5m
+}
+
+test "a line's silence runs from its first key, even if the clock is set back before Enter" {
+  var desk = Desk()
+  watch_keys(edit desk, "Ames ash")
+  for clock in ["14:02:00", "13:00:00", "13:01:00"] { _ = overdue_at(edit desk, clock) }
+  watch_keys(edit desk, "ore\r")
+  expect silence_lengths(desk)["Ames"] == 3m
+}
+
+test "a strike brings a silence back after a restart with the clock behind, too" {
+  var desk = Desk()
+  desk.enter(["Ames ashore"])
+  desk.restart(Boat {})
+  for clock in ["13:00:00", "13:25:00"] { _ = overdue_at(edit desk, clock) }
+  for keys in ["Ames ok\r", "{up}\r{clear_line}\r"] { watch_keys(edit desk, keys) }
+  expect silence_lengths(desk)["Ames"] == 25m
+}
+
 table Call    | text: Str {
   ames_leaves | "Ames ashore"
   cho_leaves  | "Cho ashore"
