@@ -147,6 +147,19 @@ test "anything that's unfinished brings a warning, and only Y gets past it" {
   expect desk.app.stage is :closed
 }
 
+test "a radio call that's begun with the warning up is logged whole, with its first key's time" {
+  var desk = Desk()
+  desk.enter(["Ames ashore"])
+  desk.press(close_key)
+  name = each("Cho", "Yates")
+  desk.now = at("14:05:00")
+  desk.press(name[..1])
+  desk.now = at("14:05:10")
+  desk.press("{name[1..]} overboard\r")
+  expect desk.app.stage is :open and desk.away() == ["Ames", name]
+  expect lines(desk)[1] == (at("14:05:00"), "{name} overboard")
+}
+
 test "a closing records who was still away" {
   var desk = Desk()
   desk.enter(["Ames and Cho ashore", "Cho back"])
