@@ -88,8 +88,9 @@ pub fn App.silences(self, now: Moment) -> List<Silence> { @watch.silences(@incid
 pub fn App.keep_watch(edit self, now: Moment) -> Bool { @watch.update(@incident.value, now) }
 
 pub fn App.handle(edit self, event: Event, now: Moment) {
+  // Only Ctrl-X gets past the warning, and any other key takes it down.
   claim if old @stage is :warning {
-    (@stage is :closed) == (event is :key(:char('y' | 'Y'), :plain))
+    @stage == if event is :key(:char('x'), :ctrl) { Stage.closed } else { Stage.open }
   }
 
   // Ctrl-Q always closes the log or warns, and it warns of typing or a save that would be lost too.

@@ -199,6 +199,28 @@ test "whatever the keys and the clock do, the selection is a line, and the log r
   expect json.decode_saved<log.Log>(saved).entries == desk.app.incident.log.entries
 }
 
+type SomeKeys = List<Keys> where it.size <= 8
+
+test "whatever is typed or pasted does the same with the warning up as without it" (
+  before: SomeKeys,
+  char: Char,
+) {
+  var plain = Desk()
+  plain.enter(["Ruiz ashore"])
+  for keys in before.filter(keys => keys is not :close) { plain.press(keys.bytes) }
+
+  var warned = copy plain
+  warned.press(close_key)
+  event: Event = each(:key(:char(each(char, 'y', 'Y', 'x', ' ')), :plain), :paste("y{char}"))
+  plain.app.handle(event, at("14:05:00"))
+  warned.app.handle(event, at("14:05:00"))
+  expect warned.app.stage is :open and warned.app.draft.start == plain.app.draft.start
+
+  plain.press("\r")
+  warned.press("\r")
+  expect warned.app.incident.log.entries == plain.app.incident.log.entries
+}
+
 test "moving a line after the settings have changed doesn't bring anyone back" {
   var desk = Desk()
   desk.enter(["Ames ashore"])
