@@ -83,6 +83,7 @@ Times
 Closing and saving
 - A closed log can be opened again, and each closing stays on record.
 - The warning gives the number who are away, and then their names. If it's too long for the screen, Page Up and Page Down scroll it. The side panel doesn't scroll: it has the number, and widens for a crowd, to about 40 names on a screen of 80 by 24. A roll call takes up to four of its rows, and is cut off there, but the warning has all its names.
+- A paste over the warning counts as typing. Any other key that isn't a character, such as Enter or Backspace, only takes the warning down. Ctrl-X with no warning up does nothing.
 - Closing also warns of running equipment, uncommitted typing and a failed save.
 - A signal, a crash or a lost terminal leaves the log open, and loses only uncommitted typing. The report says NOT CLOSED then, and after any late change until the log is closed again.
 - If a save fails, logging goes on under a warning, and it's tried again each second. If it still fails at the end, the report is printed and the exit code is 1.

@@ -161,25 +161,36 @@ pub fn App.handle(edit self, event: Event, now: Moment) {
     }
   }
 
-  // It's left alone while an older line is chosen or corrected, and by the warning.
+  // It's left alone while an older line is chosen or corrected, and by a key that only puts the
+  // warning up or takes it down.
   claim if @mode is not :writing
       or old @mode is :correcting(_)
       or @stage is not :open
-      or old @stage is not :open {
+      or old @stage is not :open and event is not :key(:char(_), :plain) | :paste(_) {
     identical(@draft, old @draft)
   }
+
+  if @stage is :open and is_confirmation(event) { return }
 
   @refusal.clear()
   match @stage {
     :open => if is_close_key(event) { @ask_to_close(now) } else { @edit_log(event, now) }
-    :warning => if is_yes(event) { @close(now) } else { @stage = :open }
+    :warning => if is_confirmation(event) { @close(now) } else { @leave_warning(event, now) }
     :closed => {}
   }
 }
 
 fn is_close_key(event: Event) -> Bool { event is :key(:char('q' | 'c'), :ctrl) }
 
-fn is_yes(event: Event) -> Bool { event is :key(:char('y' | 'Y'), :plain) }
+// No letter will do, since a radio call may begin with it.
+fn is_confirmation(event: Event) -> Bool { event is :key(:char('x'), :ctrl) }
+
+fn is_typing(event: Event) -> Bool { event is :key(:char(_), :plain) | :paste(_) }
+
+fn App.leave_warning(edit self, event: Event, now: Moment) {
+  @stage = :open
+  if is_typing(event) { @edit_log(event, now) }
+}
 
 fn App.ask_to_close(edit self, now: Moment) {
   if @incident.status.open.is_empty() and not @has_uncommitted_text() and @save_failure is none {
@@ -234,7 +245,7 @@ fn App.choose(edit self, row: Size, event: Event, now: Moment) {
     @move(row, rows)
   } else {
     @mode = :writing
-    if event is :key(:char(_), :plain) | :paste(_) { @write(event, now) }
+    if is_typing(event) { @write(event, now) }
   }
 }
 

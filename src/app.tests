@@ -1,7 +1,7 @@
 import json
 import ./boat { Boat }
 import ./effects { Effects, Mention }
-import ./helpers { Desk, at, clear_line, close_key, up }
+import ./helpers { Desk, at, clear_line, close_key, confirm_key, up }
 
 fn lines(desk: Desk) -> List<(Moment, Text)> {
   desk.app.incident.log.entries.map(entry => (entry.current().at, entry.current().text))
@@ -134,16 +134,16 @@ test "with everyone back and nothing running, the log closes at once" {
   expect desk.app.stage is :closed and desk.app.incident.log.is_closed()
 }
 
-test "anything that's unfinished brings a warning, and only Y gets past it" {
+test "anything that's unfinished brings a warning, and only Ctrl-X gets past it" {
   var desk = Desk()
   desk.press(each("Ames ashore\r", "pump 1 on\r", "half a li", "one\r{up}\r"))
   desk.press(each(close_key, "\x03"))
   expect desk.app.stage is :warning
 
-  desk.press(each("\r", "\x1b", "n", close_key, "\x03", "\x1b[200~y\x1b[201~"))
+  desk.press(each("\r", "\x1b", "n", "y", "Y", "x", close_key, "\x03", "\x1b[200~y\x1b[201~"))
   expect desk.app.stage is :open and desk.app.incident.log.closings.is_empty()
 
-  desk.press("{close_key}y")
+  desk.press("{close_key}{confirm_key}")
   expect desk.app.stage is :closed
 }
 
@@ -160,10 +160,29 @@ test "a radio call that's begun with the warning up is logged whole, with its fi
   expect lines(desk)[1] == (at("14:05:00"), "{name} overboard")
 }
 
+test "Esc, Enter and other keys that type nothing only take the warning down" {
+  var desk = Desk()
+  desk.enter(["Ames ashore"])
+  typed = each("", "half a li")
+  desk.press("{typed}{close_key}{each("\x1b", "\r", "\x7f", "\t", up, clear_line)}")
+  expect desk.app.stage is :open and desk.app.mode is :writing
+  expect desk.app.draft.editor.text() == typed and lines(desk).size == 1
+}
+
+test "Ctrl-X with no warning up does nothing" {
+  var desk = Desk()
+  desk.press(each("", "half a li", "one\r{up}", "one\r{up}\r!", "@15:00 one\r"))
+  before = copy desk.app
+  desk.press(confirm_key)
+  expect desk.app.stage is :open and desk.app.selected_row() == before.selected_row()
+  expect desk.app.draft.editor.text() == before.draft.editor.text()
+  expect desk.app.refusal == before.refusal and desk.app.incident.log.closings.is_empty()
+}
+
 test "a closing records who was still away" {
   var desk = Desk()
   desk.enter(["Ames and Cho ashore", "Cho back"])
-  desk.press("{close_key}y")
+  desk.press("{close_key}{confirm_key}")
   expect desk.app.incident.log.closings.map(closing => (closing.at, closing.still_away))
     == [(at("14:02:00"), ["Ames"])]
 }
@@ -182,7 +201,7 @@ table Keys  | bytes: Str {
   down      | "\x1b[B"
   page_up   | "\x1b[5~"
   close     | "\x11"
-  yes       | "y"
+  confirm   | "\x18"
 }
 
 test "whatever the keys and the clock do, the selection is a line, and the log reads back" (

@@ -9,6 +9,7 @@ import ./log { Log }
 
 pub const up = "\x1b[A"
 pub const close_key = "\x11"
+pub const confirm_key = "\x18"
 pub const clear_line = "\x15"
 
 pub data Desk { app: App, now: Moment }

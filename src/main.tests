@@ -42,8 +42,19 @@ test "Ctrl-C warns too, and the program ends once the warning is accepted" with 
   on_machine(() => {
     program = open_log()
     press(program, "Ames aboard barge\r\x03", "1 STILL AWAY: Ames")
-    program.type_text("y")
+    program.type_text("\x18")
     expect program.wait_for_exit(5s) == 0
+  })
+}
+
+test "a call that's typed over the warning is logged, and the closing names both" with scenarios {
+  on_machine(() => {
+    program = open_with_ames_away()
+    press(program, "\x11", "Press Ctrl-X")
+    press(program, "Yates overboard\r", "Away: 2")
+    program.type_text("\x11\x18")
+    expect program.wait_for_exit(5s) == 0 and saved_lines() == ["Ames ashore", "Yates overboard"]
+    expect saved_log().closings.map(closing => closing.still_away) == [["Ames", "Yates"]]
   })
 }
 
@@ -152,7 +163,7 @@ test "a damaged log or a bad boat file is refused, and left alone" with scenario
 test "closing writes the report, and a late line is in the next one" with scenarios {
   on_machine(() => {
     first = open_log()
-    first.type_text("Ames aboard barge\r\x11y")
+    first.type_text("Ames aboard barge\r\x11\x18")
     expect first.wait_for_exit(5s) == 0
     expect read_file("fire/report.txt") is some(text) and text.contains("STILL AWAY: Ames")
 
@@ -173,7 +184,7 @@ test "a log that can't be saved by the end is printed" with scenarios {
   on_machine(() => {
     program = open_log()
     set_disk_fault(:full)
-    program.type_text("hull breached\r\x11y")
+    program.type_text("hull breached\r\x11\x18")
     expect program.wait_for_exit(5s) == 1
     expect screen(program).contains("hull breached")
       and screen(program).contains("FIREBOAT LOG: fire")
@@ -282,7 +293,7 @@ fn expect_closing_loses_nothing(replay: Str = "") {
     program = open_with_ames_away()
     press(program, "\x11", "1 STILL AWAY: Ames")
     exit_code = simulate(replay: replay, () => {
-      program.type_text("y")
+      program.type_text("\x18")
       program.wait_for_exit(5s)
     })
 
@@ -368,7 +379,7 @@ test "a crash after a late line doesn't leave a report that says all are back" w
 test "however a second session ends, any report.txt is the log's report" with scenarios {
   on_machine(() => {
     first = open_with_ames_away()
-    first.type_text("\x11y")
+    first.type_text("\x11\x18")
     expect first.wait_for_exit(5s) == 0
 
     second = open_log()
@@ -379,7 +390,7 @@ test "however a second session ends, any report.txt is the log's report" with sc
       0 => second.signal(:kill)
       1 => scenarios.power_loss()
       2 => second.signal(:term)
-      else => second.type_text("\x11y")
+      else => second.type_text("\x11\x18")
     }
 
     scenarios.wait(5s)
@@ -395,7 +406,7 @@ test "equipment that new settings leave out can still be stopped" with scenarios
   on_machine(() => {
     first = open_log()
     press(first, "foam on\r", "Running: 1")
-    first.type_text("\x11y")
+    first.type_text("\x11\x18")
     expect first.wait_for_exit(5s) == 0
 
     scenarios.wait(10m)
@@ -611,7 +622,7 @@ test "closing warns of a roll call, and the report is the same a day later" with
     second = open_log()
     press(second, "\x11", "2 STILL AWAY: Ames (30 min, OVERDUE), Ruiz (30 min)")
     expect screen(second).contains("│ ROLL CALL 08:41:00: 1 of 2 answered, waiting for Ames ")
-    second.type_text("y")
+    second.type_text("\x18")
     expect second.wait_for_exit(5s) == 0
 
     scenarios.wait(24h)
@@ -711,7 +722,7 @@ test "an editor whose folder is renamed saves there, and not in the next inciden
     log_other_incident("fire")
     other = log_and_report("fire")
 
-    first.type_text("Ruiz ashore\r\x11y")
+    first.type_text("Ruiz ashore\r\x11\x18")
     expect first.wait_for_exit(5s) == 0
     expect log_and_report("fire") == other
     expect saved_lines("barge-fire") == ["Ames ashore", "Ames back", "Ruiz ashore"]
@@ -758,7 +769,7 @@ test "however its name goes to another incident, an editor leaves that one alone
     expect screen(first).contains("NOT SAVED") == (swap is :removed and not keys.is_empty())
 
     is_closed = each(false, true)
-    if is_closed { first.type_text("\x11y") } else { first.signal(:term) }
+    if is_closed { first.type_text("\x11\x18") } else { first.signal(:term) }
     exit_code = first.wait_for_exit(5s)
     expect log_and_report(home) == other
     expect not is_closed or exit_code == if swap is :removed { 1 } else { 0 }

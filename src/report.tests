@@ -1,5 +1,5 @@
 import ./boat { Boat }
-import ./helpers { Desk, at, clear_line, close_key, up }
+import ./helpers { Desk, at, clear_line, close_key, confirm_key, up }
 
 fn report_of(desk: Desk) -> Text { of(desk.app.incident.value, "barge", desk.app.local.value) }
 
@@ -13,7 +13,7 @@ test "a whole incident" {
     "Ames back, pump 2 off",
     "Ruiz back soon",
   ])
-  desk.press("{close_key}y")
+  desk.press("{close_key}{confirm_key}")
   expect report_of(desk) == """
     FIREBOAT LOG: barge
     STILL AWAY: Ruiz aboard barge, last heard 2027-01-07 14:00:00

@@ -85,7 +85,7 @@ fn closing_warning(app: App, away: [Silence], now: Moment, screen_rows: Size) {
       ui.text("What you're typing isn't committed, and will be lost.", style: caution)
     }
 
-    ui.text("Press Y to close it anyway, or any other key to go back.")
+    ui.text("Press Ctrl-X to close it anyway. Esc or typing goes back.")
   })
 }
 

@@ -273,7 +273,7 @@ test "on any screen, paging through the warning shows every name and how to go o
   }
 
   for number in 0..count { expect seen.contains("Guest{number}x") }
-  expect seen.contains("Press Y")
+  expect seen.contains("Ctrl-X")
 }
 
 test "a long line that's being typed doesn't push the panels off the screen" {

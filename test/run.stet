@@ -69,7 +69,7 @@ fn main() {
   press(terminal, edit screen, "\r", "Away: 2")
   press(terminal, edit screen, "\x1b[A\r\x15Ames aboard barge\r", "CORRECTED")
   press(terminal, edit screen, "\x11", "1 STILL AWAY: Ames (5 min)")
-  press(terminal, edit screen, "y", "The report is in barge/report.txt")
+  press(terminal, edit screen, "\x18", "The report is in barge/report.txt")
 
   // Read to the end, since it can't end while the terminal's buffer is full.
   while tasks.limit_waits(30s, () => terminal.next()) is not none {}
