@@ -410,3 +410,13 @@ test "a doubtful all is flagged, and stops nothing and brings nobody back" {
   expect notes_on(desk, "# all off") == []
   expect desk.running() == ["pump 1", "pump 2"] and desk.away() == ["Ames"]
 }
+
+test "all covers equipment whose own name is plural, or singular where its kind's isn't" {
+  var desk = Desk()
+  desk.restart(Boat { equipment: ["pump", "bilge pumps", "lights", "search light", "skylight"] })
+  desk.enter(["pump 1 on", "bilge pumps on", "lights on", "search light on", "skylight on"])
+  desk.enter(["all pumps off", "all lights off"])
+  expect notes_on(desk, "all pumps off") == ["[stopped pump 1, bilge pumps]"]
+  expect notes_on(desk, "all lights off") == ["[stopped lights, search light]"]
+  expect desk.running() == ["skylight"]
+}
