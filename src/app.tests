@@ -491,3 +491,29 @@ test "a \"w/\" that was saved as a flag takes someone along only if it's reworde
   desk.press("{up}\r.\r")
   expect desk.away() == ["Ames", "Ruiz"]
 }
+
+// `other` is a different kind, with a name that's nearly the same.
+table Noun | one: Str    | many: Str    | other: Str {
+  pump     | "pump"      | "pumps"      | "pumper"
+  light    | "Light"     | "Lights"     | "skylights"
+  hose     | "hose"      | "hoses"      | "host"
+  winch    | "winch"     | "winches"    | "winch motor"
+  battery  | "battery"   | "batteries"  | "batter"
+  relay    | "relay"     | "relays"     | "relay box"
+  compass  | "compass"   | "compasses"  | "compas"
+  compound | "foam pump" | "foam pumps" | "foams pump"
+}
+
+test "singular and plural are one kind, whichever the settings have and whichever is typed" {
+  set_time_limit(120s)
+  noun = each(Noun.all)
+  listed = "{each(noun.one, noun.many)}{each("", " 1")}"
+  longer = "deck {each(noun.one, noun.many)}{each("", " 2")}"
+  var desk = Desk()
+  desk.restart(Boat { equipment: ["foam", listed, longer, noun.other] })
+  desk.enter(["{noun.other} on", "foam on", "{listed} on", "{longer} on"])
+  expect desk.running().size == 4
+
+  desk.enter(["all {each(noun.one, noun.many)} off"])
+  expect desk.running() == ["{noun.other}", "foam"]
+}
