@@ -48,7 +48,8 @@ Reading a line
 Stopping with `all`
 - It stops what's running at its place in event order. So it also stops what a backdated line starts before it, and its note changes to match.
 - Something that was running, and that the same line starts, keeps its first time and isn't in the note.
-- The name has to be that of known equipment, less any number. With just pump 1 and the bow monitor known, "all pumps off" counts and "all monitors off" is flagged. Its plural is made with -s, -es or -ies.
+- The name has to be that of known equipment, less any number. With just pump 1 and the bow monitor known, "all pumps off" counts and "all monitors off" is flagged. Its singular and its plural are one kind, if the plural is made with -s, -es or -ies on the last word. So "knives" isn't the kind of "knife".
+- An `all` that was saved before singular and plural were one kind covers only the spelling in the settings, unless I reword it.
 - It takes one name, so "all pumps and monitors off" is flagged. So is any other clause that does nothing and has `all` before a stop phrase, as "all off now" does, and a stop with `all` in a description, as in "Ames ashore all secured".
 - It's refused if another clause says something else about any equipment of its kind, running or not, as in "all pumps off, foam on from pump 2".
 - The boat's own names come first. "All round light off" stops just that light, if there is one. With someone called All known, "All secured" still stops everything, unless "secured" is also an away, a back or an ok phrase.

@@ -1,6 +1,6 @@
 import json
 import ./boat { Boat }
-import ./effects { Effects, Mention }
+import ./effects { Effects, Group, Mention }
 import ./helpers { Desk, at, clear_line, close_key, confirm_key, up }
 
 fn lines(desk: Desk) -> List<(Moment, Text)> {
@@ -516,4 +516,19 @@ test "singular and plural are one kind, whichever the settings have and whicheve
 
   desk.enter(["all {each(noun.one, noun.many)} off"])
   expect desk.running() == ["{noun.other}", "foam"]
+}
+
+test "an all that was saved before plurals were one kind stops no more, unless it's reworded" {
+  var desk = Desk()
+  desk.restart(Boat { equipment: ["pump", "bilge pumps"] })
+  desk.enter(["@-30 pump 1 and bilge pumps on"])
+  var saved = copy desk.app.incident.log
+  effects = Effects { stopped_groups: [Group { name: "pump" }] }
+  saved.add(log.Wording { text: "all pumps off", at: desk.now, written: desk.now, effects })
+  desk.app = App(Incident(copy desk.app.incident.boat, saved), Zone.new_utc())
+  desk.press(each("", "{up}\r\r", "{up}\r\x01@-5 \r"))
+  expect desk.running() == ["bilge pumps"]
+
+  desk.press("{up}\r.\r")
+  expect desk.running() == []
 }

@@ -22,8 +22,13 @@ pub spec fn mentions(list: [Mention], subject: Subject) -> Bool {
   any mention in list { mention.subject == subject }
 }
 
-// What a stop with "all" is about: the equipment of one name, or with no name, all of it.
-pub data Group { name: Text? }
+// What a stop with "all" is about: the equipment of one name, or with no name, all of it. A line
+// in an older log takes the name only as it's spelled.
+pub data Group { name: Text?, ignores_plural: Bool = false }
+
+fn Group.spellings(self, name: Str) -> List<Text> {
+  if @ignores_plural { words.singular_and_plural(name) } else { [name] }
+}
 
 // The name's words are the last of the subject's, or the last before a number that ends them.
 pub spec fn is_of_kind(subject: Subject, name: Str) -> Bool {
@@ -37,11 +42,21 @@ pub spec fn is_of_kind(subject: Subject, name: Str) -> Bool {
 pub fn Group.has(self, subject: Subject) -> Bool {
   // It never has a person, or equipment of another kind, and it has all the rest.
   claim result
-    == (subject.kind is :equipment and if @name is some(name) { is_of_kind(subject, name) })
+    == (subject.kind is :equipment
+      and if @name is some(name) {
+        any spelling in @spellings(name) { is_of_kind(subject, spelling) }
+      })
 
   if subject.kind is :person { return false }
 
-  ending = Term(@name else return true).keys
+  name = @name else return true
+  @spellings(name).any(spelling => ends_with_name(subject, spelling))
+}
+
+fn ends_with_name(subject: Subject, name: Str) -> Bool {
+  claim result == is_of_kind(subject, name)
+
+  ending = Term(name).keys
   keys = Term(subject.key).keys
   keys.ends_with(ending)
     or keys.last() is some(last) and is_number(last) and keys[..keys.size - 1].ends_with(ending)

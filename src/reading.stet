@@ -408,7 +408,7 @@ fn stopped_group(clause: [Token]) -> Group? {
 
   name = (try clause[1].name).name
   if words.split(name).last() is some(last) and words.is_number(last.key) { return none }
-  Group { name }
+  Group { name, ignores_plural: true }
 }
 
 // Whether the tokens begin as such a stop does, and not as "all off the boat".

@@ -660,7 +660,7 @@ test "a group's name may have any regular plural, and goes without a number from
     == "*Winch *battery *relay"
   expect outcome("all pumps off; all fan off", boat) == "*pump *fan"
   expect effects_of("all pumps off", Vocabulary(Boat { equipment: [] }, started: ["pump 2"]))
-    == Effects { stopped_groups: [Group { name: "pump" }] }
+    == Effects { stopped_groups: [Group { name: "pump", ignores_plural: true }] }
 
   text = each("all monitors off", "all pump 1 off", "all pump 3 off", "all relaies off", "pump on")
   expect outcome(text, boat) == "?{text}"

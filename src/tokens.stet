@@ -181,7 +181,7 @@ pub fn Vocabulary.tokenize(self, text: Str) -> List<Token> {
 
     rest = all[at..]
     has_capital = is_capitalized(text[rest[0].start..rest[0].end])
-    if (@name_at(rest) else @group_at(tokens, rest)) is some((name, size)) {
+    if @name_after(tokens, rest) is some((name, size)) {
       is_visitor = @visitors.has(name.name)
       tokens.push(Token {
         word: Word { ..rest[0], end: rest[size - 1].end },
@@ -213,7 +213,14 @@ pub fn Vocabulary.tokenize(self, text: Str) -> List<Token> {
   tokens
 }
 
-// Returns the name that the words begin with, and how many of them it takes.
+// Returns the name that the words begin with, and how many of them it takes. The name of a group
+// wins unless other equipment's is longer, or "all foam pumps off" would be about the foam.
+fn Vocabulary.name_after(self, before: [Token], rest: [Word]) -> (Mention, Size)? {
+  group = @group_at(before, rest)
+  (name, size) = @name_at(rest) else return group
+  if name.subject.kind is :equipment and (group?.1 else 0) >= size { group } else { (name, size) }
+}
+
 fn Vocabulary.name_at(self, rest: [Word]) -> (Mention, Size)? {
   equipment = longest_match(rest, @equipment)
   if longest_match(rest, @people) is some(person)
@@ -224,8 +231,8 @@ fn Vocabulary.name_at(self, rest: [Word]) -> (Mention, Size)? {
   with_number(try equipment, rest)
 }
 
-// After "all", equipment may also go without the number that's part of its name, and have a plural
-// such as "winches".
+// After "all", equipment may also go without the number that's part of its name, and be singular or
+// plural, whichever the settings have.
 fn Vocabulary.group_at(self, before: [Token], rest: [Word]) -> (Mention, Size)? {
   if not (try before.last()).is_all() { return none }
 
@@ -240,16 +247,7 @@ fn group_terms(name: Str) -> List<Term> {
     name
   }
 
-  [Term(text), Term { ..Term(english_plural(text.lower_ascii())), text }]
-}
-
-fn english_plural(noun: Str) -> Text {
-  if ["s", "x", "z", "ch", "sh"].any(ending => noun.ends_with(ending)) { return "{noun}es" }
-  if noun.bytes is [.., letter, 'y'] and not "aeiou".has(letter) {
-    return "{noun.trim_suffix("y")}ies"
-  }
-
-  "{noun}s"
+  words.singular_and_plural(text).map(form => Term { ..Term(form), text })
 }
 
 // The words begin with the item's name, and a number right after it is part of that name.

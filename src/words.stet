@@ -53,6 +53,31 @@ fn is_between_digits(text: Str, at: Size) -> Bool {
 
 pub fn is_number(word: Str) -> Bool { word.get(0) is some('0'..='9') }
 
+// The noun comes first. There's no telling which it is, as with "lens", so the rest are its plural
+// and whatever it could be the plural of.
+pub fn singular_and_plural(noun: Str) -> List<Text> {
+  lower = noun.lower_ascii()
+  stems: List<Text> = [
+    lower.trim_suffix("s"),
+    lower.trim_suffix("es"),
+    "{lower.trim_suffix("ies")}y",
+  ]
+
+  // "Pump S" isn't the plural of "pump".
+  singulars =
+    stems.filter(stem => english_plural(stem) == lower and split(stem).size == split(noun).size)
+  [lower, english_plural(lower)] + singulars
+}
+
+fn english_plural(noun: Str) -> Text {
+  if ["s", "x", "z", "ch", "sh"].any(ending => noun.ends_with(ending)) { return "{noun}es" }
+  if noun.bytes is [.., letter, 'y'] and not "aeiou".has(letter) {
+    return "{noun.trim_suffix("y")}ies"
+  }
+
+  "{noun}s"
+}
+
 // A name or a phrase to look for.
 pub data Term { text: Text, keys: List<Text> }
 
@@ -109,6 +134,7 @@ expect longest_match(split("BACK  aboard tug"), [
 ])?.text == "back aboard"
 
 expect longest_match(split("backboard"), [Term("back"), Term("")]) is none
+expect singular_and_plural("Pump S") == ["pump s", "pump ses"]
 expect one_line("a\nb\x1b[2J") == "a b [2J"
 
 test "the words have all of the text, in order, but for spaces and #" (text: Text) {
