@@ -589,3 +589,25 @@ test "someone who isn't tracked is flagged in the preview, the log and the repor
   expect report.of(desk.app.incident.value, "barge", desk.app.local.value)
     .contains(`[not tracked: "Diaz"]`)
 }
+
+test "the preview says that a return, a check-in or a stop will change nothing" {
+  var desk = Desk()
+  desk.enter(["Ames ashore", "pumps 1 and 2 on"])
+  desk.now = at("14:10:00")
+  (keys, expected) = each(
+    ("Amse back", "no change; Amse wasn't recorded as away"),
+    ("Everyone back", "no change; Everyone wasn't recorded as away"),
+    ("Cho back", "no change; Cho wasn't recorded as away"),
+    ("Cho ok", "no change; Cho wasn't recorded as away"),
+    ("@13:55 Ames back", "At 13:55:00: no change; Ames wasn't recorded as away"),
+    ("pumps off", "no change; pump wasn't recorded as running"),
+    ("pump 3 off", "no change; pump 3 wasn't recorded as running"),
+    ("Ames and Cho back", "Ames back; Cho wasn't recorded as away"),
+    ("Cho back, Cho ashore, Cho ok", "Cho checked in; Cho away; Cho wasn't recorded as away"),
+    ("Ames back\r{up}\r{clear_line}Ames returned", "Ames back"),
+    ("Amse back\r{up}\r{clear_line}Ames back", "Ames back"),
+    ("Ames back\r{up}\r\x01@13:55 ", "At 13:55:00: undoes Ames back; Ames wasn't recorded as away"),
+  )
+  desk.press(keys)
+  expect preview_text(desk) == expected
+}
