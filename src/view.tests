@@ -611,3 +611,46 @@ test "the preview says that a return, a check-in or a stop will change nothing" 
   desk.press(keys)
   expect preview_text(desk) == expected
 }
+
+// Each says one thing, which the preview would call `done`.
+table Word  | text: Str     | done: Str {
+  leaves    | "Ames ashore" | "Ames away"
+  returns   | "Ames back"   | "Ames back"
+  checks_in | "Ames ok"     | "Ames checked in"
+  slip      | "Amse back"   | "Amse back"
+  starts    | "pump 1 on"   | "pump 1 running"
+  stops     | "pump 1 off"  | "pump 1 stopped"
+  stops_all | "all off"     | "pump 1 stopped"
+}
+
+type Few = Int where 0 <= it <= 3
+
+data Step { word: Word, minutes_ago: Few, corrects: Few? }
+type Steps = List<Step> where it.size <= 10
+
+fn notes_on(incident: Incident, index: Size) -> List<Text> {
+  captions.notes(incident, index, Zone.new_utc()).map(note => match note {
+    :history(text) | :warning(text) => text
+  })
+}
+
+test "the preview shows as done just what Enter then does, and otherwise has the line's note" (
+  steps: Steps,
+) {
+  set_time_limit(120s)
+  var desk = Desk()
+  for step in steps {
+    if step.corrects is some(rows_up) { desk.press("{up.repeat(rows_up + 1)}\r{clear_line}") }
+    desk.press("@-{step.minutes_ago} {step.word.text}")
+    index = desk.app.selected_row().map(row => desk.app.incident.order[row])
+      else desk.app.incident.log.entries.size
+    (shown, revision) = (preview_text(desk), desk.app.incident.log.revision())
+    desk.press("\r")
+    if desk.app.incident.log.revision() == revision { continue }
+
+    parts = shown.split_text(": ").list().flat_map(part => part.split_text("; ").list())
+    idle = notes_on(desk.app.incident.value, index).filter(note => note.contains(" recorded as "))
+    expect parts.has(step.word.done) == idle.is_empty()
+    expect parts.filter(part => part.contains(" recorded as ")).map(part => "{part}") == idle
+  }
+}
