@@ -20,6 +20,7 @@
 14. `all` never brings back or checks in anyone whom the line doesn't name.
 15. An editor never changes another incident's log or report.
 16. Anyone named right before an away phrase, alone or in a list, goes on the Away panel or is flagged.
+17. The preview never shows a return, a check-in or a stop as done if Enter won't do it.
 
 ## Other rules
 Reading a line
@@ -71,6 +72,7 @@ Settings
 
 Keys
 - The preview under the editor is cut off at five rows. Once the line is committed, all that's "not tracked" is listed under it.
+- A correction's preview doesn't say that it undoes a return, a check-in or a stop that had changed nothing.
 - Tab never picks among several names.
 - Alt with a letter counts as Esc and then that letter. Esc is missed only if `O` or `[` comes within 50 ms, since a terminal's own keys begin that way.
 - Words that are typed afresh after a clear take a new time. Those that undo, redo or Ctrl-Y (put back the last cut) brings into an empty editor have the time of the line that they came from.

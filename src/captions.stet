@@ -138,7 +138,7 @@ pub fn notes(incident: Incident, index: Size, local: Zone) -> List<Note> {
   notes
 }
 
-fn unmatched(mention: Mention) -> Text {
+pub fn unmatched(mention: Mention) -> Text {
   "{mention.name} wasn't recorded as {mention.subject.kind.when_open}"
 }
 

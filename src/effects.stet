@@ -107,6 +107,16 @@ pub fn Effects.spelled_out(self, in_groups: [Mention]) -> Effects {
   Effects { ..self, closed: left_out(@closed, in_groups) + in_groups }
 }
 
+// Leaves out the returns, check-ins and stops of these. A check-in still counts for someone whom
+// the same line sends away.
+pub fn Effects.without_unmatched(self, unmatched: [Mention]) -> Effects {
+  Effects {
+    ..self,
+    closed: left_out(@closed, unmatched),
+    checked_in: left_out(@checked_in, left_out(unmatched, @opened)),
+  }
+}
+
 // What this does, and the other doesn't.
 pub fn Effects.without(self, other: Effects) -> Effects {
   Effects {

@@ -332,13 +332,9 @@ fn preview(app: App, now: Moment) -> List<Run> {
 
 // `replaced` is the index of the line that's being corrected.
 fn describe(wording: Wording, replaced: Size?, incident: Incident, local: Zone) -> List<Run> {
-  stopped = incident.would_stop_in_groups(wording, replaced)
-  effects = wording.effects.spelled_out(stopped)
+  outcome = incident.outcome_of(wording, replaced)
   undone = if replaced is some(index) {
-    standing = incident.log.entries[index].current().effects
-    captions.changes(
-      standing.spelled_out(incident.status.stopped_in_groups(index)).without(effects)
-    )
+    captions.changes(incident.outcome(index).done.without(outcome.done))
   } else {
     []
   }
@@ -359,7 +355,7 @@ fn describe(wording: Wording, replaced: Size?, incident: Incident, local: Zone) 
     runs.push(Run { text: "At {time}: ", style: Style { color: :magenta } })
   }
 
-  changes = undone.map(change => "undoes {change}") + captions.changes(effects)
+  changes = undone.map(change => "undoes {change}") + captions.changes(outcome.done)
   runs.push(
     if changes.is_empty() {
       Run { text: "no change", style: muted }
@@ -368,7 +364,8 @@ fn describe(wording: Wording, replaced: Size?, incident: Incident, local: Zone) 
     }
   )
 
-  idle = captions.idle_groups(wording.effects, stopped)
+  idle = captions.idle_groups(wording.effects, outcome.stopped_in_groups)
+    + outcome.unmatched.map(mention => captions.unmatched(mention))
   for doubt in idle + captions.doubts(wording, replaced, incident, local) {
     runs.push(Run { text: "; {doubt}", style: caution })
   }

@@ -61,7 +61,8 @@ fn main() {
   press(terminal, edit screen, "@-30 Diaz ashore\r", "1 OVERDUE: Diaz")
   press(terminal, edit screen, "@-9 PAR\r", "0 of 1 answered, waiting for Diaz")
   press(terminal, edit screen, "@-8 Diaz ok\r", "heard 8 min ago")
-  press(terminal, edit screen, "@-7 Diaz back\r", "Away: 0")
+  press(terminal, edit screen, "@-7 Diaz and Ruiz back", "Diaz back; Ruiz wasn't recorded as away")
+  press(terminal, edit screen, "\r", "Away: 0")
   press(terminal, edit screen, "@-7 pumps 1 and 2 on\r", "Running: 2")
   press(terminal, edit screen, "@-6 all pumps off", "pump 1, pump 2 stopped")
   press(terminal, edit screen, "\r", "stopped pump 1, pump 2")
