@@ -689,10 +689,12 @@ fn hidden_away_phrases(text: Str, clause: [Token], vocabulary: Vocabulary) -> Se
   offset = clause[0].word.start
   for piece in vocabulary.tokenize(parted) {
     (_, end) = piece.phrases.first_where(phrase => phrase.0 is :away) else continue
+    phrase_end = Size(offset + end)
     from = clause.partition_point(token => token.word.end <= offset + piece.word.start)
-    to = clause.partition_point(token => token.word.start < offset + end)
+    to = clause.partition_point(token => token.word.start < phrase_end)
     for at in from..to {
-      if not clause[from].phrases.has((:away, offset + end)) { hidden.add(at) }
+      is_in_plain_sight = clause[from].phrases.has((:away, phrase_end))
+      if not is_in_plain_sight { hidden.add(at) }
     }
   }
 
