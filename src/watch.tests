@@ -78,7 +78,15 @@ test "after the clock is set back, an @ gives the silence that it would have giv
   expect silence_lengths(desk)["Cho"] == length
 }
 
-test "of two times that the clock read the same, a line is moved to the nearer" {
+test "moving a departure to a time that the clock has read again doesn't shorten the silence" {
+  var desk = Desk()
+  desk.enter(["Ames ashore"])
+  for clock in ["14:25:00", "13:25:00"] { _ = overdue_at(edit desk, clock) }
+  watch_keys(edit desk, "{up}\r\x01@13:25 \r")
+  expect silence_lengths(desk)["Ames"] == 60m
+}
+
+test "a time that the clock read twice goes by the clock as it was set for that line" {
   var desk = Desk()
   desk.enter(["Ames ashore"])
   for clock in ["14:25:00", "13:25:00", "14:05:00"] { _ = overdue_at(edit desk, clock) }
@@ -132,10 +140,11 @@ test "whatever is corrected, each silence is what it would be with the clock lef
   var desks: List<Desk> = [Desk(), Desk()], first = at("14:00:00")
   for edit desk in desks { watch_keys(edit desk, "Ames ashore\r") }
 
-  // Few drawn lists would have both a silence and a change of the clock.
-  opening: List<Doing> = each([], [:wait(3), :set_back(each(1, 3))])
+  // Few drawn lists would have a silence and a change of the clock, or read a time twice.
+  opening: List<Doing> =
+    each([], [:wait(3), :set_back(each(1, 3))], [:wait(1), :set_back(2), :wait(1)])
   for doing in opening + doings {
-    if doing is :move_first(minutes) { first -= 1m * (minutes + 1) }
+    if doing is :move_first(steps) { first -= 1m + 6m * steps }
     for number, edit desk in desks {
       keys = match doing {
         :wait(steps) => {
