@@ -81,7 +81,7 @@ Times
 - Times are kept to the second, and shown in the computer's time zone. Lines with the same time take effect in the order that they were committed.
 - `@14:02` is the latest such time up to when the line, or its correction, was begun. More than 12 hours back needs a date, so that a time slightly ahead isn't taken as yesterday's.
 - If the clock is set back, a new line gets the time of the latest event, and a note says what the clock read. An `@` counts back from that time, and the line is marked as backdated if it's earlier.
-- Setting the clock back while the editor is open doesn't shorten a silence on the screen, and after a correction the silence is what it would have been with the clock left alone. There `@-5` is five minutes ago, and a time that the clock has read twice is the one nearer to the line that's moved, or for a new line the later one. After a restart, and in the report, only the log's times and the clock are there to go by.
+- Setting the clock back while the editor is open doesn't shorten a silence on the screen, and after a correction the silence is what it would have been with the clock left alone. There `@-5` is five minutes ago, and a time that the clock has read twice goes by the clock as it was set for the line that's moved, or for a new line is the later one. After a restart, and in the report, only the log's times and the clock are there to go by.
 
 Closing and saving
 - A closed log can be opened again, and each closing stays on record.

@@ -95,20 +95,26 @@ pub fn Watch.note_line(
   now: Moment,
 ) {
   @read_clock(log, now)
-  standing = log.entries.get(line).map(entry => @time_of(Contact { line, at: entry.current().at }))
-  counted_back = @when_clock_read(begun.clock, near: @steady(now)) - (begun.stamp - at)
+  counted_back = @when_clock_read(begun.clock, limit: @steady(now)) - (begun.stamp - at)
+
+  // A line that's corrected goes by the clock as it was set for that line.
+  moved = log.entries.get(line).map(entry => {
+    standing = entry.current().at
+    @time_of(Contact { line, at: standing }) + (at - standing)
+  })
+
   @happened[line] = match form {
-    :unstated => standing else counted_back
+    :unstated => moved else counted_back
     :minutes_ago => counted_back
-    :clock_time => @when_clock_read(at, near: standing else @steady(now))
+    :clock_time => @when_clock_read(at, limit: moved else @steady(now))
   }
 }
 
-// A clock that's set back reads some times twice. One that it hasn't read goes by its present run.
-fn Watch.when_clock_read(self, time: Moment, near: Moment) -> Moment {
-  (@earlier_runs + [@run])
-      .filter(run => (run.from else time) <= time <= run.until)
-      .map(run => time + run.lag)
-      .min_by(moment => max(moment - near, near - moment))
-    else (time + @run.lag)
+// A clock that's set back reads some times twice. This gives the last such moment up to the limit,
+// or else the first. A time that it was never seen to read goes by its present run.
+fn Watch.when_clock_read(self, time: Moment, limit: Moment) -> Moment {
+  moments = (@earlier_runs + [@run])
+    .filter(run => (run.from else time) <= time <= run.until)
+    .map(run => time + run.lag)
+  moments.filter(moment => moment <= limit).max() else moments.min() else (time + @run.lag)
 }
