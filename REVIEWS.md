@@ -1,5 +1,7 @@
 # Reviews
 
+Of the bugs below, 3 to 6 of the second review are still open. The rest have been fixed. So have these gaps: the preview of `Everyone back`, and the people who were missed in `2 medics, Ames ashore`, `lt diaz, Ames and Cho ashore` and `Ames, riuz, chp ashore`.
+
 ## 2027-01-07, at 18836b5
 
 I typed into the built program on a terminal, with the crew Ames, Ruiz and Cho and the default settings, unless others are given.
