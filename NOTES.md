@@ -1,26 +1,18 @@
 # Notes
 
-## Open questions
-- Is it all right that `Ames ashore Diaz and Cho overboard` misses Diaz? It has the same shape as `Ames aboard barge and Ruiz in skiff`, which mustn't be flagged, so rule 16 stops there. Flagging a capitalized word in that place would catch Diaz, but would also flag `Ames aboard Mary Kay and Ruiz in skiff`.
-
 ## Rules that must always hold
 1. Nothing that I've committed is ever rewritten or removed. A correction keeps the earlier wording, and says when it was made.
-2. Anyone who left the boat is shown as away until a later line says that they're back. The same goes for what's running.
-3. Lines take effect in the order that things happened, whenever I typed them, and a backdated line is marked.
+2. Anyone who left the boat is shown as away until a later line says that they're back, and the same goes for what's running. A check-in or a roll call never puts anyone on the Away panel or takes them off it.
+3. Lines take effect in the order that things happened, whenever I typed them, and the report has every line in that order. A backdated line is marked.
 4. A line has the time at which I began it, however long I took to finish, and even if I cleared it and brought it back, unless I give it an earlier one.
 5. I can't close the log without a warning that names everyone who is still away.
-6. The report has every line, in event order.
-7. A crash or a power cut loses no committed line, unless the screen was saying that it isn't saved.
-8. Nobody comes off the Away panel by a line that the program didn't wholly understand. A doubtful line may send someone away, but never bring them back.
-9. In a departure, each word before the away phrase is tracked, a joiner, or flagged.
-10. Anyone away who hasn't been heard from for `check_minutes` is shown as overdue, without my pressing a key.
-11. Only a wholly understood check-in or return that names someone ends their silence or answers a roll call for them.
-12. A check-in or a roll call never puts anyone on the Away panel or takes them off it.
-13. `all` with an equipment name never stops equipment of another kind.
-14. `all` never brings back or checks in anyone whom the line doesn't name.
-15. An editor never changes another incident's log or report.
-16. Anyone named right before an away phrase, alone or in a list, goes on the Away panel or is flagged.
-17. The preview never shows a return, a check-in or a stop as done if Enter won't do it.
+6. A crash or a power cut loses no committed line, unless the screen was saying that it isn't saved.
+7. Only a return or a check-in that names someone, in a line that the program wholly understood, brings them back, ends their silence or answers a roll call for them. `all` never stands in for a name. A doubtful line may still send someone away.
+8. Anyone named right before an away phrase, alone or in a list, goes on the Away panel or is flagged, and in a departure each word before the phrase is tracked, a joiner or flagged. The limit is a list that runs on from a description with nothing to set it apart. So `Ames ashore Diaz and Cho overboard` misses Diaz, since it has the shape of `Ames aboard barge and Ruiz in skiff`, which mustn't be flagged.
+9. Anyone away who hasn't been heard from for `check_minutes` is shown as overdue, without my pressing a key.
+10. `all` with an equipment name never stops equipment of another kind.
+11. An editor never changes another incident's log or report.
+12. The preview never shows a return, a check-in or a stop as done if Enter won't do it.
 
 ## Other rules
 Reading a line
