@@ -532,3 +532,21 @@ test "an all that was saved before plurals were one kind stops no more, unless i
   desk.press("{up}\r.\r")
   expect desk.running() == []
 }
+
+test "a word that may begin a later departure's list keeps a return from counting" {
+  var desk = Desk()
+  desk.enter(["Ruiz ashore", "Ruiz back, Ames aboard barge and tug, Cho ashore"])
+  expect desk.away() == ["Ruiz", "Ames", "Cho"]
+  expect desk.app.incident.log.entries[1].current().effects.unclear == ["tug", "Ruiz back"]
+}
+
+test "two visitors with one surname count as one, and their first names are flagged" {
+  var desk = Desk()
+  desk.enter(["John Diaz ashore", "Maria Diaz ashore"])
+  expect desk.away() == ["Diaz"]
+  expect desk.app.incident.log.entries.map(entry => entry.current().effects.unclear)
+    == [["John"], ["Maria"]]
+
+  desk.enter(["Diaz back"])
+  expect desk.away() == []
+}

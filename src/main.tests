@@ -780,3 +780,34 @@ test "however its name goes to another incident, an editor leaves that one alone
     }
   })
 }
+
+test "a log.json that's a link is refused, and left alone" with scenarios {
+  on_machine(() => {
+    log_other_incident("fire")
+    io.rename("fire/log.json", "fire/real.json")
+    file_details.make_symlink("real.json", "fire/log.json")
+    before = read_file("fire/real.json")
+    result = run_command("log fire", has_terminal: true)
+    expect result.exit_code == 1 and result.stderr.contains("it's a symbolic link")
+    expect file_details.link_target("fire/log.json") == "real.json"
+    expect read_file("fire/real.json") == before
+  })
+}
+
+test "a boat.json that's a link is followed" with scenarios {
+  on_machine(() => {
+    write_file("fire/real.json", `{"crew": ["Ames"]}`)
+    file_details.make_symlink("real.json", "fire/boat.json")
+    press(open_log(), "a\tashore", "Ames away")
+    expect file_details.link_target("fire/boat.json") == "real.json"
+  })
+}
+
+test "a line break or an escape in an edited log doesn't reach the report" with scenarios {
+  on_machine(() => {
+    entry = old_entry(`fire\nout\u001b[2J`, "08:39")
+    write_file("fire/log.json", "\{\"entries\":[{entry}],\"closings\":[]}")
+    printed = run_command("report fire").stdout
+    expect printed.contains("\n08:39:00  fire out [2J\n") and not printed.contains("\x1b")
+  })
+}

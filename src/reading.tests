@@ -772,3 +772,9 @@ test "\"w/\" means just what \"with\" does, wherever it stands" (
   short = outcome("{start} w/{each("", " ")}{end}", boat).replace("w/", "with")
   expect short.replace(" ", "") == outcome("{start} with {end}", boat).replace(" ", "")
 }
+
+test "a \"w\" that has no slash on it is flagged, or has the name after it flagged" {
+  expect outcome("Diaz w Ames ashore") == "+Diaz +Ames ?w"
+  expect outcome("Ames ashore, w Diaz") == "+Ames ?w Diaz"
+  expect outcome("Ames ashore w / Ruiz") == "+Ames ?Ruiz"
+}

@@ -1,3 +1,4 @@
+import ./app { App }
 import ./boat { Boat }
 import ./helpers { Desk, at, clear_line, close_key, confirm_key, up }
 
@@ -419,4 +420,14 @@ test "all covers equipment whose own name is plural, or singular where its kind'
   expect notes_on(desk, "all pumps off") == ["[stopped pump 1, bilge pumps]"]
   expect notes_on(desk, "all lights off") == ["[stopped lights, search light]"]
   expect desk.running() == ["skylight"]
+}
+
+test "the day's title is repeated when the clocks change, and the minutes are the real ones" {
+  var desk = Desk()
+  new_york = zone.parse_posix("EST5EDT,M3.2.0,M11.1.0") else panic("not a zone")
+  desk.app = App(copy desk.app.incident.value, new_york)
+  desk.enter(["@2026-11-01 00:50 Ames ashore", "@2026-11-01 02:10 Ames back"])
+  expect report_of(desk).contains("Sunday 1 November 2026 (EDT)\n00:50:00  Ames ashore\n")
+  expect report_of(desk).contains("Sunday 1 November 2026 (EST)\n02:10:00  Ames back\n")
+  expect section(desk, "Time away") == ["Ames  2026-11-01 00:50:00  to 02:10:00  140 min"]
 }

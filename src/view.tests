@@ -654,3 +654,22 @@ test "the preview shows as done just what Enter then does, and otherwise has the
     expect parts.filter(part => part.contains(" recorded as ")).map(part => "{part}") == idle
   }
 }
+
+test "Ctrl-L leaves the warning up, and Ctrl-J commits the line that was being typed" {
+  var desk = Desk(), session = ui.Session.new((80, 24))
+  desk.enter(["Ames ashore"])
+  for keys in ["Ruiz ash{close_key}", "\x0c"] {
+    expect send(edit session, edit desk, keys).contains("1 STILL AWAY: Ames")
+  }
+
+  for keys in ["\x1b", "ore\n"] { _ = send(edit session, edit desk, keys) }
+  expect desk.app.incident.log.entries[1].current().text == "Ruiz ashore"
+  expect desk.away() == ["Ames", "Ruiz"]
+}
+
+test "striking out a return that changed nothing undoes nothing" {
+  var desk = Desk()
+  desk.enter(["Cho back"])
+  desk.press("{up}\r{clear_line}")
+  expect preview_text(desk) == "Enter strikes this line out."
+}
