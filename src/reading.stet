@@ -41,7 +41,7 @@ pub fn effects_of(text: Str, vocabulary: Vocabulary) -> Effects {
 
   // Nor does it if an away phrase may be about someone in another clause.
   claim every (start, end) in clauses {
-    if is_stray_departure(marked[start..end]) { vouches_for_nothing(result) }
+    if is_departure_without_crew(marked[start..end]) { vouches_for_nothing(result) }
   }
 
   // An away phrase takes every known name in its clause, unless that's a return or a check-in.

@@ -144,20 +144,20 @@ test "the phrases are the boat's own" {
   expect outcome("Ames over the side; Cho back", boat) == "+Ames ?Cho back"
 }
 
-table Part | text: Str {
-  ames     | "Ames"
-  ruiz     | "ruiz"
-  visitor  | "Diaz"
-  pump     | "pump 2"
-  number   | "3"
-  joiner   | "and"
-  comma    | ","
-  stop     | ";"
-  away     | "aboard"
-  back     | "back"
-  on       | "on"
-  off      | "off"
-  other    | "not"
+table Part  | text: Str {
+  ames      | "Ames"
+  ruiz      | "ruiz"
+  visitor   | "Diaz"
+  pump      | "pump 2"
+  number    | "3"
+  joiner    | "and"
+  comma     | ","
+  semicolon | ";"
+  away      | "aboard"
+  back      | "back"
+  on        | "on"
+  off       | "off"
+  other     | "not"
 }
 
 test "whatever surrounds it, a name and an away phrase send that person away" (
@@ -468,9 +468,9 @@ table Around | text: Str {
   visitor    | "Diaz"
   joiner     | "and"
   comma      | ","
-  stop       | ";"
+  semicolon  | ";"
   departure  | "; Ruiz ashore"
-  stray      | "; Diaz ashore"
+  no_crew    | "; Diaz ashore"
   start      | "; foam on"
   come_back  | "; Ames back;"
   check_in   | "; Ames ok;"

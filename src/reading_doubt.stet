@@ -22,7 +22,7 @@ fn is_in_doubt(text: Str, tokens: [Token], bounds: [(Size, Size)]) -> Bool {
   claim every (start, end) in bounds {
     clause = tokens[start..end]
     if is_hedged(clause)
-        or is_stray_departure(clause)
+        or is_departure_without_crew(clause)
         or clause.any(token => token.word.key == "?") {
       result
     }
@@ -46,7 +46,7 @@ fn is_in_doubt(text: Str, tokens: [Token], bounds: [(Size, Size)]) -> Bool {
 }
 
 fn casts_doubt(text: Str, clause: [Token]) -> Bool {
-  claim if is_stray_departure(clause) { result }
+  claim if is_departure_without_crew(clause) { result }
 
   has_hedge(clause) or clause.any(token => token.word.key == "?") or may_send_anyone(text, clause)
 }

@@ -14,18 +14,18 @@ spec fn vouches_for_nothing(effects: Effects) -> Bool {
   effects.closed.is_empty() and effects.stopped_groups.is_empty() and effects.checked_in.is_empty()
 }
 
-spec fn is_stop(token: Token) -> Bool { token.word.key is ";" | "." | "!" | "-" }
+spec fn is_sentence_end(token: Token) -> Bool { token.word.key is ";" | "." | "!" | "-" }
 
 spec fn joins(token: Token) -> Bool { token.word.key is "and" | "," | "&" | "+" | "/" }
 
-spec fn is_break(token: Token) -> Bool { is_stop(token) or joins(token) }
+spec fn is_break(token: Token) -> Bool { is_sentence_end(token) or joins(token) }
 
-// It has no stop in it, and on each side is a break or the end of the line.
+// No sentence ends in it, and on each side is a break or the end of the line.
 spec fn is_clause(tokens: [Token], start: Int, end: Int) -> Bool {
   0 <= start < end <= tokens.size
     and (start == 0 or is_break(tokens[start - 1]))
     and (end == tokens.size or is_break(tokens[end]))
-    and every at in start..end { not is_stop(tokens[at]) }
+    and every at in start..end { not is_sentence_end(tokens[at]) }
 }
 
 spec fn is_in_order(clauses: [(Size, Size)]) -> Bool {
@@ -181,7 +181,7 @@ spec fn names_crew(token: Token) -> Bool { names_one(token, :person) and not tok
 
 // It has an away phrase with no crew name before it, doesn't end as "Diaz back aboard" does, and
 // isn't a check-in.
-spec fn is_stray_departure(clause: [Token]) -> Bool {
+spec fn is_departure_without_crew(clause: [Token]) -> Bool {
   any at, token in clause {
     any (meaning, _) in token.phrases { meaning is :away }
       and every before in clause[..at] { not names_crew(before) }
