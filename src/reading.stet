@@ -62,22 +62,18 @@ pub fn effects_of(text: Str, vocabulary: Vocabulary) -> Effects {
   if words.split(text) is [only] and only.key == par { return Effects { calls_roll: true } }
 
   tokens = vocabulary.tokenize(text)
-  bounds = clause_bounds(text, tokens)
-  last_departure = start_of_last_departure(text, tokens, bounds, vocabulary) else 0
-  may_reassure = bounds.all(
-    ((start, end)) => is_understood(text, tokens[start..end], vocabulary, start < last_departure)
-  ) and not is_in_doubt(text, tokens, bounds)
-  var effects = Effects {}, idle_clauses = List<(Size, Size)>()
-  for done, (start, end) in bounds {
-    invariant every (first, last) in bounds[..done] {
-      takes_everyone(tokens[first..last], effects.opened)
-    }
+  spec bounds = clause_bounds(text, tokens)
+  line = read_clauses(text, tokens, vocabulary)
+  untracked = line.flat_map(clause => untracked_parts(text, clause))
+  is_understood = untracked.is_empty() and line.all(clause => not clause.effects.is_empty())
+  may_reassure = is_understood and not is_in_doubt(line)
 
-    invariant if bounds is [(first, last)] and done == 1 {
-      every at in 1..last - first {
-        if is_crew_return(tokens[first..last], at) {
-          has_everyone(effects.closed, tokens[first..last][..at])
-        }
+  var effects = Effects {}
+  for done, clause in line {
+    invariant every earlier in line[..done] { takes_everyone(earlier.tokens, effects.opened) }
+    invariant if line is [only] and done == 1 {
+      every at in 1..only.tokens.size {
+        if is_crew_return(only.tokens, at) { has_everyone(effects.closed, only.tokens[..at]) }
       }
     }
 
@@ -87,34 +83,13 @@ pub fn effects_of(text: Str, vocabulary: Vocabulary) -> Effects {
       is_checked_in_by_clause(tokens, bounds, mention)
     }
 
-    invariant if may_reassure {
-      idle_clauses.is_empty() and effects.unclear.is_empty()
-    } else {
-      vouches_for_nothing(effects)
-    }
+    invariant may_reassure or vouches_for_nothing(effects)
 
-    if read_clause(text, tokens[start..end]) is some(found)
-        and (may_reassure or not found.reassures()) {
-      effects.merge(found)
-    } else {
-      idle_clauses.push((start, end))
-    }
+    if may_reassure or not clause.effects.reassures() { effects.merge(clause.effects) }
   }
 
-  for (start, end) in bounds {
-    effects.unclear += untracked_parts(text, tokens[start..end], vocabulary, start < last_departure)
-  }
-
-  opened_kinds = Set.of(effects.opened.map(mention => mention.subject.kind))
-  for (start, end) in idle_clauses {
-    clause = tokens[start..end]
-    if start < last_departure
-        or looks_tracked(clause, opened_kinds)
-        or opened_kinds.has(:person) and follows_with(tokens, start)
-        or not hidden_away_phrases(text, clause, vocabulary).is_empty()
-        or not loose_pars(clause).is_empty() {
-      effects.unclear.push(wording_of(text, clause))
-    }
+  if not may_reassure {
+    effects.unclear = untracked + idle_clauses(text, tokens, line, effects)
   }
 
   effects
@@ -123,20 +98,4 @@ pub fn effects_of(text: Str, vocabulary: Vocabulary) -> Effects {
 fn is_note(text: Str) -> Bool {
   text == "#"
     or text.starts_with("#") and text.decode_char(1) is some((next, _)) and next.is_space()
-}
-
-// Whether it's a return, a check-in, a departure, a start or a stop, with no part that isn't
-// tracked.
-fn is_understood(
-  text: Str,
-  clause: [Token],
-  vocabulary: Vocabulary,
-  precedes_departure: Bool,
-) -> Bool {
-  claim every at in 1..clause.size {
-    if is_crew_return(clause, at) { result }
-  }
-
-  read_clause(text, clause) is not none
-    and untracked_parts(text, clause, vocabulary, precedes_departure).is_empty()
 }

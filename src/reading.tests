@@ -330,7 +330,7 @@ test "a crew member named Stern doesn't keep the stern monitor from being tracke
 }
 
 // Each of these is about someone or something different, so any of them can share a line.
-table Clause  | text: Str                  | closes: Str? | opens: Str? | spoils: Bool {
+table Piece   | text: Str                  | closes: Str? | opens: Str? | spoils: Bool {
   one_return  | "Ames back"                | "Ames"       | none        | false
   new_return  | "Diaz back aboard"         | "Diaz"       | none        | false
   stop        | "pump 2 off"               | "pump 2"     | none        | false
@@ -343,7 +343,7 @@ table Clause  | text: Str                  | closes: Str? | opens: Str? | spoils
 }
 
 test "a line's returns and stops all count if all of it does, and are otherwise all flagged" (
-  clauses: List<Clause>,
+  clauses: List<Piece>,
 ) {
   text = clauses.map(clause => clause.text).join(each(", ", "; ", ". ", " - "))
   effects = effects_of(text, Vocabulary(crew))

@@ -1,6 +1,37 @@
 // Where a clause ends, and what it does if the rest of its line lets it.
 part of reading
 
+type Clause {
+  tokens: [Token],
+  // The place of its first token among the line's.
+  start: Size,
+  // What it does if the rest of its line lets it.
+  effects: Effects,
+  // The places of its tokens that are in an away phrase which a hyphen hides.
+  hidden_away: Set<Size>,
+  // A later clause sends someone away, or may be meant to. That list may have begun in this one.
+  precedes_departure: Bool = false,
+}
+
+fn read_clauses(text: Str, tokens: [Token], vocabulary: Vocabulary) -> List<Clause> {
+  var clauses = clause_bounds(text, tokens).map(((start, end)) => Clause {
+    tokens: tokens[start..end],
+    start,
+    effects: read_clause(text, tokens[start..end]) else Effects {},
+    hidden_away: hidden_away_phrases(text, tokens[start..end], vocabulary),
+  })
+
+  last_departure = clauses.find_last_where(clause => clause.may_be_departure()) else 0
+  for number in 0..last_departure { clauses[number].precedes_departure = true }
+  clauses
+}
+
+// It has an away phrase, other than one as in "Ames back aboard".
+fn Clause.may_be_departure(self) -> Bool {
+  has_phrase = @tokens.any(token => token.begins(:away)) or not @hidden_away.is_empty()
+  has_phrase and not @effects.reassures()
+}
+
 fn clause_bounds(text: Str, tokens: [Token]) -> List<(Size, Size)> {
   claim every (start, end) in result { is_clause(tokens, start, end) }
   claim every (start, _) in result { not cuts_list(tokens, start) }
@@ -94,10 +125,6 @@ fn read_clause(text: Str, clause: [Token]) -> Effects? {
 
   opened = sent_away(text, clause) + started(text, clause)
   if opened.is_empty() { none } else { Effects { opened } }
-}
-
-fn reassures(text: Str, clause: [Token]) -> Bool {
-  read_clause(text, clause) is some(found) and found.reassures()
 }
 
 // The clause has to be just a list of names and the phrase.
@@ -241,6 +268,31 @@ fn is_visitor(clause: [Token], at: Size, phrase_at: Size) -> Bool {
 fn is_with(tokens: [Token], at: Size) -> Bool {
   tokens[at].word.key == "with"
     or tokens[at].word.key == "w" and tokens.get(at + 1)?.word.key == "/"
+}
+
+// Finds the tokens of each away phrase that a hyphen or an apostrophe hides, as in "Ames off-boat"
+// and "Ames overboard-port side".
+fn hidden_away_phrases(text: Str, clause: [Token], vocabulary: Vocabulary) -> Set<Size> {
+  var hidden = Set<Size>()
+  wording = wording_of(text, clause)
+
+  // Each byte becomes a space, so that the offsets stay the same.
+  parted = wording.replace("-", " ").replace("'", " ").replace("’", " ".repeat("’".size))
+  if parted == wording { return hidden }
+
+  offset = clause[0].word.start
+  for piece in vocabulary.tokenize(parted) {
+    (_, end) = piece.phrases.first_where(phrase => phrase.0 is :away) else continue
+    phrase_end = Size(offset + end)
+    from = clause.partition_point(token => token.word.end <= offset + piece.word.start)
+    to = clause.partition_point(token => token.word.start < phrase_end)
+    for at in from..to {
+      is_in_plain_sight = clause[from].phrases.has((:away, phrase_end))
+      if not is_in_plain_sight { hidden.add(at) }
+    }
+  }
+
+  hidden
 }
 
 fn wording_of(text: Str, tokens: [Token]) -> Text {

@@ -16,39 +16,37 @@ const questions: List<Text> = ["is", "are"]
 // The words after an away or a start phrase are taken as a description, and any word may be a
 // visitor's name. So a line that's understood may still hold a doubt, as "Ames back, Maybe back"
 // and "Ames back, Cho ashore (not confirmed)" do.
-fn is_in_doubt(text: Str, tokens: [Token], bounds: [(Size, Size)]) -> Bool {
-  proved require every (start, end) in bounds { start < end <= tokens.size }
-
-  claim every (start, end) in bounds {
-    clause = tokens[start..end]
-    if is_hedged(clause)
-        or is_departure_without_crew(clause)
-        or clause.any(token => token.word.key == "?") {
+fn is_in_doubt(line: [Clause]) -> Bool {
+  claim every clause in line {
+    if is_hedged(clause.tokens)
+        or is_departure_without_crew(clause.tokens)
+        or clause.tokens.any(token => token.word.key == "?") {
       result
     }
   }
 
-  claim result or every number, (start, end) in bounds {
-    if reassures(text, tokens[start..end]) {
-      every (first, last) in bounds[..number] { not has_request(tokens[first..last]) }
+  claim result or every number, clause in line {
+    if clause.effects.reassures() {
+      every earlier in line[..number] { not has_request(earlier.tokens) }
     }
   }
 
-  claim if bounds is [(start, end)] {
-    every at in 1..end - start {
-      if is_crew_return(tokens[start..end], at) { not result }
+  claim if line is [only] {
+    every at in 1..only.tokens.size {
+      if is_crew_return(only.tokens, at) { not result }
     }
   }
 
-  bounds.any(((start, end)) => casts_doubt(text, tokens[start..end]))
-    or bounds.size > 1
-      and (is_asked_for(text, tokens, bounds) or is_taken_back(text, tokens, bounds))
+  line.any(clause => casts_doubt(clause))
+    or line.size > 1 and (is_asked_for(line) or is_taken_back(line))
 }
 
-fn casts_doubt(text: Str, clause: [Token]) -> Bool {
-  claim if is_departure_without_crew(clause) { result }
+fn casts_doubt(clause: Clause) -> Bool {
+  claim if is_departure_without_crew(clause.tokens) { result }
 
-  has_hedge(clause) or clause.any(token => token.word.key == "?") or may_send_anyone(text, clause)
+  has_hedge(clause.tokens)
+    or clause.tokens.any(token => token.word.key == "?")
+    or may_send_anyone(clause)
 }
 
 fn has_hedge(clause: [Token]) -> Bool {
@@ -68,15 +66,15 @@ fn has_hedge(clause: [Token]) -> Bool {
 
 // An away phrase with no crew name before it may be about whoever was said to be back. A visitor
 // won't do, since Still is taken for one in "Ames recovered. Still in water".
-fn may_send_anyone(text: Str, clause: [Token]) -> Bool {
-  at = clause.find_where(token => token.begins(:away)) else return false
-  not clause[..at].any(token => token.is_crew()) and not reassures(text, clause)
+fn may_send_anyone(clause: Clause) -> Bool {
+  at = clause.tokens.find_where(token => token.begins(:away)) else return false
+  not clause.tokens[..at].any(token => token.is_crew()) and not clause.effects.reassures()
 }
 
 // Whether a return, a check-in or a stop comes after a clause that asks for something.
-fn is_asked_for(text: Str, tokens: [Token], bounds: [(Size, Size)]) -> Bool {
-  first = bounds.find_where(((start, end)) => asks(tokens[start..end])) else return false
-  bounds[first + 1..].any(((start, end)) => reassures(text, tokens[start..end]))
+fn is_asked_for(line: [Clause]) -> Bool {
+  first = line.find_where(clause => asks(clause.tokens)) else return false
+  line[first + 1..].any(clause => clause.effects.reassures())
 }
 
 fn asks(clause: [Token]) -> Bool {
@@ -85,10 +83,10 @@ fn asks(clause: [Token]) -> Bool {
 
 // Whether one clause closes or checks in what another only talks about, as in "Ames back, foam on
 // but Ames missing".
-fn is_taken_back(text: Str, tokens: [Token], bounds: [(Size, Size)]) -> Bool {
+fn is_taken_back(line: [Clause]) -> Bool {
   var vouched_for = Set<Subject>(), talked_about = Set<Subject>(), groups = Set<Group>()
-  for (start, end) in bounds {
-    found = read_clause(text, tokens[start..end]) else Effects {}
+  for clause in line {
+    found = clause.effects
     if found.stopped_groups is [group] {
       groups.add(group)
       continue
@@ -97,7 +95,7 @@ fn is_taken_back(text: Str, tokens: [Token], bounds: [(Size, Size)]) -> Bool {
     vouched = found.closed + found.checked_in
     vouched_for.extend(vouched.map(mention => mention.subject))
     changed = Set.of((vouched + found.opened).map(mention => mention.subject))
-    for token in tokens[start..end] {
+    for token in clause.tokens {
       if token.name is some(name) and not changed.has(name.subject) {
         talked_about.add(name.subject)
       }

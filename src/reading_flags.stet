@@ -1,41 +1,32 @@
 // What's flagged as "not tracked".
 part of reading
 
-// Finds the last clause that has an away phrase, other than one as in "Ames back aboard". Its list
-// of who left may have begun in any clause before it.
-fn start_of_last_departure(
-  text: Str,
-  tokens: [Token],
-  bounds: [(Size, Size)],
-  vocabulary: Vocabulary,
-) -> Size? {
-  (first, _) = try bounds.last_where(((start, end)) => {
-    clause = tokens[start..end]
-    has_phrase = clause.any(token => token.begins(:away))
-      or not hidden_away_phrases(text, clause, vocabulary).is_empty()
-    has_phrase and not reassures(text, clause)
+// The wording of each clause that changes nothing, and has to be flagged. This is for a line whose
+// returns, check-ins and stops don't count.
+fn idle_clauses(text: Str, tokens: [Token], line: [Clause], counted: Effects) -> List<Text> {
+  opened_kinds = Set.of(counted.opened.map(mention => mention.subject.kind))
+  line.filter_map(clause => {
+    is_flagged = clause.effects.opened.is_empty()
+      and (clause.precedes_departure
+        or looks_tracked(clause.tokens, opened_kinds)
+        or opened_kinds.has(:person) and follows_with(tokens, clause.start)
+        or not clause.hidden_away.is_empty()
+        or not loose_pars(clause.tokens).is_empty())
+    if is_flagged { some(wording_of(text, clause.tokens)) } else { none }
   })
-
-  first
 }
 
 // What has to be flagged in a departure or a start. Words that stand together make one part.
-fn untracked_parts(
-  text: Str,
-  clause: [Token],
-  vocabulary: Vocabulary,
-  precedes_departure: Bool,
-) -> List<Text> {
-  found = read_clause(text, clause) else return []
-  if found.opened.is_empty() { return [] }
+fn untracked_parts(text: Str, clause: Clause) -> List<Text> {
+  if clause.effects.opened.is_empty() { return [] }
 
-  hidden = hidden_away_phrases(text, clause, vocabulary)
-  strays = stray_words(clause, found.opened, hidden, precedes_departure).union(loose_pars(clause))
-  rest = passed_over(text, clause) else clause.size
+  tokens = clause.tokens
+  strays = stray_words(clause).union(loose_pars(tokens))
+  rest = passed_over(text, tokens) else tokens.size
   var parts = List<Text>(), from = 0
-  for at in 0..=clause.size {
-    if at < clause.size and (at >= rest or strays.has(at)) { continue }
-    if from < at { parts.push(wording_of(text, clause[from..at])) }
+  for at in 0..=tokens.size {
+    if at < tokens.size and (at >= rest or strays.has(at)) { continue }
+    if from < at { parts.push(wording_of(text, tokens[from..at])) }
     from = at + 1
   }
 
@@ -44,40 +35,31 @@ fn untracked_parts(
 
 // Of the words that may be someone who left, this finds those that are neither tracked nor joiners.
 // A hidden away phrase counts even if it was taken for a visitor's name.
-fn stray_words(
-  clause: [Token],
-  opened: [Mention],
-  hidden: Set<Size>,
-  precedes_departure: Bool,
-) -> Set<Size> {
-  tracked = Set.of(opened.map(mention => mention.subject))
+fn stray_words(clause: Clause) -> Set<Size> {
+  tokens = clause.tokens
+  tracked = Set.of(clause.effects.opened.map(mention => mention.subject))
   has_start = tracked.any(subject => subject.kind is :equipment)
   away_at = if tracked.any(subject => subject.kind is :person) {
-    clause.find_where(token => token.begins(:away))
+    tokens.find_where(token => token.begins(:away))
   } else {
     none
   }
 
-  var suspects = suspects_in_description(
-    clause,
-    if has_start { :start } else { :away },
-    hidden,
-    precedes_departure,
-  )
-  if away_at is some(phrase_at) { suspects += suspects_in_departure(clause, phrase_at) }
+  var suspects = suspects_in_description(clause, if has_start { :start } else { :away })
+  if away_at is some(phrase_at) { suspects += suspects_in_departure(tokens, phrase_at) }
 
   Set.of(suspects.filter(at => {
-    token = clause[at]
+    token = tokens[at]
     is_tracked = token.name is some(name) and tracked.has(name.subject)
     if is_tracked and not token.is_visitor { return false }
-    if hidden.has(at) { return true }
+    if clause.hidden_away.has(at) { return true }
 
-    is_new_visitor = away_at is some(phrase_at) and is_visitor(clause, at, phrase_at)
+    is_new_visitor = away_at is some(phrase_at) and is_visitor(tokens, at, phrase_at)
     not (is_tracked
       or is_new_visitor
       or token.is_joiner()
       or token.word.is_mark()
-      or is_with(clause, at))
+      or is_with(tokens, at))
   }))
 }
 
@@ -97,19 +79,17 @@ fn suspects_in_departure(clause: [Token], phrase_at: Size) -> List<Size> {
 // The description follows the first phrase of that meaning. These are its words up to any away
 // phrase in it, as in "Ames ashore Diaz overboard". If a later clause has one, they're also what
 // may begin that one's list, as in "pump 1 on and riuz, Ames overboard".
-fn suspects_in_description(
-  clause: [Token],
-  opening: Meaning,
-  hidden: Set<Size>,
-  precedes_departure: Bool,
-) -> List<Size> {
-  first = clause.find_where(token => token.begins(opening)) else panic("a phrase opened something")
-  last_away =
-    max(clause.find_last_where(token => token.begins(:away)) else 0, hidden.keys().max() else 0)
+fn suspects_in_description(clause: Clause, opening: Meaning) -> List<Size> {
+  tokens = clause.tokens
+  first = tokens.find_where(token => token.begins(opening)) else panic("a phrase opened something")
+  last_away = max(
+    tokens.find_last_where(token => token.begins(:away)) else 0,
+    clause.hidden_away.keys().max() else 0,
+  )
 
   var suspects = List<Size>(), phrases_end: Size = 0, is_after_joiner = false
-  for at in first..clause.size {
-    token = clause[at]
+  for at in first..tokens.size {
+    token = tokens[at]
     for (meaning, end) in token.phrases {
       if meaning is :away or at == first and meaning == opening {
         phrases_end = max(phrases_end, end)
@@ -119,7 +99,7 @@ fn suspects_in_description(
     if token.word.end <= phrases_end { continue }
     if token.is_joiner() { is_after_joiner = true }
 
-    may_begin_list = precedes_departure and (is_after_joiner or token.is_named(:person))
+    may_begin_list = clause.precedes_departure and (is_after_joiner or token.is_named(:person))
     if at <= last_away or may_begin_list { suspects.push(at) }
   }
 
@@ -185,29 +165,4 @@ fn follows_with(tokens: [Token], start: Size) -> Bool {
   }
 
   false
-}
-
-// Finds the tokens of each away phrase that a hyphen or an apostrophe hides, as in "Ames off-boat"
-// and "Ames overboard-port side".
-fn hidden_away_phrases(text: Str, clause: [Token], vocabulary: Vocabulary) -> Set<Size> {
-  var hidden = Set<Size>()
-  wording = wording_of(text, clause)
-
-  // Each byte becomes a space, so that the offsets stay the same.
-  parted = wording.replace("-", " ").replace("'", " ").replace("’", " ".repeat("’".size))
-  if parted == wording { return hidden }
-
-  offset = clause[0].word.start
-  for piece in vocabulary.tokenize(parted) {
-    (_, end) = piece.phrases.first_where(phrase => phrase.0 is :away) else continue
-    phrase_end = Size(offset + end)
-    from = clause.partition_point(token => token.word.end <= offset + piece.word.start)
-    to = clause.partition_point(token => token.word.start < phrase_end)
-    for at in from..to {
-      is_in_plain_sight = clause[from].phrases.has((:away, phrase_end))
-      if not is_in_plain_sight { hidden.add(at) }
-    }
-  }
-
-  hidden
 }
