@@ -64,7 +64,7 @@ pub fn effects_of(text: Str, vocabulary: Vocabulary) -> Effects {
   tokens = vocabulary.tokenize(text)
   spec bounds = clause_bounds(text, tokens)
   line = read_clauses(text, tokens, vocabulary)
-  untracked = line.flat_map(clause => untracked_parts(text, clause))
+  untracked = line.flat_map(clause => flagged_parts(text, clause))
   is_understood = untracked.is_empty() and line.all(clause => not clause.effects.is_empty())
   may_reassure = is_understood and not is_in_doubt(line)
 
@@ -89,7 +89,7 @@ pub fn effects_of(text: Str, vocabulary: Vocabulary) -> Effects {
   }
 
   if not may_reassure {
-    effects.unclear = untracked + idle_clauses(text, tokens, line, effects)
+    effects.unclear = untracked + flagged_clauses(text, tokens, line, effects.opened)
   }
 
   effects

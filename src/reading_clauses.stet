@@ -26,6 +26,15 @@ fn read_clauses(text: Str, tokens: [Token], vocabulary: Vocabulary) -> List<Clau
   clauses
 }
 
+fn Clause.opens(self, kind: Kind) -> Bool {
+  @effects.opened.any(mention => mention.subject.kind == kind)
+}
+
+// Finds the first away phrase, if the clause sends anyone away.
+fn Clause.departure_phrase(self) -> Size? {
+  if @opens(:person) { @tokens.find_where(token => token.begins(:away)) } else { none }
+}
+
 // It has an away phrase, other than one as in "Ames back aboard".
 fn Clause.may_be_departure(self) -> Bool {
   has_phrase = @tokens.any(token => token.begins(:away)) or not @hidden_away.is_empty()
