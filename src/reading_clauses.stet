@@ -259,25 +259,29 @@ fn is_visitor(clause: [Token], at: Size, phrase_at: Size) -> Bool {
   if token.word.key == par and not token.is_capitalized { return false }
   if token.is_all() and last_phrase(clause, :back) == some(at + 1) { return false }
 
-  follows_joiner = clause[..at].last_where(before => not before.is_capitalized) is some(previous)
-    and (previous.is_joiner() or previous.word.key == "with")
+  follows_joiner = clause[..at].find_last_where(before => not before.is_capitalized) is some(place)
+    and (clause[place].is_joiner() or is_with(clause, place))
   precedes_joiner = clause.get(at + 1) is some(next) and next.is_joiner()
   ends_item = at < phrase_at and (precedes_joiner or at + 1 == phrase_at)
   if token.is_capitalized {
     is_title = clause.get(at + 1) is some(next) and may_be_name(next) and next.phrases.is_empty()
-    precedes_with = at < phrase_at and clause[at + 1].word.key is "with" | "w"
+    precedes_with = at < phrase_at and may_be_with(clause[at + 1])
     return ends_item or precedes_with or follows_joiner and not is_title
   }
 
   ends_item and if at == 0 { precedes_joiner } else { clause[at - 1].is_joiner() }
 }
 
-// This takes "w /" too, but a W with no slash may be a side of the fire, as in "Ames ashore W
-// side".
+// Whether it's surely "with", and so takes along whoever follows it. "w/" has that key already, and
+// "w /" is two tokens. A W with no slash may be a side of the fire, as in "Ames ashore W side".
 fn is_with(tokens: [Token], at: Size) -> Bool {
   tokens[at].word.key == "with"
     or tokens[at].word.key == "w" and tokens.get(at + 1)?.word.key == "/"
 }
+
+// Where there's no description for a W to be part of, it needs no slash. That's between a name and
+// its away phrase, as in "Diaz w Ames ashore", and among names alone, as in "Ames ashore, w Diaz".
+fn may_be_with(token: Token) -> Bool { token.word.key is "with" | "w" }
 
 // Finds the tokens of each away phrase that a hyphen or an apostrophe hides, as in "Ames off-boat"
 // and "Ames overboard-port side".

@@ -180,7 +180,10 @@ fn names_any(clause: [Token], kinds: Set<Kind>) -> Bool {
 // Whether it may be just more names.
 fn may_be_companions(clause: [Token]) -> Bool {
   clause.any(token => token.is_capitalized) and clause.all(token => {
-    token.is_capitalized or token.is_joiner() or token.word.key is "with" | "w" | "too" | "also"
+    token.is_capitalized
+      or token.is_joiner()
+      or may_be_with(token)
+      or token.word.key is "too" | "also"
   })
 }
 
