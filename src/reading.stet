@@ -3,7 +3,7 @@
 // A false "away" is a nuisance, but a false "back" leaves someone behind. So an away phrase takes
 // everyone who is named near it, while a closing or an ok phrase counts only in a clause that says
 // nothing else, and in a line that's wholly understood and leaves it in no doubt.
-part reading_clauses, reading_doubt, reading_flags, reading_rules
+part reading_clauses, reading_doubt, reading_flags, reading_lemmas, reading_rules
 
 import ./effects { Effects, Group, Kind, Mention, Subject, mentions }
 import ./tokens { Meaning, Token, Vocabulary }
@@ -62,40 +62,44 @@ pub fn effects_of(text: Str, vocabulary: Vocabulary) -> Effects {
   if words.split(text) is [only] and only.key == par { return Effects { calls_roll: true } }
 
   tokens = vocabulary.tokenize(text)
-  spec bounds = clause_bounds(text, tokens)
-  line = read_clauses(text, tokens, vocabulary)
+  bounds = clause_bounds(text, tokens)
+  line = read_clauses(text, tokens, bounds, vocabulary)
   untracked = line.flat_map(clause => flagged_parts(text, clause))
   is_understood = untracked.is_empty() and line.all(clause => not clause.effects.is_empty())
   may_reassure = is_understood and not is_in_doubt(line)
 
-  var effects = Effects {}
-  for done, clause in line {
-    invariant every earlier in line[..done] { takes_everyone(earlier.tokens, effects.opened) }
-    invariant if line is [only] and done == 1 {
-      every at in 1..only.tokens.size {
-        if is_crew_return(only.tokens, at) { has_everyone(effects.closed, only.tokens[..at]) }
-      }
-    }
-
-    invariant every mention in effects.closed { is_closed_by_clause(text, tokens, bounds, mention) }
-    invariant every group in effects.stopped_groups { is_stopped_by_clause(tokens, bounds, group) }
-    invariant every mention in effects.checked_in {
-      is_checked_in_by_clause(tokens, bounds, mention)
-    }
-
-    invariant may_reassure or vouches_for_nothing(effects)
-
-    if may_reassure or not clause.effects.reassures() { effects.merge(clause.effects) }
-  }
-
-  if not may_reassure {
+  var effects = merged(line, may_reassure)
+  proof nobody_is_left_out(text, tokens, bounds, line, may_reassure, effects)
+  if may_reassure {
+    proof each_has_its_clause(text, tokens, bounds, line, effects)
+  } else {
     effects.unclear = untracked + flagged_clauses(text, tokens, line, effects.opened)
   }
 
   effects
 }
 
+// What the clauses do together. Their departures and starts always count.
+fn merged(line: [Clause], may_reassure: Bool) -> Effects {
+  claim result.unclear.is_empty() and not result.calls_roll
+  claim may_reassure or vouches_for_nothing(result)
+  claim vouches_only_as(line, result) and has_all_that_counts(line, may_reassure, result)
+
+  var effects = Effects {}
+  for done, clause in line {
+    invariant may_reassure or vouches_for_nothing(effects)
+    invariant vouches_only_as(line, effects)
+    invariant has_all_that_counts(line[..done], may_reassure, effects)
+
+    if may_reassure or not clause.effects.reassures() { effects.merge(clause.effects) }
+  }
+
+  effects
+}
+
 fn is_note(text: Str) -> Bool {
+  claim result == is_marked_as_note(text)
+
   text == "#"
     or text.starts_with("#") and text.decode_char(1) is some((next, _)) and next.is_space()
 }

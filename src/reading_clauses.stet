@@ -12,15 +12,29 @@ type Clause {
   // A later clause sends someone away, or may be meant to. That list may have begun in this one.
   precedes_departure: Bool = false,
 }
+  claim not @tokens.is_empty()
+  claim if @effects.reassures() { not is_departure_without_crew(@tokens) }
 
-fn read_clauses(text: Str, tokens: [Token], vocabulary: Vocabulary) -> List<Clause> {
-  var clauses = clause_bounds(text, tokens).map(((start, end)) => Clause {
-    tokens: tokens[start..end],
-    start,
-    effects: read_clause(text, tokens[start..end]) else Effects {},
-    hidden_away: hidden_away_phrases(text, tokens[start..end], vocabulary),
-  })
+fn Clause.new(text: Str, tokens: [Token], start: Size, vocabulary: Vocabulary) -> Clause {
+  proved require not tokens.is_empty()
 
+  claim result.tokens == tokens and is_read_right(text, tokens, result.effects)
+
+  effects = read_clause(text, tokens) else Effects {}
+  Clause { tokens, start, effects, hidden_away: hidden_away_phrases(text, tokens, vocabulary) }
+}
+
+fn read_clauses(
+  text: Str,
+  tokens: [Token],
+  bounds: [(Size, Size)],
+  vocabulary: Vocabulary,
+) -> List<Clause> {
+  proved require every (start, end) in bounds { start < end <= tokens.size }
+
+  claim is_line_right(text, tokens, bounds, result)
+
+  var clauses = bounds.map(((start, end)) => Clause(text, tokens[start..end], start, vocabulary))
   last_departure = clauses.find_last_where(clause => clause.may_be_departure()) else 0
   for number in 0..last_departure { clauses[number].precedes_departure = true }
   clauses

@@ -25,12 +25,7 @@ fn is_in_doubt(line: [Clause]) -> Bool {
     }
   }
 
-  claim result or every number, clause in line {
-    if clause.effects.reassures() {
-      every earlier in line[..number] { not has_request(earlier.tokens) }
-    }
-  }
-
+  claim result or vouches_before_requests(line)
   claim if line is [only] {
     every at in 1..only.tokens.size {
       if is_crew_return(only.tokens, at) { not result }
