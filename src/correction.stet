@@ -4,10 +4,11 @@ import zone { Zone }
 import extra/tui { Editor }
 import ./backdating
 import ./draft { Start }
-import ./effects { Effects, mentions }
+import ./effects { mentions }
 import ./incident { Incident }
 import ./log { Wording }
 import ./reading
+import ./saved_meaning
 import ./tokens { Vocabulary }
 import ./words
 
@@ -71,13 +72,8 @@ pub fn Correction.wording(self, local: Zone, now: Moment) -> Wording? {
   }
 
   (stated, text) = backdating.split_time(words.one_line(@editor.text()), @begun.stamp, local)
-
-  // The same words may mean more now that a visitor is known, or less under new settings. An older
-  // log may have notes with no space after the #, and those stay notes.
   reread = reading.effects_of(text, @vocabulary)
-  was_note = @standing.text.starts_with("#") and @standing.effects == Effects {}
-  keeps_meaning = text == @standing.text
-    and (was_note or not @standing.effects.without(reread).is_empty() or @predates(reread))
+  keeps_meaning = text == @standing.text and saved_meaning.is_kept(@standing, reread, @vocabulary)
   wording = Wording {
     ..@standing,
     text,
@@ -87,22 +83,4 @@ pub fn Correction.wording(self, local: Zone, now: Moment) -> Wording? {
   }
 
   if Wording { ..@standing, written: now } == wording { none } else { wording }
-}
-
-// Whether the line was saved before its words could be a check-in, a roll call or a stop with
-// "all". A check-in that was only refused would have been flagged. An "all" was flagged either way,
-// so it's taken for an old one. So is a "w/" that would now send someone else away.
-fn Correction.predates(self, reread: Effects) -> Bool {
-  gained = reread.without(@standing.effects)
-  gained.calls_roll
-    or not gained.stopped_groups.is_empty()
-    or not gained.opened.is_empty() and has_short_with(@standing.text)
-    or not gained.checked_in.is_empty()
-      and @standing.effects.unclear.all(
-        part => reading.effects_of(part, @vocabulary).checked_in.is_empty()
-      )
-}
-
-fn has_short_with(text: Str) -> Bool {
-  words.split(text).any(word => words.is_short_with(text[word.start..word.end]))
 }
