@@ -378,7 +378,8 @@ test "a check-in is noted only if its line neither finds that person away nor mo
     ("Cho ashore, Cho ok", []),
   )
   desk.enter(["Ames ashore", line])
-  expect desk.app.incident.status.unmatched.values().join([]).map(mention => mention.name) == noted
+  unmatched = desk.app.incident.status.outcomes.values().flat_map(outcome => outcome.unmatched)
+  expect unmatched.map(mention => mention.name) == noted
 }
 
 test "a check-in that's moved after the settings have changed is still a check-in" {

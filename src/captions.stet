@@ -3,6 +3,7 @@ import zone { Zone }
 import ./effects { Effects, Group, Kind, Mention }
 import ./incident { Incident }
 import ./log { Wording }
+import ./outcome { Outcome }
 import ./roll_call { RollCall }
 import ./status { Spell }
 import ./words
@@ -46,10 +47,10 @@ pub fn changes(effects: Effects) -> List<Text> {
   parts
 }
 
-// Says which of a line's groups had nothing to stop, given what they did stop.
-pub fn idle_groups(effects: Effects, stopped: [Mention]) -> List<Text> {
+// Says which of a line's groups had nothing to stop.
+pub fn idle_groups(effects: Effects, outcome: Outcome) -> List<Text> {
   effects.stopped_groups
-    .filter(group => not stopped.any(mention => group.has(mention.subject)))
+    .filter(group => not outcome.stopped_by_all.any(mention => group.has(mention.subject)))
     .map(group => idle_group(group, effects.opened.any(mention => group.has(mention.subject))))
 }
 
@@ -124,16 +125,13 @@ pub fn notes(incident: Incident, index: Size, local: Zone) -> List<Note> {
     )
   }
 
-  stopped = incident.status.stopped_in_groups(index)
-  if not stopped.is_empty() {
-    notes.push(:history("stopped {stopped.map(mention => mention.name).join(", ")}"))
-  }
+  outcome = incident.status.outcome(index)
+  stopped = outcome.stopped_by_all.map(mention => mention.name)
+  if not stopped.is_empty() { notes.push(:history("stopped {stopped.join(", ")}")) }
 
-  for text in idle_groups(entry.current().effects, stopped) { notes.push(:warning(text)) }
+  for text in idle_groups(entry.current().effects, outcome) { notes.push(:warning(text)) }
   for clause in entry.current().effects.unclear { notes.push(:warning(unclear_clause(clause))) }
-  if incident.status.unmatched.get(index) is some(mentions) {
-    for mention in mentions { notes.push(:warning(unmatched(mention))) }
-  }
+  for mention in outcome.unmatched { notes.push(:warning(unmatched(mention))) }
 
   notes
 }

@@ -92,19 +92,19 @@ pub spec fn Effects.closes(self, subject: Subject) -> Bool {
       and any group in @stopped_groups { group.has(subject) }
 }
 
-// A group leaves out what the same line starts.
-pub fn Effects.stops_by_group(self, subject: Subject) -> Bool {
+// Whether its "all" is about that. It leaves out what the same line starts.
+pub fn Effects.groups_cover(self, subject: Subject) -> Bool {
   @stopped_groups.any(group => group.has(subject))
     and not @opened.any(mention => mention.subject == subject)
 }
 
-// Adds what its groups stop to what it closes by name.
-pub fn Effects.spelled_out(self, in_groups: [Mention]) -> Effects {
+// Adds what its "all" stopped to what it closes by name.
+pub fn Effects.spelled_out(self, by_all: [Mention]) -> Effects {
   claim every subject: Subject {
-    mentions(result.closed, subject) == (mentions(@closed, subject) or mentions(in_groups, subject))
+    mentions(result.closed, subject) == (mentions(@closed, subject) or mentions(by_all, subject))
   }
 
-  Effects { ..self, closed: left_out(@closed, in_groups) + in_groups }
+  Effects { ..self, closed: left_out(@closed, by_all) + by_all }
 }
 
 // Leaves out the returns, check-ins and stops of these. A check-in still counts for someone whom

@@ -1,7 +1,8 @@
 // A log, together with all that's worked out from it, so that drawing the screen doesn't replay it.
 import ./boat { Boat }
-import ./effects { Effects, Mention, Subject }
+import ./effects { Mention, Subject }
 import ./log { Entry, Log, Wording, adds_correction, is_event_order, is_same_or_newer }
+import ./outcome { Outcome }
 import ./status { Status, is_open }
 import ./tokens { Vocabulary }
 
@@ -54,7 +55,7 @@ pub fn Incident.closed_after(self, subject: Subject, at: Moment, replaced: Size?
     wording = @log.entries[index].current()
     if some(index) == replaced or (wording.at, index) < place { continue }
     if wording.effects.closed.any(mention => mention.subject == subject)
-        or wording.effects.stops_by_group(subject) {
+        or wording.effects.groups_cover(subject) {
       return wording.at
     }
   }
@@ -62,31 +63,14 @@ pub fn Incident.closed_after(self, subject: Subject, at: Moment, replaced: Size?
   none
 }
 
-// What a line does at its place in event order. `done` has what its groups stop, and leaves out the
-// returns, check-ins and stops that find nothing open, which are `unmatched`.
-pub data Outcome { done: Effects, stopped_in_groups: List<Mention>, unmatched: List<Mention> }
-
-fn Outcome.of(status: Status, index: Size, effects: Effects) -> Outcome {
-  stopped_in_groups = status.stopped_in_groups(index)
-  unmatched = status.unmatched.get(index) else []
-  done = effects.spelled_out(stopped_in_groups).without_unmatched(unmatched)
-  Outcome { done, stopped_in_groups, unmatched }
-}
-
-pub fn Incident.outcome(self, index: Size) -> Outcome {
-  Outcome.of(@status, index, @log.entries[index].current().effects)
-}
-
 // What a wording would do, as a new line or in place of the one at an index. The log is replayed as
 // Enter would replay it, so that the two can't disagree.
 pub fn Incident.outcome_of(self, wording: Wording, replaced: Size?) -> Outcome {
-  if not wording.effects.reassures() {
-    return Outcome { done: wording.effects, stopped_in_groups: [], unmatched: [] }
-  }
+  if not wording.effects.reassures() { return Outcome {} }
 
   var log = copy @log
   if replaced is some(index) { log.correct(index, wording) } else { log.add(wording) }
-  Outcome.of(Status.of(log), replaced else @log.entries.size, wording.effects)
+  Status.of(log).outcome(replaced else @log.entries.size)
 }
 
 fn crew_of(boat: Boat) -> Set<Subject> {

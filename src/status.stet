@@ -4,6 +4,7 @@ part status_lemmas, status_rules
 
 import ./effects { Effects, Kind, Mention, Subject, mentions }
 import ./log { Entry, Log, Wording, happened_before, is_event_order }
+import ./outcome { Outcome }
 import ./roll_call { RollCall, is_answered_by }
 
 // A line's index, and its time.
@@ -25,10 +26,8 @@ pub data Status {
   ended_by_check_in: List<EndedSilence> = [],
   // In event order. Only the last can still be answered.
   roll_calls: List<RollCall> = [],
-  // By a line's index, what it closed or checked in that wasn't open at that time.
-  unmatched: Map<Size, List<Mention>> = Map(),
-  // By a line's index, what it stopped with "all", in the order of `open_spells`.
-  stopped_by_group: Map<Size, List<Mention>> = Map(),
+  // By a line's index. A line that isn't here did just what it says.
+  outcomes: Map<Size, Outcome> = Map(),
 }
 
 spec fn opens(entries: [Entry], index: Int, subject: Subject) -> Bool {
@@ -268,21 +267,21 @@ fn Status.close(edit self, index: Size, wording: Wording) {
     return @end_spells(index, wording.effects.closed, wording.at)
   }
 
-  in_groups = @running_in_groups(wording.effects)
-  @end_spells(index, wording.effects.spelled_out(in_groups).closed, wording.at)
-  @stopped_by_group[index] = in_groups
+  stopped_by_all = @running_in_groups(wording.effects)
+  @end_spells(index, wording.effects.spelled_out(stopped_by_all).closed, wording.at)
+  @outcomes.get_or_insert(index, Outcome {}).stopped_by_all = stopped_by_all
 }
 
 fn Status.running_in_groups(self, effects: Effects) -> List<Mention> {
   proved require every subject, spell in @open { spell.mention.subject == subject }
 
   claim every subject: Subject {
-    mentions(result, subject) == (@open.has(subject) and effects.stops_by_group(subject))
+    mentions(result, subject) == (@open.has(subject) and effects.groups_cover(subject))
   }
 
   @open_spells(:equipment)
     .map(spell => spell.mention)
-    .filter(mention => effects.stops_by_group(mention.subject))
+    .filter(mention => effects.groups_cover(mention.subject))
 }
 
 fn Status.end_spells(edit self, index: Size, closed: [Mention], until: Moment) {
@@ -305,7 +304,7 @@ fn Status.end_spells(edit self, index: Size, closed: [Mention], until: Moment) {
     if @open.swap_remove(mention.subject) is some(spell) {
       @ended.push(EndedSpell { spell, until })
     } else {
-      @unmatched.get_or_insert(index, []).push(mention)
+      @outcomes.get_or_insert(index, Outcome {}).unmatched.push(mention)
     }
   }
 }
@@ -328,7 +327,7 @@ fn Status.check_in(edit self, index: Size, wording: Wording) {
       @ended_by_check_in.push(spell.silence_until(wording.at))
       spell.heard = Contact { line: index, at: wording.at }
     } else if not wording.effects.closed.any(closed => closed.subject == mention.subject) {
-      @unmatched.get_or_insert(index, []).push(mention)
+      @outcomes.get_or_insert(index, Outcome {}).unmatched.push(mention)
     }
   }
 }
@@ -346,9 +345,7 @@ fn Status.take_roll(edit self, index: Size, wording: Wording) {
   }
 }
 
-pub fn Status.stopped_in_groups(self, index: Size) -> List<Mention> {
-  @stopped_by_group.get(index) else []
-}
+pub fn Status.outcome(self, index: Size) -> Outcome { @outcomes.get(index) else Outcome {} }
 
 pub fn Status.roll_call_under_way(self) -> read RollCall? {
   roll = try @roll_calls.last()

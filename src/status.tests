@@ -43,11 +43,11 @@ test "a move changes the place and keeps the time" {
 
 test "a backdated departure is matched with a return that was typed first" {
   var log = log_of([line(9, closed: ["Ames"])])
-  expect Status.of(log).unmatched.keys() == [0]
+  expect Status.of(log).outcome(0) == Outcome { unmatched: [Mention(:person, "Ames")] }
 
   log.add(line(2, opened: ["Ames"]))
   status = Status.of(log)
-  expect status.open.is_empty() and status.unmatched.is_empty()
+  expect status.open.is_empty() and status.outcomes.is_empty()
   expect status.ended.map(ended => ended.until - ended.spell.since) == [7m]
 }
 

@@ -333,8 +333,10 @@ fn preview(app: App, now: Moment) -> List<Run> {
 // `replaced` is the index of the line that's being corrected.
 fn describe(wording: Wording, replaced: Size?, incident: Incident, local: Zone) -> List<Run> {
   outcome = incident.outcome_of(wording, replaced)
+  done = outcome.done(wording.effects)
   undone = if replaced is some(index) {
-    captions.changes(incident.outcome(index).done.without(outcome.done))
+    standing = incident.log.entries[index].current()
+    captions.changes(incident.status.outcome(index).done(standing.effects).without(done))
   } else {
     []
   }
@@ -355,7 +357,7 @@ fn describe(wording: Wording, replaced: Size?, incident: Incident, local: Zone) 
     runs.push(Run { text: "At {time}: ", style: Style { color: :magenta } })
   }
 
-  changes = undone.map(change => "undoes {change}") + captions.changes(outcome.done)
+  changes = undone.map(change => "undoes {change}") + captions.changes(done)
   runs.push(
     if changes.is_empty() {
       Run { text: "no change", style: muted }
@@ -364,7 +366,7 @@ fn describe(wording: Wording, replaced: Size?, incident: Incident, local: Zone) 
     }
   )
 
-  idle = captions.idle_groups(wording.effects, outcome.stopped_in_groups)
+  idle = captions.idle_groups(wording.effects, outcome)
     + outcome.unmatched.map(mention => captions.unmatched(mention))
   for doubt in idle + captions.doubts(wording, replaced, incident, local) {
     runs.push(Run { text: "; {doubt}", style: caution })

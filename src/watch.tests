@@ -319,7 +319,7 @@ test "silences and roll calls agree with the model, whatever is backdated, corre
   }
 
   unmatched =
-    desk.app.incident.order.map(index => desk.app.incident.status.unmatched.get(index)?.size else 0)
+    desk.app.incident.order.map(index => desk.app.incident.status.outcome(index).unmatched.size)
   for at, line in lines {
     expect unmatched[at]
       == names.count(name => line.vouches_for(name) and last_heard(lines[..at], name) is none)
