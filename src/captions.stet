@@ -1,6 +1,6 @@
 // The words that the screen and the report put around a line.
 import zone { Zone }
-import ./effects { Effects, Group, Kind, Mention }
+import ./effects { Effects, Group, Mention }
 import ./incident { Incident }
 import ./log { Wording }
 import ./outcome { Outcome }
@@ -29,24 +29,6 @@ pub fn answers(roll: RollCall) -> Text { "{roll.answered()} of {roll.called} ans
 
 pub fn unanswered(roll: RollCall) -> Text { roll.waiting.map(person => person.name).join(", ") }
 
-// Describes what a line changes, as in "Ames, Ruiz away" and "pump 2 running".
-pub fn changes(effects: Effects) -> List<Text> {
-  var parts = List<Text>()
-  if effects.calls_roll { parts.push("roll call") }
-  for kind in Kind.all {
-    for (mentions, state) in [
-      (effects.closed[..], kind.when_closed),
-      (effects.checked_in[..], "checked in"),
-      (effects.opened[..], kind.when_open),
-    ] {
-      names = mentions.filter(mention => mention.subject.kind == kind).map(mention => mention.name)
-      if not names.is_empty() { parts.push("{names.join(", ")} {state}") }
-    }
-  }
-
-  parts
-}
-
 // Says which of a line's groups had nothing to stop.
 pub fn idle_groups(effects: Effects, outcome: Outcome) -> List<Text> {
   effects.stopped_groups
@@ -65,24 +47,7 @@ fn idle_group(group: Group, is_one_started: Bool) -> Text {
   "{what} was recorded as running"
 }
 
-// The ways in which a line that's being typed may not do what's meant.
-pub fn doubts(wording: Wording, replaced: Size?, incident: Incident, local: Zone) -> List<Text> {
-  var doubts = wording.effects.unclear.map(clause => unclear_clause(clause))
-  for mention in wording.effects.opened {
-    if incident.is_stranger(mention.subject) {
-      doubts.push("{mention.name} isn't on the crew list")
-    }
-
-    if incident.closed_after(mention.subject, wording.at, replaced) is some(later) {
-      state = mention.subject.kind.when_closed
-      doubts.push("{mention.name} is logged as {state} at {clock_near(later, wording.at, local)}")
-    }
-  }
-
-  doubts
-}
-
-fn unclear_clause(clause: Str) -> Text { "not tracked: \"{clause}\"" }
+pub fn unclear_clause(clause: Str) -> Text { "not tracked: \"{clause}\"" }
 
 pub fn text_of(wording: Wording) -> Text {
   if wording.text.is_empty() { "(struck out)" } else { words.one_line(wording.text) }

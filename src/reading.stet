@@ -79,6 +79,11 @@ pub fn effects_of(text: Str, vocabulary: Vocabulary) -> Effects {
   effects
 }
 
+// What each of a line's flagged parts would do on a line of its own.
+pub fn effects_of_flagged(effects: Effects, vocabulary: Vocabulary) -> List<Effects> {
+  effects.unclear.map(part => effects_of(part, vocabulary))
+}
+
 // What the clauses do together. Their departures and starts always count.
 fn merged(line: [Clause], may_reassure: Bool) -> Effects {
   claim result.unclear.is_empty() and not result.calls_roll

@@ -29,9 +29,8 @@ fn OlderForm.fits(self, saved: Wording, gained: Effects, vocabulary: Vocabulary)
 
     // A check-in that was only refused has a flag. One from before there were check-ins has none.
     :check_in => not gained.checked_in.is_empty()
-      and saved.effects.unclear.all(
-        part => reading.effects_of(part, vocabulary).checked_in.is_empty()
-      )
+      and reading.effects_of_flagged(saved.effects, vocabulary)
+        .all(alone => alone.checked_in.is_empty())
 
     // An "all" that stopped nothing was flagged, whether it was refused or came before there were
     // such stops, so each is taken for an old one. So is one that took its name only as spelled.

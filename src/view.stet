@@ -1,15 +1,12 @@
 // What the screen shows: the log, who is away and what is running beside it, and the editor below.
 import unicode
-import zone { Zone }
 import extra/term_ui as ui
 import extra/tui { Editor, Run, Style }
 import ./app { App, Mode }
 import ./captions
 import ./completion
 import ./effects { Kind }
-import ./incident { Incident }
-import ./log { Wording }
-import ./reading
+import ./preview { Tone }
 import ./status { Spell }
 import ./watch { Silence }
 
@@ -283,7 +280,7 @@ fn entry_box(app: App, now: Moment) {
   }
 
   ui.column(padding: (1, 0), () => {
-    ui.column(height: :at_most(max_preview_rows), () => ui.styled_text(preview(app, now)))
+    ui.column(height: :at_most(max_preview_rows), () => ui.styled_text(preview_runs(app, now)))
     ui.label(key_help(app.mode), style: muted)
   })
 }
@@ -312,77 +309,17 @@ fn name_hint(editor: Editor, people: [Text]) -> List<Run> {
   [Run { text: "  Tab: {found.names.join(", ")}", style: muted }]
 }
 
-// Says what Enter would do.
-fn preview(app: App, now: Moment) -> List<Run> {
-  if not app.refusal.is_empty() { return [Run { text: app.refusal, style: alarm }] }
-
-  local = app.local.value
-  typed = match app.mode {
-    :writing => app.draft.wording(app.incident.value, local)
-    :choosing(_) => none
-    :correcting(correction) => correction.wording(local, now)
-  } catch problem {
-    return [Run { text: problem.message, style: muted }]
-  }
-
-  wording = typed else return [Run { text: " " }]
-  replaced = if app.mode is :correcting(correction) { some(correction.index) } else { none }
-  describe(wording, replaced, app.incident.value, local)
+// An empty preview keeps its row.
+fn preview_runs(app: App, now: Moment) -> List<Run> {
+  parts = preview.of(app, now)
+  if parts.is_empty() { return [Run { text: " " }] }
+  parts.map(part => Run { text: part.text, style: style_of(part.tone) })
 }
 
-// `replaced` is the index of the line that's being corrected.
-fn describe(wording: Wording, replaced: Size?, incident: Incident, local: Zone) -> List<Run> {
-  outcome = incident.outcome_of(wording, replaced)
-  done = outcome.done(wording.effects)
-  undone = if replaced is some(index) {
-    standing = incident.log.entries[index].current()
-    captions.changes(incident.status.outcome(index).done(standing.effects).without(done))
-  } else {
-    []
-  }
-
-  if wording.text.is_empty() {
-    loss = if undone.is_empty() { "" } else { " That undoes {undone.join("; ")}." }
-    return [Run { text: "Enter strikes this line out.{loss}", style: caution }]
-  }
-
-  // This comes first, since a long preview is cut off.
-  var runs = List<Run>()
-  if what_needs_own_line(wording, incident) is some(what) {
-    runs.push(Run { text: "Put {what} on a line of its own.\n", style: caution })
-  }
-
-  if wording.at < wording.stamp() {
-    time = captions.clock_near(wording.at, wording.written, local)
-    runs.push(Run { text: "At {time}: ", style: Style { color: :magenta } })
-  }
-
-  changes = undone.map(change => "undoes {change}") + captions.changes(done)
-  runs.push(
-    if changes.is_empty() {
-      Run { text: "no change", style: muted }
-    } else {
-      Run { text: changes.join("; "), style: Style { color: :green, bold: true } }
-    }
-  )
-
-  idle = captions.idle_groups(wording.effects, outcome)
-    + outcome.unmatched.map(mention => captions.unmatched(mention))
-  for doubt in idle + captions.doubts(wording, replaced, incident, local) {
-    runs.push(Run { text: "; {doubt}", style: caution })
-  }
-
-  runs
-}
-
-// What's flagged, and would count if it stood alone.
-fn what_needs_own_line(wording: Wording, incident: Incident) -> Str? {
-  alone = wording.effects.unclear.map(part => reading.effects_of(part, incident.vocabulary))
-  if alone.any(effects => not effects.closed.is_empty() or not effects.stopped_groups.is_empty()) {
-    return "each return or stop"
-  }
-
-  if alone.any(effects => not effects.checked_in.is_empty()) { return "each check-in" }
-  if alone.any(effects => effects.calls_roll) { return "PAR" }
-  none
+table style_of(tone: Tone) -> Style {
+  :refusal => alarm
+  :hint    => muted
+  :time    => Style { color: :magenta }
+  :change  => Style { color: :green, bold: true }
+  :warning => caution
 }

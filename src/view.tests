@@ -1,4 +1,6 @@
+import zone { Zone }
 import ./helpers { Desk, at, clear_line, close_key, up }
+import ./incident { Incident }
 import ./report
 
 fn frame(desk: Desk, size: (Int, Int) = (80, 24)) -> tui.Frame {
@@ -191,7 +193,9 @@ const sample_lines: List<Text> = [
   "Ruiz back, pump 1 on",
 ]
 
-fn preview_text(desk: Desk) -> Text { preview(desk.app, desk.now).map(run => run.text).join("") }
+fn preview_text(desk: Desk) -> Text {
+  preview.of(desk.app, desk.now).map(part => part.text).join("")
+}
 
 test "whoever a correction puts on a panel or takes off it is named in the preview" {
   var desk = Desk()
