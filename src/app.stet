@@ -2,10 +2,9 @@
 // says what time it is.
 import zone { Zone }
 import extra/tui { Editor, Event }
-import ./backdating
 import ./completion
 import ./correction { Correction }
-import ./draft { Change, Draft, Start }
+import ./draft { Change, Draft, Pending }
 import ./effects { Subject }
 import ./incident { Incident }
 import ./log { Entry, Log, adds_correction, change_count, is_same_or_newer, keeps_every_wording }
@@ -109,8 +108,9 @@ pub fn App.handle(edit self, event: Event, now: Moment) {
 
   // Enter adds the new line, and empties the editor. If it can't, the line stays as it was typed.
   claim if is_commit and old @mode is :writing {
-    if (old @draft).wording(old @incident.value, old @local.value) returns some(wording) {
-      @incident.log.entries == before + [Entry { original: wording }] and @draft.start is none
+    if (old @draft).pending(old @incident.value, old @local.value) returns some(pending) {
+      @incident.log.entries == before + [Entry { original: pending.wording }]
+        and @draft.start is none
     } else {
       @incident.log.entries == before and identical(@draft, old @draft)
     }
@@ -134,7 +134,7 @@ pub fn App.handle(edit self, event: Event, now: Moment) {
 
   // Enter then puts the correction on that line, with the time of that key.
   claim if is_commit and old @mode is :correcting(correction) {
-    if correction.wording(old @local.value, now) returns some(wording) {
+    if correction.pending(old @local.value, now) returns some(Pending { wording, .. }) {
       adds_correction(before, @incident.log.entries, correction.index, wording)
         and wording.written == now
         and @mode is :writing
@@ -223,10 +223,9 @@ fn App.edit_log(edit self, event: Event, now: Moment) {
 
 fn App.write(edit self, event: Event, now: Moment) {
   if is_enter(event) {
-    wording = @draft.wording(@incident.value, @local.value) else return
-    begun = @draft.start else panic("a line that has words was begun")
-    @time_line(@incident.log.entries.size, wording.at, @draft.editor, begun, now)
-    @incident.edit_value(incident => incident.add(wording))
+    pending = @draft.pending(@incident.value, @local.value) else return
+    @watch.note_line(@incident.log, @incident.log.entries.size, pending, now)
+    @incident.edit_value(incident => incident.add(pending.wording))
     @draft = Draft()
   } else if rows_moved(event) is some(rows) {
     @move(@incident.order.size, rows)
@@ -259,9 +258,9 @@ fn App.correct(edit self, take correction: Correction, event: Event, now: Moment
   proved require @mode is :correcting(current) and identical(current, correction)
 
   if is_enter(event) {
-    if correction.wording(@local.value, now) is some(wording) {
-      @time_line(correction.index, wording.at, correction.editor, correction.begun, now)
-      @incident.edit_value(incident => incident.correct(correction.index, wording))
+    if correction.pending(@local.value, now) is some(pending) {
+      @watch.note_line(@incident.log, correction.index, pending, now)
+      @incident.edit_value(incident => incident.correct(correction.index, pending.wording))
     }
 
     @mode = :writing
@@ -271,11 +270,6 @@ fn App.correct(edit self, take correction: Correction, event: Event, now: Moment
     @apply_key(edit correction.editor, event)
     @mode = :correcting(correction)
   }
-}
-
-fn App.time_line(edit self, index: Size, at: Moment, editor: Editor, begun: Start, now: Moment) {
-  form = backdating.time_form(words.one_line(editor.text()))
-  @watch.note_line(@incident.log, index, at, form, begun, now)
 }
 
 // The row of the log that's being chosen or corrected.

@@ -14,40 +14,46 @@ pub table BadTime | message: Str {
   no_such         | "There was no such time."
 }
 
-// Returns the time that the line states, if any, and the rest of the line.
-pub fn split_time(line: Str, now: Moment, local: Zone) -> (Moment?, Text) {
-  claim if succeeds and result.0 is some(stated) { stated <= now }
+// How a line gives its time, as "@-5" and "@14:02" do, and the moment that this comes to. The two
+// forms differ in more than spelling once the clock has been set back.
+pub type StatedTime = unstated | minutes_ago(Moment) | clock_time(Moment)
+
+pub fn StatedTime.moment(self) -> Moment? {
+  match self {
+    :unstated => none
+    :minutes_ago(moment) | :clock_time(moment) => moment
+  }
+}
+
+// Returns the time that the line states, and the rest of the line.
+pub fn split_time(line: Str, now: Moment, local: Zone) -> (StatedTime, Text) {
+  claim if succeeds and result.0 is :minutes_ago(stated) | :clock_time(stated) { stated <= now }
   claim if unicode.trim(line).starts_with("@") {
-    if succeeds { result.0 is not none and not result.1.is_empty() }
+    if succeeds { result.0 is not :unstated and not result.1.is_empty() }
   } else {
-    succeeds and result.0 is none and result.1 == unicode.trim(line)
+    succeeds and result.0 is :unstated and result.1 == unicode.trim(line)
   }
 
-  marked = unicode.trim(line).strip_prefix("@") else return (none, unicode.trim(line))
+  marked = unicode.trim(line).strip_prefix("@") else return (:unstated, unicode.trim(line))
   (stated, text) = read_time(marked, now, local)
   if text.is_empty() { fail BadTime.no_text }
   (stated, text)
 }
 
-pub type TimeForm = unstated | minutes_ago | clock_time
-
-// How a line that `split_time` accepts gives its time.
-pub fn time_form(line: Str) -> TimeForm {
-  marked = unicode.trim(line).strip_prefix("@") else return :unstated
-  if first_word(marked).0.starts_with("-") { :minutes_ago } else { :clock_time }
-}
-
-fn read_time(marked: Str, now: Moment, local: Zone) -> (Moment, Text) {
+fn read_time(marked: Str, now: Moment, local: Zone) -> (StatedTime, Text) {
   (first, rest) = first_word(marked)
   if time.Date.parse(first) is some(date) {
     (second, text) = first_word(rest)
     moments = moments_at(LocalTime { date, time: time_of_day(second) }, local)
     if moments.is_empty() { fail BadTime.no_such }
-    return (latest_up_to(moments, now), text)
+    return (:clock_time(latest_up_to(moments, now)), text)
   }
 
-  if first.strip_prefix("-") is some(minutes) { return (minutes_before(minutes, now), rest) }
-  (most_recent(time_of_day(first), now, local), rest)
+  if first.strip_prefix("-") is some(minutes) {
+    return (:minutes_ago(minutes_before(minutes, now)), rest)
+  }
+
+  (:clock_time(most_recent(time_of_day(first), now, local)), rest)
 }
 
 fn first_word(text: Str) -> (Text, Text) {

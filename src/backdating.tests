@@ -5,17 +5,18 @@ fn new_york() -> Zone {
 }
 
 fn stated(line: Str, now: Str = "2027-01-07T14:32:10-05:00") -> Moment? {
-  split_time(line, moment(now), new_york()).0
+  split_time(line, moment(now), new_york()).0.moment()
 }
 
 test "a line with no @ states no time" {
-  expect split_time(" 1402 at pier ", Moment.epoch(), new_york()) == (none, "1402 at pier")
+  expect split_time(" 1402 at pier ", Moment.epoch(), new_york()) == (:unstated, "1402 at pier")
 }
 
 test "each way to write a time" {
   line = each("@14:02 a b", "@1402  a b", " @ 14:02:00 a b", "@2027-01-07 14:02 a b", "@-30 a b")
-  expect split_time(line, moment("2027-01-07T14:32:00-05:00"), new_york())
-    == (some(moment("2027-01-07T14:02:00-05:00")), "a b")
+  then = moment("2027-01-07T14:02:00-05:00")
+  form: StatedTime = if line == "@-30 a b" { :minutes_ago(then) } else { :clock_time(then) }
+  expect split_time(line, moment("2027-01-07T14:32:00-05:00"), new_york()) == (form, "a b")
 }
 
 test "just after midnight, a late time is yesterday's" {
@@ -55,7 +56,7 @@ fn nuuk() -> Zone {
 }
 
 test "last night's time is taken even if tonight won't have it" {
-  expect split_time("@23:30 a", moment("2027-03-27T00:10:00-02:00"), nuuk()).0
+  expect split_time("@23:30 a", moment("2027-03-27T00:10:00-02:00"), nuuk()).0.moment()
     == moment("2027-03-26T23:30:00-02:00")
 }
 
@@ -71,7 +72,7 @@ test "around a change of the clocks, each time in the last 12 hours can be state
     for half_hours in 0..=24 {
       then = now - 30m * half_hours
       clock = local.format("%H:%M", then)
-      expect split_time("@{clock} a", now, local).0 is some(found)
+      expect split_time("@{clock} a", now, local).0 is :clock_time(found)
         and then <= found <= now
         and local.format("%H:%M", found) == clock
     }

@@ -3,7 +3,7 @@ import unicode
 import zone { Zone }
 import extra/tui { Editor }
 import ./backdating
-import ./draft { Start }
+import ./draft { Pending, Start }
 import ./effects { mentions }
 import ./incident { Incident }
 import ./log { Wording }
@@ -37,8 +37,8 @@ pub fn Correction.new(incident: Incident, index: Size, now: Moment) -> Correctio
 
 // What Enter would commit, or none if nothing has been changed. The line keeps its time unless it
 // states another, and an empty line strikes it out.
-pub fn Correction.wording(self, local: Zone, now: Moment) -> Wording? {
-  claim if succeeds and result is some(wording) {
+pub fn Correction.pending(self, local: Zone, now: Moment) -> Pending? {
+  claim if succeeds and result is some(Pending { wording, .. }) {
     wording.written == now
       and (wording.at == @standing.at or wording.at <= @begun.stamp)
       and (wording.effects == reading.effects_of(wording.text, @vocabulary)
@@ -46,7 +46,7 @@ pub fn Correction.wording(self, local: Zone, now: Moment) -> Wording? {
   }
 
   // If its words are left alone, the line still does all that it did.
-  claim if succeeds and result is some(wording) and wording.text == @standing.text {
+  claim if succeeds and result is some(Pending { wording, .. }) and wording.text == @standing.text {
     every mention in @standing.effects.opened { mentions(wording.effects.opened, mention.subject) }
       and every mention in @standing.effects.closed {
         mentions(wording.effects.closed, mention.subject)
@@ -64,7 +64,7 @@ pub fn Correction.wording(self, local: Zone, now: Moment) -> Wording? {
   spec typed = unicode.trim(words.one_line(@editor.text()))
   claim if not typed.starts_with("@") {
     succeeds
-      and if result is some(wording) {
+      and if result is some(Pending { wording, .. }) {
         wording.text == typed and wording.at == @standing.at
       } else {
         typed == @standing.text
@@ -77,10 +77,11 @@ pub fn Correction.wording(self, local: Zone, now: Moment) -> Wording? {
   wording = Wording {
     ..@standing,
     text,
-    at: stated else @standing.at,
+    at: stated.moment() else @standing.at,
     written: now,
     effects: if keeps_meaning { @standing.effects } else { reread },
   }
 
-  if Wording { ..@standing, written: now } == wording { none } else { wording }
+  if Wording { ..@standing, written: now } == wording { return none }
+  Pending { wording, stated, begun: @begun }
 }

@@ -2,7 +2,7 @@
 import unicode
 import zone { Zone }
 import extra/tui { Editor, Event }
-import ./backdating
+import ./backdating { StatedTime }
 import ./incident { Incident }
 import ./log { Log, Wording }
 import ./reading
@@ -12,6 +12,9 @@ import ./words
 pub data Start { clock: Moment, stamp: Moment } where stamp >= clock
 
 pub fn Start.new(log: Log, now: Moment) -> Start { Start { clock: now, stamp: log.stamp(now) } }
+
+// What Enter would commit, with how its time was given and when its typing began.
+pub data Pending { wording: Wording, stated: StatedTime, begun: Start }
 
 // The editor can bring back words that it has lost, so their starts are kept in step with it.
 pub type Draft {
@@ -85,16 +88,16 @@ fn is_blank(editor: Editor) -> Bool {
   editor.before_cursor.is_blank() and editor.after_cursor.is_blank()
 }
 
-// What Enter would commit. It's none until something has been typed.
-pub fn Draft.wording(self, incident: Incident, local: Zone) -> Wording? {
-  claim if succeeds and result is some(wording) {
+// It's none until something has been typed.
+pub fn Draft.pending(self, incident: Incident, local: Zone) -> Pending? {
+  claim if succeeds and result is some(Pending { wording, .. }) {
     @start is some(start)
       and wording.written == start.clock
       and wording.at <= start.stamp
       and wording.stamp() == start.stamp
   }
 
-  claim if succeeds and result is some(wording) {
+  claim if succeeds and result is some(Pending { wording, .. }) {
     wording.effects == reading.effects_of(wording.text, incident.vocabulary)
   }
 
@@ -104,7 +107,10 @@ pub fn Draft.wording(self, incident: Incident, local: Zone) -> Wording? {
     if typed.starts_with("@") {
       if succeeds { result is not none }
     } else {
-      succeeds and result is some(wording) and wording.text == typed and wording.at == start.stamp
+      succeeds
+        and result is some(Pending { wording, .. })
+        and wording.text == typed
+        and wording.at == start.stamp
     }
   }
 
@@ -114,5 +120,7 @@ pub fn Draft.wording(self, incident: Incident, local: Zone) -> Wording? {
 
   effects = reading.effects_of(text, incident.vocabulary)
   late_stamp = if start.stamp == start.clock { none } else { some(start.stamp) }
-  Wording { text, at: stated else start.stamp, written: start.clock, effects, late_stamp }
+  at = stated.moment() else start.stamp
+  wording = Wording { text, at, written: start.clock, effects, late_stamp }
+  Pending { wording, stated, begun: start }
 }

@@ -16,15 +16,15 @@ pub fn of(app: App, now: Moment) -> List<Part> {
   if not app.refusal.is_empty() { return [Part { tone: :refusal, text: app.refusal }] }
 
   local = app.local.value
-  typed = match app.mode {
-    :writing => app.draft.wording(app.incident.value, local)
+  pending = match app.mode {
+    :writing => app.draft.pending(app.incident.value, local)
     :choosing(_) => none
-    :correcting(correction) => correction.wording(local, now)
+    :correcting(correction) => correction.pending(local, now)
   } catch problem {
     return [Part { tone: :hint, text: problem.message }]
   }
 
-  wording = typed else return []
+  wording = pending?.wording else return []
   replaced = if app.mode is :correcting(correction) { some(correction.index) } else { none }
   describe(wording, replaced, app.incident.value, local)
 }

@@ -1,6 +1,5 @@
 // Times the silence of everyone who is away.
-import ./backdating { TimeForm }
-import ./draft { Start }
+import ./draft { Pending }
 import ./effects { Subject }
 import ./incident { Incident }
 import ./log { Log }
@@ -84,29 +83,29 @@ fn Watch.read_clock(edit self, log: Log, now: Moment) {
   @run.until = now
 }
 
-// Call this before the log is given a new line, or a correction, at that index and with that time.
-pub fn Watch.note_line(
-  edit self,
-  log: Log,
-  line: Size,
-  at: Moment,
-  form: TimeForm,
-  begun: Start,
-  now: Moment,
-) {
+// Call this before the log is given a new line, or a correction, at that index.
+pub fn Watch.note_line(edit self, log: Log, line: Size, pending: Pending, now: Moment) {
   @read_clock(log, now)
-  counted_back = @when_clock_read(begun.clock, limit: @steady(now)) - (begun.stamp - at)
+  standing = log.entries.get(line).map(entry => Contact { line, at: entry.current().at })
+  @happened[line] = @steady_time_of(pending, standing, now)
+}
 
-  // A line that's corrected goes by the clock as it was set for that line.
-  moved = log.entries.get(line).map(entry => {
-    standing = entry.current().at
-    @time_of(Contact { line, at: standing }) + (at - standing)
-  })
+// `standing` is the line that's being corrected, and is none for a new line.
+fn Watch.steady_time_of(self, pending: Pending, standing: Contact?, now: Moment) -> Moment {
+  first_key = @when_clock_read(pending.begun.clock, limit: @steady(now))
+  match pending.stated {
+    // A new line happened at its first key, and a rewording leaves a line where it was.
+    :unstated => if standing is some(contact) { @time_of(contact) } else { first_key }
 
-  @happened[line] = match form {
-    :unstated => moved else counted_back
-    :minutes_ago => counted_back
-    :clock_time => @when_clock_read(at, limit: moved else @steady(now))
+    // "@-5" is five real minutes before the first key, whatever the clock read then.
+    :minutes_ago(at) => first_key - (pending.begun.stamp - at)
+
+    // "@14:02" is a reading of the clock, which may have come twice. A new line takes the later
+    // one. A line that's moved goes by the clock as it was set for that line.
+    :clock_time(at) => {
+      by_own_clock = standing.map(contact => @time_of(contact) + (at - contact.at))
+      @when_clock_read(at, limit: by_own_clock else @steady(now))
+    }
   }
 }
 
