@@ -21,26 +21,53 @@ pub fn claim_for_editing(path: Path) -> Claimed {
   Claimed { path, files, lock }
 }
 
-// Starts a log if there's none, and saves it at once, so that a bad folder is found out before
-// anything is typed. The settings are copied in, so that a restart needs only the folder's name.
+// The log and the settings are both read before anything is written, so that a folder in which
+// either is refused is left as it was.
 pub fn Claimed.open(self, boat_file: Path?) -> Incident {
-  saved = some(decode_log(@files.read("log.json"))) catch io.Error { reason: :missing, .. } { none }
-  is_first_boat = not @files.exists("boat.json")
-  boat = if boat_file is some(given) { load_new_boat(given) } else { load_own_boat(@path) }
-
-  // The report depends on this one setting. Settings that can't be read may have had another.
-  if boat_file is not none {
-    keeps_limit = (load_own_boat(@path).check_minutes == boat.check_minutes) catch _ { false }
-    if not keeps_limit { @discard_report() }
-  }
-
-  if is_first_boat or boat_file is not none { @files.save("boat.json", boat.to_json()) }
-
-  // The last editor may have been killed before its save was durable.
-  if saved is none { @save_log(Log()) } else { @files.sync() }
-  Incident(boat, saved else Log())
+  saved = @read_log()
+  boat = if boat_file is some(file) { @replace_boat(load_new_boat(file)) } else { @keep_boat() }
+  log = if saved is some(earlier) { @resume_log(earlier) } else { @start_log() }
+  Incident(boat, log)
 }
 
+fn Claimed.read_log(self) -> Log? {
+  decode_log(@files.read("log.json") catch io.Error { reason: :missing, .. } { return none })
+}
+
+// It's saved at once, so that a bad folder is found out before anything is typed.
+fn Claimed.start_log(self) -> Log {
+  @save_log(Log())
+  Log()
+}
+
+// The last editor may have been killed before its save was durable.
+fn Claimed.resume_log(self, take log: Log) -> Log {
+  @files.sync()
+  log
+}
+
+// The settings are copied in, so that a restart needs only the folder's name.
+fn Claimed.replace_boat(self, take boat: Boat) -> Boat {
+  // The report depends on this one setting. Settings that can't be read may have had another.
+  keeps_limit = (load_own_boat(@path).check_minutes == boat.check_minutes) catch _ { false }
+  if not keeps_limit { @discard_report() }
+
+  @save_boat(boat)
+  boat
+}
+
+// An incident that has no settings yet is given the defaults.
+fn Claimed.keep_boat(self) -> Boat {
+  is_first_boat = not @files.exists("boat.json")
+  boat = load_own_boat(@path)
+  if is_first_boat { @save_boat(boat) }
+  boat
+}
+
+fn Claimed.save_boat(self, boat: Boat) { @files.save("boat.json", boat.to_json()) }
+
+// An editor reads this by its path too, since a held folder follows no link and boat.json may be
+// one. It does so only as it opens, just after it has taken the folder at that path.
 pub fn load_own_boat(folder: Path) -> Boat {
   load_boat("{folder}/boat.json") catch io.Error { reason: :missing, .. } { Boat {} }
 }
