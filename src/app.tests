@@ -1,7 +1,10 @@
 import json
 import ./boat { Boat }
 import ./effects { Effects, Group, Mention }
-import ./helpers { Desk, at, clear_line, close_key, confirm_key, up }
+import ./helpers {
+  Desk, at, backspace, clear_line, close_key, confirm_key, cut_rest, cut_word, delete, down, escape,
+  line_start, other_close_key, other_undo, page_down, page_up, paste, put_back, redo, undo, up,
+}
 
 fn lines(desk: Desk) -> List<(Moment, Text)> {
   desk.app.incident.log.entries.map(entry => (entry.current().at, entry.current().text))
@@ -19,7 +22,7 @@ test "a line has the time of its first key" {
 
 test "words that are typed after a line is cleared take a new time" {
   var desk = Desk()
-  desk.press(each("ab\x1b", "ab\x7f\x7f", "ab\x15"))
+  desk.press(each("ab{escape}", "ab{backspace}{backspace}", "ab{clear_line}"))
   desk.now = at("14:05:00")
   desk.press("c\r")
   expect lines(desk) == [(at("14:05:00"), "c")]
@@ -38,7 +41,7 @@ test "a line with a bad time stays in the editor, and one with no text isn't com
   expect desk.app.refusal.contains("after you began")
   expect desk.app.draft.editor.text() == "@14:30 Ames back"
 
-  desk.press("\x15@13:00\r")
+  desk.press("{clear_line}@13:00\r")
   expect lines(desk).is_empty() and desk.app.refusal.contains("what happened")
 }
 
@@ -58,8 +61,8 @@ test "a visitor is a known name from then on" {
 
 test "a paste stays on one line, and Ctrl-Z brings back a cleared line" {
   var desk = Desk()
-  desk.press("\x1b[200~one\ntwo\x1b[201~\x1b")
-  desk.press("\x1a\r")
+  desk.press(paste("one\ntwo") + escape)
+  desk.press("{undo}\r")
   expect lines(desk) == [(at("14:00:00"), "one two")]
 }
 
@@ -76,7 +79,7 @@ test "a correction keeps the line's time and its first wording, and changes who 
 
 test "a correction can move a line, and is chosen by its place in event order" {
   var desk = Desk()
-  desk.enter(["Ames back", "@13:50 Ames ashore", "{up}\r\x01@13:40 "])
+  desk.enter(["Ames back", "@13:50 Ames ashore", "{up}\r{line_start}@13:40 "])
   expect lines(desk) == [(at("13:40:00"), "Ames back"), (at("13:50:00"), "Ames ashore")]
   expect desk.away() == ["Ames"]
 }
@@ -84,7 +87,7 @@ test "a correction can move a line, and is chosen by its place in event order" {
 test "Page Up and Page Down move by ten lines" {
   var desk = Desk()
   for number in 1..=25 { desk.enter(["line {number}"]) }
-  desk.press("\x1b[5~\x1b[5~\x1b[6~\r!\r")
+  desk.press("{page_up}{page_up}{page_down}\r!\r")
   expect lines(desk).map(line => line.1).filter(text => text.ends_with("!")) == ["line 16!"]
 }
 
@@ -98,7 +101,12 @@ test "a correction that's canceled, refused or changes nothing leaves no trace" 
   var desk = Desk()
   desk.enter(["Ames ashore"])
   desk.press(
-    each("{up}\r\r", "{up}\r now\x1b", "{up}\r{clear_line}@13:00\r", "{up}\r\x01@15:00 \r")
+    each(
+      "{up}\r\r",
+      "{up}\r now{escape}",
+      "{up}\r{clear_line}@13:00\r",
+      "{up}\r{line_start}@15:00 \r",
+    )
   )
   expect desk.app.incident.log.entries[0].corrections.is_empty()
 }
@@ -123,7 +131,7 @@ test "a new line keeps its time while an older one is corrected" {
 
 test "Tab completes crew and visitors, in a new line and in a correction" {
   var desk = Desk()
-  desk.enter(["ame\tand Diaz ashore", "di\tback", "{up}\r\x01r\tand "])
+  desk.enter(["ame\tand Diaz ashore", "di\tback", "{up}\r{line_start}r\tand "])
   expect lines(desk).map(line => line.1) == ["Ames and Diaz ashore", "Ruiz and Diaz back"]
 }
 
@@ -137,10 +145,10 @@ test "with everyone back and nothing running, the log closes at once" {
 test "anything that's unfinished brings a warning, and only Ctrl-X gets past it" {
   var desk = Desk()
   desk.press(each("Ames ashore\r", "pump 1 on\r", "half a li", "one\r{up}\r"))
-  desk.press(each(close_key, "\x03"))
+  desk.press(each(close_key, other_close_key))
   expect desk.app.stage is :warning
 
-  desk.press(each("\r", "\x1b", "n", "y", "Y", "x", close_key, "\x03", "\x1b[200~y\x1b[201~"))
+  desk.press(each("\r", escape, "n", "y", "Y", "x", close_key, other_close_key, paste("y")))
   expect desk.app.stage is :open and desk.app.incident.log.closings.is_empty()
 
   desk.press("{close_key}{confirm_key}")
@@ -164,7 +172,7 @@ test "Esc, Enter and other keys that type nothing only take the warning down" {
   var desk = Desk()
   desk.enter(["Ames ashore"])
   typed = each("", "half a li")
-  desk.press("{typed}{close_key}{each("\x1b", "\r", "\x7f", "\t", up, clear_line)}")
+  desk.press("{typed}{close_key}{each(escape, "\r", backspace, "\t", up, clear_line)}")
   expect desk.app.stage is :open and desk.app.mode is :writing
   expect desk.app.draft.editor.text() == typed and lines(desk).size == 1
 }
@@ -190,18 +198,18 @@ test "a closing records who was still away" {
 table Keys  | bytes: Str {
   leave     | "Ames ashore"
   come_back | "Ames back"
-  backdate  | "\x01@-3 "
+  backdate  | "{line_start}@-3 "
   letter    | "a"
   enter     | "\r"
   tab       | "\t"
-  escape    | "\x1b"
-  clear     | "\x15"
-  undo      | "\x1a"
-  up        | "\x1b[A"
-  down      | "\x1b[B"
-  page_up   | "\x1b[5~"
-  close     | "\x11"
-  confirm   | "\x18"
+  escape    | escape
+  clear     | clear_line
+  undo      | undo
+  up        | up
+  down      | down
+  page_up   | page_up
+  close     | close_key
+  confirm   | confirm_key
 }
 
 test "whatever the keys and the clock do, the selection is a line, and the log reads back" (
@@ -244,7 +252,7 @@ test "moving a line after the settings have changed doesn't bring anyone back" {
   var desk = Desk()
   desk.enter(["Ames ashore"])
   desk.restart(Boat { crew: ["Ames"], away_phrases: ["gone"] })
-  desk.press(each("{up}\r\x01@-5 \r", "{up}\r\r"))
+  desk.press(each("{up}\r{line_start}@-5 \r", "{up}\r\r"))
   expect desk.away() == ["Ames"]
 }
 
@@ -269,7 +277,7 @@ test "a line that was saved under older rules keeps its meaning, even if it's mo
   }
 
   desk.app = App(Incident(Boat { crew: ["Ames"] }, saved), Zone.new_utc())
-  desk.press(each("", "{up}\r\r", "{up}\r\x01@-5 \r"))
+  desk.press(each("", "{up}\r\r", "{up}\r{line_start}@-5 \r"))
   expect desk.away() == away
 }
 
@@ -277,7 +285,8 @@ test "a line that Ctrl-Z brings back has its first time, and one that's typed an
   var desk = Desk()
   desk.press("Ames ashore")
   desk.now = at("14:00:20")
-  (slip, mend, time) = each(("\x1bb", "\x1a\x1a", "14:00:00"), ("\x1b", "Ames ashore", "14:00:40"))
+  (slip, mend, time) =
+    each(("{escape}b", "{undo}{undo}", "14:00:00"), (escape, "Ames ashore", "14:00:40"))
   desk.press(slip)
   desk.now = at("14:00:40")
   desk.press("{mend}\r")
@@ -288,17 +297,17 @@ test "a line that Ctrl-Z brings back has its first time, and one that's typed an
 table Editing | bytes: Str {
   letter      | ""
   space       | " "
-  escape      | "\x1b"
-  backspace   | "\x7f"
-  delete      | "\x01\x1b[3~"
-  cut_line    | "\x15"
-  cut_word    | "\x17"
-  cut_rest    | "\x01\x0b"
-  put_back    | "\x19"
-  undo        | "\x1a"
-  undo_twice  | "\x1a\x1a"
-  other_undo  | "\x1f"
-  redo        | "\x1b[63;5u"
+  escape      | escape
+  backspace   | backspace
+  delete      | "{line_start}{delete}"
+  cut_line    | clear_line
+  cut_word    | cut_word
+  cut_rest    | "{line_start}{cut_rest}"
+  put_back    | put_back
+  undo        | undo
+  undo_twice  | "{undo}{undo}"
+  other_undo  | other_undo
+  redo        | redo
 }
 
 // Each line that's typed afresh has a letter of its own, which tells when it was begun.
@@ -386,7 +395,7 @@ test "a check-in that's moved after the settings have changed is still a check-i
   var desk = Desk()
   desk.enter_at([("14:00", "Ames ashore"), ("14:10", "Ames okay")])
   desk.restart(each(Boat { ok_phrases: [] }, Boat { crew: ["Ames"], back_phrases: ["okay"] }))
-  desk.press("{up}\r\x01@-5 \r")
+  desk.press("{up}\r{line_start}@-5 \r")
   expect desk.last_heard() == ["Ames 14:05:00"]
 }
 
@@ -398,7 +407,7 @@ test "a line from before there were check-ins becomes one, or a roll call, only 
   var saved = copy desk.app.incident.log
   saved.add(log.Wording { text, at: desk.now, written: desk.now, effects: Effects { unclear } })
   desk.app = App(Incident(copy desk.app.incident.boat, saved), Zone.new_utc())
-  desk.press(each("{up}\r\r", "{up}\r\x01@-5 \r"))
+  desk.press(each("{up}\r\r", "{up}\r{line_start}@-5 \r"))
   expect desk.last_heard() == ["Ames 13:30:00"] and desk.app.incident.status.roll_calls.is_empty()
 
   desk.press("{up}\r{clear_line}{text.lower_ascii()}\r")
@@ -464,7 +473,7 @@ test "an all that was saved as a flag stops something only if it's reworded" {
   effects = Effects { unclear: ["all pumps off"] }
   saved.add(log.Wording { text: "all pumps off", at: desk.now, written: desk.now, effects })
   desk.app = App(Incident(copy desk.app.incident.boat, saved), Zone.new_utc())
-  desk.press(each("{up}\r\r", "{up}\r\x01@-5 \r"))
+  desk.press(each("{up}\r\r", "{up}\r{line_start}@-5 \r"))
   expect desk.running() == ["pump 1"]
   expect desk.app.incident.log.entries[1].current().effects == effects
 
@@ -476,7 +485,7 @@ test "an all that's moved after the settings have changed still stops its group"
   var desk = Desk()
   desk.enter_at([("14:00", "pump 1 and foam on"), ("14:10", "all pumps off")])
   desk.restart(each(Boat { stop_phrases: ["killed"] }, Boat { equipment: ["pumps"] }))
-  desk.press("{up}\r\x01@-5 \r")
+  desk.press("{up}\r{line_start}@-5 \r")
   expect desk.running() == ["foam"]
   expect desk.app.incident.status.ended.map(ended => ended.until) == [at("14:05:00")]
 }
@@ -486,7 +495,7 @@ test "a \"w/\" that was saved as a flag takes someone along only if it's reworde
   effects = Effects { opened: [Mention(:person, "Ames", "ashore w")], unclear: ["Ruiz"] }
   saved.add(log.Wording { text: "Ames ashore w/ Ruiz", at: desk.now, written: desk.now, effects })
   desk.app = App(Incident(copy desk.app.incident.boat, saved), Zone.new_utc())
-  desk.press(each("", "{up}\r\r", "{up}\r\x01@-5 \r"))
+  desk.press(each("", "{up}\r\r", "{up}\r{line_start}@-5 \r"))
   expect desk.away() == ["Ames"]
 
   desk.press("{up}\r.\r")
@@ -527,7 +536,7 @@ test "an all that was saved before plurals were one kind stops no more, unless i
   effects = Effects { stopped_groups: [Group { name: "pump" }] }
   saved.add(log.Wording { text: "all pumps off", at: desk.now, written: desk.now, effects })
   desk.app = App(Incident(copy desk.app.incident.boat, saved), Zone.new_utc())
-  desk.press(each("", "{up}\r\r", "{up}\r\x01@-5 \r"))
+  desk.press(each("", "{up}\r\r", "{up}\r{line_start}@-5 \r"))
   expect desk.running() == ["bilge pumps"]
 
   desk.press("{up}\r.\r")

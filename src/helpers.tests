@@ -7,10 +7,29 @@ import ./boat { Boat }
 import ./incident { Incident }
 import ./log { Log }
 
+// What a terminal sends for each key. Tests write Enter as "\r", and Tab as "\t".
 pub const up = "\x1b[A"
-pub const close_key = "\x11"
-pub const confirm_key = "\x18"
-pub const clear_line = "\x15"
+pub const down = "\x1b[B"
+pub const page_up = "\x1b[5~"
+pub const page_down = "\x1b[6~"
+pub const delete = "\x1b[3~"
+pub const redo = "\x1b[63;5u"  // Ctrl-?
+pub const escape = "\x1b"
+pub const backspace = "\x7f"
+pub const line_start = "\x01"       // Ctrl-A
+pub const clear_line = "\x15"       // Ctrl-U
+pub const cut_word = "\x17"         // Ctrl-W
+pub const cut_rest = "\x0b"         // Ctrl-K
+pub const put_back = "\x19"         // Ctrl-Y
+pub const undo = "\x1a"             // Ctrl-Z
+pub const other_undo = "\x1f"       // Ctrl-_
+pub const redraw = "\x0c"           // Ctrl-L
+pub const close_key = "\x11"        // Ctrl-Q
+pub const other_close_key = "\x03"  // Ctrl-C
+pub const confirm_key = "\x18"      // Ctrl-X
+pub const other_enter = "\n"        // Ctrl-J
+
+pub fn paste(text: Str) -> Text { "\x1b[200~{text}\x1b[201~" }
 
 pub data Desk { app: App, now: Moment }
 

@@ -6,6 +6,7 @@ import extra/tui
 import server/scenarios {
   HostProcess, becomes_true, read_file, run_command, set_disk_fault, start_command, write_file,
 }
+import ./helpers { clear_line, close_key, confirm_key, escape, other_close_key, paste, up }
 import ./log
 import ./reading
 import ./tokens { Vocabulary }
@@ -41,8 +42,8 @@ fn saved_lines(name: Str = "fire") -> List<Text> {
 test "Ctrl-C warns too, and the program ends once the warning is accepted" with scenarios {
   on_machine(() => {
     program = open_log()
-    press(program, "Ames aboard barge\r\x03", "1 STILL AWAY: Ames")
-    program.type_text("\x18")
+    press(program, "Ames aboard barge\r{other_close_key}", "1 STILL AWAY: Ames")
+    program.type_text(confirm_key)
     expect program.wait_for_exit(5s) == 0
   })
 }
@@ -50,9 +51,9 @@ test "Ctrl-C warns too, and the program ends once the warning is accepted" with 
 test "a call that's typed over the warning is logged, and the closing names both" with scenarios {
   on_machine(() => {
     program = open_with_ames_away()
-    press(program, "\x11", "Press Ctrl-X")
+    press(program, close_key, "Press Ctrl-X")
     press(program, "Yates overboard\r", "Away: 2")
-    program.type_text("\x11\x18")
+    program.type_text("{close_key}{confirm_key}")
     expect program.wait_for_exit(5s) == 0 and saved_lines() == ["Ames ashore", "Yates overboard"]
     expect saved_log().closings.map(closing => closing.still_away) == [["Ames", "Yates"]]
   })
@@ -91,7 +92,7 @@ test "a line has the clock's time at its first key, and a correction the time at
     scenarios.wait(1m)
     press(program, "A", "begun 09:01:00")
     scenarios.wait(2m)
-    press(program, "mes ashore\r\x1b[A\r now", "Correcting")
+    press(program, "mes ashore\r{up}\r now", "Correcting")
     scenarios.wait(3m)
     press(program, "\r", "CORRECTED 09:06:01")
     expect screen(program).contains("5 min")
@@ -143,7 +144,7 @@ test "on a full disk it says so, goes on, and saves once there's room" with scen
     program = open_log()
     set_disk_fault(:full)
     press(program, "one\rtwo\r", "NOT SAVED")
-    press(program, "\x11", "Close the log?")
+    press(program, close_key, "Close the log?")
     set_disk_fault(:ok)
     expect becomes_true(5s, () => not screen(program).contains("NOT SAVED"))
     expect saved_lines() == ["one", "two"]
@@ -163,7 +164,7 @@ test "a damaged log or a bad boat file is refused, and left alone" with scenario
 test "closing writes the report, and a late line is in the next one" with scenarios {
   on_machine(() => {
     first = open_log()
-    first.type_text("Ames aboard barge\r\x11\x18")
+    first.type_text("Ames aboard barge\r{close_key}{confirm_key}")
     expect first.wait_for_exit(5s) == 0
     expect read_file("fire/report.txt") is some(text) and text.contains("STILL AWAY: Ames")
 
@@ -172,7 +173,7 @@ test "closing writes the report, and a late line is in the next one" with scenar
     press(second, "@-10 Ames back\r", "Away: 0")
     expect run_command("report fire").stdout.contains("NOT CLOSED")
 
-    second.type_text("\x11")
+    second.type_text(close_key)
     expect second.wait_for_exit(5s) == 0
     printed = run_command("report fire").stdout
     expect read_file("fire/report.txt") == printed and not printed.contains("STILL AWAY")
@@ -184,7 +185,7 @@ test "a log that can't be saved by the end is printed" with scenarios {
   on_machine(() => {
     program = open_log()
     set_disk_fault(:full)
-    program.type_text("hull breached\r\x11\x18")
+    program.type_text("hull breached\r{close_key}{confirm_key}")
     expect program.wait_for_exit(5s) == 1
     expect screen(program).contains("hull breached")
       and screen(program).contains("FIREBOAT LOG: fire")
@@ -199,7 +200,7 @@ test "there's no report without a log" with scenarios {
 }
 
 // A paste is drawn just once, which leaves a simulation more time for faults.
-fn entered(line: Str) -> Text { "\x1b[200~{line}\x1b[201~\r" }
+fn entered(line: Str) -> Text { "{paste(line)}\r" }
 
 // The editor prints the report only as it ends with a log that it couldn't save.
 const printed_report = "FIREBOAT LOG: fire"
@@ -261,7 +262,7 @@ fn open_with_ames_away() -> HostProcess {
 fn expect_correction_is_whole(replay: Str = "") {
   on_machine(() => {
     program = open_with_ames_away()
-    press(program, "\x1b[A\r\x15Ruiz ashore", "Ruiz away")
+    press(program, "{up}\r{clear_line}Ruiz ashore", "Ruiz away")
     is_shown = simulate(replay: replay, () => is_shown_as_saved(program, "\r", "CORRECTED"))
 
     // An editor that's still running has tried again by now. If a panic undid the key, the new
@@ -291,9 +292,9 @@ const ended_by_sigterm = 143
 fn expect_closing_loses_nothing(replay: Str = "") {
   on_machine(() => {
     program = open_with_ames_away()
-    press(program, "\x11", "1 STILL AWAY: Ames")
+    press(program, close_key, "1 STILL AWAY: Ames")
     exit_code = simulate(replay: replay, () => {
-      program.type_text("\x18")
+      program.type_text(confirm_key)
       program.wait_for_exit(5s)
     })
 
@@ -356,9 +357,9 @@ test "whatever fails, what the next editor shows with no warning outlasts a powe
 test "Esc counts even if the next key comes right behind it, as over a slow link" with scenarios {
   on_machine(() => {
     program = open_with_ames_away()
-    press(program, "\x1b[A\r", "Correcting")
-    press(program, "\x1bRuiz overboard\r", "overboard")
-    press(program, "half a li\x1bpump 1 on\r", "1 on")
+    press(program, "{up}\r", "Correcting")
+    press(program, "{escape}Ruiz overboard\r", "overboard")
+    press(program, "half a li{escape}pump 1 on\r", "1 on")
     expect saved_lines() == ["Ames ashore", "Ruiz overboard", "pump 1 on"]
   })
 }
@@ -366,7 +367,7 @@ test "Esc counts even if the next key comes right behind it, as over a slow link
 test "a crash after a late line doesn't leave a report that says all are back" with scenarios {
   on_machine(() => {
     first = open_log()
-    first.type_text("\x11")
+    first.type_text(close_key)
     expect first.wait_for_exit(5s) == 0
 
     second = open_log()
@@ -379,18 +380,18 @@ test "a crash after a late line doesn't leave a report that says all are back" w
 test "however a second session ends, any report.txt is the log's report" with scenarios {
   on_machine(() => {
     first = open_with_ames_away()
-    first.type_text("\x11\x18")
+    first.type_text("{close_key}{confirm_key}")
     expect first.wait_for_exit(5s) == 0
 
     second = open_log()
     (keys, shown) =
-      each(("", "Away: 1"), (entered("Ames back"), "Away: 0"), ("\x1b[A\r!\r", "CORRECTED"))
+      each(("", "Away: 1"), (entered("Ames back"), "Away: 0"), ("{up}\r!\r", "CORRECTED"))
     press(second, keys, shown)
     match each(0..4) {
       0 => second.signal(:kill)
       1 => scenarios.power_loss()
       2 => second.signal(:term)
-      else => second.type_text("\x11\x18")
+      else => second.type_text("{close_key}{confirm_key}")
     }
 
     scenarios.wait(5s)
@@ -406,7 +407,7 @@ test "equipment that new settings leave out can still be stopped" with scenarios
   on_machine(() => {
     first = open_log()
     press(first, "foam on\r", "Running: 1")
-    first.type_text("\x11\x18")
+    first.type_text("{close_key}{confirm_key}")
     expect first.wait_for_exit(5s) == 0
 
     scenarios.wait(10m)
@@ -524,7 +525,7 @@ fn close_after_silence() {
   write_file("boat.json", `{"check_minutes": 10}`)
   program = open_log("--boat boat.json")
   press(program, "@-15 Ames ashore\rAmes back\r", "Ames back")
-  program.type_text("\x11")
+  program.type_text(close_key)
   expect program.wait_for_exit(5s) == 0
 }
 
@@ -590,12 +591,12 @@ test "with no key pressed, someone becomes overdue and the bell rings once" with
     }
 
     wait_until(27)
-    press(program, "\x15Ruiz ok\r", "heard 0 min ago")
+    press(program, "{clear_line}Ruiz ok\r", "heard 0 min ago")
     expect not screen(program).contains("OVERDUE") and screen(program).contains("Away: 2")
     expect bells(program) == 1
 
     wait_until(28)
-    press(program, "\x1b[A\r\x15Ames ok\r", "1 OVERDUE: Ruiz")
+    press(program, "{up}\r{clear_line}Ames ok\r", "1 OVERDUE: Ruiz")
     expect bells(program) == 2
     printed = run_command("report fire").stdout
     program.signal(:kill)
@@ -620,9 +621,9 @@ test "closing warns of a roll call, and the report is the same a day later" with
     first.signal(:kill)
 
     second = open_log()
-    press(second, "\x11", "2 STILL AWAY: Ames (30 min, OVERDUE), Ruiz (30 min)")
+    press(second, close_key, "2 STILL AWAY: Ames (30 min, OVERDUE), Ruiz (30 min)")
     expect screen(second).contains("│ ROLL CALL 08:41:00: 1 of 2 answered, waiting for Ames ")
-    second.type_text("\x18")
+    second.type_text(confirm_key)
     expect second.wait_for_exit(5s) == 0
 
     scenarios.wait(24h)
@@ -710,7 +711,7 @@ fn log_and_report(folder: Str) -> (Text?, Text?) {
 fn log_other_incident(folder: Str) {
   program = start_command("log {folder}", has_terminal: true)
   press(program, "", "New line")
-  program.type_text("Cho ashore\rpump 1 on\rCho back, all off\r\x11")
+  program.type_text("Cho ashore\rpump 1 on\rCho back, all off\r{close_key}")
   expect program.wait_for_exit(5s) == 0
 }
 
@@ -722,7 +723,7 @@ test "an editor whose folder is renamed saves there, and not in the next inciden
     log_other_incident("fire")
     other = log_and_report("fire")
 
-    first.type_text("Ruiz ashore\r\x11\x18")
+    first.type_text("Ruiz ashore\r{close_key}{confirm_key}")
     expect first.wait_for_exit(5s) == 0
     expect log_and_report("fire") == other
     expect saved_lines("barge-fire") == ["Ames ashore", "Ames back", "Ruiz ashore"]
@@ -762,14 +763,14 @@ test "however its name goes to another incident, an editor leaves that one alone
     (keys, lines): (Str, List<Text>) = each(
       ("", ["Ames ashore"]),
       (entered("Ruiz ashore"), ["Ames ashore", "Ruiz ashore"]),
-      ("\x1b[A\r!\r", ["Ames ashore!"]),
+      ("{up}\r!\r", ["Ames ashore!"]),
     )
     first.type_text(keys)
     scenarios.wait(2s)
     expect screen(first).contains("NOT SAVED") == (swap is :removed and not keys.is_empty())
 
     is_closed = each(false, true)
-    if is_closed { first.type_text("\x11\x18") } else { first.signal(:term) }
+    if is_closed { first.type_text("{close_key}{confirm_key}") } else { first.signal(:term) }
     exit_code = first.wait_for_exit(5s)
     expect log_and_report(home) == other
     expect not is_closed or exit_code == if swap is :removed { 1 } else { 0 }
@@ -808,6 +809,6 @@ test "a line break or an escape in an edited log doesn't reach the report" with 
     entry = old_entry(`fire\nout\u001b[2J`, "08:39")
     write_file("fire/log.json", "\{\"entries\":[{entry}],\"closings\":[]}")
     printed = run_command("report fire").stdout
-    expect printed.contains("\n08:39:00  fire out [2J\n") and not printed.contains("\x1b")
+    expect printed.contains("\n08:39:00  fire out [2J\n") and not printed.contains(escape)
   })
 }

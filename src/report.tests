@@ -1,6 +1,6 @@
 import ./app { App }
 import ./boat { Boat }
-import ./helpers { Desk, at, clear_line, close_key, confirm_key, up }
+import ./helpers { Desk, at, clear_line, close_key, confirm_key, line_start, up }
 
 fn report_of(desk: Desk) -> Text { of(desk.app.incident.value, "barge", desk.app.local.value) }
 
@@ -70,7 +70,7 @@ test "a backdated line is marked even then" {
   var desk = Desk()
   desk.enter(["one"])
   desk.now = at("13:00:00")
-  desk.enter(each(["@-5 two"], ["two", "{up}\r\x01@-5 "]))
+  desk.enter(each(["@-5 two"], ["two", "{up}\r{line_start}@-5 "]))
   expect report_of(desk).contains("""
     13:55:00  two
               [BACKDATED, written 13:00:00]

@@ -1,5 +1,8 @@
 import zone { Zone }
-import ./helpers { Desk, at, clear_line, close_key, up }
+import ./helpers {
+  Desk, at, backspace, clear_line, close_key, escape, line_start, other_enter, page_down, page_up,
+  paste, redraw, up,
+}
 import ./incident { Incident }
 import ./report
 
@@ -105,9 +108,9 @@ test "the chosen line is scrolled into view, and the end comes back afterward" {
   for number in 1..=40 { desk.enter(["line {number}."]) }
   for (keys, highlighted, shown) in [
     (up, "14:39:00 line 40.", "line 39."),
-    ("\x1b[5~".repeat(3), "14:09:00 line 10.", "line 11."),
+    (page_up.repeat(3), "14:09:00 line 10.", "line 11."),
     ("\r", "14:09:00 line 10.", "Correcting the line of 14:09:00"),
-    ("\x1b", "", "line 40."),
+    (escape, "", "line 40."),
   ] {
     session.send_keys(keys)
     drawn = session.render((edit provider) => with ui.View = edit provider {
@@ -180,7 +183,7 @@ test "a return that's in doubt is flagged before Enter and after it" {
 test "a correction that would take someone off the list says so" {
   var desk = Desk()
   desk.enter(["Ames ashore"])
-  desk.press("{up}\r\x7f")
+  desk.press("{up}\r{backspace}")
   expect screen(desk).contains("undoes Ames away") and not screen(desk).contains("no change")
 }
 
@@ -219,7 +222,7 @@ test "a correction is warned of the return that would cancel it, and not of its 
   desk.press("{up}\r{clear_line}@14:00 Ames ashore")
   expect not preview_text(desk).contains("is logged as")
 
-  desk.press("\x1b{up}{up}\r{clear_line}@14:01 Ames ashore")
+  desk.press("{escape}{up}{up}\r{clear_line}@14:01 Ames ashore")
   expect preview_text(desk).contains("Ames is logged as back at 14:01:00")
 }
 
@@ -245,16 +248,15 @@ fn send(edit session: ui.Session, edit desk: Desk, keys: Str) -> Text {
 
 fn desk_with_guests(count: Size) -> Desk {
   var desk = Desk()
-  desk.enter([
-    "\x1b[200~{List.filled_by(count, number => "Guest{number}x").join(" and ")} ashore\x1b[201~",
-  ])
+  names = List.filled_by(count, number => "Guest{number}x")
+  desk.enter([paste("{names.join(" and ")} ashore")])
   desk
 }
 
 test "a warning that's too long for the screen can be scrolled" {
   var desk = desk_with_guests(90), session = ui.Session.new((80, 24))
   _ = send(edit session, edit desk, "half a li{close_key}")
-  shown = send(edit session, edit desk, "\x1b[6~")
+  shown = send(edit session, edit desk, page_down)
   expect desk.app.stage is :warning
   expect shown.contains("Guest9x (") and shown.contains("will be lost")
 }
@@ -266,7 +268,7 @@ test "on any screen, paging through the warning shows every name and how to go o
   // With everyone overdue, it has more to say and fewer rows.
   (wait, pages) = each((0s, 40), (20m, 160))
   desk.now += wait
-  for keys in [close_key] + List.filled(pages, "\x1b[6~") {
+  for keys in [close_key] + List.filled(pages, page_down) {
     rows = send(edit session, edit desk, keys).lines().map(row => row.pad_end(size.0).char_list())
     expect desk.app.stage is :warning
 
@@ -283,7 +285,7 @@ test "on any screen, paging through the warning shows every name and how to go o
 test "a long line that's being typed doesn't push the panels off the screen" {
   var desk = Desk()
   desk.enter(["Ames ashore", "pump 1 on"])
-  desk.press("\x1b[200~{"the pump is on the deck of the barge ".repeat(40)}\x1b[201~")
+  desk.press(paste("the pump is on the deck of the barge ".repeat(40)))
   expect screen(desk).contains(each("│Ames ashore 2 min│", "│pump 1 on 1 min│"))
 }
 
@@ -291,7 +293,7 @@ test "whatever is being typed, the log and the panels keep half of the screen" {
   var desk = Desk()
   desk.enter(["Ames ashore"])
   piece = each("fire ", "Ames not back; ", "pump 1 on ", "Guest{"x".repeat(30)} ashore; ")
-  desk.press("{each("", "{up}\r")}\x1b[200~{piece.repeat(each(1, 10, 100))}\x1b[201~")
+  desk.press("{each("", "{up}\r")}{paste(piece.repeat(each(1, 10, 100)))}")
   rows = screen(desk).lines()
   expect rows.find_where(row => row.contains("╭ New line") or row.contains("╭ Correcting"))
       is some(top)
@@ -350,7 +352,7 @@ test "the preview asks for a line of its own just when that would help, however 
   (keys, would_help) = each(
     ("Ames back, right?", true),
     ("{up}\r{clear_line}Ames back, I hope", true),
-    ("\x1b[200~{"Cho not back; ".repeat(40)}Ames back\x1b[201~", true),
+    (paste("{"Cho not back; ".repeat(40)}Ames back"), true),
     ("Ames back, pump 2 off", false),
     ("Ames back soon", false),
   )
@@ -458,10 +460,10 @@ test "the bar names the overdue until they're heard from, whatever else is on th
   var desk = Desk()
   desk.enter_at([("14:00", "Ames and Ruiz aboard barge"), ("14:01", "Ames ok")])
   for number in 1..=30 { desk.enter(["line {number}"]) }
-  desk.press(each("", "half a li", "\x1b[5~\x1b[5~", "{up}\r", close_key))
+  desk.press(each("", "half a li", "{page_up}{page_up}", "{up}\r", close_key))
   expect bar(desk) == "2 OVERDUE: Ruiz, Ames"
 
-  desk.enter(["\x1bRuiz ok"])
+  desk.enter(["{escape}Ruiz ok"])
   expect bar(desk) == "1 OVERDUE: Ames"
 
   desk.enter(["Ames ok"])
@@ -489,7 +491,7 @@ test "the bar's coming doesn't push the chosen line or the latest one out of sig
   var desk = Desk(), session = ui.Session.new((80, 24))
   desk.enter(["Ames ashore"])
   for number in 1..=40 { desk.press("line {number}.\r") }
-  (keys, shown) = each(("", "line 40."), (up, "line 40."), ("\x1b[5~".repeat(3), "line 11."))
+  (keys, shown) = each(("", "line 40."), (up, "line 40."), (page_up.repeat(3), "line 11."))
   _ = send(edit session, edit desk, "")
   expect send(edit session, edit desk, keys).contains(shown)
 
@@ -571,7 +573,7 @@ test "the screen has the note, and the preview says what a later change does to 
     ("{up}\r{clear_line}", "Enter strikes this line out. That undoes pump 1, foam stopped."),
     ("{up}\r{clear_line}all pumps off", "undoes foam stopped; pump 1 stopped"),
     ("{up}\r{clear_line}pump 1 and foam off", "pump 1, foam stopped"),
-    ("{up}\r\x01@14:02 ", "At 14:02:00: undoes foam stopped; pump 1 stopped"),
+    ("{up}\r{line_start}@14:02 ", "At 14:02:00: undoes foam stopped; pump 1 stopped"),
     ("{up}{up}\r{clear_line}all off", "At 14:05:00: undoes foam running; pump 1 stopped"),
     ("@14:10 monitor on", "At 14:10:00: monitor running; monitor is logged as stopped at 14:30:00"),
     ("@14:10 Ames ashore", "At 14:10:00: Ames away"),
@@ -610,7 +612,10 @@ test "the preview says that a return, a check-in or a stop will change nothing" 
     ("Cho back, Cho ashore, Cho ok", "Cho checked in; Cho away; Cho wasn't recorded as away"),
     ("Ames back\r{up}\r{clear_line}Ames returned", "Ames back"),
     ("Amse back\r{up}\r{clear_line}Ames back", "Ames back"),
-    ("Ames back\r{up}\r\x01@13:55 ", "At 13:55:00: undoes Ames back; Ames wasn't recorded as away"),
+    (
+      "Ames back\r{up}\r{line_start}@13:55 ",
+      "At 13:55:00: undoes Ames back; Ames wasn't recorded as away",
+    ),
   )
   desk.press(keys)
   expect preview_text(desk) == expected
@@ -662,11 +667,11 @@ test "the preview shows as done just what Enter then does, and otherwise has the
 test "Ctrl-L leaves the warning up, and Ctrl-J commits the line that was being typed" {
   var desk = Desk(), session = ui.Session.new((80, 24))
   desk.enter(["Ames ashore"])
-  for keys in ["Ruiz ash{close_key}", "\x0c"] {
+  for keys in ["Ruiz ash{close_key}", redraw] {
     expect send(edit session, edit desk, keys).contains("1 STILL AWAY: Ames")
   }
 
-  for keys in ["\x1b", "ore\n"] { _ = send(edit session, edit desk, keys) }
+  for keys in [escape, "ore{other_enter}"] { _ = send(edit session, edit desk, keys) }
   expect desk.app.incident.log.entries[1].current().text == "Ruiz ashore"
   expect desk.away() == ["Ames", "Ruiz"]
 }

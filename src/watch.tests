@@ -1,5 +1,5 @@
 import ./boat { Boat }
-import ./helpers { Desk, at, clear_line, up }
+import ./helpers { Desk, at, clear_line, line_start, up }
 import ./report
 
 // Reads the clock, as the screen does, and returns who is overdue then.
@@ -64,7 +64,7 @@ test "after the clock is set back, a correction leaves an overdue person overdue
   expect overdue_at(edit desk, "13:25:00") == ["Ames"]
 
   (lines, length): (List<Text>, Duration) =
-    each((["Ames ok", "{up}\r{clear_line}"], 25m), (["{up}\r\x01@13:58 "], 27m))
+    each((["Ames ok", "{up}\r{clear_line}"], 25m), (["{up}\r{line_start}@13:58 "], 27m))
   for line in lines { watch_keys(edit desk, "{line}\r") }
   expect overdue_at(edit desk, "13:25:00") == ["Ames"] and silence_lengths(desk)["Ames"] == length
 }
@@ -74,7 +74,7 @@ test "after the clock is set back, an @ gives the silence that it would have giv
   desk.enter_at([("14:00", "Ames ashore"), ("14:20", "pump 1 on")])
   for clock in ["14:25:00", "13:25:00"] { _ = overdue_at(edit desk, clock) }
   (time, length) = each(("@14:10", 15m), ("@13:20", 65m), ("@-2", 2m), ("@ -40", 40m))
-  watch_keys(edit desk, each("{time} Cho ashore\r", "Cho ashore\r{up}\r\x01{time} \r"))
+  watch_keys(edit desk, each("{time} Cho ashore\r", "Cho ashore\r{up}\r{line_start}{time} \r"))
   expect silence_lengths(desk)["Cho"] == length
 }
 
@@ -82,7 +82,7 @@ test "moving a departure to a time that the clock has read again doesn't shorten
   var desk = Desk()
   desk.enter(["Ames ashore"])
   for clock in ["14:25:00", "13:25:00"] { _ = overdue_at(edit desk, clock) }
-  watch_keys(edit desk, "{up}\r\x01@13:25 \r")
+  watch_keys(edit desk, "{up}\r{line_start}@13:25 \r")
   expect silence_lengths(desk)["Ames"] == 60m
 }
 
@@ -90,7 +90,10 @@ test "a time that the clock read twice goes by the clock as it was set for that 
   var desk = Desk()
   desk.enter(["Ames ashore"])
   for clock in ["14:25:00", "13:25:00", "14:05:00"] { _ = overdue_at(edit desk, clock) }
-  watch_keys(edit desk, "{up}\r\x01@13:58 \rCho ashore\r{up}\r\x01@14:02 \r@14:01 Ruiz ashore\r")
+  watch_keys(
+    edit desk,
+    "{up}\r{line_start}@13:58 \rCho ashore\r{up}\r{line_start}@14:02 \r@14:01 Ruiz ashore\r",
+  )
   expect silence_lengths(desk) == Map.of_pairs([("Ames", 67m), ("Cho", 3m), ("Ruiz", 4m)])
 }
 

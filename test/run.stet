@@ -9,6 +9,12 @@ import extra/tui
 
 const line_count = 10_000
 
+// These are as in src/helpers.tests, which only tests can import.
+const up = "\x1b[A"
+const clear_line = "\x15"
+const close_key = "\x11"
+const confirm_key = "\x18"
+
 // Every other line sends Cho away and starts the foam, and the rest bring Cho back and stop all.
 // They're saved latest first.
 fn long_log() -> Text {
@@ -68,9 +74,9 @@ fn main() {
   press(terminal, edit screen, "\r", "stopped pump 1, pump 2")
   press(terminal, edit screen, "@-5 a\tand r\taboard barge", "Ames, Ruiz away")
   press(terminal, edit screen, "\r", "Away: 2")
-  press(terminal, edit screen, "\x1b[A\r\x15Ames aboard barge\r", "CORRECTED")
-  press(terminal, edit screen, "\x11", "1 STILL AWAY: Ames (5 min)")
-  press(terminal, edit screen, "\x18", "The report is in barge/report.txt")
+  press(terminal, edit screen, "{up}\r{clear_line}Ames aboard barge\r", "CORRECTED")
+  press(terminal, edit screen, close_key, "1 STILL AWAY: Ames (5 min)")
+  press(terminal, edit screen, confirm_key, "The report is in barge/report.txt")
 
   // Read to the end, since it can't end while the terminal's buffer is full.
   while tasks.limit_waits(30s, () => terminal.next()) is not none {}
