@@ -92,3 +92,34 @@ pub fn Desk.last_heard(self) -> List<Text> {
   @app.incident.status.open_spells(:person)
     .map(spell => "{spell.mention.name} {@app.local.format("%H:%M:%S", spell.heard.at)}")
 }
+
+// A line of a slow model. One with no text stands for a strike.
+pub trait TimedLine {
+  text(self) -> Str
+
+  // Minutes after 14:00, up to 9.
+  minutes_in(self) -> Int
+  struck_out(self) -> Self
+}
+
+// Enters the line at the desk and in a model, whose lines are in the order committed. It's a
+// correction if there's a line that many rows above the log's last.
+pub fn Desk.take_step<Line: TimedLine + Copy + Owned>(
+  edit self,
+  take line: Line,
+  corrects: Int?,
+  edit model: List<Line>,
+) {
+  is_strike = line.text().is_empty()
+  typed = if is_strike { "" } else { "@14:0{line.minutes_in()} {line.text()}" }
+  order = List.filled_by(model.size, index => index).sorted_by(index => model[index].minutes_in())
+  if corrects is some(rows_up) and order.get(order.size - 1 - rows_up) is some(index) {
+    @press("{up.repeat(rows_up + 1)}\r{clear_line}{typed}\r")
+    model[index] = if is_strike { model[index].struck_out() } else { line }
+  } else if not is_strike {
+    @press("{typed}\r")
+    model.push(line)
+  }
+
+  _ = @app.keep_watch(@now)
+}

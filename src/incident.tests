@@ -1,6 +1,6 @@
 // Compares stops with "all" with a slow model. Each saying lists by hand what it's about, and each
 // answer searches the lines afresh.
-import ./helpers { Desk, at, clear_line, up }
+import ./helpers { Desk, TimedLine, at }
 import ./report
 
 table Item | text: Str {
@@ -29,6 +29,12 @@ type Minute = Int where 0 <= it <= 4
 data Line { saying: Saying, minute: Minute }
 data Step { line: Line, corrects: Minute? }
 type Steps = List<Step> where it.size <= 10
+
+Line is TimedLine {
+  fn text(self) -> Str { @saying.text }
+  fn minutes_in(self) -> Int { @minute }
+  fn struck_out(self) -> Line { Line { ..self, saying: :struck } }
+}
 
 fn Line.starts(self, item: Item) -> Bool { @saying.starts.contains(item.name) }
 
@@ -68,24 +74,6 @@ fn finished_rows(lines: [Line]) -> List<Text> {
   rows.sorted()
 }
 
-// Takes the step at the desk and in the model, whose lines are in the order committed.
-fn take_step(step: Step, edit desk: Desk, edit lines: List<Line>) {
-  line = step.line
-  typed = "@14:0{line.minute} {line.saying.text}\r"
-  order = List.filled_by(lines.size, index => index).sorted_by(index => lines[index].minute)
-  if step.corrects is some(rows_up) and order.get(order.size - 1 - rows_up) is some(index) {
-    is_struck = line.saying is :struck
-    desk.press("{up.repeat(rows_up + 1)}\r{clear_line}{if is_struck { "\r" } else { typed }}")
-    lines[index] = Line {
-      ..line,
-      minute: if is_struck { lines[index].minute } else { line.minute },
-    }
-  } else if line.saying is not :struck {
-    desk.press(typed)
-    lines.push(line)
-  }
-}
-
 test "what all stops agrees with the model, whatever is backdated, corrected or struck" (
   steps: Steps,
 ) {
@@ -93,7 +81,7 @@ test "what all stops agrees with the model, whatever is backdated, corrected or 
   var desk = Desk(), committed = List<Line>()
   desk.enter_at([("13:00", "Ames ashore"), ("13:00", "PAR")])
   desk.now = at("14:04:00")
-  for step in steps { take_step(step, edit desk, edit committed) }
+  for step in steps { desk.take_step(step.line, step.corrects, edit committed) }
 
   lines = committed.sorted_by(line => line.minute)
   expect desk.running() == running(lines).map(item => "{item.text}")

@@ -1,5 +1,5 @@
 import ./boat { Boat }
-import ./helpers { Desk, at, clear_line, line_start, up }
+import ./helpers { Desk, TimedLine, at, clear_line, line_start, up }
 import ./report
 
 // Reads the clock, as the screen does, and returns who is overdue then.
@@ -214,6 +214,12 @@ data Line { saying: Saying, minute: Minute }
 data Step { line: Line, corrects: Minute? }
 type Steps = List<Step> where it.size <= 14
 
+Line is TimedLine {
+  fn text(self) -> Str { @saying.text }
+  fn minutes_in(self) -> Int { @minute }
+  fn struck_out(self) -> Line { Line { ..self, saying: :struck } }
+}
+
 const limit = 2
 
 fn Line.vouches_for(self, name: Str) -> Bool {
@@ -261,31 +267,6 @@ fn overdue_rows(lines: [Line]) -> List<Text> {
   rows.sorted().map(row => row.1)
 }
 
-// Takes each step at the desk, and returns the lines that stand, in event order.
-fn take_steps(steps: [Step], edit desk: Desk) -> List<Line> {
-  var lines = List<Line>()
-  for step in steps {
-    line = step.line
-    typed = "@14:0{line.minute} {line.saying.text}\r"
-    order = List.filled_by(lines.size, index => index).sorted_by(index => lines[index].minute)
-    if step.corrects is some(rows_up) and order.get(order.size - 1 - rows_up) is some(index) {
-      is_struck = line.saying is :struck
-      desk.press("{up.repeat(rows_up + 1)}\r{clear_line}{if is_struck { "\r" } else { typed }}")
-      lines[index] = Line {
-        ..line,
-        minute: if is_struck { lines[index].minute } else { line.minute },
-      }
-    } else if line.saying is not :struck {
-      desk.press(typed)
-      lines.push(line)
-    }
-
-    _ = desk.app.keep_watch(desk.now)
-  }
-
-  lines.sorted_by(line => line.minute)
-}
-
 test "silences and roll calls agree with the model, whatever is backdated, corrected or struck" (
   steps: Steps,
 ) {
@@ -297,8 +278,11 @@ test "silences and roll calls agree with the model, whatever is backdated, corre
   // Few drawn lists get as far as answering a roll call, so half begin with one.
   opening: List<Line> =
     each([], [Line { saying: :both_leave, minute: 0 }, Line { saying: :roll_call, minute: 1 }])
-  lines = take_steps(opening.map(line => Step { line, corrects: none }) + steps, edit desk)
+  var committed = List<Line>()
+  for line in opening { desk.take_step(line, none, edit committed) }
+  for step in steps { desk.take_step(step.line, step.corrects, edit committed) }
 
+  lines = committed.sorted_by(line => line.minute)
   rows = report.of(desk.app.incident.value, "barge", desk.app.local.value)
     .lines()
     .map(row => row.words().list().join(" ").replace("Ruiz, Ames", "Ames, Ruiz"))
