@@ -268,15 +268,10 @@ test "a line that was saved under older rules keeps its meaning, even if it's mo
     ("#Ames back", Effects {}, ["Ames"]),
     ("Ames back, I hope", Effects { closed: [ames] }, []),
   )
-  var desk = Desk(), saved = Log()
-  for (clock, wording, meaning) in [
-    ("13:00:00", "Ames ashore", Effects { opened: [ames] }),
-    ("13:30:00", text, effects),
-  ] {
-    saved.add(log.Wording { text: wording, at: at(clock), written: at(clock), effects: meaning })
-  }
-
-  desk.app = App(Incident(Boat { crew: ["Ames"] }, saved), Zone.new_utc())
+  var desk = Desk()
+  desk.restart(Boat { crew: ["Ames"] })
+  desk.enter(["@13:00 Ames ashore"])
+  desk.restart_with_older_line(text, effects)
   desk.press(each("", "{up}\r\r", "{up}\r{line_start}@-5 \r"))
   expect desk.away() == away
 }
@@ -404,9 +399,7 @@ test "a line from before there were check-ins becomes one, or a roll call, only 
     each(("Ames ok", []), ("PAR", []), ("Ruiz back, Ames ok", ["Ruiz back"]))
   var desk = Desk()
   desk.enter(["@-30 Ames ashore"])
-  var saved = copy desk.app.incident.log
-  saved.add(log.Wording { text, at: desk.now, written: desk.now, effects: Effects { unclear } })
-  desk.app = App(Incident(copy desk.app.incident.boat, saved), Zone.new_utc())
+  desk.restart_with_older_line(text, Effects { unclear })
   desk.press(each("{up}\r\r", "{up}\r{line_start}@-5 \r"))
   expect desk.last_heard() == ["Ames 13:30:00"] and desk.app.incident.status.roll_calls.is_empty()
 
@@ -469,10 +462,8 @@ test "all stops what was running at its time, whenever either line was typed" {
 test "an all that was saved as a flag stops something only if it's reworded" {
   var desk = Desk()
   desk.enter(["@-30 pump 1 on"])
-  var saved = copy desk.app.incident.log
   effects = Effects { unclear: ["all pumps off"] }
-  saved.add(log.Wording { text: "all pumps off", at: desk.now, written: desk.now, effects })
-  desk.app = App(Incident(copy desk.app.incident.boat, saved), Zone.new_utc())
+  desk.restart_with_older_line("all pumps off", effects)
   desk.press(each("{up}\r\r", "{up}\r{line_start}@-5 \r"))
   expect desk.running() == ["pump 1"]
   expect desk.app.incident.log.entries[1].current().effects == effects
@@ -491,10 +482,9 @@ test "an all that's moved after the settings have changed still stops its group"
 }
 
 test "a \"w/\" that was saved as a flag takes someone along only if it's reworded" {
-  var desk = Desk(), saved = Log()
+  var desk = Desk()
   effects = Effects { opened: [Mention(:person, "Ames", "ashore w")], unclear: ["Ruiz"] }
-  saved.add(log.Wording { text: "Ames ashore w/ Ruiz", at: desk.now, written: desk.now, effects })
-  desk.app = App(Incident(copy desk.app.incident.boat, saved), Zone.new_utc())
+  desk.restart_with_older_line("Ames ashore w/ Ruiz", effects)
   desk.press(each("", "{up}\r\r", "{up}\r{line_start}@-5 \r"))
   expect desk.away() == ["Ames"]
 
@@ -532,10 +522,8 @@ test "an all that was saved before plurals were one kind stops no more, unless i
   var desk = Desk()
   desk.restart(Boat { equipment: ["pump", "bilge pumps"] })
   desk.enter(["@-30 pump 1 and bilge pumps on"])
-  var saved = copy desk.app.incident.log
   effects = Effects { stopped_groups: [Group { name: "pump" }] }
-  saved.add(log.Wording { text: "all pumps off", at: desk.now, written: desk.now, effects })
-  desk.app = App(Incident(copy desk.app.incident.boat, saved), Zone.new_utc())
+  desk.restart_with_older_line("all pumps off", effects)
   desk.press(each("", "{up}\r\r", "{up}\r{line_start}@-5 \r"))
   expect desk.running() == ["bilge pumps"]
 

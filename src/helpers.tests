@@ -4,8 +4,10 @@ import zone { Zone }
 import extra/tui { InputParser }
 import ./app { App }
 import ./boat { Boat }
+import ./effects { Effects }
 import ./incident { Incident }
-import ./log { Log }
+import ./log { Log, Wording }
+import ./report
 
 // What a terminal sends for each key. Tests write Enter as "\r", and Tab as "\t".
 pub const up = "\x1b[A"
@@ -52,6 +54,13 @@ pub fn Desk.restart(edit self, boat: Boat) {
   @app = App(Incident(boat, copy @app.incident.log), Zone.new_utc())
 }
 
+// Starts it again with one more line, which an older program read as having those effects.
+pub fn Desk.restart_with_older_line(edit self, text: Str, take effects: Effects) {
+  var saved = copy @app.incident.log
+  saved.add(Wording { text, at: @now, written: @now, effects })
+  @app = App(Incident(copy @app.incident.boat, saved), Zone.new_utc())
+}
+
 // Enters each line, a minute after the one before.
 pub fn Desk.enter(edit self, lines: [Str]) {
   for line in lines {
@@ -86,6 +95,8 @@ pub fn Desk.away(self) -> List<Text> {
 pub fn Desk.running(self) -> List<Text> {
   @app.incident.status.open_spells(:equipment).map(spell => spell.mention.name)
 }
+
+pub fn Desk.report(self) -> Text { report.of(@app.incident.value, "barge", @app.local.value) }
 
 // Everyone who is away, as in "Ames 14:12:00".
 pub fn Desk.last_heard(self) -> List<Text> {

@@ -1,7 +1,6 @@
 // Compares stops with "all" with a slow model. Each saying lists by hand what it's about, and each
 // answer searches the lines afresh.
 import ./helpers { Desk, TimedLine, at }
-import ./report
 
 table Item | text: Str {
   bow      | "bow monitor"
@@ -86,9 +85,7 @@ test "what all stops agrees with the model, whatever is backdated, corrected or 
   lines = committed.sorted_by(line => line.minute)
   expect desk.running() == running(lines).map(item => "{item.text}")
 
-  rows = report.of(desk.app.incident.value, "barge", desk.app.local.value)
-    .lines()
-    .map(row => row.words().list().join(" "))
+  rows = desk.report().lines().map(row => row.words().list().join(" "))
   expect rows.filter(row => row.ends_with(" min")).sorted() == finished_rows(lines)
 
   var notes = List<Text>()

@@ -644,6 +644,10 @@ fn old_entry(text: Str, clock: Str, opened: Str = "", unclear: Str = "") -> Text
   "\{\"original\":{wording},\"corrections\":[]}"
 }
 
+fn write_log(entries: [Text]) {
+  write_file("fire/log.json", "\{\"entries\":[{entries.join(",")}],\"closings\":[]}")
+}
+
 test "lines that were saved before there were check-ins don't become any" with scenarios {
   on_machine(() => {
     ames = `{"subject":{"kind":"person","key":"ames"},"name":"Ames","detail":"ashore"}`
@@ -652,7 +656,7 @@ test "lines that were saved before there were check-ins don't become any" with s
       old_entry("Ames ok", "08:49"),
       old_entry("PAR", "08:54"),
     ]
-    write_file("fire/log.json", "\{\"entries\":[{entries.join(",")}],\"closings\":[]}")
+    write_log(entries)
     write_file("fire/boat.json", `{"crew": ["Ames", "Ruiz", "Cho"]}`)
     program = open_log()
     expect screen(program).contains("OVERDUE, heard 21 min ago")
@@ -691,7 +695,7 @@ test "an all that was saved before it could stop anything is still only flagged"
       old_entry("pump 1 on", "08:46", opened: pump),
       old_entry("all pumps off", "08:56", unclear: `"all pumps off"`),
     ]
-    write_file("fire/log.json", "\{\"entries\":[{entries.join(",")}],\"closings\":[]}")
+    write_log(entries)
     program = open_log()
     wait_until(1)
     expect screen(program).contains("Running: 1")
@@ -806,8 +810,7 @@ test "a boat.json that's a link is followed" with scenarios {
 
 test "a line break or an escape in an edited log doesn't reach the report" with scenarios {
   on_machine(() => {
-    entry = old_entry(`fire\nout\u001b[2J`, "08:39")
-    write_file("fire/log.json", "\{\"entries\":[{entry}],\"closings\":[]}")
+    write_log([old_entry(`fire\nout\u001b[2J`, "08:39")])
     printed = run_command("report fire").stdout
     expect printed.contains("\n08:39:00  fire out [2J\n") and not printed.contains(escape)
   })

@@ -2,8 +2,6 @@ import ./app { App }
 import ./boat { Boat }
 import ./helpers { Desk, at, clear_line, close_key, confirm_key, line_start, up }
 
-fn report_of(desk: Desk) -> Text { of(desk.app.incident.value, "barge", desk.app.local.value) }
-
 test "a whole incident" {
   var desk = Desk()
   desk.enter([
@@ -15,7 +13,7 @@ test "a whole incident" {
     "Ruiz back soon",
   ])
   desk.press("{close_key}{confirm_key}")
-  expect report_of(desk) == """
+  expect desk.report() == """
     FIREBOAT LOG: barge
     STILL AWAY: Ruiz aboard barge, last heard 2027-01-07 14:00:00
 
@@ -47,14 +45,14 @@ test "a line that's added on a later day is in its place, and says when it was w
   desk.enter(["Ames ashore"])
   desk.now += 24h
   desk.enter(["refueled", "@2027-01-07 14:30 Ames back"])
-  expect report_of(desk).contains("""
+  expect desk.report().contains("""
     14:30:00  Ames back
               [BACKDATED, written 2027-01-08 14:02:00]
 
     Friday 8 January 2027 (UTC)
     14:01:00  refueled
     """)
-  expect report_of(desk).contains("NOT CLOSED")
+  expect desk.report().contains("NOT CLOSED")
 }
 
 test "a clock that was set back is noted" {
@@ -62,7 +60,7 @@ test "a clock that was set back is noted" {
   desk.enter(["one"])
   desk.now = at("13:00:00")
   desk.enter(["two"])
-  expect report_of(desk)
+  expect desk.report()
     .contains("14:00:00  two\n{indent}[the clock had been set back, and read 13:00:00]")
 }
 
@@ -71,7 +69,7 @@ test "a backdated line is marked even then" {
   desk.enter(["one"])
   desk.now = at("13:00:00")
   desk.enter(each(["@-5 two"], ["two", "{up}\r{line_start}@-5 "]))
-  expect report_of(desk).contains("""
+  expect desk.report().contains("""
     13:55:00  two
               [BACKDATED, written 13:00:00]
               [the clock had been set back, and read 13:00:00]
@@ -87,7 +85,7 @@ test "every line is there once, by its time and then in the order typed" (minute
   }
 
   printed =
-    report_of(desk).lines().filter(line => line.contains("  line ")).map(line => "{line[10..]}")
+    desk.report().lines().filter(line => line.contains("  line ")).map(line => "{line[10..]}")
   expect printed == typed.sorted_by(line => line.0).map(line => line.1)
 }
 
@@ -179,7 +177,7 @@ test "the report agrees with a model of adding, correcting and the clock" (actio
     }
   }
 
-  rows = report_of(desk).lines().map(row => "{row.trim()}")
+  rows = desk.report().lines().map(row => "{row.trim()}")
   expect rows.filter(
     row => row.get(2) == ':' or row.starts_with("[BACK") or row.starts_with("[CORR")
   ) == expected
@@ -195,7 +193,7 @@ test "the report agrees with a model of adding, correcting and the clock" (actio
 
 // The rows below a title, up to the next blank line.
 fn section(desk: Desk, title: Str) -> List<Text> {
-  rest = report_of(desk).cut_text("\n\n{title}\n").1.map(text => "{text}") else return []
+  rest = desk.report().cut_text("\n\n{title}\n").1.map(text => "{text}") else return []
   rest.cut_text("\n\n").0.lines().map(row => "{row}")
 }
 
@@ -208,7 +206,7 @@ test "a silence is in the Overdue table once it has ended, and a correction can 
     ("14:12", "Ames ok"),
     ("14:26", "Ruiz ok"),
   ])
-  expect report_of(desk).contains("""
+  expect desk.report().contains("""
     STILL AWAY: Ames aboard barge, last heard 2027-01-07 14:12:00
     STILL AWAY: Ruiz aboard barge, last heard 2027-01-07 14:26:00
     """)
@@ -216,7 +214,7 @@ test "a silence is in the Overdue table once it has ended, and a correction can 
 
   desk.enter_at([("14:27", "{up}\r{clear_line}Ames ok")])
   expect desk.last_heard() == ["Ames 14:26:00", "Ruiz 14:00:00"]
-  expect not report_of(desk).contains("Overdue")
+  expect not desk.report().contains("Overdue")
 }
 
 test "the table has each silence of at least the present limit, in the order that they began" {
@@ -253,13 +251,13 @@ test "nothing but a check-in or a return that's understood ends a silence" {
   ]
   for line in flagged + ["# Ames ok", "Ames on pier 9", "Cho ok"] {
     desk.press("{line}\r")
-    expect report_of(desk).contains("  {line}\n{indent}[not tracked") == flagged.has(line)
+    expect desk.report().contains("  {line}\n{indent}[not tracked") == flagged.has(line)
   }
 
-  expect report_of(desk).contains("Cho ok\n{indent}[Cho wasn't recorded as away]")
-  expect report_of(desk).contains("STILL AWAY: Ames on pier 9, last heard 2027-01-07 14:00:00")
+  expect desk.report().contains("Cho ok\n{indent}[Cho wasn't recorded as away]")
+  expect desk.report().contains("STILL AWAY: Ames on pier 9, last heard 2027-01-07 14:00:00")
   expect desk.app.silences(desk.now).map(silence => silence.is_overdue) == [true]
-  expect not report_of(desk).contains("Roll calls")
+  expect not desk.report().contains("Roll calls")
 
   desk.enter_at([("14:30", "Ames back"), ("14:31", "PAR")])
   expect section(desk, overdue) == ["Ames  2027-01-07 14:00:00  to 14:30:00  30 min"]
@@ -286,7 +284,7 @@ test "a roll call is of those who were away at its time, and follows late lines 
 
   desk.press("{up.repeat(6)}\r{clear_line}\r")
   expect section(desk, "Roll calls") == complete and desk.last_heard().has("Cho 14:11:00")
-  expect report_of(desk).contains("""
+  expect desk.report().contains("""
     14:08:00  Cho ok
               [BACKDATED, written 14:15:00]
               [Cho wasn't recorded as away]
@@ -309,8 +307,8 @@ test "a new roll call leaves the one before it unfinished" {
 }
 
 // The notes under the last line that has this text.
-fn notes_on(desk: Desk, text: Str) -> List<Text> {
-  rows = report_of(desk).lines().map(row => "{row}")
+fn notes_under(desk: Desk, text: Str) -> List<Text> {
+  rows = desk.report().lines().map(row => "{row}")
   line = rows.find_last_where(row => row.ends_with(":00  {text}")) else panic("it isn't there")
   below = rows[line + 1..]
   below[..below.find_where(row => not row.starts_with(indent)) else below.size].map(
@@ -326,7 +324,7 @@ test "a stop with all keeps its words, names what it stopped, and finishes a row
     ("14:20", "Ames ashore"),
     ("14:30", "All secured"),
   ])
-  expect notes_on(desk, "All secured") == ["[stopped pump 1, pump 2, foam]"]
+  expect notes_under(desk, "All secured") == ["[stopped pump 1, pump 2, foam]"]
   expect desk.running() == [] and desk.last_heard() == ["Ames 14:20:00"]
   expect section(desk, "Time running") == [
     "pump 1  2027-01-07 14:00:00  to 14:30:00  30 min",
@@ -346,7 +344,7 @@ test "all with a name stops that kind alone, and says so if there's none" {
     ("14:14", "all pumps off", "[no pump was recorded as running]"),
   ] {
     desk.enter_at([(clock, line)])
-    expect notes_on(desk, line).join("") == notes
+    expect notes_under(desk, line).join("") == notes
   }
 
   expect desk.running() == ["generator"]
@@ -359,10 +357,11 @@ test "the rest of its line counts, even if it stops nothing" {
   expect desk.running() == ["foam"] and desk.last_heard() == ["Ruiz 14:10:00"]
 
   desk.enter(["all off, generator on"])
-  expect notes_on(desk, "all off, generator on") == ["[stopped foam]"]
+  expect notes_under(desk, "all off, generator on") == ["[stopped foam]"]
 
   desk.enter(["Ruiz back, all monitors off"])
-  expect notes_on(desk, "Ruiz back, all monitors off") == ["[no monitor was recorded as running]"]
+  expect notes_under(desk, "Ruiz back, all monitors off")
+    == ["[no monitor was recorded as running]"]
   expect desk.running() == ["generator"] and desk.away() == []
 }
 
@@ -376,16 +375,16 @@ test "a line's other stops and starts don't make its note untrue" {
     ("all off, pump 1 on", ["[nothing else was recorded as running]"]),
   )
   desk.enter(["pump 1 on", line])
-  expect notes_on(desk, line) == notes and section(desk, "Time running").size == 1
+  expect notes_under(desk, line) == notes and section(desk, "Time running").size == 1
 }
 
 test "the note follows lines that are put before it" {
   var desk = Desk()
   desk.enter(["all off"])
-  expect notes_on(desk, "all off") == ["[nothing was recorded as running]"]
+  expect notes_under(desk, "all off") == ["[nothing was recorded as running]"]
 
   desk.enter(["@13:50 foam on", "@13:40 pump 1 on"])
-  expect notes_on(desk, "all off") == ["[stopped pump 1, foam]"]
+  expect notes_under(desk, "all off") == ["[stopped pump 1, foam]"]
 }
 
 test "a doubtful all is flagged, and stops nothing and brings nobody back" {
@@ -404,11 +403,11 @@ test "a doubtful all is flagged, and stops nothing and brings nobody back" {
     "Ames back, All back",
   ] {
     desk.enter([line])
-    expect notes_on(desk, line) is [first, ..] and first.starts_with("[not tracked")
+    expect notes_under(desk, line) is [first, ..] and first.starts_with("[not tracked")
   }
 
   desk.enter(["# all off"])
-  expect notes_on(desk, "# all off") == []
+  expect notes_under(desk, "# all off") == []
   expect desk.running() == ["pump 1", "pump 2"] and desk.away() == ["Ames"]
 }
 
@@ -417,8 +416,8 @@ test "all covers equipment whose own name is plural, or singular where its kind'
   desk.restart(Boat { equipment: ["pump", "bilge pumps", "lights", "search light", "skylight"] })
   desk.enter(["pump 1 on", "bilge pumps on", "lights on", "search light on", "skylight on"])
   desk.enter(["all pumps off", "all lights off"])
-  expect notes_on(desk, "all pumps off") == ["[stopped pump 1, bilge pumps]"]
-  expect notes_on(desk, "all lights off") == ["[stopped lights, search light]"]
+  expect notes_under(desk, "all pumps off") == ["[stopped pump 1, bilge pumps]"]
+  expect notes_under(desk, "all lights off") == ["[stopped lights, search light]"]
   expect desk.running() == ["skylight"]
 }
 
@@ -427,7 +426,7 @@ test "the day's title is repeated when the clocks change, and the minutes are th
   new_york = zone.parse_posix("EST5EDT,M3.2.0,M11.1.0") else panic("not a zone")
   desk.app = App(copy desk.app.incident.value, new_york)
   desk.enter(["@2026-11-01 00:50 Ames ashore", "@2026-11-01 02:10 Ames back"])
-  expect report_of(desk).contains("Sunday 1 November 2026 (EDT)\n00:50:00  Ames ashore\n")
-  expect report_of(desk).contains("Sunday 1 November 2026 (EST)\n02:10:00  Ames back\n")
+  expect desk.report().contains("Sunday 1 November 2026 (EDT)\n00:50:00  Ames ashore\n")
+  expect desk.report().contains("Sunday 1 November 2026 (EST)\n02:10:00  Ames back\n")
   expect section(desk, "Time away") == ["Ames  2026-11-01 00:50:00  to 02:10:00  140 min"]
 }

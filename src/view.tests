@@ -4,13 +4,18 @@ import ./helpers {
   paste, redraw, up,
 }
 import ./incident { Incident }
-import ./report
 
-fn frame(desk: Desk, size: (Int, Int) = (80, 24)) -> tui.Frame {
-  var app = copy desk.app, session = ui.Session.new(size)
+// Presses the keys through the view, and returns what it then draws.
+fn send(edit session: ui.Session, edit desk: Desk, keys: Str) -> tui.Frame {
+  session.send_keys(keys)
   session.render((edit provider) => with ui.View = edit provider {
-    show(edit app, desk.now, save: _ => {}, ring_bell: () => {})
+    show(edit desk.app, desk.now, save: _ => {}, ring_bell: () => {})
   })
+}
+
+fn frame(take desk: Desk, size: (Int, Int) = (80, 24)) -> tui.Frame {
+  var session = ui.Session.new(size)
+  send(edit session, edit desk, "")
 }
 
 // The screen's text, with each run of spaces as one.
@@ -106,17 +111,14 @@ test "a corrected line shows what it said, and when that was changed" {
 test "the chosen line is scrolled into view, and the end comes back afterward" {
   var desk = Desk(), session = ui.Session.new((80, 24))
   for number in 1..=40 { desk.enter(["line {number}."]) }
+  desk.now = at("15:00:00")
   for (keys, highlighted, shown) in [
     (up, "14:39:00 line 40.", "line 39."),
     (page_up.repeat(3), "14:09:00 line 10.", "line 11."),
     ("\r", "14:09:00 line 10.", "Correcting the line of 14:09:00"),
     (escape, "", "line 40."),
   ] {
-    session.send_keys(keys)
-    drawn = session.render((edit provider) => with ui.View = edit provider {
-      show(edit desk.app, at("15:00:00"), save: _ => {}, ring_bell: () => {})
-    })
-
+    drawn = send(edit session, edit desk, keys)
     expect ui.highlighted_text(drawn).words().list().join(" ") == highlighted
     expect drawn.text().contains(shown)
   }
@@ -236,16 +238,6 @@ test "a departure is warned of a later return just when that will cancel it" {
   expect is_warned == desk.away().is_empty()
 }
 
-// Presses the keys through the view, and returns the screen's text.
-fn send(edit session: ui.Session, edit desk: Desk, keys: Str) -> Text {
-  session.send_keys(keys)
-  session
-    .render((edit provider) => with ui.View = edit provider {
-      show(edit desk.app, desk.now, save: _ => {}, ring_bell: () => {})
-    })
-    .text()
-}
-
 fn desk_with_guests(count: Size) -> Desk {
   var desk = Desk()
   names = List.filled_by(count, number => "Guest{number}x")
@@ -256,7 +248,7 @@ fn desk_with_guests(count: Size) -> Desk {
 test "a warning that's too long for the screen can be scrolled" {
   var desk = desk_with_guests(90), session = ui.Session.new((80, 24))
   _ = send(edit session, edit desk, "half a li{close_key}")
-  shown = send(edit session, edit desk, page_down)
+  shown = send(edit session, edit desk, page_down).text()
   expect desk.app.stage is :warning
   expect shown.contains("Guest9x (") and shown.contains("will be lost")
 }
@@ -269,7 +261,8 @@ test "on any screen, paging through the warning shows every name and how to go o
   (wait, pages) = each((0s, 40), (20m, 160))
   desk.now += wait
   for keys in [close_key] + List.filled(pages, page_down) {
-    rows = send(edit session, edit desk, keys).lines().map(row => row.pad_end(size.0).char_list())
+    rows =
+      send(edit session, edit desk, keys).text().lines().map(row => row.pad_end(size.0).char_list())
     expect desk.app.stage is :warning
 
     // The dialog leaves a tenth of the screen on each side.
@@ -493,11 +486,11 @@ test "the bar's coming doesn't push the chosen line or the latest one out of sig
   for number in 1..=40 { desk.press("line {number}.\r") }
   (keys, shown) = each(("", "line 40."), (up, "line 40."), (page_up.repeat(3), "line 11."))
   _ = send(edit session, edit desk, "")
-  expect send(edit session, edit desk, keys).contains(shown)
+  expect send(edit session, edit desk, keys).text().contains(shown)
 
   desk.now = at("14:20:00")
   session.advance(1s)
-  expect send(edit session, edit desk, "").contains(shown)
+  expect send(edit session, edit desk, "").text().contains(shown)
 }
 
 test "the preview says that PAR calls the roll, and that it has to stand alone" {
@@ -592,8 +585,7 @@ test "someone who isn't tracked is flagged in the preview, the log and the repor
   }
 
   expect desk.away() == ["Ruiz", "Ames"]
-  expect report.of(desk.app.incident.value, "barge", desk.app.local.value)
-    .contains(`[not tracked: "Diaz"]`)
+  expect desk.report().contains(`[not tracked: "Diaz"]`)
 }
 
 test "the preview says that a return, a check-in or a stop will change nothing" {
@@ -637,7 +629,7 @@ type Few = Int where 0 <= it <= 3
 data Step { word: Word, minutes_ago: Few, corrects: Few? }
 type Steps = List<Step> where it.size <= 10
 
-fn notes_on(incident: Incident, index: Size) -> List<Text> {
+fn note_texts(incident: Incident, index: Size) -> List<Text> {
   captions.notes(incident, index, Zone.new_utc()).map(note => match note {
     :history(text) | :warning(text) => text
   })
@@ -658,7 +650,7 @@ test "the preview shows as done just what Enter then does, and otherwise has the
     if desk.app.incident.log.revision() == revision { continue }
 
     parts = shown.split_text(": ").list().flat_map(part => part.split_text("; ").list())
-    idle = notes_on(desk.app.incident.value, index).filter(note => note.contains(" recorded as "))
+    idle = note_texts(desk.app.incident.value, index).filter(note => note.contains(" recorded as "))
     expect parts.has(step.word.done) == idle.is_empty()
     expect parts.filter(part => part.contains(" recorded as ")).map(part => "{part}") == idle
   }
@@ -668,7 +660,7 @@ test "Ctrl-L leaves the warning up, and Ctrl-J commits the line that was being t
   var desk = Desk(), session = ui.Session.new((80, 24))
   desk.enter(["Ames ashore"])
   for keys in ["Ruiz ash{close_key}", redraw] {
-    expect send(edit session, edit desk, keys).contains("1 STILL AWAY: Ames")
+    expect send(edit session, edit desk, keys).text().contains("1 STILL AWAY: Ames")
   }
 
   for keys in [escape, "ore{other_enter}"] { _ = send(edit session, edit desk, keys) }

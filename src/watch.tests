@@ -1,6 +1,5 @@
 import ./boat { Boat }
 import ./helpers { Desk, TimedLine, at, clear_line, line_start, up }
-import ./report
 
 // Reads the clock, as the screen does, and returns who is overdue then.
 fn overdue_at(edit desk: Desk, clock: Str) -> List<Text> {
@@ -283,7 +282,7 @@ test "silences and roll calls agree with the model, whatever is backdated, corre
   for step in steps { desk.take_step(step.line, step.corrects, edit committed) }
 
   lines = committed.sorted_by(line => line.minute)
-  rows = report.of(desk.app.incident.value, "barge", desk.app.local.value)
+  rows = desk.report()
     .lines()
     .map(row => row.words().list().join(" ").replace("Ruiz, Ames", "Ames, Ruiz"))
   var roll_calls = List<Text>()
