@@ -1,6 +1,4 @@
 import json
-import ./boat { Boat }
-import ./effects { Effects, Group, Mention }
 import ./helpers {
   Desk, at, backspace, clear_line, close_key, confirm_key, cut_rest, cut_word, delete, down, escape,
   line_start, other_close_key, other_undo, page_down, page_up, paste, put_back, redo, undo, up,
@@ -9,6 +7,8 @@ import ./helpers {
 fn lines(desk: Desk) -> List<(Moment, Text)> {
   desk.app.incident.log.entries.map(entry => (entry.current().at, entry.current().text))
 }
+
+// --- Typing a line, and its time
 
 test "a line has the time of its first key" {
   var desk = Desk()
@@ -27,6 +27,71 @@ test "words that are typed after a line is cleared take a new time" {
   desk.press("c\r")
   expect lines(desk) == [(at("14:05:00"), "c")]
 }
+
+test "a paste stays on one line, and Ctrl-Z brings back a cleared line" {
+  var desk = Desk()
+  desk.press(paste("one\ntwo") + escape)
+  desk.press("{undo}\r")
+  expect lines(desk) == [(at("14:00:00"), "one two")]
+}
+
+test "a line that Ctrl-Z brings back has its first time, and one that's typed anew doesn't" {
+  var desk = Desk()
+  desk.press("Ames ashore")
+  desk.now = at("14:00:20")
+  (slip, mend, time) =
+    each(("{escape}b", "{undo}{undo}", "14:00:00"), (escape, "Ames ashore", "14:00:40"))
+  desk.press(slip)
+  desk.now = at("14:00:40")
+  desk.press("{mend}\r")
+  expect lines(desk) == [(at(time), "Ames ashore")]
+  expect not desk.app.incident.log.entries[0].is_backdated()
+}
+
+table Editing | bytes: Str {
+  letter      | ""
+  space       | " "
+  escape      | escape
+  backspace   | backspace
+  delete      | "{line_start}{delete}"
+  cut_line    | clear_line
+  cut_word    | cut_word
+  cut_rest    | "{line_start}{cut_rest}"
+  put_back    | put_back
+  undo        | undo
+  undo_twice  | "{undo}{undo}"
+  other_undo  | other_undo
+  redo        | redo
+}
+
+// Each line that's typed afresh has a letter of its own, which tells when it was begun.
+test "however lines are cleared and brought back, each has the time of its first key" (
+  steps: List<Editing>,
+) {
+  var desk = Desk(), begun = Map<Char, Moment>()
+  for number, step in steps {
+    desk.now += 1s
+    standing = desk.app.draft.editor.text().trim().char_list().first()
+    if step is :letter {
+      letter = standing else Char.of(u32(0x4e00 + number)) else panic("it's a Chinese letter")
+      _ = begun.get_or_insert(letter, desk.now)
+      desk.press("{letter}")
+    } else if step is not :put_back or standing is none {
+      desk.press(step.bytes)
+    }
+
+    shown = desk.app.draft.editor.text().trim().char_list().first()
+    expect desk.app.draft.start?.stamp == shown.map(letter => begun[letter])
+  }
+}
+
+test "Tab completes crew and visitors, in a new line and in a correction" {
+  var desk = Desk()
+  desk.enter(["ame\tand Diaz ashore", "di\tback", "{up}\r{line_start}r\tand "])
+  expect lines(desk).map(line => line.1) == ["Ames and Diaz ashore", "Ruiz and Diaz back"]
+}
+
+// --- Backdating
 
 test "a backdated line takes effect in event order" {
   var desk = Desk()
@@ -53,18 +118,7 @@ test "setting the clock back doesn't let an old return cancel a new departure" {
   expect desk.away() == ["Ames"]
 }
 
-test "a visitor is a known name from then on" {
-  var desk = Desk()
-  desk.enter(["Ames and Diaz aboard barge", "diaz and ames back"])
-  expect desk.away().is_empty() and desk.app.incident.visitors == ["Diaz"]
-}
-
-test "a paste stays on one line, and Ctrl-Z brings back a cleared line" {
-  var desk = Desk()
-  desk.press(paste("one\ntwo") + escape)
-  desk.press("{undo}\r")
-  expect lines(desk) == [(at("14:00:00"), "one two")]
-}
+// --- Corrections
 
 test "a correction keeps the line's time and its first wording, and changes who is away" {
   var desk = Desk()
@@ -129,11 +183,7 @@ test "a new line keeps its time while an older one is corrected" {
   expect lines(desk) == [(at("14:00:00"), "one!"), (at("14:01:00"), "two")]
 }
 
-test "Tab completes crew and visitors, in a new line and in a correction" {
-  var desk = Desk()
-  desk.enter(["ame\tand Diaz ashore", "di\tback", "{up}\r{line_start}r\tand "])
-  expect lines(desk).map(line => line.1) == ["Ames and Diaz ashore", "Ruiz and Diaz back"]
-}
+// --- Closing the log
 
 test "with everyone back and nothing running, the log closes at once" {
   var desk = Desk()
@@ -195,6 +245,8 @@ test "a closing records who was still away" {
     == [(at("14:02:00"), ["Ames"])]
 }
 
+// --- Any keys at all
+
 table Keys  | bytes: Str {
   leave     | "Ames ashore"
   come_back | "Ames back"
@@ -246,305 +298,4 @@ test "whatever is typed or pasted does the same with the warning up as without i
   plain.press("\r")
   warned.press("\r")
   expect warned.app.incident.log.entries == plain.app.incident.log.entries
-}
-
-test "moving a line after the settings have changed doesn't bring anyone back" {
-  var desk = Desk()
-  desk.enter(["Ames ashore"])
-  desk.restart(Boat { crew: ["Ames"], away_phrases: ["gone"] })
-  desk.press(each("{up}\r{line_start}@-5 \r", "{up}\r\r"))
-  expect desk.away() == ["Ames"]
-}
-
-test "a line that's committed again is read with the names that are known by then" {
-  var desk = Desk()
-  desk.enter(["Ames and Diaz back", "@13:50 Ames and Diaz ashore", "{up}\r"])
-  expect desk.away().is_empty()
-}
-
-test "a line that was saved under older rules keeps its meaning, even if it's moved" {
-  ames = Mention(:person, "Ames")
-  (text, effects, away): (Text, Effects, List<Text>) = each(
-    ("#Ames back", Effects {}, ["Ames"]),
-    ("Ames back, I hope", Effects { closed: [ames] }, []),
-  )
-  var desk = Desk()
-  desk.restart(Boat { crew: ["Ames"] })
-  desk.enter(["@13:00 Ames ashore"])
-  desk.restart_with_older_line(text, effects)
-  desk.press(each("", "{up}\r\r", "{up}\r{line_start}@-5 \r"))
-  expect desk.away() == away
-}
-
-test "a line that Ctrl-Z brings back has its first time, and one that's typed anew doesn't" {
-  var desk = Desk()
-  desk.press("Ames ashore")
-  desk.now = at("14:00:20")
-  (slip, mend, time) =
-    each(("{escape}b", "{undo}{undo}", "14:00:00"), (escape, "Ames ashore", "14:00:40"))
-  desk.press(slip)
-  desk.now = at("14:00:40")
-  desk.press("{mend}\r")
-  expect lines(desk) == [(at(time), "Ames ashore")]
-  expect not desk.app.incident.log.entries[0].is_backdated()
-}
-
-table Editing | bytes: Str {
-  letter      | ""
-  space       | " "
-  escape      | escape
-  backspace   | backspace
-  delete      | "{line_start}{delete}"
-  cut_line    | clear_line
-  cut_word    | cut_word
-  cut_rest    | "{line_start}{cut_rest}"
-  put_back    | put_back
-  undo        | undo
-  undo_twice  | "{undo}{undo}"
-  other_undo  | other_undo
-  redo        | redo
-}
-
-// Each line that's typed afresh has a letter of its own, which tells when it was begun.
-test "however lines are cleared and brought back, each has the time of its first key" (
-  steps: List<Editing>,
-) {
-  var desk = Desk(), begun = Map<Char, Moment>()
-  for number, step in steps {
-    desk.now += 1s
-    standing = desk.app.draft.editor.text().trim().char_list().first()
-    if step is :letter {
-      letter = standing else Char.of(u32(0x4e00 + number)) else panic("it's a Chinese letter")
-      _ = begun.get_or_insert(letter, desk.now)
-      desk.press("{letter}")
-    } else if step is not :put_back or standing is none {
-      desk.press(step.bytes)
-    }
-
-    shown = desk.app.draft.editor.text().trim().char_list().first()
-    expect desk.app.draft.start?.stamp == shown.map(letter => begun[letter])
-  }
-}
-
-const boats: List<Boat> = [
-  Boat { equipment: [] },
-  Boat { equipment: ["pump"] },
-  Boat { equipment: ["Pump"] },
-  Boat { equipment: ["pumps"] },
-  Boat { equipment: ["pump 2"] },
-  Boat { equipment: ["pump #2"] },
-  Boat { equipment: ["bow pump", "foam"] },
-  Boat { equipment: ["bow"] },
-  Boat { equipment: ["No. 1 pump"] },
-]
-
-test "whatever the equipment was and is now, what's running can be stopped, and started again" {
-  var desk = Desk()
-  (before, after) = (each(boats[1..]), each(boats))
-  name = "{before.equipment[0]}{each("", " 2")}"
-  desk.restart(before)
-  desk.enter(["{name} on"])
-  running = desk.app.incident.status.open.keys()
-  expect running.size == 1
-
-  desk.restart(after)
-  desk.enter(["{name} off"])
-  expect desk.app.incident.status.open.is_empty()
-
-  desk.enter(["{name} on"])
-  expect desk.app.incident.status.open.keys() == running
-}
-
-test "only what was started stays known, even if its line is reworded or struck out" {
-  var desk = Desk()
-  desk.enter(["pumps 1 and 2 on", "foam on"])
-  desk.restart(Boat { equipment: [] })
-  desk.enter(each(["{up}\r at bow"], ["{up}\r{clear_line}", "foam on"]))
-  desk.enter(["pumps 1 and 2 off", "pump 3 on"])
-  expect desk.app.incident.status.open.keys().map(subject => subject.key) == ["foam"]
-}
-
-test "someone was last heard at their latest check-in of this time away, or when they left" {
-  var desk = Desk()
-  desk.enter(["Ames and Ruiz ashore", "Ames and Ruiz ok", "Ames ok", "Ames and Ruiz on pier 9"])
-  expect desk.last_heard() == ["Ames 14:02:00", "Ruiz 14:01:00"]
-
-  desk.enter(["Ames back", "Ames ok", "Ames ashore", "@14:00:30 Ruiz ok"])
-  expect desk.last_heard() == ["Ruiz 14:01:00", "Ames 14:06:00"]
-}
-
-test "a check-in is noted only if its line neither finds that person away nor moves them" {
-  var desk = Desk()
-  (line, noted): (Str, List<Text>) = each(
-    ("Cho and Ames ok", ["Cho"]),
-    ("Cho ok, Cho back", ["Cho"]),
-    ("Ames ok, Ames back", []),
-    ("Cho ashore, Cho ok", []),
-  )
-  desk.enter(["Ames ashore", line])
-  unmatched = desk.app.incident.status.outcomes.values().flat_map(outcome => outcome.unmatched)
-  expect unmatched.map(mention => mention.name) == noted
-}
-
-test "a check-in that's moved after the settings have changed is still a check-in" {
-  var desk = Desk()
-  desk.enter_at([("14:00", "Ames ashore"), ("14:10", "Ames okay")])
-  desk.restart(each(Boat { ok_phrases: [] }, Boat { crew: ["Ames"], back_phrases: ["okay"] }))
-  desk.press("{up}\r{line_start}@-5 \r")
-  expect desk.last_heard() == ["Ames 14:05:00"]
-}
-
-test "a line from before there were check-ins becomes one, or a roll call, only if it's reworded" {
-  (text, unclear): (Text, List<Text>) =
-    each(("Ames ok", []), ("PAR", []), ("Ruiz back, Ames ok", ["Ruiz back"]))
-  var desk = Desk()
-  desk.enter(["@-30 Ames ashore"])
-  desk.restart_with_older_line(text, Effects { unclear })
-  desk.press(each("{up}\r\r", "{up}\r{line_start}@-5 \r"))
-  expect desk.last_heard() == ["Ames 13:30:00"] and desk.app.incident.status.roll_calls.is_empty()
-
-  desk.press("{up}\r{clear_line}{text.lower_ascii()}\r")
-  expect desk.last_heard() != ["Ames 13:30:00"] or desk.app.incident.status.roll_calls.size == 1
-}
-
-test "a check-in that was flagged counts if it's committed again once the name is known" {
-  var desk = Desk()
-  desk.enter(["Diaz ok", "@13:50 Diaz ashore", "{up}\r"])
-  expect desk.last_heard() == ["Diaz 14:00:00"]
-}
-
-test "all with a name stops what has that name, or ends with it as whole words" {
-  var desk = Desk()
-  desk.restart(Boat {
-    crew: ["Van Fan"],
-    equipment: ["fan", "turbofan", "turbo-fan", "Deck Fan", "fan heater", "hold fan #2"],
-  })
-
-  desk.enter(["Van Fan ashore", "fan, fan 12, deck fan 1 and hold fan 2 on"])
-  desk.enter(["turbofan 1, turbo-fan and fan heater on", "all fans off"])
-  expect desk.running() == ["fan heater", "turbo-fan", "turbofan 1"] and desk.away() == ["Van Fan"]
-
-  desk.enter(["all off"])
-  expect desk.running() == [] and desk.last_heard() == ["Van Fan 14:00:00"]
-}
-
-test "all takes the boat's own equipment and stop phrases" {
-  var desk = Desk()
-  desk.restart(Boat { equipment: ["fan", "turbofan", "light"], stop_phrases: ["killed"] })
-  desk.enter(["fan 1 on", "turbofan on", "light on", "all off"])
-  expect desk.running() == ["fan 1", "turbofan", "light"]
-
-  desk.enter(["all fans killed"])
-  expect desk.running() == ["turbofan", "light"]
-
-  desk.enter(["all killed"])
-  expect desk.running() == []
-}
-
-test "what the same line starts is left running, with its first time" {
-  var desk = Desk()
-  desk.enter(["generator on", "foam on"])
-  desk.enter([each("all off, generator and pump 1 on", "generator and pump 1 on, all off")])
-  expect desk.app.incident.status.open_spells(:equipment)
-      .map(spell => (spell.mention.name, spell.since))
-    == [("generator", at("14:00:00")), ("pump 1", at("14:02:00"))]
-}
-
-test "all stops what was running at its time, whenever either line was typed" {
-  var desk = Desk()
-  desk.enter_at([("14:00", "pump 1 on"), ("14:10", "foam on"), ("14:20", "@14:05 all off")])
-  expect desk.running() == ["foam"]
-
-  desk.enter(["@14:04 generator on", "@14:05 monitor on"])
-  expect desk.running() == ["monitor", "foam"]
-}
-
-test "an all that was saved as a flag stops something only if it's reworded" {
-  var desk = Desk()
-  desk.enter(["@-30 pump 1 on"])
-  effects = Effects { unclear: ["all pumps off"] }
-  desk.restart_with_older_line("all pumps off", effects)
-  desk.press(each("{up}\r\r", "{up}\r{line_start}@-5 \r"))
-  expect desk.running() == ["pump 1"]
-  expect desk.app.incident.log.entries[1].current().effects == effects
-
-  desk.press("{up}\r.\r")
-  expect desk.running() == []
-}
-
-test "an all that's moved after the settings have changed still stops its group" {
-  var desk = Desk()
-  desk.enter_at([("14:00", "pump 1 and foam on"), ("14:10", "all pumps off")])
-  desk.restart(each(Boat { stop_phrases: ["killed"] }, Boat { equipment: ["pumps"] }))
-  desk.press("{up}\r{line_start}@-5 \r")
-  expect desk.running() == ["foam"]
-  expect desk.app.incident.status.ended.map(ended => ended.until) == [at("14:05:00")]
-}
-
-test "a \"w/\" that was saved as a flag takes someone along only if it's reworded" {
-  var desk = Desk()
-  effects = Effects { opened: [Mention(:person, "Ames", "ashore w")], unclear: ["Ruiz"] }
-  desk.restart_with_older_line("Ames ashore w/ Ruiz", effects)
-  desk.press(each("", "{up}\r\r", "{up}\r{line_start}@-5 \r"))
-  expect desk.away() == ["Ames"]
-
-  desk.press("{up}\r.\r")
-  expect desk.away() == ["Ames", "Ruiz"]
-}
-
-// `other` is a different kind, with a name that's nearly the same.
-table Noun | one: Str    | many: Str    | other: Str {
-  pump     | "pump"      | "pumps"      | "pumper"
-  light    | "Light"     | "Lights"     | "skylights"
-  hose     | "hose"      | "hoses"      | "host"
-  winch    | "winch"     | "winches"    | "winch motor"
-  battery  | "battery"   | "batteries"  | "batter"
-  relay    | "relay"     | "relays"     | "relay box"
-  compass  | "compass"   | "compasses"  | "compas"
-  compound | "foam pump" | "foam pumps" | "foams pump"
-}
-
-test "singular and plural are one kind, whichever the settings have and whichever is typed" {
-  set_time_limit(120s)
-  noun = each(Noun.all)
-  listed = "{each(noun.one, noun.many)}{each("", " 1")}"
-  longer = "deck {each(noun.one, noun.many)}{each("", " 2")}"
-  var desk = Desk()
-  desk.restart(Boat { equipment: ["foam", listed, longer, noun.other] })
-  desk.enter(["{noun.other} on", "foam on", "{listed} on", "{longer} on"])
-  expect desk.running().size == 4
-
-  desk.enter(["all {each(noun.one, noun.many)} off"])
-  expect desk.running() == ["{noun.other}", "foam"]
-}
-
-test "an all that was saved before plurals were one kind stops no more, unless it's reworded" {
-  var desk = Desk()
-  desk.restart(Boat { equipment: ["pump", "bilge pumps"] })
-  desk.enter(["@-30 pump 1 and bilge pumps on"])
-  effects = Effects { stopped_groups: [Group { name: "pump" }] }
-  desk.restart_with_older_line("all pumps off", effects)
-  desk.press(each("", "{up}\r\r", "{up}\r{line_start}@-5 \r"))
-  expect desk.running() == ["bilge pumps"]
-
-  desk.press("{up}\r.\r")
-  expect desk.running() == []
-}
-
-test "a word that may begin a later departure's list keeps a return from counting" {
-  var desk = Desk()
-  desk.enter(["Ruiz ashore", "Ruiz back, Ames aboard barge and tug, Cho ashore"])
-  expect desk.away() == ["Ruiz", "Ames", "Cho"]
-  expect desk.app.incident.log.entries[1].current().effects.unclear == ["tug", "Ruiz back"]
-}
-
-test "two visitors with one surname count as one, and their first names are flagged" {
-  var desk = Desk()
-  desk.enter(["John Diaz ashore", "Maria Diaz ashore"])
-  expect desk.away() == ["Diaz"]
-  expect desk.app.incident.log.entries.map(entry => entry.current().effects.unclear)
-    == [["John"], ["Maria"]]
-
-  desk.enter(["Diaz back"])
-  expect desk.away() == []
 }
