@@ -7,6 +7,7 @@ import ./boat { Boat }
 import ./effects { Effects }
 import ./incident { Incident }
 import ./log { Log, Wording }
+import ./preview
 import ./report
 
 // What a terminal sends for each key. Tests write Enter as "\r", and Tab as "\t".
@@ -77,6 +78,12 @@ pub fn Desk.enter_at(edit self, lines: [(Str, Str)]) {
   }
 }
 
+pub fn Desk.with_crew_out() -> Desk {
+  var desk = Desk()
+  desk.enter(["Ames and Ruiz aboard barge", "pump 2 on"])
+  desk
+}
+
 // Ames and Ruiz left at 14:00 and Diaz at 14:01, and the roll was called at 14:10.
 pub fn Desk.at_roll_call() -> Desk {
   var desk = Desk()
@@ -95,6 +102,8 @@ pub fn Desk.away(self) -> List<Text> {
 pub fn Desk.running(self) -> List<Text> {
   @app.incident.status.open_spells(:equipment).map(spell => spell.mention.name)
 }
+
+pub fn Desk.preview(self) -> Text { preview.of(@app, @now).map(part => part.text).join("") }
 
 pub fn Desk.report(self) -> Text { report.of(@app.incident.value, "barge", @app.local.value) }
 

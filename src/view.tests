@@ -1,9 +1,7 @@
-import zone { Zone }
 import ./helpers {
   Desk, at, backspace, clear_line, close_key, escape, line_start, other_enter, page_down, page_up,
   paste, redraw, up,
 }
-import ./incident { Incident }
 
 // Presses the keys through the view, and returns what it then draws.
 fn send(edit session: ui.Session, edit desk: Desk, keys: Str) -> tui.Frame {
@@ -23,49 +21,14 @@ fn screen(desk: Desk) -> Text {
   frame(desk).text().lines().map(line => line.words().list().join(" ")).join("\n")
 }
 
-test "the panels show who is away and what is running, with the minutes" {
+fn desk_with_guests(count: Size) -> Desk {
   var desk = Desk()
-  desk.enter(["Ames and Ruiz aboard barge", "pump 2 on", "Ruiz back"])
-  desk.now = at("14:12:30")
-  expect screen(desk).contains(
-    each(
-      "14:00:00 Ames and Ruiz aboard barge",
-      "Away: 1",
-      "│Ames aboard barge 12 min│",
-      "Running: 1",
-      "│pump 2 on 11 min│",
-    )
-  )
+  names = List.filled_by(count, number => "Guest{number}x")
+  desk.enter([paste("{names.join(" and ")} ashore")])
+  desk
 }
 
-test "a crowd that doesn't fit a row each is still all shown" {
-  var desk = Desk()
-  names = List.filled_by(20, number => "Guest{number}")
-  desk.enter(["{names.join(" and ")} ashore", "pump 1 on"])
-  side = frame(desk)
-    .text()
-    .lines()
-    .map(line => line.char_list().last_items(side_width).map(char => "{char}").join(""))
-    .join("")
-  for name in names { expect side.contains("{name}\u{a0}2m") }
-  expect side.contains("pump\u{a0}1\u{a0}1m")
-}
-
-test "the editor shows a line's time, and what it will do" {
-  var desk = Desk()
-  desk.press("@-5 Ames ashore, pump 1 on, Ruiz too")
-  desk.now += 2m
-  expect screen(desk).contains("New line, begun 14:00:00")
-  expect screen(desk).contains(`At 13:55:00: Ames away; pump 1 running; not tracked: "Ruiz too"`)
-}
-
-test "it shows an earlier time even if the clock has been set back" {
-  var desk = Desk()
-  desk.enter(["one"])
-  desk.now = at("13:00:00")
-  desk.press("@-5 two")
-  expect screen(desk).contains("At 13:55:00: no change")
-}
+// --- The log
 
 test "a backdated line is marked, and is shown in its place" {
   var desk = Desk()
@@ -83,19 +46,6 @@ test "a return with no departure is pointed out" {
   expect screen(desk).contains("Cho wasn't recorded as away")
 }
 
-test "a long log shows its end" {
-  var desk = Desk()
-  for number in 1..=40 { desk.enter(["line {number}."]) }
-  expect screen(desk).contains("line 40.") and not screen(desk).contains("line 1.")
-}
-
-test "a screen of any size can be drawn" (columns: u8, rows: u8) {
-  var desk = Desk()
-  desk.enter(["Ames aboard barge"])
-  desk.press("pump")
-  _ = frame(desk, (Int(columns), Int(rows)))
-}
-
 test "a corrected line shows what it said, and when that was changed" {
   var desk = Desk()
   desk.enter(["pump 1 on", "{up}\r{clear_line}pump 2 on", "{up}\r{clear_line}"])
@@ -106,6 +56,12 @@ test "a corrected line shows what it said, and when that was changed" {
       "CORRECTED 14:02:00, was: pump 2 on",
     )
   )
+}
+
+test "a long log shows its end" {
+  var desk = Desk()
+  for number in 1..=40 { desk.enter(["line {number}."]) }
+  expect screen(desk).contains("line 40.") and not screen(desk).contains("line 1.")
 }
 
 test "the chosen line is scrolled into view, and the end comes back afterward" {
@@ -124,270 +80,21 @@ test "the chosen line is scrolled into view, and the end comes back afterward" {
   }
 }
 
-test "the names that Tab could complete are shown" {
-  var desk = Desk()
-  desk.press("am")
-  expect screen(desk).contains("am Tab: Ames, Amato")
-}
+// --- The panels
 
-test "the warning names everyone who is away" {
+test "the panels show who is away and what is running, with the minutes" {
   var desk = Desk()
-  desk.enter(["Ames and Ruiz aboard barge", "Diaz ashore", "pump 2 on"])
-  desk.press(close_key)
-  expect screen(desk).contains("3 STILL AWAY: Ames (3 min), Ruiz (3 min), Diaz (2 min)")
-  expect screen(desk).contains("1 STILL RUNNING: pump 2 (1 min)")
-}
-
-test "a misspelled name is pointed out before it's committed" {
-  var desk = Desk()
-  desk.press("Amse and ruiz ashore")
-  expect screen(desk).contains("Amse, Ruiz away; Amse isn't on the crew list\n")
-}
-
-test "so is a backdated departure that a later return would cancel" {
-  var desk = Desk()
-  desk.now = at("14:02:30")
-  desk.enter(["Ames back"])
-  desk.press("@14:02 Ames aboard tug")
-  expect screen(desk).contains("At 14:02:00: Ames away; Ames is logged as back at 14:02:30")
-}
-
-test "the warning has room for a crowd, and says that typing would be lost" {
-  var desk = Desk()
-  names = List.filled_by(40, number => "Guest{number}")
-  desk.enter(["{names.join(" and ")} ashore"])
-  desk.press("half a li{close_key}")
-  shown = screen(desk)
-  expect shown.contains("40 STILL AWAY") and shown.contains("isn't committed, and will be lost")
-  for name in names {
-    expect shown.contains("{name} (") or shown.contains("{name} │")
-  }
-}
-
-test "the screen says why Enter was refused, or that it would strike a line out" {
-  var desk = Desk()
-  desk.enter(["Ames ashore"])
-  (keys, message) = each(
-    ("@15:00 Ames back\r", "That's after you began typing."),
-    ("{up}\r{clear_line}", "Enter strikes this line out."),
+  desk.enter(["Ames and Ruiz aboard barge", "pump 2 on", "Ruiz back"])
+  desk.now = at("14:12:30")
+  expect screen(desk).contains(
+    each(
+      "14:00:00 Ames and Ruiz aboard barge",
+      "Away: 1",
+      "│Ames aboard barge 12 min│",
+      "Running: 1",
+      "│pump 2 on 11 min│",
+    )
   )
-  desk.press(keys)
-  expect screen(desk).contains(message) and desk.away() == ["Ames"]
-}
-
-test "a return that's in doubt is flagged before Enter and after it" {
-  var desk = Desk()
-  desk.enter(["Ames ashore"])
-  desk.press(each("Ames back, ETA 5", "Ames back, ETA 5\r"))
-  expect screen(desk).contains(`not tracked: "Ames back"`) and screen(desk).contains("Away: 1")
-}
-
-test "a correction that would take someone off the list says so" {
-  var desk = Desk()
-  desk.enter(["Ames ashore"])
-  desk.press("{up}\r{backspace}")
-  expect screen(desk).contains("undoes Ames away") and not screen(desk).contains("no change")
-}
-
-const sample_lines: List<Text> = [
-  "",
-  "fire out",
-  "Ames ashore",
-  "Ames back",
-  "Ames and Ruiz ashore",
-  "Ruiz back, pump 1 on",
-]
-
-fn preview_text(desk: Desk) -> Text {
-  preview.of(desk.app, desk.now).map(part => part.text).join("")
-}
-
-test "whoever a correction puts on a panel or takes off it is named in the preview" {
-  var desk = Desk()
-  desk.enter([each(sample_lines[1..]), each(sample_lines[1..])])
-  desk.press("{up.repeat(each(1, 2))}\r{clear_line}{each(sample_lines)}")
-  (shown, before) = (preview_text(desk), copy desk.app.incident.status.open)
-  desk.press("\r")
-  after = desk.app.incident.status.open
-  for subject, spell in before {
-    expect after.has(subject) or shown.contains(spell.mention.name)
-  }
-
-  for subject, spell in after {
-    expect before.has(subject) or shown.contains(spell.mention.name)
-  }
-}
-
-test "a correction is warned of the return that would cancel it, and not of its own old words" {
-  var desk = Desk()
-  desk.enter(["fire out", "Ames back"])
-  desk.press("{up}\r{clear_line}@14:00 Ames ashore")
-  expect not preview_text(desk).contains("is logged as")
-
-  desk.press("{escape}{up}{up}\r{clear_line}@14:01 Ames ashore")
-  expect preview_text(desk).contains("Ames is logged as back at 14:01:00")
-}
-
-test "a departure is warned of a later return just when that will cancel it" {
-  var desk = Desk()
-  for _ in 0..2 { desk.enter([each("fire out", "Ames back")]) }
-  desk.press(each("", "{up}\r{clear_line}", "{up}{up}\r{clear_line}"))
-  desk.press("@-{each(0..=3)} Ames ashore")
-  is_warned = preview_text(desk).contains("Ames is logged as back")
-  desk.press("\r")
-  expect is_warned == desk.away().is_empty()
-}
-
-fn desk_with_guests(count: Size) -> Desk {
-  var desk = Desk()
-  names = List.filled_by(count, number => "Guest{number}x")
-  desk.enter([paste("{names.join(" and ")} ashore")])
-  desk
-}
-
-test "a warning that's too long for the screen can be scrolled" {
-  var desk = desk_with_guests(90), session = ui.Session.new((80, 24))
-  _ = send(edit session, edit desk, "half a li{close_key}")
-  shown = send(edit session, edit desk, page_down).text()
-  expect desk.app.stage is :warning
-  expect shown.contains("Guest9x (") and shown.contains("will be lost")
-}
-
-test "on any screen, paging through the warning shows every name and how to go on" {
-  (count, size) = (each(1, 12, 150), each((80, 24), (60, 12), (40, 8)))
-  var desk = desk_with_guests(count), session = ui.Session.new(size), seen = ""
-
-  // With everyone overdue, it has more to say and fewer rows.
-  (wait, pages) = each((0s, 40), (20m, 160))
-  desk.now += wait
-  for keys in [close_key] + List.filled(pages, page_down) {
-    rows =
-      send(edit session, edit desk, keys).text().lines().map(row => row.pad_end(size.0).char_list())
-    expect desk.app.stage is :warning
-
-    // The dialog leaves a tenth of the screen on each side.
-    for row in rows {
-      for char in row.first_items(size.0 * 9 / 10)[size.0 / 10..] { seen.push_char(char) }
-    }
-  }
-
-  for number in 0..count { expect seen.contains("Guest{number}x") }
-  expect seen.contains("Ctrl-X")
-}
-
-test "a long line that's being typed doesn't push the panels off the screen" {
-  var desk = Desk()
-  desk.enter(["Ames ashore", "pump 1 on"])
-  desk.press(paste("the pump is on the deck of the barge ".repeat(40)))
-  expect screen(desk).contains(each("│Ames ashore 2 min│", "│pump 1 on 1 min│"))
-}
-
-test "whatever is being typed, the log and the panels keep half of the screen" {
-  var desk = Desk()
-  desk.enter(["Ames ashore"])
-  piece = each("fire ", "Ames not back; ", "pump 1 on ", "Guest{"x".repeat(30)} ashore; ")
-  desk.press("{each("", "{up}\r")}{paste(piece.repeat(each(1, 10, 100)))}")
-  rows = screen(desk).lines()
-  expect rows.find_where(row => row.contains("╭ New line") or row.contains("╭ Correcting"))
-      is some(top)
-    and top >= 12
-}
-
-fn desk_with_crew_out() -> Desk {
-  var desk = Desk()
-  desk.enter(["Ames and Ruiz aboard barge", "pump 2 on"])
-  desk
-}
-
-const own_line = "on a line of its own"
-
-test "a return or a stop in a line that says something else is flagged, with what to do" {
-  var desk = desk_with_crew_out()
-  (line, refused) = each(
-    ("Ames back, I hope", "Ames back"),
-    ("Ames back, but not confirmed", "Ames back"),
-    ("Ames back, correction Ruiz back", "Ames back"),
-    ("fire out, Ames back, no injuries", "Ames back"),
-    ("pump 2 off, fire out", "pump 2 off"),
-  )
-  desk.press(line)
-  expect screen(desk).contains("not tracked: \"{refused}\"") and screen(desk).contains(own_line)
-
-  desk.press("\r")
-  expect screen(desk).contains("not tracked: \"{refused}\"")
-
-  desk.press(close_key)
-  expect screen(desk).contains("2 STILL AWAY: Ames (2 min), Ruiz (2 min)")
-  expect screen(desk).contains("1 STILL RUNNING: pump 2")
-}
-
-test "returns, departures and stops can share a line, even if one closes what isn't open" {
-  var desk = desk_with_crew_out()
-  desk.enter(["Ames back, Cho ashore, pump 2 off."])
-  expect desk.away() == ["Ruiz", "Cho"] and screen(desk).contains("Running: 0")
-
-  desk.enter(["Ames back, Ruiz back"])
-  expect desk.away() == ["Cho"] and screen(desk).contains("Ames wasn't recorded as away")
-  expect not screen(desk).contains("not tracked")
-}
-
-test "a departure still counts in a line whose return doesn't" {
-  var desk = Desk()
-  desk.enter(["Ames ashore", "Ames back, Cho ashore, heavy smoke"])
-  expect desk.away() == ["Ames", "Cho"] and screen(desk).contains(`not tracked: "Ames back"`)
-
-  desk.enter(["Ames back"])
-  expect desk.away() == ["Cho"]
-}
-
-test "the preview asks for a line of its own just when that would help, however long it is" {
-  var desk = desk_with_crew_out()
-  (keys, would_help) = each(
-    ("Ames back, right?", true),
-    ("{up}\r{clear_line}Ames back, I hope", true),
-    (paste("{"Cho not back; ".repeat(40)}Ames back"), true),
-    ("Ames back, pump 2 off", false),
-    ("Ames back soon", false),
-  )
-  desk.press(keys)
-  expect screen(desk).contains(own_line) == would_help
-}
-
-test "a word that may be someone who left is flagged before Enter and after it" {
-  var desk = Desk()
-  (line, flagged) = each(
-    ("ames riuz ashore", "riuz"),
-    ("Ames ashore with diaz", "diaz"),
-    ("Diaz Ames ashore", "Diaz"),
-    ("Ames and 2 medics ashore", "2 medics"),
-  )
-  for keys in [line, "\r"] {
-    desk.press(keys)
-    expect screen(desk).contains("not tracked: \"{flagged}\"")
-  }
-
-  expect desk.away() == ["Ames"]
-}
-
-test "a departure that has only names and a description isn't flagged" {
-  var desk = Desk()
-  desk.enter([each("Ames and Ruiz aboard barge port side", "Ames ashore with Ruiz")])
-  expect desk.away() == ["Ames", "Ruiz"] and not screen(desk).contains("not tracked")
-}
-
-test "the preview says who checks in, and what to do about a check-in that's refused" {
-  var desk = desk_with_crew_out()
-  (keys, expected) = each(
-    ("Ames and Ruiz ok", "Ames, Ruiz checked in"),
-    ("Ames back, Ruiz ok", "Ames back; Ruiz checked in"),
-    ("Ruiz ok\r{up}\r{clear_line}Ames ok", "undoes Ruiz checked in; Ames checked in"),
-    (
-      "Ames ok, I think",
-      "Put each check-in on a line of its own.\nno change; not tracked: \"Ames ok\"",
-    ),
-  )
-  desk.press(keys)
-  expect preview_text(desk) == expected
 }
 
 // The rows inside the Away panel, with each run of spaces as one.
@@ -447,6 +154,38 @@ test "in a crowd, the overdue still come first, and nobody is left out" {
   expect others == "Guest0x 21m/6m, Guest7x 21m/6m"
 }
 
+test "a crowd that doesn't fit a row each is still all shown" {
+  var desk = Desk()
+  names = List.filled_by(20, number => "Guest{number}")
+  desk.enter(["{names.join(" and ")} ashore", "pump 1 on"])
+  side = frame(desk)
+    .text()
+    .lines()
+    .map(line => line.char_list().last_items(side_width).map(char => "{char}").join(""))
+    .join("")
+  for name in names { expect side.contains("{name}\u{a0}2m") }
+  expect side.contains("pump\u{a0}1\u{a0}1m")
+}
+
+test "the panels widen for a crowd whose two times wouldn't fit otherwise" {
+  var desk = desk_with_guests(30)
+  names = List.filled_by(30, number => "Guest{number}x")
+  desk.enter_at([("14:10", "{names[each(0, 1, 15)..].join(", ")} ok, pump 1 on")])
+  desk.now = at("14:25:00")
+  panel = away_panel(desk).join(" ")
+  for name in names { expect panel.contains("{name} 25m") }
+  expect screen(desk).contains("pump\u{a0}1\u{a0}15m")
+}
+
+test "a screen of any size can be drawn" (columns: u8, rows: u8) {
+  var desk = Desk()
+  desk.enter(["Ames aboard barge"])
+  desk.press("pump")
+  _ = frame(desk, (Int(columns), Int(rows)))
+}
+
+// --- The overdue bar and the roll call
+
 fn bar(desk: Desk) -> Text { screen(desk).lines()[1] }
 
 test "the bar names the overdue until they're heard from, whatever else is on the screen" {
@@ -471,15 +210,6 @@ test "the bar has the number and the names that fit, even beside the longest war
   expect overdue_text(["Vandenberg-Smith"], 20) == " 1 OVERDUE"
 }
 
-test "the warning marks who is overdue" {
-  var desk = Desk()
-  desk.enter_at([("14:00", "Ames and Ruiz ashore, pump 1 on"), ("14:11", "Ames ok")])
-  desk.now = at("14:30:00")
-  desk.press(close_key)
-  expect screen(desk).contains("2 STILL AWAY: Ruiz (30 min, OVERDUE), Ames (30 min)")
-  expect screen(desk).contains("1 STILL RUNNING: pump 1 (30 min)")
-}
-
 test "the bar's coming doesn't push the chosen line or the latest one out of sight" {
   var desk = Desk(), session = ui.Session.new((80, 24))
   desk.enter(["Ames ashore"])
@@ -491,27 +221,6 @@ test "the bar's coming doesn't push the chosen line or the latest one out of sig
   desk.now = at("14:20:00")
   session.advance(1s)
   expect send(edit session, edit desk, "").text().contains(shown)
-}
-
-test "the preview says that PAR calls the roll, and that it has to stand alone" {
-  var desk = Desk()
-  (keys, expected) = each(
-    ("@-2 par", "At 13:58:00: roll call"),
-    ("PAR\r{up}\r{clear_line}", "Enter strikes this line out. That undoes roll call."),
-    ("PAR.", "Put PAR on a line of its own.\nno change; not tracked: \"PAR\""),
-  )
-  desk.press(keys)
-  expect preview_text(desk) == expected
-}
-
-test "the panels widen for a crowd whose two times wouldn't fit otherwise" {
-  var desk = desk_with_guests(30)
-  names = List.filled_by(30, number => "Guest{number}x")
-  desk.enter_at([("14:10", "{names[each(0, 1, 15)..].join(", ")} ok, pump 1 on")])
-  desk.now = at("14:25:00")
-  panel = away_panel(desk).join(" ")
-  for name in names { expect panel.contains("{name} 25m") }
-  expect screen(desk).contains("pump\u{a0}1\u{a0}15m")
 }
 
 test "the screen shows a roll call until its last answer" {
@@ -537,24 +246,60 @@ test "a crowd's roll call has every name, and leaves room for them on the Away p
   }
 }
 
-test "the preview names what all would stop, at the line's own time" {
+// --- The editor, and the preview under it
+
+test "the editor shows a line's time, and what it will do" {
   var desk = Desk()
-  desk.enter_at([("14:00", "pumps 1 and 2 on"), ("14:05", "foam on"), ("14:20", "Ames ashore")])
-  (keys, expected) = each(
-    ("All secured", "pump 1, pump 2, foam stopped"),
-    ("@14:04 all off", "At 14:04:00: pump 1, pump 2 stopped"),
-    ("pump 2 off, all pumps off", "pump 1, pump 2 stopped"),
-    ("all off, foam on", "pump 1, pump 2 stopped; foam running"),
-    ("all monitors off", "no change; no monitor was recorded as running"),
-    ("Ames back, all monitors off", "Ames back; no monitor was recorded as running"),
-    ("All back", `no change; not tracked: "All back"`),
-    (
-      "all off, I think",
-      "Put each return or stop on a line of its own.\nno change; not tracked: \"all off\"",
-    ),
+  desk.press("@-5 Ames ashore, pump 1 on, Ruiz too")
+  desk.now += 2m
+  expect screen(desk).contains("New line, begun 14:00:00")
+  expect screen(desk).contains(`At 13:55:00: Ames away; pump 1 running; not tracked: "Ruiz too"`)
+}
+
+test "it shows an earlier time even if the clock has been set back" {
+  var desk = Desk()
+  desk.enter(["one"])
+  desk.now = at("13:00:00")
+  desk.press("@-5 two")
+  expect screen(desk).contains("At 13:55:00: no change")
+}
+
+test "the names that Tab could complete are shown" {
+  var desk = Desk()
+  desk.press("am")
+  expect screen(desk).contains("am Tab: Ames, Amato")
+}
+
+test "a misspelled name is pointed out before it's committed" {
+  var desk = Desk()
+  desk.press("Amse and ruiz ashore")
+  expect screen(desk).contains("Amse, Ruiz away; Amse isn't on the crew list\n")
+}
+
+test "so is a backdated departure that a later return would cancel" {
+  var desk = Desk()
+  desk.now = at("14:02:30")
+  desk.enter(["Ames back"])
+  desk.press("@14:02 Ames aboard tug")
+  expect screen(desk).contains("At 14:02:00: Ames away; Ames is logged as back at 14:02:30")
+}
+
+test "the screen says why Enter was refused, or that it would strike a line out" {
+  var desk = Desk()
+  desk.enter(["Ames ashore"])
+  (keys, message) = each(
+    ("@15:00 Ames back\r", "That's after you began typing."),
+    ("{up}\r{clear_line}", "Enter strikes this line out."),
   )
   desk.press(keys)
-  expect preview_text(desk) == expected
+  expect screen(desk).contains(message) and desk.away() == ["Ames"]
+}
+
+test "a correction that would take someone off the list says so" {
+  var desk = Desk()
+  desk.enter(["Ames ashore"])
+  desk.press("{up}\r{backspace}")
+  expect screen(desk).contains("undoes Ames away") and not screen(desk).contains("no change")
 }
 
 test "the screen has the note, and the preview says what a later change does to that stop" {
@@ -572,7 +317,110 @@ test "the screen has the note, and the preview says what a later change does to 
     ("@14:10 Ames ashore", "At 14:10:00: Ames away"),
   )
   desk.press(keys)
-  expect preview_text(desk) == expected
+  expect desk.preview() == expected
+}
+
+test "a long line that's being typed doesn't push the panels off the screen" {
+  var desk = Desk()
+  desk.enter(["Ames ashore", "pump 1 on"])
+  desk.press(paste("the pump is on the deck of the barge ".repeat(40)))
+  expect screen(desk).contains(each("│Ames ashore 2 min│", "│pump 1 on 1 min│"))
+}
+
+test "whatever is being typed, the log and the panels keep half of the screen" {
+  var desk = Desk()
+  desk.enter(["Ames ashore"])
+  piece = each("fire ", "Ames not back; ", "pump 1 on ", "Guest{"x".repeat(30)} ashore; ")
+  desk.press("{each("", "{up}\r")}{paste(piece.repeat(each(1, 10, 100)))}")
+  rows = screen(desk).lines()
+  expect rows.find_where(row => row.contains("╭ New line") or row.contains("╭ Correcting"))
+      is some(top)
+    and top >= 12
+}
+
+// --- Flags, before Enter and after it
+
+test "a return that's in doubt is flagged before Enter and after it" {
+  var desk = Desk()
+  desk.enter(["Ames ashore"])
+  desk.press(each("Ames back, ETA 5", "Ames back, ETA 5\r"))
+  expect screen(desk).contains(`not tracked: "Ames back"`) and screen(desk).contains("Away: 1")
+}
+
+const own_line = "on a line of its own"
+
+test "a return or a stop in a line that says something else is flagged, with what to do" {
+  var desk = Desk.with_crew_out()
+  (line, refused) = each(
+    ("Ames back, I hope", "Ames back"),
+    ("Ames back, but not confirmed", "Ames back"),
+    ("Ames back, correction Ruiz back", "Ames back"),
+    ("fire out, Ames back, no injuries", "Ames back"),
+    ("pump 2 off, fire out", "pump 2 off"),
+  )
+  desk.press(line)
+  expect screen(desk).contains("not tracked: \"{refused}\"") and screen(desk).contains(own_line)
+
+  desk.press("\r")
+  expect screen(desk).contains("not tracked: \"{refused}\"")
+
+  desk.press(close_key)
+  expect screen(desk).contains("2 STILL AWAY: Ames (2 min), Ruiz (2 min)")
+  expect screen(desk).contains("1 STILL RUNNING: pump 2")
+}
+
+test "returns, departures and stops can share a line, even if one closes what isn't open" {
+  var desk = Desk.with_crew_out()
+  desk.enter(["Ames back, Cho ashore, pump 2 off."])
+  expect desk.away() == ["Ruiz", "Cho"] and screen(desk).contains("Running: 0")
+
+  desk.enter(["Ames back, Ruiz back"])
+  expect desk.away() == ["Cho"] and screen(desk).contains("Ames wasn't recorded as away")
+  expect not screen(desk).contains("not tracked")
+}
+
+test "a departure still counts in a line whose return doesn't" {
+  var desk = Desk()
+  desk.enter(["Ames ashore", "Ames back, Cho ashore, heavy smoke"])
+  expect desk.away() == ["Ames", "Cho"] and screen(desk).contains(`not tracked: "Ames back"`)
+
+  desk.enter(["Ames back"])
+  expect desk.away() == ["Cho"]
+}
+
+test "the preview asks for a line of its own just when that would help, however long it is" {
+  var desk = Desk.with_crew_out()
+  (keys, would_help) = each(
+    ("Ames back, right?", true),
+    ("{up}\r{clear_line}Ames back, I hope", true),
+    (paste("{"Cho not back; ".repeat(40)}Ames back"), true),
+    ("Ames back, pump 2 off", false),
+    ("Ames back soon", false),
+  )
+  desk.press(keys)
+  expect screen(desk).contains(own_line) == would_help
+}
+
+test "a word that may be someone who left is flagged before Enter and after it" {
+  var desk = Desk()
+  (line, flagged) = each(
+    ("ames riuz ashore", "riuz"),
+    ("Ames ashore with diaz", "diaz"),
+    ("Diaz Ames ashore", "Diaz"),
+    ("Ames and 2 medics ashore", "2 medics"),
+  )
+  for keys in [line, "\r"] {
+    desk.press(keys)
+    expect screen(desk).contains("not tracked: \"{flagged}\"")
+  }
+
+  expect desk.away() == ["Ames"]
+}
+
+test "a departure that has only names and a description isn't flagged" {
+  var desk = Desk()
+  desk.enter([each("Ames and Ruiz aboard barge port side", "Ames ashore with Ruiz")])
+  expect desk.away() == ["Ames", "Ruiz"] and not screen(desk).contains("not tracked")
 }
 
 test "someone who isn't tracked is flagged in the preview, the log and the report" {
@@ -588,72 +436,65 @@ test "someone who isn't tracked is flagged in the preview, the log and the repor
   expect desk.report().contains(`[not tracked: "Diaz"]`)
 }
 
-test "the preview says that a return, a check-in or a stop will change nothing" {
+// --- The closing warning
+
+test "the warning names everyone who is away" {
   var desk = Desk()
-  desk.enter(["Ames ashore", "pumps 1 and 2 on"])
-  desk.now = at("14:10:00")
-  (keys, expected) = each(
-    ("Amse back", "no change; Amse wasn't recorded as away"),
-    ("Everyone back", "no change; Everyone wasn't recorded as away"),
-    ("Cho back", "no change; Cho wasn't recorded as away"),
-    ("Cho ok", "no change; Cho wasn't recorded as away"),
-    ("@13:55 Ames back", "At 13:55:00: no change; Ames wasn't recorded as away"),
-    ("pumps off", "no change; pump wasn't recorded as running"),
-    ("pump 3 off", "no change; pump 3 wasn't recorded as running"),
-    ("Ames and Cho back", "Ames back; Cho wasn't recorded as away"),
-    ("Cho back, Cho ashore, Cho ok", "Cho checked in; Cho away; Cho wasn't recorded as away"),
-    ("Ames back\r{up}\r{clear_line}Ames returned", "Ames back"),
-    ("Amse back\r{up}\r{clear_line}Ames back", "Ames back"),
-    (
-      "Ames back\r{up}\r{line_start}@13:55 ",
-      "At 13:55:00: undoes Ames back; Ames wasn't recorded as away",
-    ),
-  )
-  desk.press(keys)
-  expect preview_text(desk) == expected
+  desk.enter(["Ames and Ruiz aboard barge", "Diaz ashore", "pump 2 on"])
+  desk.press(close_key)
+  expect screen(desk).contains("3 STILL AWAY: Ames (3 min), Ruiz (3 min), Diaz (2 min)")
+  expect screen(desk).contains("1 STILL RUNNING: pump 2 (1 min)")
 }
 
-// Each says one thing, which the preview would call `done`.
-table Word  | text: Str     | done: Str {
-  leaves    | "Ames ashore" | "Ames away"
-  returns   | "Ames back"   | "Ames back"
-  checks_in | "Ames ok"     | "Ames checked in"
-  slip      | "Amse back"   | "Amse back"
-  starts    | "pump 1 on"   | "pump 1 running"
-  stops     | "pump 1 off"  | "pump 1 stopped"
-  stops_all | "all off"     | "pump 1 stopped"
-}
-
-type Few = Int where 0 <= it <= 3
-
-data Step { word: Word, minutes_ago: Few, corrects: Few? }
-type Steps = List<Step> where it.size <= 10
-
-fn note_texts(incident: Incident, index: Size) -> List<Text> {
-  captions.notes(incident, index, Zone.new_utc()).map(note => match note {
-    :history(text) | :warning(text) => text
-  })
-}
-
-test "the preview shows as done just what Enter then does, and otherwise has the line's note" (
-  steps: Steps,
-) {
-  set_time_limit(120s)
+test "the warning marks who is overdue" {
   var desk = Desk()
-  for step in steps {
-    if step.corrects is some(rows_up) { desk.press("{up.repeat(rows_up + 1)}\r{clear_line}") }
-    desk.press("@-{step.minutes_ago} {step.word.text}")
-    index = desk.app.selected_row().map(row => desk.app.incident.order[row])
-      else desk.app.incident.log.entries.size
-    (shown, revision) = (preview_text(desk), desk.app.incident.log.revision())
-    desk.press("\r")
-    if desk.app.incident.log.revision() == revision { continue }
+  desk.enter_at([("14:00", "Ames and Ruiz ashore, pump 1 on"), ("14:11", "Ames ok")])
+  desk.now = at("14:30:00")
+  desk.press(close_key)
+  expect screen(desk).contains("2 STILL AWAY: Ruiz (30 min, OVERDUE), Ames (30 min)")
+  expect screen(desk).contains("1 STILL RUNNING: pump 1 (30 min)")
+}
 
-    parts = shown.split_text(": ").list().flat_map(part => part.split_text("; ").list())
-    idle = note_texts(desk.app.incident.value, index).filter(note => note.contains(" recorded as "))
-    expect parts.has(step.word.done) == idle.is_empty()
-    expect parts.filter(part => part.contains(" recorded as ")).map(part => "{part}") == idle
+test "the warning has room for a crowd, and says that typing would be lost" {
+  var desk = Desk()
+  names = List.filled_by(40, number => "Guest{number}")
+  desk.enter(["{names.join(" and ")} ashore"])
+  desk.press("half a li{close_key}")
+  shown = screen(desk)
+  expect shown.contains("40 STILL AWAY") and shown.contains("isn't committed, and will be lost")
+  for name in names {
+    expect shown.contains("{name} (") or shown.contains("{name} │")
   }
+}
+
+test "a warning that's too long for the screen can be scrolled" {
+  var desk = desk_with_guests(90), session = ui.Session.new((80, 24))
+  _ = send(edit session, edit desk, "half a li{close_key}")
+  shown = send(edit session, edit desk, page_down).text()
+  expect desk.app.stage is :warning
+  expect shown.contains("Guest9x (") and shown.contains("will be lost")
+}
+
+test "on any screen, paging through the warning shows every name and how to go on" {
+  (count, size) = (each(1, 12, 150), each((80, 24), (60, 12), (40, 8)))
+  var desk = desk_with_guests(count), session = ui.Session.new(size), seen = ""
+
+  // With everyone overdue, it has more to say and fewer rows.
+  (wait, pages) = each((0s, 40), (20m, 160))
+  desk.now += wait
+  for keys in [close_key] + List.filled(pages, page_down) {
+    rows =
+      send(edit session, edit desk, keys).text().lines().map(row => row.pad_end(size.0).char_list())
+    expect desk.app.stage is :warning
+
+    // The dialog leaves a tenth of the screen on each side.
+    for row in rows {
+      for char in row.first_items(size.0 * 9 / 10)[size.0 / 10..] { seen.push_char(char) }
+    }
+  }
+
+  for number in 0..count { expect seen.contains("Guest{number}x") }
+  expect seen.contains("Ctrl-X")
 }
 
 test "Ctrl-L leaves the warning up, and Ctrl-J commits the line that was being typed" {
@@ -666,11 +507,4 @@ test "Ctrl-L leaves the warning up, and Ctrl-J commits the line that was being t
   for keys in [escape, "ore{other_enter}"] { _ = send(edit session, edit desk, keys) }
   expect desk.app.incident.log.entries[1].current().text == "Ruiz ashore"
   expect desk.away() == ["Ames", "Ruiz"]
-}
-
-test "striking out a return that changed nothing undoes nothing" {
-  var desk = Desk()
-  desk.enter(["Cho back"])
-  desk.press("{up}\r{clear_line}")
-  expect preview_text(desk) == "Enter strikes this line out."
 }
