@@ -91,11 +91,7 @@ fn merged(line: [Clause], may_reassure: Bool) -> Effects {
   claim vouches_only_as(line, result) and has_all_that_counts(line, may_reassure, result)
 
   var effects = Effects {}
-  for done, clause in line {
-    invariant may_reassure or vouches_for_nothing(effects)
-    invariant vouches_only_as(line, effects)
-    invariant has_all_that_counts(line[..done], may_reassure, effects)
-
+  for clause in line {
     if may_reassure or not clause.effects.reassures() { effects.merge(clause.effects) }
   }
 

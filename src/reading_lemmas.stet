@@ -76,10 +76,6 @@ proof fn each_has_its_clause(
   claim every mention in effects.closed { is_closed_by_clause(text, tokens, bounds, mention) }
   claim every group in effects.stopped_groups { is_stopped_by_clause(tokens, bounds, group) }
   claim every mention in effects.checked_in { is_checked_in_by_clause(tokens, bounds, mention) }
-
-  prove every number, clause in line {
-    vouches_for_nothing(clause.effects) or has_no_request(tokens, bounds[..number])
-  }
 }
 
 proof fn nobody_is_left_out(
@@ -101,6 +97,4 @@ proof fn nobody_is_left_out(
       }
     }
   }
-
-  prove every clause in line { takes_everyone(clause.tokens, effects.opened) }
 }

@@ -176,6 +176,7 @@ pub fn Vocabulary.tokenize(self, text: Str) -> List<Token> {
   all = words.split(text)
   var tokens = List<Token>(), at = 0
   while at < all.size {
+    // The tokens so far stand for just the words before `at`.
     invariant 0 <= at <= all.size and covers(tokens, all, at)
     invariant every token in tokens { @is_marked_right(token, all) and @is_visitor_right(token) }
 
