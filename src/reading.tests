@@ -119,6 +119,16 @@ test "the limits are as README.md and NOTES.md give them" {
     == 2
   expect outcome("Ames ashore and diaz too") == "+Ames"
   expect outcome("Ames ashore Diaz and Cho overboard") == "+Ames +Cho"
+  expect outcome("Cho ashore to bring hose and Ames back") == "-Ames +Cho"
+  expect outcome("Ames ashroe") == ""
+  expect outcome("John-Diaz and Maria-Diaz ashore") == "+John-Diaz +Maria-Diaz"
+  expect outcome("generator 10-8", Boat { start_phrases: ["10-8"] }) == ""
+  expect outcome("generator on and all pumsp off") == "+generator"
+  expect outcome("generator on, all pumsp off") == "+generator ?all pumsp off"
+
+  counted = Vocabulary(crew, visitors: ["2"])
+  expect effects_of("pumps 1 and 2 on", counted) == Effects { unclear: ["pumps 1 and 2 on"] }
+  expect effects_of("pump 1 and pump 2 on", counted).opened.size == 2
 }
 
 // --- Departures
