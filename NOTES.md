@@ -20,7 +20,7 @@ Reading a line
 - An away phrase sends away every known name in its clause, even in "Ames not aboard barge".
 - The longest name wins, so "stern monitor" is equipment even with a Stern on the crew.
 - A hyphen or an apostrophe between letters is part of the word. If that hides an away phrase, as in "Ames off-boat", the line is flagged.
-- An unknown word that stands where a name would is tracked as a visitor, as in "Diaz aboard barge". It's then completed like a crew name. A word that's right before a name is taken for a title, so "Diaz Ames ashore" tracks only Ames, and flags Diaz. In a line with a departure, a clause that may be just more names is flagged.
+- An unknown word that stands where a name would is tracked as a visitor, as in "Diaz aboard barge". It's then completed like a crew name. That goes for All in "All aboard", and for Det in "Ames ashore with Det. Diaz from PD", which misses Diaz. A word that's right before a name is taken for a title, so "Diaz Ames ashore" tracks only Ames, and flags Diaz. In a line with a departure, a clause that may be just more names is flagged.
 - In a departure, the joiners are "and", "with", "w/", a comma, &, + and /. Other marks aren't words, and aren't flagged. Equipment that the departure doesn't start is flagged like any other word, as in "Ames ashore with pump 2".
 - A departure's "with" reaches to the end of its sentence, so "Ames ashore with Ruiz, diaz" flags diaz.
 - An away phrase that a hyphen hides makes the clauses before it flagged like any other. One that's part of a return or a check-in, as in "Ames back aboard", doesn't.
@@ -28,6 +28,7 @@ Reading a line
 - "w/" means just what "with" does, with or without a space after it.
 - Equipment is tracked only if it's in the settings, or a line of this incident has started it, even one that has since been corrected or struck out. If new settings leave out `pump`, then "pump 2 on" keeps pump 2 known, but not pump 3.
 - Equipment is started only by a clause that begins with its name, or with a list that has it. Any that's passed over, as in "pump 1 on pump 2 on", is flagged.
+- Two names of equipment side by side are a list, so "foam pump off" stops the foam. A range isn't one, so "pumps 1-3 on" starts one thing. "pump 2-off" does nothing and isn't flagged, and nor is the second half of "foam on and shut down pump 2".
 - Even if all of a line is understood, its returns, check-ins and stops are flagged and don't count if it has a question mark, a departure with no crew name before its phrase ("Ames recovered. Still in water", but also "Ames back, Diaz ashore"), or a hedge at the start of a clause or after a mark or an "and". The hedges are not, negative, unconfirmed, maybe, ETA, in, soon, if, unless, when, once, until and after. A crew name in a return or a check-in doesn't count as one of those words.
 - Nor do any of them count if one comes after a clause that has need, needs, want, wants, send, get, tell or waiting in it, or that begins with is or are.
 - Nor do they if another clause says something else about what the line would close or check in, as in "Ames back, foam on but Ames missing".
@@ -65,6 +66,7 @@ Settings
 Keys
 - The preview under the editor is cut off at five rows. Once the line is committed, all that's "not tracked" is listed under it.
 - A correction's preview doesn't say that it undoes a return, a check-in or a stop that had changed nothing.
+- The log stays at its end when a line is backdated, so that line and its notes may be off the screen.
 - Tab never picks among several names.
 - Alt with a letter counts as Esc and then that letter. Esc is missed only if `O` or `[` comes within 50 ms, since a terminal's own keys begin that way.
 - Words that are typed afresh after a clear take a new time. Those that undo, redo or Ctrl-Y (put back the last cut) brings into an empty editor have the time of the line that they came from.
@@ -72,8 +74,8 @@ Keys
 Times
 - Times are kept to the second, and shown in the computer's time zone. Lines with the same time take effect in the order that they were committed.
 - `@14:02` is the latest such time up to when the line, or its correction, was begun. More than 12 hours back needs a date, so that a time slightly ahead isn't taken as yesterday's.
-- If the clock is set back, a new line gets the time of the latest event, and a note says what the clock read. An `@` counts back from that time, and the line is marked as backdated if it's earlier.
-- Setting the clock back while the editor is open doesn't shorten a silence on the screen, and after a correction the silence is what it would have been with the clock left alone. There `@-5` is five minutes ago, and a time that the clock has read twice goes by the clock as it was set for the line that's moved, or for a new line is the later one. After a restart, and in the report, only the log's times and the clock are there to go by.
+- If the clock is set back, a new line gets the time of the latest event, and a note says what the clock read. That's so even if the latest was typed by a fast clock, and has been struck out. An `@` counts back from that time, and the line is marked as backdated if it's earlier.
+- Setting the clock back while the editor is open doesn't shorten a silence on the screen, and after a correction the silence is what it would have been with the clock left alone. There `@-5` is five minutes ago, and a time that the clock has read twice goes by the clock as it was set for the line that's moved, or for a new line is the later one. After a restart, and in the report, only the log's times and the clock are there to go by, so a silence may begin again.
 
 Closing and saving
 - A closed log can be opened again, and each closing stays on record.
@@ -82,5 +84,6 @@ Closing and saving
 - Closing also warns of running equipment, uncommitted typing and a failed save.
 - A signal, a crash or a lost terminal leaves the log open, and loses only uncommitted typing. The report says NOT CLOSED then, and after any late change until the log is closed again.
 - If a save fails, logging goes on under a warning, and it's tried again each second. If it still fails at the end, the report is printed and the exit code is 1.
+- Any report.txt in the folder is taken for the program's own, and is removed or replaced.
 - Only one editor can have an incident open. A damaged log is refused and left as it is, and so is a log.json that's a link.
 - An editor goes on saving to its own folder if that's renamed, or if the link that led to it is pointed elsewhere. If the folder is removed, its saves fail.
