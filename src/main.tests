@@ -57,6 +57,41 @@ fn wait_until(minutes: Int, seconds: Int = 0) {
   scenarios.wait(due + 1m * minutes + 1s * seconds + 1ms - Clock.now())
 }
 
+// --- The README's example
+
+const readme: [u8] = embed "../README.md"
+const example_boat: [u8] = embed "../boat.example.json"
+
+// Whether the README shows those lines as an example.
+fn is_in_readme(lines: [Str]) -> Bool {
+  readme.contains(lines.map(line => "    {line}".trim_end() + "\n").join(""))
+}
+
+test "the README's lines give the report that it shows" with scenarios {
+  on_machine(() => {
+    lines: List<Str> = [
+      "Ames and Ruiz aboard barge",
+      "pump 2 on",
+      "@-10 under way",
+      "Ames and Ruiz back, pump 2 off",
+    ]
+    write_file("boat.example.json", example_boat)
+    program = start_command("log barge-fire --boat boat.example.json", has_terminal: true)
+    for number, line in lines {
+      wait_until(number + 1)
+      program.type_text(entered(line))
+    }
+
+    wait_until(5)
+    program.type_text(close_key)
+    expect program.wait_for_exit(5s) == 0
+
+    printed = run_command("report barge-fire").stdout
+    expect read_file("barge-fire/report.txt") == printed and printed.contains("Closed")
+    expect is_in_readme(lines) and is_in_readme(printed.lines())
+  })
+}
+
 // --- The terminal and the clock
 
 test "it says so if there's no terminal" with scenarios {
