@@ -18,7 +18,7 @@
 Clauses and names
 - Clauses end at a period, a semicolon, an exclamation mark or a hyphen with a space on each side, and at a comma unless that's within a list of names. "And" ends one that's already complete, if a name follows, or a stop with `all`.
 - A hyphen or an apostrophe between letters is part of the word. Other marks aren't words, and aren't flagged.
-- The joiners are "and", a comma, &, + and /, and in a departure "with" too. "w/" means just what "with" does, with or without a space after it. A "w" alone may be a side of the fire, so it takes along nobody who follows it.
+- The joiners are "and", a comma, &, + and /, and in a departure "with" too. "w/" means just what "with" does, with or without a space after it. A "w" alone isn't one, since it may be a side of the fire. So "Diaz w Ames ashore" sends both away and flags the w, and "Ames ashore w Diaz" misses Diaz.
 - The longest name wins, so "stern monitor" is equipment even with a Stern on the crew, and "all round light off" stops just that light if there is one.
 - An unknown word that stands where a name would is tracked as a visitor, and is then completed like a crew name. That goes for All in "All aboard", and for Det in "Ames ashore with Det. Diaz from PD", which misses Diaz. A word that's right before a name is taken for a title, so "Diaz Ames ashore" tracks only Ames, and flags Diaz.
 - If one line both opens and closes something, it stays open.
