@@ -7,21 +7,21 @@ type Clause {
   start: Size,
   // What it does if the rest of its line lets it.
   effects: Effects,
-  // The places of its tokens that are in an away phrase which a hyphen hides.
-  hidden_away: Set<Size>,
   // A later clause sends someone away, or may be meant to. That list may have begun in this one.
   precedes_departure: Bool = false,
+  // The places of its tokens that are in an away phrase which a hyphen hides. Finding them is slow,
+  // so it's skipped where they'd change no flag: before a departure, if this opens nothing.
+  hidden_away: Set<Size> = Set(),
 }
   claim not @tokens.is_empty()
   claim if @effects.reassures() { not is_departure_without_crew(@tokens) }
 
-fn Clause.new(text: Str, tokens: [Token], start: Size, vocabulary: Vocabulary) -> Clause {
+fn Clause.new(text: Str, tokens: [Token], start: Size) -> Clause {
   proved require not tokens.is_empty()
 
   claim result.tokens == tokens and is_read_right(text, tokens, result.effects)
 
-  effects = read_clause(text, tokens) else Effects {}
-  Clause { tokens, start, effects, hidden_away: hidden_away_phrases(text, tokens, vocabulary) }
+  Clause { tokens, start, effects: read_clause(text, tokens) else Effects {} }
 }
 
 fn read_clauses(
@@ -34,9 +34,17 @@ fn read_clauses(
 
   claim is_line_right(text, tokens, bounds, result)
 
-  var clauses = bounds.map(((start, end)) => Clause(text, tokens[start..end], start, vocabulary))
-  last_departure = clauses.find_last_where(clause => clause.may_be_departure()) else 0
-  for number in 0..last_departure { clauses[number].precedes_departure = true }
+  var clauses = bounds.map(((start, end)) => Clause(text, tokens[start..end], start))
+  var has_later_departure = false
+  for number in reverse 0..clauses.size {
+    edit clause = clauses[number]
+    clause.precedes_departure = has_later_departure
+    if has_later_departure and clause.effects.opened.is_empty() { continue }
+
+    clause.hidden_away = hidden_away_phrases(text, clause.tokens, vocabulary)
+    if clause.may_be_departure() { has_later_departure = true }
+  }
+
   clauses
 }
 
